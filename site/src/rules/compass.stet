@@ -1,0 +1,65 @@
+// The points of the compass, and what a turn does to them.
+
+pub table Point    | label: Str         | letters: Str {
+  north            | "north"            | "N"
+  north_north_east | "north-north-east" | "NNE"
+  north_east       | "north-east"       | "NE"
+  east_north_east  | "east-north-east"  | "ENE"
+  east             | "east"             | "E"
+  east_south_east  | "east-south-east"  | "ESE"
+  south_east       | "south-east"       | "SE"
+  south_south_east | "south-south-east" | "SSE"
+  south            | "south"            | "S"
+  south_south_west | "south-south-west" | "SSW"
+  south_west       | "south-west"       | "SW"
+  west_south_west  | "west-south-west"  | "WSW"
+  west             | "west"             | "W"
+  west_north_west  | "west-north-west"  | "WNW"
+  north_west       | "north-west"       | "NW"
+  north_north_west | "north-north-west" | "NNW"
+}
+
+// A turn is counted in points, clockwise, so a right angle is four.
+pub table Turn | points: Int | label: Str         | doing: Str {
+  straight     | 0           | "go straight on"   | "going straight on"
+  left         | -4          | "turn left"        | "turning left"
+  right        | 4           | "turn right"       | "turning right"
+  around       | 8           | "turn around"      | "turning around"
+  half_left    | -2          | "bear left"        | "bearing left"
+  half_right   | 2           | "bear right"       | "bearing right"
+  sharp_left   | -6          | "turn sharp left"  | "turning sharp left"
+  sharp_right  | 6           | "turn sharp right" | "turning sharp right"
+}
+
+pub fn Point.degrees(self) -> F64 { F64(Int(self)) * 22.5 }
+
+pub fn Point.turned(self, points: Int) -> Point {
+  claim Int(result) == (Int(self) + points).floor_mod(16)
+
+  Point.all[(Int(self) + points.floor_mod(16)) % 16]
+}
+
+// How many points lie between the two, going the shorter way round.
+fn Point.gap_to(self, other: Point) -> Int {
+  gap = (Int(self) - Int(other)).abs()
+  min(gap, 16 - gap)
+}
+
+// Paths seldom meet at right angles, so headings agree if they're within 45° of each other.
+pub fn Point.agrees_with(self, other: Point) -> Bool {
+  claim result == ((Int(other) - Int(self)).floor_mod(16) is 0 | 1 | 2 | 14 | 15)
+
+  @gap_to(other) <= 2
+}
+
+// The turn that best describes going from one heading to another.
+pub fn turn_between(from: Point, to: Point) -> Turn {
+  Turn.all.min_by(turn => from.turned(turn.points).gap_to(to)) else panic("there are turns")
+}
+
+// However generous the allowance, it never excuses a left that should have been a right.
+pub proof fn left_is_never_taken_for_right(from: Point, turn: Turn) {
+  claim if turn is not (:straight | :around) {
+    not from.turned(turn.points).agrees_with(from.turned(-turn.points))
+  }
+}

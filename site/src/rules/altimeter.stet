@@ -1,0 +1,104 @@
+// How high the walker is, and whether a new height can be believed.
+import ./lengths { Length, metre }
+import ./span { Said }
+
+// Heights are read off contours, so a measured climb may miss by one of those.
+const contour = 10 * metre
+
+// The same height may be rounded once in feet and once in metres.
+const rounding = metre / 2
+
+pub table Slope | sign: Int | noun: Str {
+  up            | 1         | "climb"
+  down          | -1        | "descent"
+}
+
+pub data Change { slope: Said<Slope>, amount: Said<Length>? = none }
+
+pub fn Change.rise(self) -> Int {
+  if @amount is some(amount) { @slope.value.sign * amount.value.ticks } else { 0 }
+}
+
+// The last height that was given, and every climb and descent since.
+pub data Reckoning { base: Said<Length>, changes: List<Change> = [] }
+
+// This leaves out the changes that had no amount.
+pub fn Reckoning.height(self) -> Int { @base.value.ticks + @changes.sum(change => change.rise()) }
+
+pub fn Reckoning.is_exact(self) -> Bool { @changes.all(change => change.amount is not none) }
+
+// Whether `stated` lies further that way than the walker can have got.
+fn Reckoning.rules_out(self, stated: Length, way: Slope, allowance: Int) -> Bool {
+  if @changes.any(change => change.slope.value == way and change.amount is none) { return false }
+  roughness = @changes.sum(change => change.amount?.value.roughness() else 0)
+  way.sign * (stated.ticks - @height()) > allowance + roughness
+}
+
+// A slope that goes the `wrong_way` is a descent that ends higher, or a climb that ends lower.
+pub type Fault = wrong_way | miscounted
+
+// `before` is how things stood when `change` began.
+pub data HeightClash { fault: Fault, before: Reckoning, change: Change, stated: Said<Length> }
+
+pub fn Reckoning.after(self, change: Change) -> Reckoning {
+  Reckoning { base: @base, changes: @changes + [change] }
+}
+
+fn find_fault(before: Reckoning, change: Change, stated: Length) -> Fault? {
+  spec gain = stated.ticks - before.base.value.ticks
+  spec is_backwards = if change.slope.value == :down { gain > 5000 } else { gain < -5000 }
+
+  // From a stated height, a slope goes the wrong way just when it's over half a metre backwards.
+  claim if before.changes.is_empty() { (result == :wrong_way) == is_backwards }
+
+  // A slope whose figures work out is never faulted.
+  claim if before.changes.is_empty() and gain == change.rise() { result is none }
+
+  backwards = if change.slope.value == :up { Slope.down } else { Slope.up }
+  if before.rules_out(stated, backwards, rounding) { return :wrong_way }
+  after = before.after(change)
+  if after.rules_out(stated, :up, contour) or after.rules_out(stated, :down, contour) {
+    return :miscounted
+  }
+
+  none
+}
+
+// `slope` is the climb or descent that's under way, which isn't in the reckoning yet.
+pub type Altimeter { reckoning: Reckoning? = none, slope: Change? = none }
+
+pub fn Altimeter.new() -> Altimeter { Altimeter {} }
+
+pub fn Altimeter.height(self) -> Int? {
+  before = try @reckoning
+  now = if @slope is some(change) { before.after(change) } else { before }
+  if now.is_exact() { now.height() } else { none }
+}
+
+pub fn Altimeter.begin_slope(edit self, change: Change) {
+  @end_slope()
+  @slope = change
+}
+
+// Ground rises and falls without being mentioned, so only a height on a slope is judged.
+pub fn Altimeter.end_slope(edit self) {
+  change = @slope.take() else return
+  if edit @reckoning is some(reckoning) { reckoning.changes.push(change) }
+}
+
+// Takes a height. It's believed even if it clashes, so one slip doesn't spoil the rest.
+pub fn Altimeter.arrive(edit self, stated: Said<Length>) -> HeightClash? {
+  claim if result is some(clash) {
+    clash.stated == stated and old @reckoning == clash.before and old @slope == clash.change
+  }
+
+  claim if old @reckoning is some(before) and old @slope is some(change) {
+    result?.fault == find_fault(before, change, stated.value)
+  }
+
+  claim @height() == Int(stated.value.ticks)
+
+  known = replace(edit self, Altimeter { reckoning: Reckoning { base: stated } })
+  (before, change) = (try known.reckoning, try known.slope)
+  HeightClash { fault: try find_fault(before, change, stated.value), before, change, stated }
+}

@@ -1,0 +1,60 @@
+// Groups tokens into sentences. Route sheets come as paragraphs, as numbered lists, and as lines
+// that a PDF has wrapped.
+import ./tokens { Token, tokenize }
+
+const abbreviations = "approx c ca st mt ref ht alt"
+const joining_words = ", a an the and then for to at of on after about turn bear head go"
+
+// A line of fewer tokens than this was probably ended on purpose.
+const full_line = 9
+
+pub fn split_sentences(text: Str) -> List<List<Token>> {
+  tokens = tokenize(text)
+  var sentences = List<List<Token>>(), current = List<Token>(), line_start = 0, marker_end = 0
+  for at, token in tokens {
+    if token.starts_line {
+      marker_end = at + list_marker_size(tokens[at..])
+      is_lower_case = text[token.place.start] is 'a'..='z' | '0'..='9'
+      if marker_end > at or not is_wrapped(tokens[line_start..at], is_lower_case) {
+        sentences.push(replace(edit current, []))
+      }
+
+      line_start = at
+    }
+
+    if at < marker_end { continue }
+    current.push(token)
+    if is_finished(current, tokens[at + 1..]) { sentences.push(replace(edit current, [])) }
+  }
+
+  sentences.push(current)
+  sentences.retain(sentence => sentence.any(token => token.kind != :mark))
+  sentences
+}
+
+// How many tokens at the start of a line are a "3.", a "(3)" or a bullet.
+fn list_marker_size(line: [Token]) -> Int {
+  match line {
+    [open, number, close, ..]
+      if open.text == "(" and number.kind == :number and close.text == ")" => 3
+    [number, stop, ..] if number.kind == :number and stop.is_among(". ) :") => 2
+    [bullet, ..] if bullet.is_among("- * • – #") => 1
+    else => 0
+  }
+}
+
+fn is_wrapped(line: [Token], is_next_lower_case: Bool) -> Bool {
+  last = line.last() else return false
+  last.is_among(joining_words) or (line.size >= full_line and is_next_lower_case)
+}
+
+fn is_finished(sentence: [Token], rest: [Token]) -> Bool {
+  word_at = sentence.find_last_where(token => token.kind != :mark) else return false
+  marks = sentence[word_at + 1..]
+  if not marks.any(mark => mark.is_among(". ! ? …")) { return false }
+  if marks[0].text == "." and sentence[word_at].is_among(abbreviations) { return false }
+
+  // A closing bracket or quote stays with the full stop that it touches.
+  next = rest.first() else return true
+  next.kind != :mark or next.place.start > marks[marks.size - 1].place.end
+}

@@ -1,0 +1,96 @@
+// Cuts the text into words, numbers and marks, each of which remembers its place.
+import ../rules/span { Span }
+
+pub type Kind = word | number | mark
+
+// `text` is in lower case.
+pub data Token { kind: Kind, text: Text, place: Span, is_capitals: Bool, starts_line: Bool }
+
+pub fn tokenize(text: Str) -> List<Token> {
+  var tokens = List<Token>(), start = 0, starts_line = true
+  while start < text.size {
+    (kind, end) = scan(text, start)
+    written = text[start..end]
+    if kind is some(found) {
+      tokens.push(Token {
+        kind: found,
+        text: written.lower_ascii().replace("’", "'"),
+        place: Span { start, end },
+        is_capitals: written == written.upper_ascii(),
+        starts_line,
+      })
+    }
+
+    starts_line = written == "\n" or (starts_line and kind is none)
+    start = end
+  }
+
+  tokens
+}
+
+pub fn Token.is_among(self, words: Str) -> Bool {
+  for word in words.words() {
+    if word == @text { return true }
+  }
+
+  false
+}
+
+pub fn span_of(tokens: [Token]) -> Span {
+  require not tokens.is_empty()
+
+  tokens[0].place.through(tokens[tokens.size - 1].place)
+}
+
+// What begins at `start`, and where it ends. The kind is none for a separator. That includes the
+// hyphens in "north-east" and "5-mile", but not the ones in "2-3 km" and "-20 m".
+fn scan(text: Str, start: Size) -> (Kind?, Int) {
+  first = char_at(text, start)
+  next = start + width(first)
+  is_attached = start > 0 and not text[start - 1].is_space()
+  if is_letter(first) {
+    return (:word, run_end(text, next, "'’", c => is_letter(c) or c.is_digit()))
+  }
+
+  if first.is_digit() or (first == '.' and not is_attached and char_at(text, next).is_digit()) {
+    return (:number, run_end(text, next, ".,/", c => c.is_digit()))
+  }
+
+  if first is '¼' | '½' | '¾' { return (:number, next) }
+  is_hyphen = first is ('-' | '‐' | '‑') and is_attached and is_letter(char_at(text, next))
+  (if is_hyphen or is_space(first) { none } else { :mark }, next)
+}
+
+// The end of a run of characters that belong, which may have single joiners inside it.
+fn run_end(text: Str, from: Int, joiners: Str, belongs: fn(Char) -> Bool) -> Int {
+  var end = from
+  loop {
+    next = char_at(text, end)
+    after = end + width(next)
+    if not belongs(next) and not (joiners.contains("{next}") and belongs(char_at(text, after))) {
+      return end
+    }
+
+    end = after
+  }
+}
+
+// Past the end of the text there's only space.
+fn char_at(text: Str, at: Int) -> Char {
+  if at >= text.size { return ' ' }
+  var rest = text[at..]
+  rest.next_char() else ' '
+}
+
+fn width(c: Char) -> Int {
+  if c < '\u{80}' { 1 } else { "{c}".size }
+}
+
+fn is_letter(c: Char) -> Bool {
+  c is 'a'..='z' | 'A'..='Z' | '\u{C0}'..='\u{1FFF}' | '\u{3040}'..='\u{D7FF}'
+}
+
+// Word processors leave no-break and narrow spaces in what's pasted from them.
+fn is_space(c: Char) -> Bool {
+  c.is_space() or c is '\u{A0}' | '\u{2000}'..='\u{200B}' | '\u{202F}' | '\u{FEFF}'
+}

@@ -1,0 +1,138 @@
+// A small pattern language, in which the walker's vocabulary is written.
+//
+//     turn|go   any one of these words        sharp?    a word that may be left out
+//     SIDE      left or right                 POINT     a point of the compass
+//     LENGTH    a figure and its unit         HEIGHT    the same, in metres or feet
+//     NUMBER    any figure                    DEGREES   a bearing from 0 to 360
+//     …         a few harmless words          END       no noun follows, as one does in "West Lane"
+import ../rules/compass { Point }
+import ../rules/lengths { Length }
+import ../rules/span { Said }
+import ./measures { read_length }
+import ./tokens { Token, span_of }
+
+const longest_gap = 6
+const not_nouns = """
+  for along alongside to toward towards up down uphill downhill through across on onto over under
+  and then until past from into at by beside between with following keeping heading climbing
+  descending passing again straight ahead further more gently steeply steadily as in where when
+  after back via north south east west northeast northwest southeast southwest n s e w ne nw se sw
+  northwards southwards eastwards westwards due
+  """
+
+pub type Piece =
+  | word(choices: List<Text>, is_optional: Bool)
+  | side
+  | point
+  | degrees
+  | length
+  | height
+  | number
+  | gap
+  | end
+
+pub fn compile(pattern: Str) -> List<Piece> {
+  pattern.words().list().map(piece => compile_piece(piece))
+}
+
+fn compile_piece(piece: Str) -> Piece {
+  match piece {
+    "SIDE" => :side
+    "POINT" => :point
+    "DEGREES" => :degrees
+    "LENGTH" => :length
+    "HEIGHT" => :height
+    "NUMBER" => :number
+    "…" => :gap
+    "END" => :end
+    else =>
+      :word(piece.trim_suffix("?").split('|').list().map(word => "{word}"), piece.ends_with("?"))
+  }
+}
+
+// How many tokens a pattern took, and what was in its slots.
+pub data Match {
+  size: Int = 0,
+  is_left: Bool = false,
+  point: Point? = none,
+  length: Said<Length>? = none,
+}
+
+// A gap never passes over one of the `telling_words`, so it can't hide an instruction.
+pub fn match_start(pattern: [Piece], tokens: [Token], telling_words: [Text]) -> Match? {
+  match_from(Match {}, pattern, tokens, telling_words)
+}
+
+fn match_from(
+  take so_far: Match,
+  pattern: [Piece],
+  tokens: [Token],
+  telling_words: [Text],
+) -> Match? {
+  var found = so_far
+  for at, piece in pattern {
+    if piece is not :gap {
+      found.size += try found.read(piece, tokens[found.size..])
+      continue
+    }
+
+    for _ in 0..=longest_gap {
+      if match_from(found, pattern[at + 1..], tokens, telling_words) is some(whole) { return whole }
+      skipped = try tokens.get(found.size)
+      if skipped.kind != :word or telling_words.has(skipped.text) { return none }
+      found.size += 1
+    }
+
+    return none
+  }
+
+  found
+}
+
+// Fills the piece's slot, if it has one, and returns how many tokens it takes.
+fn Match.read(edit self, piece: Piece, rest: [Token]) -> Int? {
+  next = rest.first() else return if piece is :end | :word(_, true) { 0 } else { none }
+  match piece {
+    :word(choices, _) if choices.has(next.text) => 1
+    :word(_, true) => 0
+    :number if next.kind == :number => 1
+    :end if next.kind != :word or next.is_among(not_nouns) => 0
+    :side if next.is_among("left right") => {
+      @is_left = next.text == "left"
+      1
+    }
+    :point | :degrees => {
+      (point, size) = try (if piece is :point { read_point(rest) } else { read_degrees(next) })
+      @point = point
+      size
+    }
+    :length | :height => {
+      (length, size) = try read_length(rest)
+      if piece is :height and length.unit is not (:metres | :feet) { return none }
+      @length = Said { value: length, words: span_of(rest[..size]) }
+      size
+    }
+    else => none
+  }
+}
+
+const run_together = Point.all.map(point => point.label.replace("-", ""))
+
+// Reads "north-east", "north east", "northeastwards" and "NE" alike.
+fn read_point(tokens: [Token]) -> (Point, Int)? {
+  var spelled = "", longest: (Point, Int)? = none
+  for at, token in tokens.first_items(3) {
+    spelled.add(token.text)
+    plain = spelled.trim_suffix("wards").trim_suffix("ward").trim_suffix("erly")
+    if run_together.find(plain) is some(index) { longest = (Point.all[index], at + 1) }
+  }
+
+  if longest is not none or not tokens[0].is_capitals { return longest }
+  letters = tokens[0].text.upper_ascii()
+  (try Point.all.first_where(point => point.letters == letters), 1)
+}
+
+fn read_degrees(token: Token) -> (Point, Int)? {
+  degrees = try token.text.to_int()
+  if 0 <= degrees <= 360 { (Point.north.turned((degrees * 16 + 180) / 360), 1) } else { none }
+}

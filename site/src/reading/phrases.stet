@@ -1,0 +1,30 @@
+// Finds the vocabulary's phrases in a sentence. The words between them are passed over.
+import ../rules/span { Span }
+import ./patterns { Match, match_start }
+import ./tokens { Token, span_of }
+import ./vocabulary { Meaning, rules, telling_words }
+
+pub data Phrase { meaning: Meaning, words: Span, slots: Match }
+
+pub fn find_phrases(tokens: [Token]) -> List<Phrase> {
+  var phrases = List<Phrase>(), at = 0
+  while at < tokens.size {
+    phrase = longest_phrase(tokens[at..])
+    at += phrase?.slots.size else 1
+    if phrase is some(found) and found.meaning != :harmless { phrases.push(found) }
+  }
+
+  phrases
+}
+
+fn longest_phrase(tokens: [Token]) -> Phrase? {
+  var longest: Phrase? = none
+  for rule in rules {
+    slots = match_start(rule.pattern, tokens, telling_words) else continue
+    if slots.size > (longest?.slots.size else 0) {
+      longest = Phrase { meaning: rule.meaning, words: span_of(tokens[..slots.size]), slots }
+    }
+  }
+
+  longest
+}

@@ -1,0 +1,277 @@
+// Every phrase that the walker knows, in the language of patterns.stet. The longest match wins, and
+// a tie goes to the rule that's written first.
+import ../rules/altimeter { Slope }
+import ../rules/compass { Turn }
+import ./patterns { Piece, compile }
+
+// What a figure that sums up the walk is a sum of.
+pub type Sum = whole_walk | so_far | ascent
+
+// Why a sentence couldn't be understood.
+pub type Doubt = nothing_known | loose_side | loose_point | loose_figure | choice
+
+pub type Meaning =
+  | turn(if_left: Turn, if_right: Turn)
+  | straight
+  | head        // "head north" sets off that way.
+  | facing      // "facing north" only describes.
+  | keep        // "continue north" says that the heading hasn't changed.
+  | bare_point  // "north", which is a heading only after a verb
+  | winding
+  | new_path  // "join the lane" may be a turn, but doesn't say which.
+  | back
+  | travel
+  | leg
+  | leg_before      // "after 200 m" is walked before the turn that it's attached to.
+  | bare_length     // "200 m", which is a leg only after a verb
+  | slope(Slope)    // "climb"
+  | sloping(Slope)  // "climbing", or "uphill"
+  | level
+  | height
+  | from_height
+  | to_height
+  | total(Sum)
+  | landmark
+  | scenery
+  | at
+  | from
+  | to
+  | then
+  | harmless  // "right of way" only looks like an instruction.
+  | puzzle(Doubt)
+
+pub data Rule { meaning: Meaning, pattern: List<Piece> }
+
+fn means(meaning: Meaning, patterns: List<Text>) -> List<Rule> {
+  patterns.map(pattern => Rule { meaning, pattern: compile(pattern) })
+}
+
+const turn = "turn|turns|turning"
+const bear = "bear|bears|bearing|veer|veers|veering|fork|forks|forking|branch|keep"
+const go = "go|goes|head|heads|walk|proceed|hike"
+const sharp = "sharp|sharply|hard"
+const slight = "half|slight|slightly|diagonally"
+const nth = "first|second|third|next"
+
+const turns = [
+  means(:turn(:left, :right), [
+    "{turn}|{go} immediately? SIDE",
+    "{turn} to the|your SIDE",
+    "{turn} 90 degrees|° to? the? SIDE",
+    "take|taking|make a|the|another {nth}? SIDE turn|turning?",
+    "take|taking … on|to the|your SIDE",
+    "immediately SIDE",
+  ]),
+  means(:turn(:half_left, :half_right), [
+    "{bear} {slight}|off? to? the? SIDE",
+    "{turn}|{go} {slight} SIDE",
+    "take|taking|make a {slight} SIDE turn?",
+    "take|taking the SIDE hand? fork|branch|path|track",
+  ]),
+  means(:turn(:sharp_left, :sharp_right), [
+    "{turn}|{bear}|{go} {sharp} SIDE",
+    "take|taking|make a {sharp} SIDE turn?",
+  ]),
+  means(:turn(:around, :around), [
+    "{turn} around|round|back END",
+    "double back",
+    "retrace|retracing your steps",
+    "make a u turn",
+  ]),
+  means(:straight, [
+    "{go}|keep|continue|carry on? straight on|ahead?",
+    "{go}|keep|continue ahead",
+    "straight on|ahead|across|over",
+  ]),
+].flatten()
+
+const headings = [
+  means(:head, [
+    "to? {go}|{turn}|{bear} back? due? POINT END",
+    "{go}|{turn}|{bear} to|towards the POINT END",
+    "set|sets|strike off|out due? POINT END",
+  ]),
+  means(:facing, [
+    "heading|facing|face|going|walking|leading|running due? POINT END",
+    "in a|an POINT direction",
+    "bearing of? DEGREES degrees|°",
+  ]),
+  means(:bare_point, ["due? POINT END"]),
+].flatten()
+
+const same_headings = means(:keep, [
+  "to? continue|continues|continuing|keep|carry on? heading|going|walking? due? POINT END",
+  "still|now heading|facing|going|walking due? POINT END",
+])
+
+const winds = "wind|winds|winding|zigzag|zigzags|zigzagging|zig|meander|meanders|meandering"
+  + "|twist|twists|twisting|twisty|snakes|snaking|weave|weaves|weaving|wander|wanders|windy"
+  + "|switchback|switchbacks|hairpin|hairpins|bends|bending|curve|curves|curving|swing|swings|loops"
+  + "|round|around|clockwise|anticlockwise|counterclockwise|circle|skirt|skirts"
+
+const joins = "take|taking|join|joins|joining|rejoin|leave|return|bear|veer|reverse|{turn}"
+
+const travels =
+  "{go}|walking|follow|follows|following|continue|continues|continuing|stroll|runs|leads"
+
+const paths = [
+  means(:winding, ["{winds}", "{winds} {sharp}|round? to? the? SIDE"]),
+  means(:new_path, [joins, "pick up", "change direction|course", "opposite|other way|direction"]),
+  means(:back, ["back"]),
+  means(:travel, [travels, "carry|stay|keep on|going|along", "set|sets off|out"]),
+  means(:leg, [
+    "for|and a? further|another? LENGTH END",
+    "further|another LENGTH",
+    "a distance of LENGTH",
+  ]),
+  means(:leg, [",|and after|in a? further|another? LENGTH"]),
+  means(:leg_before, ["after|in a? further|another? LENGTH", "LENGTH later"]),
+  means(:bare_length, ["LENGTH END"]),
+].flatten()
+
+const climb = "climb|climbs|ascend|ascends|ascent|rise|rises|gain"
+const descend = "descend|descends|descent|drop|drops"
+const climbing = "climbing|ascending|rising|gaining|uphill|upwards|up"
+const descending = "descending|dropping|downhill|downwards|down"
+const steeply = "steeply|gently|steadily|gradually|sharply|up|down"
+const tops = "summit|top|peak|col|cairn|tarn|point|hill|pillar"
+
+const heights = [
+  means(:slope(:up), [climb, "{climb} {steeply}? by|of|another? HEIGHT", "HEIGHT climb|ascent"]),
+  means(:slope(:down), [
+    descend,
+    "{descend}|lose {steeply}? by|of|another? HEIGHT",
+    "HEIGHT descent",
+  ]),
+  means(:sloping(:up), [
+    climbing,
+    "climbing|ascending|rising|gaining by? HEIGHT",
+    "HEIGHT of climbing|ascent",
+  ]),
+  means(:sloping(:down), [
+    descending,
+    "descending|dropping|losing by? HEIGHT",
+    "HEIGHT of descent",
+  ]),
+  means(:level, ["levels|flattens out|off", "level|flat"]),
+  means(:to_height, [
+    "to|reaching|reach HEIGHT END",
+    "to a|an height|altitude|elevation of HEIGHT",
+    "to HEIGHT above sea level",
+  ]),
+  means(:from_height, ["from HEIGHT"]),
+  means(:height, [
+    "at HEIGHT",
+    "height|altitude|elevation of|:|is? HEIGHT",
+    "HEIGHT above sea level",
+    "{tops} … ( HEIGHT )",
+    "start|starts|starting|begin|begins … ( HEIGHT )",
+  ]),
+].flatten()
+
+const outing = "walk|hike|route|loop|circuit|circular|ramble|trail|horseshoe"
+const equals = ":|-|–|=|of|is"
+
+const totals = [
+  means(:total(:whole_walk), [
+    "total? distance|length {equals}? LENGTH",
+    "total {equals}? LENGTH",
+    "LENGTH in total|all",
+    "LENGTH round trip",
+    "LENGTH long? circular|linear? {outing}",
+    "the|this whole? {outing} is|covers|totals LENGTH long?",
+  ]),
+  means(:total(:so_far), [
+    "have|you've now? walked|covered|come LENGTH",
+    "LENGTH so far",
+    "LENGTH from the start",
+  ]),
+  means(:total(:ascent), [
+    "total ascent|climb|climbing {equals}? HEIGHT",
+    "height|elevation? ascent|gain : HEIGHT",
+  ]),
+].flatten()
+
+const sights =
+  "keep|keeping|with|pass|passing|past|is|are|lies|stands|see|view|views|ignore|ignoring"
+
+const named =
+  "bank|side|shore|end|face|edge|corner|slope|slopes|ridge|lane|street|road|farm|gate|downs"
+
+const asides = [
+  means(:landmark, [
+    "cross|crosses|crossing|pass|passes|passing|reach|reaches|reaching|arrive|arriving|enter",
+    "start|starts|starting|begin|begins|finish|finishes|ends|meet|park|through",
+    "climb over? a|the stile|gate|fence|wall",
+    "go through|over|under|past",
+  ]),
+  means(:scenery, [
+    "view|views|enjoy|admire|see|notice|rest|stop|pause|lunch|picnic|beware|muddy|slippery",
+    "there is|are",
+    "look up|down|back|around|round?",
+    "take care",
+    "take a break|rest|breather",
+    "{sights} … on|to the|your SIDE",
+    "{sights} … to the POINT",
+  ]),
+  means(:at, ["at|where|when|after|beyond"]),
+  means(:from, ["from"]),
+  means(:to, [
+    "to|until|till|minutes|hour|while",
+    "as far as",
+    "NUMBER minutes|mins|min|hour|hours",
+  ]),
+  means(:then, ["then|;"]),
+  means(:harmless, [
+    "right|rights of way",
+    "wind farm|turbine|turbines",
+    "the|this|a|our walk|head|back",
+    "next|close to",
+    "POINT {named}",
+    "SIDE hand? side|edge|bank",
+    "keep to? the? SIDE of",
+    "LENGTH high|tall|wide|deep|away",
+    "NUMBER st|nd|rd|th|am|pm|steps",
+    "waypoint|route|number|built in? NUMBER",
+    "grid ref|reference .|:? POINT NUMBER NUMBER",
+    "grid ref|reference .|:? … NUMBER NUMBER",
+  ]),
+].flatten()
+
+const choices = "not|don't|never|cannot|can't|mustn't|shouldn't|without|avoid|ignore|ignoring"
+  + "|if|unless|or|either|alternatively|instead|otherwise|optional|optionally|rather"
+
+// Words that matter to the route, but that no rule above has made sense of. Guessing at them could
+// invent a contradiction, so the walker gives up on their sentence.
+const puzzles = [
+  means(:puzzle(:loose_side), ["SIDE"]),
+  means(:puzzle(:loose_point), ["the? POINT"]),
+  means(:puzzle(:choice), [choices]),
+  means(:puzzle(:loose_figure), [
+    "NUMBER",
+    "than? LENGTH",
+    "( HEIGHT )",
+    "LENGTH walk|hike to|along|brings|leads",
+    "third|thirds|fifth|eighth|tenth|tenths of",
+    "twenty|thirty|forty|fifty|sixty|seventy|eighty|ninety LENGTH",
+    "hundred|thousand|metres|meters|km|kilometres|kilometers|miles|yards",
+  ]),
+].flatten()
+
+pub const rules =
+  [turns, same_headings, headings, paths, heights, totals, asides, puzzles].flatten()
+
+pub const telling_words: List<Text> = [
+  "and|then|left|right|north|south|east|west",
+  winds,
+  joins,
+  travels,
+  climb,
+  descend,
+  climbing,
+  descending,
+  choices,
+].join("|")
+  .split('|')
+  .list()
+  .map(word => "{word}")

@@ -2,13 +2,8 @@
 // a tie goes to the rule that's written first.
 import ../rules/altimeter { Slope }
 import ../rules/compass { Turn }
+import ../rules/moves { Doubt, Sum }
 import ./patterns { Piece, compile }
-
-// What a figure that sums up the walk is a sum of.
-pub type Sum = whole_walk | so_far | ascent
-
-// Why a sentence couldn't be understood.
-pub type Doubt = nothing_known | loose_side | loose_point | loose_figure | choice
 
 pub type Meaning =
   | turn(if_left: Turn, if_right: Turn)
@@ -60,7 +55,7 @@ const turns = [
     "{turn} 90 degrees|° to? the? SIDE",
     "take|taking|make a|the|another {nth}? SIDE turn|turning?",
     "take|taking … on|to the|your SIDE",
-    "immediately SIDE",
+    "immediately|then SIDE",
   ]),
   means(:turn(:half_left, :half_right), [
     "{bear} {slight}|off? to? the? SIDE",
@@ -87,9 +82,9 @@ const turns = [
 
 const headings = [
   means(:head, [
-    "to? {go}|{turn}|{bear} back? due? POINT END",
+    "to? {go}|{turn}|{bear} back? due? POINT",
     "{go}|{turn}|{bear} to|towards the POINT END",
-    "set|sets|strike off|out due? POINT END",
+    "set|sets|strike off|out due? POINT",
   ]),
   means(:facing, [
     "heading|facing|face|going|walking|leading|running due? POINT END",
@@ -100,7 +95,7 @@ const headings = [
 ].flatten()
 
 const same_headings = means(:keep, [
-  "to? continue|continues|continuing|keep|carry on? heading|going|walking? due? POINT END",
+  "to? continue|continues|continuing|keep|carry on? heading|going|walking? due? POINT",
   "still|now heading|facing|going|walking due? POINT END",
 ])
 
@@ -121,7 +116,7 @@ const paths = [
   means(:travel, [travels, "carry|stay|keep on|going|along", "set|sets off|out"]),
   means(:leg, [
     "for|and a? further|another? LENGTH END",
-    "further|another LENGTH",
+    "for|further|another LENGTH",
     "a distance of LENGTH",
   ]),
   means(:leg, [",|and after|in a? further|another? LENGTH"]),
@@ -155,7 +150,7 @@ const heights = [
   ]),
   means(:level, ["levels|flattens out|off", "level|flat"]),
   means(:to_height, [
-    "to|reaching|reach HEIGHT END",
+    "to|reaching|reach HEIGHT",
     "to a|an height|altitude|elevation of HEIGHT",
     "to HEIGHT above sea level",
   ]),

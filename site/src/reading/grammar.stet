@@ -1,0 +1,175 @@
+// Puts a sentence's phrases together into moves. "Walk 500 m north" is one move, in which the
+// heading comes first, and "Walk 500 m and head north" is two.
+import ../rules/altimeter { Change, Slope }
+import ../rules/compass { Turn }
+import ../rules/lengths { Length }
+import ../rules/moves { Doubt, Move, Sense, Total }
+import ../rules/span { Said, Span }
+import ./phrases { Phrase }
+
+pub fn make_sense(phrases: [Phrase], sentence: Span) -> Sense {
+  var draft = Draft {}
+  for phrase in phrases {
+    draft.add(phrase) catch doubt { return :unclear(Said { value: doubt, words: phrase.words }) }
+  }
+
+  if find_empty_clause(phrases, sentence) is some(words) {
+    return :unclear(Said { value: Doubt.nothing_known, words })
+  }
+
+  draft.close()
+  :understood(draft.moves, draft.totals)
+}
+
+// Each "then" promises something more to do, which the walker has to have understood.
+fn find_empty_clause(phrases: [Phrase], sentence: Span) -> Span? {
+  weighty = phrases.filter(phrase => phrase.meaning is not (:at | :from | :to))
+  if weighty.is_empty() { return sentence }
+  for at, phrase in weighty {
+    if phrase.meaning != :then { continue }
+    next = weighty.get(at + 1) else return Span { start: phrase.words.start, end: sentence.end }
+    if next.meaning == :then { return phrase.words.through(next.words) }
+  }
+
+  none
+}
+
+// `move` is the one that's still being filled in. `is_after_from` is for "from the top at 500 m".
+data Draft {
+  moves: List<Move> = [],
+  totals: List<Total> = [],
+  move: Move = Move {},
+  is_after_from: Bool = false,
+}
+
+fn Draft.add(edit self, phrase: Phrase) {
+  match phrase.meaning {
+    :turn(if_left, if_right) =>
+      @add_turn(if phrase.slots.is_left { if_left } else { if_right }, phrase.words)
+    :straight => @add_straight(phrase.words)
+    :head | :keep | :facing | :bare_point => @add_heading(phrase)
+    :winding => @move.winding = @move.winding else phrase.words
+    :new_path => @add_new_path(phrase.words)
+    :back => @move.new_path = phrase.words
+    :travel => @add_travel(phrase.words)
+    :leg => @add_leg(length_in(phrase))
+    :leg_before => @add_leg_before(length_in(phrase))
+    :bare_length => @add_bare_length(length_in(phrase))
+    :slope(slope) | :sloping(slope) => @add_slope(slope, phrase)
+    :level => @move.is_level = true
+    :height if @is_after_from => @add_start_height(length_in(phrase))
+    :from_height => @add_start_height(length_in(phrase))
+    :height | :to_height => @add_height(length_in(phrase))
+    :total(sum) => @totals.push(Total { sum, figure: length_in(phrase) })
+    :landmark => @move.passes_landmark = true
+    :at => if not @move.is_steered() { @move.passes_landmark = true }
+    :to => if @move.goes_on() { @move.has_destination = true }
+    :then => @close()
+    :from | :scenery | :harmless => {}
+    :puzzle(doubt) => fail doubt
+  }
+
+  @is_after_from = phrase.meaning == :from
+}
+
+fn length_in(phrase: Phrase) -> Said<Length> {
+  phrase.slots.length else panic("its pattern has a length")
+}
+
+fn Draft.close(edit self) {
+  if @move != (Move {}) { @moves.push(replace(edit @move, Move {})) }
+}
+
+fn Draft.has_arrived(self) -> Bool {
+  @move.distance is not none or @move.height is not none or @move.has_destination
+}
+
+// Whether the walker has left the spot where the move began.
+fn Draft.has_left(self) -> Bool {
+  @has_arrived() or @move.passes_landmark or @move.winding is not none
+}
+
+// Whether the sentence has told the walker to go anywhere, and isn't just describing something.
+fn Draft.has_verb(self) -> Bool {
+  (@moves + [@move]).any(move => move.goes_on() or move.is_steered())
+}
+
+fn Draft.add_turn(edit self, turn: Turn, words: Span) {
+  if @has_left() or @move.is_steered() or @move.goes_on() { @close() }
+  @move.turn = Said { value: turn, words }
+}
+
+fn Draft.add_straight(edit self, words: Span) {
+  if not @move.is_steered() { @move.turn = Said { value: Turn.straight, words } }
+  @move.travel = @move.travel else words
+}
+
+fn Draft.add_heading(edit self, phrase: Phrase) {
+  if phrase.meaning == :bare_point and not @has_verb() { fail Doubt.loose_point }
+  is_order = phrase.meaning is :head | :keep
+  if @move.heading is not none or (is_order and @has_left()) { @close() }
+  @move.heading = Said {
+    value: phrase.slots.point else panic("its pattern has a point"),
+    words: phrase.words,
+  }
+
+  @move.is_continuing = phrase.meaning == :keep
+  if is_order { @add_travel(phrase.words) }
+}
+
+fn Draft.add_new_path(edit self, words: Span) {
+  if @has_left() or @move.heading is not none or @move.goes_on() { @close() }
+  @move.new_path = words
+  @add_travel(words)
+}
+
+fn Draft.add_travel(edit self, words: Span) {
+  if @has_arrived() { @close() }
+  @move.travel = @move.travel else words
+}
+
+fn Draft.add_leg(edit self, length: Said<Length>) {
+  if @move.distance is not none { @close() }
+  @move.distance = length
+}
+
+fn Draft.add_leg_before(edit self, length: Said<Length>) {
+  if @move.turn is not none and not @has_left() and @move.heading is none {
+    @moves.push(Move { distance: length })
+  } else {
+    @add_leg(length)
+  }
+}
+
+fn Draft.add_bare_length(edit self, length: Said<Length>) {
+  may_be_height = @move.change is not none and length.value.unit is :metres | :feet
+  if may_be_height or not @has_verb() or @move.distance is not none { fail Doubt.loose_figure }
+  @move.distance = length
+}
+
+// "Climb uphill, gaining 80 m" is one climb, though it's said three times.
+fn Draft.add_slope(edit self, slope: Slope, phrase: Phrase) {
+  amount = phrase.slots.length
+  is_next_order = phrase.meaning is :slope(_) and @move.height is not none
+  if edit @move.change is some(change) and change.slope.value == slope and not is_next_order {
+    if amount is none { return }
+    if change.amount is none {
+      change.amount = amount
+      return
+    }
+  }
+
+  if @move.change is not none or @move.height is not none { @close() }
+  @move.change = Change { slope: Said { value: slope, words: phrase.words }, amount }
+}
+
+fn Draft.add_start_height(edit self, height: Said<Length>) {
+  if @move.start_height is not none { @close() }
+  @move.start_height = height
+}
+
+fn Draft.add_height(edit self, height: Said<Length>) {
+  if @move.height is not none { @close() }
+  @move.height = height
+  if @move.goes_on() { @move.has_destination = true }
+}

@@ -1,0 +1,60 @@
+// Reads a whole route sheet.
+import ../rules/moves { Sense, Sentence, Total }
+import ./grammar { make_sense }
+import ./phrases { Phrase, find_phrases }
+import ./sentences { split_sentences }
+import ./tokens { Token, span_of }
+
+// A sentence that begins with one of these and a colon isn't addressed to the walker.
+const remark_labels = "note notes nb tip map maps time grade terrain parking refreshments leader"
+
+pub fn read_sheet(text: Str) -> List<Sentence> {
+  all = split_sentences(text)
+  List.filled_by(all.size, at => read_sentence(all[at], may_be_title: at == 0 and all.size > 1))
+}
+
+fn read_sentence(tokens: [Token], may_be_title: Bool = false) -> Sentence {
+  place = span_of(tokens)
+  if tokens is [label, colon, ..] and label.is_among(remark_labels) and colon.text == ":" {
+    return Sentence { place, sense: :understood([], []) }
+  }
+
+  phrases = find_phrases(tokens)
+  if may_be_title and reads_as_title(tokens, phrases) {
+    return Sentence { place, sense: :understood([], length_in_title(phrases)) }
+  }
+
+  Sentence { place, sense: make_sense(phrases, place) }
+}
+
+fn reads_as_title(tokens: [Token], phrases: [Phrase]) -> Bool {
+  has_stop = tokens[tokens.size - 1].is_among(". ! ?")
+  opens_with_verb = phrases is [first, ..]
+    and first.words.covers(tokens[0].place)
+    and first.meaning is :travel | :new_path | :slope(_)
+  not has_stop and not opens_with_verb and not phrases.any(is_instruction)
+}
+
+// "Round the Winding Lake" has phrases in it, but is still only a name.
+fn is_instruction(phrase: Phrase) -> Bool {
+  phrase.meaning is :turn(_, _)
+    | :straight
+    | :head
+    | :facing
+    | :keep
+    | :leg
+    | :leg_before
+    | :height
+    | :to_height
+    | :from_height
+    | :total(:ascent)
+}
+
+// A title such as "Bluebell Wood (5 km)" advertises the walk's length.
+fn length_in_title(phrases: [Phrase]) -> List<Total> {
+  phrases.filter_map(phrase => {
+    figure = try phrase.slots.length
+    is_length = phrase.meaning is :total(_) or figure.value.unit is :kilometres | :miles
+    if is_length { some(Total { sum: :whole_walk, figure }) } else { none }
+  })
+}

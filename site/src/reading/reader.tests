@@ -1,0 +1,74 @@
+import ../rules/moves { Move }
+
+fn outline(move: Move) -> Text {
+  [
+    move.start_height.map(height => "from {height.value.label()}"),
+    move.turn.map(turn => "{turn.value.name}"),
+    move.heading.map(heading => "{heading.value.letters}"),
+    move.winding.map(_ => "winds"),
+    move.distance.map(distance => distance.value.label()),
+    move.change.map(change => "{change.slope.value.name}"),
+    move.change?.amount.map(amount => "by {amount.value.label()}"),
+    move.height.map(height => "at {height.value.label()}"),
+  ]
+    .filter_map(part => part)
+    .join(" ")
+}
+
+// The moves of every sentence in order, or the words that weren't understood.
+fn reading(text: Str) -> Text {
+  parts = read_sheet(text).flat_map(sentence => match sentence.sense {
+    :understood(moves, totals) =>
+      moves.map(outline) + totals.map(total => "{total.sum.name} {total.figure.value.label()}")
+    :unclear(doubt) => ["?{doubt.words.quote(text)}"]
+  })
+
+  parts.filter(part => not part.is_empty()).join(", ")
+}
+
+test "moves come in the order that they're walked" {
+  (text, moves) = each(
+    ("Walk 500 m north.", "N 500 m"),
+    ("Walk 500 m and head north.", "500 m, N"),
+    ("After 200 m turn left and go east for 1 km.", "200 m, left E 1 km"),
+    ("Turn left after 200 m and go east for 1 km.", "200 m, left E 1 km"),
+    ("Turn left and after 200 m turn right.", "left 200 m, right"),
+    ("Turn left, then right.", "left, right"),
+    ("Heading north, bear right.", "N, half_right"),
+    ("Walk 500 m north and 300 m east.", "N 500 m, E 300 m"),
+    ("Follow the winding lane south for 1 km.", "S winds 1 km"),
+    ("After the zigzags, head south.", "winds, S"),
+  )
+  expect reading(text) == moves
+}
+
+test "heights are tied to the right end of their slope" {
+  (text, moves) = each(
+    ("Descend from the top at 500 m to the col at 300 m.", "from 500 m down at 300 m"),
+    ("Drop from 500 m to 300 m.", "from 500 m down at 300 m"),
+    ("At 500 m, descend to 300 m.", "at 500 m, down at 300 m"),
+    ("Climb uphill for 1 km, gaining 80 m.", "1 km up by 80 m"),
+    ("Climb 80 m to the summit (540 m).", "up by 80 m at 540 m"),
+    ("Climb to 300 m and climb another 50 m.", "up at 300 m, up by 50 m"),
+  )
+  expect reading(text) == moves
+}
+
+test "a sentence is given up on at the words that can't be placed" {
+  (text, words) = each(
+    ("Do not turn left.", "?not"),
+    ("If it's wet, go east.", "?If"),
+    ("The pub is 200 m north.", "?200 m"),
+    ("Walk to the gate (300 m).", "?(300 m)"),
+    ("Walk 2-3 km.", "?2"),
+    ("Go north, then wiggle about.", "?then wiggle about."),
+    ("Wiggle to the pond.", "?Wiggle to the pond."),
+  )
+  expect reading(text) == words
+}
+
+test "titles and remarks aren't walked" {
+  expect reading("Round the North Lake (5 km)\nGo east.") == "whole_walk 5 km, E"
+  expect reading("Walk 2 km\nGo east") == "2 km, E"
+  expect reading("Note: do not turn left. Total ascent: 300 m.") == "ascent 300 m"
+}

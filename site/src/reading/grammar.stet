@@ -134,7 +134,7 @@ fn Draft.add_leg(edit self, length: Said<Length>) {
 }
 
 fn Draft.add_leg_before(edit self, length: Said<Length>) {
-  if @move.turn is not none and not @has_left() and @move.heading is none {
+  if @move.is_steered() and not @has_left() {
     @moves.push(Move { distance: length })
   } else {
     @add_leg(length)

@@ -34,6 +34,7 @@ test "moves come in the order that they're walked" {
     ("Turn left after 200 m and go east for 1 km.", "200 m, left E 1 km"),
     ("Turn left and after 200 m turn right.", "left 200 m, right"),
     ("Turn left, then right.", "left, right"),
+    ("Head north after 200 m.", "200 m, N"),
     ("Heading north, bear right.", "N, half_right"),
     ("Walk 500 m north and 300 m east.", "N 500 m, E 300 m"),
     ("Follow the winding lane south for 1 km.", "S winds 1 km"),

@@ -1,0 +1,61 @@
+// Sends the walker through a whole sheet, and notes where it stands after each sentence.
+import ./compass { Point }
+import ./moves { Move, Sentence }
+import ./span { Span }
+import ./walker { Leg, Walker }
+
+pub data Stop { sentence: Sentence, facing: Point?, height: Int?, legs_walked: Size }
+
+pub data Walk { stops: List<Stop>, walker: Walker }
+
+pub fn follow(sentences: [Sentence]) -> Walk {
+  moves = sentences.flat_map(sentence => sentence.moves().list())
+  var walker = Walker(), stops = List<Stop>(), made = 0
+  for sentence in sentences {
+    if sentence.sense is :unclear(doubt) { walker.give_up(doubt) }
+    for move in sentence.moves() {
+      made += 1
+      walker.make(move, leg_words(move, moves[made..], sentence.place))
+    }
+
+    stops.push(Stop {
+      sentence,
+      facing: walker.bearings.facing(),
+      height: walker.altimeter.height(),
+      legs_walked: walker.legs.size,
+    })
+  }
+
+  Walk { stops, walker }
+}
+
+// The words that make a move a leg. "Head north" is an unmeasured leg if a turn comes next, but not
+// if "After 500 m" does, since that measures it.
+fn leg_words(move: Move, later: [Move], sentence: Span) -> Span? {
+  if move.distance is some(distance) { return distance.words }
+  going = move.travel else move.change?.slope.words else move.winding
+  if move.has_destination or move.change?.amount is not none { return going }
+  next = later.first_where(other => other.is_steered() or other.goes_on()) else return going
+  if going is not none {
+    turns = next.turn is some(turn) and turn.value != :straight
+    heads_off = next.heading is some(heading)
+      and not next.is_continuing
+      and heading.value != move.heading?.value
+    return if turns or heads_off { going } else { none }
+  }
+
+  // There's ground between two turns, unless they're made in one sentence.
+  (this_turn, next_turn) = (try move.turn, try next.turn)
+  if next_turn.value == :straight or sentence.covers(next_turn.words) {
+    none
+  } else {
+    this_turn.words
+  }
+}
+
+pub fn measured(legs: [Leg]) -> Int { legs.sum(leg => Int(leg.distance?.ticks else 0)) }
+
+// The sentence that a caret is in, or else the one before it.
+pub fn Walk.stop_at(self, caret: Int) -> Size {
+  @stops.find_last_where(stop => stop.sentence.place.start <= caret) else 0
+}

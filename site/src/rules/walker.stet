@@ -1,0 +1,122 @@
+// The walker, who follows one move at a time with a compass and an altimeter.
+import ./altimeter { Altimeter, HeightClash }
+import ./bearings { Bearings, HeadingClash }
+import ./compass { Point }
+import ./lengths { Length }
+import ./moves { Doubt, Move }
+import ./span { Said, Span }
+
+// Why the walker lost its bearings.
+pub type Loss = unclear(Doubt) | winding | new_path
+
+// A stretch of walking. On a winding one, `heading` is only the general drift.
+pub data Leg { words: Span, heading: Point?, distance: Length?, is_winding: Bool }
+
+pub type Walker {
+  pub readonly bearings: Bearings = Bearings(),
+  pub readonly altimeter: Altimeter = Altimeter(),
+  pub readonly legs: List<Leg> = [],
+  // The heights that are known, by how many legs had been walked.
+  pub readonly heights: Map<Int, Int> = Map(),
+  pub readonly heading_clashes: List<HeadingClash> = [],
+  pub readonly height_clashes: List<HeightClash> = [],
+  pub readonly losses: List<Said<Loss>> = [],
+  has_walked_slope: Bool = false,
+}
+
+pub fn Walker.new() -> Walker {
+  claim result.is_lost()
+
+  Walker {}
+}
+
+pub fn Walker.is_lost(self) -> Bool { @bearings.course is none }
+
+// A sentence that wasn't understood may have turned or climbed any way at all.
+pub fn Walker.give_up(edit self, doubt: Said<Doubt>) {
+  claim @is_lost() and @altimeter.height() is none
+  claim @losses == old @losses + [Said { value: Loss.unclear(doubt.value), words: doubt.words }]
+  claim @heading_clashes == old @heading_clashes and @height_clashes == old @height_clashes
+
+  @altimeter = Altimeter()
+  @lose_bearings(:unclear(doubt.value), doubt.words)
+}
+
+// `leg` has the words that make this move a stretch of walking, if it is one.
+pub fn Walker.make(edit self, move: Move, leg: Span?) {
+  // A lost walker judges no turns, and only a heading ends that.
+  claim if old @is_lost() { @heading_clashes == old @heading_clashes }
+  claim if old @is_lost() and move.heading is none { @is_lost() }
+  claim if move.heading is not none and move.winding is none { not @is_lost() }
+
+  // A path that winds leaves the walker lost, even if it's said to wind north, and it says so.
+  claim if move.winding is some(words) {
+    @is_lost() and @losses.last() == Said { value: Loss.winding, words }
+  }
+
+  // A clash blames this move's own heading, and cites the heading that was given before it.
+  claim @heading_clashes.size <= old @heading_clashes.size + 1
+  claim if @heading_clashes.get(old @heading_clashes.size) is some(clash) {
+    move.heading == clash.stated and (old @bearings.course)?.heading == clash.course.heading
+  }
+
+  @steer(move)
+  if move.goes_on() or move.passes_landmark { @bearings.walk_on() }
+  @cover_ground(move, leg)
+  if move.winding is some(words) { @lose_bearings(:winding, words) }
+}
+
+fn Walker.steer(edit self, move: Move) {
+  if move.new_path is some(words)
+      and not move.is_steered()
+      and move.winding is none
+      and not @is_lost() {
+    @lose_bearings(:new_path, words)
+  }
+
+  if move.turn is some(turn) { @bearings.turn(turn) }
+  heading = move.heading else return
+
+  // In "turn left after the zigzags, heading east", the winding comes before the turn.
+  if move.winding is some(words) and words.start < heading.words.start { @bearings.lose() }
+  if @bearings.head(heading, move.is_continuing) is some(clash) { @heading_clashes.push(clash) }
+}
+
+fn Walker.cover_ground(edit self, move: Move, leg: Span?) {
+  if move.start_height is some(height) { @arrive(height) }
+  if move.is_level { @altimeter.end_slope() }
+  if move.change is some(change) {
+    @altimeter.begin_slope(change)
+    @has_walked_slope = false
+  }
+
+  if leg is some(words) {
+    // A slope lasts for one leg.
+    if @has_walked_slope { @altimeter.end_slope() }
+    @has_walked_slope = true
+    @legs.push(Leg {
+      words,
+      heading: @bearings.facing(),
+      distance: move.distance?.value,
+      is_winding: move.winding is not none,
+    })
+
+    @note_height()
+  }
+
+  if move.height is some(height) { @arrive(height) }
+}
+
+fn Walker.arrive(edit self, height: Said<Length>) {
+  if @altimeter.arrive(height) is some(clash) { @height_clashes.push(clash) }
+  @note_height()
+}
+
+fn Walker.note_height(edit self) {
+  if @altimeter.height() is some(height) { @heights[@legs.size] = height }
+}
+
+fn Walker.lose_bearings(edit self, loss: Loss, words: Span) {
+  @bearings.lose()
+  @losses.push(Said { value: loss, words })
+}

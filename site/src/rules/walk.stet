@@ -1,6 +1,6 @@
 // Sends the walker through a whole sheet, and notes where it stands after each sentence.
 import ./compass { Point }
-import ./moves { Move, Sentence }
+import ./moves { Move, Sentence, Total }
 import ./span { Span }
 import ./walker { Leg, Walker }
 
@@ -59,3 +59,7 @@ pub fn measured(legs: [Leg]) -> Int { legs.sum(leg => Int(leg.distance?.ticks el
 pub fn Walk.stop_at(self, caret: Int) -> Size {
   @stops.find_last_where(stop => stop.sentence.place.start <= caret) else 0
 }
+
+pub fn Walk.moves(self) -> List<Move> { @stops.flat_map(stop => stop.sentence.moves().list()) }
+
+pub fn Walk.totals(self) -> List<Total> { @stops.flat_map(stop => stop.sentence.totals().list()) }

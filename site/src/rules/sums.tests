@@ -1,0 +1,35 @@
+import ../reading/reader { read_sheet }
+import ./walk { follow }
+
+fn verdicts(text: Str) -> List<Verdict> {
+  check_lengths(follow(read_sheet(text))).map(check => check.verdict)
+}
+
+fn understated(text: Str) -> List<Int> {
+  check_ascents(follow(read_sheet(text))).map(clash => clash.climbed / metre)
+}
+
+test "the advertised length is checked wherever it's written" {
+  expect verdicts("Distance: 5 km. Walk 2 km. Walk 2 km.") == [:too_short]
+  expect verdicts("Walk 2 km. Walk 4 km. That's 5 km in total.") == [:too_long]
+  expect verdicts("A 5 km walk. Walk 2 miles. Walk 1,800 m.") == [:adds_up]
+  expect verdicts("Distance: 5 km.").is_empty()
+}
+
+test "a shortfall isn't certain while some of the way is unmeasured or unclear" {
+  gap = each("Follow the lane to the inn.", "Wiggle a bit.")
+  expect verdicts("Distance: 5 km. Walk 2 km. {gap}") == [:unsure]
+}
+
+test "a distance so far counts only the legs before it" {
+  expect verdicts("Walk 2 km. You have now walked 2 km. Walk 3 km.") == [:adds_up]
+  expect verdicts("Walk 2 km. You have now walked 5 km. Walk 3 km. Wiggle.") == [:too_short]
+}
+
+test "an ascent is faulted only for being less than the climbs" {
+  climbs = "Start at 100 m. Climb to 300 m. Descend to 200 m. Climb 150 m."
+  expect understated("Ascent: 200 m. {climbs}") == [350]
+  expect understated("Ascent: {each(350, 900)} m. {climbs}").is_empty()
+  expect understated("Ascent: 100 m. Climb 80 m. Descend 30 m. Climb 70 m.") == [150]
+  expect understated("Ascent: 200 m. {climbs} Descend to 900 m.").is_empty()
+}

@@ -1,6 +1,6 @@
 // How high the walker is, and whether a new height can be believed.
 import ./lengths { Length, metre }
-import ./span { Said }
+import ./span { Said, Span }
 
 // Heights are read off contours, so a measured climb may miss by one of those.
 const contour = 10 * metre
@@ -17,6 +17,10 @@ pub data Change { slope: Said<Slope>, amount: Said<Length>? = none }
 
 pub fn Change.rise(self) -> Int {
   if @amount is some(amount) { @slope.value.sign * amount.value.ticks } else { 0 }
+}
+
+pub fn Change.places(self) -> List<Span> {
+  if @amount is some(amount) { [@slope.words, amount.words] } else { [@slope.words] }
 }
 
 // The last height that was given, and every climb and descent since.

@@ -1,0 +1,127 @@
+// Explains each contradiction, in the walker's voice and the author's words.
+import ../rules/altimeter { HeightClash }
+import ../rules/bearings { HeadingClash }
+import ../rules/compass { turn_between }
+import ../rules/lengths { Length }
+import ../rules/span { Said, Span }
+import ../rules/sums { AscentClash, LengthCheck }
+import ./note { Kind, Note, Wording, quoted }
+
+pub fn heading_note(clash: HeadingClash, text: Str) -> Note {
+  (course, stated) = (clash.course, clash.stated)
+  facing = course.facing()
+  turns = course.turns.map(turn => turn.words)
+  steps = ([course.heading.words] + turns).map(words => quoted(words, text)).join(", then ")
+  last_turn = if course.has_just_turned { course.turns.last() } else { none }
+  wording = Wording {
+    title: if last_turn is none {
+      "I wasn’t heading {stated.value.label}"
+    } else {
+      "That turn doesn’t lead {stated.value.label}"
+    },
+    reason: "After {steps}, I’m facing {facing.label}. But this says {quoted(stated.words, text)}.",
+    advice: if last_turn is some(turn) {
+      "Should it be “{turn_between(facing.turned(-turn.value.points), stated.value).label}”, or else “{facing.label}”?"
+    } else {
+      "Is “{turn_between(facing, stated.value).label}” missing, or should it be “{facing.label}”?"
+    },
+  }
+
+  var note = Note.between(:turn, wording, course.heading.words, stated.words)
+  if last_turn is some(turn) { note.suspects = [turn.words] }
+  note.evidence = turns
+  note.expected = facing
+  note
+}
+
+pub fn height_note(clash: HeightClash, text: Str) -> Note {
+  wording = match clash.fault {
+    :wrong_way => wrong_way(clash, text)
+    :miscounted => miscounted(clash, text)
+  }
+
+  var note = Note.between(:height, wording, clash.before.base.words, clash.stated.words)
+  note.suspects = clash.change.places()
+  note.evidence = clash.before.changes.flat_map(change => change.places())
+  note
+}
+
+fn wrong_way(clash: HeightClash, text: Str) -> Wording {
+  (slope, stated, began) = (clash.change.slope, clash.stated.value, clash.before.height())
+  (way, other_noun) = if slope.value == :down { ("higher", "climb") } else { ("lower", "descent") }
+  at = if clash.before.is_exact() { "at" } else { "no {way} than" }
+  Wording {
+    title: "This {slope.value.noun} ends {way} than it began",
+    reason: "I was {at} {stated.unit.write(began)} before {quoted(slope.words, text)}. "
+      + "But {quoted(clash.stated.words, text)} is {stated.unit.write((stated.ticks - began).abs())} {way}.",
+    advice: "Is one of the heights wrong, or is this really a {other_noun}?",
+  }
+}
+
+fn miscounted(clash: HeightClash, text: Str) -> Wording {
+  (after, stated) = (clash.before.after(clash.change), clash.stated.value)
+  steps = after.changes.map(
+    change => "{change.slope.value.name} {change.amount?.value.label() else "some way"}"
+  )
+  limit = if after.is_exact() {
+    ""
+  } else if stated.ticks > after.height() {
+    " at most"
+  } else {
+    " at least"
+  }
+
+  Wording {
+    title: "This {clash.change.slope.value.noun} doesn’t add up",
+    reason: "From {after.base.value.label()} I went {steps.join(", then ")}, which makes "
+      + "{stated.unit.write(after.height())}{limit}. But this says {quoted(clash.stated.words, text)}.",
+    advice: "One of those figures is out by {stated.unit.write((stated.ticks - after.height()).abs())}.",
+  }
+}
+
+pub fn length_note(check: LengthCheck, text: Str) -> Note? {
+  figure = check.total.figure
+  (unit, walked) = (figure.value.unit, check.legs.sum(leg => Int(leg.value.ticks)))
+  gap = unit.system.distance((walked - figure.value.ticks).abs())
+  sum = check.legs.map(leg => leg.value.label()).join(" + ")
+  reason = "I walked {sum}, which makes {unit.write(walked)}. But the sheet says {quoted(figure.words, text)}."
+  (kind, title, advice): (Kind, Text, Text) = match check.verdict {
+    :adds_up => return none
+    :too_long => (:length, "The legs run {gap} over", "Is a leg too long, or the total too small?")
+    :too_short =>
+      (:length, "The legs fall {gap} short", "Is a leg missing, or the total too large?")
+    :unsure => (
+      :doubt,
+      "I can’t account for {gap}",
+      "It may be in the {check.gaps.with_noun("stretch", "stretches")} that I couldn’t measure.",
+    )
+  }
+
+  total_note(kind, Wording { title, reason, advice }, figure.words, check.legs)
+}
+
+pub fn ascent_note(clash: AscentClash, text: Str) -> Note {
+  wording = Wording {
+    title: "There’s more climbing than advertised",
+    reason: "I climbed at least {clash.advertised.value.unit.write(clash.climbed)}. But the sheet says {quoted(clash.advertised.words, text)}.",
+    advice: "Does the total leave out one of the climbs?",
+  }
+
+  total_note(:height, wording, clash.advertised.words, clash.figures)
+}
+
+// A total may be written above its parts or below them. The disagreement comes to light at
+// whichever is last, and the total is highlighted either way.
+fn total_note(kind: Kind, wording: Wording, total: Span, parts: [Said<Length>]) -> Note {
+  last = parts.last()?.words else panic("a total is only checked against something")
+  is_above = total.start < last.start
+  var note = if is_above {
+    Note.between(kind, wording, total, last)
+  } else {
+    Note.between(kind, wording, last, total)
+  }
+
+  if is_above { note.suspects = [total] }
+  note.evidence = parts.map(part => part.words)
+  note
+}

@@ -4,6 +4,7 @@ import ../rules/lengths { System }
 import ../rules/sums { check_ascents, check_lengths }
 import ../rules/walk { Walk, follow }
 import ./clashes { ascent_note, heading_note, height_note, length_note }
+import ./doubts { doubt_notes }
 import ./note { Note }
 
 // The notes are in the order that the walker comes to them.
@@ -15,6 +16,7 @@ pub fn check(text: Str) -> Report {
     + walk.walker.height_clashes.map(clash => height_note(clash, text))
     + check_lengths(walk).filter_map(length => length_note(length, text))
     + check_ascents(walk).map(clash => ascent_note(clash, text))
+    + doubt_notes(walk, text)
 
   // Many sheets give distances in miles and heights in metres, so each follows its own first
   // figure.

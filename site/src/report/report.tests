@@ -53,3 +53,94 @@ test "a wrong total shows its sum, and cites whichever came first" {
   expect pointed_at("Walk 2 km. Walk 800 m. Total: 2 km.") == "800 m > 2 km"
   expect pointed_at("Ascent: 50 m. Climb 90 m.") == "50 m > 50 m|90 m"
 }
+
+test "the walker says where it lost its bearings, and where it finds them" {
+  expect wording("Head north. The lane winds east. Turn left. Head west.")
+    == "I’ve lost my bearings. "
+      + "After “winds” I could be facing any way at all. "
+      + "With no bearings, I judge no turns until “Head west”."
+  expect pointed_at("Head north. Use the gate on your left.") == " > left"
+  expect pointed_at("Walk 1 km. Turn left. Turn right.") == " > Turn left"
+}
+
+const scraps: List<Text> = [
+  "Head north", "continue west", "turn left", "bear right", "and go east", "south", "for 500 m",
+  "after 1 km", "Distance: 5 km", "Ascent: 10 m", "you have walked 9 km", "climb", "descend 40 m",
+  "to 300 m", "from 100 m", "at 200 m", "winds", "then", "join", "café 🥾", ".", ".", ".\n", ",",
+]
+
+test "whatever the jumble, each contradiction points at two separate runs of real words" (
+  picks: List<u8>,
+) {
+  text =
+    "Start at 250 m facing south. " + picks.map(pick => scraps[Int(pick) % scraps.size]).join(" ")
+  for note in check(text).notes {
+    for place in note.marks() + note.evidence { expect not place.quote(text).is_blank() }
+    if note.earlier is some(earlier) {
+      expect not earlier.quote(text).is_blank()
+      expect earlier.end <= note.words.start or note.words.end <= earlier.start
+    }
+  }
+}
+
+// A second walker, written from the README alone, in degrees and metres.
+type Way = north | east | south | west
+type Side = left | right
+
+type Step =
+  | head(Way)
+  | turn(Side)
+  | turn_and_go(Side, Way)
+  | climb_to(u8)
+  | descend_to(u8)
+  | wind
+  | mumble
+
+fn sentence_for(step: Step) -> Text {
+  match step {
+    :head(way) => "Head {way.name} for 100 m."
+    :turn(side) => "Turn {side.name} and walk 100 m."
+    :turn_and_go(side, way) => "At the café, turn {side.name} and go {way.name}."
+    :climb_to(height) => "Climb to {height} m."
+    :descend_to(height) => "Descend to {height} m."
+    :wind => "The path winds north."
+    :mumble => "Twas brillig."
+  }
+}
+
+data Model { degrees: Int? = none, height: u8? = none }
+
+// Takes the step, and returns whether it's a contradiction.
+fn Model.objects_to(edit self, step: Step) -> Bool {
+  if step is :turn(side) | :turn_and_go(side, _) {
+    @degrees = @degrees.map(degrees => (degrees + (if side == :left { 270 } else { 90 })) % 360)
+  }
+
+  is_wrong = match step {
+    :turn_and_go(_, way) => @degrees is some(degrees) and degrees != Int(way) * 90
+    :climb_to(end) => @height is some(start) and end < start
+    :descend_to(end) => @height is some(start) and end > start
+    else => false
+  }
+
+  match step {
+    :head(way) | :turn_and_go(_, way) => @degrees = Int(way) * 90
+    :climb_to(end) | :descend_to(end) => @height = end
+    :wind => @degrees = none
+    :mumble => (@degrees, @height) = (none, none)
+    :turn(_) => {}
+  }
+
+  is_wrong
+}
+
+test "the same sentences are faulted as by a plain model" (steps: List<Step>) {
+  var model = Model {}, expected = List<Int>()
+  for at, step in steps {
+    if model.objects_to(step) { expected.push(at) }
+  }
+
+  report = check(steps.map(sentence_for).join(" "))
+  faults = report.notes.filter(note => note.kind.is_contradiction)
+  expect faults.map(note => Int(report.walk.stop_at(note.words.start))) == expected
+}

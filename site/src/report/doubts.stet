@@ -1,0 +1,59 @@
+// The walker's admissions that it doesn't know which way it's facing.
+import ../rules/span { Span }
+import ../rules/walk { Walk }
+import ../rules/walker { Loss }
+import ./note { Note, Wording, quoted }
+
+pub fn doubt_notes(walk: Walk, text: Str) -> List<Note> {
+  moves = walk.moves()
+  headings = moves.filter(move => move.winding is none).filter_map(move => move.heading?.words)
+  var notes = walk.walker.losses.map(loss => {
+    (title, reason) = explain(loss.value, quoted(loss.words, text))
+    Note.doubt(
+      Wording { title, reason, advice: until_found(loss.words, headings, text) },
+      loss.words,
+    )
+  })
+
+  if moves.first_where(move => move.is_steered()) is some(first)
+      and first.heading is none
+      and first.turn is some(turn) {
+    wording = Wording {
+      title: "I have no heading yet",
+      reason: "I’m told {quoted(turn.words, text)} before I know which way I’m facing.",
+      advice: until_found(turn.words, headings, text),
+    }
+
+    notes.push(Note.doubt(wording, turn.words))
+  }
+
+  notes
+}
+
+fn explain(loss: Loss, words: Str) -> (Text, Text) {
+  puzzled = "I couldn’t follow this sentence"
+  match loss {
+    :winding => ("I’ve lost my bearings", "After {words} I could be facing any way at all.")
+    :new_path => ("I’ve lost my bearings", "{words} may be a turn, but doesn’t say which way.")
+    :unclear(:nothing_known) =>
+      (puzzled, "I know none of its phrases. If it’s only a remark, begin it with “Note:”.")
+    :unclear(:loose_side) => (puzzled, "I can’t tell whether {words} is a turn for me to take.")
+    :unclear(:loose_point) => (puzzled, "I can’t tell whether {words} is the way for me to go.")
+    :unclear(:loose_figure) => (
+      puzzled,
+      "I can’t tell what {words} measures. I know “for 300 m” as a distance and “at 300 m” as a height.",
+    )
+    :unclear(:choice) => (
+      puzzled,
+      "{words} leaves me unsure whether to do it. If it’s only a warning, begin it with “Note:”.",
+    )
+  }
+}
+
+fn until_found(lost_at: Span, headings: [Span], text: Str) -> Text {
+  if headings.first_where(heading => heading.start > lost_at.start) is some(heading) {
+    "With no bearings, I judge no turns until {quoted(heading, text)}."
+  } else {
+    "With no bearings, I judge no turns until you give me a heading, such as “head north”."
+  }
+}

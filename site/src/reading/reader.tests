@@ -33,6 +33,8 @@ test "moves come in the order that they're walked" {
     ("After 200 m turn left and go east for 1 km.", "200 m, left E 1 km"),
     ("Turn left after 200 m and go east for 1 km.", "200 m, left E 1 km"),
     ("Turn left and after 200 m turn right.", "left 200 m, right"),
+    ("Turn left through the gate and go east.", "left E"),
+    ("Walk north on a sinuous path.", "N winds"),
     ("Turn left, then right.", "left, right"),
     ("Head north after 200 m.", "200 m, N"),
     ("Heading north, bear right.", "N, half_right"),
@@ -61,6 +63,7 @@ test "a sentence is given up on at the words that can't be placed" {
     ("If it's wet, go east.", "?If"),
     ("The pub is 200 m north.", "?200 m"),
     ("Walk to the gate (300 m).", "?(300 m)"),
+    ("Slither through the gap.", "?Slither through the gap."),
     ("Walk 2-3 km.", "?2"),
     ("Go north, then wiggle about.", "?then wiggle about."),
     ("Wiggle to the pond.", "?Wiggle to the pond."),

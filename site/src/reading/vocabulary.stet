@@ -102,9 +102,10 @@ const same_headings = means(:keep, [
 const winds = "wind|winds|winding|zigzag|zigzags|zigzagging|zig|meander|meanders|meandering"
   + "|twist|twists|twisting|twisty|snakes|snaking|weave|weaves|weaving|wander|wanders|windy"
   + "|switchback|switchbacks|hairpin|hairpins|bends|bending|curve|curves|curving|swing|swings|loops"
-  + "|round|around|clockwise|anticlockwise|counterclockwise|circle|skirt|skirts"
+  + "|round|around|clockwise|anticlockwise|counterclockwise|circle|skirt|skirts|sinuous|serpentine|wiggly|wiggles"
 
-const joins = "take|taking|join|joins|joining|rejoin|leave|return|bear|veer|reverse|{turn}"
+const joins =
+  "take|taking|join|joins|joining|rejoin|leave|return|bear|veer|reverse|spin|detour|{turn}"
 
 const travels =
   "{go}|walking|follow|follows|following|continue|continues|continuing|stroll|runs|leads"
@@ -196,7 +197,7 @@ const named =
 const asides = [
   means(:landmark, [
     "cross|crosses|crossing|pass|passes|passing|reach|reaches|reaching|arrive|arriving|enter",
-    "start|starts|starting|begin|begins|finish|finishes|ends|meet|park|through",
+    "start|starts|starting|begin|begins|finish|finishes|ends|meet|park",
     "climb over? a|the stile|gate|fence|wall",
     "go through|over|under|past",
   ]),

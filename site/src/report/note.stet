@@ -38,5 +38,8 @@ pub fn Note.doubt(take wording: Wording, words: Span) -> Note {
 // The words that are highlighted whether or not the note is selected.
 pub fn Note.marks(self) -> List<Span> { @suspects + [@words] }
 
+// A place for the caret that selects this note.
+pub fn Note.start(self) -> Size { (@suspects.first() else @words).start }
+
 // The author's own words, on one line and in quotation marks.
 pub fn quoted(words: Span, text: Str) -> Text { "“{words.quote(text).words().list().join(" ")}”" }

@@ -1,8 +1,9 @@
 // Everything that the page shows about a sheet comes from this one function of its text.
 import ../reading/reader { read_sheet }
 import ../rules/lengths { System }
+import ../rules/span { Span }
 import ../rules/sums { check_ascents, check_lengths }
-import ../rules/walk { Walk, follow }
+import ../rules/walk { Stop, Walk, follow }
 import ./clashes { ascent_note, heading_note, height_note, length_note }
 import ./doubts { doubt_notes }
 import ./note { Note }
@@ -29,4 +30,17 @@ pub fn check(text: Str) -> Report {
     distances_in: distances.first()?.value.unit.system else :metric,
     heights_in: heights.first()?.value.unit.system else :metric,
   }
+}
+
+pub fn Report.stop_at(self, caret: Int) -> read Stop? { @walk.stops.get(@walk.stop_at(caret)) }
+
+pub fn Report.sentence_around(self, words: Span) -> Span {
+  @walk.stops[@walk.stop_at(words.start)].sentence.place
+}
+
+// The note whose highlight the caret is in, or else the first one in the caret's sentence.
+pub fn Report.note_at(self, caret: Int) -> Int? {
+  sentence = try @stop_at(caret)?.sentence.place
+  @notes.find_where(note => note.marks().any(words => words.touches(caret)))
+    else @notes.find_where(note => sentence.covers(note.words))
 }

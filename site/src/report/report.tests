@@ -74,7 +74,9 @@ test "whatever the jumble, each contradiction points at two separate runs of rea
 ) {
   text =
     "Start at 250 m facing south. " + picks.map(pick => scraps[Int(pick) % scraps.size]).join(" ")
-  for note in check(text).notes {
+  report = check(text)
+  for at, note in report.notes {
+    expect report.note_at(note.start()) == at
     for place in note.marks() + note.evidence { expect not place.quote(text).is_blank() }
     if note.earlier is some(earlier) {
       expect not earlier.quote(text).is_blank()

@@ -1,0 +1,15 @@
+// The sheet that's open, and the author's place in it.
+import ./report/report { check }
+import ./samples { samples }
+
+pub var text: Text = samples[0].text
+pub live report = check(@text)
+
+// The caret is the page's only selection. The walker stands at its sentence, and the note that it's
+// in is the selected one, so neither can be left behind when the text changes.
+pub var caret = 0
+pub live selected = @report.note_at(@caret)
+
+pub fn write(take typed: Text) { @text = typed }
+
+pub fn point_at(place: Int) { @caret = place }

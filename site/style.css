@@ -32,7 +32,7 @@ body { background: var(--desk) }
   border: 1px solid var(--rule);
   border-radius: 14px;
   box-shadow: 0 1px 3px #0001;
-  overflow: hidden;
+  overflow: clip;
 }
 
 .caption {

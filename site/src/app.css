@@ -41,3 +41,11 @@ main {
 }
 
 .scroller { flex: 1; display: flex; flex-direction: column; overflow-y: auto; scroll-padding-block: 2rem }
+
+.margin .scroller { display: block; padding: 0.8rem }
+
+/* editor.stet and notes.css go by this width too. */
+@media (min-width: 64rem) {
+  .app { height: 100dvh; min-height: 38rem }
+  main { min-height: 0; grid-template: minmax(0, 1fr) / minmax(0, 10fr) minmax(0, 7fr) minmax(0, 10fr) }
+}

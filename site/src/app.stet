@@ -1,5 +1,6 @@
 import icons { Icon }
 import ./views/editor { Editor }
+import ./views/notes { Notes, Peek }
 
 view Page() {
   <div class="app">
@@ -14,6 +15,10 @@ view Page() {
       <section class="panel directions" aria-label="Route sheet">
         <header><h2 class="caption">"Route sheet"</h2></header>
         <div class="scroller"><Editor/></div>
+        <Peek/>
+      </section>
+      <section class="panel margin" aria-label="Pip’s notes">
+        <div class="scroller"><Notes/></div>
       </section>
     </main>
   </div>

@@ -7,7 +7,7 @@ pub live report = check(@text)
 
 // The caret is the page's only selection. The walker stands at its sentence, and the note that it's
 // in is the selected one, so neither can be left behind when the text changes.
-pub var caret = 0
+pub var caret: Int = @report.notes.first()?.start() else 0
 pub live selected = @report.note_at(@caret)
 
 pub fn write(take typed: Text) { @text = typed }

@@ -44,3 +44,20 @@ pub fn Report.note_at(self, caret: Int) -> Int? {
   @notes.find_where(note => note.marks().any(words => words.touches(caret)))
     else @notes.find_where(note => sentence.covers(note.words))
 }
+
+pub fn Report.verdict(self) -> Text {
+  if @walk.stops.is_empty() { return "Nothing to walk yet." }
+  clashes = @notes.count(note => note.kind.is_contradiction)
+  doubts = @notes.size - clashes
+  found = if clashes == 0 {
+    "No contradictions"
+  } else {
+    clashes.with_noun("contradiction", "contradictions")
+  }
+
+  if doubts == 0 {
+    "{found} found."
+  } else {
+    "{found} found, and {doubts.with_noun("doubt", "doubts")}."
+  }
+}

@@ -3,13 +3,16 @@
 import browser
 import ../desk
 import ../report/highlights { Run, highlight }
+import ../rules/span
 
 pub view Editor() {
   live runs = highlight(desk.text, desk.report, desk.caret)
 
+  live first_underfoot = @runs.find_where(run => run.look.is_underfoot)
+
   <div class="page">
     <div class="backdrop" aria-hidden="true">
-      for at, run in @runs key at { <Words run={run}/> }
+      for at, run in @runs key at { <Words run={run} is_anchor={@first_underfoot == at}/> }
       // Without this, a last line that's empty would take up no room.
       "\n"
     </div>
@@ -30,10 +33,11 @@ pub view Editor() {
   </div>
 }
 
-view Words(run: Run) {
+view Words(run: Run, is_anchor: Bool) {
   look = run.look
 
   <span
+    id={if is_anchor { "underfoot" } else { none }}
     class="role-{look.role.name}"
     class.understood={look.is_understood and look.mark is none}
     class.underfoot={look.is_underfoot}
@@ -55,3 +59,24 @@ fn follow_caret() {
   field = find_field() else return
   desk.point_at(String.slice(field.value, 0, field.selection_start).size)
 }
+
+// Hands these words to the author, ready to be typed over.
+pub fn select(words: span.Span) {
+  field = find_field() else return
+  field.set_selection_range(
+    desk.text[..words.start].utf16_size(),
+    desk.text[..words.end].utf16_size(),
+  )
+  field.focus(prevent_scroll: true)
+  desk.point_at(words.start)
+  Window.scroll_into_view("underfoot")
+}
+
+// Moves the walker without taking the focus.
+pub fn go_to(place: Int) {
+  desk.point_at(place)
+  if is_beside_notes() { Window.scroll_into_view("underfoot") }
+}
+
+// Where the panels are stacked, scrolling to one would pull away the one that's in use.
+pub fn is_beside_notes() -> Bool { Window.matches_media("(min-width: 64rem)") }

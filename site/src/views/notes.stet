@@ -1,0 +1,78 @@
+// The walker's notes. The selected one opens to show the sentences behind it.
+import icons { Icon }
+import ../desk
+import ../report/note { Note, quoted }
+import ../rules/span { Span }
+import ./editor
+
+pub view Notes() {
+  task show_selected {
+    restart on desk.selected
+
+    if editor.is_beside_notes() { Window.scroll_into_view("selected-note") }
+  }
+
+  <p class="verdict" role="status">{desk.report.verdict()}</p>
+  <ol class="notes">
+    for at, note in desk.report.notes key at {
+      <Card note={note} number={at + 1} is_selected={desk.selected == at}/>
+    }
+  </ol>
+}
+
+view Card(note: Note, number: Int, is_selected: Bool) {
+  <li class="note kind-{note.kind.name}" id={if is_selected { "selected-note" } else { none }}>
+    <button class="plain" aria-expanded={is_selected} on.click={editor.go_to(note.start())}>
+      <span class="pin">"{number}"</span>
+      <span>
+        <strong>{note.wording.title}</strong>
+        if not is_selected {
+          <small>{note.marks().map(words => quoted(words, desk.text)).join(" … ")}</small>
+        }
+      </span>
+    </button>
+    if is_selected {
+      <div class="detail">
+        <p>{note.wording.reason}</p>
+        if note.earlier is some(earlier) { <Quote words={earlier} is_earlier={true}/> }
+        <Quote words={note.words} is_earlier={false}/>
+        <p class="advice">{note.wording.advice}</p>
+      </div>
+    }
+  </li>
+}
+
+// On a narrow screen the notes are out of sight, so the selected one peeps up under the text.
+pub view Peek() {
+  note = desk.report.notes[desk.selected else return]
+
+  <aside class="peek kind-{note.kind.name}">
+    <strong>{note.wording.title}</strong>
+    <p>{note.wording.reason}</p>
+    if note.earlier is some(earlier) { <Quote words={earlier} is_earlier={true}/> }
+  </aside>
+}
+
+view Quote(words: Span, is_earlier: Bool) {
+  sentence = desk.report.sentence_around(words)
+
+  <figure class.earlier={is_earlier}>
+    <figcaption>
+      <span class="caption">
+        if is_earlier { "Earlier" } else { "Here" }
+      </span>
+      <button
+        class="link"
+        aria-label="Edit {quoted(words, desk.text)}"
+        on.click={editor.select(words)}
+      >
+        <Icon name={icons.pencil}/>"Edit"
+      </button>
+    </figcaption>
+    <blockquote>
+      {desk.text[sentence.start..words.start]}
+      <mark>{words.quote(desk.text)}</mark>
+      {desk.text[words.end..sentence.end]}
+    </blockquote>
+  </figure>
+}

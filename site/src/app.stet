@@ -1,5 +1,6 @@
 import icons { Icon }
 import ./views/editor { Editor }
+import ./views/map { RouteMap }
 import ./views/notes { Notes, Peek }
 
 view Page() {
@@ -19,6 +20,9 @@ view Page() {
       </section>
       <section class="panel margin" aria-label="Pip’s notes">
         <div class="scroller"><Notes/></div>
+      </section>
+      <section class="panel" aria-label="The walk">
+        <RouteMap/>
       </section>
     </main>
   </div>

@@ -71,3 +71,35 @@ test "on a phone, the earlier sentence shows under the text" {
   expect tab.texts(css(".peek blockquote")) == ["Head north along Mill Lane for 900 m."]
   expect not tab.overflows_horizontally(css("html"))
 }
+
+// The paper has 256 units of height to spare, so 2 km north makes a kilometre 128 units.
+test "the sketch is to scale, and redraws when the wording is corrected" {
+  tab = open_tab("/")
+  tab.type("Directions", "Head north for 2 km. Turn left and walk 1 km east.")
+  expect trail(tab, 1) == "156.0,308.0 156.0,52.0" and trail(tab, 2) == "156.0,52.0 284.0,52.0"
+  expect tab.texts(css("#sketch .distance")) == ["2 km", "1 km"]
+  expect tab.texts(css(".expectation")) == ["W?"]
+  expect tab.attribute(css("#sketch .pin"), "transform") == "translate(156.0,52.0) translate(17 16)"
+
+  tab.type("Directions", "Head north for 2 km. Turn left and walk 1 km west.")
+  expect trail(tab, 1) == "284.0,308.0 284.0,52.0" and trail(tab, 2) == "284.0,52.0 156.0,52.0"
+  expect tab.count(css("#sketch .pin")) == 0
+}
+
+fn trail(tab: BrowserTab, leg: Int) -> Text? {
+  tab.attribute(css(".leg:nth-of-type({leg}) .trail"), "points")
+}
+
+test "the sketch shows which legs are guesses" {
+  tab = open_tab("/")
+  tab.type("Directions", "Go north for 1 km. Go east to the inn. The path winds south for 1 km.")
+  expect [".trail", ".trail.unmeasured", ".trail.adrift"].map(kind => tab.count(css(kind)))
+    == [3, 1, 1]
+  expect tab.texts(css(".key li")) == ["direction unknown", "distance unknown"]
+}
+
+test "a pin on the sketch opens its note" {
+  tab = open_tab("/")
+  tab.click(css("#sketch .kind-height .pin"))
+  expect tab.texts(css("#selected-note mark")) == ["410 m", "460 m"]
+}

@@ -1,5 +1,6 @@
 // The sheet that's open, and the author's place in it.
 import ./report/report { check }
+import ./rules/walk { Stop }
 import ./samples { samples }
 
 pub var text: Text = samples[0].text
@@ -8,6 +9,7 @@ pub live report = check(@text)
 // The caret is the page's only selection. The walker stands at its sentence, and the note that it's
 // in is the selected one, so neither can be left behind when the text changes.
 pub var caret: Int = @report.notes.first()?.start() else 0
+pub live stop: Stop? = @report.stop_at(@caret)
 pub live selected = @report.note_at(@caret)
 
 pub fn write(take typed: Text) { @text = typed }

@@ -45,6 +45,11 @@ pub fn Report.note_at(self, caret: Int) -> Int? {
     else @notes.find_where(note => sentence.covers(note.words))
 }
 
+// Where on the route a note belongs.
+pub fn Report.legs_before(self, note: Note) -> Size {
+  @walk.junctions.get(note.words) else @walk.stops[@walk.stop_at(note.words.start)].legs_walked
+}
+
 pub fn Report.verdict(self) -> Text {
   if @walk.stops.is_empty() { return "Nothing to walk yet." }
   clashes = @notes.count(note => note.kind.is_contradiction)

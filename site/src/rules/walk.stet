@@ -6,15 +6,17 @@ import ./walker { Leg, Walker }
 
 pub data Stop { sentence: Sentence, facing: Point?, height: Int?, legs_walked: Size }
 
-pub data Walk { stops: List<Stop>, walker: Walker }
+// `junctions` has how many legs had been walked when each heading was given.
+pub data Walk { stops: List<Stop>, walker: Walker, junctions: Map<Span, Size> }
 
 pub fn follow(sentences: [Sentence]) -> Walk {
   moves = sentences.flat_map(sentence => sentence.moves().list())
-  var walker = Walker(), stops = List<Stop>(), made = 0
+  var walker = Walker(), stops = List<Stop>(), junctions = Map<Span, Size>(), made = 0
   for sentence in sentences {
     if sentence.sense is :unclear(doubt) { walker.give_up(doubt) }
     for move in sentence.moves() {
       made += 1
+      if move.heading is some(heading) { junctions[heading.words] = walker.legs.size }
       walker.make(move, leg_words(move, moves[made..], sentence.place))
     }
 
@@ -26,7 +28,7 @@ pub fn follow(sentences: [Sentence]) -> Walk {
     })
   }
 
-  Walk { stops, walker }
+  Walk { stops, walker, junctions }
 }
 
 // The words that make a move a leg. "Head north" is an unmeasured leg if a turn comes next, but not

@@ -12,6 +12,8 @@ pub type Loss = unclear(Doubt) | winding | new_path
 // A stretch of walking. On a winding one, `heading` is only the general drift.
 pub data Leg { words: Span, heading: Point?, distance: Length?, is_winding: Bool }
 
+pub fn Leg.is_adrift(self) -> Bool { @heading is none or @is_winding }
+
 pub type Walker {
   pub readonly bearings: Bearings = Bearings(),
   pub readonly altimeter: Altimeter = Altimeter(),

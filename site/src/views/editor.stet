@@ -3,7 +3,7 @@
 import browser
 import ../desk
 import ../report/highlights { Run, highlight }
-import ../rules/span
+import ../rules/span { Span }
 
 pub view Editor() {
   live runs = highlight(desk.text, desk.report, desk.caret)
@@ -61,7 +61,7 @@ fn follow_caret() {
 }
 
 // Hands these words to the author, ready to be typed over.
-pub fn select(words: span.Span) {
+pub fn select(words: Span) {
   field = find_field() else return
   field.set_selection_range(
     desk.text[..words.start].utf16_size(),

@@ -5,7 +5,7 @@
 .note:hover { border-color: var(--ink) }
 #selected-note { border-color: var(--ink); box-shadow: 0 0 0 1px var(--ink) }
 
-.note > button { display: flex; align-items: start; gap: 0.6rem; width: 100%; padding: 0.6rem 0.7rem; text-align: start }
+.note > button { display: flex; align-items: start; justify-content: start; gap: 0.6rem; width: 100%; padding: 0.6rem 0.7rem; text-align: start }
 .note > button > span { min-width: 0 }
 strong { font-size: 0.92rem }
 small { display: block; overflow: hidden; color: var(--muted-foreground); text-overflow: ellipsis; white-space: nowrap }

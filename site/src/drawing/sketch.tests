@@ -1,0 +1,26 @@
+import ../report/report { check }
+import ../rules/compass { Point }
+
+fn sketch_of(text: Str) -> Sketch { lay_out(check(text).walk.walker.legs) }
+
+test "an unmeasured leg is half the average, and a lost one carries straight on" {
+  sketch = sketch_of("Go east for 2 km. Wiggle. Follow the lane to the inn.")
+  expect sketch.strokes.map(stroke => points(stroke.line()))
+    == ["52.0,180.0 276.0,180.0", "276.0,180.0 388.0,180.0"]
+  expect sketch.spot_after(0.5).pair() == "164.0,180.0"
+}
+
+test "every route stays on the paper" (legs: List<(Point, u16, Bool)>) {
+  sentences = legs.map(
+    ((
+      point,
+      metres,
+      winds,
+    )) => "Go {point.label} for {metres} m{if winds { ", winding" } else { "" }}."
+  )
+  sketch = sketch_of(sentences.join(" "))
+  expect sketch.strokes.size == legs.size
+  for spot in sketch.strokes.flat_map(stroke => stroke.line()) {
+    expect 0.0 < spot.x < width and 0.0 < spot.y < height
+  }
+}

@@ -1,0 +1,106 @@
+// The rough sketch of the route.
+import extra/zoomable { Zoomable }
+import ../desk
+import ../drawing/sketch { Sketch, Spot, Stroke, lay_out, points }
+import ../rules/compass { Point }
+import ./editor
+
+pub view RouteMap() {
+  live route = lay_out(desk.report.walk.walker.legs)
+
+  <div class="map">
+    <Zoomable label="Sketch of the route" fills={true}>
+      <svg
+        id="sketch"
+        viewBox="0 0 {sketch.width} {sketch.height}"
+        role="img"
+        aria-label="The route, with north at the top"
+      >
+        for at, spot in @route.clearings() key at {
+          <path
+            class="tree"
+            transform="translate({spot.pair()})"
+            d="M0 4V0M-6 0H6L2 -6H4L0 -14L-4 -6H-2Z"
+          />
+        }
+        for at, stroke in @route.strokes key at { <Trail stroke={stroke}/> }
+        for at, stroke in @route.strokes key at { <Waymark stroke={stroke}/> }
+        <circle class="start" transform="translate({@route.spot_after(0.0).pair()})" r="6"/>
+        <Pins route={@route}/>
+      </svg>
+    </Zoomable>
+    <span class="north" aria-hidden="true">"▲"<br/>"N"</span>
+    <ul class="key">
+      if @route.strokes.any(stroke => stroke.leg.is_adrift()) {
+        <li class="adrift">"direction unknown"</li>
+      }
+      if @route.strokes.any(stroke => stroke.leg.distance is none) { <li>"distance unknown"</li> }
+    </ul>
+  </div>
+}
+
+view Trail(stroke: Stroke) {
+  (leg, line) = (stroke.leg, points(stroke.line()))
+  is_current = desk.stop?.sentence.place.covers(leg.words) else false
+
+  <g class="leg" on.click={editor.go_to(leg.words.start)}>
+    <polyline class="verge" class.current={is_current} points={line}/>
+    <polyline
+      class="trail"
+      class.adrift={leg.is_adrift()}
+      class.unmeasured={leg.distance is none}
+      points={line}
+    />
+  </g>
+}
+
+// The dot at a leg's end, and its distance if there's room to write that along it.
+view Waymark(stroke: Stroke) {
+  <circle class="corner" transform="translate({stroke.along(1.0).pair()})" r="3"/>
+  if stroke.leg.distance is some(distance) and stroke.length > 42.0 {
+    slant = stroke.degrees.floor_mod(180.0) - 90.0
+    <text
+      class="distance"
+      transform="translate({stroke.along(0.5).pair()}) rotate({slant})"
+      y="-11"
+    >
+      {distance.label()}
+    </text>
+  }
+}
+
+view Pins(route: Sketch) {
+  corners = desk.report.notes.map(note => desk.report.legs_before(note))
+
+  for at, note in desk.report.notes key at {
+    spot = route.spot_after(F64(corners[at]))
+    is_selected = desk.selected == at
+    <g class="kind-{note.kind.name}">
+      if is_selected and note.expected is some(point) { <Expectation from={spot} point={point}/> }
+
+      // Pins at one corner stand in a row.
+      <g
+        class="pin"
+        class.selected={is_selected}
+        transform="translate({spot.pair()}) translate({17 + 21 * corners[..at].count(other => other == corners[at])} 16)"
+        on.click={editor.go_to(note.start())}
+      >
+        <circle r="9.5"/>
+        <text y="4">"{at + 1}"</text>
+      </g>
+    </g>
+  }
+}
+
+// An arrow the way that the walker thought it was going.
+view Expectation(from: Spot, point: Point) {
+  <g class="expectation">
+    <path
+      transform="translate({from.pair()}) rotate({point.degrees()})"
+      d="M0 -8V-48M-6 -40L0 -48L6 -40"
+    />
+    <text transform="translate({from.toward(point.degrees() - 28.0, 48.0).pair()})" y="4">
+      "{point.letters}?"
+    </text>
+  </g>
+}

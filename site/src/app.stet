@@ -1,4 +1,5 @@
 import icons { Icon }
+import ./views/dashboard { Controls, Gauges, Speech }
 import ./views/editor { Editor }
 import ./views/map { RouteMap }
 import ./views/notes { Notes, Peek }
@@ -22,7 +23,10 @@ view Page() {
         <div class="scroller"><Notes/></div>
       </section>
       <section class="panel" aria-label="The walk">
+        <Speech/>
         <RouteMap/>
+        <Gauges/>
+        <Controls/>
       </section>
     </main>
   </div>

@@ -1,4 +1,5 @@
 // The sheet that's open, and the author's place in it.
+import ./report/chatter { remark_at }
 import ./report/report { check }
 import ./rules/walk { Stop }
 import ./samples { samples }
@@ -11,7 +12,18 @@ pub live report = check(@text)
 pub var caret: Int = @report.notes.first()?.start() else 0
 pub live stop: Stop? = @report.stop_at(@caret)
 pub live selected = @report.note_at(@caret)
+pub live remark = remark_at(@report, @caret)
+
+pub var is_playing = false
 
 pub fn write(take typed: Text) { @text = typed }
 
-pub fn point_at(place: Int) { @caret = place }
+// The walker stops as soon as the author points anywhere.
+pub fn point_at(place: Int) {
+  @caret = place
+  pause()
+}
+
+pub fn play() { @is_playing = true }
+
+pub fn pause() { @is_playing = false }

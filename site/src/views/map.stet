@@ -3,7 +3,9 @@ import extra/zoomable { Zoomable }
 import ../desk
 import ../drawing/sketch { Sketch, Spot, Stroke, lay_out, points }
 import ../rules/compass { Point }
+import ../stride
 import ./editor
+import ./pip { Pip }
 
 pub view RouteMap() {
   live route = lay_out(desk.report.walk.walker.legs)
@@ -27,6 +29,13 @@ pub view RouteMap() {
         for at, stroke in @route.strokes key at { <Waymark stroke={stroke}/> }
         <circle class="start" transform="translate({@route.spot_after(0.0).pair()})" r="6"/>
         <Pins route={@route}/>
+        <g id="walker" transform="translate({@route.spot_after(stride.legs).pair()}) scale(0.85)">
+          <Pip
+            mood={desk.remark.mood}
+            is_walking={stride.is_walking}
+            faces_left={(desk.stop?.facing?.degrees() else 0.0) > 180.0}
+          />
+        </g>
       </svg>
     </Zoomable>
     <span class="north" aria-hidden="true">"▲"<br/>"N"</span>

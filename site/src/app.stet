@@ -1,6 +1,7 @@
 import icons { Icon }
 import ./views/dashboard { Controls, Gauges, Speech }
 import ./views/editor { Editor }
+import ./views/heights { Heights }
 import ./views/map { RouteMap }
 import ./views/notes { Notes, Peek }
 
@@ -25,6 +26,7 @@ view Page() {
       <section class="panel" aria-label="The walk">
         <Speech/>
         <RouteMap/>
+        <Heights/>
         <Gauges/>
         <Controls/>
       </section>

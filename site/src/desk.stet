@@ -1,4 +1,5 @@
 // The sheet that's open, and the author's place in it.
+import ./drawing/sketch { lay_out }
 import ./report/chatter { remark_at }
 import ./report/report { check }
 import ./rules/walk { Stop }
@@ -6,6 +7,7 @@ import ./samples { samples }
 
 pub var text: Text = samples[0].text
 pub live report = check(@text)
+pub live route = lay_out(@report.walk.walker.legs)
 
 // The caret is the page's only selection. The walker stands at its sentence, and the note that it's
 // in is the selected one, so neither can be left behind when the text changes.

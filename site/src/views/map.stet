@@ -1,15 +1,13 @@
 // The rough sketch of the route.
 import extra/zoomable { Zoomable }
 import ../desk
-import ../drawing/sketch { Sketch, Spot, Stroke, lay_out, points }
+import ../drawing/sketch { Spot, Stroke, points }
 import ../rules/compass { Point }
 import ../stride
 import ./editor
 import ./pip { Pip }
 
 pub view RouteMap() {
-  live route = lay_out(desk.report.walk.walker.legs)
-
   <div class="map">
     <Zoomable label="Sketch of the route" fills={true}>
       <svg
@@ -18,18 +16,21 @@ pub view RouteMap() {
         role="img"
         aria-label="The route, with north at the top"
       >
-        for at, spot in @route.clearings() key at {
+        for at, spot in desk.route.clearings() key at {
           <path
             class="tree"
             transform="translate({spot.pair()})"
             d="M0 4V0M-6 0H6L2 -6H4L0 -14L-4 -6H-2Z"
           />
         }
-        for at, stroke in @route.strokes key at { <Trail stroke={stroke}/> }
-        for at, stroke in @route.strokes key at { <Waymark stroke={stroke}/> }
-        <circle class="start" transform="translate({@route.spot_after(0.0).pair()})" r="6"/>
-        <Pins route={@route}/>
-        <g id="walker" transform="translate({@route.spot_after(stride.legs).pair()}) scale(0.85)">
+        for at, stroke in desk.route.strokes key at { <Trail stroke={stroke}/> }
+        for at, stroke in desk.route.strokes key at { <Waymark stroke={stroke}/> }
+        <circle class="start" transform="translate({desk.route.spot_after(0.0).pair()})" r="6"/>
+        <Pins/>
+        <g
+          id="walker"
+          transform="translate({desk.route.spot_after(stride.legs).pair()}) scale(0.85)"
+        >
           <Pip
             mood={desk.remark.mood}
             is_walking={stride.is_walking}
@@ -40,10 +41,12 @@ pub view RouteMap() {
     </Zoomable>
     <span class="north" aria-hidden="true">"▲"<br/>"N"</span>
     <ul class="key">
-      if @route.strokes.any(stroke => stroke.leg.is_adrift()) {
+      if desk.route.strokes.any(stroke => stroke.leg.is_adrift()) {
         <li class="adrift">"direction unknown"</li>
       }
-      if @route.strokes.any(stroke => stroke.leg.distance is none) { <li>"distance unknown"</li> }
+      if desk.route.strokes.any(stroke => stroke.leg.distance is none) {
+        <li>"distance unknown"</li>
+      }
     </ul>
   </div>
 }
@@ -78,11 +81,11 @@ view Waymark(stroke: Stroke) {
   }
 }
 
-view Pins(route: Sketch) {
+view Pins() {
   corners = desk.report.notes.map(note => desk.report.legs_before(note))
 
   for at, note in desk.report.notes key at {
-    spot = route.spot_after(F64(corners[at]))
+    spot = desk.route.spot_after(F64(corners[at]))
     is_selected = desk.selected == at
     <g class="kind-{note.kind.name}">
       if is_selected and note.expected is some(point) { <Expectation from={spot} point={point}/> }

@@ -1,9 +1,19 @@
 import icons { Icon }
+import widgets/dialog
+import widgets/toasts
+import ./desk
+import ./sheets
 import ./views/dashboard { Controls, Gauges, Speech }
 import ./views/editor { Editor }
 import ./views/heights { Heights }
 import ./views/map { RouteMap }
 import ./views/notes { Notes, Peek }
+import ./views/toolbar { SheetPicker, SheetTools }
+
+// The author's text changes only by what she types, or by a deletion that she has agreed to.
+claim never uses sheets.write except [editor.take_typing]
+claim before sheets.delete(_) { dialog.confirm returned true }
+claim never uses Storage.set except [sheets.write, sheets.delete, sheets.open]
 
 view Page() {
   <div class="app">
@@ -13,11 +23,13 @@ view Page() {
         <h1>"Trail Directions Checker"</h1>
         <p>"Paste in a route sheet. Pip walks it, and marks whatever disagrees."</p>
       </hgroup>
+      <SheetPicker/>
     </header>
     <main>
       <section class="panel directions" aria-label="Route sheet">
-        <header><h2 class="caption">"Route sheet"</h2></header>
-        <div class="scroller"><Editor/></div>
+        <header><h2 class="caption">"Route sheet"</h2><SheetTools/></header>
+        // Each sheet gets a new field, so that Undo can't bring back another one's text.
+        <div class="scroller" key={desk.times_opened}><Editor/></div>
         <Peek/>
       </section>
       <section class="panel margin" aria-label="Pip’s notes">
@@ -31,5 +43,7 @@ view Page() {
         <Controls/>
       </section>
     </main>
+    <dialog.ConfirmDialog/>
+    <toasts.ToastList/>
   </div>
 }

@@ -37,6 +37,14 @@ test "clicking a highlight shows the earlier words, even after text that isn't A
   expect tab.texts(css(".role-earlier")) == ["90 m"]
 }
 
+test "the arrow keys select a highlight too" {
+  tab = open_tab("/")
+  tab.type("Directions", "{wrong_turn} Rest.")
+  expect tab.count(css(".role-earlier")) == 0
+  for _ in 0..8 { tab.press("left") }
+  expect tab.texts(css(".role-earlier")) == ["Head north"]
+}
+
 test "choosing a note quotes both sentences, and changes no text" {
   tab = open_tab("/")
   tab.type("Directions", "{wrong_turn} The path winds.")

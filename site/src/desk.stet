@@ -1,24 +1,29 @@
-// The sheet that's open, and the author's place in it.
+// What the walker makes of the open sheet, and the author's place in it.
 import ./drawing/sketch { lay_out }
 import ./report/chatter { remark_at }
 import ./report/report { check }
 import ./rules/walk { Stop }
-import ./samples { samples }
+import ./sheets
 
-pub var text: Text = samples[0].text
+pub live text = sheets.text
 pub live report = check(@text)
 pub live route = lay_out(@report.walk.walker.legs)
 
 // The caret is the page's only selection. The walker stands at its sentence, and the note that it's
 // in is the selected one, so neither can be left behind when the text changes.
-pub var caret: Int = @report.notes.first()?.start() else 0
+pub var caret: Int = @report.first_note_start()
 pub live stop: Stop? = @report.stop_at(@caret)
 pub live selected = @report.note_at(@caret)
 pub live remark = remark_at(@report, @caret)
 
 pub var is_playing = false
+pub var times_opened = 0
 
-pub fn write(take typed: Text) { @text = typed }
+pub fn open(id: Str) {
+  sheets.open(id)
+  @times_opened += 1
+  point_at(@report.first_note_start())
+}
 
 // The walker stops as soon as the author points anywhere.
 pub fn point_at(place: Int) {

@@ -10,6 +10,12 @@ live goal = F64(desk.stop?.legs_walked else 0)
 pub var legs = 0.0
 pub live is_walking = @legs != @goal
 
+task start_over {
+  restart on desk.times_opened
+
+  @legs = 0.0
+}
+
 task catch_up {
   run while @is_walking
 

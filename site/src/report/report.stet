@@ -45,6 +45,8 @@ pub fn Report.note_at(self, caret: Int) -> Int? {
     else @notes.find_where(note => sentence.covers(note.words))
 }
 
+pub fn Report.first_note_start(self) -> Size { @notes.first()?.start() else 0 }
+
 // Where on the route a note belongs.
 pub fn Report.legs_before(self, note: Note) -> Size {
   @walk.junctions.get(note.words) else @walk.stops[@walk.stop_at(note.words.start)].legs_walked

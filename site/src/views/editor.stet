@@ -4,6 +4,7 @@ import browser
 import ../desk
 import ../report/highlights { Run, highlight }
 import ../rules/span { Span }
+import ../sheets
 
 pub view Editor() {
   live runs = highlight(desk.text, desk.report, desk.caret)
@@ -23,12 +24,9 @@ pub view Editor() {
       spellcheck="false"
       autocapitalize="off"
       value={desk.text}
-      on.input={
-        desk.write(value)
-        follow_caret()
-      }
-      on.click={follow_caret()}
-      on.keyup={follow_caret()}
+      on.input={take_typing(value)}
+      on.pointerup={follow_caret()}
+      on.mount={document.on_selectionchange(_ => if element.matches(":focus") { follow_caret() })}
     ></textarea>
   </div>
 }
@@ -48,6 +46,11 @@ view Words(run: Run, is_anchor: Bool) {
       {run.text}
     }
   </span>
+}
+
+pub fn take_typing(typed: Str) {
+  sheets.write(typed)
+  follow_caret()
 }
 
 fn find_field() -> HTMLTextAreaElement? {

@@ -1,4 +1,4 @@
-// The rough sketch of the route.
+// The rough sketch of the route. Clicking it is a shortcut for what the notes and the controls do.
 import extra/zoomable { Zoomable }
 import ../desk
 import ../drawing/sketch { Spot, Stroke, points }
@@ -55,7 +55,7 @@ view Trail(stroke: Stroke) {
   (leg, line) = (stroke.leg, points(stroke.line()))
   is_current = desk.stop?.sentence.place.covers(leg.words) else false
 
-  <g class="leg" on.click={editor.go_to(leg.words.start)}>
+  <g class="leg" role="presentation" on.click={editor.go_to(leg.words.start)}>
     <polyline class="verge" class.current={is_current} points={line}/>
     <polyline
       class="trail"
@@ -93,6 +93,7 @@ view Pins() {
       // Pins at one corner stand in a row.
       <g
         class="pin"
+        role="presentation"
         class.selected={is_selected}
         transform="translate({spot.pair()}) translate({17 + 21 * corners[..at].count(other => other == corners[at])} 16)"
         on.click={editor.go_to(note.start())}

@@ -1,0 +1,32 @@
+// Which sheet is open, and the saving of it. Nothing that's opened ever replaces another sheet.
+import page
+import storage
+import ./rules/shelf { Shelf }
+import ./samples { samples }
+
+const last_opened = "last-opened"
+
+live saved = storage.slot("sheets", Shelf {}, area: :unsent)
+
+// Each tab has its own, so that opening a sheet in one doesn't swap the text in another.
+pub var open_id: Text = Storage.get(:local, last_opened) else samples[0].id
+
+live sample = samples.first_where(other => other.id == @open_id)
+pub live is_sample = @sample is not none
+pub live own = @saved.value.sheets
+pub live text: Text = @sample?.text else @saved.value.text_of(@open_id)
+pub live has_failed = @saved.has_failed
+
+pub fn open(id: Str) {
+  @open_id = id
+  _ = Storage.set(:local, last_opened, id)
+}
+
+// Writing in a sample makes it a sheet of the author's own, and the sample stays as it was.
+pub fn write(typed: Str) {
+  if @is_sample { open(page.uuid()) }
+  id = @open_id
+  @saved.change(it => it.write(id, typed))
+}
+
+pub fn delete(id: Str) { @saved.change(it => it.write(id, "")) }

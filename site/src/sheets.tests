@@ -1,0 +1,66 @@
+import test_tabs { BrowserTab, css, open_tab, role }
+
+with test_tabs
+
+const mine = "  My walk 🥾\n\nHead  north.\tTurn left and go east.  \n"
+
+fn with_my_walk() -> BrowserTab {
+  tab = open_tab("/")
+  tab.click("New walk")
+  tab.paste("Directions", mine)
+  tab
+}
+
+fn pick(tab: BrowserTab, menu: Str, title: Str) {
+  tab.click(menu)
+  tab.click(role(:menuitemradio, title))
+}
+
+test "a sheet is kept and copied to the letter" {
+  tab = with_my_walk()
+  tab.reload()
+  expect tab.value("Directions") == mine and tab.is_visible("Saved in this browser")
+  tab.click("Copy")
+  expect tab.copied() == mine
+}
+
+test "writing over a sample loses neither the sample nor the writing" {
+  tab = open_tab("/")
+  tab.type("Directions", "Go west.")
+  pick(tab, "Samples", "Heron Crag and the Old Mill")
+  expect tab.value("Directions") == samples[0].text
+  tab.click("New walk")
+  tab.click("New walk")
+  expect tab.value("Directions") == "" and tab.is_focused("Directions")
+  tab.click("My walks")
+  expect tab.texts(role(:menuitemradio)) == ["Go west."]
+}
+
+test "a walk is deleted only after a yes" {
+  tab = with_my_walk()
+  tab.click("Delete this walk")
+  tab.click("Cancel")
+  expect tab.value("Directions") == mine and tab.is_visible("My walks")
+  tab.click("Delete this walk")
+  tab.click("Delete")
+  expect tab.value("Directions") == "" and not tab.is_visible("My walks")
+}
+
+test "typing isn't lost when storage is full" {
+  tab = with_my_walk()
+  tab.set_storage_full(true)
+  tab.type("Directions", "{mine}Go west.")
+  expect tab.value("Directions") == "{mine}Go west." and tab.is_visible("Not saved")
+}
+
+test "two tabs can work on different sheets at once" {
+  first = with_my_walk()
+  second = open_tab("/")
+  second.click("New walk")
+  second.type("Directions", "Go south.")
+  expect first.value("Directions") == mine
+  first.type("Directions", "Go west.")
+  expect second.value("Directions") == "Go south."
+  pick(first, "My walks", "Go south.")
+  expect first.texts(css(".understood")) == ["Go south"]
+}

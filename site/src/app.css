@@ -42,8 +42,6 @@ main {
 
 .scroller { flex: 1; display: flex; flex-direction: column; overflow-y: auto; scroll-padding-block: 2rem }
 
-.margin .scroller { display: block; padding: 0.8rem }
-
 /* editor.stet and notes.css go by this width too. */
 @media (min-width: 64rem) {
   .app { height: 100dvh; min-height: 38rem }

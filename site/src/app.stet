@@ -7,7 +7,8 @@ import ./views/dashboard { Controls, Gauges, Speech }
 import ./views/editor { Editor }
 import ./views/heights { Heights }
 import ./views/map { RouteMap }
-import ./views/notes { Notes, Peek }
+import ./views/margin { Margin }
+import ./views/notes { Peek }
 import ./views/toolbar { SheetPicker, SheetTools }
 
 // The author's text changes only by what she types, or by a deletion that she has agreed to.
@@ -32,8 +33,8 @@ view Page() {
         <div class="scroller" key={desk.times_opened}><Editor/></div>
         <Peek/>
       </section>
-      <section class="panel margin" aria-label="Pip’s notes">
-        <div class="scroller"><Notes/></div>
+      <section class="panel" aria-label="Notes and phrases">
+        <Margin/>
       </section>
       <section class="panel" aria-label="The walk">
         <Speech/>

@@ -111,3 +111,14 @@ test "a pin on the sketch opens its note" {
   tab.click(css("#sketch .kind-height .pin"))
   expect tab.texts(css("#selected-note mark")) == ["410 m", "460 m"]
 }
+
+test "a sentence can be tried in the phrasebook, and a highlight brings the notes back" {
+  tab = open_tab("/")
+  tab.click("See the phrases I know")
+  tab.type("Directions", wrong_turn)
+  tab.type("Try a sentence on Pip", "Veer left for a mile")
+  expect tab.texts(css(".trial .fact")) == ["bear left", "walk 1 mi"]
+  expect tab.value("Directions") == wrong_turn
+  click_highlight(tab, "go east")
+  expect tab.texts(css("#selected-note .earlier mark")) == ["Head north"]
+}

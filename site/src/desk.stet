@@ -17,7 +17,10 @@ pub live selected = @report.note_at(@caret)
 pub live remark = remark_at(@report, @caret)
 
 pub var is_playing = false
+
+// Views restart their tasks on these counts.
 pub var times_opened = 0
+pub var notes_picked = 0
 
 pub fn open(id: Str) {
   sheets.open(id)
@@ -29,6 +32,12 @@ pub fn open(id: Str) {
 pub fn point_at(place: Int) {
   @caret = place
   pause()
+}
+
+// Unlike a caret that's only passing as she types, a click on a note asks to see it.
+pub fn pick(place: Int) {
+  point_at(place)
+  if @selected is not none { @notes_picked += 1 }
 }
 
 pub fn play() { @is_playing = true }

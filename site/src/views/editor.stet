@@ -25,7 +25,10 @@ pub view Editor() {
       autocapitalize="off"
       value={desk.text}
       on.input={take_typing(value)}
-      on.pointerup={follow_caret()}
+      on.pointerup={
+        follow_caret()
+        desk.pick(desk.caret)
+      }
       on.mount={document.on_selectionchange(_ => if element.matches(":focus") { follow_caret() })}
     ></textarea>
   </div>
@@ -77,7 +80,7 @@ pub fn select(words: Span) {
 
 // Moves the walker without taking the focus.
 pub fn go_to(place: Int) {
-  desk.point_at(place)
+  desk.pick(place)
   if is_beside_notes() { Window.scroll_into_view("underfoot") }
 }
 

@@ -43,3 +43,7 @@ mark { padding: 0 0.1em; border-radius: 3px; background: var(--pen); color: inhe
 }
 
 @media (min-width: 64rem) { .peek { display: none } }
+
+footer { display: grid; gap: 0.4rem; margin: 1rem 0.2rem 0; font-size: 0.8rem; color: var(--muted-foreground) }
+footer p { margin: 0 }
+footer mark { margin-inline-end: 0.3rem; padding: 0.1rem 0.45rem; color: var(--foreground) }

@@ -1,11 +1,11 @@
 // The walker's notes. The selected one opens to show the sentences behind it.
 import icons { Icon }
 import ../desk
-import ../report/note { Note, quoted }
+import ../report/note { Kind, Note, quoted }
 import ../rules/span { Span }
 import ./editor
 
-pub view Notes() {
+pub view Notes(on.look_up) {
   task show_selected {
     restart on desk.selected
 
@@ -18,6 +18,15 @@ pub view Notes() {
       <Card note={note} number={at + 1} is_selected={desk.selected == at}/>
     }
   </ol>
+  <footer>
+    <p>
+      for kind in Kind.all { <mark class="kind-{kind.name}">{kind.name}</mark> }
+    </p>
+    <p>
+      "Click a highlight to see what it disagrees with. Dotted words are the ones I understood. "
+      <button class="link" on.click={on.look_up()}>"See the phrases I know"</button>
+    </p>
+  </footer>
 }
 
 view Card(note: Note, number: Int, is_selected: Bool) {

@@ -1,0 +1,124 @@
+// The guide to what the walker understands. Each example's meaning comes from the real reader, so
+// the guide can't promise more than that does.
+import ./reading/reader { read_sheet }
+import ./rules/moves { Move, Sum }
+
+pub data Topic { key title: Text, summary: Text, examples: List<Text> }
+
+pub const topics: List<Topic> = [
+  Topic {
+    title: "Headings",
+    summary: "Any of the 16 compass points. “Continue” and “still” say that I was going that way already, so I check them.",
+    examples: [
+      "Head north.",
+      "Follow the wall south-east.",
+      "Set off NNW.",
+      "Walk on a bearing of 270°.",
+      "Continue west.",
+    ],
+  },
+  Topic {
+    title: "Turns",
+    summary: "To bear or fork is 45°, to turn is 90°, and a sharp turn is 135°. I allow 45° either way.",
+    examples: [
+      "Turn left and go west.",
+      "Fork right.",
+      "Turn sharp left.",
+      "Take the second path on your right.",
+      "Go straight on.",
+      "Retrace your steps.",
+    ],
+  },
+  Topic {
+    title: "Distances",
+    summary: "Metres, kilometres, feet, yards or miles, in figures or in words.",
+    examples: [
+      "Walk for 800 m.",
+      "After 1.2 km, turn right.",
+      "Follow the lane for half a mile.",
+      "Go about three hundred yards.",
+    ],
+  },
+  Topic {
+    title: "Climbs and descents",
+    summary: "“At” and “to” give a height, and “for” gives a distance. I take the ground to be level unless I’m told otherwise.",
+    examples: [
+      "Start at 120 m.",
+      "Climb to 400 m.",
+      "Climb 400 m.",
+      "Climb for 400 m.",
+      "Drop from 900 ft to 650 ft.",
+      "Walk uphill for 1 km, gaining 80 m.",
+      "Reach the summit (540 m).",
+    ],
+  },
+  Topic {
+    title: "Totals",
+    summary: "I check these against my own sums, and allow for rounding. A length in the title counts too.",
+    examples: [
+      "Distance: 8 km",
+      "This is a 5-mile loop.",
+      "You have now walked 3 km.",
+      "Total ascent: 350 m",
+    ],
+  },
+  Topic {
+    title: "Scenery and remarks",
+    summary: "These don’t change my course. Begin any sentence with “Note:” and I’ll skip it.",
+    examples: [
+      "Cross the stile.",
+      "Pass the church on your left.",
+      "Keep the hedge on your right.",
+      "Enjoy the view.",
+      "Note: do not turn left here.",
+    ],
+  },
+  Topic {
+    title: "What gets me lost",
+    summary: "After any of these, I judge no turns until I’m given a new heading.",
+    examples: [
+      "The path winds north.",
+      "Zigzag uphill.",
+      "Walk round the lake.",
+      "Join the lane.",
+      "If it’s wet, turn left.",
+      "Potter about a bit.",
+    ],
+  },
+]
+
+pub const not_understood = "not understood"
+
+// What the walker takes from the text, as a few short facts.
+pub fn gist(text: Str) -> List<Text> {
+  facts = read_sheet(text).flat_map(sentence => match sentence.sense {
+    :unclear(_) => ["{not_understood}"]
+    :understood(moves, totals) => moves.flat_map(facts_of)
+      + totals.map(total => "{sum_label(total.sum)} {total.figure.value.label()}")
+  })
+
+  if facts.is_empty() { ["no change of course"] } else { facts }
+}
+
+table sum_label(sum: Sum) -> Str {
+  :whole_walk => "whole walk"
+  :so_far     => "so far"
+  :ascent     => "all climbs"
+}
+
+fn facts_of(move: Move) -> List<Text> {
+  is_lost = move.winding is not none or (move.new_path is not none and not move.is_steered())
+  [
+    move.start_height.map(height => "height {height.value.label()}"),
+    move.turn.map(turn => "{turn.value.label}"),
+    move.heading.map(
+      heading => "{if move.is_continuing { "still" } else { "face" }} {heading.value.label}"
+    ),
+    move.distance.map(distance => "walk {distance.value.label()}"),
+    move.change.map(
+      change => "{change.slope.value.name} {change.amount?.value.label() else "some way"}"
+    ),
+    move.height.map(height => "height {height.value.label()}"),
+    if is_lost { some("lose bearings") } else { none },
+  ].filter_map(fact => fact)
+}

@@ -1,0 +1,35 @@
+// The phrasebook, with a place to try a sentence away from the sheet.
+import ../phrasebook { gist, not_understood, topics }
+
+pub view Guide() {
+  var trial = ""
+
+  <div class="trial">
+    <label>
+      "Try a sentence on Pip"
+      <input placeholder="Bear left and climb to 300 m" value={edit @trial}/>
+    </label>
+    <div role="status">
+      if not @trial.is_blank() { <Gist text={@trial}/> }
+    </div>
+  </div>
+  for topic in topics {
+    <section>
+      <h3>{topic.title}</h3>
+      <p>{topic.summary}</p>
+      <ul>
+        for example in topic.examples {
+          <li><span class="example">{example}</span><Gist text={example}/></li>
+        }
+      </ul>
+    </section>
+  }
+}
+
+view Gist(text: Str) {
+  <span class="gist">
+    for at, fact in gist(text) key at {
+      <span class="fact" class.kind-doubt={fact == not_understood}>{fact}</span>
+    }
+  </span>
+}

@@ -64,7 +64,7 @@ pub const topics: List<Topic> = [
   },
   Topic {
     title: "Scenery and remarks",
-    summary: "These don’t change my course. Begin any sentence with “Note:” and I’ll skip it.",
+    summary: "These don’t change my course. Begin any sentence with “Note:” and I won’t walk it.",
     examples: [
       "Cross the stile.",
       "Pass the church on your left.",

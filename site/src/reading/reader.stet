@@ -1,5 +1,5 @@
 // Reads a whole route sheet.
-import ../rules/moves { Sense, Sentence, Total }
+import ../rules/moves { Move, Sense, Sentence, Total }
 import ./grammar { make_sense }
 import ./phrases { Phrase, find_phrases }
 import ./sentences { split_sentences }
@@ -14,17 +14,21 @@ pub fn read_sheet(text: Str) -> List<Sentence> {
 }
 
 fn read_sentence(tokens: [Token], may_be_title: Bool = false) -> Sentence {
-  place = span_of(tokens)
+  (place, phrases) = (span_of(tokens), find_phrases(tokens))
   if tokens is [label, colon, ..] and label.is_among(remark_labels) and colon.text == ":" {
-    return Sentence { place, sense: :understood([], []) }
+    return Sentence { place, sense: :understood(windings(phrases), []) }
   }
 
-  phrases = find_phrases(tokens)
   if may_be_title and reads_as_title(tokens, phrases) {
     return Sentence { place, sense: :understood([], length_in_title(phrases)) }
   }
 
   Sentence { place, sense: make_sense(phrases, place) }
+}
+
+// A path that's said to wind costs the walker its bearings, even in a remark.
+fn windings(phrases: [Phrase]) -> List<Move> {
+  phrases.filter(phrase => phrase.meaning == :winding).map(phrase => Move { winding: phrase.words })
 }
 
 fn reads_as_title(tokens: [Token], phrases: [Phrase]) -> Bool {

@@ -76,3 +76,12 @@ test "titles and remarks aren't walked" {
   expect reading("Walk 2 km\nGo east") == "2 km, E"
   expect reading("Note: do not turn left. Total ascent: 300 m.") == "ascent 300 m"
 }
+
+test "what's only beside the path isn't taken for the way to go" {
+  expect reading("Take the path with the wall on your left.") == ""
+  expect reading("Pass a track heading north.") == "?Pass a track heading north"
+  expect reading("Cross the field, heading north.") == "N"
+}
+
+expect reading("Note: the path winds here.") == "winds"
+expect reading("Note: expect strong winds all year round.") == ""

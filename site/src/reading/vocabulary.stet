@@ -221,6 +221,8 @@ const asides = [
   means(:harmless, [
     "right|rights of way",
     "wind farm|turbine|turbines",
+    "strong|high|cold wind|winds",
+    "year round",
     "the|this|a|our walk|head|back",
     "next|close to",
     "POINT {named}",
@@ -241,7 +243,10 @@ const choices = "not|don't|never|cannot|can't|mustn't|shouldn't|without|avoid|ig
 // invent a contradiction, so the walker gives up on their sentence.
 const puzzles = [
   means(:puzzle(:loose_side), ["SIDE"]),
-  means(:puzzle(:loose_point), ["the? POINT"]),
+  means(:puzzle(:loose_point), [
+    "the? POINT",
+    "pass|passing|cross|reach|meet … heading|going|leading|running POINT",
+  ]),
   means(:puzzle(:choice), [choices]),
   means(:puzzle(:loose_figure), [
     "NUMBER",
@@ -258,7 +263,7 @@ pub const rules =
   [turns, same_headings, headings, paths, heights, totals, asides, puzzles].flatten()
 
 pub const telling_words: List<Text> = [
-  "and|then|left|right|north|south|east|west",
+  "and|then|with|keeping|past|passing|care|left|right|north|south|east|west",
   winds,
   joins,
   travels,

@@ -35,8 +35,10 @@ fn explain(loss: Loss, words: Str) -> (Text, Text) {
   match loss {
     :winding => ("I’ve lost my bearings", "After {words} I could be facing any way at all.")
     :new_path => ("I’ve lost my bearings", "{words} may be a turn, but doesn’t say which way.")
-    :unclear(:nothing_known) =>
-      (puzzled, "I know none of its phrases. If it’s only a remark, begin it with “Note:”.")
+    :unclear(:nothing_known) => (
+      puzzled,
+      "I find no phrase that I know in these words. If it’s only a remark, begin it with “Note:”.",
+    )
     :unclear(:loose_side) => (puzzled, "I can’t tell whether {words} is a turn for me to take.")
     :unclear(:loose_point) => (puzzled, "I can’t tell whether {words} is the way for me to go.")
     :unclear(:loose_figure) => (

@@ -87,7 +87,7 @@ test "the sketch is to scale, and redraws when the wording is corrected" {
   expect trail(tab, 1) == "156.0,308.0 156.0,52.0" and trail(tab, 2) == "156.0,52.0 284.0,52.0"
   expect tab.texts(css("#sketch .distance")) == ["2 km", "1 km"]
   expect tab.texts(css(".expectation")) == ["W?"]
-  expect tab.attribute(css("#sketch .pin"), "transform") == "translate(156.0,52.0) translate(17 16)"
+  expect tab.attribute(css("#sketch .stalk"), "points")?.starts_with("156.0,52.0 ") == true
 
   tab.type("Directions", "Head north for 2 km. Turn left and walk 1 km west.")
   expect trail(tab, 1) == "284.0,308.0 284.0,52.0" and trail(tab, 2) == "284.0,52.0 156.0,52.0"

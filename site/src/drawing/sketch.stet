@@ -23,6 +23,9 @@ pub data Stroke { leg: Leg, from: Spot, degrees: F64, length: F64 }
 
 pub fn Stroke.along(self, share: F64) -> Spot { @from.toward(@degrees, @length * share) }
 
+// How far to turn writing so that it runs along the stroke, and is never upside down.
+pub fn Stroke.slant(self) -> F64 { @degrees.floor_mod(180.0) - 90.0 }
+
 pub fn Stroke.line(self) -> List<Spot> {
   if not @leg.is_winding { return [@from, @along(1.0)] }
   steps = 12 * (@length / 20.0).to_int_clamped(2, 40)
@@ -76,9 +79,17 @@ pub fn Sketch.spot_after(self, legs: F64) -> Spot {
   @strokes[at].along(min(1.0, legs - F64(at)))
 }
 
+// Spots all along the route, for other things to keep away from.
+pub fn Sketch.footprint(self) -> List<Spot> {
+  @strokes.flat_map(stroke => {
+    steps = (stroke.length / 8.0).to_int_clamped(1, 100)
+    List.filled_by(steps + 1, step => stroke.along(F64(step) / F64(steps)))
+  })
+}
+
 // Spots for a few trees, well clear of the route. They're only for decoration.
 pub fn Sketch.clearings(self) -> List<Spot> {
-  route = @strokes.flat_map(stroke => List.filled_by(9, step => stroke.along(F64(step) / 8.0)))
+  route = @footprint()
   scattered =
     List.filled_by(22, n => Spot { x: F64(20 + n * n * 37 % 400), y: F64(70 + n * 113 % 270) })
   scattered.filter(spot => route.all(other => spot.distance_to(other) > 52.0))

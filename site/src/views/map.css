@@ -28,6 +28,7 @@ polyline { fill: none }
 .start { fill: var(--trail); stroke: var(--paper); stroke-width: 2.5 }
 .distance { font: italic 13px var(--font-heading); pointer-events: none }
 
+.stalk { stroke: var(--ink); stroke-width: 1.2 }
 .pin circle { fill: var(--pen); stroke: var(--paper); stroke-width: 2 }
 .pin.selected circle { stroke: var(--ink) }
 .expectation path { fill: none; stroke: var(--ink); stroke-width: 2.5 }

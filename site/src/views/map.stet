@@ -1,6 +1,7 @@
 // The rough sketch of the route. Clicking it is a shortcut for what the notes and the controls do.
 import extra/zoomable { Zoomable }
 import ../desk
+import ../drawing/pins { place_pins }
 import ../drawing/sketch { Spot, Stroke, points }
 import ../rules/compass { Point }
 import ../stride
@@ -70,10 +71,9 @@ view Trail(stroke: Stroke) {
 view Waymark(stroke: Stroke) {
   <circle class="corner" transform="translate({stroke.along(1.0).pair()})" r="3"/>
   if stroke.leg.distance is some(distance) and stroke.length > 42.0 {
-    slant = stroke.degrees.floor_mod(180.0) - 90.0
     <text
       class="distance"
-      transform="translate({stroke.along(0.5).pair()}) rotate({slant})"
+      transform="translate({stroke.along(0.5).pair()}) rotate({stroke.slant()})"
       y="-11"
     >
       {distance.label()}
@@ -82,20 +82,21 @@ view Waymark(stroke: Stroke) {
 }
 
 view Pins() {
-  corners = desk.report.notes.map(note => desk.report.legs_before(note))
+  live corners = desk.report.notes.map(note => desk.report.legs_before(note))
+  live spots = place_pins(desk.route, @corners)
 
   for at, note in desk.report.notes key at {
-    spot = desk.route.spot_after(F64(corners[at]))
+    corner = desk.route.spot_after(F64(@corners[at]))
     is_selected = desk.selected == at
     <g class="kind-{note.kind.name}">
-      if is_selected and note.expected is some(point) { <Expectation from={spot} point={point}/> }
+      if is_selected and note.expected is some(point) { <Expectation from={corner} point={point}/> }
 
-      // Pins at one corner stand in a row.
+      <polyline class="stalk" points={points([corner, @spots[at]])}/>
       <g
         class="pin"
         role="presentation"
         class.selected={is_selected}
-        transform="translate({spot.pair()}) translate({17 + 21 * corners[..at].count(other => other == corners[at])} 16)"
+        transform="translate({@spots[at].pair()})"
         on.click={editor.go_to(note.start())}
       >
         <circle r="9.5"/>
@@ -112,7 +113,7 @@ view Expectation(from: Spot, point: Point) {
       transform="translate({from.pair()}) rotate({point.degrees()})"
       d="M0 -8V-48M-6 -40L0 -48L6 -40"
     />
-    <text transform="translate({from.toward(point.degrees() - 28.0, 48.0).pair()})" y="4">
+    <text transform="translate({from.toward(point.degrees() + 26.0, 44.0).pair()})" y="4">
       "{point.letters}?"
     </text>
   </g>

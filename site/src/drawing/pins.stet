@@ -1,0 +1,28 @@
+// Finds room on the sketch for the notes' pins.
+import ./sketch { Sketch, Spot }
+
+// A pin that's this far from everything else is clear of it.
+const elbow_room = 19.0
+
+// A spot for each pin, near the place that's reached after that many legs.
+pub fn place_pins(route: Sketch, corners: [Size]) -> List<Spot> {
+  var pins = List<Spot>()
+  drawn =
+    route.footprint() + route.strokes.map(stroke => stroke.along(0.5).toward(stroke.slant(), 15.0))
+  for legs in corners {
+    corner = route.spot_after(F64(legs))
+
+    // Pip may be standing there too.
+    walker = [corner.toward(0.0, 16.0), corner.toward(0.0, 34.0)]
+    near = (drawn + pins + walker).filter(spot => spot.distance_to(corner) < 60.0)
+    around = List.filled_by(24, n => corner.toward(F64(n) * 30.0, if n < 12 { 21.0 } else { 38.0 }))
+    clear = around.first_where(spot => clearance(spot, near) >= elbow_room)
+    pins.push(clear else around.max_by(spot => clearance(spot, near)) else corner)
+  }
+
+  pins
+}
+
+fn clearance(spot: Spot, others: [Spot]) -> F64 {
+  others.map(other => spot.distance_to(other)).min() else elbow_room
+}

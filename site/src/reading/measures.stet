@@ -6,11 +6,18 @@ const rough_words = "about around roughly approximately approx nearly almost som
 const number_words = "one two three four five six seven eight nine ten eleven twelve"
 const tens_words = "ten twenty thirty forty fifty sixty seventy eighty ninety"
 
+// Many rules ask for a length at every word, so it pays to turn most words away at once.
+const openers = "{rough_words} {number_words} {tens_words} just of a half quarter".words()
+  .list()
+  .map(word => "{word}")
+
 // Both are in thousandths. `grain` is what the last written digit is worth.
 data Figure { value: Int, grain: Int }
 
 // The length that `tokens` begin with, and how many of them it takes up.
 pub fn read_length(tokens: [Token]) -> (Length, Int)? {
+  first = try tokens.first()
+  if first.kind != :number and not openers.has(first.text) { return none }
   var rest = Cursor { tokens }
   length = try eat_length(edit rest)
   eat_conversion(edit rest, length)

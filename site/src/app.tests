@@ -122,3 +122,17 @@ test "a sentence can be tried in the phrasebook, and a highlight brings the note
   click_highlight(tab, "go east")
   expect tab.texts(css("#selected-note .earlier mark")) == ["Head north"]
 }
+
+test "the page says whether the length was right, wrong or missing" {
+  tab = open_tab("/")
+  legs = "Go north for 2 km. Go east for 900 m."
+  tab.type("Directions", legs)
+  expect tab.has_text(css(".on-length"), "no advertised length")
+  tab.type("Directions", "Distance: 3 km. {legs}")
+  expect tab.texts(css(".on-length"))
+    == ["The measured legs come to 2.9 km, which fits the advertised 3 km."]
+  tab.type("Directions", "Distance: 2 km. {legs}")
+  expect tab.count(css(".on-length")) == 0
+  expect tab.texts(css("#selected-note strong")) == ["The legs run 900 m over"]
+  expect tab.texts(css("#selected-note .earlier blockquote")) == ["Distance: 2 km."]
+}

@@ -3,7 +3,7 @@ import ../reading/reader { read_sheet }
 import ../rules/lengths { System }
 import ../rules/span { Span }
 import ../rules/sums { check_ascents, check_lengths }
-import ../rules/walk { Stop, Walk, follow }
+import ../rules/walk { Stop, Walk, follow, measured }
 import ./clashes { ascent_note, heading_note, height_note, length_note }
 import ./doubts { doubt_notes }
 import ./note { Note }
@@ -50,6 +50,17 @@ pub fn Report.first_note_start(self) -> Size { @notes.first()?.start() else 0 }
 // Where on the route a note belongs.
 pub fn Report.legs_before(self, note: Note) -> Size {
   @walk.junctions.get(note.words) else @walk.stops[@walk.stop_at(note.words.start)].legs_walked
+}
+
+// Silence about the length could mean that it's right or that it wasn't found, so this says which.
+pub fn Report.word_on_length(self) -> Text? {
+  walked = measured(@walk.walker.legs)
+  if walked == 0 { return none }
+  sum = "The measured legs come to {@distances_in.distance(walked)}"
+  whole = check_lengths(@walk).filter(length => length.total.sum == :whole_walk)
+  first = whole.first() else return "{sum}. I found no advertised length to check that against."
+  if whole.any(length => length.verdict != :adds_up) { return none }
+  "{sum}, which fits the advertised {first.total.figure.value.label()}."
 }
 
 pub fn Report.verdict(self) -> Text {

@@ -1,4 +1,5 @@
 .verdict { margin: 0 0 0.7rem; font: 600 1.05rem/1.3 var(--font-heading) }
+.on-length { margin: -0.4rem 0 0.7rem; font-size: 0.85rem; line-height: 1.4; color: var(--muted-foreground) }
 .notes { display: grid; grid-template-columns: minmax(0, 1fr); gap: 0.5rem; margin: 0; padding: 0; list-style: none }
 
 .note { border: 1px solid var(--rule); border-radius: 10px; scroll-margin: 0.8rem }

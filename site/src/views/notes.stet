@@ -13,6 +13,7 @@ pub view Notes(on.look_up) {
   }
 
   <p class="verdict" role="status">{desk.report.verdict()}</p>
+  if desk.report.word_on_length() is some(word) { <p class="on-length">{word}</p> }
   <ol class="notes">
     for at, note in desk.report.notes key at {
       <Card note={note} number={at + 1} is_selected={desk.selected == at}/>

@@ -21,6 +21,8 @@
 .kind-length { --pen: light-dark(#94dcff, #125a80); --ink: light-dark(#08689c, #8ed7ff) }
 .kind-doubt { --pen: light-dark(#e7defa, #453a63); --ink: light-dark(#6a4fb0, #c4b2f5) }
 
+/* This keeps the caret from hiding under the note that peeps up on a narrow screen. */
+html { scroll-padding-bottom: 11rem }
 body { background: var(--desk) }
 
 .panel {

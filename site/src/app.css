@@ -42,6 +42,14 @@ main {
 
 .scroller { flex: 1; display: flex; flex-direction: column; overflow-y: auto; scroll-padding-block: 2rem }
 
+@media (44rem <= width < 64rem) {
+  main { grid-template: auto 1fr / minmax(0, 1fr) minmax(0, 1fr) }
+  .directions { grid-row: span 2 }
+}
+
+/* Where the panels are stacked, the sketch comes next after the text. */
+@media (width < 64rem) { .margin { order: 1 } }
+
 /* editor.stet and notes.css go by this width too. */
 @media (min-width: 64rem) {
   .app { height: 100dvh; min-height: 38rem }

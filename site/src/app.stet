@@ -33,7 +33,7 @@ view Page() {
         <div class="scroller" key={desk.times_opened}><Editor/></div>
         <Peek/>
       </section>
-      <section class="panel" aria-label="Notes and phrases">
+      <section class="panel margin" aria-label="Notes and phrases">
         <Margin/>
       </section>
       <section class="panel" aria-label="The walk">

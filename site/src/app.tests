@@ -136,3 +136,10 @@ test "the page says whether the length was right, wrong or missing" {
   expect tab.texts(css("#selected-note strong")) == ["The legs run 900 m over"]
   expect tab.texts(css("#selected-note .earlier blockquote")) == ["Distance: 2 km."]
 }
+
+test "no run of clicks and keys breaks the page" {
+  set_time_limit(120s)
+  tab = open_tab("/")
+  tab.set_frame_rate(4)
+  tab.run_random_steps(60)
+}

@@ -10,6 +10,9 @@ pub data Stop { sentence: Sentence, facing: Point?, height: Int?, legs_walked: S
 pub data Walk { stops: List<Stop>, walker: Walker, junctions: Map<Span, Size> }
 
 pub fn follow(sentences: [Sentence]) -> Walk {
+  claim result.stops.map(stop => stop.sentence) == sentences
+  claim every stop in result.stops { is_honest(stop) }
+
   moves = sentences.flat_map(sentence => sentence.moves().list())
   var walker = Walker(), stops = List<Stop>(), junctions = Map<Span, Size>(), made = 0
   for sentence in sentences {
@@ -29,6 +32,11 @@ pub fn follow(sentences: [Sentence]) -> Walk {
   }
 
   Walk { stops, walker, junctions }
+}
+
+// After a sentence that wasn't understood, the walker claims no heading and no height.
+spec fn is_honest(stop: Stop) -> Bool {
+  stop.sentence.sense is not :unclear(_) or (stop.facing is none and stop.height is none)
 }
 
 // The words that make a move a leg. "Head north" is an unmeasured leg if a turn comes next, but not

@@ -14,13 +14,17 @@ pub fn place_pins(route: Sketch, corners: [Size]) -> List<Spot> {
 
     // Pip may be standing there too.
     walker = [corner.toward(0.0, 16.0), corner.toward(0.0, 34.0)]
-    near = (drawn + pins + walker).filter(spot => spot.distance_to(corner) < 60.0)
+    near = within_reach(drawn, corner) + within_reach(pins, corner) + walker
     around = List.filled_by(24, n => corner.toward(F64(n) * 30.0, if n < 12 { 21.0 } else { 38.0 }))
     clear = around.first_where(spot => clearance(spot, near) >= elbow_room)
     pins.push(clear else around.max_by(spot => clearance(spot, near)) else corner)
   }
 
   pins
+}
+
+fn within_reach(spots: [Spot], corner: Spot) -> List<Spot> {
+  spots.filter(spot => spot.distance_to(corner) < 60.0)
 }
 
 fn clearance(spot: Spot, others: [Spot]) -> F64 {

@@ -10,6 +10,12 @@ test "an unmeasured leg is half the average, and a lost one carries straight on"
   expect sketch.spot_after(0.5).pair() == "164.0,180.0"
 }
 
+test "a sheet with no headings still gets the shape of its turns" {
+  sketch = sketch_of("Walk 1 km. Turn left and walk 1 km. Walk 1 km. Bear right for 1 km.")
+  expect sketch.strokes.map(stroke => stroke.degrees.floor_mod(360.0)) == [90.0, 0.0, 0.0, 45.0]
+  expect sketch.strokes.all(stroke => stroke.leg.is_adrift())
+}
+
 test "every route stays on the paper" (legs: List<(Point, u16, Bool)>) {
   sentences = legs.map(
     ((

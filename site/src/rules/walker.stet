@@ -9,8 +9,9 @@ import ./span { Said, Span }
 // Why the walker lost its bearings.
 pub type Loss = unclear(Doubt) | winding | new_path
 
-// A stretch of walking. On a winding one, `heading` is only the general drift.
-pub data Leg { words: Span, heading: Point?, distance: Length?, is_winding: Bool }
+// A stretch of walking. On a winding one, `heading` is only the general drift. `swing` is how
+// many points the walker turned before it, which even a lost walker knows.
+pub data Leg { words: Span, heading: Point?, swing: Int, distance: Length?, is_winding: Bool }
 
 pub fn Leg.is_adrift(self) -> Bool { @heading is none or @is_winding }
 
@@ -24,6 +25,7 @@ pub type Walker {
   pub readonly height_clashes: List<HeightClash> = [],
   pub readonly losses: List<Said<Loss>> = [],
   has_walked_slope: Bool = false,
+  swing: Int = 0,
 }
 
 pub fn Walker.new() -> Walker {
@@ -76,7 +78,11 @@ fn Walker.steer(edit self, move: Move) {
     @lose_bearings(:new_path, words)
   }
 
-  if move.turn is some(turn) { @bearings.turn(turn) }
+  if move.turn is some(turn) {
+    @bearings.turn(turn)
+    @swing += turn.value.points
+  }
+
   heading = move.heading else return
 
   // In "turn left after the zigzags, heading east", the winding comes before the turn.
@@ -99,6 +105,7 @@ fn Walker.cover_ground(edit self, move: Move, leg: Span?) {
     @legs.push(Leg {
       words,
       heading: @bearings.facing(),
+      swing: replace(edit @swing, 0),
       distance: move.distance?.value,
       is_winding: move.winding is not none,
     })

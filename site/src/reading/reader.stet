@@ -36,7 +36,10 @@ fn reads_as_title(tokens: [Token], phrases: [Phrase]) -> Bool {
   opens_with_verb = phrases is [first, ..]
     and first.words.covers(tokens[0].place)
     and first.meaning is :travel | :new_path | :slope(_)
-  not has_stop and not opens_with_verb and not phrases.any(is_instruction)
+
+  // "Walk 14: The Downs" only seems to open with a verb.
+  is_numbered = tokens.first_items(4).map(token => token.kind) == [:word, :number, :mark, :word]
+  not has_stop and (is_numbered or not opens_with_verb) and not phrases.any(is_instruction)
 }
 
 // "Round the Winding Lake" has phrases in it, but is still only a name.

@@ -73,6 +73,7 @@ test "a sentence is given up on at the words that can't be placed" {
 
 test "titles and remarks aren't walked" {
   expect reading("Round the North Lake (5 km)\nGo east.") == "whole_walk 5 km, E"
+  expect reading("Walk 14: The Downs – 6½ miles (10.5 km)\nGo east.") == "whole_walk 6.5 mi, E"
   expect reading("Walk 2 km\nGo east") == "2 km, E"
   expect reading("Note: do not turn left. Total ascent: 300 m.") == "ascent 300 m"
 }

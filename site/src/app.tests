@@ -87,6 +87,8 @@ test "the sketch is to scale, and redraws when the wording is corrected" {
   expect trail(tab, 1) == "156.0,308.0 156.0,52.0" and trail(tab, 2) == "156.0,52.0 284.0,52.0"
   expect tab.texts(css("#sketch .distance")) == ["2 km", "1 km"]
   expect tab.texts(css(".expectation")) == ["W?"]
+  expect tab.attribute(css(".expectation path"), "transform") == "translate(156.0,52.0) rotate(270)"
+  expect tab.attribute(css(".needle path"), "transform") == "rotate(90)"
   expect tab.attribute(css("#sketch .stalk"), "points")?.starts_with("156.0,52.0 ") == true
 
   tab.type("Directions", "Head north for 2 km. Turn left and walk 1 km west.")
@@ -110,6 +112,7 @@ test "a pin on the sketch opens its note" {
   tab = open_tab("/")
   tab.click(css("#sketch .kind-height .pin"))
   expect tab.texts(css("#selected-note mark")) == ["410 m", "460 m"]
+  expect tab.texts(css(".kind-height .pin")) == ["2", "2"]
 }
 
 test "a sentence can be tried in the phrasebook, and a highlight brings the notes back" {

@@ -64,3 +64,14 @@ test "two tabs can work on different sheets at once" {
   pick(first, "My walks", "Go south.")
   expect first.texts(css(".understood")) == ["Go south"]
 }
+
+test "Undo takes back her own typing, but never reaches into another sheet" {
+  tab = with_my_walk()
+  tab.press("backspace")
+  tab.press("ctrl+z")
+  expect tab.value("Directions") == mine
+  tab.press("backspace")
+  tab.click("New walk")
+  tab.press("ctrl+z")
+  expect tab.value("Directions") == ""
+}

@@ -223,6 +223,7 @@ const asides = [
     "wind farm|turbine|turbines",
     "strong|high|cold wind|winds",
     "year round",
+    "sea level",
     "the|this|a|our walk|head|back",
     "next|close to",
     "POINT {named}",

@@ -54,6 +54,12 @@ test "a wrong total shows its sum, and cites whichever came first" {
   expect pointed_at("Ascent: 50 m. Climb 90 m.") == "50 m > 50 m|90 m"
 }
 
+test "a shortfall that unmeasured legs might make up is only a doubt" {
+  text = "Distance: 5 km. Walk 2 km. Follow the lane to the inn."
+  expect check(text).verdict() == "No contradictions found, and 1 doubt."
+  expect only_note(text).wording.title == "I can’t account for 3 km"
+}
+
 test "the walker says where it lost its bearings, and where it finds them" {
   expect wording("Head north. The lane winds east. Turn left. Head west.")
     == "I’ve lost my bearings. "

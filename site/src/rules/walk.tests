@@ -39,6 +39,8 @@ test "a height is judged against the slope that leads to it" {
   (rest, words) = each(
     ("Descend to 300 m.", "300 m"),
     ("Descend to 300 ft.", ""),
+    ("Descend for 1 km. The path levels out. The farm is at 250 m.", ""),
+    ("Descend for 1 km. The ford is at 250 m above sea level.", "250 m"),
     ("Descend steeply. After 1 km reach the ford at 250 m.", "250 m"),
     ("Descend for 1 km. The ford is at 250 m.", "250 m"),
     ("Descend for 1 km. Walk 3 km to the farm at 250 m.", ""),

@@ -27,8 +27,8 @@ The proofs begin once a sentence has been read. **Reading English is only tested
 - Tested: which sentences count as unclear or winding, and that each gets a note. Generated sheets are also compared with a second, plain walker.
 
 **Your text changes only when you change it.**
-- Proved, or checked by the compiler: only the typing handler writes a sheet, and deleting one needs a yes. Writing keeps the text exactly and changes no other sheet. The highlighted copy is cut from the text with no letter added, dropped or changed.
-- Tested: reloading, Undo, full storage, two tabs, and opening a sample. Writing in a sample makes a sheet of your own.
+- Proved, or checked by the compiler: just one function writes a sheet, and deleting one needs a yes. Writing keeps the text exactly and changes no other sheet. The highlighted copy is cut from the text with no letter added, dropped or changed.
+- Tested: that notes, the walker and the phrasebook leave your text alone, as well as reloading, Undo, full storage, two tabs, and opening a sample. Writing in a sample makes a sheet of your own.
 
 ## How Pip judges
 

@@ -1,20 +1,27 @@
 // Finds room on the sketch for the notes' pins.
+import ../rules/compass { Point }
 import ./sketch { Sketch, Spot }
 
 // A pin that's this far from everything else is clear of it.
 const elbow_room = 19.0
 
-// A spot for each pin, near the place that's reached after that many legs.
-pub fn place_pins(route: Sketch, corners: [Size]) -> List<Spot> {
+// A pin belongs where this many legs end. Its note may also draw an arrow from there.
+pub data Pin { legs: Size, arrow: Point? = none }
+
+pub fn place_pins(route: Sketch, wanted: [Pin]) -> List<Spot> {
   var pins = List<Spot>()
   drawn =
     route.footprint() + route.strokes.map(stroke => stroke.along(0.5).toward(stroke.slant(), 15.0))
-  for legs in corners {
-    corner = route.spot_after(F64(legs))
+  for pin in wanted {
+    corner = route.spot_after(F64(pin.legs))
 
     // Pip may be standing there too.
     walker = [corner.toward(0.0, 16.0), corner.toward(0.0, 34.0)]
-    near = within_reach(drawn, corner) + within_reach(pins, corner) + walker
+    var near = within_reach(drawn, corner) + within_reach(pins, corner) + walker
+    if pin.arrow is some(point) {
+      near.extend([21.0, 42.0].map(far => corner.toward(point.degrees(), far)))
+    }
+
     around = List.filled_by(24, n => corner.toward(F64(n) * 30.0, if n < 12 { 21.0 } else { 38.0 }))
     clear = around.first_where(spot => clearance(spot, near) >= elbow_room)
     pins.push(clear else around.max_by(spot => clearance(spot, near)) else corner)

@@ -1,7 +1,7 @@
 // The rough sketch of the route. Clicking it is a shortcut for what the notes and the controls do.
 import extra/zoomable { Zoomable }
 import ../desk
-import ../drawing/pins { place_pins }
+import ../drawing/pins { Pin, place_pins }
 import ../drawing/sketch { Spot, Stroke, points }
 import ../rules/compass { Point }
 import ../stride
@@ -82,11 +82,12 @@ view Waymark(stroke: Stroke) {
 }
 
 view Pins() {
-  live corners = desk.report.notes.map(note => desk.report.legs_before(note))
-  live spots = place_pins(desk.route, @corners)
+  live wanted =
+    desk.report.notes.map(note => Pin { legs: desk.report.legs_before(note), arrow: note.expected })
+  live spots = place_pins(desk.route, @wanted)
 
   for at, note in desk.report.notes key at {
-    corner = desk.route.spot_after(F64(@corners[at]))
+    corner = desk.route.spot_after(F64(@wanted[at].legs))
     is_selected = desk.selected == at
     <g class="kind-{note.kind.name}">
       if is_selected and note.expected is some(point) { <Expectation from={corner} point={point}/> }

@@ -69,6 +69,32 @@ test "the walker says where it lost its bearings, and where it finds them" {
   expect pointed_at("Walk 1 km. Turn left. Turn right.") == " > Turn left"
 }
 
+fn titles(text: Str) -> List<Text> { check(text).notes.map(note => note.wording.title) }
+
+test "a last stretch with no distance makes a shortfall a doubt" {
+  ending =
+    each("Turn left to the car park.", "Cross the field to the car park.", "Retrace your steps.")
+  expect titles("Distance: 4 km. Walk north for 2 km. {ending}") == ["I can’t account for 2 km"]
+}
+
+test "retraced steps are unmeasured until they're given a distance" {
+  out = "Distance: 6 km. Head north for 1 km. Bear right and walk 2 km to the beacon."
+  expect titles("{out} Retrace your steps to the car park.") == ["I can’t account for 3 km"]
+  expect titles("{out} Retrace your steps for 3 km to the car park.").is_empty()
+}
+
+test "a heading after a turn to a place doesn't describe that turn" {
+  text = "Distance: 4 km. Walk north for 2 km. Turn left to the church. Head south for 1 km."
+  expect titles(text) == ["I can’t account for 1 km"]
+}
+
+test "a crossing or a turn covers ground only if it's to a place" {
+  text = "Distance: 4 km. Walk north for 2 km. Cross the stile. "
+    + "Turn to the left and walk 1 km to the car park."
+  expect titles(text) == ["The legs fall 1 km short"]
+  expect titles(text.replace("the stile", "the moor to the inn")) == ["I can’t account for 1 km"]
+}
+
 const scraps: List<Text> = [
   "Head north", "continue west", "turn left", "bear right", "and go east", "south", "for 500 m",
   "after 1 km", "Distance: 5 km", "Ascent: 10 m", "you have walked 9 km", "climb", "descend 40 m",

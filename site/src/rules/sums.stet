@@ -26,6 +26,15 @@ pub fn check_lengths(walk: Walk) -> List<LengthCheck> {
 }
 
 fn check_length(total: Total, stops: [Stop], walked: [Leg]) -> LengthCheck {
+  // The legs are never said to fall short while any of the way is unmeasured or unclear.
+  claim if result.verdict == :too_short {
+    every leg in walked { leg.distance is not none }
+  }
+
+  claim if result.verdict == :too_short {
+    every stop in stops { stop.sentence.sense is not :unclear(_) }
+  }
+
   legs = walked.filter_map(leg => leg.distance.map(value => Said { value, words: leg.words }))
   gaps = walked.size - legs.size + stops.count(stop => stop.sentence.sense is :unclear(_))
   LengthCheck {

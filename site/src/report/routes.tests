@@ -1,0 +1,104 @@
+// Draws a route, writes true directions for it, and compares Pip's walk with the route itself.
+import ../rules/lengths { metre }
+import ./report { check }
+
+table Side | quarters: Int {
+  left     | 3
+  right    | 1
+}
+
+type Hundreds = Int where 1 <= it <= 30
+
+table Aim | words: Str {
+  inn     | "to the inn"
+  park    | "to the car park"
+  name    | "to Hobb's End"
+  reach   | "to reach the church"
+  until   | "until you reach a ford"
+}
+
+table Link | words: Str {
+  stop     | ". "
+  line     | "\n- "
+  then     | ", then "
+  also     | " and "
+}
+
+type Step =
+  | walk(Hundreds)
+  | turn_and_walk(Side, Hundreds)
+  | turn_to_follow(Side, Hundreds)
+  | follow(Aim, Hundreds?)
+  | turn(Side, Aim, Hundreds?)
+  | cross(Aim, Hundreds?)
+  | retrace(Aim?, Hundreds?)
+  | stile
+
+fn how_far(hundreds: Hundreds?) -> Text {
+  if hundreds is some(count) { " for {count}00 m" } else { "" }
+}
+
+fn Step.words(self) -> Text {
+  match self {
+    :walk(far) => "walk{how_far(far)}"
+    :turn_and_walk(side, far) => "turn to the {side.name} and walk{how_far(far)}"
+    :turn_to_follow(side, far) => "turn {side.name} to follow the wall{how_far(far)}"
+    :follow(aim, far) => "follow the lane{how_far(far)} {aim.words}"
+    :turn(side, aim, far) => "turn {side.name}{how_far(far)} {aim.words}"
+    :cross(aim, far) => "cross the muddy field{how_far(far)} {aim.words}"
+    :retrace(aim, far) => "retrace your steps{how_far(far)} {aim?.words else ""}"
+    :stile => "cross the stile"
+  }
+}
+
+// A stretch of the route, in quarter turns from north and in metres.
+data Stretch { quarters: Int, metres: Int? }
+
+data Route { text: Text, stretches: List<Stretch> }
+
+fn route_of(steps: [(Step, Link)]) -> Route {
+  var text = "Head north for 1 km. ", quarters = 0
+  var stretches: List<Stretch> = [Stretch { quarters, metres: 1000 }]
+  for (step, link) in steps {
+    // In "retrace your steps and walk 1 km", the second half may describe the first.
+    text.add(
+      step.words()
+        + (if step is :retrace(none, none) and link == :also { "; " } else { link.words })
+    )
+    (turn, far): (Int, Hundreds?) = match step {
+      :stile => continue
+      :walk(hundreds) => (0, hundreds)
+      :follow(_, hundreds) | :cross(_, hundreds) => (0, hundreds)
+      :turn_and_walk(side, hundreds) | :turn_to_follow(side, hundreds) => (side.quarters, hundreds)
+      :turn(side, _, hundreds) => (side.quarters, hundreds)
+      :retrace(_, hundreds) => (2, hundreds)
+    }
+
+    quarters = (quarters + turn) % 4
+    stretches.push(Stretch { quarters, metres: far.map(hundreds => hundreds * 100) })
+  }
+
+  Route { text: "{text}enjoy the view.", stretches }
+}
+
+test "Pip walks every stretch of a route, and no others" (steps: List<(Step, Link)>) {
+  route = route_of(steps)
+  report = check(route.text)
+  walked = report.walk.walker.legs.map(leg => Stretch {
+    quarters: Int(leg.heading else panic("Pip is lost in “{route.text}”")) / 4,
+    metres: leg.distance.map(distance => distance.ticks / metre),
+  })
+
+  expect walked == route.stretches
+  expect report.notes.is_empty()
+}
+
+test "a shortfall is a contradiction just when every stretch has a distance" (
+  steps: List<(Step, Link)>,
+) {
+  route = route_of(steps)
+  advertised = 2 * route.stretches.sum(stretch => stretch.metres else 0)
+  kinds = check("Distance: {advertised} m. {route.text}").notes.map(note => note.kind)
+  is_all_measured = route.stretches.all(stretch => stretch.metres is not none)
+  expect kinds == [if is_all_measured { :length } else { :doubt }]
+}

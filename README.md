@@ -36,7 +36,9 @@ The proofs begin once a sentence has been read. **Reading English is only tested
 
 **Heights.** Ground is level unless the sheet says otherwise, and a slope lasts for one leg. It's proved that a descent from a stated height is said to go the wrong way just when it ends over half a metre higher, and likewise a climb. A measured climb may miss its height by 10 m. That, and slopes that follow other slopes, are only tested.
 
-**Length.** The advertised figure may have been rounded, by between 2% and 10%, and a leg that's "about" so long may be 10% out. It's proved that a sum within 2% is accepted, and that one beyond the widest allowance isn't. While any stretch is unmeasured or unclear, a shortfall is highlighted as a doubt and not as a contradiction. Finding the legs is only tested, as is the check that an advertised ascent isn't too small.
+**Length.** The advertised figure may have been rounded, by between 2% and 10%, and a leg that's "about" so long may be 10% out. It's proved that a sum within 2% is accepted, and that one beyond the widest allowance isn't. It's also proved that the legs aren't found to fall short while one of them is unmeasured or a sentence is unclear. Such a shortfall is highlighted as a doubt. Finding the legs is only tested, partly on directions written for generated routes. So is the check that an advertised ascent isn't too small.
+
+**Stretches.** Turning or crossing to a place, or "to reach" it, is a stretch of walking, and so is retracing your steps. With no distance it's unmeasured, as "Follow the lane to the inn" is, and a heading in the next sentence doesn't describe its turn. "Turn to the left", "Turn left on to the lane" and "Cross the stile" cover no ground. In "Walk 2 km, crossing the field to the inn", the crossing is part of the 2 km.
 
 After a contradiction, Pip believes the newer words and walks on. Pip knows phrases and not the ground, so "follow the river" is taken to go straight. Unknown words beside a known phrase are passed over as scenery, unless they might steer: a stray "left", a compass point, a figure, an "if" or a "not".
 

@@ -108,6 +108,18 @@ test "the sketch shows which legs are guesses" {
   expect tab.texts(css(".key li")) == ["direction unknown", "distance unknown"]
 }
 
+test "a turn to a place is sketched as a stretch of unknown length" {
+  tab = open_tab("/")
+  tab.type(
+    "Directions",
+    "Distance: 4 km. Walk north for 2 km. Turn left to the church. Head south for 1 km.",
+  )
+  expect tab.texts(css(".verdict")) == ["No contradictions found, and 1 doubt."]
+  expect trail(tab, 1) == "268.0,308.0 268.0,52.0"
+  expect tab.attribute(css(".trail.unmeasured"), "points") == "268.0,52.0 172.0,52.0"
+  expect trail(tab, 3) == "172.0,52.0 172.0,180.0"
+}
+
 test "a pin on the sketch opens its note" {
   tab = open_tab("/")
   tab.click(css("#sketch .kind-height .pin"))

@@ -31,12 +31,14 @@ pub const topics: List<Topic> = [
   },
   Topic {
     title: "Distances",
-    summary: "Metres, kilometres, feet, yards or miles, in figures or in words.",
+    summary: "Metres, kilometres, feet, yards or miles, in figures or in words. A stretch with no distance is unmeasured, so I only doubt a shortfall.",
     examples: [
       "Walk for 800 m.",
       "After 1.2 km, turn right.",
       "Follow the lane for half a mile.",
       "Go about three hundred yards.",
+      "Turn left to the church.",
+      "Cross the field to reach the inn.",
     ],
   },
   Topic {
@@ -108,6 +110,7 @@ table sum_label(sum: Sum) -> Str {
 
 fn facts_of(move: Move) -> List<Text> {
   is_lost = move.winding is not none or (move.new_path is not none and not move.is_steered())
+  is_unmeasured = move.has_destination and move.distance is none and move.change is none
   [
     move.start_height.map(height => "height {height.value.label()}"),
     move.turn.map(turn => "{turn.value.label}"),
@@ -115,6 +118,7 @@ fn facts_of(move: Move) -> List<Text> {
       heading => "{if move.is_continuing { "still" } else { "face" }} {heading.value.label}"
     ),
     move.distance.map(distance => "walk {distance.value.label()}"),
+    if is_unmeasured { some("walk some way") } else { none },
     move.change.map(
       change => "{change.slope.value.name} {change.amount?.value.label() else "some way"}"
     ),

@@ -12,10 +12,16 @@ test "every example means what a reader would take it to" {
     "turn sharp left",
     "turn right",
     "go straight on",
-    "turn around",
+    "turn around, walk some way",
   ]
-  expect meanings("Distances")
-    == ["walk 800 m", "walk 1.2 km, turn right", "walk 0.5 mi", "walk 300 yd"]
+  expect meanings("Distances") == [
+    "walk 800 m",
+    "walk 1.2 km, turn right",
+    "walk 0.5 mi",
+    "walk 300 yd",
+    "turn left, walk some way",
+    "walk some way",
+  ]
   expect meanings("Climbs and descents") == [
     "height 120 m",
     "up some way, height 400 m",

@@ -23,7 +23,7 @@ pub fn make_sense(phrases: [Phrase], sentence: Span) -> Sense {
 
 // Each "then" promises something more to do, which the walker has to have understood.
 fn find_empty_clause(phrases: [Phrase], sentence: Span) -> Span? {
-  weighty = phrases.filter(phrase => phrase.meaning is not (:at | :from | :to))
+  weighty = phrases.filter(phrase => phrase.meaning is not (:at | :from | :to | :to_place))
   if weighty.is_empty() { return sentence }
   for at, phrase in weighty {
     if phrase.meaning != :then { continue }
@@ -40,12 +40,22 @@ data Draft {
   totals: List<Total> = [],
   move: Move = Move {},
   is_after_from: Bool = false,
+  // The turn or crossing that will be a stretch of walking if a place comes next.
+  aim: Span? = none,
+  // The words that make `move` a stretch of walking, even if it has no verb of travel.
+  stretch: Span? = none,
+  has_place: Bool = false,
 }
 
 fn Draft.add(edit self, phrase: Phrase) {
+  // In "to the gate and climb for 500 m", the distance doesn't measure the way to the gate.
+  if is_order(phrase) and @has_place and @move.distance is none { @close() }
+  if is_order(phrase) or phrase.meaning is :leg | :bare_length | :then { @aim = none }
+
   match phrase.meaning {
     :turn(if_left, if_right) =>
       @add_turn(if phrase.slots.is_left { if_left } else { if_right }, phrase.words)
+    :retrace => @add_retrace(phrase.words)
     :straight => @add_straight(phrase.words)
     :head | :keep | :facing | :bare_point => @add_heading(phrase)
     :winding => @move.winding = @move.winding else phrase.words
@@ -62,8 +72,10 @@ fn Draft.add(edit self, phrase: Phrase) {
     :height | :to_height => @add_height(length_in(phrase))
     :total(sum) => @totals.push(Total { sum, figure: length_in(phrase) })
     :landmark => @move.passes_landmark = true
+    :cross | :crossing => @add_crossing(phrase)
     :at => if not @move.is_steered() { @move.passes_landmark = true }
     :to => if @move.goes_on() { @move.has_destination = true }
+    :to_place => @add_place()
     :then => @close()
     :from | :scenery | :harmless => {}
     :puzzle(doubt) => fail doubt
@@ -72,11 +84,29 @@ fn Draft.add(edit self, phrase: Phrase) {
   @is_after_from = phrase.meaning == :from
 }
 
+fn is_order(phrase: Phrase) -> Bool {
+  phrase.meaning is :turn(_, _)
+    | :retrace
+    | :straight
+    | :head
+    | :keep
+    | :new_path
+    | :travel
+    | :slope(_)
+    | :cross
+}
+
 fn length_in(phrase: Phrase) -> Said<Length> {
   phrase.slots.length else panic("its pattern has a length")
 }
 
 fn Draft.close(edit self) {
+  if @stretch.take() is some(words) {
+    @move.travel = @move.travel else words
+    @move.has_destination = true
+  }
+
+  @has_place = false
   if @move != (Move {}) { @moves.push(replace(edit @move, Move {})) }
 }
 
@@ -97,6 +127,28 @@ fn Draft.has_verb(self) -> Bool {
 fn Draft.add_turn(edit self, turn: Turn, words: Span) {
   if @has_left() or @move.is_steered() or @move.goes_on() { @close() }
   @move.turn = Said { value: turn, words }
+  @aim = words
+}
+
+fn Draft.add_retrace(edit self, words: Span) {
+  @add_turn(:around, words)
+  @stretch = words
+}
+
+fn Draft.add_crossing(edit self, phrase: Phrase) {
+  @move.passes_landmark = true
+  if phrase.meaning == :cross or not @has_arrived() { @aim = phrase.words }
+}
+
+// In "walk 2 km and cross the field to the inn", the crossing begins where the 2 km end.
+fn Draft.add_place(edit self) {
+  if @aim.take() is some(words) {
+    if @has_arrived() { @close() }
+    @stretch = words
+  }
+
+  if @move.goes_on() { @move.has_destination = true }
+  @has_place = @move.goes_on() or @stretch is not none
 }
 
 fn Draft.add_straight(edit self, words: Span) {
@@ -106,15 +158,14 @@ fn Draft.add_straight(edit self, words: Span) {
 
 fn Draft.add_heading(edit self, phrase: Phrase) {
   if phrase.meaning == :bare_point and not @has_verb() { fail Doubt.loose_point }
-  is_order = phrase.meaning is :head | :keep
-  if @move.heading is not none or (is_order and @has_left()) { @close() }
+  if @move.heading is not none or (is_order(phrase) and @has_left()) { @close() }
   @move.heading = Said {
     value: phrase.slots.point else panic("its pattern has a point"),
     words: phrase.words,
   }
 
   @move.is_continuing = phrase.meaning == :keep
-  if is_order { @add_travel(phrase.words) }
+  if is_order(phrase) { @add_travel(phrase.words) }
 }
 
 fn Draft.add_new_path(edit self, words: Span) {

@@ -5,6 +5,7 @@
 //     LENGTH    a figure and its unit         HEIGHT    the same, in metres or feet
 //     NUMBER    any figure                    DEGREES   a bearing from 0 to 360
 //     …         a few harmless words          END       no noun follows, as one does in "West Lane"
+//     !up|down  what comes next doesn't match this piece
 import ../rules/compass { Point }
 import ../rules/lengths { Length }
 import ../rules/span { Said }
@@ -30,12 +31,14 @@ pub type Piece =
   | number
   | gap
   | end
+  | unless(Piece)
 
 pub fn compile(pattern: Str) -> List<Piece> {
   pattern.words().list().map(piece => compile_piece(piece))
 }
 
 fn compile_piece(piece: Str) -> Piece {
+  if piece.strip_prefix("!") is some(other) { return :unless(compile_piece(other)) }
   match piece {
     "SIDE" => :side
     "POINT" => :point
@@ -91,6 +94,10 @@ fn match_from(
 
 // Fills the piece's slot, if it has one, and returns how many tokens it takes.
 fn Match.read(edit self, piece: Piece, rest: [Token]) -> Int? {
+  if piece is :unless(other) {
+    return if @read(other, rest) is none { 0 } else { none }
+  }
+
   next = rest.first() else return if piece is :end | :word(_, true) { 0 } else { none }
   match piece {
     :word(choices, _) if choices.has(next.text) => 1

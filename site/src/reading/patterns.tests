@@ -30,3 +30,8 @@ test "a gap passes over scenery, but not over an instruction or a figure" {
   expect found("pass … SIDE", "Pass the old barn on your left")?.size == 7
   expect found("pass … SIDE", each("Pass the barn turn left", "Pass 3 barns on your left")) is none
 }
+
+test "a piece can say what mustn't come next, and takes no words" {
+  expect found("to !go|see !HEIGHT", each("to the inn", "to"))?.size == 1
+  expect found("to !go|see !HEIGHT", each("to see the inn", "to 300 m")) is none
+}

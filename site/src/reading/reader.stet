@@ -10,16 +10,19 @@ const remark_labels = "note notes nb tip map maps time grade terrain parking ref
 
 pub fn read_sheet(text: Str) -> List<Sentence> {
   all = split_sentences(text)
-  List.filled_by(all.size, at => read_sentence(all[at], may_be_title: at == 0 and all.size > 1))
+  List.filled_by(
+    all.size,
+    at => read_sentence(all[at], text, may_be_title: at == 0 and all.size > 1),
+  )
 }
 
-fn read_sentence(tokens: [Token], may_be_title: Bool = false) -> Sentence {
+fn read_sentence(tokens: [Token], text: Str, may_be_title: Bool = false) -> Sentence {
   (place, phrases) = (span_of(tokens), find_phrases(tokens))
   if tokens is [label, colon, ..] and label.is_among(remark_labels) and colon.text == ":" {
     return Sentence { place, sense: :understood(windings(phrases), []) }
   }
 
-  if may_be_title and reads_as_title(tokens, phrases) {
+  if may_be_title and reads_as_title(tokens, phrases, text) {
     return Sentence { place, sense: :understood([], length_in_title(phrases)) }
   }
 
@@ -31,7 +34,15 @@ fn windings(phrases: [Phrase]) -> List<Move> {
   phrases.filter(phrase => phrase.meaning == :winding).map(phrase => Move { winding: phrase.words })
 }
 
-fn reads_as_title(tokens: [Token], phrases: [Phrase]) -> Bool {
+fn reads_as_title(tokens: [Token], phrases: [Phrase], text: Str) -> Bool {
+  // "Cross the field to the inn" is a stretch of the walk, and "Cross Fell to Dufton" is a name.
+  if tokens is [verb, next, ..]
+      and verb.text == "cross"
+      and text[next.place.start] is 'a'..='z'
+      and phrases.any(phrase => phrase.meaning == :to_place) {
+    return false
+  }
+
   has_stop = tokens[tokens.size - 1].is_among(". ! ?")
   opens_with_verb = phrases is [first, ..]
     and first.words.covers(tokens[0].place)
@@ -45,6 +56,7 @@ fn reads_as_title(tokens: [Token], phrases: [Phrase]) -> Bool {
 // "Round the Winding Lake" has phrases in it, but is still only a name.
 fn is_instruction(phrase: Phrase) -> Bool {
   phrase.meaning is :turn(_, _)
+    | :retrace
     | :straight
     | :head
     | :facing

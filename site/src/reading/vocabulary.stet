@@ -7,6 +7,7 @@ import ./patterns { Piece, compile }
 
 pub type Meaning =
   | turn(if_left: Turn, if_right: Turn)
+  | retrace
   | straight
   | head        // "head north" sets off that way.
   | facing      // "facing north" only describes.
@@ -27,10 +28,13 @@ pub type Meaning =
   | to_height
   | total(Sum)
   | landmark
+  | cross     // "cross" covers ground only if it's to a place.
+  | crossing  // "crossing" does too, unless it describes the leg before it.
   | scenery
   | at
   | from
   | to
+  | to_place  // "to the inn", but not "to follow the lane" or "on to the lane"
   | then
   | harmless  // "right of way" only looks like an instruction.
   | puzzle(Doubt)
@@ -67,12 +71,8 @@ const turns = [
     "{turn}|{bear}|{go} {sharp} SIDE",
     "take|taking|make a {sharp} SIDE turn?",
   ]),
-  means(:turn(:around, :around), [
-    "{turn} around|round|back END",
-    "double back",
-    "retrace|retracing your steps",
-    "make a u turn",
-  ]),
+  means(:turn(:around, :around), ["{turn} around|round|back END", "double back", "make a u turn"]),
+  means(:retrace, ["retrace|retracing your steps"]),
   means(:straight, [
     "{go}|keep|continue|carry on? straight on|ahead?",
     "{go}|keep|continue ahead",
@@ -194,9 +194,18 @@ const sights =
 const named =
   "bank|side|shore|end|face|edge|corner|slope|slopes|ridge|lane|street|road|farm|gate|downs"
 
+// After "to", these say what to do next, and not where to go.
+const plain_verbs = "go|head|walk|proceed|hike|stroll|follow|continue|carry|stay|keep|set|start"
+  + "|begin|take|join|rejoin|leave|return|pick|turn|bear|veer|fork|face|retrace|cross|pass|enter"
+  + "|climb|ascend|rise|gain|descend|drop|see|look|enjoy|admire|rest"
+
+const a_place = "!{plain_verbs} !HEIGHT"
+
 const asides = [
+  means(:cross, ["cross|crosses", "before crossing"]),
+  means(:crossing, ["crossing"]),
   means(:landmark, [
-    "cross|crosses|crossing|pass|passes|passing|reach|reaches|reaching|arrive|arriving|enter",
+    "pass|passes|passing|reach|reaches|reaching|arrive|arriving|enter",
     "start|starts|starting|begin|begins|finish|finishes|ends|meet|park",
     "climb over? a|the stile|gate|fence|wall",
     "go through|over|under|past",
@@ -212,9 +221,10 @@ const asides = [
   ]),
   means(:at, ["at|where|when|after|beyond"]),
   means(:from, ["from"]),
+  means(:to_place, ["to {a_place}", "and on to {a_place}", "until|till", "as far as"]),
   means(:to, [
-    "to|until|till|minutes|hour|while",
-    "as far as",
+    "to|minutes|hour|while",
+    "on|in|adjacent|parallel|opposite|entrance|signed|signposted to {a_place}",
     "NUMBER minutes|mins|min|hour|hours",
   ]),
   means(:then, ["then|;"]),

@@ -97,8 +97,8 @@ test "a shortfall is a contradiction just when every stretch has a distance" (
   steps: List<(Step, Link)>,
 ) {
   route = route_of(steps)
-  advertised = 2 * route.stretches.sum(stretch => stretch.metres else 0)
-  kinds = check("Distance: {advertised} m. {route.text}").notes.map(note => note.kind)
+  doubled = F64(2 * route.stretches.sum(stretch => stretch.metres else 0)) / 1000.0
+  kinds = check("Distance: {doubled.to_fixed(1)} km. {route.text}").notes.map(note => note.kind)
   is_all_measured = route.stretches.all(stretch => stretch.metres is not none)
   expect kinds == [if is_all_measured { :length } else { :doubt }]
 }

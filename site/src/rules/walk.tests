@@ -59,9 +59,44 @@ test "each stretch of walking is one leg, measured or not" {
     ("Facing north, turn left and immediately right for 1 km.", "N 1 km"),
     ("Walk 2 km.", "? 2 km"),
   )
+  expect legs_of(text) == legs
+}
+
+fn legs_of(text: Str) -> Text {
   shown =
     walked(text).legs.map(leg => "{leg.heading?.letters else "?"} {leg.distance?.label() else "?"}")
-  expect shown.join(", ") == legs
+  shown.join(", ")
+}
+
+test "a stretch to a place isn't measured by the leg before it or after it" {
+  (text, legs) = each(
+    ("After 500 m, cross the field to the inn.", "N 500 m, N ?"),
+    ("Walk for 500 m before crossing the field to the inn.", "N 500 m, N ?"),
+    ("Turn left to the church after 500 m.", "N 500 m, W ?"),
+    ("Turn left at the gate to Park Farm and climb for 500 m.", "W ?, W 500 m"),
+    ("Follow the lane to the inn and go straight on for 500 m.", "N ?, N 500 m"),
+    ("Retrace your steps. After 500 m turn left.", "S ?, S 500 m"),
+  )
+  expect legs_of("Face north. {text}") == legs
+}
+
+test "no stretch is invented beside a measured one" {
+  (text, legs) = each(
+    ("Turn left on to Mill Lane and walk 1 km.", "W 1 km"),
+    ("Turn left to face the church. Walk 1 km.", "W 1 km"),
+    ("Turn left to cross the stile and walk 1 km.", "W 1 km"),
+    ("Turn left to reach the church after 1 km.", "W 1 km"),
+    ("Cross the field to the inn for 1 km.", "N 1 km"),
+    ("Walk 1 km, crossing the field to the inn.", "N 1 km"),
+    ("Cross the stile next to the gate and rest for 10 minutes. Walk 1 km.", "N 1 km"),
+    ("Retrace your steps and walk 1 km to the inn.", "S 1 km"),
+  )
+  expect legs_of("Face north. {text}") == legs
+}
+
+test "a first line that crosses to a place is walked, unless it's a name" {
+  expect legs_of("Cross the field to the inn\nGo east for 1 km") == "? ?, E 1 km"
+  expect legs_of("Cross Fell to Dufton\nGo east for 1 km") == "E 1 km"
 }
 
 test "the walker's place is noted after each sentence" {

@@ -95,6 +95,36 @@ test "a crossing or a turn covers ground only if it's to a place" {
   expect titles(text.replace("the stile", "the moor to the inn")) == ["I can’t account for 1 km"]
 }
 
+test "no turn is judged after a path winds, however that's worded" {
+  (sentence, word) = each(
+    ("Follow the wandering path.", "wandering"),
+    ("The path starts to snake.", "snake"),
+    ("The path begins to bend.", "bend"),
+    ("Follow the road past a sharp bend.", "bend"),
+    ("Follow the track, swinging past the farm.", "swinging"),
+    ("Continue, skirting the lake.", "skirting"),
+    ("Follow the path looping through the wood.", "looping"),
+    ("The path circles the lake.", "circles"),
+  )
+  expect pointed_at("Head north. {sentence} Turn left and go south.") == " > {word}"
+}
+
+test "turns are judged again from the first heading after a bend" {
+  text =
+    "Head north. Follow the road past a sharp bend. Turn left and go south. Turn left and go west."
+  [doubt, clash] = check(text).notes else panic("there should be two notes")
+  expect doubt.kind == :doubt and doubt.words.quote(text) == "bend"
+  expect clash.kind == :turn and clash.words.quote(text) == "go west"
+  expect clash.earlier?.quote(text) == "go south"
+}
+
+test "a round trip doesn't wind" {
+  text = "Length: 6 miles round trip. Head north for 6 miles."
+  expect titles(text).is_empty()
+  expect check(text).word_on_length()
+    == "The measured legs come to 6 mi, which fits the advertised 6 mi."
+}
+
 const scraps: List<Text> = [
   "Head north", "continue west", "turn left", "bear right", "and go east", "south", "for 500 m",
   "after 1 km", "Distance: 5 km", "Ascent: 10 m", "you have walked 9 km", "climb", "descend 40 m",

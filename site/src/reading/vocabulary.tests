@@ -1,0 +1,59 @@
+import ../report/report { check }
+
+fn notes_on(text: Str) -> List<Text> {
+  check(text).notes.map(note => "{note.wording.title}: {note.words.quote(text)}")
+}
+
+const ways_to_wind: List<Text> = [
+  "wind", "zigzag", "zig", "meander", "twist", "snake", "weave", "wander", "switchback", "hairpin",
+  "bend", "curve", "swing", "loop", "round", "circle", "skirt", "wiggle",
+]
+
+// These come from the rules of spelling, and not from the vocabulary.
+fn forms_of(verb: Str) -> List<Text> {
+  doubled = if verb is "zigzag" | "zig" | "hairpin" { verb[verb.size - 1..] } else { "" }
+  ["{verb}", "{verb}s", "{verb.trim_suffix("e")}{doubled}ing"]
+}
+
+test "no verb for winding is left out of these tests" {
+  forms = ways_to_wind.flat_map(verb => forms_of(verb))
+  others = winds.split('|').list().filter(word => not forms.has(word))
+  expect others.sorted().join(" ")
+    == "anticlockwise around clockwise counterclockwise serpentine sinuous twisty wiggly windy"
+}
+
+test "every form of every verb for winding loses Pip, who says so" {
+  frame = each(
+    "The path starts to _.",
+    "The paths _ through the wood.",
+    "Cross a stile and _ the lake.",
+    "Walk for 1 km, _ past the farm.",
+    "Follow the road past a sharp _.",
+    "Take the lane that begins to _ to the left.",
+    "Note: the path will _ here.",
+  )
+  side = if frame.contains("left") { " to the left" } else { "" }
+  for word in ways_to_wind.flat_map(verb => forms_of(verb)) {
+    expect notes_on("Head north. {frame.replace("_", word)} Turn left and go south.")
+      == ["I’ve lost my bearings: {word}{side}"]
+  }
+}
+
+test "a name for the outing doesn't wind" {
+  frame = each(
+    "This is a 6-mile _.",
+    "Enjoy a pleasant six mile _.",
+    "Length: 6 miles _.",
+    "Length: 6 miles (_).",
+    "Total: 6 mile _.",
+    "_ distance: 6 miles.",
+    "The _ starts at the inn.",
+    "The whole woodland _ is muddy.",
+    "Our _ through the woods starts here.",
+    "This is an easy, pleasant _ through the woods, starting at the inn.",
+    "Note: a fine _ for children.",
+  )
+  name = each("loop", "round trip", "round-trip")
+  expect notes_on("Head north for 6 miles. {frame.replace("_", name)} Turn left, facing south.")
+    == ["That turn doesn’t lead south: facing south"]
+}

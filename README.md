@@ -34,6 +34,8 @@ The proofs begin once a sentence has been read. **Reading English is only tested
 
 **Turns.** To bear or fork is 45°, to turn is 90°, and a sharp turn is 135°. A heading is checked if it comes straight after a turn, or is said to continue. It's proved that such a heading is faulted just when it's over 45° out, so a left never passes for a right. Adding up the turns is only tested.
 
+**Winding.** Each verb for winding counts in its plain, -s and -ing forms, even as a noun, as in "a sharp bend". A "loop" that names the outing doesn't wind, and nor does a "round trip".
+
 **Heights.** Ground is level unless the sheet says otherwise, and a slope lasts for one leg. It's proved that a descent from a stated height is said to go the wrong way just when it ends over half a metre higher, and likewise a climb. A measured climb may miss its height by 10 m. That, and slopes that follow other slopes, are only tested.
 
 **Length.** The advertised figure may have been rounded, by between 2% and 10%, and a leg that's "about" so long may be 10% out. It's proved that a sum within 2% is accepted, and that one beyond the widest allowance isn't. It's also proved that the legs aren't found to fall short while one of them is unmeasured or a sentence is unclear. Such a shortfall is highlighted as a doubt. Finding the legs is only tested, partly on directions written for generated routes. So is the check that an advertised ascent isn't too small.

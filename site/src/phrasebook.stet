@@ -60,6 +60,7 @@ pub const topics: List<Topic> = [
     examples: [
       "Distance: 8 km",
       "This is a 5-mile loop.",
+      "Length: 6 miles round trip",
       "You have now walked 3 km.",
       "Total ascent: 350 m",
     ],
@@ -82,6 +83,11 @@ pub const topics: List<Topic> = [
       "The path winds north.",
       "Zigzag uphill.",
       "Walk round the lake.",
+      "Follow the wandering path.",
+      "The lane starts to snake.",
+      "Follow the road past a sharp bend.",
+      "Continue, skirting the lake.",
+      "Loop through the wood.",
       "Join the lane.",
       "If it’s wet, turn left.",
       "Potter about a bit.",

@@ -4,7 +4,7 @@ import ../rules/compass { Point }
 fn sketch_of(text: Str) -> Sketch { lay_out(check(text).walk.walker.legs) }
 
 test "an unmeasured leg is half the average, and a lost one carries straight on" {
-  sketch = sketch_of("Go east for 2 km. Wiggle. Follow the lane to the inn.")
+  sketch = sketch_of("Go east for 2 km. Dawdle. Follow the lane to the inn.")
   expect sketch.strokes.map(stroke => points(stroke.line()))
     == ["52.0,180.0 276.0,180.0", "276.0,180.0 388.0,180.0"]
   expect sketch.spot_after(0.5).pair() == "164.0,180.0"

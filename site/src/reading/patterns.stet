@@ -6,6 +6,7 @@
 //     NUMBER    any figure                    DEGREES   a bearing from 0 to 360
 //     …         a few harmless words          END       no noun follows, as one does in "West Lane"
 //     !up|down  what comes next doesn't match this piece
+//     ~to|by    up to three words that describe a noun, none of which is one of these
 import ../rules/compass { Point }
 import ../rules/lengths { Length }
 import ../rules/span { Said }
@@ -13,6 +14,7 @@ import ./measures { read_length }
 import ./tokens { Token, span_of }
 
 const longest_gap = 6
+const most_adjectives = 3
 const not_nouns = """
   for along alongside to toward towards up down uphill downhill through across on onto over under
   and then until past from into at by beside between with following keeping heading climbing
@@ -30,6 +32,7 @@ pub type Piece =
   | height
   | number
   | gap
+  | adjectives(excluded: List<Text>)
   | end
   | unless(Piece)
 
@@ -39,6 +42,7 @@ pub fn compile(pattern: Str) -> List<Piece> {
 
 fn compile_piece(piece: Str) -> Piece {
   if piece.strip_prefix("!") is some(other) { return :unless(compile_piece(other)) }
+  if piece.strip_prefix("~") is some(words) { return :adjectives(split_choices(words)) }
   match piece {
     "SIDE" => :side
     "POINT" => :point
@@ -48,10 +52,11 @@ fn compile_piece(piece: Str) -> Piece {
     "NUMBER" => :number
     "…" => :gap
     "END" => :end
-    else =>
-      :word(piece.trim_suffix("?").split('|').list().map(word => "{word}"), piece.ends_with("?"))
+    else => :word(split_choices(piece.trim_suffix("?")), piece.ends_with("?"))
   }
 }
+
+fn split_choices(words: Str) -> List<Text> { words.split('|').list().map(word => "{word}") }
 
 // How many tokens a pattern took, and what was in its slots.
 pub data Match {
@@ -74,6 +79,17 @@ fn match_from(
 ) -> Match? {
   var found = so_far
   for at, piece in pattern {
+    if piece is :adjectives(excluded) {
+      for size in adjective_runs(tokens[found.size..], excluded) {
+        past = Match { ..found, size: found.size + size }
+        if match_from(past, pattern[at + 1..], tokens, telling_words) is some(whole) {
+          return whole
+        }
+      }
+
+      return none
+    }
+
     if piece is not :gap {
       found.size += try found.read(piece, tokens[found.size..])
       continue
@@ -90,6 +106,23 @@ fn match_from(
   }
 
   found
+}
+
+// How many of the first tokens could describe a noun, from none upward. "Dry-stone" is one word.
+fn adjective_runs(tokens: [Token], excluded: [Text]) -> List<Int> {
+  var sizes: List<Int> = [0], words = 0
+  for at, token in tokens {
+    if at > 0 and token.is_among(", and") { continue }
+    if token.kind == :mark or read_length(tokens[at..]) is not none { break }
+    if not token.is_attached {
+      words += 1
+      if words > most_adjectives or excluded.has(token.text) { break }
+    }
+
+    sizes.push(at + 1)
+  }
+
+  sizes
 }
 
 // Fills the piece's slot, if it has one, and returns how many tokens it takes.

@@ -35,3 +35,10 @@ test "a piece can say what mustn't come next, and takes no words" {
   expect found("to !go|see !HEIGHT", each("to the inn", "to"))?.size == 1
   expect found("to !go|see !HEIGHT", each("to see the inn", "to 300 m")) is none
 }
+
+test "up to three words may describe a noun" {
+  fitting = each("", "old", "low, old and mossy", "low broken-down dry-stone", "2nd")
+  expect found("the ~down wall", "the {fitting} wall") is not none
+  unfitting = each("low old dry stone", "way down", "hill and", "hill,", "(old)", "two mile")
+  expect found("the ~down wall", "the {unfitting} wall") is none
+}

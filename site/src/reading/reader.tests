@@ -65,8 +65,8 @@ test "a sentence is given up on at the words that can't be placed" {
     ("Walk to the gate (300 m).", "?(300 m)"),
     ("Slither through the gap.", "?Slither through the gap."),
     ("Walk 2-3 km.", "?2"),
-    ("Go north, then wiggle about.", "?then wiggle about."),
-    ("Wiggle to the pond.", "?Wiggle to the pond."),
+    ("Go north, then dawdle about.", "?then dawdle about."),
+    ("Dawdle to the pond.", "?Dawdle to the pond."),
   )
   expect reading(text) == words
 }

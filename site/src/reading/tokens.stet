@@ -3,11 +3,18 @@ import ../rules/span { Span }
 
 pub type Kind = word | number | mark
 
-// `text` is in lower case.
-pub data Token { kind: Kind, text: Text, place: Span, is_capitals: Bool, starts_line: Bool }
+// `text` is in lower case. A token `is_attached` if no space comes before it, as in "dry-stone".
+pub data Token {
+  kind: Kind,
+  text: Text,
+  place: Span,
+  is_capitals: Bool,
+  starts_line: Bool,
+  is_attached: Bool,
+}
 
 pub fn tokenize(text: Str) -> List<Token> {
-  var tokens = List<Token>(), start = 0, starts_line = true
+  var tokens = List<Token>(), start = 0, starts_line = true, is_attached = false
   while start < text.size {
     (kind, end) = scan(text, start)
     written = text[start..end]
@@ -18,10 +25,12 @@ pub fn tokenize(text: Str) -> List<Token> {
         place: Span { start, end },
         is_capitals: written == written.upper_ascii(),
         starts_line,
+        is_attached,
       })
     }
 
     starts_line = written == "\n" or (starts_line and kind is none)
+    is_attached = not is_space(char_at(text, start))
     start = end
   }
 

@@ -99,10 +99,21 @@ const same_headings = means(:keep, [
   "still|now heading|facing|going|walking due? POINT END",
 ])
 
-const winds = "wind|winds|winding|zigzag|zigzags|zigzagging|zig|meander|meanders|meandering"
-  + "|twist|twists|twisting|twisty|snakes|snaking|weave|weaves|weaving|wander|wanders|windy"
-  + "|switchback|switchbacks|hairpin|hairpins|bends|bending|curve|curves|curving|swing|swings|loops"
-  + "|round|around|clockwise|anticlockwise|counterclockwise|circle|skirt|skirts|sinuous|serpentine|wiggly|wiggles"
+const winds = "wind|winds|winding|zigzag|zigzags|zigzagging|zig|zigs|zigging"
+  + "|meander|meanders|meandering|twist|twists|twisting|snake|snakes|snaking"
+  + "|weave|weaves|weaving|wander|wanders|wandering|wiggle|wiggles|wiggling"
+  + "|switchback|switchbacks|switchbacking|hairpin|hairpins|hairpinning"
+  + "|bend|bends|bending|curve|curves|curving|swing|swings|swinging|loop|loops|looping"
+  + "|round|rounds|rounding|circle|circles|circling|skirt|skirts|skirting"
+  + "|around|clockwise|anticlockwise|counterclockwise|sinuous|serpentine|twisty|wiggly|windy"
+
+// None of these describes the noun after it, so "the path starts to loop" isn't the name of a loop.
+const linking = "to|toward|towards|until|till|at|by|beside|alongside|along|past|through|over|under"
+  + "|up|down|from|with|near|behind|beyond|above|below|between|across|into|onto|on|in|of|off|for"
+  + "|after|before|via|as|a|an|the|another|that|which|where|when|then|is|are|will|may|can|you|we"
+  + "|cross|crossing|reach|reaching|pass|passing|follow|following|keep|keeping|turn|and"
+
+const outing = "walk|hike|route|loop|circuit|circular|ramble|trail|horseshoe"
 
 const joins =
   "take|taking|join|joins|joining|rejoin|leave|return|bear|veer|reverse|spin|detour|{turn}"
@@ -111,7 +122,12 @@ const travels =
   "{go}|walking|follow|follows|following|continue|continues|continuing|stroll|runs|leads"
 
 const paths = [
-  means(:winding, ["{winds}", "{winds} {sharp}|round? to? the? SIDE"]),
+  means(:winding, [
+    "!loop {winds}",
+    "{winds} {sharp}|round? to? the? SIDE",
+    "loop !{outing}|length|distance|:|)",
+    "make|makes|making|in a|an ~{linking} loop",
+  ]),
   means(:new_path, [joins, "pick up", "change direction|course", "opposite|other way|direction"]),
   means(:back, ["back"]),
   means(:travel, [travels, "carry|stay|keep on|going|along", "set|sets off|out"]),
@@ -165,13 +181,12 @@ const heights = [
   ]),
 ].flatten()
 
-const outing = "walk|hike|route|loop|circuit|circular|ramble|trail|horseshoe"
 const equals = ":|-|–|=|of|is"
 
 const totals = [
   means(:total(:whole_walk), [
-    "total? distance|length {equals}? LENGTH",
-    "total {equals}? LENGTH",
+    "total? distance|length {equals}? LENGTH circular? loop?",
+    "total {equals}? LENGTH circular? loop?",
     "LENGTH in total|all",
     "LENGTH round trip",
     "LENGTH long? circular|linear? {outing}",
@@ -200,6 +215,13 @@ const plain_verbs = "go|head|walk|proceed|hike|stroll|follow|continue|carry|stay
   + "|climb|ascend|rise|gain|descend|drop|see|look|enjoy|admire|rest"
 
 const a_place = "!{plain_verbs} !HEIGHT"
+
+// "A pleasant loop" is the outing, but "a sharp loop" or "a winding loop" is a bend.
+const named_loop = "~{linking}|{telling_words.join("|")}|sharp|tight|wide|broad|sweeping loop"
+
+// "Loop" is a verb before any of these, as in "the paths loop through the wood".
+const ways = "through|past|back|behind|up|down|uphill|downhill|over|across|along|to|towards|the"
+  + "|by|beside|between|into"
 
 const asides = [
   means(:cross, ["cross|crosses", "before crossing"]),
@@ -233,6 +255,10 @@ const asides = [
     "wind farm|turbine|turbines",
     "strong|high|cold wind|winds",
     "year round",
+    "round trip",
+    "the|a loop",
+    "this|our|is|it's a|an? {named_loop}",
+    "the|a|an {named_loop} !{ways} !SIDE !POINT",
     "sea level",
     "the|this|a|our walk|head|back",
     "next|close to",

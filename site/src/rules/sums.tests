@@ -17,13 +17,13 @@ test "the advertised length is checked wherever it's written" {
 }
 
 test "a shortfall isn't certain while some of the way is unmeasured or unclear" {
-  gap = each("Follow the lane to the inn.", "Wiggle a bit.")
+  gap = each("Follow the lane to the inn.", "Dawdle a bit.")
   expect verdicts("Distance: 5 km. Walk 2 km. {gap}") == [:unsure]
 }
 
 test "a distance so far counts only the legs before it" {
   expect verdicts("Walk 2 km. You have now walked 2 km. Walk 3 km.") == [:adds_up]
-  expect verdicts("Walk 2 km. You have now walked 5 km. Walk 3 km. Wiggle.") == [:too_short]
+  expect verdicts("Walk 2 km. You have now walked 5 km. Walk 3 km. Dawdle.") == [:too_short]
 }
 
 test "an ascent is faulted only for being less than the climbs" {

@@ -27,7 +27,7 @@ test "a heading is judged against the turn that it describes" {
 
 test "after losing its bearings, the walker judges no turn until it has a heading" {
   muddle =
-    each("The path winds uphill.", "The lane winds north.", "Wiggle a bit.", "Join the lane.")
+    each("The path winds uphill.", "The lane winds north.", "Dawdle a bit.", "Join the lane.")
   turns = "Turn right. Turn left and go east. Turn left and go south."
   expect blamed("Head north. {muddle} {turns}") == "go south"
   expect walked("Head north. {muddle} Turn right.").is_lost()
@@ -45,7 +45,7 @@ test "a height is judged against the slope that leads to it" {
     ("Descend for 1 km. The ford is at 250 m.", "250 m"),
     ("Descend for 1 km. Walk 3 km to the farm at 250 m.", ""),
     ("Climb through the wood. Descend to 300 m.", ""),
-    ("Wiggle a bit. Descend to 300 m.", ""),
+    ("Dawdle a bit. Descend to 300 m.", ""),
     ("Climb 100 m to the summit at 450 m.", "450 m"),
   )
   expect blamed("Start at 200 m. {rest}") == words
@@ -100,7 +100,7 @@ test "a first line that crosses to a place is walked, unless it's a name" {
 }
 
 test "the walker's place is noted after each sentence" {
-  walk = follow(read_sheet("Start at 50 m. Go east for 1 km, climbing 30 m. Wiggle."))
+  walk = follow(read_sheet("Start at 50 m. Go east for 1 km, climbing 30 m. Dawdle."))
   expect walk.stops.map(stop => stop.facing) == [none, some(:east), none]
   expect walk.stops.map(stop => stop.height) == [some(50 * metre), some(80 * metre), none]
   expect [0, 14, 15, 99].map(caret => walk.stop_at(caret)) == [0, 0, 1, 2]

@@ -125,6 +125,24 @@ test "a round trip doesn't wind" {
     == "The measured legs come to 6 mi, which fits the advertised 6 mi."
 }
 
+test "a landmark along a leg adds nothing to it, and can't lie beyond it" {
+  text = "Distance: 2 km. Walk north for 2 km, passing a farm after 500 m."
+  expect titles(text).is_empty()
+  expect check(text).word_on_length()
+    == "The measured legs come to 2 km, which fits the advertised 2 km."
+  expect titles(text.replace(": 2 km", ": 2.5 km")) == ["The legs fall 500 m short"]
+  expect pointed_at(text.replace(": 2 km", ": 2.5 km")) == "2.5 km > 2.5 km|2 km"
+  expect titles(text.replace("500 m", "3 km")) == ["I couldn’t follow this sentence"]
+  expect pointed_at(text.replace("500 m", "3 km")) == " > after 3 km"
+}
+
+test "a distance before a turn still adds on" {
+  text = "Distance: 2.5 km. Walk north for 2 km. After 500 m, turn left."
+  expect titles(text).is_empty()
+  expect check(text).word_on_length()
+    == "The measured legs come to 2.5 km, which fits the advertised 2.5 km."
+}
+
 const scraps: List<Text> = [
   "Head north", "continue west", "turn left", "bear right", "and go east", "south", "for 500 m",
   "after 1 km", "Distance: 5 km", "Ascent: 10 m", "you have walked 9 km", "climb", "descend 40 m",

@@ -24,8 +24,20 @@ table Link | words: Str {
   also     | " and "
 }
 
+table Sight   | words: Str {
+  farm        | ", passing a farm"
+  stream      | " crossing a stream"
+  car_park    | ", passing the car park"
+  stone_cross | ", passing an old stone cross by the track to the big white house"
+  church      | ", passing a church on your left"
+  railway     | ", passing a level crossing"
+  barn        | ", keeping the wall on your right and passing a barn"
+}
+
 type Step =
   | walk(Hundreds)
+  | walk_past(Sight, before: Hundreds, beyond: Hundreds)
+  | walk_past_two(Sight, Sight, Hundreds)
   | turn_and_walk(Side, Hundreds)
   | turn_to_follow(Side, Hundreds)
   | follow(Aim, Hundreds?)
@@ -41,6 +53,10 @@ fn how_far(hundreds: Hundreds?) -> Text {
 fn Step.words(self) -> Text {
   match self {
     :walk(far) => "walk{how_far(far)}"
+    :walk_past(sight, before, beyond) =>
+      "walk {before + beyond}00 m{sight.words} after {before}00 m"
+    :walk_past_two(first, second, far) =>
+      "walk{how_far(far)}{first.words} after 50 m{second.words} after {far}00 m, to the inn"
     :turn_and_walk(side, far) => "turn to the {side.name} and walk{how_far(far)}"
     :turn_to_follow(side, far) => "turn {side.name} to follow the wall{how_far(far)}"
     :follow(aim, far) => "follow the lane{how_far(far)} {aim.words}"
@@ -67,7 +83,11 @@ fn route_of(steps: [(Step, Link)]) -> Route {
     )
     (turn, far): (Int, Hundreds?) = match step {
       :stile => continue
-      :walk(hundreds) => (0, hundreds)
+      :walk(hundreds) | :walk_past_two(_, _, hundreds) => (0, hundreds)
+      :walk_past(_, before, beyond) => {
+        stretches.push(Stretch { quarters, metres: (before + beyond) * 100 })
+        continue
+      }
       :follow(_, hundreds) | :cross(_, hundreds) => (0, hundreds)
       :turn_and_walk(side, hundreds) | :turn_to_follow(side, hundreds) => (side.quarters, hundreds)
       :turn(side, _, hundreds) => (side.quarters, hundreds)
@@ -101,4 +121,14 @@ test "a shortfall is a contradiction just when every stretch has a distance" (
   kinds = check("Distance: {doubled.to_fixed(1)} km. {route.text}").notes.map(note => note.kind)
   is_all_measured = route.stretches.all(stretch => stretch.metres is not none)
   expect kinds == [if is_all_measured { :length } else { :doubt }]
+}
+
+test "a landmark puzzles Pip just when it's beyond the end of its leg" (
+  sight: Sight,
+  leg: Hundreds,
+  landmark: Hundreds,
+) {
+  text = "Distance: {leg}00 m. Walk for {leg}00 m{sight.words} after {landmark}00 m."
+  titles = check(text).notes.map(note => note.wording.title)
+  expect titles.join("|") == if landmark > leg { "I couldn’t follow this sentence" } else { "" }
 }

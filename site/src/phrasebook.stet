@@ -37,6 +37,8 @@ pub const topics: List<Topic> = [
       "After 1.2 km, turn right.",
       "Follow the lane for half a mile.",
       "Go about three hundred yards.",
+      "Walk 2 km, passing a farm after 500 m.",
+      "Walk 1 km, crossing a stream after 300 m.",
       "Turn left to the church.",
       "Cross the field to reach the inn.",
     ],

@@ -19,6 +19,8 @@ test "every example means what a reader would take it to" {
     "walk 1.2 km, turn right",
     "walk 0.5 mi",
     "walk 300 yd",
+    "walk 2 km",
+    "walk 1 km",
     "turn left, walk some way",
     "walk some way",
   ]

@@ -20,7 +20,7 @@ const not_nouns = """
   and then until past from into at by beside between with following keeping heading climbing
   descending passing again straight ahead further more gently steeply steadily as in where when
   after back via north south east west northeast northwest southeast southwest n s e w ne nw se sw
-  northwards southwards eastwards westwards due
+  northwards southwards eastwards westwards due crossing
   """
 
 pub type Piece =

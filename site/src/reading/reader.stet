@@ -1,6 +1,7 @@
 // Reads a whole route sheet.
 import ../rules/moves { Move, Sense, Sentence, Total }
 import ./grammar { make_sense }
+import ./landmarks { without_landmark_distances }
 import ./phrases { Phrase, find_phrases }
 import ./sentences { split_sentences }
 import ./tokens { Token, span_of }
@@ -26,7 +27,7 @@ fn read_sentence(tokens: [Token], text: Str, may_be_title: Bool = false) -> Sent
     return Sentence { place, sense: :understood([], length_in_title(phrases)) }
   }
 
-  Sentence { place, sense: make_sense(phrases, place) }
+  Sentence { place, sense: make_sense(without_landmark_distances(phrases, tokens), place) }
 }
 
 // A path that's said to wind costs the walker its bearings, even in a remark.

@@ -45,6 +45,30 @@ test "moves come in the order that they're walked" {
   expect reading(text) == moves
 }
 
+test "a distance lies within a leg only if something is passed or crossed after it" {
+  (text, moves) = each(
+    ("Walk 2 km, passing a farm after 500 m and a barn after 1 mile.", "2 km"),
+    ("Walk 2 km, following the river, passing a farm after 500 m.", "2 km"),
+    ("Walk 2 km, passing a farm, after 500 m.", "2 km"),
+    ("Walk 2 km, passing a church on your left after 500 m.", "2 km"),
+    ("Walk 2 km, crossing a wet, muddy field after 500 m.", "2 km"),
+    ("After 2 km, passing a farm after 500 m, turn left.", "2 km, left"),
+    ("Walk 1 km, passing a farm after 1 mile.", "?after 1 mile"),
+    ("Walk 2 km, passing a farm after 500 m, and after 300 m turn left.", "2 km, 300 m, left"),
+    ("Walk 2 km, passing a farm, after 500 m turn left.", "2 km, 500 m, left"),
+    ("Walk 2 km, passing a farm, and turn left after 500 m.", "2 km, 500 m, left"),
+    ("Walk 2 km, passing a farm to reach the inn after 500 m.", "2 km, 500 m"),
+    ("Walk 2 km and pass a farm after 500 m.", "2 km, 500 m"),
+    ("Walk 2 km, passing a farm in 500 m.", "2 km, 500 m"),
+    ("Walk 2 km and reach a level crossing after 500 m.", "2 km, 500 m"),
+    ("Walk 2 km and turn left, passing a farm after 500 m.", "2 km, left 500 m"),
+    ("Walk 2 km and follow the lane, passing a farm after 500 m.", "2 km, 500 m"),
+    ("Walk 2 km. Continue, passing a farm after 500 m.", "2 km, 500 m"),
+    ("Go north, passing a farm after 500 m and crossing a ford after 1 km.", "N 500 m, 1 km"),
+  )
+  expect reading(text) == moves
+}
+
 test "heights are tied to the right end of their slope" {
   (text, moves) = each(
     ("Descend from the top at 500 m to the col at 300 m.", "from 500 m down at 300 m"),

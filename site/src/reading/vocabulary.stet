@@ -230,6 +230,7 @@ const asides = [
     "pass|passes|passing|reach|reaches|reaching|arrive|arriving|enter",
     "start|starts|starting|begin|begins|finish|finishes|ends|meet|park",
     "climb over? a|the stile|gate|fence|wall",
+    "the|a|stone|market|wayside|memorial cross !the|a|an|over",
     "go through|over|under|past",
   ]),
   means(:scenery, [

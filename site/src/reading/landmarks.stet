@@ -1,0 +1,69 @@
+// In "Walk 2 km, passing a farm after 500 m", the 500 m only says where along the leg the farm is.
+import ../rules/lengths { Length }
+import ./phrases { Phrase }
+import ./tokens { Token }
+
+// Leaves out each such distance, or makes it a puzzle if it's longer than its leg.
+pub fn without_landmark_distances(phrases: [Phrase], tokens: [Token]) -> List<Phrase> {
+  var kept = List<Phrase>(), leg: Length? = none, is_passing = false
+  for phrase in phrases {
+    if phrase.meaning is :leg | :leg_before | :bare_length and phrase.slots.length is some(length) {
+      if not (is_passing and says_after(phrase, tokens)) {
+        (leg, is_passing) = (length.value, false)
+      } else if leg is some(whole) {
+        if length.value.ticks > whole.ticks {
+          kept.push(Phrase { ..phrase, meaning: :puzzle(:beyond_leg) })
+        }
+
+        continue
+      }
+    } else if starts_passing(phrase, tokens) {
+      is_passing = true
+    } else if starts_leg(phrase, tokens) {
+      (leg, is_passing) = (none, false)
+    } else if starts_clause(phrase, tokens) {
+      is_passing = false
+    }
+
+    kept.push(phrase)
+  }
+
+  kept
+}
+
+// After a comma, the distance may belong to what follows it, as in ", after 500 m turn left".
+fn says_after(phrase: Phrase, tokens: [Token]) -> Bool {
+  match tokens[phrase.at..] {
+    [comma, word, ..] if comma.text == "," and word.text == "after" => tokens[phrase.end()..]
+        .first_where(next => next.kind != :mark)
+        ?.is_among("to and then")
+      else true
+    else => tokens[phrase.at].text == "after"
+  }
+}
+
+// Nothing is being crossed in "reach a level crossing after 500 m".
+fn starts_passing(phrase: Phrase, tokens: [Token]) -> Bool {
+  for at in phrase.at..phrase.end() {
+    if tokens[at].is_among("passing crossing") { return tokens.get(at + 1)?.text != "after" }
+  }
+
+  false
+}
+
+// "Follow the river" is another leg, but "following the river" and "that leads" only describe one.
+fn starts_leg(phrase: Phrase, tokens: [Token]) -> Bool {
+  verb = tokens[phrase.at].text
+  match phrase.meaning {
+    :turn(_, _) | :retrace | :head | :keep | :then => true
+    :travel | :new_path => not verb.ends_with("ing") and not verb.ends_with("s")
+    else => false
+  }
+}
+
+// "Park" is a verb in "passing a farm, and park after 500 m", but not in "passing the car park".
+fn starts_clause(phrase: Phrase, tokens: [Token]) -> Bool {
+  may_be_verb = phrase.meaning is :landmark | :cross | :straight | :slope(_)
+    or tokens[phrase.at].is_among("stop rest pause")
+  may_be_verb and tokens.get(phrase.at - 1)?.is_among(", and to you before") == true
+}

@@ -143,6 +143,13 @@ test "a distance before a turn still adds on" {
     == "The measured legs come to 2.5 km, which fits the advertised 2.5 km."
 }
 
+test "climbing a stile gains no height, but climbing to one does" {
+  over = each("Climb the ladder stile", "Climb over a low stone wall")
+  expect titles("Start at 300 m. {over} and continue to the farm at 250 m.").is_empty()
+  expect titles("Start at 300 m. Climb the hill to the stile at 250 m.")
+    == ["This climb ends lower than it began"]
+}
+
 const scraps: List<Text> = [
   "Head north", "continue west", "turn left", "bear right", "and go east", "south", "for 500 m",
   "after 1 km", "Distance: 5 km", "Ascent: 10 m", "you have walked 9 km", "climb", "descend 40 m",

@@ -57,3 +57,36 @@ test "a name for the outing doesn't wind" {
   expect notes_on("Head north for 6 miles. {frame.replace("_", name)} Turn left, facing south.")
     == ["That turn doesn’t lead south: facing south"]
 }
+
+type Barrier = stile | gate | fence | wall
+type Article = a | an | the | another
+type Picks = List<u8> where it.size <= 3
+
+// Many of these mean something else to Pip when they stand alone.
+const adjectives: List<Text> = [
+  "ladder", "low", "stone", "dry-stone", "broken-down", "second", "2nd", "next", "further", "muddy",
+  "park", "flat", "swing", "back", "north", "left-hand",
+]
+
+fn described(article: Article, picks: Picks, barrier: Barrier, has_commas: Bool) -> Text {
+  words = picks.map(pick => adjectives[Int(pick) % adjectives.size])
+  "{article.name} {words.join(if has_commas { ", " } else { " " })} {barrier.name}"
+}
+
+test "climbing a barrier gains no height, however it's described" (
+  article: Article,
+  picks: Picks,
+  barrier: Barrier,
+  has_commas: Bool,
+) {
+  thing = described(article, picks, barrier, has_commas)
+  for verb in ["Climb", "Climb over", "The path climbs", "Walk on, climbing over"] {
+    expect notes_on("Start at 300 m. {verb} {thing} and continue to the farm at 250 m.").is_empty()
+  }
+}
+
+test "climbing to a barrier, or beside one, is a climb" (barrier: Barrier) {
+  way = each("to", "up to", "the hill to", "over the hill to", "the bank beside", "the field past")
+  text = "Start at 300 m. Climb {way} {each("", "the", "a low")} {barrier.name} at 250 m."
+  expect notes_on(text) == ["This climb ends lower than it began: 250 m"]
+}

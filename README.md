@@ -38,6 +38,8 @@ The proofs begin once a sentence has been read. **Reading English is only tested
 
 **Heights.** Ground is level unless the sheet says otherwise, and a slope lasts for one leg. It's proved that a descent from a stated height is said to go the wrong way just when it ends over half a metre higher, and likewise a climb. A measured climb may miss its height by 10 m. That, and slopes that follow other slopes, are only tested.
 
+**Stiles.** Climbing a stile, gate, fence or wall, or climbing over one, counts as crossing it and gains no height. Up to three words may describe it. Climbing to one is still a climb.
+
 **Length.** The advertised figure may have been rounded, by between 2% and 10%, and a leg that's "about" so long may be 10% out. It's proved that a sum within 2% is accepted, and that one beyond the widest allowance isn't. It's also proved that the legs aren't found to fall short while one of them is unmeasured or a sentence is unclear. Such a shortfall is highlighted as a doubt. Finding the legs is only tested, partly on directions written for generated routes. So is the check that an advertised ascent isn't too small.
 
 **Stretches.** Turning or crossing to a place, or "to reach" it, is a stretch of walking, and so is retracing your steps. With no distance it's unmeasured, as "Follow the lane to the inn" is, and a heading in the next sentence doesn't describe its turn. "Turn to the left", "Turn left on to the lane" and "Cross the stile" cover no ground. In "Walk 2 km, crossing the field to the inn", the crossing is part of the 2 km.

@@ -51,6 +51,7 @@ pub const topics: List<Topic> = [
       "Climb to 400 m.",
       "Climb 400 m.",
       "Climb for 400 m.",
+      "Climb the hill to the stile.",
       "Drop from 900 ft to 650 ft.",
       "Walk uphill for 1 km, gaining 80 m.",
       "Reach the summit (540 m).",
@@ -72,6 +73,8 @@ pub const topics: List<Topic> = [
     summary: "These don’t change my course. Begin any sentence with “Note:” and I won’t walk it.",
     examples: [
       "Cross the stile.",
+      "Climb another ladder stile.",
+      "Climb over a low stone wall.",
       "Pass the church on your left.",
       "Keep the hedge on your right.",
       "Enjoy the view.",

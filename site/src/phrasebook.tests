@@ -29,6 +29,7 @@ test "every example means what a reader would take it to" {
     "up some way, height 400 m",
     "up 400 m",
     "walk 400 m, up some way",
+    "up some way",
     "height 900 ft, down some way, height 650 ft",
     "walk 1 km, up 80 m",
     "height 540 m",

@@ -223,13 +223,21 @@ const named_loop = "~{linking}|{telling_words.join("|")}|sharp|tight|wide|broad|
 const ways = "through|past|back|behind|up|down|uphill|downhill|over|across|along|to|towards|the"
   + "|by|beside|between|into"
 
+// To climb a wall is only to cross it, but "climb to the wall" and "climb the wall path" go uphill.
+fn over_a_barrier(verb: Str) -> List<Text> {
+  barrier = "~{linking}|{climb}|{steeply}|{choices}|uphill|around stile|gate|fence|wall"
+    + " !path|track|lane|road|line"
+  ["{verb} over? a|an|the|another? {barrier}", "{verb} over? a|an|the|another LENGTH {barrier}"]
+}
+
 const asides = [
   means(:cross, ["cross|crosses", "before crossing"]),
+  means(:cross, over_a_barrier("climb|climbs")),
   means(:crossing, ["crossing"]),
+  means(:crossing, over_a_barrier("climbing")),
   means(:landmark, [
     "pass|passes|passing|reach|reaches|reaching|arrive|arriving|enter",
     "start|starts|starting|begin|begins|finish|finishes|ends|meet|park",
-    "climb over? a|the stile|gate|fence|wall",
     "the|a|stone|market|wayside|memorial cross !the|a|an|over",
     "go through|over|under|past",
   ]),

@@ -90,3 +90,13 @@ test "climbing to a barrier, or beside one, is a climb" (barrier: Barrier) {
   text = "Start at 300 m. Climb {way} {each("", "the", "a low")} {barrier.name} at 250 m."
   expect notes_on(text) == ["This climb ends lower than it began: 250 m"]
 }
+
+test "a barrier may have a height or no article, but a path that's named for one is a climb" {
+  (thing, notes) = each(
+    ("a 2 m high wall", 0),
+    ("stile", 0),
+    ("the Moor Gate road", 1),
+    ("the bank and cross stile", 1),
+  )
+  expect notes_on("Start at 300 m. Climb {thing} to the farm at 250 m.").size == notes
+}

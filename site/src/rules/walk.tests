@@ -72,6 +72,7 @@ test "a stretch to a place isn't measured by the leg before it or after it" {
   (text, legs) = each(
     ("After 500 m, cross the field to the inn.", "N 500 m, N ?"),
     ("Walk for 500 m before crossing the field to the inn.", "N 500 m, N ?"),
+    ("Walk 500 m. Climb the ladder stile to the inn.", "N 500 m, N ?"),
     ("Turn left to the church after 500 m.", "N 500 m, W ?"),
     ("Turn left at the gate to Park Farm and climb for 500 m.", "W ?, W 500 m"),
     ("Follow the lane to the inn and go straight on for 500 m.", "N ?, N 500 m"),

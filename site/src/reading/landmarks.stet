@@ -19,9 +19,9 @@ pub fn without_landmark_distances(phrases: [Phrase], tokens: [Token]) -> List<Ph
       }
     } else if starts_passing(phrase, tokens) {
       is_passing = true
-    } else if starts_leg(phrase, tokens) {
+    } else if starts_leg(phrase, tokens, is_passing) {
       (leg, is_passing) = (none, false)
-    } else if starts_clause(phrase, tokens) {
+    } else if ends_passing(phrase, tokens) {
       is_passing = false
     }
 
@@ -52,18 +52,24 @@ fn starts_passing(phrase: Phrase, tokens: [Token]) -> Bool {
 }
 
 // "Follow the river" is another leg, but "following the river" and "that leads" only describe one.
-fn starts_leg(phrase: Phrase, tokens: [Token]) -> Bool {
+// Nor is there a leg in "passing Beachy Head".
+fn starts_leg(phrase: Phrase, tokens: [Token], is_passing: Bool) -> Bool {
   verb = tokens[phrase.at].text
   match phrase.meaning {
     :turn(_, _) | :retrace | :head | :keep | :then => true
+    :travel | :new_path if is_passing and not opens_clause(phrase, tokens) => false
     :travel | :new_path => not verb.ends_with("ing") and not verb.ends_with("s")
     else => false
   }
 }
 
 // "Park" is a verb in "passing a farm, and park after 500 m", but not in "passing the car park".
-fn starts_clause(phrase: Phrase, tokens: [Token]) -> Bool {
+fn ends_passing(phrase: Phrase, tokens: [Token]) -> Bool {
   may_be_verb = phrase.meaning is :landmark | :cross | :straight | :slope(_)
     or tokens[phrase.at].is_among("stop rest pause")
-  may_be_verb and tokens.get(phrase.at - 1)?.is_among(", and to you before") == true
+  may_be_verb and opens_clause(phrase, tokens)
+}
+
+fn opens_clause(phrase: Phrase, tokens: [Token]) -> Bool {
+  tokens.get(phrase.at - 1)?.is_among(", and to you before") else false
 }

@@ -26,9 +26,27 @@ fn longest_phrase(tokens: [Token], at: Int) -> Phrase? {
   for rule in rules {
     slots = match_start(rule.pattern, rest, telling_words) else continue
     if slots.size > (longest?.slots.size else 0) {
-      longest = Phrase { meaning: rule.meaning, words: span_of(rest[..slots.size]), slots, at }
+      longest = Phrase {
+        meaning: allowing_for_names(rule.meaning, tokens, at),
+        words: span_of(rest[..slots.size]),
+        slots,
+        at,
+      }
     }
   }
 
   longest
+}
+
+// There's no verb in "to Cross Fell".
+fn allowing_for_names(meaning: Meaning, tokens: [Token], at: Int) -> Meaning {
+  match meaning {
+    :cross if is_name(tokens, at) => :landmark
+    :to if tokens[at].text == "to" and is_name(tokens, at + 1) => :to_place
+    else => meaning
+  }
+}
+
+pub fn is_name(tokens: [Token], at: Int) -> Bool {
+  tokens.get(at)?.is_capitalized == true and tokens.get(at - 1)?.kind == :word
 }

@@ -2,7 +2,7 @@
 import ../rules/moves { Move, Sense, Sentence, Total }
 import ./grammar { make_sense }
 import ./landmarks { without_landmark_distances }
-import ./phrases { Phrase, find_phrases }
+import ./phrases { Phrase, find_phrases, is_name }
 import ./sentences { split_sentences }
 import ./tokens { Token, span_of }
 
@@ -11,19 +11,16 @@ const remark_labels = "note notes nb tip map maps time grade terrain parking ref
 
 pub fn read_sheet(text: Str) -> List<Sentence> {
   all = split_sentences(text)
-  List.filled_by(
-    all.size,
-    at => read_sentence(all[at], text, may_be_title: at == 0 and all.size > 1),
-  )
+  List.filled_by(all.size, at => read_sentence(all[at], may_be_title: at == 0 and all.size > 1))
 }
 
-fn read_sentence(tokens: [Token], text: Str, may_be_title: Bool = false) -> Sentence {
+fn read_sentence(tokens: [Token], may_be_title: Bool = false) -> Sentence {
   (place, phrases) = (span_of(tokens), find_phrases(tokens))
   if tokens is [label, colon, ..] and label.is_among(remark_labels) and colon.text == ":" {
     return Sentence { place, sense: :understood(windings(phrases), []) }
   }
 
-  if may_be_title and reads_as_title(tokens, phrases, text) {
+  if may_be_title and reads_as_title(tokens, phrases) {
     return Sentence { place, sense: :understood([], length_in_title(phrases)) }
   }
 
@@ -35,11 +32,13 @@ fn windings(phrases: [Phrase]) -> List<Move> {
   phrases.filter(phrase => phrase.meaning == :winding).map(phrase => Move { winding: phrase.words })
 }
 
-fn reads_as_title(tokens: [Token], phrases: [Phrase], text: Str) -> Bool {
+fn reads_as_title(tokens: [Token], phrases: [Phrase]) -> Bool {
   // "Cross the field to the inn" is a stretch of the walk, and "Cross Fell to Dufton" is a name.
-  if tokens is [verb, next, ..]
-      and verb.text == "cross"
-      and text[next.place.start] is 'a'..='z'
+  if phrases is [verb, ..]
+      and verb.at == 0
+      and verb.meaning == :cross
+      and not is_name(tokens, 1)
+      and not tokens[0].is_capitals
       and phrases.any(phrase => phrase.meaning == :to_place) {
     return false
   }

@@ -52,6 +52,7 @@ test "a distance lies within a leg only if something is passed or crossed after 
     ("Walk 2 km, passing a farm, after 500 m.", "2 km"),
     ("Walk 2 km, passing a church on your left after 500 m.", "2 km"),
     ("Walk 2 km, crossing a wet, muddy field after 500 m.", "2 km"),
+    ("Walk 2 km, passing Beachy Head after 500 m.", "2 km"),
     ("After 2 km, passing a farm after 500 m, turn left.", "2 km, left"),
     ("Walk 1 km, passing a farm after 1 mile.", "?after 1 mile"),
     ("Walk 2 km, passing a farm after 500 m, and after 300 m turn left.", "2 km, 300 m, left"),

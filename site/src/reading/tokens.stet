@@ -9,6 +9,7 @@ pub data Token {
   text: Text,
   place: Span,
   is_capitals: Bool,
+  is_capitalized: Bool,
   starts_line: Bool,
   is_attached: Bool,
 }
@@ -24,6 +25,7 @@ pub fn tokenize(text: Str) -> List<Token> {
         text: written.lower_ascii().replace("’", "'"),
         place: Span { start, end },
         is_capitals: written == written.upper_ascii(),
+        is_capitalized: written[0] is 'A'..='Z' and written != written.upper_ascii(),
         starts_line,
         is_attached,
       })

@@ -243,6 +243,7 @@ const asides = [
   ]),
   means(:scenery, [
     "view|views|enjoy|admire|see|notice|rest|stop|pause|lunch|picnic|beware|muddy|slippery",
+    "view|views to {a_place}",
     "there is|are",
     "look up|down|back|around|round?",
     "take care",
@@ -256,6 +257,7 @@ const asides = [
   means(:to, [
     "to|minutes|hour|while",
     "on|in|adjacent|parallel|opposite|entrance|signed|signposted to {a_place}",
+    "keep|keeping|stick|sticking to {a_place}",
     "NUMBER minutes|mins|min|hour|hours",
   ]),
   means(:then, ["then|;"]),

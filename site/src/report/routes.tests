@@ -12,7 +12,7 @@ type Hundreds = Int where 1 <= it <= 30
 table Aim | words: Str {
   inn     | "to the inn"
   park    | "to the car park"
-  name    | "to Hobb's End"
+  name    | "to Cross Fell"
   reach   | "to reach the church"
   until   | "until you reach a ford"
 }

@@ -87,6 +87,9 @@ test "no stretch is invented beside a measured one" {
     ("Turn left to face the church. Walk 1 km.", "W 1 km"),
     ("Turn left to cross the stile and walk 1 km.", "W 1 km"),
     ("Turn left to reach the church after 1 km.", "W 1 km"),
+    ("Turn left, keeping to the wall, and walk 1 km.", "W 1 km"),
+    ("Cross the stile and enjoy the view to the sea. Walk 1 km.", "N 1 km"),
+    ("Walk to Kings Cross for 1 km.", "N 1 km"),
     ("Cross the field to the inn for 1 km.", "N 1 km"),
     ("Walk 1 km, crossing the field to the inn.", "N 1 km"),
     ("Cross the stile next to the gate and rest for 10 minutes. Walk 1 km.", "N 1 km"),

@@ -98,6 +98,11 @@ test "no stretch is invented beside a measured one" {
   expect legs_of("Face north. {text}") == legs
 }
 
+test "turning around to retrace your steps is one turn" {
+  expect legs_of("Go north for 2 km. Turn around and retrace your steps.") == "N 2 km, S ?"
+  expect blamed("Go north for 2 km. Turn around and retrace your steps south.") == ""
+}
+
 test "a first line that crosses to a place is walked, unless it's a name" {
   expect legs_of("Cross the field to the inn\nGo east for 1 km") == "? ?, E 1 km"
   expect legs_of("Cross Fell to Dufton\nGo east for 1 km") == "E 1 km"

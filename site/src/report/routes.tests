@@ -34,6 +34,12 @@ table Sight   | words: Str {
   barn        | ", keeping the wall on your right and passing a barn"
 }
 
+table AboutTurn | words: Str {
+  around        | "turn around and"
+  back          | "turn back to"
+  double        | "double back and"
+}
+
 type Step =
   | walk(Hundreds)
   | walk_past(Sight, before: Hundreds, beyond: Hundreds)
@@ -44,6 +50,7 @@ type Step =
   | turn(Side, Aim, Hundreds?)
   | cross(Aim, Hundreds?)
   | retrace(Aim?, Hundreds?)
+  | turn_back(AboutTurn, Aim, Hundreds?)
   | stile
 
 fn how_far(hundreds: Hundreds?) -> Text {
@@ -63,6 +70,7 @@ fn Step.words(self) -> Text {
     :turn(side, aim, far) => "turn {side.name}{how_far(far)} {aim.words}"
     :cross(aim, far) => "cross the muddy field{how_far(far)} {aim.words}"
     :retrace(aim, far) => "retrace your steps{how_far(far)} {aim?.words else ""}"
+    :turn_back(how, aim, far) => "{how.words} retrace your steps{how_far(far)} {aim.words}"
     :stile => "cross the stile"
   }
 }
@@ -91,7 +99,7 @@ fn route_of(steps: [(Step, Link)]) -> Route {
       :follow(_, hundreds) | :cross(_, hundreds) => (0, hundreds)
       :turn_and_walk(side, hundreds) | :turn_to_follow(side, hundreds) => (side.quarters, hundreds)
       :turn(side, _, hundreds) => (side.quarters, hundreds)
-      :retrace(_, hundreds) => (2, hundreds)
+      :retrace(_, hundreds) | :turn_back(_, _, hundreds) => (2, hundreds)
     }
 
     quarters = (quarters + turn) % 4

@@ -130,8 +130,10 @@ fn Draft.add_turn(edit self, turn: Turn, words: Span) {
   @aim = words
 }
 
+// "Turn around and retrace your steps" is one turn, though it's said twice.
 fn Draft.add_retrace(edit self, words: Span) {
-  @add_turn(:around, words)
+  if @move.turn?.value != :around or @move.goes_on() { @add_turn(:around, words) }
+  @aim = words
   @stretch = words
 }
 

@@ -44,6 +44,7 @@ data Draft {
   aim: Span? = none,
   // The words that make `move` a stretch of walking, even if it has no verb of travel.
   stretch: Span? = none,
+  // Whether `move` leads to a place, and not just "to" another verb.
   has_place: Bool = false,
 }
 

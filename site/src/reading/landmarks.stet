@@ -33,13 +33,9 @@ pub fn without_landmark_distances(phrases: [Phrase], tokens: [Token]) -> List<Ph
 
 // After a comma, the distance may belong to what follows it, as in ", after 500 m turn left".
 fn says_after(phrase: Phrase, tokens: [Token]) -> Bool {
-  match tokens[phrase.at..] {
-    [comma, word, ..] if comma.text == "," and word.text == "after" => tokens[phrase.end()..]
-        .first_where(next => next.kind != :mark)
-        ?.is_among("to and then")
-      else true
-    else => tokens[phrase.at].text == "after"
-  }
+  if tokens[phrase.at].text != "," { return tokens[phrase.at].text == "after" }
+  next = tokens[phrase.end()..].first_where(token => token.kind != :mark)
+  tokens[phrase.at + 1].text == "after" and (next?.is_among("to and then") else true)
 }
 
 // Nothing is being crossed in "reach a level crossing after 500 m".

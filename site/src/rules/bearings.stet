@@ -1,5 +1,5 @@
 // Which way the walker is facing, and whether a new heading can be believed.
-import ./compass { Point, Turn }
+import ./compass { Point, Turn, angle_of_point, angle_of_turn }
 import ./span { Said }
 
 // The last heading that was given, and every turn since.
@@ -9,9 +9,26 @@ pub data Course {
   has_just_turned: Bool = false,
 }
 
-pub fn Course.facing(self) -> Point { @heading.value.turned(@turns.sum(turn => turn.value.points)) }
+pub fn Course.facing(self) -> Point {
+  claim angle_of_point(result) == angle_after(@heading.value, @turns).floor_mod(3600)
 
-pub data HeadingClash { course: Course, stated: Said<Point> }
+  prove @turns.sum(turn => angle_of_turn(turn.value)) == 225 * @turns.sum(turn => turn.value.points)
+  @heading.value.turned(@turns.sum(turn => turn.value.points))
+}
+
+// Where the turns lead from a heading, in tenths of a degree.
+pub spec fn angle_after(heading: Point, turns: [Said<Turn>]) -> Int {
+  angle_of_point(heading) + turns.sum(turn => angle_of_turn(turn.value))
+}
+
+// Whether `stated` is more than 45° to either side of where the turns lead.
+pub spec fn is_off_course(heading: Point, turns: [Said<Turn>], stated: Point) -> Bool {
+  450 < (angle_of_point(stated) - angle_after(heading, turns)).floor_mod(3600) < 3150
+}
+
+pub type HeadingClash { pub readonly course: Course, pub readonly stated: Said<Point> }
+  // Nobody is told that a heading is wrong when the words that are cited would lead that way.
+  claim is_off_course(@course.heading.value, @course.turns, @stated.value)
 
 // The walker is lost while there's no course.
 pub type Bearings { pub readonly course: Course? }
@@ -49,6 +66,7 @@ pub fn Bearings.turn(edit self, turn: Said<Turn>) {
 // Once the walker has left a junction, a heading no longer describes the turn that was made there.
 pub fn Bearings.walk_on(edit self) {
   claim @facing() == old @facing()
+  claim @course == (old @course).map(course => Course { ..course, has_just_turned: false })
 
   if edit @course is some(course) { course.has_just_turned = false }
 }
@@ -60,11 +78,11 @@ pub fn Bearings.head(edit self, stated: Said<Point>, is_continuing: Bool) -> Hea
   claim if old @course is some(course) {
     (result is not none)
       == ((course.has_just_turned or is_continuing)
-        and not course.facing().agrees_with(stated.value))
+        and is_off_course(course.heading.value, course.turns, stated.value))
   }
 
   claim if result is some(clash) { clash.stated == stated and old @course == clash.course }
-  claim @facing() == stated.value
+  claim @facing() == stated.value and @course == Course { heading: stated }
 
   course = try replace(edit @course, Course { heading: stated })
   if not course.has_just_turned and not is_continuing { return none }

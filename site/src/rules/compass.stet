@@ -31,6 +31,50 @@ pub table Turn | points: Int | label: Str         | doing: Str {
   sharp_right  | 6           | "turn sharp right" | "turning sharp right"
 }
 
+// The claims measure angles as a protractor would, in tenths of a degree clockwise. These two are
+// written out apart from the tables above, so that a slip in those can't change the claims too.
+pub spec fn angle_of_point(point: Point) -> Int {
+  opaque
+
+  claim result == 225 * Int(point)
+
+  match point {
+    :north => 0
+    :north_north_east => 225
+    :north_east => 450
+    :east_north_east => 675
+    :east => 900
+    :east_south_east => 1125
+    :south_east => 1350
+    :south_south_east => 1575
+    :south => 1800
+    :south_south_west => 2025
+    :south_west => 2250
+    :west_south_west => 2475
+    :west => 2700
+    :west_north_west => 2925
+    :north_west => 3150
+    :north_north_west => 3375
+  }
+}
+
+pub spec fn angle_of_turn(turn: Turn) -> Int {
+  opaque
+
+  claim result == 225 * turn.points
+
+  match turn {
+    :straight => 0
+    :half_right => 450
+    :right => 900
+    :sharp_right => 1350
+    :around => 1800
+    :half_left => -450
+    :left => -900
+    :sharp_left => -1350
+  }
+}
+
 pub fn Point.degrees(self) -> F64 { F64(Int(self)) * 22.5 }
 
 pub fn Point.turned(self, points: Int) -> Point {

@@ -42,6 +42,8 @@ The proofs begin once a sentence has been read. **Reading English is only tested
 
 **Length.** The advertised figure may have been rounded, by between 2% and 10%, and a leg that's "about" so long may be 10% out. It's proved that a sum within 2% is accepted, and that one beyond the widest allowance isn't. It's also proved that the legs aren't found to fall short while one of them is unmeasured or a sentence is unclear. Such a shortfall is highlighted as a doubt. Finding the legs is only tested, partly on directions written for generated routes. So is the check that an advertised ascent isn't too small.
 
+**Distance so far.** "You have now walked 3 km" is checked against the legs that are written before it. Those later in its sentence count only if that avoids a contradiction, as in "Reach the gate, 3 km from the start, after 1 km".
+
 **Stretches.** Turning or crossing to a place, or "to reach" it, is a stretch of walking, and so is retracing your steps. With no distance it's unmeasured, as "Follow the lane to the inn" is, and a heading in the next sentence doesn't describe its turn. "Turn to the left", "Turn left on to the lane" and "Cross the stile" cover no ground. In "Walk 2 km, crossing the field to the inn", the crossing is part of the 2 km. "Turn around and retrace your steps" turns once.
 
 **Landmarks.** When a measured leg is followed in the same sentence by "passing" or "crossing" something "after" a distance, that distance lies within the leg and adds nothing. If it's longer than the leg, Pip can't follow the sentence. Any other "after 500 m" adds on, even in "Walk 2 km and pass a farm after 500 m", or when a turn or another leg has begun in between.

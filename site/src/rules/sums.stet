@@ -16,13 +16,22 @@ pub fn check_lengths(walk: Walk) -> List<LengthCheck> {
       match total.sum {
         :whole_walk => checks.push(check_length(total, walk.stops, walk.walker.legs))
         :so_far =>
-          checks.push(check_length(total, walk.stops[..at], walk.walker.legs[..stop.legs_walked]))
+          checks.push(check_so_far(total, walk.stops[..at], walk.walker.legs[..stop.legs_walked]))
         :ascent => {}
       }
     }
   }
 
   checks.filter(check => not check.legs.is_empty())
+}
+
+// A leg that's written after the figure, in the same sentence, counts only if that clears the
+// sheet. It does in "Reach the gate, 3 km from the start, after 1 km", but it's usually still to be
+// walked.
+fn check_so_far(total: Total, stops: [Stop], walked: [Leg]) -> LengthCheck {
+  with_all = check_length(total, stops, walked)
+  if with_all.verdict is :adds_up | :unsure { return with_all }
+  check_length(total, stops, walked.filter(leg => leg.words.start < total.figure.words.start))
 }
 
 fn check_length(total: Total, stops: [Stop], walked: [Leg]) -> LengthCheck {

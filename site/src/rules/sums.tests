@@ -26,6 +26,18 @@ test "a distance so far counts only the legs before it" {
   expect verdicts("Walk 2 km. You have now walked 5 km. Walk 3 km. Dawdle.") == [:too_short]
 }
 
+test "a distance so far isn't faulted for a leg that its sentence goes on to" {
+  (sentence, verdict): (Str, Verdict) = each(
+    ("You have now walked 2 km, so turn left and walk 1 km.", :adds_up),
+    ("At the gate, 2 km from the start, turn left and walk 1 km.", :adds_up),
+    ("Walk 1 km to the gate, 3 km from the start, then walk 4 km.", :adds_up),
+    ("Reach the gate, 3 km from the start, after 1 km.", :adds_up),
+    ("You have now walked 1 km, so turn left and walk 1 km.", :too_long),
+    ("You have now walked 4 km, so turn left and walk 5 km.", :too_short),
+  )
+  expect verdicts("Walk 2 km. {sentence}") == [verdict]
+}
+
 test "an ascent is faulted only for being less than the climbs" {
   climbs = "Start at 100 m. Climb to 300 m. Descend to 200 m. Climb 150 m."
   expect understated("Ascent: 200 m. {climbs}") == [350]

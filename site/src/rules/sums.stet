@@ -10,13 +10,27 @@ import ./walker { Leg }
 pub data LengthCheck { total: Total, legs: List<Said<Length>>, gaps: Int, verdict: Verdict }
 
 pub fn check_lengths(walk: Walk) -> List<LengthCheck> {
+  claim every check in result { is_fair(check, walk) and not check.legs.is_empty() }
+
+  // No advertised length is passed over, once there's a measured leg to check it against.
+  spec has_distance = any leg in walk.walker.legs { leg.distance is not none }
+  claim if has_distance {
+    every stop in walk.stops { are_checked(stop.sentence.totals(), result) }
+  }
+
   var checks = List<LengthCheck>()
   for at, stop in walk.stops {
-    for total in stop.sentence.totals() {
+    invariant every check in checks { is_fair(check, walk) }
+    invariant every done in walk.stops[..at] { are_checked(done.sentence.totals(), checks) }
+
+    for count, total in stop.sentence.totals() {
+      invariant every check in checks { is_fair(check, walk) }
+      invariant every done in walk.stops[..at] { are_checked(done.sentence.totals(), checks) }
+      invariant are_checked(stop.sentence.totals()[..count], checks)
+
       match total.sum {
         :whole_walk => checks.push(check_length(total, walk.stops, walk.walker.legs))
-        :so_far =>
-          checks.push(check_so_far(total, walk.stops[..at], walk.walker.legs[..stop.legs_walked]))
+        :so_far => checks.push(check_so_far(total, walk, at))
         :ascent => {}
       }
     }
@@ -25,10 +39,73 @@ pub fn check_lengths(walk: Walk) -> List<LengthCheck> {
   checks.filter(check => not check.legs.is_empty())
 }
 
+pub spec fn is_fair(check: LengthCheck, walk: Walk) -> Bool {
+  (stops, legs) = (walk.stops, walk.walker.legs)
+
+  // It cites a total that's in the sheet, and legs that were walked.
+  is_cited =
+    (any stop in stops { stop.sentence.totals().has(check.total) }) and cites_only(check, legs)
+
+  if check.total.sum == :whole_walk {
+    // An advertised length is judged against every measured leg, once each. The legs are never said
+    // to fall short of it while any leg is unmeasured or any sentence is unclear.
+    is_cited
+      and is_judged_on(check, stops, legs)
+      and (check.verdict != :too_short or is_all_known(stops, legs))
+  } else {
+    // Nor do they fall short of a distance so far, unless all that's written before it is known.
+    is_cited
+      and (check.verdict != :too_short
+        or any at in 0..stops.size { is_known_up_to(check.total, walk, at) })
+  }
+}
+
+spec fn is_all_known(stops: [Stop], legs: [Leg]) -> Bool {
+  (every stop in stops { stop.sentence.sense is not :unclear(_) })
+    and (every leg in legs { leg.distance is not none })
+}
+
+// `total` is in the sentence `at`, and nothing before it is unclear or unmeasured.
+spec fn is_known_up_to(total: Total, walk: Walk, at: Int) -> Bool {
+  here = walk.stops.get(at) else return false
+  here.sentence.totals().has(total)
+    and (every stop in walk.stops[..at] { stop.sentence.sense is not :unclear(_) })
+    and (every count, leg in walk.walker.legs {
+      if count < here.legs_walked and leg.words.start < total.figure.words.start {
+        leg.distance is not none
+      }
+    })
+}
+
+spec fn is_judged_on(check: LengthCheck, stops: [Stop], legs: [Leg]) -> Bool {
+  distances = legs.filter_map(leg => leg.distance)
+  check.legs.map(leg => leg.value) == distances
+    and check.verdict == judge(check.total.figure.value, distances, is_all_known(stops, legs))
+}
+
+spec fn are_checked(totals: [Total], checks: [LengthCheck]) -> Bool {
+  every total in totals {
+    total.sum != :whole_walk or any check in checks { check.total == total }
+  }
+}
+
+spec fn cites_only(check: LengthCheck, legs: [Leg]) -> Bool {
+  every cited in check.legs {
+    any leg in legs { leg.words == cited.words and leg.distance == cited.value }
+  }
+}
+
 // A leg that's written after the figure, in the same sentence, counts only if that clears the
 // sheet. It does in "Reach the gate, 3 km from the start, after 1 km", but it's usually still to be
 // walked.
-fn check_so_far(total: Total, stops: [Stop], walked: [Leg]) -> LengthCheck {
+fn check_so_far(total: Total, walk: Walk, at: Size) -> LengthCheck {
+  proved require total.sum == :so_far
+    and at < walk.stops.size
+    and walk.stops[at].sentence.totals().has(total)
+  claim result.total == total and is_fair(result, walk)
+
+  (stops, walked) = (walk.stops[..at], walk.walker.legs[..walk.stops[at].legs_walked])
+  prove every leg in walked { walk.walker.legs.has(leg) }
   with_all = check_length(total, stops, walked)
   if with_all.verdict is :adds_up | :unsure { return with_all }
   check_length(total, stops, walked.filter(leg => leg.words.start < total.figure.words.start))
@@ -44,7 +121,18 @@ fn check_length(total: Total, stops: [Stop], walked: [Leg]) -> LengthCheck {
     every stop in stops { stop.sentence.sense is not :unclear(_) }
   }
 
+  claim result.total == total and cites_only(result, walked)
+  claim is_judged_on(result, stops, walked)
+
   legs = walked.filter_map(leg => leg.distance.map(value => Said { value, words: leg.words }))
+  prove every count in 0..=walked.size {
+    walked[..count]
+        .filter_map(leg => leg.distance.map(value => Said { value, words: leg.words }))
+        .map(leg => leg.value)
+      == walked[..count].filter_map(leg => leg.distance)
+  }
+
+  prove walked[..walked.size] == walked
   gaps = walked.size - legs.size + stops.count(stop => stop.sentence.sense is :unclear(_))
   LengthCheck {
     total,

@@ -34,7 +34,7 @@ The proofs begin once a sentence has been read. **Reading English is only tested
 
 **Turns.** To bear or fork is 45°, to turn is 90°, and a sharp turn is 135°. A heading is checked if it comes straight after a turn, or is said to continue. It's proved that such a heading is faulted just when it's over 45° out, so a left never passes for a right. Adding up the turns is only tested.
 
-**Winding.** Each verb for winding counts in its plain, -s and -ing forms, even as a noun, as in "a sharp bend". A "loop" that names the outing doesn't wind, and nor does a "round trip".
+**Winding.** Each verb for winding counts in its plain, -s and -ing forms, even as a noun, as in "a sharp bend". A "loop" that names the outing doesn't wind, and nor does a "round trip". A heading that's taken at or after a bend isn't judged, even if it's written first, as in "Continue east after the bend".
 
 **Heights.** Ground is level unless the sheet says otherwise, and a slope lasts for one leg. It's proved that a descent from a stated height is said to go the wrong way just when it ends over half a metre higher, and likewise a climb. A measured climb may miss its height by 10 m. That, and slopes that follow other slopes, are only tested.
 

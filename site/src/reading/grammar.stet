@@ -34,12 +34,14 @@ fn find_empty_clause(phrases: [Phrase], sentence: Span) -> Span? {
   none
 }
 
-// `move` is the one that's still being filled in. `is_after_from` is for "from the top at 500 m".
+// `move` is the one that's still being filled in. `is_after_from` is for "from the top at 500 m",
+// and `is_after_at` for "at the bend" or "after the zigzags".
 data Draft {
   moves: List<Move> = [],
   totals: List<Total> = [],
   move: Move = Move {},
   is_after_from: Bool = false,
+  is_after_at: Bool = false,
   // The turn or crossing that will be a stretch of walking if a place comes next.
   aim: Span? = none,
   // The words that make `move` a stretch of walking, even if it has no verb of travel.
@@ -59,7 +61,7 @@ fn Draft.add(edit self, phrase: Phrase) {
     :retrace => @add_retrace(phrase.words)
     :straight => @add_straight(phrase.words)
     :head | :keep | :facing | :bare_point => @add_heading(phrase)
-    :winding => @move.winding = @move.winding else phrase.words
+    :winding => @add_winding(phrase.words)
     :new_path => @add_new_path(phrase.words)
     :back => @move.new_path = phrase.words
     :travel => @add_travel(phrase.words)
@@ -83,6 +85,7 @@ fn Draft.add(edit self, phrase: Phrase) {
   }
 
   @is_after_from = phrase.meaning == :from
+  @is_after_at = phrase.meaning == :at
 }
 
 fn is_order(phrase: Phrase) -> Bool {
@@ -169,6 +172,12 @@ fn Draft.add_heading(edit self, phrase: Phrase) {
 
   @move.is_continuing = phrase.meaning == :keep
   if is_order(phrase) { @add_travel(phrase.words) }
+}
+
+// In "go east to the gate, where the path winds", the winding is at the far end of the move.
+fn Draft.add_winding(edit self, words: Span) {
+  @move.winding = @move.winding else words
+  if @is_after_at and not @move.has_destination { @move.is_after_winding = true }
 }
 
 fn Draft.add_new_path(edit self, words: Span) {

@@ -12,6 +12,7 @@ pub data Move {
   is_continuing: Bool = false,  // The heading is said to be the one that the walker has already.
   new_path: Span? = none,       // These words may hide a turn.
   winding: Span? = none,
+  is_after_winding: Bool = false,  // As in "go east after the bend", the winding comes first.
   travel: Span? = none,
   distance: Said<Length>? = none,
   change: Change? = none,

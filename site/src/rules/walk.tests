@@ -35,6 +35,20 @@ test "after losing its bearings, the walker judges no turn until it has a headin
 
 expect blamed("Head north. Turn left after the zigzags, heading east.") == ""
 
+test "a heading that's taken at or after a bend isn't judged, though it's written first" {
+  (rest, words) = each(
+    ("Turn left and go east after the zigzags.", ""),
+    ("Turn left and go east for 1 km beyond the hairpin.", ""),
+    ("Continue east after the bend.", ""),
+    ("Continue east where the lane bends right.", ""),
+    ("Turn left and go east along the winding lane.", "go east"),
+    ("Turn left at the gate and go east, winding through the wood.", "go east"),
+    ("Turn left and go east to the gate, where the path winds.", "go east"),
+  )
+  expect blamed("Head north. {rest}") == words
+  expect walked("Head north. {rest}").is_lost()
+}
+
 test "a height is judged against the slope that leads to it" {
   (rest, words) = each(
     ("Descend to 300 m.", "300 m"),

@@ -86,7 +86,10 @@ fn Walker.steer(edit self, move: Move) {
   heading = move.heading else return
 
   // In "turn left after the zigzags, heading east", the winding comes before the turn.
-  if move.winding is some(words) and words.start < heading.words.start { @bearings.lose() }
+  if move.winding is some(words) and (move.is_after_winding or words.start < heading.words.start) {
+    @bearings.lose()
+  }
+
   if @bearings.head(heading, move.is_continuing) is some(clash) { @heading_clashes.push(clash) }
 }
 

@@ -1,8 +1,12 @@
 // Sends the walker through a whole sheet, and notes where it stands after each sentence.
-import ./compass { Point }
+import ./bearings { angle_after }
+import ./compass { Point, angle_of_point }
 import ./moves { Move, Sentence, Total }
+import ./promises {
+  Cue, Past, cues_in, cues_of, heading_after, losses_in, turns_after, wrong_turns,
+}
 import ./span { Span }
-import ./walker { Leg, Walker }
+import ./walker { Leg, Walker, as_wrong_turn }
 
 pub data Stop { sentence: Sentence, facing: Point?, height: Int?, legs_walked: Size }
 
@@ -13,16 +17,42 @@ pub fn follow(sentences: [Sentence]) -> Walk {
   claim result.stops.map(stop => stop.sentence) == sentences
   claim every stop in result.stops { is_honest(stop) }
 
+  // Every wrong turn and every loss of bearings is found, with its own words, and no others are.
+  claim result.walker.heading_clashes.map(clash => as_wrong_turn(clash))
+    == wrong_turns(cues_of(sentences))
+  claim result.walker.losses == losses_in(cues_of(sentences))
+  claim every at, stop in result.stops {
+    is_facing_after(stop.facing, cues_of(sentences[..at + 1]))
+  }
+
   moves = sentences.flat_map(sentence => sentence.moves().list())
   var walker = Walker(), stops = List<Stop>(), junctions = Map<Span, Size>(), made = 0
-  for sentence in sentences {
+  for at, sentence in sentences {
+    invariant stops.map(stop => stop.sentence) == sentences[..at]
+    invariant every stop in stops { is_honest(stop) }
+    invariant every done, stop in stops {
+      is_facing_after(stop.facing, cues_of(sentences[..done + 1]))
+    }
+
+    invariant walker.has_steered_by(cues_of(sentences[..at]))
+
+    spec before = Past { cues: cues_of(sentences[..at]) }
+    prove cues_of(sentences[..at + 1]) == before.cues + cues_in(sentence)
+    prove walker.has_steered_by(before.cues)
     if sentence.sense is :unclear(doubt) { walker.give_up(doubt) }
-    for move in sentence.moves() {
+    spec muddles = if sentence.sense is :unclear(_) { 1 } else { 0 }
+    for count, move in sentence.moves() {
+      invariant walker.has_steered_by(before.cues + cues_in(sentence)[..muddles + count])
+
+      spec past = Past { cues: before.cues + cues_in(sentence)[..count] }
+      prove walker.has_steered_by(past.cues)
+      prove before.cues + cues_in(sentence)[..count + 1] == past.cues + [Cue.move(move)]
       made += 1
       if move.heading is some(heading) { junctions[heading.words] = walker.legs.size }
       walker.make(move, leg_words(move, moves[made..], sentence.place))
     }
 
+    prove walker.has_steered_by(cues_of(sentences[..at + 1]))
     stops.push(Stop {
       sentence,
       facing: walker.bearings.facing(),
@@ -37,6 +67,13 @@ pub fn follow(sentences: [Sentence]) -> Walk {
 // After a sentence that wasn't understood, the walker claims no heading and no height.
 spec fn is_honest(stop: Stop) -> Bool {
   stop.sentence.sense is not :unclear(_) or (stop.facing is none and stop.height is none)
+}
+
+// The walker shows no heading while it's lost, and otherwise shows where its turns have led.
+spec fn is_facing_after(facing: Point?, cues: [Cue]) -> Bool {
+  heading = heading_after(cues) else return facing is none
+  facing is some(point)
+    and angle_of_point(point) == angle_after(heading.value, turns_after(cues)).floor_mod(3600)
 }
 
 // The words that make a move a leg. "Head north" is an unmeasured leg if a turn comes next, but not

@@ -4,6 +4,9 @@ import ./bearings { Bearings, HeadingClash }
 import ./compass { Point }
 import ./lengths { Length }
 import ./moves { Doubt, Move }
+import ./promises {
+  Cue, Past, WrongTurn, heading_after, is_at_turn, losses_in, turns_after, wrong_turns,
+}
 import ./span { Said, Span }
 
 // Why the walker lost its bearings.
@@ -36,11 +39,30 @@ pub fn Walker.new() -> Walker {
 
 pub fn Walker.is_lost(self) -> Bool { @bearings.course is none }
 
+// Whether the walker's course, clashes of headings and losses are just what these cues call for.
+pub spec fn Walker.has_steered_by(self, cues: [Cue]) -> Bool {
+  @bearings.course?.heading == heading_after(cues)
+    and (if @bearings.course is some(course) {
+      course.turns == turns_after(cues) and course.has_just_turned == is_at_turn(cues)
+    } else {
+      true
+    })
+    and @heading_clashes.map(clash => as_wrong_turn(clash)) == wrong_turns(cues)
+    and @losses == losses_in(cues)
+}
+
+pub spec fn as_wrong_turn(clash: HeadingClash) -> WrongTurn {
+  WrongTurn { earlier: clash.course.heading, turns: clash.course.turns, stated: clash.stated }
+}
+
 // A sentence that wasn't understood may have turned or climbed any way at all.
 pub fn Walker.give_up(edit self, doubt: Said<Doubt>) {
   claim @is_lost() and @altimeter.height() is none
   claim @losses == old @losses + [Said { value: Loss.unclear(doubt.value), words: doubt.words }]
   claim @heading_clashes == old @heading_clashes and @height_clashes == old @height_clashes
+  claim every past: Past {
+    if (old self).has_steered_by(past.cues) { @has_steered_by(past.cues + [Cue.muddle(doubt)]) }
+  }
 
   @altimeter = Altimeter()
   @lose_bearings(:unclear(doubt.value), doubt.words)
@@ -62,6 +84,10 @@ pub fn Walker.make(edit self, move: Move, leg: Span?) {
   claim @heading_clashes.size <= old @heading_clashes.size + 1
   claim if @heading_clashes.get(old @heading_clashes.size) is some(clash) {
     move.heading == clash.stated and (old @bearings.course)?.heading == clash.course.heading
+  }
+
+  claim every past: Past {
+    if (old self).has_steered_by(past.cues) { @has_steered_by(past.cues + [Cue.move(move)]) }
   }
 
   @steer(move)

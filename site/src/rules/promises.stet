@@ -1,0 +1,132 @@
+// What a walk should find, stated for the proofs. None of this runs. It looks back over the sheet
+// where the walker keeps state, and shares none of the walker's code.
+import ./bearings { is_off_course }
+import ./compass { Point, Turn }
+import ./moves { Doubt, Move, Sentence }
+import ./span { Said }
+import ./walker { Loss }
+
+// A sheet is a row of cues: each move that was understood, and each sentence that wasn't.
+pub type Cue = move(Move) | muddle(Said<Doubt>)
+
+// Unlike a List, this may be of any length.
+pub spec data Past { cues: [Cue] }
+
+pub spec fn cues_in(sentence: Sentence) -> [Cue] {
+  match sentence.sense {
+    :understood(moves, _) => moves.map(move => Cue.move(move))
+    :unclear(doubt) => [Cue.muddle(doubt)]
+  }
+}
+
+pub spec fn cues_of(sentences: [Sentence]) -> [Cue] {
+  sentences.flat_map(sentence => cues_in(sentence))
+}
+
+// The heading that's in force after these cues, which is none while the walker is lost.
+pub spec fn heading_after(cues: [Cue]) -> Said<Point>? {
+  some(:move(move)) = cues.last() else return none
+  if move.winding is not none { return none }
+  if move.heading is not none { return move.heading }
+  if move.new_path is not none and move.turn is none { return none }
+  heading_after(cues[..cues.size - 1])
+}
+
+spec fn turns_in(move: Move) -> [Said<Turn>] {
+  if move.turn is some(turn) { [turn] } else { [] }
+}
+
+// The turns since the last heading.
+pub spec fn turns_after(cues: [Cue]) -> [Said<Turn>] {
+  some(:move(move)) = cues.last() else return []
+  if move.heading is not none { return [] }
+  turns_after(cues[..cues.size - 1]) + turns_in(move)
+}
+
+// Whether the walker is still standing where it made a turn that has had no heading yet.
+pub spec fn is_at_turn(cues: [Cue]) -> Bool {
+  some(:move(move)) = cues.last() else return false
+  if move.heading is not none or move.passes_landmark { return false }
+  if move.travel is not none or move.distance is not none or move.change is not none {
+    return false
+  }
+
+  move.turn is not none or is_at_turn(cues[..cues.size - 1])
+}
+
+// A heading that disagrees with an earlier one and the turns between them.
+pub spec data WrongTurn { earlier: Said<Point>, turns: [Said<Turn>], stated: Said<Point> }
+
+// What's wrong with the heading in `move`, if it comes after the cues `before`.
+pub spec fn wrong_turn(before: [Cue], move: Move) -> [WrongTurn] {
+  earlier = heading_after(before) else return []
+  stated = move.heading else return []
+  turns = turns_after(before) + turns_in(move)
+  has_wound =
+    move.winding is some(words) and (move.is_after_winding or words.start < stated.words.start)
+  is_judged = move.turn is not none or is_at_turn(before) or move.is_continuing
+  if has_wound or not is_judged or not is_off_course(earlier.value, turns, stated.value) {
+    return []
+  }
+
+  [WrongTurn { earlier, turns, stated }]
+}
+
+pub spec fn wrong_turns(cues: [Cue]) -> [WrongTurn] {
+  last = cues.last() else return []
+  before = cues[..cues.size - 1]
+  if last is :move(move) {
+    wrong_turns(before) + wrong_turn(before, move)
+  } else {
+    wrong_turns(before)
+  }
+}
+
+// Each muddle and each winding path is admitted to, and so is a new path that costs a heading.
+pub spec fn losses_in(cues: [Cue]) -> [Said<Loss>] {
+  claim every cue in cues {
+    match cue {
+      :muddle(doubt) => result.has(Said { value: Loss.unclear(doubt.value), words: doubt.words })
+      :move(move) => if move.winding is some(words) {
+        result.has(Said { value: Loss.winding, words })
+      } else {
+        true
+      }
+    }
+  }
+
+  last = cues.last() else return []
+  before = cues[..cues.size - 1]
+  losses_in(before) + loss_at(before, last)
+}
+
+spec fn loss_at(before: [Cue], cue: Cue) -> [Said<Loss>] {
+  match cue {
+    :muddle(doubt) => [Said { value: Loss.unclear(doubt.value), words: doubt.words }]
+    :move(move) => {
+      if move.winding is some(words) { return [Said { value: Loss.winding, words }] }
+      if move.turn is not none or move.heading is not none or heading_after(before) is none {
+        return []
+      }
+
+      if move.new_path is some(words) { [Said { value: Loss.new_path, words }] } else { [] }
+    }
+  }
+}
+
+spec fn is_unclear_or_winds(cue: Cue) -> Bool {
+  if cue is :move(move) { move.winding is not none } else { true }
+}
+
+spec fn gives_heading(cue: Cue) -> Bool { cue is :move(move) and move.heading is not none }
+
+// However many cues follow a muddle or a winding path, the walker is lost until one gives a
+// heading. No turn is faulted in all that way, and nor is the heading that ends it.
+pub proof fn lost_walker_judges_nothing(cues: [Cue], lost_at: Int, next: Int) {
+  require 0 <= lost_at < next <= cues.size and is_unclear_or_winds(cues[lost_at])
+  require every at in lost_at + 1..next { not gives_heading(cues[at]) }
+  claim heading_after(cues[..next]) is none
+  claim wrong_turns(cues[..min(next + 1, cues.size)]) == wrong_turns(cues[..lost_at + 1])
+
+  if next > lost_at + 1 { lost_walker_judges_nothing(cues, lost_at, next - 1) }
+}

@@ -27,7 +27,19 @@ pub fn Change.places(self) -> List<Span> {
 pub data Reckoning { base: Said<Length>, changes: List<Change> = [] }
 
 // This leaves out the changes that had no amount.
-pub fn Reckoning.height(self) -> Int { @base.value.ticks + @changes.sum(change => change.rise()) }
+pub fn Reckoning.height(self) -> Int {
+  claim result == @base.value.ticks + @changes.sum(change => stated_rise(change))
+
+  @base.value.ticks + @changes.sum(change => change.rise())
+}
+
+// The claims use this and not `rise`, so that a slip in a slope's sign can't change them too.
+spec fn stated_rise(change: Change) -> Int {
+  amount = change.amount else return 0
+  if change.slope.value == :up { amount.value.ticks } else { -amount.value.ticks }
+}
+
+spec fn is_measured_exactly(change: Change) -> Bool { change.amount?.value.is_rough == false }
 
 pub fn Reckoning.is_exact(self) -> Bool { @changes.all(change => change.amount is not none) }
 
@@ -58,6 +70,31 @@ fn find_fault(before: Reckoning, change: Change, stated: Length) -> Fault? {
   // A slope whose figures work out is never faulted.
   claim if before.changes.is_empty() and gain == change.rise() { result is none }
 
+  // Nor is a run of measured slopes that comes within 10 m, unless the last ends up going
+  // backwards.
+  spec last_gain = gain - before.changes.sum(other => stated_rise(other))
+  spec is_near = (last_gain - stated_rise(change)).abs() <= 100_000
+  spec ends_backwards = if change.slope.value == :down {
+    last_gain > 5000
+  } else {
+    last_gain < -5000
+  }
+
+  claim if is_near and not ends_backwards { result is none }
+
+  // With exact figures, every other run is faulted.
+  claim if every other in before.changes { is_measured_exactly(other) } {
+    (result == :wrong_way) == ends_backwards
+      and (result is not none or is_near or not is_measured_exactly(change))
+  }
+
+  // A descent may end at any height after a climb of unknown size, and likewise a climb.
+  claim if any other in before.changes {
+    other.amount is none and other.slope.value != change.slope.value
+  } {
+    result != :wrong_way
+  }
+
   backwards = if change.slope.value == :up { Slope.down } else { Slope.up }
   if before.rules_out(stated, backwards, rounding) { return :wrong_way }
   after = before.after(change)
@@ -72,6 +109,17 @@ fn find_fault(before: Reckoning, change: Change, stated: Length) -> Fault? {
 pub type Altimeter { reckoning: Reckoning? = none, slope: Change? = none }
 
 pub fn Altimeter.new() -> Altimeter { Altimeter {} }
+
+// Whether it reckons from the height `base`, and by none but these slopes.
+pub spec fn Altimeter.rests_on(self, base: Said<Length>?, slopes: [Change]) -> Bool {
+  @reckoning?.base == base
+    and (if @reckoning is some(known) {
+      every change in known.changes { slopes.has(change) }
+    } else {
+      true
+    })
+    and (if @slope is some(change) { slopes.has(change) } else { true })
+}
 
 pub fn Altimeter.height(self) -> Int? {
   before = try @reckoning

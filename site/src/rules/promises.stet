@@ -1,7 +1,9 @@
 // What a walk should find, stated for the proofs. None of this runs. It looks back over the sheet
 // where the walker keeps state, and shares none of the walker's code.
+import ./altimeter { Change, HeightClash }
 import ./bearings { is_off_course }
 import ./compass { Point, Turn }
+import ./lengths { Length }
 import ./moves { Doubt, Move, Sentence }
 import ./span { Said }
 import ./walker { Loss }
@@ -112,6 +114,31 @@ spec fn loss_at(before: [Cue], cue: Cue) -> [Said<Loss>] {
       if move.new_path is some(words) { [Said { value: Loss.new_path, words }] } else { [] }
     }
   }
+}
+
+// Every height that's stated, in order. A muddle leaves a none, since it may have climbed any way.
+pub spec fn heights_in(cues: [Cue]) -> [Said<Length>?] {
+  last = cues.last() else return []
+  before = heights_in(cues[..cues.size - 1])
+  :move(move) = last else return before + [none]
+  before + if_stated(move.start_height) + if_stated(move.height)
+}
+
+pub spec fn if_stated(height: Said<Length>?) -> [Said<Length>?] {
+  if height is none { [] } else { [height] }
+}
+
+pub spec fn slopes_in(cues: [Cue]) -> [Change] {
+  cues.filter_map(cue => if cue is :move(move) { move.change } else { none })
+}
+
+// A clash of heights is between two that are stated one after the other, by the sheet's own slopes.
+pub spec fn is_founded(clash: HeightClash, heights: [Said<Length>?], slopes: [Change]) -> Bool {
+  (any at in 1..heights.size {
+    heights[at - 1] == clash.before.base and heights[at] == clash.stated
+  })
+    and slopes.has(clash.change)
+    and (every change in clash.before.changes { slopes.has(change) })
 }
 
 spec fn is_unclear_or_winds(cue: Cue) -> Bool {

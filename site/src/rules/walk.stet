@@ -3,10 +3,11 @@ import ./bearings { angle_after }
 import ./compass { Point, angle_of_point }
 import ./moves { Move, Sentence, Total }
 import ./promises {
-  Cue, Past, cues_in, cues_of, heading_after, losses_in, turns_after, wrong_turns,
+  Cue, Past, cues_in, cues_of, heading_after, heights_in, is_founded, slopes_in, losses_in,
+  turns_after, wrong_turns,
 }
 import ./span { Span }
-import ./walker { Leg, Walker, as_wrong_turn }
+import ./walker { Leg, Walker, as_wrong_turn, hills_in }
 
 pub data Stop { sentence: Sentence, facing: Point?, height: Int?, legs_walked: Size }
 
@@ -25,6 +26,10 @@ pub fn follow(sentences: [Sentence]) -> Walk {
     is_facing_after(stop.facing, cues_of(sentences[..at + 1]))
   }
 
+  claim every clash in result.walker.height_clashes {
+    is_founded(clash, heights_in(cues_of(sentences)), slopes_in(cues_of(sentences)))
+  }
+
   moves = sentences.flat_map(sentence => sentence.moves().list())
   var walker = Walker(), stops = List<Stop>(), junctions = Map<Span, Size>(), made = 0
   for at, sentence in sentences {
@@ -35,17 +40,21 @@ pub fn follow(sentences: [Sentence]) -> Walk {
     }
 
     invariant walker.has_steered_by(cues_of(sentences[..at]))
+    invariant walker.has_climbed_by(hills_in(cues_of(sentences[..at])))
 
     spec before = Past { cues: cues_of(sentences[..at]) }
     prove cues_of(sentences[..at + 1]) == before.cues + cues_in(sentence)
     prove walker.has_steered_by(before.cues)
+    prove walker.has_climbed_by(hills_in(before.cues))
     if sentence.sense is :unclear(doubt) { walker.give_up(doubt) }
     spec muddles = if sentence.sense is :unclear(_) { 1 } else { 0 }
     for count, move in sentence.moves() {
       invariant walker.has_steered_by(before.cues + cues_in(sentence)[..muddles + count])
+      invariant walker.has_climbed_by(hills_in(before.cues + cues_in(sentence)[..muddles + count]))
 
       spec past = Past { cues: before.cues + cues_in(sentence)[..count] }
       prove walker.has_steered_by(past.cues)
+      prove walker.has_climbed_by(hills_in(past.cues))
       prove before.cues + cues_in(sentence)[..count + 1] == past.cues + [Cue.move(move)]
       made += 1
       if move.heading is some(heading) { junctions[heading.words] = walker.legs.size }
@@ -53,6 +62,7 @@ pub fn follow(sentences: [Sentence]) -> Walk {
     }
 
     prove walker.has_steered_by(cues_of(sentences[..at + 1]))
+    prove walker.has_climbed_by(hills_in(cues_of(sentences[..at + 1])))
     stops.push(Stop {
       sentence,
       facing: walker.bearings.facing(),

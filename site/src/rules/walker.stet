@@ -1,11 +1,12 @@
 // The walker, who follows one move at a time with a compass and an altimeter.
-import ./altimeter { Altimeter, HeightClash }
+import ./altimeter { Altimeter, Change, HeightClash }
 import ./bearings { Bearings, HeadingClash }
 import ./compass { Point }
 import ./lengths { Length }
 import ./moves { Doubt, Move }
 import ./promises {
-  Cue, Past, WrongTurn, heading_after, is_at_turn, losses_in, turns_after, wrong_turns,
+  Cue, Past, WrongTurn, heading_after, heights_in, if_stated, is_founded, slopes_in, is_at_turn,
+  losses_in, turns_after, wrong_turns,
 }
 import ./span { Said, Span }
 
@@ -51,6 +52,18 @@ pub spec fn Walker.has_steered_by(self, cues: [Cue]) -> Bool {
     and @losses == losses_in(cues)
 }
 
+// The heights and the slopes that a sheet has stated so far.
+pub spec data Hills { heights: [Said<Length>?], slopes: [Change] }
+
+pub spec fn hills_in(cues: [Cue]) -> Hills {
+  Hills { heights: heights_in(cues), slopes: slopes_in(cues) }
+}
+
+pub spec fn Walker.has_climbed_by(self, hills: Hills) -> Bool {
+  @altimeter.rests_on(hills.heights.last() else none, hills.slopes)
+    and every clash in @height_clashes { is_founded(clash, hills.heights, hills.slopes) }
+}
+
 pub spec fn as_wrong_turn(clash: HeadingClash) -> WrongTurn {
   WrongTurn { earlier: clash.course.heading, turns: clash.course.turns, stated: clash.stated }
 }
@@ -62,6 +75,12 @@ pub fn Walker.give_up(edit self, doubt: Said<Doubt>) {
   claim @heading_clashes == old @heading_clashes and @height_clashes == old @height_clashes
   claim every past: Past {
     if (old self).has_steered_by(past.cues) { @has_steered_by(past.cues + [Cue.muddle(doubt)]) }
+  }
+
+  claim every past: Past {
+    if (old self).has_climbed_by(hills_in(past.cues)) {
+      @has_climbed_by(hills_in(past.cues + [Cue.muddle(doubt)]))
+    }
   }
 
   @altimeter = Altimeter()
@@ -88,6 +107,12 @@ pub fn Walker.make(edit self, move: Move, leg: Span?) {
 
   claim every past: Past {
     if (old self).has_steered_by(past.cues) { @has_steered_by(past.cues + [Cue.move(move)]) }
+  }
+
+  claim every past: Past {
+    if (old self).has_climbed_by(hills_in(past.cues)) {
+      @has_climbed_by(hills_in(past.cues + [Cue.move(move)]))
+    }
   }
 
   @steer(move)
@@ -146,6 +171,12 @@ fn Walker.cover_ground(edit self, move: Move, leg: Span?) {
 }
 
 fn Walker.arrive(edit self, height: Said<Length>) {
+  claim every hills: Hills {
+    if (old self).has_climbed_by(hills) {
+      @has_climbed_by(Hills { ..hills, heights: hills.heights + if_stated(height) })
+    }
+  }
+
   if @altimeter.arrive(height) is some(clash) { @height_clashes.push(clash) }
   @note_height()
 }

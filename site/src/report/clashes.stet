@@ -1,5 +1,5 @@
 // Explains each contradiction, in the walker's voice and the author's words.
-import ../rules/altimeter { HeightClash }
+import ../rules/altimeter { Change, HeightClash }
 import ../rules/bearings { HeadingClash }
 import ../rules/compass { turn_between }
 import ../rules/lengths { Length }
@@ -7,7 +7,20 @@ import ../rules/span { Said, Span }
 import ../rules/sums { AscentClash, LengthCheck }
 import ./note { Kind, Note, Wording, quoted }
 
+// The note is on the heading that's faulted, and cites the heading and the turns before it.
+pub spec fn points_at_heading(note: Note, clash: HeadingClash) -> Bool {
+  opaque
+
+  note.kind == :turn
+    and note.words == clash.stated.words
+    and note.earlier == clash.course.heading.words
+    and note.evidence == clash.course.turns.map(turn => turn.words)
+    and every words in note.suspects { words == clash.course.turns.last()?.words }
+}
+
 pub fn heading_note(clash: HeadingClash, text: Str) -> Note {
+  claim points_at_heading(result, clash)
+
   (course, stated) = (clash.course, clash.stated)
   facing = course.facing()
   turns = course.turns.map(turn => turn.words)
@@ -34,7 +47,28 @@ pub fn heading_note(clash: HeadingClash, text: Str) -> Note {
   note
 }
 
+// The note is on the height that's faulted and its slope, and cites the height and the slopes
+// before.
+pub spec fn points_at_height(note: Note, clash: HeightClash) -> Bool {
+  opaque
+
+  note.kind == :height
+    and note.words == clash.stated.words
+    and note.earlier == clash.before.base.words
+    and note.suspects.has(clash.change.slope.words)
+    and (every words in note.suspects { is_part_of(words, clash.change) })
+    and (every words in note.evidence {
+      any change in clash.before.changes { is_part_of(words, change) }
+    })
+}
+
+spec fn is_part_of(words: Span, change: Change) -> Bool {
+  words == change.slope.words or words == change.amount?.words
+}
+
 pub fn height_note(clash: HeightClash, text: Str) -> Note {
+  claim points_at_height(result, clash)
+
   wording = match clash.fault {
     :wrong_way => wrong_way(clash, text)
     :miscounted => miscounted(clash, text)
@@ -79,7 +113,18 @@ fn miscounted(clash: HeightClash, text: Str) -> Wording {
   }
 }
 
+// A shortfall that may yet be made up is only a doubt.
+pub spec fn points_at_length(note: Note, check: LengthCheck) -> Bool {
+  opaque
+
+  check.verdict != :adds_up
+    and note.kind == (if check.verdict == :unsure { Kind.doubt } else { Kind.length })
+    and points_at_total(note, check.total.figure.words, check.legs)
+}
+
 pub fn length_note(check: LengthCheck, text: Str) -> Note? {
+  claim if result is some(note) { points_at_length(note, check) } else { check.verdict == :adds_up }
+
   figure = check.total.figure
   (unit, walked) = (figure.value.unit, check.legs.sum(leg => Int(leg.value.ticks)))
   gap = unit.system.distance((walked - figure.value.ticks).abs())
@@ -100,7 +145,15 @@ pub fn length_note(check: LengthCheck, text: Str) -> Note? {
   total_note(kind, Wording { title, reason, advice }, figure.words, check.legs)
 }
 
+pub spec fn points_at_ascent(note: Note, clash: AscentClash) -> Bool {
+  opaque
+
+  note.kind == :height and points_at_total(note, clash.advertised.words, clash.figures)
+}
+
 pub fn ascent_note(clash: AscentClash, text: Str) -> Note {
+  claim points_at_ascent(result, clash)
+
   wording = Wording {
     title: "There’s more climbing than advertised",
     reason: "I climbed at least {clash.advertised.value.unit.write(clash.climbed)}. But the sheet says {quoted(clash.advertised.words, text)}.",
@@ -110,9 +163,23 @@ pub fn ascent_note(clash: AscentClash, text: Str) -> Note {
   total_note(:height, wording, clash.advertised.words, clash.figures)
 }
 
+// The note joins the total and the last of its parts in the order they're written, and cites them
+// all.
+spec fn points_at_total(note: Note, total: Span, parts: [Said<Length>]) -> Bool {
+  last = parts.last()?.words else return false
+  earlier = note.earlier else return false
+  ((earlier, note.words) == (total, last) or (earlier, note.words) == (last, total))
+    and earlier.start <= note.words.start
+    and (note.words == total or note.suspects.has(total))
+    and (every words in note.suspects { words == total })
+    and note.evidence == parts.map(part => part.words)
+}
+
 // A total may be written above its parts or below them. The disagreement comes to light at
 // whichever is last, and the total is highlighted either way.
 fn total_note(kind: Kind, wording: Wording, total: Span, parts: [Said<Length>]) -> Note {
+  claim result.kind == kind and points_at_total(result, total, parts)
+
   last = parts.last()?.words else panic("a total is only checked against something")
   is_above = total.start < last.start
   var note = if is_above {

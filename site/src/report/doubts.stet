@@ -4,7 +4,14 @@ import ../rules/walk { Walk }
 import ../rules/walker { Loss }
 import ./note { Note, Wording, quoted }
 
+pub spec fn is_admitted(words: Span, notes: [Note]) -> Bool {
+  any note in notes { note.kind == :doubt and note.words == words }
+}
+
 pub fn doubt_notes(walk: Walk, text: Str) -> List<Note> {
+  claim every loss in walk.walker.losses { is_admitted(loss.words, result) }
+  claim every note in result { note.kind == :doubt }
+
   moves = walk.moves()
   headings = moves.filter(move => move.winding is none).filter_map(move => move.heading?.words)
   var notes = walk.walker.losses.map(loss => {

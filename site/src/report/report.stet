@@ -1,23 +1,38 @@
 // Everything that the page shows about a sheet comes from this one function of its text.
 import ../reading/reader { read_sheet }
 import ../rules/lengths { System }
+import ../rules/moves { Sentence }
 import ../rules/span { Span }
 import ../rules/sums { check_ascents, check_lengths }
 import ../rules/walk { Stop, Walk, follow, measured }
-import ./clashes { ascent_note, heading_note, height_note, length_note }
-import ./doubts { doubt_notes }
+import ./clashes {
+  ascent_note, heading_note, height_note, length_note, points_at_ascent, points_at_heading,
+  points_at_height, points_at_length,
+}
+import ./doubts { doubt_notes, is_admitted }
 import ./note { Note }
 
 // The notes are in the order that the walker comes to them.
 pub data Report { walk: Walk, notes: List<Note>, distances_in: System, heights_in: System }
 
 pub fn check(text: Str) -> Report {
+  claim identical(result.walk, follow(read_sheet(text)))
+  claim accounts_for(result.notes, result.walk)
+
+  // No unclear sentence or winding path goes by without a doubt on its words.
+  claim every sentence in read_sheet(text) { are_doubts_admitted(sentence, result.notes) }
+
+  claim every at in 1..result.notes.size {
+    result.notes[at - 1].words.start <= result.notes[at].words.start
+  }
+
   walk = follow(read_sheet(text))
-  notes = walk.walker.heading_clashes.map(clash => heading_note(clash, text))
-    + walk.walker.height_clashes.map(clash => height_note(clash, text))
-    + check_lengths(walk).filter_map(length => length_note(length, text))
-    + check_ascents(walk).map(clash => ascent_note(clash, text))
-    + doubt_notes(walk, text)
+  var notes = find_notes(walk, text)
+  spec found = notes
+  notes.sort_by(note => note.words.start)
+  prove every note in found { notes.has(note) }
+  prove every note in notes { found.has(note) }
+  prove accounts_for(notes, walk)
 
   // Many sheets give distances in miles and heights in metres, so each follows its own first
   // figure.
@@ -26,9 +41,54 @@ pub fn check(text: Str) -> Report {
   heights = moves.filter_map(move => move.start_height else move.height)
   Report {
     walk,
-    notes: notes.sorted_by(note => note.words.start),
+    notes,
     distances_in: distances.first()?.value.unit.system else :metric,
     heights_in: heights.first()?.value.unit.system else :metric,
+  }
+}
+
+fn find_notes(walk: Walk, text: Str) -> List<Note> {
+  claim accounts_for(result, walk)
+
+  walk.walker.heading_clashes.map(clash => heading_note(clash, text))
+    + walk.walker.height_clashes.map(clash => height_note(clash, text))
+    + check_lengths(walk).filter_map(length => length_note(length, text))
+    + check_ascents(walk).map(clash => ascent_note(clash, text))
+    + doubt_notes(walk, text)
+}
+
+// Every clash and every loss of bearings has a note on its own words, and nothing else is called a
+// contradiction.
+spec fn accounts_for(notes: [Note], walk: Walk) -> Bool {
+  (every clash in walk.walker.heading_clashes {
+    any note in notes { points_at_heading(note, clash) }
+  })
+    and (every clash in walk.walker.height_clashes {
+      any note in notes { points_at_height(note, clash) }
+    })
+    and (every length in check_lengths(walk) {
+      length.verdict == :adds_up or any note in notes { points_at_length(note, length) }
+    })
+    and (every clash in check_ascents(walk) {
+      any note in notes { points_at_ascent(note, clash) }
+    })
+    and (every loss in walk.walker.losses { is_admitted(loss.words, notes) })
+    and (every note in notes { note.kind == :doubt or has_clash_behind(note, walk) })
+}
+
+spec fn has_clash_behind(note: Note, walk: Walk) -> Bool {
+  (any clash in walk.walker.heading_clashes { points_at_heading(note, clash) })
+    or (any clash in walk.walker.height_clashes { points_at_height(note, clash) })
+    or (any length in check_lengths(walk) { points_at_length(note, length) })
+    or (any clash in check_ascents(walk) { points_at_ascent(note, clash) })
+}
+
+spec fn are_doubts_admitted(sentence: Sentence, notes: [Note]) -> Bool {
+  match sentence.sense {
+    :unclear(doubt) => is_admitted(doubt.words, notes)
+    :understood(moves, _) => every move in moves {
+      if move.winding is some(words) { is_admitted(words, notes) }
+    }
   }
 }
 

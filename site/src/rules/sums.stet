@@ -1,6 +1,6 @@
 // Checks the figures that sum up a walk against what the walker found on the ground.
 import ./lengths { Length, metre }
-import ./moves { Total }
+import ./moves { Move, Total }
 import ./span { Said }
 import ./tally { Verdict, judge }
 import ./walk { Stop, Walk }
@@ -148,6 +148,12 @@ pub data AscentClash { advertised: Said<Length>, climbed: Int, figures: List<Sai
 // Directions leave out small rises, so an advertised ascent can only be shown to be too small. It
 // isn't judged while the heights disagree among themselves.
 pub fn check_ascents(walk: Walk) -> List<AscentClash> {
+  claim every clash in result {
+    walk.totals().has(Total { sum: :ascent, figure: clash.advertised })
+      and clash.climbed > clash.advertised.value.ticks * 11 / 10 + 100_000
+      and are_stated(clash.figures, walk.moves())
+  }
+
   if not walk.walker.height_clashes.is_empty() { return [] }
   (climbed, figures) = least_ascent(walk)
   totals = walk.totals().filter(
@@ -156,8 +162,18 @@ pub fn check_ascents(walk: Walk) -> List<AscentClash> {
   totals.map(total => AscentClash { advertised: total.figure, climbed, figures })
 }
 
+pub spec fn are_stated(figures: [Said<Length>], moves: [Move]) -> Bool {
+  every figure in figures {
+    any move in moves {
+      move.start_height == figure or move.change?.amount == figure or move.height == figure
+    }
+  }
+}
+
 // The known heights give one lower limit, and the measured climbs give another.
 fn least_ascent(walk: Walk) -> (Int, List<Said<Length>>) {
+  claim are_stated(result.1, walk.moves())
+
   moves = walk.moves()
   heights = walk.walker.heights.values()
   var by_heights = 0

@@ -6,8 +6,8 @@ import ./promises {
   Cue, Past, cues_in, cues_of, heading_after, heights_in, is_founded, slopes_in, losses_in,
   turns_after, wrong_turns,
 }
-import ./span { Span }
-import ./walker { Leg, Walker, as_wrong_turn, hills_in }
+import ./span { Said, Span }
+import ./walker { Leg, Loss, Walker, as_wrong_turn, hills_in }
 
 pub data Stop { sentence: Sentence, facing: Point?, height: Int?, legs_walked: Size }
 
@@ -17,6 +17,7 @@ pub data Walk { stops: List<Stop>, walker: Walker, junctions: Map<Span, Size> }
 pub fn follow(sentences: [Sentence]) -> Walk {
   claim result.stops.map(stop => stop.sentence) == sentences
   claim every stop in result.stops { is_honest(stop) }
+  claim every sentence in sentences { are_losses_kept(sentence, result.walker.losses) }
 
   // Every wrong turn and every loss of bearings is found, with its own words, and no others are.
   claim result.walker.heading_clashes.map(clash => as_wrong_turn(clash))
@@ -71,12 +72,25 @@ pub fn follow(sentences: [Sentence]) -> Walk {
     })
   }
 
+  prove every sentence in sentences {
+    every cue in cues_in(sentence) { cues_of(sentences).has(cue) }
+  }
+
   Walk { stops, walker, junctions }
 }
 
 // After a sentence that wasn't understood, the walker claims no heading and no height.
 spec fn is_honest(stop: Stop) -> Bool {
   stop.sentence.sense is not :unclear(_) or (stop.facing is none and stop.height is none)
+}
+
+spec fn are_losses_kept(sentence: Sentence, losses: [Said<Loss>]) -> Bool {
+  match sentence.sense {
+    :unclear(doubt) => losses.has(Said { value: Loss.unclear(doubt.value), words: doubt.words })
+    :understood(moves, _) => every move in moves {
+      if move.winding is some(words) { losses.has(Said { value: Loss.winding, words }) }
+    }
+  }
 }
 
 // The walker shows no heading while it's lost, and otherwise shows where its turns have led.

@@ -1,6 +1,6 @@
 // Cuts the text into runs, each of which is drawn one way.
 import ../rules/span { Span }
-import ./note { Kind }
+import ./note { Kind, Note }
 import ./report { Report }
 
 // What a run is to the note that's selected.
@@ -16,6 +16,16 @@ pub data Look {
 pub data Run { text: Text, look: Look }
 
 pub fn highlight(text: Str, report: Report, caret: Int) -> List<Run> {
+  // Whatever the report and the caret, the runs spell the author's text.
+  claim result.flat_map(run => run.text.bytes.list()) == text.bytes
+
+  claim every at, look in looks_of(result) { is_marked_for(report.notes, at, look.mark) }
+
+  // The earlier words of the selected note are picked out, and no others are.
+  claim every at, look in looks_of(result) {
+    (look.role == :earlier) == is_earlier(report, caret, at)
+  }
+
   var looks = List.filled(text.size, Look {})
   for words in understood_words(report) {
     for edit look in looks[words.start..words.end] { look.is_understood = true }
@@ -25,18 +35,95 @@ pub fn highlight(text: Str, report: Report, caret: Int) -> List<Run> {
     for edit look in looks[here.start..here.end] { look.is_underfoot = true }
   }
 
-  // Contradictions are painted last, so a doubt never hides one.
-  for note in report.notes.sorted_by(note => note.kind.is_contradiction) {
-    for words in note.marks() {
-      for edit look in looks[words.start..words.end] { look.mark = note.kind }
-    }
+  paint_marks(edit looks, report.notes)
+  paint_roles(edit looks, report, caret)
+  into_runs(text, looks)
+}
+
+// How each byte of the text is drawn.
+spec fn looks_of(runs: [Run]) -> [Look] { runs.flat_map(run => run.text.bytes.map(_ => run.look)) }
+
+spec fn is_in(words: Span, at: Int) -> Bool { words.start <= at < words.end }
+
+spec fn is_about(note: Note, at: Int) -> Bool {
+  is_in(note.words, at) or any words in note.suspects { is_in(words, at) }
+}
+
+// A byte is marked just when a note is about it, in that note's color. No doubt hides a
+// contradiction.
+spec fn is_marked_for(notes: [Note], at: Int, mark: Kind?) -> Bool {
+  kind = mark else return every note in notes { not is_about(note, at) }
+  (any note in notes { note.kind == kind and is_about(note, at) })
+    and (kind != :doubt or every note in notes { note.kind == :doubt or not is_about(note, at) })
+}
+
+spec fn is_earlier(report: Report, caret: Int, at: Int) -> Bool {
+  report.note_at(caret) is some(selected)
+    and report.notes.get(selected)?.earlier is some(words)
+    and is_in(words, at)
+}
+
+fn paint_marks(edit looks: List<Look>, notes: [Note]) {
+  proved require every look in looks { look.mark is none }
+  claim looks.size == old looks.size
+  claim every at, look in looks {
+    is_marked_for(notes, at, look.mark) and look.role == (old looks)[at].role
   }
 
-  for (words, role) in roles(report, caret) {
+  // Contradictions are painted last, so a doubt never hides one.
+  layers = notes.sorted_by(note => note.kind.is_contradiction)
+  for done, note in layers {
+    invariant looks.size == old looks.size
+      and every at, look in looks { look.role == (old looks)[at].role }
+    invariant every at, look in looks { is_marked_for(layers[..done], at, look.mark) }
+
+    prove every other in layers[..done] { note.kind != :doubt or other.kind == :doubt }
+    paint_note(edit looks, note)
+  }
+
+  prove every note in notes { layers.has(note) }
+  prove every note in layers { notes.has(note) }
+}
+
+fn paint_note(edit looks: List<Look>, note: Note) {
+  claim looks.size == old looks.size
+  claim every at, look in old looks {
+    looks[at] == if is_about(note, at) { Look { ..look, mark: note.kind } } else { look }
+  }
+
+  marks = note.marks()
+  for done, words in marks {
+    invariant looks.size == old looks.size
+    invariant every at, look in old looks {
+      looks[at]
+        == if marks[..done].any(other => is_in(other, at)) {
+          Look { ..look, mark: note.kind }
+        } else {
+          look
+        }
+    }
+
+    for edit look in looks[words.start..words.end] { look.mark = note.kind }
+  }
+}
+
+fn paint_roles(edit looks: List<Look>, report: Report, caret: Int) {
+  proved require every look in looks { look.role == :unrelated }
+  claim looks.size == old looks.size
+  claim every at, look in looks {
+    (look.role == :earlier) == is_earlier(report, caret, at) and look.mark == (old looks)[at].mark
+  }
+
+  layers = roles(report, caret)
+  for done, (words, role) in layers {
+    invariant looks.size == old looks.size
+    invariant every at, look in looks {
+      (look.role == :earlier) == (done == layers.size and is_earlier(report, caret, at))
+        and look.mark == (old looks)[at].mark
+    }
+
     for edit look in looks[words.start..words.end] { look.role = role }
   }
-
-  into_runs(text, looks)
 }
 
 // Where these overlap, the later one wins.
@@ -67,11 +154,13 @@ fn into_runs(text: Str, looks: [Look]) -> List<Run> {
 
   // Highlighting never adds, drops or changes a letter.
   claim result.flat_map(run => run.text.bytes.list()) == text.bytes
+  claim looks_of(result) == looks
 
   var runs = List<Run>(), start = 0
   while start < text.size {
     invariant 0 <= start <= text.size
     invariant runs.flat_map(run => run.text.bytes.list()) == text.bytes[..start]
+    invariant looks_of(runs) == looks[..start]
 
     look = looks[start]
     end = start + (looks[start..].find_where(other => other != look) else (text.size - start))

@@ -8,8 +8,13 @@ import ../rules/span { Said, Span }
 import ./phrases { Phrase }
 
 pub fn make_sense(phrases: [Phrase], sentence: Span) -> Sense {
+  proved require every phrase in phrases { phrase.cites_only(words => sentence.covers(words)) }
+  claim result.lies_in(sentence)
+
   var draft = Draft {}
   for phrase in phrases {
+    invariant draft.lies_in(sentence)
+
     draft.add(phrase) catch doubt { return :unclear(Said { value: doubt, words: phrase.words }) }
   }
 
@@ -50,7 +55,20 @@ data Draft {
   has_place: Bool = false,
 }
 
+spec fn Draft.lies_in(self, place: Span) -> Bool {
+  Sense.understood(@moves, @totals).lies_in(place)
+    and @move.cites_only(words => place.covers(words))
+    and (if @aim is some(words) { place.covers(words) })
+    and (if @stretch is some(words) { place.covers(words) })
+}
+
 fn Draft.add(edit self, phrase: Phrase) {
+  claim every place: Span {
+    if (old self).lies_in(place) and phrase.cites_only(words => place.covers(words)) {
+      @lies_in(place)
+    }
+  }
+
   // In "to the gate and climb for 500 m", the distance doesn't measure the way to the gate.
   if is_order(phrase) and @has_place and @move.distance is none { @close() }
   if is_order(phrase) or phrase.meaning is :leg | :bare_length | :then { @aim = none }

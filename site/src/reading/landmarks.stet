@@ -5,6 +5,10 @@ import ./tokens { Token }
 
 // Leaves out each such distance, or makes it a puzzle if it's longer than its leg.
 pub fn without_landmark_distances(phrases: [Phrase], tokens: [Token]) -> List<Phrase> {
+  claim every phrase in result {
+    any other in phrases { phrase.words == other.words and phrase.slots == other.slots }
+  }
+
   var kept = List<Phrase>(), leg: Length? = none, is_passing = false
   for phrase in phrases {
     if phrase.meaning is :leg | :leg_before | :bare_length and phrase.slots.length is some(length) {

@@ -9,9 +9,9 @@
 //     ~to|by    up to three words that describe a noun, none of which is one of these
 import ../rules/compass { Point }
 import ../rules/lengths { Length }
-import ../rules/span { Said }
+import ../rules/span { Said, Span }
 import ./measures { read_length }
-import ./tokens { Token, span_of }
+import ./tokens { Token, is_amid, span_of }
 
 const longest_gap = 6
 const most_adjectives = 3
@@ -66,6 +66,10 @@ pub data Match {
   length: Said<Length>? = none,
 }
 
+pub spec fn Match.is_read_from(self, tokens: [Token]) -> Bool {
+  if @length is some(length) { is_amid(length.words, tokens) } else { true }
+}
+
 // A gap never passes over one of the `telling_words`, so it can't hide an instruction.
 pub fn match_start(pattern: [Piece], tokens: [Token], telling_words: [Text]) -> Match? {
   match_from(Match {}, pattern, tokens, telling_words)
@@ -77,8 +81,13 @@ fn match_from(
   tokens: [Token],
   telling_words: [Text],
 ) -> Match? {
+  proved require so_far.is_read_from(tokens)
+  claim if result is some(whole) { whole.is_read_from(tokens) }
+
   var found = so_far
   for at, piece in pattern {
+    invariant found.is_read_from(tokens)
+
     if piece is :adjectives(excluded) {
       for size in adjective_runs(tokens[found.size..], excluded) {
         past = Match { ..found, size: found.size + size }
@@ -127,6 +136,8 @@ fn adjective_runs(tokens: [Token], excluded: [Text]) -> List<Int> {
 
 // Fills the piece's slot, if it has one, and returns how many tokens it takes.
 fn Match.read(edit self, piece: Piece, rest: [Token]) -> Int? {
+  claim @length == old @length or @is_read_from(rest)
+
   if piece is :unless(other) {
     return if @read(other, rest) is none { 0 } else { none }
   }

@@ -1,7 +1,7 @@
 // Finds the vocabulary's phrases in a sentence. The words between them are passed over.
 import ../rules/span { Span }
 import ./patterns { Match, match_start }
-import ./tokens { Token, span_of }
+import ./tokens { Token, is_amid, span_of }
 import ./vocabulary { Meaning, rules, telling_words }
 
 // A phrase takes up its sentence's tokens from `at` to `end()`.
@@ -9,7 +9,13 @@ pub data Phrase { meaning: Meaning, words: Span, slots: Match, at: Int }
 
 pub fn Phrase.end(self) -> Int { @at + @slots.size }
 
+pub spec fn Phrase.cites_only(self, passes: fn(Span) -> Bool) -> Bool {
+  passes(@words) and if @slots.length is some(length) { passes(length.words) }
+}
+
 pub fn find_phrases(tokens: [Token]) -> List<Phrase> {
+  claim every phrase in result { phrase.cites_only(words => is_amid(words, tokens)) }
+
   var phrases = List<Phrase>(), at = 0
   while at < tokens.size {
     phrase = longest_phrase(tokens, at)
@@ -21,6 +27,8 @@ pub fn find_phrases(tokens: [Token]) -> List<Phrase> {
 }
 
 fn longest_phrase(tokens: [Token], at: Int) -> Phrase? {
+  claim if result is some(phrase) { phrase.cites_only(words => is_amid(words, tokens)) }
+
   rest = tokens[at..]
   var longest: Phrase? = none
   for rule in rules {

@@ -4,18 +4,34 @@ import ./grammar { make_sense }
 import ./landmarks { without_landmark_distances }
 import ./phrases { Phrase, find_phrases, is_name }
 import ./sentences { split_sentences }
-import ./tokens { Token, span_of }
+import ./tokens { Token, are_in_order, span_of }
 
 // A sentence that begins with one of these and a colon isn't addressed to the walker.
 const remark_labels = "note notes nb tip map maps time grade terrain parking refreshments leader"
 
 pub fn read_sheet(text: Str) -> List<Sentence> {
+  // The sentences lie in the text, one after another, and each fact lies in its own sentence.
+  claim every sentence in result {
+    sentence.place.end <= text.size and sentence.sense.lies_in(sentence.place)
+  }
+
+  claim every later in 0..result.size {
+    every at in 0..later { result[at].place.end <= result[later].place.start }
+  }
+
   all = split_sentences(text)
   List.filled_by(all.size, at => read_sentence(all[at], may_be_title: at == 0 and all.size > 1))
 }
 
 fn read_sentence(tokens: [Token], may_be_title: Bool = false) -> Sentence {
+  proved require not tokens.is_empty() and are_in_order(tokens)
+  claim result.place.start == tokens[0].place.start
+    and result.place.end == tokens[tokens.size - 1].place.end
+  claim result.sense.lies_in(result.place)
+
   (place, phrases) = (span_of(tokens), find_phrases(tokens))
+  prove every token in tokens { place.covers(token.place) }
+  prove every phrase in phrases { phrase.cites_only(words => place.covers(words)) }
   if tokens is [label, colon, ..] and label.is_among(remark_labels) and colon.text == ":" {
     return Sentence { place, sense: :understood(windings(phrases), []) }
   }

@@ -1,6 +1,6 @@
 // Groups tokens into sentences. Route sheets come as paragraphs, as numbered lists, and as lines
 // that a PDF has wrapped.
-import ./tokens { Token, tokenize }
+import ./tokens { Token, are_in_order, tokenize }
 
 const abbreviations = "approx c ca st mt ref ht alt"
 const joining_words = ", a an the and then for to at of on after about turn bear head go"
@@ -9,9 +9,18 @@ const joining_words = ", a an the and then for to at of on after about turn bear
 const full_line = 9
 
 pub fn split_sentences(text: Str) -> List<List<Token>> {
+  claim every sentence in result { not sentence.is_empty() }
+  claim are_laid_out(result, text.size)
+
   tokens = tokenize(text)
   var sentences = List<List<Token>>(), current = List<Token>(), line_start = 0, marker_end = 0
   for at, token in tokens {
+    invariant are_laid_out(
+      sentences,
+      current.first()?.place.start else tokens.get(at)?.place.start else text.size,
+    )
+    invariant are_in_order(current) and ends_by(current, tokens.get(at)?.place.start else text.size)
+
     if token.starts_line {
       marker_end = at + list_marker_size(tokens[at..])
       is_lower_case = text[token.place.start] is 'a'..='z' | '0'..='9'
@@ -30,6 +39,21 @@ pub fn split_sentences(text: Str) -> List<List<Token>> {
   sentences.push(current)
   sentences.retain(sentence => sentence.any(token => token.kind != :mark))
   sentences
+}
+
+spec fn ends_by(tokens: [Token], end: Int) -> Bool {
+  every token in tokens { token.place.end <= end }
+}
+
+// The sentences come one after another, and are over by `end`.
+spec fn are_laid_out(sentences: [List<Token>], end: Int) -> Bool {
+  every later, sentence in sentences {
+    are_in_order(sentence)
+      and ends_by(sentence, end)
+      and if sentence.first() is some(first) {
+        every at in 0..later { ends_by(sentences[at], first.place.start) }
+      }
+  }
 }
 
 // How many tokens at the start of a line are a "3.", a "(3)" or a bullet.

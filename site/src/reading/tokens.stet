@@ -14,9 +14,27 @@ pub data Token {
   is_attached: Bool,
 }
 
+pub spec fn are_in_order(tokens: [Token]) -> Bool {
+  every later in 0..tokens.size {
+    every at in 0..later { tokens[at].place.end <= tokens[later].place.start }
+  }
+}
+
+// Whether the words begin where one of these tokens does, and end where one does.
+pub spec fn is_amid(words: Span, tokens: [Token]) -> Bool {
+  (any token in tokens { token.place.start == words.start })
+    and (any token in tokens { token.place.end == words.end })
+}
+
 pub fn tokenize(text: Str) -> List<Token> {
+  claim are_in_order(result) and every token in result { token.place.end <= text.size }
+
   var tokens = List<Token>(), start = 0, starts_line = true, is_attached = false
   while start < text.size {
+    invariant start <= text.size
+      and are_in_order(tokens)
+      and every token in tokens { token.place.end <= start }
+
     (kind, end) = scan(text, start)
     written = text[start..end]
     if kind is some(found) {

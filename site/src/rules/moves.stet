@@ -48,3 +48,27 @@ pub fn Sentence.moves(self) -> [Move] {
 pub fn Sentence.totals(self) -> [Total] {
   if @sense is :understood(_, totals) { totals } else { [] }
 }
+
+// Whether every run of words that the move was read from passes the test.
+pub spec fn Move.cites_only(self, passes: fn(Span) -> Bool) -> Bool {
+  (if @start_height is some(height) { passes(height.words) })
+    and (if @turn is some(turn) { passes(turn.words) })
+    and (if @heading is some(heading) { passes(heading.words) })
+    and (if @new_path is some(words) { passes(words) })
+    and (if @winding is some(words) { passes(words) })
+    and (if @travel is some(words) { passes(words) })
+    and (if @distance is some(distance) { passes(distance.words) })
+    and (if @change is some(change) { passes(change.slope.words) })
+    and (if @change?.amount is some(amount) { passes(amount.words) })
+    and (if @height is some(height) { passes(height.words) })
+}
+
+// Every fact that's read from a sentence has its words within that sentence.
+pub spec fn Sense.lies_in(self, place: Span) -> Bool {
+  match self {
+    :unclear(doubt) => place.covers(doubt.words)
+    :understood(moves, totals) => (every move in moves {
+      move.cites_only(words => place.covers(words))
+    }) and (every total in totals { place.covers(total.figure.words) })
+  }
+}

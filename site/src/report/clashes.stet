@@ -3,8 +3,8 @@ import ../rules/altimeter { Change, HeightClash }
 import ../rules/bearings { HeadingClash }
 import ../rules/compass { turn_between }
 import ../rules/lengths { Length }
-import ../rules/span { Said, Span }
-import ../rules/sums { AscentClash, LengthCheck }
+import ../rules/span { Places, Said, Span }
+import ../rules/sums { AscentClash, LengthCheck, sum_lies_in }
 import ./note { Kind, Note, Wording, quoted }
 
 // The note is on the heading that's faulted, and cites the heading and the turns before it.
@@ -20,6 +20,7 @@ pub spec fn points_at_heading(note: Note, clash: HeadingClash) -> Bool {
 
 pub fn heading_note(clash: HeadingClash, text: Str) -> Note {
   claim points_at_heading(result, clash)
+  claim every places: Places { not clash.lies_in(places) or result.lies_in(places) }
 
   (course, stated) = (clash.course, clash.stated)
   facing = course.facing()
@@ -68,6 +69,7 @@ spec fn is_part_of(words: Span, change: Change) -> Bool {
 
 pub fn height_note(clash: HeightClash, text: Str) -> Note {
   claim points_at_height(result, clash)
+  claim every places: Places { not clash.lies_in(places) or result.lies_in(places) }
 
   wording = match clash.fault {
     :wrong_way => wrong_way(clash, text)
@@ -125,6 +127,12 @@ pub spec fn points_at_length(note: Note, check: LengthCheck) -> Bool {
 pub fn length_note(check: LengthCheck, text: Str) -> Note? {
   claim if result is some(note) { points_at_length(note, check) } else { check.verdict == :adds_up }
 
+  claim every places: Places {
+    if result is some(note) and sum_lies_in(check.total.figure, check.legs, places) {
+      note.lies_in(places)
+    }
+  }
+
   figure = check.total.figure
   (unit, walked) = (figure.value.unit, check.legs.sum(leg => Int(leg.value.ticks)))
   gap = unit.system.distance((walked - figure.value.ticks).abs())
@@ -153,6 +161,9 @@ pub spec fn points_at_ascent(note: Note, clash: AscentClash) -> Bool {
 
 pub fn ascent_note(clash: AscentClash, text: Str) -> Note {
   claim points_at_ascent(result, clash)
+  claim every places: Places {
+    if sum_lies_in(clash.advertised, clash.figures, places) { result.lies_in(places) }
+  }
 
   wording = Wording {
     title: "There’s more climbing than advertised",

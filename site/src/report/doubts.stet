@@ -1,5 +1,5 @@
 // The walker's admissions that it doesn't know which way it's facing.
-import ../rules/span { Span }
+import ../rules/span { Places, Span }
 import ../rules/walk { Walk }
 import ../rules/walker { Loss }
 import ./note { Note, Wording, quoted }
@@ -11,6 +11,11 @@ pub spec fn is_admitted(words: Span, notes: [Note]) -> Bool {
 pub fn doubt_notes(walk: Walk, text: Str) -> List<Note> {
   claim every loss in walk.walker.losses { is_admitted(loss.words, result) }
   claim every note in result { note.kind == :doubt }
+  claim every places: Places {
+    if walk.lies_in(places) {
+      every note in result { note.lies_in(places) }
+    }
+  }
 
   moves = walk.moves()
   headings = moves.filter(move => move.winding is none).filter_map(move => move.heading?.words)

@@ -1,6 +1,6 @@
 // Something that the walker has to say about particular words.
 import ../rules/compass { Point }
-import ../rules/span { Span }
+import ../rules/span { Places, Span }
 
 pub table Kind | is_contradiction: Bool {
   turn         | true
@@ -33,6 +33,13 @@ pub fn Note.between(kind: Kind, take wording: Wording, earlier: Span, words: Spa
 
 pub fn Note.doubt(take wording: Wording, words: Span) -> Note {
   Note { kind: :doubt, wording, words, earlier: none }
+}
+
+pub spec fn Note.lies_in(self, places: Places) -> Bool {
+  places.hold(@words)
+    and (if @earlier is some(words) { places.hold(words) })
+    and (every words in @suspects { places.hold(words) })
+    and (every words in @evidence { places.hold(words) })
 }
 
 // The words that are highlighted whether or not the note is selected.

@@ -2,9 +2,9 @@
 import ../reading/reader { read_sheet }
 import ../rules/lengths { System }
 import ../rules/moves { Sentence }
-import ../rules/span { Span }
+import ../rules/span { Places, Span }
 import ../rules/sums { check_ascents, check_lengths }
-import ../rules/walk { Stop, Walk, follow, measured }
+import ../rules/walk { Stop, Walk, follow, measured, places_of }
 import ./clashes {
   ascent_note, heading_note, height_note, length_note, points_at_ascent, points_at_heading,
   points_at_height, points_at_length,
@@ -18,6 +18,16 @@ pub data Report { walk: Walk, notes: List<Note>, distances_in: System, heights_i
 pub fn check(text: Str) -> Report {
   claim identical(result.walk, follow(read_sheet(text)))
   claim accounts_for(result.notes, result.walk)
+
+  // Every run of words that a note points at lies within one sentence of the text, and that's the
+  // sentence that is quoted with it.
+  spec places = places_of(read_sheet(text))
+  claim every note in result.notes { note.lies_in(places) }
+  claim every words: Span {
+    if places.hold(words) {
+      words.end <= text.size and result.sentence_around(words).covers(words)
+    }
+  }
 
   // No unclear sentence or winding path goes by without a doubt on its words.
   claim every sentence in read_sheet(text) { are_doubts_admitted(sentence, result.notes) }
@@ -49,6 +59,11 @@ pub fn check(text: Str) -> Report {
 
 fn find_notes(walk: Walk, text: Str) -> List<Note> {
   claim accounts_for(result, walk)
+  claim every places: Places {
+    if walk.lies_in(places) {
+      every note in result { note.lies_in(places) }
+    }
+  }
 
   walk.walker.heading_clashes.map(clash => heading_note(clash, text))
     + walk.walker.height_clashes.map(clash => height_note(clash, text))

@@ -1,6 +1,6 @@
 // How high the walker is, and whether a new height can be believed.
 import ./lengths { Length, metre }
-import ./span { Said, Span }
+import ./span { Places, Said, Span }
 
 // Heights are read off contours, so a measured climb may miss by one of those.
 const contour = 10 * metre
@@ -23,8 +23,16 @@ pub fn Change.places(self) -> List<Span> {
   if @amount is some(amount) { [@slope.words, amount.words] } else { [@slope.words] }
 }
 
+pub spec fn Change.lies_in(self, places: Places) -> Bool {
+  places.hold(@slope.words) and if @amount is some(amount) { places.hold(amount.words) }
+}
+
 // The last height that was given, and every climb and descent since.
 pub data Reckoning { base: Said<Length>, changes: List<Change> = [] }
+
+spec fn Reckoning.lies_in(self, places: Places) -> Bool {
+  places.hold(@base.words) and every change in @changes { change.lies_in(places) }
+}
 
 // This leaves out the changes that had no amount.
 pub fn Reckoning.height(self) -> Int {
@@ -55,6 +63,10 @@ pub type Fault = wrong_way | miscounted
 
 // `before` is how things stood when `change` began.
 pub data HeightClash { fault: Fault, before: Reckoning, change: Change, stated: Said<Length> }
+
+pub spec fn HeightClash.lies_in(self, places: Places) -> Bool {
+  @before.lies_in(places) and @change.lies_in(places) and places.hold(@stated.words)
+}
 
 pub fn Reckoning.after(self, change: Change) -> Reckoning {
   Reckoning { base: @base, changes: @changes + [change] }
@@ -119,6 +131,11 @@ pub spec fn Altimeter.rests_on(self, base: Said<Length>?, slopes: [Change]) -> B
       true
     })
     and (if @slope is some(change) { slopes.has(change) } else { true })
+}
+
+pub spec fn Altimeter.lies_in(self, places: Places) -> Bool {
+  (if @reckoning is some(known) { known.lies_in(places) })
+    and (if @slope is some(change) { change.lies_in(places) })
 }
 
 pub fn Altimeter.height(self) -> Int? {

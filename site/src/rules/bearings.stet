@@ -1,6 +1,6 @@
 // Which way the walker is facing, and whether a new heading can be believed.
 import ./compass { Point, Turn, angle_of_point, angle_of_turn }
-import ./span { Said }
+import ./span { Places, Said }
 
 // The last heading that was given, and every turn since.
 pub data Course {
@@ -16,6 +16,10 @@ pub fn Course.facing(self) -> Point {
   @heading.value.turned(@turns.sum(turn => turn.value.points))
 }
 
+pub spec fn Course.lies_in(self, places: Places) -> Bool {
+  places.hold(@heading.words) and every turn in @turns { places.hold(turn.words) }
+}
+
 // Where the turns lead from a heading, in tenths of a degree.
 pub spec fn angle_after(heading: Point, turns: [Said<Turn>]) -> Int {
   angle_of_point(heading) + turns.sum(turn => angle_of_turn(turn.value))
@@ -29,6 +33,10 @@ pub spec fn is_off_course(heading: Point, turns: [Said<Turn>], stated: Point) ->
 pub type HeadingClash { pub readonly course: Course, pub readonly stated: Said<Point> }
   // Nobody is told that a heading is wrong when the words that are cited would lead that way.
   claim is_off_course(@course.heading.value, @course.turns, @stated.value)
+
+pub spec fn HeadingClash.lies_in(self, places: Places) -> Bool {
+  @course.lies_in(places) and places.hold(@stated.words)
+}
 
 // The walker is lost while there's no course.
 pub type Bearings { pub readonly course: Course? }

@@ -1,7 +1,7 @@
 // Checks the figures that sum up a walk against what the walker found on the ground.
 import ./lengths { Length, metre }
 import ./moves { Move, Total }
-import ./span { Said }
+import ./span { Places, Said }
 import ./tally { Verdict, judge }
 import ./walk { Stop, Walk }
 import ./walker { Leg }
@@ -16,6 +16,12 @@ pub fn check_lengths(walk: Walk) -> List<LengthCheck> {
   spec has_distance = any leg in walk.walker.legs { leg.distance is not none }
   claim if has_distance {
     every stop in walk.stops { are_checked(stop.sentence.totals(), result) }
+  }
+
+  claim every places: Places {
+    if walk.lies_in(places) {
+      every check in result { sum_lies_in(check.total.figure, check.legs, places) }
+    }
   }
 
   var checks = List<LengthCheck>()
@@ -39,7 +45,9 @@ pub fn check_lengths(walk: Walk) -> List<LengthCheck> {
   checks.filter(check => not check.legs.is_empty())
 }
 
-pub spec fn is_fair(check: LengthCheck, walk: Walk) -> Bool {
+spec fn is_fair(check: LengthCheck, walk: Walk) -> Bool {
+  opaque
+
   (stops, legs) = (walk.stops, walk.walker.legs)
 
   // It cites a total that's in the sheet, and legs that were walked.
@@ -154,6 +162,12 @@ pub fn check_ascents(walk: Walk) -> List<AscentClash> {
       and are_stated(clash.figures, walk.moves())
   }
 
+  claim every places: Places {
+    if walk.lies_in(places) {
+      every clash in result { sum_lies_in(clash.advertised, clash.figures, places) }
+    }
+  }
+
   if not walk.walker.height_clashes.is_empty() { return [] }
   (climbed, figures) = least_ascent(walk)
   totals = walk.totals().filter(
@@ -162,7 +176,7 @@ pub fn check_ascents(walk: Walk) -> List<AscentClash> {
   totals.map(total => AscentClash { advertised: total.figure, climbed, figures })
 }
 
-pub spec fn are_stated(figures: [Said<Length>], moves: [Move]) -> Bool {
+spec fn are_stated(figures: [Said<Length>], moves: [Move]) -> Bool {
   every figure in figures {
     any move in moves {
       move.start_height == figure or move.change?.amount == figure or move.height == figure
@@ -188,4 +202,8 @@ fn least_ascent(walk: Walk) -> (Int, List<Said<Length>>) {
       move => [move.start_height, move.change?.amount, move.height].filter_map(figure => figure)
     ),
   )
+}
+
+pub spec fn sum_lies_in(total: Said<Length>, parts: [Said<Length>], places: Places) -> Bool {
+  places.hold(total.words) and every part in parts { places.hold(part.words) }
 }

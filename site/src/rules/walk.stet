@@ -6,7 +6,7 @@ import ./promises {
   Cue, Past, cues_in, cues_of, heading_after, heights_in, is_founded, slopes_in, losses_in,
   turns_after, wrong_turns,
 }
-import ./span { Said, Span }
+import ./span { Places, Said, Span }
 import ./walker { Leg, Loss, Walker, as_wrong_turn, hills_in }
 
 pub data Stop { sentence: Sentence, facing: Point?, height: Int?, legs_walked: Size }
@@ -31,17 +31,28 @@ pub fn follow(sentences: [Sentence]) -> Walk {
     is_founded(clash, heights_in(cues_of(sentences)), slopes_in(cues_of(sentences)))
   }
 
+  // The walker cites no words but those of the sentences that it was given.
+  spec places = places_of(sentences)
+  spec is_read_well = every sentence in sentences { sentence.sense.lies_in(sentence.place) }
+  claim if is_read_well { result.lies_in(places) }
+
   moves = sentences.flat_map(sentence => sentence.moves().list())
   var walker = Walker(), stops = List<Stop>(), junctions = Map<Span, Size>(), made = 0
   for at, sentence in sentences {
     invariant stops.map(stop => stop.sentence) == sentences[..at]
     invariant every stop in stops { is_honest(stop) }
+    invariant if is_read_well { walker.lies_in(places) }
     invariant every done, stop in stops {
       is_facing_after(stop.facing, cues_of(sentences[..done + 1]))
     }
 
     invariant walker.has_steered_by(cues_of(sentences[..at]))
     invariant walker.has_climbed_by(hills_in(cues_of(sentences[..at])))
+
+    prove places.spans[at] == sentence.place
+    prove every words: Span {
+      if sentence.place.covers(words) { places.hold(words) }
+    }
 
     spec before = Past { cues: cues_of(sentences[..at]) }
     prove cues_of(sentences[..at + 1]) == before.cues + cues_in(sentence)
@@ -50,6 +61,7 @@ pub fn follow(sentences: [Sentence]) -> Walk {
     if sentence.sense is :unclear(doubt) { walker.give_up(doubt) }
     spec muddles = if sentence.sense is :unclear(_) { 1 } else { 0 }
     for count, move in sentence.moves() {
+      invariant if is_read_well { walker.lies_in(places) }
       invariant walker.has_steered_by(before.cues + cues_in(sentence)[..muddles + count])
       invariant walker.has_climbed_by(hills_in(before.cues + cues_in(sentence)[..muddles + count]))
 
@@ -76,7 +88,17 @@ pub fn follow(sentences: [Sentence]) -> Walk {
     every cue in cues_in(sentence) { cues_of(sentences).has(cue) }
   }
 
+  prove every at, sentence in sentences {
+    places.spans[at] == sentence.place and every words: Span {
+      if sentence.place.covers(words) { places.hold(words) }
+    }
+  }
+
   Walk { stops, walker, junctions }
+}
+
+pub spec fn places_of(sentences: [Sentence]) -> Places {
+  Places { spans: sentences.map(sentence => sentence.place) }
 }
 
 // After a sentence that wasn't understood, the walker claims no heading and no height.
@@ -121,6 +143,13 @@ fn leg_words(move: Move, later: [Move], sentence: Span) -> Span? {
     none
   } else {
     this_turn.words
+  }
+}
+
+pub spec fn Walk.lies_in(self, places: Places) -> Bool {
+  @walker.lies_in(places) and every stop in @stops {
+    (every move in stop.sentence.moves() { move.cites_only(words => places.hold(words)) })
+      and (every total in stop.sentence.totals() { places.hold(total.figure.words) })
   }
 }
 

@@ -8,7 +8,7 @@ import ./promises {
   Cue, Past, WrongTurn, heading_after, heights_in, if_stated, is_founded, slopes_in, is_at_turn,
   losses_in, turns_after, wrong_turns,
 }
-import ./span { Said, Span }
+import ./span { Places, Said, Span }
 
 // Why the walker lost its bearings.
 pub type Loss = unclear(Doubt) | winding | new_path
@@ -64,6 +64,16 @@ pub spec fn Walker.has_climbed_by(self, hills: Hills) -> Bool {
     and every clash in @height_clashes { is_founded(clash, hills.heights, hills.slopes) }
 }
 
+// Whether all the words that the walker has kept are in these places.
+pub spec fn Walker.lies_in(self, places: Places) -> Bool {
+  (if @bearings.course is some(course) { course.lies_in(places) })
+    and @altimeter.lies_in(places)
+    and (every leg in @legs { places.hold(leg.words) })
+    and (every clash in @heading_clashes { clash.lies_in(places) })
+    and (every clash in @height_clashes { clash.lies_in(places) })
+    and (every loss in @losses { places.hold(loss.words) })
+}
+
 pub spec fn as_wrong_turn(clash: HeadingClash) -> WrongTurn {
   WrongTurn { earlier: clash.course.heading, turns: clash.course.turns, stated: clash.stated }
 }
@@ -112,6 +122,14 @@ pub fn Walker.make(edit self, move: Move, leg: Span?) {
   claim every past: Past {
     if (old self).has_climbed_by(hills_in(past.cues)) {
       @has_climbed_by(hills_in(past.cues + [Cue.move(move)]))
+    }
+  }
+
+  claim every places: Places {
+    if (old self).lies_in(places)
+        and move.cites_only(words => places.hold(words))
+        and (if leg is some(words) { places.hold(words) }) {
+      @lies_in(places)
     }
   }
 

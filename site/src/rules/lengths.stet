@@ -25,6 +25,10 @@ pub data Length { ticks: Ticks, unit: Unit, grain: Ticks, is_rough: Bool = false
 
 // How far out a length may be because it was only given roughly.
 pub fn Length.roughness(self) -> Int {
+  // The claims on sums rest on this. A rough length may be a tenth out, and no other may be out at
+  // all.
+  claim if @is_rough { result * 10 <= @ticks < (result + 1) * 10 } else { result == 0 }
+
   if @is_rough { @ticks / 10 } else { 0 }
 }
 

@@ -116,6 +116,10 @@ spec fn loss_at(before: [Cue], cue: Cue) -> [Said<Loss>] {
   }
 }
 
+pub spec fn distances_in(cues: [Cue]) -> [Said<Length>] {
+  cues.filter_map(cue => if cue is :move(move) { move.distance } else { none })
+}
+
 // Every height that's stated, in order. A muddle leaves a none, since it may have climbed any way.
 pub spec fn heights_in(cues: [Cue]) -> [Said<Length>?] {
   last = cues.last() else return []

@@ -3,11 +3,11 @@ import ./bearings { angle_after }
 import ./compass { Point, angle_of_point }
 import ./moves { Move, Sentence, Total }
 import ./promises {
-  Cue, Past, cues_in, cues_of, heading_after, heights_in, is_founded, slopes_in, losses_in,
-  turns_after, wrong_turns,
+  Cue, Past, cues_in, cues_of, distances_in, heading_after, heights_in, is_founded, slopes_in,
+  losses_in, turns_after, wrong_turns,
 }
 import ./span { Places, Said, Span }
-import ./walker { Leg, Loss, Walker, as_wrong_turn, hills_in }
+import ./walker { Leg, Loss, Walker, as_wrong_turn, distances_along, hills_in }
 
 pub data Stop { sentence: Sentence, facing: Point?, height: Int?, legs_walked: Size }
 
@@ -31,6 +31,9 @@ pub fn follow(sentences: [Sentence]) -> Walk {
     is_founded(clash, heights_in(cues_of(sentences)), slopes_in(cues_of(sentences)))
   }
 
+  // Each distance that was read is walked just once, on a leg that has its words.
+  claim distances_along(result.walker.legs) == distances_in(cues_of(sentences))
+
   // The walker cites no words but those of the sentences that it was given.
   spec places = places_of(sentences)
   spec is_read_well = every sentence in sentences { sentence.sense.lies_in(sentence.place) }
@@ -41,6 +44,7 @@ pub fn follow(sentences: [Sentence]) -> Walk {
   for at, sentence in sentences {
     invariant stops.map(stop => stop.sentence) == sentences[..at]
     invariant every stop in stops { is_honest(stop) }
+    invariant distances_along(walker.legs) == distances_in(cues_of(sentences[..at]))
     invariant if is_read_well { walker.lies_in(places) }
     invariant every done, stop in stops {
       is_facing_after(stop.facing, cues_of(sentences[..done + 1]))
@@ -61,6 +65,8 @@ pub fn follow(sentences: [Sentence]) -> Walk {
     if sentence.sense is :unclear(doubt) { walker.give_up(doubt) }
     spec muddles = if sentence.sense is :unclear(_) { 1 } else { 0 }
     for count, move in sentence.moves() {
+      invariant distances_along(walker.legs)
+        == distances_in(before.cues + cues_in(sentence)[..muddles + count])
       invariant if is_read_well { walker.lies_in(places) }
       invariant walker.has_steered_by(before.cues + cues_in(sentence)[..muddles + count])
       invariant walker.has_climbed_by(hills_in(before.cues + cues_in(sentence)[..muddles + count]))

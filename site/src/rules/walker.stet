@@ -19,6 +19,10 @@ pub data Leg { words: Span, heading: Point?, swing: Int, distance: Length?, is_w
 
 pub fn Leg.is_adrift(self) -> Bool { @heading is none or @is_winding }
 
+pub spec fn distances_along(legs: [Leg]) -> [Said<Length>] {
+  legs.filter_map(leg => leg.distance.map(value => Said { value, words: leg.words }))
+}
+
 pub type Walker {
   pub readonly bearings: Bearings = Bearings(),
   pub readonly altimeter: Altimeter = Altimeter(),
@@ -132,6 +136,14 @@ pub fn Walker.make(edit self, move: Move, leg: Span?) {
       @lies_in(places)
     }
   }
+
+  claim distances_along(@legs)
+    == distances_along(old @legs)
+      + (if leg is some(words) and move.distance is some(distance) {
+        [Said { value: distance.value, words }]
+      } else {
+        []
+      })
 
   @steer(move)
   if move.goes_on() or move.passes_landmark { @bearings.walk_on() }

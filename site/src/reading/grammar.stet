@@ -53,6 +53,8 @@ data Draft {
   stretch: Span? = none,
   // Whether `move` leads to a place, and not just "to" another verb.
   has_place: Bool = false,
+  // Whether `move` had its distance before it was told to climb or descend.
+  has_late_slope: Bool = false,
 }
 
 spec fn Draft.lies_in(self, place: Span) -> Bool {
@@ -128,7 +130,7 @@ fn Draft.close(edit self) {
     @move.has_destination = true
   }
 
-  @has_place = false
+  (@has_place, @has_late_slope) = (false, false)
   if @move != (Move {}) { @moves.push(replace(edit @move, Move {})) }
 }
 
@@ -209,8 +211,14 @@ fn Draft.add_travel(edit self, words: Span) {
   @move.travel = @move.travel else words
 }
 
+// In "walk 500 m and climb for 300 m", the climb belongs to the second leg.
 fn Draft.add_leg(edit self, length: Said<Length>) {
-  if @move.distance is not none { @close() }
+  if @move.distance is not none {
+    slope = if @has_late_slope and @move.height is none { @move.change.take() } else { none }
+    @close()
+    @move.change = slope
+  }
+
   @move.distance = length
 }
 
@@ -242,6 +250,7 @@ fn Draft.add_slope(edit self, slope: Slope, phrase: Phrase) {
 
   if @move.change is not none or @move.height is not none { @close() }
   @move.change = Change { slope: Said { value: slope, words: phrase.words }, amount }
+  @has_late_slope = is_order(phrase) and @move.distance is not none
 }
 
 fn Draft.add_start_height(edit self, height: Said<Length>) {

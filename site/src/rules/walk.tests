@@ -65,6 +65,16 @@ test "a height is judged against the slope that leads to it" {
   expect blamed("Start at 200 m. {rest}") == words
 }
 
+test "a slope with a distance of its own isn't spent on the leg before it" {
+  (rest, words) = each(
+    ("Walk for 500 m and descend for 300 m to the barn at 250 m.", "250 m"),
+    ("Walk for 500 m and climb 20 m for 300 m to the barn at 250 m.", "250 m"),
+    ("Walk for 500 m, descending, and after 300 m reach the barn at 250 m.", ""),
+    ("Descend for 500 m and after 300 m reach the barn at 250 m.", ""),
+  )
+  expect blamed("Start at 200 m. {rest}") == words
+}
+
 test "each stretch of walking is one leg, measured or not" {
   (text, legs) = each(
     ("Head north. After 500 m turn left. Walk 1 km.", "N 500 m, W 1 km"),

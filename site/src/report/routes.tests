@@ -118,8 +118,16 @@ fn how_far(far: Far?) -> Text {
 // `height` is at the stretch's end.
 data Stretch { degrees: F64, length: Int?, height: Int }
 
-// `degrees` and `height` are at the route's end.
-data Route { text: Text, degrees: F64, height: Int, stretches: List<Stretch> = [] }
+// `degrees` and `height` are at the route's end. `last_heading` and `last_height` cite the last
+// that its directions state.
+data Route {
+  text: Text,
+  degrees: F64,
+  height: Int,
+  last_heading: Text,
+  last_height: Text,
+  stretches: List<Stretch> = [],
+}
 
 fn Route.go(edit self, length: Int?, turn: F64 = 0.0) {
   @degrees = (@degrees + turn).floor_mod(360.0)
@@ -174,24 +182,46 @@ fn Route.take_hill(edit self, hill: Hill) -> Text {
   }
 }
 
-fn route_of(start: Sixteenths, steps: [(Step, Link)]) -> Route {
+fn Route.new(start: Sixteenths) -> Route {
   var route = Route {
     text: "Start at 400 m. Head {compass[start]} for 1 km. ",
     degrees: F64(start) * 22.5,
     height: 400 * metre,
+    last_heading: "Head {compass[start]}@16",
+    last_height: "400 m@9",
   }
 
   route.go(1000 * metre)
+  route
+}
+
+fn Route.add(edit self, steps: [(Step, Link)]) {
   for (step, link) in steps {
-    words = route.take_step(step)
+    words = @take_step(step)
+    @text.add(words)
+    match step {
+      :turn_and_head(_, _) => @last_heading = @cite("go {name_of(@degrees)}")
+      :keep_heading(_) => @last_heading = @cite("continue {name_of(@degrees)}")
+      :hill(hill) if hill.told != :amount =>
+        @last_height = @cite("{@height / hill.upright.length} {hill.upright.unit}")
+      else => {}
+    }
 
     // In "retrace your steps and walk 1 km", the second half may describe the first.
-    route.text.add(
-      words + (if step is :retrace(none, none) and link == :also { "; " } else { link.words })
-    )
+    @text.add(if step is :retrace(none, none) and link == :also { "; " } else { link.words })
   }
 
-  route.text.add("enjoy the view.")
+  @text.add("enjoy the view. ")
+}
+
+// These words, and the byte at which they were last written.
+fn Route.cite(self, words: Str) -> Text {
+  "{words}@{@text.size - (@text.split_text(words).last()?.size else 0) - words.size}"
+}
+
+fn route_of(start: Sixteenths, steps: [(Step, Link)]) -> Route {
+  var route = Route(start)
+  route.add(steps)
   route
 }
 
@@ -247,4 +277,84 @@ test "a landmark puzzles Pip just when it's beyond the end of its leg" (
     .map(note => note.wording.title)
   expect titles.join("|")
     == if landmark.length() > leg.length() { "I couldn’t follow this sentence" } else { "" }
+}
+
+// Each note's kind, its earlier words and its highlighted ones, with the bytes at which they begin.
+fn citations(text: Str) -> List<Text> {
+  check(text).notes.map(note => {
+    places = [note.earlier].filter_map(words => words) + note.marks()
+    "{note.kind.name}: {places.map(words => "{words.quote(text)}@{words.start}").join(", ")}"
+  })
+}
+
+test "a heading that's over 45° out gets one note, on its words and the last heading's" (
+  before: List<(Step, Link)>,
+  swing: Swing,
+  error: Sixteenths,
+  after: List<(Step, Link)>,
+) {
+  var route = route_of(0, before)
+  route.go(100 * metre, turn: swing.degrees + F64(error) * 22.5)
+  heading = "go {name_of(route.degrees)}"
+  route.text.add("At the café, {swing.words} and {heading} for 100 m. ")
+  note = "turn: {route.last_heading}, {route.cite(swing.words)}, {route.cite(heading)}"
+  route.add(after)
+  expect citations(route.text).join("|") == if 2 < error < 14 { note } else { "" }
+}
+
+test "a slope that ends on the wrong side gets one note, on its words and the last height's" (
+  before: List<(Step, Link)>,
+  way: Way,
+  error: Count,
+  after: List<(Step, Link)>,
+) {
+  var route = route_of(0, before)
+  if route.height < 40 * metre {
+    route.text.add("Climb 40 m. ")
+    route.height += 40 * metre
+  }
+
+  end = route.height / metre - way.sign * (error + 1)
+  route.text.add("From the café, {way.verb} for 1 km to {end} m. ")
+  route.height = end * metre
+  note = "height: {route.last_height}, {route.cite(way.verb)}, {route.cite("{end} m")}"
+  route.add(after)
+  expect citations(route.text) == [note]
+}
+
+test "a climb in feet may miss a height in metres by 10 m, and no more" (
+  steps: List<(Step, Link)>,
+) {
+  route = route_of(0, steps)
+  top = route.height + 500 * foot
+  for error in [-11, -10, -9, 10, 11] {
+    end = top / metre + error
+    titles = check("{route.text}Climb 500 ft to {end} m.").notes.map(note => note.wording.title)
+    expect titles.join("|")
+      == if (end * metre - top).abs() > 10 * metre { "This climb doesn’t add up" } else { "" }
+  }
+}
+
+test "a route's true ascent is accepted, and half of it isn't" (steps: List<(Step, Link)>) {
+  route = route_of(0, steps)
+  var climbed = 100 * metre
+  for at in 1..route.stretches.size {
+    climbed += max(0, route.stretches[at].height - route.stretches[at - 1].height)
+  }
+
+  text = "{route.text}Climb 100 m."
+  expect citations("Ascent: {climbed / foot} ft. {text}").is_empty()
+  expect check("Ascent: {climbed / foot / 2} ft. {text}").notes.map(note => note.wording.title)
+    == ["There’s more climbing than advertised"]
+}
+
+test "a true distance so far is accepted, whatever its sentence goes on to" (
+  before: List<(Step, Link)>,
+  after: List<(Step, Link)>,
+) {
+  var route = route_of(0, before)
+  walked = route.stretches.sum(stretch => stretch.length else 0)
+  route.text.add("You have now walked {(F64(walked) / F64(1000 * metre)).to_fixed(2)} km, so ")
+  route.add(after)
+  expect citations(route.text).is_empty()
 }

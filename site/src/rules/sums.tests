@@ -38,6 +38,12 @@ test "a distance so far isn't faulted for a leg that its sentence goes on to" {
   expect verdicts("Walk 2 km. {sentence}") == [verdict]
 }
 
+test "the way to a distance so far isn't measured by a leg that comes after it" {
+  onward = each("Walk 1 km.", "After 1 km turn left.", "Continue to the inn.", "Keep straight on.")
+  expect verdicts("Walk 1 km. Follow the lane. You have now walked 2 km. {onward}") == [:unsure]
+  expect verdicts("Follow the lane. Walk 1 km. You have now walked 2 km. {onward}") == [:too_short]
+}
+
 test "an ascent is faulted only for being less than the climbs" {
   climbs = "Start at 100 m. Climb to 300 m. Descend to 200 m. Climb 150 m."
   expect understated("Ascent: 200 m. {climbs}") == [350]

@@ -40,6 +40,8 @@ pub fn follow(sentences: [Sentence]) -> Walk {
   claim if is_read_well { result.lies_in(places) }
 
   moves = sentences.flat_map(sentence => sentence.moves().list())
+  milestones =
+    sentences.flat_map(sentence => sentence.totals().filter(total => total.sum == :so_far))
   var walker = Walker(), stops = List<Stop>(), junctions = Map<Span, Size>(), made = 0
   for at, sentence in sentences {
     invariant stops.map(stop => stop.sentence) == sentences[..at]
@@ -77,7 +79,7 @@ pub fn follow(sentences: [Sentence]) -> Walk {
       prove before.cues + cues_in(sentence)[..count + 1] == past.cues + [Cue.move(move)]
       made += 1
       if move.heading is some(heading) { junctions[heading.words] = walker.legs.size }
-      walker.make(move, leg_words(move, moves[made..], sentence.place))
+      walker.make(move, leg_words(move, moves[made..], sentence.place, milestones))
     }
 
     prove walker.has_steered_by(cues_of(sentences[..at + 1]))
@@ -129,18 +131,25 @@ spec fn is_facing_after(facing: Point?, cues: [Cue]) -> Bool {
 }
 
 // The words that make a move a leg. "Head north" is an unmeasured leg if a turn comes next, but not
-// if "After 500 m" does, since that measures it.
-fn leg_words(move: Move, later: [Move], sentence: Span) -> Span? {
+// if "After 500 m" does, since that measures it. Nothing measures it from beyond a distance so far.
+fn leg_words(move: Move, later: [Move], sentence: Span, milestones: [Total]) -> Span? {
   if move.distance is some(distance) { return distance.words }
   going = move.travel else move.change?.slope.words else move.winding
   if move.has_destination or move.change?.amount is not none { return going }
   next = later.first_where(other => other.is_steered() or other.goes_on()) else return going
-  if going is not none {
+  if going is some(words) {
     turns = next.turn is some(turn) and turn.value != :straight
     heads_off = next.heading is some(heading)
       and not next.is_continuing
       and heading.value != move.heading?.value
-    return if turns or heads_off { going } else { none }
+    onward = next.travel
+      else next.distance?.words
+      else next.change?.slope.words
+      else next.winding
+      else next.heading?.words
+      else words
+    is_cut_off = milestones.any(total => words.start < total.figure.words.start < onward.start)
+    return if turns or heads_off or is_cut_off { going } else { none }
   }
 
   // There's ground between two turns, unless they're made in one sentence.

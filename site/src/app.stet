@@ -13,6 +13,7 @@ import ./views/toolbar { SheetPicker, SheetTools }
 
 // The author's text changes only by what she types, or by a deletion that she has agreed to.
 claim never uses sheets.write except [editor.take_typing]
+claim never uses editor.take_typing except [editor.Editor]
 claim before sheets.delete(_) { dialog.confirm returned true }
 claim never uses Storage.set except [sheets.write, sheets.delete, sheets.open]
 

@@ -75,3 +75,10 @@ test "Undo takes back her own typing, but never reaches into another sheet" {
   tab.press("ctrl+z")
   expect tab.value("Directions") == ""
 }
+
+test "the highlighted copy behind the field has every letter of the sheet" {
+  tab = with_my_walk()
+
+  // `texts` runs white space together.
+  expect tab.texts(css(".backdrop")) == ["My walk 🥾 Head north. Turn left and go east."]
+}

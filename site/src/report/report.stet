@@ -113,11 +113,22 @@ pub fn Report.sentence_around(self, words: Span) -> Span {
   @walk.stops[@walk.stop_at(words.start)].sentence.place
 }
 
-// The note whose highlight the caret is in, or else the first one in the caret's sentence.
+// The note whose highlight the caret is in, or else the first one in the caret's sentence. Where
+// two highlights meet, it's the one that begins there.
 pub fn Report.note_at(self, caret: Int) -> Int? {
+  claim if not @walk.stops.is_empty() and (any note in @notes { is_under(caret, note) }) {
+    result is some(selected) and @notes.get(selected) is some(note) and is_under(caret, note)
+  }
+
   sentence = try @stop_at(caret)?.sentence.place
-  @notes.find_where(note => note.marks().any(words => words.touches(caret)))
+  @notes.find_where(note => note.marks().any(words => words.start <= caret < words.end))
+    else @notes.find_where(note => note.marks().any(words => words.touches(caret)))
     else @notes.find_where(note => sentence.covers(note.words))
+}
+
+spec fn is_under(caret: Int, note: Note) -> Bool {
+  note.words.start <= caret <= note.words.end
+    or any words in note.suspects { words.start <= caret <= words.end }
 }
 
 pub fn Report.first_note_start(self) -> Size { @notes.first()?.start() else 0 }

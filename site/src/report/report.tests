@@ -1,3 +1,6 @@
+import ../reading/tokens { tokenize }
+import ./highlights { highlight }
+
 fn only_note(text: Str) -> Note {
   [note] = check(text).notes else panic("there should be just one note")
   note
@@ -150,6 +153,11 @@ test "climbing a stile gains no height, but climbing to one does" {
     == ["This climb ends lower than it began"]
 }
 
+test "a note can be selected though it begins where another ends" {
+  report = check("Dawdle.Potter.")
+  expect [0, 6, 7, 14].map(caret => report.note_at(caret) else -1) == [0, 0, 1, 1]
+}
+
 const scraps: List<Text> = [
   "Head north", "continue west", "turn left", "bear right", "and go east", "south", "for 500 m",
   "after 1 km", "Distance: 5 km", "Ascent: 10 m", "you have walked 9 km", "climb", "descend 40 m",
@@ -232,4 +240,19 @@ test "the same sentences are faulted as by a plain model" (steps: List<Step>) {
   report = check(steps.map(sentence_for).join(" "))
   faults = report.notes.filter(note => note.kind.is_contradiction)
   expect faults.map(note => Int(report.walk.stop_at(note.words.start))) == expected
+}
+
+// The proofs are about calls that return, and don't say that a place falls between two letters.
+test "any text can be checked, and each note quoted and highlighted" (pieces: List<(u8, Text)>) {
+  text = pieces.map(((pick, noise)) => "{scraps[Int(pick) % scraps.size]} {noise}").join("")
+  report = check(text)
+  edges = tokenize(text).flat_map(token => [token.place.start, token.place.end])
+  for at, note in report.notes {
+    expect report.note_at(note.start()) == at
+    expect highlight(text, report, note.start()).map(run => run.text).join("") == text
+    for words in note.marks() + note.evidence + [note.earlier else note.words] {
+      expect edges.has(words.start) and edges.has(words.end)
+      expect report.sentence_around(words).quote(text).contains(words.quote(text))
+    }
+  }
 }

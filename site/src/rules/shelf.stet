@@ -11,6 +11,7 @@ pub fn Shelf.write(edit self, id: Str, text: Str) {
   // A sheet is kept exactly as it was written, and no other is touched.
   claim @text_of(id) == text
   claim every other, kept in old @sheets { other == id or @sheets.get(other) == kept }
+  claim every other, _ in @sheets { other == id or (old @sheets).has(other) }
 
   if text.is_empty() { _ = @sheets.swap_remove(id) } else { @sheets[id] = text }
 }

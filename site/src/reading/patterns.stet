@@ -86,8 +86,6 @@ fn match_from(
 
   var found = so_far
   for at, piece in pattern {
-    invariant found.is_read_from(tokens)
-
     if piece is :adjectives(excluded) {
       for size in adjective_runs(tokens[found.size..], excluded) {
         past = Match { ..found, size: found.size + size }

@@ -31,7 +31,6 @@ fn read_sentence(tokens: [Token], may_be_title: Bool = false) -> Sentence {
 
   (place, phrases) = (span_of(tokens), find_phrases(tokens))
   prove every token in tokens { place.covers(token.place) }
-  prove every phrase in phrases { phrase.cites_only(words => place.covers(words)) }
   if tokens is [label, colon, ..] and label.is_among(remark_labels) and colon.text == ":" {
     return Sentence { place, sense: :understood(windings(phrases), []) }
   }

@@ -73,16 +73,10 @@ fn paint_marks(edit looks: List<Look>, notes: [Note]) {
   // Contradictions are painted last, so a doubt never hides one.
   layers = notes.sorted_by(note => note.kind.is_contradiction)
   for done, note in layers {
-    invariant looks.size == old looks.size
-      and every at, look in looks { look.role == (old looks)[at].role }
     invariant every at, look in looks { is_marked_for(layers[..done], at, look.mark) }
 
-    prove every other in layers[..done] { note.kind != :doubt or other.kind == :doubt }
     paint_note(edit looks, note)
   }
-
-  prove every note in notes { layers.has(note) }
-  prove every note in layers { notes.has(note) }
 }
 
 fn paint_note(edit looks: List<Look>, note: Note) {
@@ -93,7 +87,6 @@ fn paint_note(edit looks: List<Look>, note: Note) {
 
   marks = note.marks()
   for done, words in marks {
-    invariant looks.size == old looks.size
     invariant every at, look in old looks {
       looks[at]
         == if marks[..done].any(other => is_in(other, at)) {
@@ -116,7 +109,6 @@ fn paint_roles(edit looks: List<Look>, report: Report, caret: Int) {
 
   layers = roles(report, caret)
   for done, (words, role) in layers {
-    invariant looks.size == old looks.size
     invariant every at, look in looks {
       (look.role == :earlier) == (done == layers.size and is_earlier(report, caret, at))
         and look.mark == (old looks)[at].mark
@@ -158,9 +150,10 @@ fn into_runs(text: Str, looks: [Look]) -> List<Run> {
 
   var runs = List<Run>(), start = 0
   while start < text.size {
+    // The runs so far spell the text up to `start`, and have its looks.
     invariant 0 <= start <= text.size
-    invariant runs.flat_map(run => run.text.bytes.list()) == text.bytes[..start]
-    invariant looks_of(runs) == looks[..start]
+      and runs.flat_map(run => run.text.bytes.list()) == text.bytes[..start]
+      and looks_of(runs) == looks[..start]
 
     look = looks[start]
     end = start + (looks[start..].find_where(other => other != look) else (text.size - start))

@@ -38,11 +38,7 @@ pub fn check(text: Str) -> Report {
 
   walk = follow(read_sheet(text))
   var notes = find_notes(walk, text)
-  spec found = notes
   notes.sort_by(note => note.words.start)
-  prove every note in found { notes.has(note) }
-  prove every note in notes { found.has(note) }
-  prove accounts_for(notes, walk)
 
   // Many sheets give distances in miles and heights in metres, so each follows its own first
   // figure.

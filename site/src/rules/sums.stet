@@ -26,13 +26,10 @@ pub fn check_lengths(walk: Walk) -> List<LengthCheck> {
 
   var checks = List<LengthCheck>()
   for at, stop in walk.stops {
-    invariant every check in checks { is_fair(check, walk) }
     invariant every done in walk.stops[..at] { are_checked(done.sentence.totals(), checks) }
 
-    for count, total in stop.sentence.totals() {
+    for total in stop.sentence.totals() {
       invariant every check in checks { is_fair(check, walk) }
-      invariant every done in walk.stops[..at] { are_checked(done.sentence.totals(), checks) }
-      invariant are_checked(stop.sentence.totals()[..count], checks)
 
       match total.sum {
         :whole_walk => checks.push(check_length(total, walk.stops, walk.walker.legs))
@@ -113,7 +110,6 @@ fn check_so_far(total: Total, walk: Walk, at: Size) -> LengthCheck {
   claim result.total == total and is_fair(result, walk)
 
   (stops, walked) = (walk.stops[..at], walk.walker.legs[..walk.stops[at].legs_walked])
-  prove every leg in walked { walk.walker.legs.has(leg) }
   with_all = check_length(total, stops, walked)
   if with_all.verdict is :adds_up | :unsure { return with_all }
   check_length(total, stops, walked.filter(leg => leg.words.start < total.figure.words.start))

@@ -127,10 +127,8 @@ pub spec fn Altimeter.rests_on(self, base: Said<Length>?, slopes: [Change]) -> B
   @reckoning?.base == base
     and (if @reckoning is some(known) {
       every change in known.changes { slopes.has(change) }
-    } else {
-      true
     })
-    and (if @slope is some(change) { slopes.has(change) } else { true })
+    and (if @slope is some(change) { slopes.has(change) })
 }
 
 pub spec fn Altimeter.lies_in(self, places: Places) -> Bool {

@@ -3,11 +3,11 @@ import ./bearings { angle_after }
 import ./compass { Point, angle_of_point }
 import ./moves { Move, Sentence, Total }
 import ./promises {
-  Cue, Past, cues_in, cues_of, distances_in, heading_after, heights_in, is_founded, slopes_in,
-  losses_in, turns_after, wrong_turns,
+  Cue, Past, cues_in, cues_of, distances_in, heading_after, heights_in, is_founded, losses_in,
+  slopes_in, turns_after, wrong_turns,
 }
 import ./span { Places, Said, Span }
-import ./walker { Leg, Loss, Walker, as_wrong_turn, distances_along, hills_in }
+import ./walker { Leg, Loss, Walker, as_wrong_turn, distances_along }
 
 pub data Stop { sentence: Sentence, facing: Point?, height: Int?, legs_walked: Size }
 
@@ -46,44 +46,28 @@ pub fn follow(sentences: [Sentence]) -> Walk {
   for at, sentence in sentences {
     invariant stops.map(stop => stop.sentence) == sentences[..at]
     invariant every stop in stops { is_honest(stop) }
-    invariant distances_along(walker.legs) == distances_in(cues_of(sentences[..at]))
+    invariant walker.has_followed(Past { cues: cues_of(sentences[..at]) })
     invariant if is_read_well { walker.lies_in(places) }
     invariant every done, stop in stops {
       is_facing_after(stop.facing, cues_of(sentences[..done + 1]))
     }
 
-    invariant walker.has_steered_by(cues_of(sentences[..at]))
-    invariant walker.has_climbed_by(hills_in(cues_of(sentences[..at])))
-
-    prove places.spans[at] == sentence.place
-    prove every words: Span {
-      if sentence.place.covers(words) { places.hold(words) }
-    }
-
-    spec before = Past { cues: cues_of(sentences[..at]) }
-    prove cues_of(sentences[..at + 1]) == before.cues + cues_in(sentence)
-    prove walker.has_steered_by(before.cues)
-    prove walker.has_climbed_by(hills_in(before.cues))
     if sentence.sense is :unclear(doubt) { walker.give_up(doubt) }
+    spec before = cues_of(sentences[..at])
     spec muddles = if sentence.sense is :unclear(_) { 1 } else { 0 }
     for count, move in sentence.moves() {
-      invariant distances_along(walker.legs)
-        == distances_in(before.cues + cues_in(sentence)[..muddles + count])
+      invariant walker.has_followed(Past { cues: before + cues_in(sentence)[..muddles + count] })
       invariant if is_read_well { walker.lies_in(places) }
-      invariant walker.has_steered_by(before.cues + cues_in(sentence)[..muddles + count])
-      invariant walker.has_climbed_by(hills_in(before.cues + cues_in(sentence)[..muddles + count]))
 
-      spec past = Past { cues: before.cues + cues_in(sentence)[..count] }
-      prove walker.has_steered_by(past.cues)
-      prove walker.has_climbed_by(hills_in(past.cues))
-      prove before.cues + cues_in(sentence)[..count + 1] == past.cues + [Cue.move(move)]
+      prove before + cues_in(sentence)[..count + 1]
+        == before + cues_in(sentence)[..count] + [Cue.move(move)]
       made += 1
       if move.heading is some(heading) { junctions[heading.words] = walker.legs.size }
       walker.make(move, leg_words(move, moves[made..], sentence.place, milestones))
     }
 
-    prove walker.has_steered_by(cues_of(sentences[..at + 1]))
-    prove walker.has_climbed_by(hills_in(cues_of(sentences[..at + 1])))
+    prove cues_of(sentences[..at + 1]) == before + cues_in(sentence)
+    prove walker.has_followed(Past { cues: cues_of(sentences[..at + 1]) })
     stops.push(Stop {
       sentence,
       facing: walker.bearings.facing(),
@@ -96,16 +80,16 @@ pub fn follow(sentences: [Sentence]) -> Walk {
     every cue in cues_in(sentence) { cues_of(sentences).has(cue) }
   }
 
-  prove every at, sentence in sentences {
-    places.spans[at] == sentence.place and every words: Span {
-      if sentence.place.covers(words) { places.hold(words) }
-    }
-  }
-
   Walk { stops, walker, junctions }
 }
 
 pub spec fn places_of(sentences: [Sentence]) -> Places {
+  claim every at, sentence in sentences {
+    result.spans.get(at) == sentence.place and every words: Span {
+      if sentence.place.covers(words) { result.hold(words) }
+    }
+  }
+
   Places { spans: sentences.map(sentence => sentence.place) }
 }
 

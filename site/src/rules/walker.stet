@@ -5,8 +5,8 @@ import ./compass { Point }
 import ./lengths { Length }
 import ./moves { Doubt, Move }
 import ./promises {
-  Cue, Past, WrongTurn, heading_after, heights_in, if_stated, is_founded, slopes_in, is_at_turn,
-  losses_in, turns_after, wrong_turns,
+  Cue, Past, WrongTurn, distances_in, heading_after, heights_in, if_stated, is_at_turn, is_founded,
+  losses_in, slopes_in, turns_after, wrong_turns,
 }
 import ./span { Places, Said, Span }
 
@@ -44,26 +44,30 @@ pub fn Walker.new() -> Walker {
 
 pub fn Walker.is_lost(self) -> Bool { @bearings.course is none }
 
+pub spec fn Walker.has_followed(self, past: Past) -> Bool {
+  @has_steered_by(past.cues)
+    and @has_climbed_by(hills_in(past.cues))
+    and distances_along(@legs) == distances_in(past.cues)
+}
+
 // Whether the walker's course, clashes of headings and losses are just what these cues call for.
-pub spec fn Walker.has_steered_by(self, cues: [Cue]) -> Bool {
+spec fn Walker.has_steered_by(self, cues: [Cue]) -> Bool {
   @bearings.course?.heading == heading_after(cues)
     and (if @bearings.course is some(course) {
       course.turns == turns_after(cues) and course.has_just_turned == is_at_turn(cues)
-    } else {
-      true
     })
     and @heading_clashes.map(clash => as_wrong_turn(clash)) == wrong_turns(cues)
     and @losses == losses_in(cues)
 }
 
 // The heights and the slopes that a sheet has stated so far.
-pub spec data Hills { heights: [Said<Length>?], slopes: [Change] }
+spec data Hills { heights: [Said<Length>?], slopes: [Change] }
 
-pub spec fn hills_in(cues: [Cue]) -> Hills {
+spec fn hills_in(cues: [Cue]) -> Hills {
   Hills { heights: heights_in(cues), slopes: slopes_in(cues) }
 }
 
-pub spec fn Walker.has_climbed_by(self, hills: Hills) -> Bool {
+spec fn Walker.has_climbed_by(self, hills: Hills) -> Bool {
   @altimeter.rests_on(hills.heights.last() else none, hills.slopes)
     and every clash in @height_clashes { is_founded(clash, hills.heights, hills.slopes) }
 }
@@ -119,6 +123,7 @@ pub fn Walker.make(edit self, move: Move, leg: Span?) {
     move.heading == clash.stated and (old @bearings.course)?.heading == clash.course.heading
   }
 
+  // These carry `follow`'s claims from one move to the next.
   claim every past: Past {
     if (old self).has_steered_by(past.cues) { @has_steered_by(past.cues + [Cue.move(move)]) }
   }

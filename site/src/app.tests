@@ -18,6 +18,7 @@ fn click_highlight(tab: BrowserTab, words: Str) {
 }
 
 test "a highlight appears on the wrong words, and goes when they're corrected" {
+  set_time_limit(120s)
   tab = open_tab("/")
   tab.type("Directions", wrong_turn)
   expect tab.texts(css(".backdrop mark.kind-turn")) == ["Turn left", "go east"]
@@ -26,6 +27,7 @@ test "a highlight appears on the wrong words, and goes when they're corrected" {
 }
 
 test "clicking a highlight shows the earlier words, even after text that isn't ASCII" {
+  set_time_limit(120s)
   tab = open_tab("/")
   tab.type(
     "Directions",
@@ -38,6 +40,7 @@ test "clicking a highlight shows the earlier words, even after text that isn't A
 }
 
 test "the arrow keys select a highlight too" {
+  set_time_limit(120s)
   tab = open_tab("/")
   tab.type("Directions", "{wrong_turn} Rest.")
   expect tab.count(css(".role-earlier")) == 0

@@ -80,6 +80,26 @@ test "a last stretch with no distance makes a shortfall a doubt" {
   expect titles("Distance: 4 km. Walk north for 2 km. {ending}") == ["I can’t account for 2 km"]
 }
 
+test "a stretch that's timed, or that's next to a measured one, makes a shortfall a doubt" {
+  ending = each(
+    ". Cross the moor for an hour.",
+    ". After 20 minutes turn left.",
+    " to the gate and descend to the car park.",
+    " and go straight on to the car park.",
+  )
+  expect titles("Distance: 4 km. Walk north for 2 km{ending}") == ["I can’t account for 2 km"]
+}
+
+test "a stretch isn't measured by a leg that can't be the same one" {
+  stretch = each("Walk for two hours.", "Climb through the wood.")
+  expect titles("Distance: 4 km. {stretch} Descend for 2 km.") == ["I can’t account for 2 km"]
+}
+
+test "a side after a path's destination may be the path's or the place's" {
+  expect titles("Distance: 4 km. Walk north for 2 km. Take the path to the inn on your left.")
+    == ["I can’t account for 2 km", "I couldn’t follow this sentence"]
+}
+
 test "retraced steps are unmeasured until they're given a distance" {
   out = "Distance: 6 km. Head north for 1 km. Bear right and walk 2 km to the beacon."
   expect titles("{out} Retrace your steps to the car park.") == ["I can’t account for 3 km"]

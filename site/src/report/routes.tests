@@ -62,7 +62,7 @@ table Way | sign: Int | verb: Str | adverb: Str | doing: Str {
 
 // A slope is told by where it ends, by how much it rises or falls, or by both.
 type Told = end | amount | both
-data Hill { way: Way, tens: Count, upright: Upright, told: Told, far: Far }
+data Hill { way: Way, tens: Count, upright: Upright, told: Told, far: Far? }
 
 table Aim | words: Str {
   inn     | "to the inn"
@@ -70,6 +70,15 @@ table Aim | words: Str {
   name    | "to Cross Fell"
   reach   | "to reach the church"
   until   | "until you reach a ford"
+}
+
+table Spell | words: Str {
+  hour      | "an hour"
+  hours     | "two hours"
+  quarter   | "a quarter of an hour"
+  minutes   | "about 20 minutes"
+  mins      | "ten mins"
+  a_while   | "a short while"
 }
 
 table Link | words: Str {
@@ -109,6 +118,12 @@ type Step =
   | retrace(Aim?, Far?)
   | turn_back(AboutTurn, Aim, Far?)
   | hill(Hill)
+  | straight_to(Aim)
+  | follow_for(Spell)
+  | cross_for(Spell)
+  | turn_for(Swing, Spell)
+  | turn_after(Spell, Swing, Far, is_time_first: Bool)
+  | rest(Spell)
   | stile
 
 fn how_far(far: Far?) -> Text {
@@ -144,7 +159,13 @@ fn Route.take_step(edit self, step: Step) -> Text {
     :follow(_, far) | :cross(_, far) => @go(far?.length())
     :turn(swing, _, far) => @go(far?.length(), turn: swing.degrees)
     :retrace(_, far) | :turn_back(_, _, far) => @go(far?.length(), turn: 180.0)
-    :hill(_) | :stile => {}
+    :straight_to(_) | :follow_for(_) | :cross_for(_) => @go(none)
+    :turn_for(swing, _) => @go(none, turn: swing.degrees)
+    :turn_after(_, swing, far, _) => {
+      @go(none)
+      @go(far.length(), turn: swing.degrees)
+    }
+    :hill(_) | :rest(_) | :stile => {}
   }
 
   match step {
@@ -161,6 +182,14 @@ fn Route.take_step(edit self, step: Step) -> Text {
     :retrace(aim, far) => "retrace your steps{how_far(far)} {aim?.words else ""}"
     :turn_back(how, aim, far) => "{how.words} retrace your steps{how_far(far)} {aim.words}"
     :hill(hill) => @take_hill(hill)
+    :straight_to(aim) => "keep straight ahead {aim.words}"
+    :follow_for(spell) => "follow the lane for {spell.words}"
+    :cross_for(spell) => "cross the muddy moor for {spell.words}"
+    :turn_for(swing, spell) => "{swing.words} for {spell.words}"
+    :turn_after(spell, swing, far, true) => "after {spell.words} {swing.words}{how_far(far)}"
+    :turn_after(spell, swing, far, false) =>
+      "{swing.words} after {spell.words} and go{how_far(far)}"
+    :rest(spell) => "cross the stile and rest for {spell.words}"
     :stile => "cross the stile"
   }
 }
@@ -172,12 +201,13 @@ fn Route.take_hill(edit self, hill: Hill) -> Text {
   way = if rise * unit.length > @height { Way.up } else { hill.way }
   @height += way.sign * rise * unit.length
   if hill.told != :amount { @height -= @height % unit.length }
-  @go(hill.far.length())
+  @go(hill.far?.length())
 
   (amount, end) = ("{rise} {unit.unit}", "{@height / unit.length} {unit.unit}")
   match hill.told {
     :end => "{way.verb}{how_far(hill.far)} to the barn at {end}"
-    :amount => "{way.verb} {amount}{how_far(hill.far)}"
+    :amount =>
+      "{way.verb} {amount}{if hill.far is none { " to the barn" } else { how_far(hill.far) }}"
     :both => "walk {way.adverb}{how_far(hill.far)}, {way.doing} {amount}, to {end}"
   }
 }

@@ -41,6 +41,7 @@ pub const topics: List<Topic> = [
       "Walk 1 km, crossing a stream after 300 m.",
       "Turn left to the church.",
       "Cross the field to reach the inn.",
+      "Cross the moor for an hour.",
     ],
   },
   Topic {

@@ -23,6 +23,7 @@ test "every example means what a reader would take it to" {
     "walk 1 km",
     "turn left, walk some way",
     "walk some way",
+    "walk some way",
   ]
   expect meanings("Climbs and descents") == [
     "height 120 m",

@@ -6,6 +6,7 @@ import ../rules/lengths { Length }
 import ../rules/moves { Doubt, Move, Sense, Total }
 import ../rules/span { Said, Span }
 import ./phrases { Phrase }
+import ./vocabulary { Meaning }
 
 pub fn make_sense(phrases: [Phrase], sentence: Span) -> Sense {
   proved require every phrase in phrases { phrase.cites_only(words => sentence.covers(words)) }
@@ -28,7 +29,7 @@ pub fn make_sense(phrases: [Phrase], sentence: Span) -> Sense {
 
 // Each "then" promises something more to do, which the walker has to have understood.
 fn find_empty_clause(phrases: [Phrase], sentence: Span) -> Span? {
-  weighty = phrases.filter(phrase => phrase.meaning is not (:at | :from | :to | :to_place))
+  weighty = phrases.filter(phrase => phrase.meaning is not (:at | :from | :to | :to_place | :duration))
   if weighty.is_empty() { return sentence }
   for at, phrase in weighty {
     if phrase.meaning != :then { continue }
@@ -39,15 +40,14 @@ fn find_empty_clause(phrases: [Phrase], sentence: Span) -> Span? {
   none
 }
 
-// `move` is the one that's still being filled in. `is_after_from` is for "from the top at 500 m",
-// and `is_after_at` for "at the bend" or "after the zigzags".
+// `move` is the one that's still being filled in.
 data Draft {
   moves: List<Move> = [],
   totals: List<Total> = [],
   move: Move = Move {},
-  is_after_from: Bool = false,
-  is_after_at: Bool = false,
-  // The turn or crossing that will be a stretch of walking if a place comes next.
+  // The last phrase, as in "from the top at 500 m" or "after the zigzags".
+  previous: Meaning = :harmless,
+  // The words that will be a stretch of walking if a place or a time comes next.
   aim: Span? = none,
   // The words that make `move` a stretch of walking, even if it has no verb of travel.
   stretch: Span? = none,
@@ -79,7 +79,7 @@ fn Draft.add(edit self, phrase: Phrase) {
     :turn(if_left, if_right) =>
       @add_turn(if phrase.slots.is_left { if_left } else { if_right }, phrase.words)
     :retrace => @add_retrace(phrase.words)
-    :straight => @add_straight(phrase.words)
+    :straight => @add_straight(phrase)
     :head | :keep | :facing | :bare_point => @add_heading(phrase)
     :winding => @add_winding(phrase.words)
     :new_path => @add_new_path(phrase.words)
@@ -90,7 +90,7 @@ fn Draft.add(edit self, phrase: Phrase) {
     :bare_length => @add_bare_length(length_in(phrase))
     :slope(slope) | :sloping(slope) => @add_slope(slope, phrase)
     :level => @move.is_level = true
-    :height if @is_after_from => @add_start_height(length_in(phrase))
+    :height if @previous == :from => @add_start_height(length_in(phrase))
     :from_height => @add_start_height(length_in(phrase))
     :height | :to_height => @add_height(length_in(phrase))
     :total(sum) => @totals.push(Total { sum, figure: length_in(phrase) })
@@ -99,13 +99,13 @@ fn Draft.add(edit self, phrase: Phrase) {
     :at => if not @move.is_steered() { @move.passes_landmark = true }
     :to => if @move.goes_on() { @move.has_destination = true }
     :to_place => @add_place()
+    :duration => @add_duration(phrase.words)
     :then => @close()
-    :from | :scenery | :harmless => {}
+    :from | :scenery | :halt | :harmless => {}
     :puzzle(doubt) => fail doubt
   }
 
-  @is_after_from = phrase.meaning == :from
-  @is_after_at = phrase.meaning == :at
+  @previous = phrase.meaning
 }
 
 fn is_order(phrase: Phrase) -> Bool {
@@ -169,7 +169,7 @@ fn Draft.add_crossing(edit self, phrase: Phrase) {
 // In "walk 2 km and cross the field to the inn", the crossing begins where the 2 km end.
 fn Draft.add_place(edit self) {
   if @aim.take() is some(words) {
-    if @has_arrived() { @close() }
+    if @has_arrived() { @begin_leg() }
     @stretch = words
   }
 
@@ -177,9 +177,25 @@ fn Draft.add_place(edit self) {
   @has_place = @move.goes_on() or @stretch is not none
 }
 
-fn Draft.add_straight(edit self, words: Span) {
+// A time stands where a distance would, but doesn't measure its stretch. "After an hour" is walked
+// before the turn that it's attached to.
+fn Draft.add_duration(edit self, words: Span) {
+  if @previous != :at {
+    if @previous != :halt { @add_place() }
+  } else if @move.is_steered() and not @has_left() and not @has_place {
+    @moves.push(Move { travel: words, has_destination: true })
+  } else {
+    if @has_place { @close() }
+    @add_travel(words)
+    @move.has_destination = true
+  }
+}
+
+fn Draft.add_straight(edit self, phrase: Phrase) {
+  words = phrase.words
   if not @move.is_steered() { @move.turn = Said { value: Turn.straight, words } }
   @move.travel = @move.travel else words
+  if phrase.is_command and @has_arrived() { @aim = words }
 }
 
 fn Draft.add_heading(edit self, phrase: Phrase) {
@@ -197,7 +213,7 @@ fn Draft.add_heading(edit self, phrase: Phrase) {
 // In "go east to the gate, where the path winds", the winding is at the far end of the move.
 fn Draft.add_winding(edit self, words: Span) {
   @move.winding = @move.winding else words
-  if @is_after_at and not @move.has_destination { @move.is_after_winding = true }
+  if @previous == :at and not @move.has_destination { @move.is_after_winding = true }
 }
 
 fn Draft.add_new_path(edit self, words: Span) {
@@ -212,13 +228,14 @@ fn Draft.add_travel(edit self, words: Span) {
 }
 
 // In "walk 500 m and climb for 300 m", the climb belongs to the second leg.
-fn Draft.add_leg(edit self, length: Said<Length>) {
-  if @move.distance is not none {
-    slope = if @has_late_slope and @move.height is none { @move.change.take() } else { none }
-    @close()
-    @move.change = slope
-  }
+fn Draft.begin_leg(edit self) {
+  slope = if @has_late_slope and @move.height is none { @move.change.take() } else { none }
+  @close()
+  @move.change = slope
+}
 
+fn Draft.add_leg(edit self, length: Said<Length>) {
+  if @move.distance is not none { @begin_leg() }
   @move.distance = length
 }
 
@@ -239,7 +256,10 @@ fn Draft.add_bare_length(edit self, length: Said<Length>) {
 // "Climb uphill, gaining 80 m" is one climb, though it's said three times.
 fn Draft.add_slope(edit self, slope: Slope, phrase: Phrase) {
   amount = phrase.slots.length
-  is_next_order = phrase.meaning is :slope(_) and @move.height is not none
+  is_late = phrase.is_command and @move.distance is not none
+  if is_late { @aim = phrase.words }
+  is_next_order = phrase.meaning is :slope(_)
+    and (@move.height is not none or (is_late and @move.change?.amount is not none))
   if edit @move.change is some(change) and change.slope.value == slope and not is_next_order {
     if amount is none { return }
     if change.amount is none {
@@ -261,5 +281,5 @@ fn Draft.add_start_height(edit self, height: Said<Length>) {
 fn Draft.add_height(edit self, height: Said<Length>) {
   if @move.height is not none { @close() }
   @move.height = height
-  if @move.goes_on() { @move.has_destination = true }
+  if @move.goes_on() { (@move.has_destination, @has_place) = (true, true) }
 }

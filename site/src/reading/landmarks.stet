@@ -3,7 +3,7 @@ import ../rules/lengths { Length }
 import ./phrases { Phrase }
 import ./tokens { Token }
 
-// Leaves out each such distance, or makes it a puzzle if it's longer than its leg.
+// Leaves out each such distance or time. A distance that's longer than its leg becomes a puzzle.
 pub fn without_landmark_distances(phrases: [Phrase], tokens: [Token]) -> List<Phrase> {
   claim every phrase in result {
     any other in phrases { phrase.words == other.words and phrase.slots == other.slots }
@@ -21,6 +21,8 @@ pub fn without_landmark_distances(phrases: [Phrase], tokens: [Token]) -> List<Ph
 
         continue
       }
+    } else if phrase.meaning == :duration and is_passing and leg is not none {
+      continue
     } else if starts_passing(phrase, tokens) {
       is_passing = true
     } else if starts_leg(phrase, tokens, is_passing) {
@@ -67,7 +69,7 @@ fn starts_leg(phrase: Phrase, tokens: [Token], is_passing: Bool) -> Bool {
 fn ends_passing(phrase: Phrase, tokens: [Token]) -> Bool {
   may_be_verb = phrase.meaning is :landmark | :cross | :straight | :slope(_)
     or tokens[phrase.at].is_among("stop rest pause")
-  may_be_verb and opens_clause(phrase, tokens)
+  (may_be_verb or tokens[phrase.at].text == "after") and opens_clause(phrase, tokens)
 }
 
 fn opens_clause(phrase: Phrase, tokens: [Token]) -> Bool {

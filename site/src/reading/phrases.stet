@@ -2,10 +2,11 @@
 import ../rules/span { Span }
 import ./patterns { Match, match_start }
 import ./tokens { Token, is_amid, span_of }
-import ./vocabulary { Meaning, rules, telling_words }
+import ./vocabulary { Meaning, commands, rules, telling_words }
 
-// A phrase takes up its sentence's tokens from `at` to `end()`.
-pub data Phrase { meaning: Meaning, words: Span, slots: Match, at: Int }
+// A phrase takes up its sentence's tokens from `at` to `end()`. It `is_command` if it begins with
+// a plain verb, such as "climb" and not "climbs".
+pub data Phrase { meaning: Meaning, words: Span, slots: Match, at: Int, is_command: Bool }
 
 pub fn Phrase.end(self) -> Int { @at + @slots.size }
 
@@ -39,6 +40,7 @@ fn longest_phrase(tokens: [Token], at: Int) -> Phrase? {
         words: span_of(rest[..slots.size]),
         slots,
         at,
+        is_command: tokens[at].is_among(commands),
       }
     }
   }

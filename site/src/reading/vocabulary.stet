@@ -31,6 +31,8 @@ pub type Meaning =
   | cross     // "cross" covers ground only if it's to a place.
   | crossing  // "crossing" does too, unless it describes the leg before it.
   | scenery
+  | halt
+  | duration  // "for an hour" is a stretch of walking, unless it follows a halt.
   | at
   | from
   | to
@@ -53,6 +55,10 @@ const slight = "half|slight|slightly|diagonally"
 const nth = "first|second|third|next"
 
 const turns = [
+  // In "take the path to the inn on your left", it may be the inn that's on the left.
+  means(:puzzle(:loose_side), [
+    "take|taking … path|footpath|bridleway|track|trail|lane|road to … on|to the|your SIDE",
+  ]),
   means(:turn(:left, :right), [
     "{turn}|{go} immediately? SIDE",
     "{turn} to the|your SIDE",
@@ -214,6 +220,8 @@ const plain_verbs = "go|head|walk|proceed|hike|stroll|follow|continue|carry|stay
   + "|begin|take|join|rejoin|leave|return|pick|turn|bear|veer|fork|face|retrace|cross|pass|enter"
   + "|climb|ascend|rise|gain|descend|drop|see|look|enjoy|admire|rest"
 
+pub const commands = plain_verbs.replace("|", " ")
+
 const a_place = "!{plain_verbs} !HEIGHT"
 
 // "A pleasant loop" is the outing, but "a sharp loop" or "a winding loop" is a bend.
@@ -230,6 +238,8 @@ fn over_a_barrier(verb: Str) -> List<Text> {
   ["{verb} over? a|an|the|another? {barrier}", "{verb} over? a|an|the|another LENGTH {barrier}"]
 }
 
+const times = "minute|minutes|mins|hour|hours|hr|hrs"
+
 const asides = [
   means(:cross, ["cross|crosses", "before crossing"]),
   means(:cross, over_a_barrier("climb|climbs")),
@@ -242,23 +252,23 @@ const asides = [
     "go through|over|under|past",
   ]),
   means(:scenery, [
-    "view|views|enjoy|admire|see|notice|rest|stop|pause|lunch|picnic|beware|muddy|slippery",
+    "view|views|enjoy|admire|see|notice|beware|muddy|slippery",
     "view|views to {a_place}",
     "there is|are",
     "look up|down|back|around|round?",
     "take care",
-    "take a break|rest|breather",
     "{sights} … on|to the|your SIDE",
     "{sights} … to the POINT",
   ]),
+  means(:halt, ["rest|stop|pause|lunch|picnic", "take a break|rest|breather"]),
+  means(:duration, [times, "NUMBER {times}|min", "a short|little|long|good? while"]),
   means(:at, ["at|where|when|after|beyond"]),
   means(:from, ["from"]),
   means(:to_place, ["to {a_place}", "and on to {a_place}", "until|till", "as far as"]),
   means(:to, [
-    "to|minutes|hour|while",
+    "to",
     "on|in|adjacent|parallel|opposite|entrance|signed|signposted to {a_place}",
     "keep|keeping|stick|sticking to {a_place}",
-    "NUMBER minutes|mins|min|hour|hours",
   ]),
   means(:then, ["then|;"]),
   means(:harmless, [

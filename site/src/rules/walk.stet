@@ -126,6 +126,9 @@ fn leg_words(move: Move, later: [Move], sentence: Span, milestones: [Total]) -> 
     heads_off = next.heading is some(heading)
       and not next.is_continuing
       and heading.value != move.heading?.value
+    goes_over = move.change is some(this_way)
+      and next.change is some(that_way)
+      and this_way.slope.value != that_way.slope.value
     onward = next.travel
       else next.distance?.words
       else next.change?.slope.words
@@ -133,7 +136,7 @@ fn leg_words(move: Move, later: [Move], sentence: Span, milestones: [Total]) -> 
       else next.heading?.words
       else words
     is_cut_off = milestones.any(total => words.start < total.figure.words.start < onward.start)
-    return if turns or heads_off or is_cut_off { going } else { none }
+    return if turns or heads_off or goes_over or is_cut_off { going } else { none }
   }
 
   // There's ground between two turns, unless they're made in one sentence.

@@ -116,6 +116,8 @@ test "no stretch is invented beside a measured one" {
     ("Walk to Kings Cross for 1 km.", "N 1 km"),
     ("Cross the field to the inn for 1 km.", "N 1 km"),
     ("Walk 1 km, crossing the field to the inn.", "N 1 km"),
+    ("Follow the lane for 1 km as it climbs to the inn.", "N 1 km"),
+    ("Walk 1 km (20 minutes), passing a farm after 5 minutes.", "N 1 km"),
     ("Cross the stile next to the gate and rest for 10 minutes. Walk 1 km.", "N 1 km"),
     ("Retrace your steps and walk 1 km to the inn.", "S 1 km"),
   )

@@ -129,6 +129,11 @@ test "turning around to retrace your steps is one turn" {
   expect blamed("Go north for 2 km. Turn around and retrace your steps south.") == ""
 }
 
+test "turning around and retracing your steps is one turn, even with a stop between them" {
+  link = each(". ", ", then ")
+  expect blamed("Go north for 2 km. Turn around{link}retrace your steps south.") == ""
+}
+
 test "a first line that crosses to a place is walked, unless it's a name" {
   expect legs_of("Cross the field to the inn\nGo east for 1 km") == "? ?, E 1 km"
   expect legs_of("Cross Fell to Dufton\nGo east for 1 km") == "E 1 km"

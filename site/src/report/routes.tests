@@ -102,6 +102,11 @@ table AboutTurn | words: Str {
   around        | "turn around and"
   back          | "turn back to"
   double        | "double back and"
+  then          | "turn round, then"
+  semicolon     | "make a U-turn;"
+  stop          | "turn around at the gate."
+  line          | "turn around\n-"
+  pause         | "turn around. Enjoy the view. Note: there's a bench."
 }
 
 type Step =

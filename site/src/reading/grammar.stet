@@ -8,11 +8,12 @@ import ../rules/span { Said, Span }
 import ./phrases { Phrase }
 import ./vocabulary { Meaning }
 
-pub fn make_sense(phrases: [Phrase], sentence: Span) -> Sense {
+// The walker `has_turned_back` if that's the last thing that the earlier sentences had it do.
+pub fn make_sense(phrases: [Phrase], sentence: Span, has_turned_back: Bool) -> Sense {
   proved require every phrase in phrases { phrase.cites_only(words => sentence.covers(words)) }
   claim result.lies_in(sentence)
 
-  var draft = Draft {}
+  var draft = Draft { had_turned_back: has_turned_back }
   for phrase in phrases {
     invariant draft.lies_in(sentence)
 
@@ -42,6 +43,7 @@ fn find_empty_clause(phrases: [Phrase], sentence: Span) -> Span? {
 
 // `move` is the one that's still being filled in.
 data Draft {
+  had_turned_back: Bool,
   moves: List<Move> = [],
   totals: List<Total> = [],
   move: Move = Move {},
@@ -156,7 +158,8 @@ fn Draft.add_turn(edit self, turn: Turn, words: Span) {
 
 // "Turn around and retrace your steps" is one turn, though it's said twice.
 fn Draft.add_retrace(edit self, words: Span) {
-  if @move.turn?.value != :around or @move.goes_on() { @add_turn(:around, words) }
+  last = if @move == (Move {}) { @moves.last() } else { some(@move) }
+  if not (last?.only_turns_back() else @had_turned_back) { @add_turn(:around, words) }
   @aim = words
   @stretch = words
 }

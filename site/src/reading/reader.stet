@@ -20,10 +20,17 @@ pub fn read_sheet(text: Str) -> List<Sentence> {
   }
 
   all = split_sentences(text)
-  List.filled_by(all.size, at => read_sentence(all[at], may_be_title: at == 0 and all.size > 1))
+  var sentences = List<Sentence>(), has_turned_back = false
+  for at, tokens in all {
+    sentence = read_sentence(tokens, has_turned_back, may_be_title: at == 0 and all.size > 1)
+    has_turned_back = sentence.moves().last()?.only_turns_back() else has_turned_back
+    sentences.push(sentence)
+  }
+
+  sentences
 }
 
-fn read_sentence(tokens: [Token], may_be_title: Bool = false) -> Sentence {
+fn read_sentence(tokens: [Token], has_turned_back: Bool, may_be_title: Bool = false) -> Sentence {
   proved require not tokens.is_empty() and are_in_order(tokens)
   claim result.place.start == tokens[0].place.start
     and result.place.end == tokens[tokens.size - 1].place.end
@@ -39,7 +46,10 @@ fn read_sentence(tokens: [Token], may_be_title: Bool = false) -> Sentence {
     return Sentence { place, sense: :understood([], length_in_title(phrases)) }
   }
 
-  Sentence { place, sense: make_sense(without_landmark_distances(phrases, tokens), place) }
+  Sentence {
+    place,
+    sense: make_sense(without_landmark_distances(phrases, tokens), place, has_turned_back),
+  }
 }
 
 // A path that's said to wind costs the walker its bearings, even in a remark.

@@ -28,6 +28,8 @@ pub fn Move.goes_on(self) -> Bool {
 
 pub fn Move.is_steered(self) -> Bool { @turn is not none or @heading is not none }
 
+pub fn Move.only_turns_back(self) -> Bool { @turn?.value == :around and not @goes_on() }
+
 // What a figure that sums up the walk is a sum of.
 pub type Sum = whole_walk | so_far | ascent
 

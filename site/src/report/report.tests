@@ -106,6 +106,12 @@ test "retraced steps are unmeasured until they're given a distance" {
   expect titles("{out} Retrace your steps for 3 km to the car park.").is_empty()
 }
 
+test "steps that are retraced from a summit don't stay at its height" {
+  text = "Start at 100 m. Head north and climb to the summit at 500 m. "
+    + "Retrace your steps to the car park. Climb to the church at 150 m."
+  expect titles(text).is_empty()
+}
+
 test "a heading after a turn to a place doesn't describe that turn" {
   text = "Distance: 4 km. Walk north for 2 km. Turn left to the church. Head south for 1 km."
   expect titles(text) == ["I can’t account for 1 km"]

@@ -135,8 +135,8 @@ fn how_far(far: Far?) -> Text {
   if far is some(known) { " for {known.measure.words(known.count)}" } else { "" }
 }
 
-// `height` is at the stretch's end.
-data Stretch { degrees: F64, length: Int?, height: Int }
+// `height` is at the stretch's end, if the directions tell it.
+data Stretch { degrees: F64, length: Int?, height: Int? }
 
 // `degrees` and `height` are at the route's end. `last_heading` and `last_height` cite the last
 // that its directions state.
@@ -146,12 +146,29 @@ data Route {
   height: Int,
   last_heading: Text,
   last_height: Text,
+  is_height_told: Bool = true,
+  climbed: Int = 0,
   stretches: List<Stretch> = [],
 }
 
 fn Route.go(edit self, length: Int?, turn: F64 = 0.0) {
   @degrees = (@degrees + turn).floor_mod(360.0)
-  @stretches.push(Stretch { degrees: @degrees, length, height: @height })
+  height = if @is_height_told { some(@height) } else { none }
+  @stretches.push(Stretch { degrees: @degrees, length, height })
+}
+
+// Retraced steps undo the slopes on the way, though the directions don't say so.
+fn Route.go_back(edit self, length: Int?) {
+  @climbed += max(0, 400 * metre - @height)
+  (@height, @is_height_told) = (400 * metre, false)
+  @go(length, turn: 180.0)
+}
+
+fn Route.tell_height(edit self) {
+  if @is_height_told { return }
+  @text.add("Walk 100 m to the pond at {@height / metre} m. ")
+  (@last_height, @is_height_told) = (@cite("{@height / metre} m"), true)
+  @go(100 * metre)
 }
 
 // Takes the step, and returns the directions for it.
@@ -163,7 +180,7 @@ fn Route.take_step(edit self, step: Step) -> Text {
       @go(far.length(), turn: swing.degrees)
     :follow(_, far) | :cross(_, far) => @go(far?.length())
     :turn(swing, _, far) => @go(far?.length(), turn: swing.degrees)
-    :retrace(_, far) | :turn_back(_, _, far) => @go(far?.length(), turn: 180.0)
+    :retrace(_, far) | :turn_back(_, _, far) => @go_back(far?.length())
     :straight_to(_) | :follow_for(_) | :cross_for(_) => @go(none)
     :turn_for(swing, _) => @go(none, turn: swing.degrees)
     :turn_after(_, swing, far, _) => {
@@ -200,12 +217,16 @@ fn Route.take_step(edit self, step: Step) -> Text {
 }
 
 fn Route.take_hill(edit self, hill: Hill) -> Text {
-  (unit, rise) = (hill.upright, hill.tens * 10)
+  (unit, rise, began) = (hill.upright, hill.tens * 10, @height)
 
   // The route keeps above the sea, and a height that's stated is a whole number of its unit.
   way = if rise * unit.length > @height { Way.up } else { hill.way }
   @height += way.sign * rise * unit.length
-  if hill.told != :amount { @height -= @height % unit.length }
+  if hill.told != :amount {
+    (@height, @is_height_told) = (@height - @height % unit.length, true)
+  }
+
+  @climbed += max(0, @height - began)
   @go(hill.far?.length())
 
   (amount, end) = ("{rise} {unit.unit}", "{@height / unit.length} {unit.unit}")
@@ -270,7 +291,7 @@ test "Pip walks every stretch of a route, and no others" (
   walked = List.filled_by(walker.legs.size, at => Stretch {
     degrees: walker.legs[at].heading?.degrees() else panic("Pip is lost in “{route.text}”"),
     length: walker.legs[at].distance.map(distance => Int(distance.ticks)),
-    height: walker.heights.get(at + 1) else panic("Pip has no height in “{route.text}”"),
+    height: walker.heights.get(at + 1),
   })
 
   expect walked == route.stretches
@@ -344,6 +365,7 @@ test "a slope that ends on the wrong side gets one note, on its words and the la
   after: List<(Step, Link)>,
 ) {
   var route = route_of(0, before)
+  route.tell_height()
   if route.height < 40 * metre {
     route.text.add("Climb 40 m. ")
     route.height += 40 * metre
@@ -360,7 +382,8 @@ test "a slope that ends on the wrong side gets one note, on its words and the la
 test "a climb in feet may miss a height in metres by 10 m, and no more" (
   steps: List<(Step, Link)>,
 ) {
-  route = route_of(0, steps)
+  var route = route_of(0, steps)
+  route.tell_height()
   top = route.height + 500 * foot
   for error in [-11, -10, -9, 10, 11] {
     end = top / metre + error
@@ -370,16 +393,19 @@ test "a climb in feet may miss a height in metres by 10 m, and no more" (
   }
 }
 
-test "a route's true ascent is accepted, and half of it isn't" (steps: List<(Step, Link)>) {
-  route = route_of(0, steps)
-  var climbed = 100 * metre
-  for at in 1..route.stretches.size {
-    climbed += max(0, route.stretches[at].height - route.stretches[at - 1].height)
-  }
+test "a route's true ascent is accepted, and half of what it tells isn't" (
+  steps: List<(Step, Link)>,
+) {
+  var route = route_of(0, steps)
+  route.tell_height()
+  climbed = route.climbed + 100 * metre
+  heights = route.stretches.filter_map(stretch => stretch.height)
+  var told = 100 * metre
+  for at in 1..heights.size { told += max(0, heights[at] - heights[at - 1]) }
 
   text = "{route.text}Climb 100 m."
   expect citations("Ascent: {climbed / foot} ft. {text}").is_empty()
-  expect check("Ascent: {climbed / foot / 2} ft. {text}").notes.map(note => note.wording.title)
+  expect check("Ascent: {told / foot / 2} ft. {text}").notes.map(note => note.wording.title)
     == ["There’s more climbing than advertised"]
 }
 

@@ -38,7 +38,7 @@ There's no server, and your sheets are saved only in your browser. The page is w
 
 **Winding.** Each verb for winding counts in its plain, -s and -ing forms, even as a noun, as in "a sharp bend". A "loop" that names the outing doesn't wind, and nor does a "round trip". A heading that's taken at or after a bend isn't judged, even if it's written first, as in "Continue east after the bend".
 
-**Heights.** Ground is level unless the sheet says otherwise, and a slope lasts for one leg. It's proved that a descent from a stated height is said to go the wrong way just when it ends over half a metre higher, and likewise a climb. The same is proved after other exactly measured slopes, and that such a run may miss its height by 10 m and no more. Which slopes lead to a height, and so whether it's judged at all, is only tested. In "Walk 500 m and climb for 300 m", the climb is the second leg.
+**Heights.** Ground is level unless the sheet says otherwise, and a slope lasts for one leg. After steps that are retraced with no word of a slope, Pip has no height until it's given one. It's proved that a descent from a stated height is said to go the wrong way just when it ends over half a metre higher, and likewise a climb. The same is proved after other exactly measured slopes, and that such a run may miss its height by 10 m and no more. Which slopes lead to a height, and so whether it's judged at all, is only tested. In "Walk 500 m and climb for 300 m", the climb is the second leg.
 
 **Stiles.** Climbing a stile, gate, fence or wall, or climbing over one, counts as crossing it and gains no height. Up to three words may describe it. Climbing to one is still a climb.
 

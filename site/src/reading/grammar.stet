@@ -160,6 +160,7 @@ fn Draft.add_turn(edit self, turn: Turn, words: Span) {
 fn Draft.add_retrace(edit self, words: Span) {
   last = if @move == (Move {}) { @moves.last() } else { some(@move) }
   if not (last?.only_turns_back() else @had_turned_back) { @add_turn(:around, words) }
+  @move.is_retracing = true
   @aim = words
   @stretch = words
 }
@@ -271,7 +272,10 @@ fn Draft.add_slope(edit self, slope: Slope, phrase: Phrase) {
     }
   }
 
-  if @move.change is not none or @move.height is not none { @close() }
+  if @move.change is not none or @move.height is not none or (is_late and @move.is_retracing) {
+    @close()
+  }
+
   @move.change = Change { slope: Said { value: slope, words: phrase.words }, amount }
   @has_late_slope = is_order(phrase) and @move.distance is not none
 }

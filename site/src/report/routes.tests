@@ -166,6 +166,7 @@ fn Route.go_back(edit self, length: Int?) {
 
 fn Route.tell_height(edit self) {
   if @is_height_told { return }
+  @height -= @height % metre
   @text.add("Walk 100 m to the pond at {@height / metre} m. ")
   (@last_height, @is_height_told) = (@cite("{@height / metre} m"), true)
   @go(100 * metre)

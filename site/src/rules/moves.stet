@@ -17,6 +17,7 @@ pub data Move {
   distance: Said<Length>? = none,
   change: Change? = none,
   is_level: Bool = false,
+  is_retracing: Bool = false,
   has_destination: Bool = false,
   passes_landmark: Bool = false,
   height: Said<Length>? = none,
@@ -27,6 +28,9 @@ pub fn Move.goes_on(self) -> Bool {
 }
 
 pub fn Move.is_steered(self) -> Bool { @turn is not none or @heading is not none }
+
+// Retraced steps go back over the slopes that were walked, but don't say over how many.
+pub fn Move.hides_slopes(self) -> Bool { @is_retracing and @change is none }
 
 pub fn Move.only_turns_back(self) -> Bool { @turn?.value == :around and not @goes_on() }
 

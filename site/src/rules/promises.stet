@@ -120,12 +120,14 @@ pub spec fn distances_in(cues: [Cue]) -> [Said<Length>] {
   cues.filter_map(cue => if cue is :move(move) { move.distance } else { none })
 }
 
-// Every height that's stated, in order. A muddle leaves a none, since it may have climbed any way.
+// Every height that's stated, in order. A muddle leaves a none, since it may have climbed any way,
+// and so do steps that are retraced with no word of a slope.
 pub spec fn heights_in(cues: [Cue]) -> [Said<Length>?] {
   last = cues.last() else return []
   before = heights_in(cues[..cues.size - 1])
   :move(move) = last else return before + [none]
-  before + if_stated(move.start_height) + if_stated(move.height)
+  unknown: [Said<Length>?] = if move.is_retracing and move.change is none { [none] } else { [] }
+  before + if_stated(move.start_height) + unknown + if_stated(move.height)
 }
 
 pub spec fn if_stated(height: Said<Length>?) -> [Said<Length>?] {

@@ -60,6 +60,8 @@ test "a height is judged against the slope that leads to it" {
     ("Descend for 1 km. Walk 3 km to the farm at 250 m.", ""),
     ("Climb through the wood. Descend to 300 m.", ""),
     ("Dawdle a bit. Descend to 300 m.", ""),
+    ("Retrace your steps for 1 km and descend to 300 m.", ""),
+    ("Retrace your steps downhill to 300 m.", "300 m"),
     ("Climb 100 m to the summit at 450 m.", "450 m"),
   )
   expect blamed("Start at 200 m. {rest}") == words

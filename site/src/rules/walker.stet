@@ -181,6 +181,7 @@ fn Walker.steer(edit self, move: Move) {
 
 fn Walker.cover_ground(edit self, move: Move, leg: Span?) {
   if move.start_height is some(height) { @arrive(height) }
+  if move.hides_slopes() { @altimeter = Altimeter() }
   if move.is_level { @altimeter.end_slope() }
   if move.change is some(change) {
     @altimeter.begin_slope(change)

@@ -33,6 +33,12 @@ test "after losing its bearings, the walker judges no turn until it has a headin
   expect walked("Head north. {muddle} Turn right.").is_lost()
 }
 
+test "a heading that's continued along a new path isn't judged against the old one" {
+  rest = each("Join the lane and continue east.", "Go back and continue south.")
+  expect blamed("Head north. {rest}") == ""
+  expect blamed("Head north. {rest} Continue west.") == "Continue west"
+}
+
 expect blamed("Head north. Turn left after the zigzags, heading east.") == ""
 
 test "a heading that's taken at or after a bend isn't judged, though it's written first" {

@@ -30,7 +30,8 @@ pub fn make_sense(phrases: [Phrase], sentence: Span, has_turned_back: Bool) -> S
 
 // Each "then" promises something more to do, which the walker has to have understood.
 fn find_empty_clause(phrases: [Phrase], sentence: Span) -> Span? {
-  weighty = phrases.filter(phrase => phrase.meaning is not (:at | :from | :to | :to_place | :duration))
+  weighty =
+    phrases.filter(phrase => phrase.meaning is not (:at | :from | :to | :to_place | :duration))
   if weighty.is_empty() { return sentence }
   for at, phrase in weighty {
     if phrase.meaning != :then { continue }

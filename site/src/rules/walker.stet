@@ -117,6 +117,13 @@ pub fn Walker.make(edit self, move: Move, leg: Span?) {
     @is_lost() and @losses.last() == Said { value: Loss.winding, words }
   }
 
+  // Nobody is faulted for the way that a new path goes, unless they've said how to turn onto it.
+  claim if move.new_path is not none
+      and move.turn is none
+      and (old @bearings.course)?.has_just_turned != true {
+    @heading_clashes == old @heading_clashes
+  }
+
   // A clash blames this move's own heading, and cites the heading that was given before it.
   claim @heading_clashes.size <= old @heading_clashes.size + 1
   claim if @heading_clashes.get(old @heading_clashes.size) is some(clash) {

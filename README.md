@@ -34,7 +34,7 @@ There's no server, and your sheets are saved only in your browser. The page is w
 
 ## How Pip judges
 
-**Turns.** To bear or fork is 45°, to turn is 90°, and a sharp turn is 135°. A heading is checked if it comes straight after a turn, or is said to continue. It's proved that such a heading is faulted just when it's over 45° from where the last heading and all the turns since would lead, so a left never passes for a right. The claims add up the turns for themselves, from their own table of angles.
+**Turns.** To bear or fork is 45°, to turn is 90°, and a sharp turn is 135°. A heading is checked if it comes straight after a turn, or is said to continue on the same path, as it isn't in "Join the lane and continue east". It's proved that such a heading is faulted just when it's over 45° from where the last heading and all the turns since would lead, so a left never passes for a right. The claims add up the turns for themselves, from their own table of angles.
 
 **Winding.** Each verb for winding counts in its plain, -s and -ing forms, even as a noun, as in "a sharp bend". A "loop" that names the outing doesn't wind, and nor does a "round trip". A heading that's taken at or after a bend isn't judged, even if it's written first, as in "Continue east after the bend".
 

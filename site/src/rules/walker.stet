@@ -183,7 +183,9 @@ fn Walker.steer(edit self, move: Move) {
     @bearings.lose()
   }
 
-  if @bearings.head(heading, move.is_continuing) is some(clash) { @heading_clashes.push(clash) }
+  // In "join the lane and continue east", joining it may have been the turn.
+  is_same_way = move.is_continuing and move.new_path is none
+  if @bearings.head(heading, is_same_way) is some(clash) { @heading_clashes.push(clash) }
 }
 
 fn Walker.cover_ground(edit self, move: Move, leg: Span?) {

@@ -25,6 +25,11 @@ test "a heading is judged against the turn that it describes" {
   expect blamed("Head north. {rest}") == words
 }
 
+test "a point of the compass that's written in parts isn't taken for its first" {
+  point = each("north–west", "N-W", "N.W.", "north-\nwest")
+  expect blamed("Head north. Turn left and go {point} for 1 km.") == ""
+}
+
 test "after losing its bearings, the walker judges no turn until it has a heading" {
   muddle =
     each("The path winds uphill.", "The lane winds north.", "Dawdle a bit.", "Join the lane.")

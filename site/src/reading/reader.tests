@@ -1,3 +1,4 @@
+import ../rules/compass { Point }
 import ../rules/moves { Move }
 
 fn outline(move: Move) -> Text {
@@ -43,6 +44,26 @@ test "moves come in the order that they're walked" {
     ("After the zigzags, head south.", "winds, S"),
   )
   expect reading(text) == moves
+}
+
+test "every point of the compass is read whole, however its parts are joined" {
+  joint = each("", " ", "-", "–", "—", "/", "\u{AD}", "-\n", "- ")
+  for point in Point.all {
+    letters = List.filled_by(point.letters.size, at => "{point.letters[at..at + 1]}")
+    spellings: List<Text> = [
+      point.label.replace("-", joint),
+      letters.join(joint),
+      "{letters.join(".")}.",
+    ]
+    for spelling in spellings {
+      expect reading("Go {spelling} for 1 km.") == "{point.letters} 1 km"
+    }
+  }
+}
+
+test "two points that aren't plainly one are never taken for the first" {
+  link = each("-", "–", "by", "to", "and")
+  expect reading("Go north {link} west for 1 km.") == "?west"
 }
 
 test "a distance lies within a leg only if something is passed or crossed after it" {

@@ -166,19 +166,25 @@ fn Match.read(edit self, piece: Piece, rest: [Token]) -> Int? {
 }
 
 const run_together = Point.all.map(point => point.label.replace("-", ""))
+const initials = Point.all.map(point => point.letters.lower_ascii())
 
-// Reads "north-east", "north east", "northeastwards" and "NE" alike.
+// The last is a soft hyphen.
+const joints = "- ‐ – — / . \u{AD}"
+
+// Reads "north-east", "north east", "northeastwards", "NE" and "N.E." alike.
 fn read_point(tokens: [Token]) -> (Point, Int)? {
-  var spelled = "", longest: (Point, Int)? = none
-  for at, token in tokens.first_items(3) {
+  var spelled = "", is_capitals = true, longest: (Point, Int)? = none
+  for at, token in tokens.first_items(5) {
+    if at > 0 and token.is_attached and token.is_among(joints) { continue }
+    if token.text[0] is not ('n' | 'e' | 's' | 'w') { break }
     spelled.add(token.text)
+    is_capitals = is_capitals and token.is_capitals
     plain = spelled.trim_suffix("wards").trim_suffix("ward").trim_suffix("erly")
-    if run_together.find(plain) is some(index) { longest = (Point.all[index], at + 1) }
+    index = run_together.find(plain) else (if is_capitals { initials.find(spelled) } else { none })
+    if index is some(found) { longest = (Point.all[found], at + 1) }
   }
 
-  if longest is not none or not tokens[0].is_capitals { return longest }
-  letters = tokens[0].text.upper_ascii()
-  (try Point.all.first_where(point => point.letters == letters), 1)
+  longest
 }
 
 fn read_degrees(token: Token) -> (Point, Int)? {

@@ -63,7 +63,8 @@ test "every point of the compass is read whole, however its parts are joined" {
 
 test "two points that aren't plainly one are never taken for the first" {
   link = each("-", "–", "by", "to", "and")
-  expect reading("Go north {link} west for 1 km.") == "?west"
+  expect reading("Go north {link} west for 1 km.")
+    == if link == "to" { "?to west" } else { "?west" }
 }
 
 test "a distance lies within a leg only if something is passed or crossed after it" {

@@ -69,7 +69,9 @@ fn list_marker_size(line: [Token]) -> Int {
 
 fn is_wrapped(line: [Token], is_next_lower_case: Bool) -> Bool {
   last = line.last() else return false
-  last.is_among(joining_words) or (line.size >= full_line and is_next_lower_case)
+  is_mid_word =
+    last.is_attached and last.is_among("- ‐ \u{AD}") and line.get(line.size - 2)?.kind == :word
+  is_mid_word or last.is_among(joining_words) or (line.size >= full_line and is_next_lower_case)
 }
 
 fn is_finished(sentence: [Token], rest: [Token]) -> Bool {
@@ -78,7 +80,18 @@ fn is_finished(sentence: [Token], rest: [Token]) -> Bool {
   if not marks.any(mark => mark.is_among(". ! ? …")) { return false }
   if marks[0].text == "." and sentence[word_at].is_among(abbreviations) { return false }
 
-  // A closing bracket or quote stays with the full stop that it touches.
   next = rest.first() else return true
+  if marks is [stop] and stop.text == "." and is_initial(sentence[word_at], next) { return false }
+
+  // A closing bracket or quote stays with the full stop that it touches.
   next.kind != :mark or next.place.start > marks[marks.size - 1].place.end
+}
+
+// Neither stop in "N.W. for 1 km" ends its sentence.
+fn is_initial(word: Token, next: Token) -> Bool {
+  is_lower_case = not next.is_capitalized and not next.is_capitals
+  word.is_capitals
+    and word.is_among("n e s w")
+    and next.kind == :word
+    and (next.is_attached or is_lower_case)
 }

@@ -303,6 +303,7 @@ const puzzles = [
   means(:puzzle(:loose_side), ["SIDE"]),
   means(:puzzle(:loose_point), [
     "the? POINT",
+    "to POINT END",
     "pass|passing|cross|reach|meet … heading|going|leading|running POINT",
   ]),
   means(:puzzle(:choice), [choices]),

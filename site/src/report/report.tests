@@ -147,6 +147,11 @@ test "turns are judged again from the first heading after a bend" {
   expect clash.earlier?.quote(text) == "go south"
 }
 
+test "no part of a distance is dropped" {
+  leg = each("Walk another mile. Walk 1320 yards.", "Walk for a mile and three quarters.")
+  expect titles("Distance: 2.75 miles. Go north for 1 mile. {leg}").is_empty()
+}
+
 test "a round trip doesn't wind" {
   text = "Length: 6 miles round trip. Head north for 6 miles."
   expect titles(text).is_empty()

@@ -1,4 +1,5 @@
 import ../rules/compass { Point }
+import ../rules/lengths { Unit }
 import ../rules/moves { Move }
 
 fn outline(move: Move) -> Text {
@@ -65,6 +66,29 @@ test "two points that aren't plainly one are never taken for the first" {
   link = each("-", "–", "by", "to", "and")
   expect reading("Go north {link} west for 1 km.")
     == if link == "to" { "?to west" } else { "?west" }
+}
+
+test "a fraction counts whether it comes before its unit or after it" {
+  (words, figure) = each(("a quarter", "25"), ("a half", "5"), ("three quarters", "75"))
+  for unit in ["mi", "km"] {
+    expect reading("Walk two and {words} {unit}.") == "2.{figure} {unit}"
+    expect reading("Walk two {unit} and {words}.") == "2.{figure} {unit}"
+    expect reading("Walk two {unit} and {words} of a {unit} later turn left.")
+      == "2 {unit}, 0.{figure} {unit}, left"
+  }
+}
+
+test "a word for a mile or a kilometre is either walked or puzzled over" {
+  unit = each(Unit.miles, Unit.kilometres)
+  for spelling in unit.spellings.words() {
+    for lead in ["a", "another", "a further"] {
+      expect reading("After {lead} {spelling} turn left.") == "{unit.write(unit.ticks)}, left"
+    }
+
+    for lead in ["the next", "a good", "a couple of"] {
+      expect reading("After {lead} {spelling} turn left.") == "?{spelling}"
+    }
+  }
 }
 
 test "a distance lies within a leg only if something is passed or crossed after it" {

@@ -7,7 +7,7 @@ const number_words = "one two three four five six seven eight nine ten eleven tw
 const tens_words = "ten twenty thirty forty fifty sixty seventy eighty ninety"
 
 // Many rules ask for a length at every word, so it pays to turn most words away at once.
-const openers = "{rough_words} {number_words} {tens_words} just of a half quarter".words()
+const openers = "{rough_words} {number_words} {tens_words} just of a another half quarter".words()
   .list()
   .map(word => "{word}")
 
@@ -28,20 +28,33 @@ fn eat_length(edit rest: Cursor) -> Length? {
   is_rough =
     rest.eat([rough_words, "."]) or rest.eat([rough_words]) or rest.eat(["just", "over under"])
   written = eat_figure(edit rest)
-  has_article = rest.eat(["of", "a"]) or rest.eat(["a"])
+  has_article = rest.eat(["of", "a"]) or rest.eat(["a", "further"]) or rest.eat(["a another"])
   unit = try Unit.all.first_where(unit => rest.tokens.first()?.is_among(unit.spellings) else false)
   rest.skip(1)
 
   // "A mile" is a length, but "a foot" and "a yard" are likelier to be a bridge and a farm.
   if written is none and not (has_article and unit is :miles | :kilometres) { return none }
   var figure = written else Figure { value: 1000, grain: 1000 }
-  if rest.eat(["and", "a", "half"]) { figure = Figure { value: figure.value + 500, grain: 500 } }
+  if eat_remainder(edit rest) is some(part) {
+    figure = Figure { ..part, value: figure.value + part.value }
+  }
+
   Length {
     ticks: try Ticks.of(figure.value * unit.ticks / 1000),
     grain: try Ticks.of(figure.grain * unit.ticks / 1000),
     unit,
     is_rough,
   }
+}
+
+// The end of "a mile and a quarter", but not of "a mile and half way up" or "and a quarter of".
+fn eat_remainder(edit rest: Cursor) -> Figure? {
+  var ahead = rest
+  if not ahead.eat(["and"]) or ahead.tokens.first()?.is_among("a three") != true { return none }
+  fraction = try eat_fraction(edit ahead)
+  if ahead.eat(["of"]) { return none }
+  rest = ahead
+  fraction
 }
 
 // The same length in other units isn't a second leg.

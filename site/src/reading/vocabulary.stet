@@ -2,6 +2,7 @@
 // a tie goes to the rule that's written first.
 import ../rules/altimeter { Slope }
 import ../rules/compass { Turn }
+import ../rules/lengths { Unit }
 import ../rules/moves { Doubt, Sum }
 import ./patterns { Piece, compile }
 
@@ -142,8 +143,9 @@ const paths = [
     "for|further|another LENGTH",
     "a distance of LENGTH",
   ]),
-  means(:leg, [",|and after|in a? further|another? LENGTH"]),
-  means(:leg_before, ["after|in a? further|another? LENGTH", "LENGTH later"]),
+  // An optional "a" is always taken, so "after a mile" needs a pattern that has none.
+  means(:leg, [",|and after|in a? further|another? LENGTH", ",|and after|in LENGTH"]),
+  means(:leg_before, ["after|in a? further|another? LENGTH", "after|in LENGTH", "LENGTH later"]),
   means(:bare_length, ["LENGTH END"]),
 ].flatten()
 
@@ -314,7 +316,8 @@ const puzzles = [
     "LENGTH walk|hike to|along|brings|leads",
     "third|thirds|fifth|eighth|tenth|tenths of",
     "twenty|thirty|forty|fifty|sixty|seventy|eighty|ninety LENGTH",
-    "hundred|thousand|metres|meters|km|kilometres|kilometers|miles|yards",
+    "hundred|thousand|metres|meters|yards",
+    "{Unit.kilometres.spellings} {Unit.miles.spellings}".replace(" ", "|"),
   ]),
 ].flatten()
 

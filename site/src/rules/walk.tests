@@ -30,6 +30,17 @@ test "a point of the compass that's written in parts isn't taken for its first" 
   expect blamed("Head north. Turn left and go {point} for 1 km.") == ""
 }
 
+test "no word that takes, forbids or hides a turn is passed over as scenery" {
+  rest = each(
+    "At the gate go R for 200 m. Continue east.",
+    "The path doesn't turn left here. Continue north.",
+    "There is no need to turn left. Continue north.",
+    "Follow the curved path. Continue east.",
+    "Follow the river, which changes direction. Continue east.",
+  )
+  expect blamed("Head north. {rest}") == ""
+}
+
 test "after losing its bearings, the walker judges no turn until it has a heading" {
   muddle =
     each("The path winds uphill.", "The lane winds north.", "Dawdle a bit.", "Join the lane.")

@@ -12,7 +12,15 @@ const ways_to_wind: List<Text> = [
 // These come from the rules of spelling, and not from the vocabulary.
 fn forms_of(verb: Str) -> List<Text> {
   doubled = if verb is "zigzag" | "zig" | "hairpin" { verb[verb.size - 1..] } else { "" }
-  ["{verb}", "{verb}s", "{verb.trim_suffix("e")}{doubled}ing"]
+  stem = "{verb.trim_suffix("e")}{doubled}"
+  past: Text = match verb {
+    "wind" => "wound"
+    "bend" => "bent"
+    "swing" => "swung"
+    else => "{stem}ed"
+  }
+
+  ["{verb}", "{verb}s", "{stem}ing", past]
 }
 
 test "no verb for winding is left out of these tests" {
@@ -37,6 +45,35 @@ test "every form of every verb for winding loses Pip, who says so" {
     expect notes_on("Head north. {frame.replace("_", word)} Turn left and go south.")
       == ["I’ve lost my bearings: {word}{side}"]
   }
+}
+
+test "a turn that's denied is never taken, whatever the verb or the apostrophe" {
+  apostrophe = each("'", "’", "‘", "")
+  for stem in "do does did wo would ca could must should need sha is are has have".split(' ') {
+    word = "{stem}n{apostrophe}t"
+    expect notes_on("Head north. You {word} turn left. Continue north.")
+      == ["I couldn’t follow this sentence: {word}"]
+  }
+}
+
+test "a side's initial means what the side does" {
+  frame = each(
+    "Turn _.",
+    "Go _ at the gate.",
+    "Fork _.",
+    "Bear half-_.",
+    "Turn sharp _.",
+    "Take the path on your _.",
+    "Keep the wall on your _.",
+    "Follow the _-hand edge.",
+    "Follow the lane as it bends _.",
+    "Follow the lane _.",
+  )
+  (side, initial) = each(("left", "L"), ("right", "R"))
+  text = "Face north. {frame}"
+  (long, short) = (check(text.replace("_", side)), check(text.replace("_", initial)))
+  expect short.walk.stops[1].facing == long.walk.stops[1].facing
+  expect short.verdict() == long.verdict()
 }
 
 test "a name for the outing doesn't wind" {

@@ -36,7 +36,7 @@ There's no server, and your sheets are saved only in your browser. The page is w
 
 **Turns.** To bear or fork is 45°, to turn is 90°, and a sharp turn is 135°. A heading is checked if it comes straight after a turn, or is said to continue on the same path, as it isn't in "Join the lane and continue east". It's proved that such a heading is faulted just when it's over 45° from where the last heading and all the turns since would lead, so a left never passes for a right. The claims add up the turns for themselves, from their own table of angles.
 
-**Winding.** Each verb for winding counts in its plain, -s and -ing forms, even as a noun, as in "a sharp bend". A "loop" that names the outing doesn't wind, and nor does a "round trip". A heading that's taken at or after a bend isn't judged, even if it's written first, as in "Continue east after the bend".
+**Winding.** Each verb for winding counts in its plain, -s, -ing and -ed forms, even as a noun, as in "a sharp bend". A "loop" that names the outing doesn't wind, and nor does a "round trip". A heading that's taken at or after a bend isn't judged, even if it's written first, as in "Continue east after the bend".
 
 **Heights.** Ground is level unless the sheet says otherwise, and a slope lasts for one leg. After steps that are retraced with no word of a slope, Pip has no height until it's given one. It's proved that a descent from a stated height is said to go the wrong way just when it ends over half a metre higher, and likewise a climb. The same is proved after other exactly measured slopes, and that such a run may miss its height by 10 m and no more. Which slopes lead to a height, and so whether it's judged at all, is only tested. In "Walk 500 m and climb for 300 m", the climb is the second leg.
 

@@ -23,6 +23,7 @@ pub const topics: List<Topic> = [
     examples: [
       "Turn left and go west.",
       "Fork right.",
+      "Go L at the gate.",
       "Turn sharp left.",
       "Take the second path on your right.",
       "Go straight on.",

@@ -9,6 +9,7 @@ test "every example means what a reader would take it to" {
   expect meanings("Turns") == [
     "turn left, face west",
     "bear right",
+    "turn left",
     "turn sharp left",
     "turn right",
     "go straight on",

@@ -1,7 +1,7 @@
 // A small pattern language, in which the walker's vocabulary is written.
 //
 //     turn|go   any one of these words        sharp?    a word that may be left out
-//     SIDE      left or right                 POINT     a point of the compass
+//     SIDE      left, right, L or R           POINT     a point of the compass
 //     LENGTH    a figure and its unit         HEIGHT    the same, in metres or feet
 //     NUMBER    any figure                    DEGREES   a bearing from 0 to 360
 //     …         a few harmless words          END       no noun follows, as one does in "West Lane"
@@ -146,8 +146,8 @@ fn Match.read(edit self, piece: Piece, rest: [Token]) -> Int? {
     :word(_, true) => 0
     :number if next.kind == :number => 1
     :end if next.kind != :word or next.is_among(not_nouns) => 0
-    :side if next.is_among("left right") => {
-      @is_left = next.text == "left"
+    :side if next.is_among("left right") or (next.is_capitals and next.is_among("l r")) => {
+      @is_left = next.is_among("left l")
       1
     }
     :point | :degrees => {

@@ -40,7 +40,7 @@ pub fn tokenize(text: Str) -> List<Token> {
     if kind is some(found) {
       tokens.push(Token {
         kind: found,
-        text: written.lower_ascii().replace("’", "'"),
+        text: written.lower_ascii().replace("’", "'").replace("‘", "'"),
         place: Span { start, end },
         is_capitals: written == written.upper_ascii(),
         is_capitalized: written[0] is 'A'..='Z' and written != written.upper_ascii(),
@@ -78,7 +78,7 @@ fn scan(text: Str, start: Size) -> (Kind?, Int) {
   next = start + width(first)
   is_attached = start > 0 and not text[start - 1].is_space()
   if is_letter(first) {
-    return (:word, run_end(text, next, "'’", c => is_letter(c) or c.is_digit()))
+    return (:word, run_end(text, next, "'’‘", c => is_letter(c) or c.is_digit()))
   }
 
   if first.is_digit() or (first == '.' and not is_attached and char_at(text, next).is_digit()) {

@@ -10,7 +10,7 @@ test "every token is the text at its place, and they're in order" (text: Text) {
   var reached = 0
   for token in tokenize(text) {
     expect token.place.start >= reached
-    expect token.place.quote(text).lower_ascii().replace("’", "'") == token.text
+    expect token.place.quote(text).lower_ascii().replace("’", "'").replace("‘", "'") == token.text
     reached = token.place.end
   }
 }

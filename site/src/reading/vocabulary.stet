@@ -112,6 +112,8 @@ const winds = "wind|winds|winding|zigzag|zigzags|zigzagging|zig|zigs|zigging"
   + "|switchback|switchbacks|switchbacking|hairpin|hairpins|hairpinning"
   + "|bend|bends|bending|curve|curves|curving|swing|swings|swinging|loop|loops|looping"
   + "|round|rounds|rounding|circle|circles|circling|skirt|skirts|skirting"
+  + "|wound|zigzagged|zigged|meandered|twisted|snaked|weaved|wandered|wiggled|switchbacked"
+  + "|hairpinned|bent|curved|swung|looped|rounded|circled|skirted"
   + "|around|clockwise|anticlockwise|counterclockwise|sinuous|serpentine|twisty|wiggly|windy"
 
 // None of these describes the noun after it, so "the path starts to loop" isn't the name of a loop.
@@ -135,7 +137,12 @@ const paths = [
     "loop !{outing}|length|distance|:|)",
     "make|makes|making|in a|an ~{linking} loop",
   ]),
-  means(:new_path, [joins, "pick up", "change direction|course", "opposite|other way|direction"]),
+  means(:new_path, [
+    joins,
+    "pick up",
+    "change|changes|changing direction|course",
+    "opposite|other way|direction",
+  ]),
   means(:back, ["back"]),
   means(:travel, [travels, "carry|stay|keep on|going|along", "set|sets off|out"]),
   means(:leg, [
@@ -296,7 +303,11 @@ const asides = [
   ]),
 ].flatten()
 
-const choices = "not|don't|never|cannot|can't|mustn't|shouldn't|without|avoid|ignore|ignoring"
+const denials = "don't|doesn't|didn't|won't|wouldn't|can't|couldn't|mustn't|shouldn't|needn't"
+  + "|shan't|isn't|aren't|hasn't|haven't"
+
+const choices = "not|never|cannot|{denials}|{denials.replace("'", "")}"
+  + "|without|avoid|avoids|avoiding|ignore|ignores|ignoring"
   + "|if|unless|or|either|alternatively|instead|otherwise|optional|optionally|rather"
 
 // Words that matter to the route, but that no rule above has made sense of. Guessing at them could
@@ -308,7 +319,7 @@ const puzzles = [
     "to POINT END",
     "pass|passing|cross|reach|meet … heading|going|leading|running POINT",
   ]),
-  means(:puzzle(:choice), [choices]),
+  means(:puzzle(:choice), [choices, "no need"]),
   means(:puzzle(:loose_figure), [
     "NUMBER",
     "than? LENGTH",
@@ -325,7 +336,7 @@ pub const rules =
   [turns, same_headings, headings, paths, heights, totals, asides, puzzles].flatten()
 
 pub const telling_words: List<Text> = [
-  "and|then|with|keeping|past|passing|care|left|right|north|south|east|west",
+  "and|then|with|keeping|past|passing|care|left|right|l|r|north|south|east|west",
   winds,
   joins,
   travels,

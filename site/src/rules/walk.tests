@@ -89,6 +89,18 @@ test "a height is judged against the slope that leads to it" {
   expect blamed("Start at 200 m. {rest}") == words
 }
 
+test "what's only seen, passed or named doesn't move the walker" {
+  rest = each(
+    "Walk 200 m with views east. Continue north.",
+    "Pass a cottage facing south. Continue north.",
+    "Pass a track that turns left. Continue north.",
+    "Descend for 1 km, with views of the summit (900 m).",
+    "Walk to Ditchling Down at 250 m.",
+    "Rest and sit down. Walk to the cairn at 250 m.",
+  )
+  expect blamed("Start at 200 m. Head north. {rest}") == ""
+}
+
 test "a slope with a distance of its own isn't spent on the leg before it" {
   (rest, words) = each(
     ("Walk for 500 m and descend for 300 m to the barn at 250 m.", "250 m"),

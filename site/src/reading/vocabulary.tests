@@ -1,4 +1,6 @@
 import ../report/report { check }
+import ../rules/compass { Point }
+import ../rules/lengths { metre }
 
 fn notes_on(text: Str) -> List<Text> {
   check(text).notes.map(note => "{note.wording.title}: {note.words.quote(text)}")
@@ -74,6 +76,45 @@ test "a side's initial means what the side does" {
   (long, short) = (check(text.replace("_", side)), check(text.replace("_", initial)))
   expect short.walk.stops[1].facing == long.walk.stops[1].facing
   expect short.verdict() == long.verdict()
+}
+
+// The heading and height after a level leg northward, with these words added to it.
+fn after_seeing(sight: Str) -> (Point?, Int?) {
+  stop = check("Start at 200 m. Head north. Walk 1 km, {sight}.").walk.stops[2]
+  (stop.facing, stop.height.map(height => height / metre))
+}
+
+test "looking any way leaves Pip's heading and height as they were" {
+  looking = each("looking", "and look", "with views", "with a fine view", "looking back")
+  for way in Point.all.map(point => "{point.label}") + ["up", "down", "uphill", "downhill"] {
+    expect after_seeing("{looking} {way} over the vale") == (some(:north), some(200))
+  }
+}
+
+test "a hill that's in view isn't stood on" {
+  seeing = each("with views of", "with a view to", "with views towards", "to see")
+  hill = each("the summit (900 m)", "Beacon Hill (900 m)", "the far peak at 900 m")
+  expect after_seeing("{seeing} {hill}") == (some(:north), some(200))
+  expect after_seeing("for the view from {hill}").1 == 900
+}
+
+test "a word for a slope in a name is no slope" {
+  for word in "Down Rise Rising Drop Ascent Climbing".split(' ') {
+    expect after_seeing("to Badger {word}") == (some(:north), some(200))
+    expect after_seeing("to the {word} Inn") == (some(:north), some(200))
+  }
+}
+
+test "Pip doubts the way of something that it passes, and doesn't take it" {
+  passing = each("pass", "passing", "past", "cross", "crossing")
+  way = each(
+    "facing east",
+    "that faces east",
+    "which goes east",
+    "that turns left",
+    "which forks right",
+  )
+  expect after_seeing("{passing} a drive {way}").0 is none
 }
 
 test "a name for the outing doesn't wind" {

@@ -80,6 +80,7 @@ pub const topics: List<Topic> = [
       "Pass the church on your left.",
       "Keep the hedge on your right.",
       "Enjoy the view.",
+      "Look east, with views of the summit (900 m).",
       "Note: do not turn left here.",
     ],
   },

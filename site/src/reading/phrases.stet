@@ -48,10 +48,13 @@ fn longest_phrase(tokens: [Token], at: Int) -> Phrase? {
   longest
 }
 
-// There's no verb in "to Cross Fell".
+// There's no verb in "to Cross Fell", and no slope in "Ditchling Down" or "the Rising Sun".
 fn allowing_for_names(meaning: Meaning, tokens: [Token], at: Int) -> Meaning {
   match meaning {
     :cross if is_name(tokens, at) => :landmark
+    :slope(_) | :sloping(_)
+      if is_name(tokens, at) and (is_name(tokens, at - 1) or tokens[at - 1].text == "the") =>
+        :harmless
     :to if tokens[at].text == "to" and is_name(tokens, at + 1) => :to_place
     else => meaning
   }

@@ -221,6 +221,8 @@ const totals = [
 const sights =
   "keep|keeping|with|pass|passing|past|is|are|lies|stands|see|view|views|ignore|ignoring"
 
+const looks = "look|looks|looking|view|views"
+
 const named =
   "bank|side|shore|end|face|edge|corner|slope|slopes|ridge|lane|street|road|farm|gate|downs"
 
@@ -264,12 +266,19 @@ const asides = [
     "view|views|enjoy|admire|see|notice|beware|muddy|slippery",
     "view|views to {a_place}",
     "there is|are",
-    "look up|down|back|around|round?",
+    "look around|round?",
+    "{looks} back? up|down|uphill|downhill",
+    "{looks} back? POINT",
+    "{looks} back",
+    "view|views of|to|towards … ( HEIGHT )",
+    "view|views of|to|towards … at HEIGHT",
+    "see … ( HEIGHT )",
+    "see … at HEIGHT",
     "take care",
     "{sights} … on|to the|your SIDE",
     "{sights} … to the POINT",
   ]),
-  means(:halt, ["rest|stop|pause|lunch|picnic", "take a break|rest|breather"]),
+  means(:halt, ["rest|stop|pause|lunch|picnic", "take a break|rest|breather", "sit|sitting down"]),
   means(:duration, [times, "NUMBER {times}|min", "a short|little|long|good? while"]),
   means(:at, ["at|where|when|after|beyond"]),
   means(:from, ["from"]),
@@ -310,14 +319,19 @@ const choices = "not|never|cannot|{denials}|{denials.replace("'", "")}"
   + "|without|avoid|avoids|avoiding|ignore|ignores|ignoring"
   + "|if|unless|or|either|alternatively|instead|otherwise|optional|optionally|rather"
 
+const passes = "pass|passing|past|cross|crossing"
+
 // Words that matter to the route, but that no rule above has made sense of. Guessing at them could
 // invent a contradiction, so the walker gives up on their sentence.
 const puzzles = [
-  means(:puzzle(:loose_side), ["SIDE"]),
+  means(:puzzle(:loose_side), ["SIDE", "{passes} … that|which {turn}|{bear}|{go} SIDE"]),
   means(:puzzle(:loose_point), [
     "the? POINT",
     "to POINT END",
     "pass|passing|cross|reach|meet … heading|going|leading|running POINT",
+    "{passes} … facing POINT",
+    "{passes} … that|which {turn}|{bear}|{go}|leads|runs|faces POINT",
+    "faces POINT",
   ]),
   means(:puzzle(:choice), [choices, "no need"]),
   means(:puzzle(:loose_figure), [

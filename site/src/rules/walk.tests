@@ -101,6 +101,11 @@ test "what's only seen, passed or named doesn't move the walker" {
   expect blamed("Start at 200 m. Head north. {rest}") == ""
 }
 
+test "to climb down is to descend" {
+  expect blamed("Start at 400 m. Climb down 100 m to the ledge at 300 m.") == ""
+  expect blamed("Start at 400 m. Climb down to the ledge at 500 m.") == "500 m"
+}
+
 test "a slope with a distance of its own isn't spent on the leg before it" {
   (rest, words) = each(
     ("Walk for 500 m and descend for 300 m to the barn at 250 m.", "250 m"),

@@ -128,6 +128,25 @@ test "heights are tied to the right end of their slope" {
   expect reading(text) == moves
 }
 
+test "a slope is read once, the right way and by its amount, however its words combine" {
+  (verb, adverb, way) = each(
+    ("climb", "", "up"),
+    ("climb", "up", "up"),
+    ("climbing", "uphill", "up"),
+    ("ascend", "", "up"),
+    ("climb", "down", "down"),
+    ("climbs", "downhill", "down"),
+    ("climbing", "down", "down"),
+    ("descending", "", "down"),
+    ("drop", "down", "down"),
+  )
+  manner = each("", "steeply")
+  expect reading("{verb} {manner} {adverb} to 90 m.") == "{way} at 90 m"
+  for lead in ["", "by", "another", "a further"] {
+    expect reading("{verb} {manner} {adverb} {lead} 40 m to 90 m.") == "{way} by 40 m at 90 m"
+  }
+}
+
 test "a sentence is given up on at the words that can't be placed" {
   (text, words) = each(
     ("Do not turn left.", "?not"),

@@ -160,26 +160,26 @@ const climb = "climb|climbs|ascend|ascends|ascent|rise|rises|gain"
 const descend = "descend|descends|descent|drop|drops"
 const climbing = "climbing|ascending|rising|gaining|uphill|upwards|up"
 const descending = "descending|dropping|downhill|downwards|down"
-const steeply = "steeply|gently|steadily|gradually|sharply|up|down"
+const steeply = "steeply|gently|steadily|gradually|sharply"
 const tops = "summit|top|peak|col|cairn|tarn|point|hill|pillar"
+const downward = "{steeply}? down|downhill"
+
+// These words, followed by how much they rise or fall.
+fn by_amount(slope: Str) -> List<Text> {
+  ["{slope} by|of|another? HEIGHT", "{slope} a further HEIGHT"]
+}
 
 const heights = [
-  means(:slope(:up), [climb, "{climb} {steeply}? by|of|another? HEIGHT", "HEIGHT climb|ascent"]),
-  means(:slope(:down), [
-    descend,
-    "{descend}|lose {steeply}? by|of|another? HEIGHT",
-    "HEIGHT descent",
-  ]),
-  means(:sloping(:up), [
-    climbing,
-    "climbing|ascending|rising|gaining by? HEIGHT",
-    "HEIGHT of climbing|ascent",
-  ]),
-  means(:sloping(:down), [
-    descending,
-    "descending|dropping|losing by? HEIGHT",
-    "HEIGHT of descent",
-  ]),
+  means(:slope(:up), [climb, "HEIGHT climb|ascent"]),
+  means(:slope(:up), by_amount("{climb} {steeply}? up|uphill?")),
+  means(:slope(:down), [descend, "climb|climbs {downward}", "HEIGHT descent"]),
+  means(:slope(:down), by_amount("{descend}|lose {downward}?")),
+  means(:slope(:down), by_amount("climb|climbs {downward}")),
+  means(:sloping(:up), [climbing, "HEIGHT of climbing|ascent"]),
+  means(:sloping(:up), by_amount("climbing|ascending|rising|gaining {steeply}? up|uphill?")),
+  means(:sloping(:down), [descending, "climbing {downward}", "HEIGHT of descent"]),
+  means(:sloping(:down), by_amount("descending|dropping|losing {downward}?")),
+  means(:sloping(:down), by_amount("climbing {downward}")),
   means(:level, ["levels|flattens out|off", "level|flat"]),
   means(:to_height, [
     "to|reaching|reach HEIGHT",

@@ -16,6 +16,17 @@ test "the advertised length is checked wherever it's written" {
   expect verdicts("Distance: 5 km.").is_empty()
 }
 
+test "a total isn't walked as a leg, and a leg isn't taken for the total" {
+  middle = each(
+    "You have walked for 2 km. Walk 1 km.",
+    "Running total: 2 km. Walk 1 km.",
+    "Follow the lane for a total of 1 km.",
+  )
+  expect verdicts("Distance: 3 km. Walk 2 km. {middle}") == [:adds_up]
+  expect verdicts("The walk covers a distance of 3 km. Walk 4 km.") == [:too_long]
+  expect understated("Ascent 100 m. Climb 300 m.") == [300]
+}
+
 test "a shortfall isn't certain while some of the way is unmeasured or unclear" {
   gap = each("Follow the lane to the inn.", "Dawdle a bit.")
   expect verdicts("Distance: 5 km. Walk 2 km. {gap}") == [:unsure]

@@ -161,6 +161,35 @@ test "a sentence is given up on at the words that can't be placed" {
   expect reading(text) == words
 }
 
+test "what a figure sums up depends on its verb, and not on the words that lead to it" {
+  lead = each("", "a total of", "a distance of", "a total distance of", "a length of")
+  (start, role) = each(
+    ("Follow the lane for", ""),
+    ("Walk", ""),
+    ("After", ""),
+    ("You have now walked", "so_far "),
+    ("You've walked for", "so_far "),
+    ("The walk covers", "whole_walk "),
+    ("This route is", "whole_walk "),
+  )
+  expect reading("{start} {lead} 2 km.") == "{role}2 km"
+}
+
+test "a label's figure is never walked, whatever comes between them" {
+  (label, moves) = each(
+    ("Distance", "whole_walk 900 m"),
+    ("Running total", "so_far 900 m"),
+    ("Distance so far", "so_far 900 m"),
+    ("Ascent", "ascent 900 m"),
+    ("Total ascent", "ascent 900 m"),
+    ("Height gain", "ascent 900 m"),
+    ("Total elevation gain", "ascent 900 m"),
+    ("Descent", ""),
+    ("Total descent", ""),
+  )
+  expect reading("{label}{each("", ":", " -", " =")} 900 m") == moves
+}
+
 test "titles and remarks aren't walked" {
   expect reading("Round the North Lake (5 km)\nGo east.") == "whole_walk 5 km, E"
   expect reading("Walk 14: The Downs – 6½ miles (10.5 km)\nGo east.") == "whole_walk 6.5 mi, E"

@@ -67,6 +67,7 @@ pub const topics: List<Topic> = [
       "This is a 5-mile loop.",
       "Length: 6 miles round trip",
       "You have now walked 3 km.",
+      "Running total: 4 km",
       "Total ascent: 350 m",
     ],
   },

@@ -36,8 +36,10 @@ test "every example means what a reader would take it to" {
     "walk 1 km, up 80 m",
     "height 540 m",
   ]
-  expect meanings("Totals")
-    == ["whole walk 8 km", "whole walk 5 mi", "whole walk 6 mi", "so far 3 km", "all climbs 350 m"]
+  expect meanings("Totals") == [
+    "whole walk 8 km", "whole walk 5 mi", "whole walk 6 mi", "so far 3 km", "so far 4 km",
+    "all climbs 350 m",
+  ]
   expect meanings("Scenery and remarks").all(meaning => meaning == "no change of course")
   expect meanings("What gets me lost")
     .all(meaning => meaning.ends_with("lose bearings") or meaning == not_understood)

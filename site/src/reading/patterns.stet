@@ -5,6 +5,7 @@
 //     LENGTH    a figure and its unit         HEIGHT    the same, in metres or feet
 //     NUMBER    any figure                    DEGREES   a bearing from 0 to 360
 //     …         a few harmless words          END       no noun follows, as one does in "West Lane"
+//     ^         the start of a line
 //     !up|down  what comes next doesn't match this piece
 //     ~to|by    up to three words that describe a noun, none of which is one of these
 import ../rules/compass { Point }
@@ -34,6 +35,7 @@ pub type Piece =
   | gap
   | adjectives(excluded: List<Text>)
   | end
+  | line_start
   | unless(Piece)
 
 pub fn compile(pattern: Str) -> List<Piece> {
@@ -52,6 +54,7 @@ fn compile_piece(piece: Str) -> Piece {
     "NUMBER" => :number
     "…" => :gap
     "END" => :end
+    "^" => :line_start
     else => :word(split_choices(piece.trim_suffix("?")), piece.ends_with("?"))
   }
 }
@@ -146,6 +149,7 @@ fn Match.read(edit self, piece: Piece, rest: [Token]) -> Int? {
     :word(_, true) => 0
     :number if next.kind == :number => 1
     :end if next.kind != :word or next.is_among(not_nouns) => 0
+    :line_start if next.starts_line => 0
     :side if next.is_among("left right") or (next.is_capitals and next.is_among("l r")) => {
       @is_left = next.is_among("left l")
       1

@@ -190,6 +190,8 @@ test "a label's figure is never walked, whatever comes between them" {
   expect reading("{label}{each("", ":", " -", " =")} 900 m") == moves
 }
 
+expect reading("Walk 2 km (ascent 90 m).") == "2 km up by 90 m"
+
 test "titles and remarks aren't walked" {
   expect reading("Round the North Lake (5 km)\nGo east.") == "whole_walk 5 km, E"
   expect reading("Walk 14: The Downs – 6½ miles (10.5 km)\nGo east.") == "whole_walk 6.5 mi, E"

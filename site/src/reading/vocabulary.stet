@@ -130,6 +130,8 @@ const joins =
 const travels =
   "{go}|walking|follow|follows|following|continue|continues|continuing|stroll|runs|leads"
 
+const a_total_of = "a total|distance|length distance|length? of"
+
 const paths = [
   means(:winding, [
     "!loop {winds}",
@@ -149,10 +151,16 @@ const paths = [
     "for|and a? further|another? LENGTH END",
     "for|further|another LENGTH",
     "a distance of LENGTH",
+    "for|walk|go|continue {a_total_of} LENGTH",
   ]),
   // An optional "a" is always taken, so "after a mile" needs a pattern that has none.
   means(:leg, [",|and after|in a? further|another? LENGTH", ",|and after|in LENGTH"]),
-  means(:leg_before, ["after|in a? further|another? LENGTH", "after|in LENGTH", "LENGTH later"]),
+  means(:leg_before, [
+    "after|in a? further|another? LENGTH",
+    "after|in LENGTH",
+    "after {a_total_of} LENGTH",
+    "LENGTH later",
+  ]),
   means(:bare_length, ["LENGTH END"]),
 ].flatten()
 
@@ -196,7 +204,8 @@ const heights = [
   ]),
 ].flatten()
 
-const equals = ":|-|–|=|of|is"
+const signs = ":|-|–|="
+const equals = "{signs}|of|is"
 
 const totals = [
   means(:total(:whole_walk), [
@@ -206,16 +215,23 @@ const totals = [
     "LENGTH round trip",
     "LENGTH long? circular|linear? {outing}",
     "the|this whole? {outing} is|covers|totals LENGTH long?",
+    "the|this whole? {outing} is|covers|has {a_total_of} LENGTH",
   ]),
   means(:total(:so_far), [
-    "have|you've now? walked|covered|come LENGTH",
+    "have|you've now? walked|covered|come for? LENGTH",
+    "have|you've now? walked|covered|come for? {a_total_of} LENGTH",
+    "running|cumulative total|distance {equals}? LENGTH",
+    "distance|total so far {equals}? LENGTH",
     "LENGTH so far",
     "LENGTH from the start",
   ]),
   means(:total(:ascent), [
     "total ascent|climb|climbing {equals}? HEIGHT",
     "height|elevation? ascent|gain : HEIGHT",
+    "^ total? height|elevation gain {signs}? HEIGHT",
+    "^ ascent {signs}? HEIGHT",
   ]),
+  means(:scenery, ["total descent {equals}? HEIGHT", "^ descent {signs}? HEIGHT"]),
 ].flatten()
 
 const sights =
@@ -347,7 +363,7 @@ const puzzles = [
 ].flatten()
 
 pub const rules =
-  [turns, same_headings, headings, paths, heights, totals, asides, puzzles].flatten()
+  [turns, same_headings, headings, paths, totals, heights, asides, puzzles].flatten()
 
 pub const telling_words: List<Text> = [
   "and|then|with|keeping|past|passing|care|left|right|l|r|north|south|east|west",

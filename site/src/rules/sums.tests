@@ -17,12 +17,10 @@ test "the advertised length is checked wherever it's written" {
 }
 
 test "a total isn't walked as a leg, and a leg isn't taken for the total" {
-  middle = each(
-    "You have walked for 2 km. Walk 1 km.",
-    "Running total: 2 km. Walk 1 km.",
-    "Follow the lane for a total of 1 km.",
-  )
-  expect verdicts("Distance: 3 km. Walk 2 km. {middle}") == [:adds_up]
+  out = "Distance: 3 km. Walk 2 km."
+  so_far = each("You have walked for 2 km.", "Running total: 2 km.")
+  expect verdicts("{out} {so_far} Walk 1 km.") == [:adds_up, :adds_up]
+  expect verdicts("{out} Follow the lane for a total of 1 km.") == [:adds_up]
   expect verdicts("The walk covers a distance of 3 km. Walk 4 km.") == [:too_long]
   expect understated("Ascent 100 m. Climb 300 m.") == [300]
 }

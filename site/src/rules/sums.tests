@@ -41,6 +41,7 @@ test "a distance so far isn't faulted for a leg that its sentence goes on to" {
     ("At the gate, 2 km from the start, turn left and walk 1 km.", :adds_up),
     ("Walk 1 km to the gate, 3 km from the start, then walk 4 km.", :adds_up),
     ("Reach the gate, 3 km from the start, after 1 km.", :adds_up),
+    ("Reach the gate, 3 km from the start, after 1 km, then walk 4 km.", :adds_up),
     ("You have now walked 1 km, so turn left and walk 1 km.", :too_long),
     ("You have now walked 4 km, so turn left and walk 5 km.", :too_short),
   )

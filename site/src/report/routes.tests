@@ -420,3 +420,18 @@ test "a true distance so far is accepted, whatever its sentence goes on to" (
   route.add(after)
   expect citations(route.text).is_empty()
 }
+
+test "a true distance so far is accepted, though its last leg is written after it" (
+  before: List<(Step, Link)>,
+  last: Far,
+  after: List<(Step, Link)>,
+) {
+  var route = route_of(0, before)
+  route.go(last.length())
+  walked = route.stretches.sum(stretch => stretch.length else 0)
+  figure = (F64(walked) / F64(1000 * metre)).to_fixed(2)
+  route.text.add("Reach the gate, {figure} km from the start, ")
+  route.text.add("after {last.measure.words(last.count)}, then ")
+  route.add(after)
+  expect citations(route.text).is_empty()
+}

@@ -110,9 +110,15 @@ fn check_so_far(total: Total, walk: Walk, at: Size) -> LengthCheck {
   claim result.total == total and is_fair(result, walk)
 
   (stops, walked) = (walk.stops[..at], walk.walker.legs[..walk.stops[at].legs_walked])
-  with_all = check_length(total, stops, walked)
-  if with_all.verdict is :adds_up | :unsure { return with_all }
-  check_length(total, stops, walked.filter(leg => leg.words.start < total.figure.words.start))
+  earlier = walked.filter(leg => leg.words.start < total.figure.words.start)
+  for hope in [Verdict.adds_up, Verdict.unsure] {
+    for count in earlier.size..=walked.size {
+      with_some = check_length(total, stops, walked[..count])
+      if with_some.verdict == hope { return with_some }
+    }
+  }
+
+  check_length(total, stops, earlier)
 }
 
 fn check_length(total: Total, stops: [Stop], walked: [Leg]) -> LengthCheck {

@@ -61,3 +61,8 @@ test "an ascent is faulted only for being less than the climbs" {
   expect understated("Ascent: 100 m. Climb 80 m. Descend 30 m. Climb 70 m.") == [150]
   expect understated("Ascent: 200 m. {climbs} Descend to 900 m.").is_empty()
 }
+
+test "a summit counts toward the ascent, though another height comes before the next leg" {
+  text = "Ascent: 100 m. Start at 100 m. Climb to the summit (500 m). Reach the inn at 120 m."
+  expect understated(text) == [400]
+}

@@ -1,4 +1,5 @@
 // Lays the known heights out as a view of the walk from the side.
+import ../rules/walker { SpotHeight }
 import ./sketch { Sketch, Spot }
 
 pub const left = 62.0
@@ -8,13 +9,14 @@ pub const bottom = 62.0
 
 pub data Profile { lowest: Int, highest: Int, spots: List<Spot> }
 
-// `heights` are by the number of legs walked. One height alone makes no profile.
-pub fn profile_of(route: Sketch, heights: Map<Int, Int>) -> Profile? {
+// One height alone makes no profile.
+pub fn profile_of(route: Sketch, heights: [SpotHeight]) -> Profile? {
   if heights.size < 2 { return none }
-  (lowest, highest) = (try heights.values().min(), try heights.values().max())
-  spots = heights.map((legs, height) => Spot {
-    x: across(route, F64(legs)),
-    y: bottom - (bottom - top) * F64(height - lowest) / F64(max(1, highest - lowest)),
+  levels = heights.map(height => height.ticks)
+  (lowest, highest) = (try levels.min(), try levels.max())
+  spots = heights.map(height => Spot {
+    x: across(route, F64(height.legs)),
+    y: bottom - (bottom - top) * F64(height.ticks - lowest) / F64(max(1, highest - lowest)),
   })
 
   Profile { lowest, highest, spots }

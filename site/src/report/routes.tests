@@ -292,7 +292,7 @@ test "Pip walks every stretch of a route, and no others" (
   walked = List.filled_by(walker.legs.size, at => Stretch {
     degrees: walker.legs[at].heading?.degrees() else panic("Pip is lost in “{route.text}”"),
     length: walker.legs[at].distance.map(distance => Int(distance.ticks)),
-    height: walker.heights.get(at + 1),
+    height: walker.heights.last_where(height => height.legs == at + 1)?.ticks,
   })
 
   expect walked == route.stretches

@@ -191,7 +191,7 @@ fn least_ascent(walk: Walk) -> (Int, List<Said<Length>>) {
   claim are_stated(result.1, walk.moves())
 
   moves = walk.moves()
-  heights = walk.walker.heights.values()
+  heights = walk.walker.heights.map(height => height.ticks)
   var by_heights = 0
   for at in 1..heights.size { by_heights += max(0, heights[at] - heights[at - 1]) }
   climbs =

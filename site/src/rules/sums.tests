@@ -66,3 +66,8 @@ test "a summit counts toward the ascent, though another height comes before the 
   text = "Ascent: 100 m. Start at 100 m. Climb to the summit (500 m). Reach the inn at 120 m."
   expect understated(text) == [400]
 }
+
+test "the heights that a sheet opens with aren't climbed" {
+  range = "Least height 100 m. Greatest height 500 m."
+  expect understated("Ascent: 400 m. {range} Start at 100 m. Climb to 500 m.").is_empty()
+}

@@ -23,12 +23,14 @@ pub spec fn distances_along(legs: [Leg]) -> [Said<Length>] {
   legs.filter_map(leg => leg.distance.map(value => Said { value, words: leg.words }))
 }
 
+// A height that was known after this many legs, because it was stated or else by reckoning.
+pub data SpotHeight { legs: Size, ticks: Int, is_stated: Bool }
+
 pub type Walker {
   pub readonly bearings: Bearings = Bearings(),
   pub readonly altimeter: Altimeter = Altimeter(),
   pub readonly legs: List<Leg> = [],
-  // The heights that are known, by how many legs had been walked.
-  pub readonly heights: Map<Int, Int> = Map(),
+  pub readonly heights: List<SpotHeight> = [],
   pub readonly heading_clashes: List<HeadingClash> = [],
   pub readonly height_clashes: List<HeightClash> = [],
   pub readonly losses: List<Said<Loss>> = [],
@@ -209,7 +211,7 @@ fn Walker.cover_ground(edit self, move: Move, leg: Span?) {
       is_winding: move.winding is not none,
     })
 
-    @note_height()
+    @note_height(is_stated: false)
   }
 
   if move.height is some(height) { @arrive(height) }
@@ -223,11 +225,18 @@ fn Walker.arrive(edit self, height: Said<Length>) {
   }
 
   if @altimeter.arrive(height) is some(clash) { @height_clashes.push(clash) }
-  @note_height()
+  @note_height(is_stated: true)
 }
 
-fn Walker.note_height(edit self) {
-  if @altimeter.height() is some(height) { @heights[@legs.size] = height }
+// A stated height corrects a reckoned one. Of those before the first leg, only the last is on the
+// walk, since a sheet may open with its highest and lowest.
+fn Walker.note_height(edit self, is_stated: Bool) {
+  ticks = @altimeter.height() else return
+  if @heights.last() is some(last) and last.legs == @legs.size and (not last.is_stated or last.legs == 0) {
+    _ = @heights.pop()
+  }
+
+  @heights.push(SpotHeight { legs: @legs.size, ticks, is_stated })
 }
 
 fn Walker.lose_bearings(edit self, loss: Loss, words: Span) {

@@ -184,6 +184,15 @@ test "climbing a stile gains no height, but climbing to one does" {
     == ["This climb ends lower than it began"]
 }
 
+test "a semicolon or a wrapped name doesn't hide a wrong turn" {
+  text = each(
+    "Head north; then turn left and go east.",
+    "1. Head north;\n2. Turn left and go east.",
+    "Head north along the old drove road for 2 km until you reach\nManor Farm. Turn left and go east.",
+  )
+  expect titles(text) == ["That turn doesn’t lead east"]
+}
+
 test "a note can be selected though it begins where another ends" {
   report = check("Dawdle.Potter.")
   expect [0, 6, 7, 14].map(caret => report.note_at(caret) else -1) == [0, 0, 1, 1]

@@ -86,6 +86,9 @@ table Link | words: Str {
   line     | "\n- "
   then     | ", then "
   also     | " and "
+  clause   | "; "
+  and_then | "; and then "
+  item     | ";\n- "
 }
 
 table Sight   | words: Str {
@@ -297,6 +300,30 @@ test "Pip walks every stretch of a route, and no others" (
 
   expect walked == route.stretches
   expect report.notes.is_empty()
+}
+
+test "a long line may wrap before a name, whatever leads to it" {
+  lead = each(
+    "to",
+    "towards",
+    "past",
+    "through",
+    "beyond",
+    "by",
+    "via",
+    "into",
+    "along",
+    "beside",
+    "near",
+    "from",
+    "to reach",
+    "passing",
+    "crossing",
+    "and pass",
+    "following",
+  )
+  text = "Distance: 2 km. Walk north along the old drove road for 2 km, {lead} Manor Moss."
+  expect citations(text.replace(" Manor", "\nManor")) == citations(text)
 }
 
 // The kinds of note that a route gets when it's advertised as `scale` times its measured length.

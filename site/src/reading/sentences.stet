@@ -5,6 +5,12 @@ import ./tokens { Token, are_in_order, tokenize }
 const abbreviations = "approx c ca st mt ref ht alt"
 const joining_words = ", a an the and then for to at of on after about turn bear head go"
 
+// A full line that ends in one of these goes on, even if the next begins with a capital.
+const before_names = """
+  toward towards past through beyond by via into onto along alongside across beside near from with
+  in until reach reaching pass passing cross crossing follow following enter join
+  """
+
 // A line of fewer tokens than this was probably ended on purpose.
 const full_line = 9
 
@@ -71,7 +77,9 @@ fn is_wrapped(line: [Token], is_next_lower_case: Bool) -> Bool {
   last = line.last() else return false
   is_mid_word =
     last.is_attached and last.is_among("- ‐ \u{AD}") and line.get(line.size - 2)?.kind == :word
-  is_mid_word or last.is_among(joining_words) or (line.size >= full_line and is_next_lower_case)
+  is_mid_word
+    or last.is_among(joining_words)
+    or (line.size >= full_line and (is_next_lower_case or last.is_among(before_names)))
 }
 
 fn is_finished(sentence: [Token], rest: [Token]) -> Bool {

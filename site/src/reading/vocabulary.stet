@@ -304,7 +304,7 @@ const asides = [
     "on|in|adjacent|parallel|opposite|entrance|signed|signposted to {a_place}",
     "keep|keeping|stick|sticking to {a_place}",
   ]),
-  means(:then, ["then|;"]),
+  means(:then, ["then", "; and? then?"]),
   means(:harmless, [
     "right|rights of way",
     "wind farm|turbine|turbines",

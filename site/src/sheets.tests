@@ -76,6 +76,15 @@ test "Undo takes back her own typing, but never reaches into another sheet" {
   expect tab.value("Directions") == ""
 }
 
+test "Undo doesn't put old letters into what another tab has written" {
+  first = with_my_walk()
+  first.press("backspace")
+  second = open_tab("/")
+  second.type("Directions", "Go south.")
+  first.press_in("Directions", "ctrl+z")
+  expect second.value("Directions") == "Go south."
+}
+
 test "the highlighted copy behind the field has every letter of the sheet" {
   tab = with_my_walk()
 

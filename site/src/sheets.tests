@@ -85,6 +85,36 @@ test "Undo doesn't put old letters into what another tab has written" {
   expect second.value("Directions") == "Go south."
 }
 
+test "Undo and Redo are kept just when another tab has left this sheet alone" {
+  set_time_limit(120s)
+  (keys, again, undone) =
+    each(("backspace", "ctrl+z", mine), ("x ctrl+z", "ctrl+shift+z", "{mine}x"))
+  first = with_my_walk()
+  first.reload()
+  first.press_in("Directions", "ctrl+end")
+  for key in keys.split(' ') { first.press(key) }
+  second = open_tab("/")
+  expected: Text = match each("rewrite", "delete", "begin another") {
+    "rewrite" => {
+      second.type("Directions", "Go south.")
+      "Go south."
+    }
+    "delete" => {
+      second.click("Delete this walk")
+      second.click("Delete")
+      ""
+    }
+    else => {
+      second.click("New walk")
+      second.type("Directions", "Go south.")
+      undone
+    }
+  }
+
+  first.press_in("Directions", again)
+  expect first.value("Directions") == expected
+}
+
 test "the highlighted copy behind the field has every letter of the sheet" {
   tab = with_my_walk()
 

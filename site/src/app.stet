@@ -30,8 +30,9 @@ view Page() {
     <main>
       <section class="panel directions" aria-label="Route sheet">
         <header><h2 class="caption">"Route sheet"</h2><SheetTools/></header>
-        // Each sheet gets a new field, so that Undo can't bring back another one's text.
-        <div class="scroller" key={desk.times_opened}><Editor/></div>
+        // Each sheet gets a new field, so that Undo can't bring back another one's text. So does
+        // a sheet that another tab has rewritten, whose old edits no longer fit it.
+        <div class="scroller" key={desk.times_opened}><Editor key={sheets.times_rewritten}/></div>
         <Peek/>
       </section>
       <section class="panel margin" aria-label="Notes and phrases">

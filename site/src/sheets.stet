@@ -6,7 +6,7 @@ import ./samples { samples }
 
 const last_opened = "last-opened"
 
-live saved = storage.slot("sheets", Shelf {}, area: :unsent)
+live saved = storage.slot("sheets", Shelf {}, area: :unsent, on.outside_change: notice_rewrite())
 
 // Each tab has its own, so that opening a sheet in one doesn't swap the text in another.
 pub var open_id: Text = Storage.get(:local, last_opened) else samples[0].id
@@ -17,8 +17,20 @@ pub live own = @saved.value.sheets
 pub live text: Text = @sample?.text else @saved.value.text_of(@open_id)
 pub live has_failed = @saved.has_failed
 
+// What this tab last wrote, and how often another tab has then changed it.
+var last_typed: Text? = none
+pub var times_rewritten = 0
+
+fn notice_rewrite() {
+  if @last_typed is some(typed) and typed != @text {
+    @last_typed = none
+    @times_rewritten += 1
+  }
+}
+
 pub fn open(id: Str) {
   @open_id = id
+  @last_typed = none
   _ = Storage.set(:local, last_opened, id)
 }
 
@@ -26,6 +38,7 @@ pub fn open(id: Str) {
 pub fn write(typed: Str) {
   if @is_sample { open(page.uuid()) }
   id = @open_id
+  @last_typed = typed
   @saved.change(it => it.write(id, typed))
 }
 

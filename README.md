@@ -46,7 +46,7 @@ There's no server, and your sheets are saved only in your browser. The page is w
 
 **Ascent.** It's proved that an advertised ascent is faulted only if Pip's count of the climbing exceeds it by over 10% plus 10 m. That count, and that too small a figure is always caught, are only tested.
 
-**Distance so far.** "You have now walked 3 km" is checked against the legs that are written before it. Those later in its sentence count only if that avoids a contradiction, as in "Reach the gate, 3 km from the start, after 1 km". It's proved that the legs don't fall short of it while one before it is unmeasured, or an earlier sentence is unclear. How many legs have been walked by each sentence is only tested.
+**Distance so far.** "You have now walked 3 km" is checked against the legs that are written before it. Those later in its sentence count only if that avoids a contradiction, as in "Reach the gate, 3 km from the start, after 1 km". It's proved that the legs don't fall short of it while one before it is unmeasured, or an earlier sentence is unclear, and that it's only ever faulted on the legs that are written before it. How many legs have been walked by each sentence is only tested.
 
 **Stretches.** Turning or crossing to a place, "to reach" it or for a time is a stretch of walking. So are "after 20 minutes" and retracing your steps. With no distance it's unmeasured, as "Follow the lane to the inn" is, and a heading in the next sentence doesn't describe its turn. "Turn to the left", "Turn left on to the lane" and "Cross the stile" cover no ground. In "Walk 2 km, crossing the field to the inn", the crossing is part of the 2 km, but "Walk 2 km and descend to the inn" is two stretches. "Turn around and retrace your steps" turns once, even as two sentences.
 

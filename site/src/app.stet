@@ -2,6 +2,7 @@ import icons { Icon }
 import widgets/dialog
 import widgets/toasts
 import ./desk
+import ./rules/shelf
 import ./sheets
 import ./views/dashboard { Controls, Gauges, Speech }
 import ./views/editor { Editor }
@@ -15,7 +16,8 @@ import ./views/toolbar { SheetPicker, SheetTools }
 claim never uses sheets.write except [editor.take_typing]
 claim never uses editor.take_typing except [editor.Editor]
 claim before sheets.delete(_) { dialog.confirm returned true }
-claim never uses Storage.set except [sheets.write, sheets.delete, sheets.open]
+claim never uses Storage.set except [sheets.write, sheets.delete, sheets.remember_opened]
+claim never uses shelf.Shelf.write except [sheets.write, sheets.delete]
 
 view Page() {
   <div class="app">

@@ -31,8 +31,11 @@ fn notice_rewrite() {
 pub fn open(id: Str) {
   @open_id = id
   @last_typed = none
-  _ = Storage.set(:local, last_opened, id)
+  remember_opened(id)
 }
+
+// This is apart from `open`, so that the claims in app.stet needn't let that save anything else.
+pub fn remember_opened(id: Str) { _ = Storage.set(:local, last_opened, id) }
 
 // Writing in a sample makes it a sheet of the author's own, and the sample stays as it was.
 pub fn write(typed: Str) {

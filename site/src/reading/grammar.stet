@@ -205,8 +205,12 @@ fn Draft.add_straight(edit self, phrase: Phrase) {
 
 fn Draft.add_heading(edit self, phrase: Phrase) {
   // There's no telling which way "north by west" or "north to north-east" is meant to be.
-  is_second_way = @previous is :head | :keep | :facing | :bare_point and @move.heading?.value != phrase.slots.point
-  if phrase.meaning == :bare_point and (not @has_verb() or (is_second_way and not @has_arrived())) { fail Doubt.loose_point }
+  is_second_way = @previous is :head | :keep | :facing | :bare_point
+    and @move.heading?.value != phrase.slots.point
+  if phrase.meaning == :bare_point and (not @has_verb() or (is_second_way and not @has_arrived())) {
+    fail Doubt.loose_point
+  }
+
   if @move.heading is not none or (is_order(phrase) and @has_left()) { @close() }
   @move.heading = Said {
     value: phrase.slots.point else panic("its pattern has a point"),

@@ -66,7 +66,8 @@ pub spec fn wrong_turn(before: [Cue], move: Move) -> [WrongTurn] {
   turns = turns_after(before) + turns_in(move)
   has_wound =
     move.winding is some(words) and (move.is_after_winding or words.start < stated.words.start)
-  is_judged = move.turn is not none or is_at_turn(before) or (move.is_continuing and move.new_path is none)
+  is_judged =
+    move.turn is not none or is_at_turn(before) or (move.is_continuing and move.new_path is none)
   if has_wound or not is_judged or not is_off_course(earlier.value, turns, stated.value) {
     return []
   }

@@ -109,6 +109,17 @@ fn check_so_far(total: Total, walk: Walk, at: Size) -> LengthCheck {
     and walk.stops[at].sentence.totals().has(total)
   claim result.total == total and is_fair(result, walk)
 
+  // A distance so far is only ever faulted on the legs that are written before it, all of them.
+  claim if result.verdict is :too_long | :too_short {
+    is_judged_on(
+      result,
+      walk.stops[..at],
+      walk.walker.legs[..walk.stops[at].legs_walked].filter(
+        leg => leg.words.start < total.figure.words.start
+      ),
+    )
+  }
+
   (stops, walked) = (walk.stops[..at], walk.walker.legs[..walk.stops[at].legs_walked])
   earlier = walked.filter(leg => leg.words.start < total.figure.words.start)
   for hope in [Verdict.adds_up, Verdict.unsure] {

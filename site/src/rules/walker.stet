@@ -232,7 +232,9 @@ fn Walker.arrive(edit self, height: Said<Length>) {
 // walk, since a sheet may open with its highest and lowest.
 fn Walker.note_height(edit self, is_stated: Bool) {
   ticks = @altimeter.height() else return
-  if @heights.last() is some(last) and last.legs == @legs.size and (not last.is_stated or last.legs == 0) {
+  if @heights.last() is some(last)
+      and last.legs == @legs.size
+      and (not last.is_stated or last.legs == 0) {
     _ = @heights.pop()
   }
 

@@ -16,6 +16,7 @@ test "a heading is judged against the turn that it describes" {
     ("Turn left and go east.", "go east"),
     ("Turn left and go west.", ""),
     ("Turn left. Go east.", "Go east"),
+    ("Turn left and cross the field facing east.", "facing east"),
     ("Turn left at the gate and walk 1 km east.", "east"),
     ("Turn left. At the church, go east.", ""),
     ("Turn left and walk 1 km. Go east.", ""),
@@ -109,6 +110,7 @@ test "to climb down is to descend" {
 test "a slope with a distance of its own isn't spent on the leg before it" {
   (rest, words) = each(
     ("Walk for 500 m and descend for 300 m to the barn at 250 m.", "250 m"),
+    ("Walk downhill for 500 m and descend to the barn at 250 m.", "250 m"),
     ("Walk for 500 m and climb 20 m for 300 m to the barn at 250 m.", "250 m"),
     ("Walk for 500 m, descending, and after 300 m reach the barn at 250 m.", ""),
     ("Descend for 500 m and after 300 m reach the barn at 250 m.", ""),
@@ -136,6 +138,8 @@ fn legs_of(text: Str) -> Text {
 test "a stretch to a place isn't measured by the leg before it or after it" {
   (text, legs) = each(
     ("After 500 m, cross the field to the inn.", "N 500 m, N ?"),
+    ("After 500 m climb to the inn.", "N 500 m, N ?"),
+    ("Walk 500 m. Turn around. Retrace your steps south.", "N 500 m, S ?"),
     ("Walk for 500 m before crossing the field to the inn.", "N 500 m, N ?"),
     ("Walk 500 m. Climb the ladder stile to the inn.", "N 500 m, N ?"),
     ("Turn left to the church after 500 m.", "N 500 m, W ?"),
@@ -158,6 +162,9 @@ test "no stretch is invented beside a measured one" {
     ("Cross the field to the inn for 1 km.", "N 1 km"),
     ("Walk 1 km, crossing the field to the inn.", "N 1 km"),
     ("Follow the lane for 1 km as it climbs to the inn.", "N 1 km"),
+    ("Walk 1 km with a steep climb to the inn.", "N 1 km"),
+    ("Walk 1 km to the bench, where you can spend a few minutes.", "N 1 km"),
+    ("Start at 10 hrs. Walk 1 km.", "N 1 km"),
     ("Walk 1 km (20 minutes), passing a farm after 5 minutes.", "N 1 km"),
     ("Cross the stile next to the gate and rest for 10 minutes. Walk 1 km.", "N 1 km"),
     ("Retrace your steps and walk 1 km to the inn.", "S 1 km"),

@@ -31,7 +31,7 @@ pub fn make_sense(phrases: [Phrase], sentence: Span, has_turned_back: Bool) -> S
 // Each "then" promises something more to do, which the walker has to have understood.
 fn find_empty_clause(phrases: [Phrase], sentence: Span) -> Span? {
   weighty =
-    phrases.filter(phrase => phrase.meaning is not (:at | :from | :to | :to_place | :duration))
+    phrases.filter(phrase => phrase.meaning is not (:at | :after | :from | :to | :to_place | :duration))
   if weighty.is_empty() { return sentence }
   for at, phrase in weighty {
     if phrase.meaning != :then { continue }
@@ -99,7 +99,7 @@ fn Draft.add(edit self, phrase: Phrase) {
     :total(sum) => @totals.push(Total { sum, figure: length_in(phrase) })
     :landmark => @move.passes_landmark = true
     :cross | :crossing => @add_crossing(phrase)
-    :at => if not @move.is_steered() { @move.passes_landmark = true }
+    :at | :after => if not @move.is_steered() { @move.passes_landmark = true }
     :to => if @move.goes_on() { @move.has_destination = true }
     :to_place => @add_place()
     :duration => @add_duration(phrase.words)
@@ -148,7 +148,7 @@ fn Draft.has_left(self) -> Bool {
 
 // Whether the sentence has told the walker to go anywhere, and isn't just describing something.
 fn Draft.has_verb(self) -> Bool {
-  (@moves + [@move]).any(move => move.goes_on() or move.is_steered())
+  @stretch is not none or (@moves + [@move]).any(move => move.goes_on() or move.is_steered())
 }
 
 fn Draft.add_turn(edit self, turn: Turn, words: Span) {
@@ -185,7 +185,7 @@ fn Draft.add_place(edit self) {
 // A time stands where a distance would, but doesn't measure its stretch. "After an hour" is walked
 // before the turn that it's attached to.
 fn Draft.add_duration(edit self, words: Span) {
-  if @previous != :at {
+  if @previous != :after {
     if @previous != :halt { @add_place() }
   } else if @move.is_steered() and not @has_left() and not @has_place {
     @moves.push(Move { travel: words, has_destination: true })
@@ -224,7 +224,7 @@ fn Draft.add_heading(edit self, phrase: Phrase) {
 // In "go east to the gate, where the path winds", the winding is at the far end of the move.
 fn Draft.add_winding(edit self, words: Span) {
   @move.winding = @move.winding else words
-  if @previous == :at and not @move.has_destination { @move.is_after_winding = true }
+  if @previous is :at | :after and not @move.has_destination { @move.is_after_winding = true }
 }
 
 fn Draft.add_new_path(edit self, words: Span) {
@@ -270,7 +270,7 @@ fn Draft.add_slope(edit self, slope: Slope, phrase: Phrase) {
   is_late = phrase.is_command and @move.distance is not none
   if is_late { @aim = phrase.words }
   is_next_order = phrase.meaning is :slope(_)
-    and (@move.height is not none or (is_late and @move.change?.amount is not none))
+    and (@move.height is not none or (is_late and (amount is none or @move.change?.amount is not none)))
   if edit @move.change is some(change) and change.slope.value == slope and not is_next_order {
     if amount is none { return }
     if change.amount is none {

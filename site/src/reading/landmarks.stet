@@ -69,7 +69,7 @@ fn starts_leg(phrase: Phrase, tokens: [Token], is_passing: Bool) -> Bool {
 fn ends_passing(phrase: Phrase, tokens: [Token]) -> Bool {
   may_be_verb = phrase.meaning is :landmark | :cross | :straight | :slope(_)
     or tokens[phrase.at].is_among("stop rest pause")
-  (may_be_verb or tokens[phrase.at].text == "after") and opens_clause(phrase, tokens)
+  (may_be_verb or phrase.meaning == :after) and opens_clause(phrase, tokens)
 }
 
 fn opens_clause(phrase: Phrase, tokens: [Token]) -> Bool {

@@ -1,11 +1,12 @@
 // Finds the vocabulary's phrases in a sentence. The words between them are passed over.
+import ../rules/lengths { Unit }
 import ../rules/span { Span }
 import ./patterns { Match, match_start }
 import ./tokens { Token, is_amid, span_of }
 import ./vocabulary { Meaning, commands, rules, telling_words }
 
 // A phrase takes up its sentence's tokens from `at` to `end()`. It `is_command` if it begins with
-// a plain verb, such as "climb" and not "climbs".
+// a plain verb, such as "climb", but not "climbs" or "a steep climb".
 pub data Phrase { meaning: Meaning, words: Span, slots: Match, at: Int, is_command: Bool }
 
 pub fn Phrase.end(self) -> Int { @at + @slots.size }
@@ -40,7 +41,7 @@ fn longest_phrase(tokens: [Token], at: Int) -> Phrase? {
         words: span_of(rest[..slots.size]),
         slots,
         at,
-        is_command: tokens[at].is_among(commands),
+        is_command: is_command(tokens, at),
       }
     }
   }
@@ -58,6 +59,14 @@ fn allowing_for_names(meaning: Meaning, tokens: [Token], at: Int) -> Meaning {
     :to if tokens[at].text == "to" and is_name(tokens, at + 1) => :to_place
     else => meaning
   }
+}
+
+fn is_command(tokens: [Token], at: Int) -> Bool {
+  if not tokens[at].is_among(commands) { return false }
+  last = tokens.get(at - 1) else return true
+  last.kind == :mark
+    or last.is_among("and then to you now")
+    or Unit.all.any(unit => last.is_among(unit.spellings))
 }
 
 pub fn is_name(tokens: [Token], at: Int) -> Bool {

@@ -35,6 +35,7 @@ pub type Meaning =
   | halt
   | duration  // "for an hour" is a stretch of walking, unless it follows a halt.
   | at
+  | after
   | from
   | to
   | to_place  // "to the inn", but not "to follow the lane" or "on to the lane"
@@ -296,7 +297,8 @@ const asides = [
   ]),
   means(:halt, ["rest|stop|pause|lunch|picnic", "take a break|rest|breather", "sit|sitting down"]),
   means(:duration, [times, "NUMBER {times}|min", "a short|little|long|good? while"]),
-  means(:at, ["at|where|when|after|beyond"]),
+  means(:at, ["at|where|when|beyond"]),
+  means(:after, ["after"]),
   means(:from, ["from"]),
   means(:to_place, ["to {a_place}", "and on to {a_place}", "until|till", "as far as"]),
   means(:to, [
@@ -345,7 +347,8 @@ const puzzles = [
     "the? POINT",
     "to POINT END",
     "pass|passing|cross|reach|meet … heading|going|leading|running POINT",
-    "{passes} … facing POINT",
+    "pass|passing|past … facing POINT",
+    "cross|crossing a|an … facing POINT",
     "{passes} … that|which {turn}|{bear}|{go}|leads|runs|faces POINT",
     "faces POINT",
   ]),

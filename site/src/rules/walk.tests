@@ -187,6 +187,10 @@ test "a first line that crosses to a place is walked, unless it's a name" {
   expect legs_of("Cross Fell to Dufton\nGo east for 1 km") == "E 1 km"
 }
 
+test "a first line that gives a leg isn't a title, though its verb comes late" {
+  expect legs_of("From the inn, walk 2 km\nGo east for 1 km") == "? 2 km, E 1 km"
+}
+
 test "the walker's place is noted after each sentence" {
   walk = follow(read_sheet("Start at 50 m. Go east for 1 km, climbing 30 m. Dawdle."))
   expect walk.stops.map(stop => stop.facing) == [none, some(:east), none]

@@ -199,6 +199,28 @@ test "titles and remarks aren't walked" {
   expect reading("Note: do not turn left. Total ascent: 300 m.") == "ascent 300 m"
 }
 
+test "an order in the first line is read the same without its full stop" {
+  opening = each("", "From the inn, ", "Park at the inn and ", "Meet at the inn, then ")
+  order = each(
+    "walk 2 km",
+    "follow the lane north",
+    "follow the winding lane",
+    "climb 50 m",
+    "take the lane",
+  )
+  expect reading("{opening}{order}\nGo east") == reading("{opening}{order}.\nGo east")
+}
+
+test "a title may have a verb's word after a comma or an “and”" {
+  title = each(
+    "Bluebell Wood, Walk 3",
+    "Bluebell Wood, walk 3",
+    "Heron Crag and Climb",
+    "A pub lunch and walk",
+  )
+  expect reading("{title} (5 km)\nGo east") == "whole_walk 5 km, E"
+}
+
 test "what's only beside the path isn't taken for the way to go" {
   expect reading("Take the path with the wall on your left.") == ""
   expect reading("Pass a track heading north.") == "?Pass a track heading north"

@@ -2,6 +2,7 @@
 import ../rules/moves { Move, Sense, Sentence, Total }
 import ./grammar { make_sense }
 import ./landmarks { without_landmark_distances }
+import ./measures { read_length }
 import ./phrases { Phrase, find_phrases, is_name }
 import ./sentences { split_sentences }
 import ./tokens { Token, are_in_order, span_of }
@@ -78,7 +79,19 @@ fn reads_as_title(tokens: [Token], phrases: [Phrase]) -> Bool {
 
   // "Walk 14: The Downs" only seems to open with a verb.
   is_numbered = tokens.first_items(4).map(token => token.kind) == [:word, :number, :mark, :word]
-  not has_stop and (is_numbered or not opens_with_verb) and not phrases.any(is_instruction)
+  not has_stop
+    and (is_numbered or not opens_with_verb)
+    and not phrases.any(phrase => is_instruction(phrase) or is_later_order(phrase, tokens))
+}
+
+// "From the inn, walk 2 km" has one, but "Bluebell Wood, walk 3" doesn't.
+fn is_later_order(phrase: Phrase, tokens: [Token]) -> Bool {
+  rest = tokens[phrase.at + 1..]
+  phrase.at > 0
+    and phrase.is_command
+    and phrase.meaning is :travel | :new_path | :slope(_)
+    and tokens[phrase.at].is_lower_case()
+    and (rest.first()?.kind == :word or read_length(rest) is not none)
 }
 
 // "Round the Winding Lake" has phrases in it, but is still only a name.

@@ -97,9 +97,8 @@ fn is_finished(sentence: [Token], rest: [Token]) -> Bool {
 
 // Neither stop in "N.W. for 1 km" ends its sentence.
 fn is_initial(word: Token, next: Token) -> Bool {
-  is_lower_case = not next.is_capitalized and not next.is_capitals
   word.is_capitals
     and word.is_among("n e s w")
     and next.kind == :word
-    and (next.is_attached or is_lower_case)
+    and (next.is_attached or next.is_lower_case())
 }

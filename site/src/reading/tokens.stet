@@ -57,6 +57,8 @@ pub fn tokenize(text: Str) -> List<Token> {
   tokens
 }
 
+pub fn Token.is_lower_case(self) -> Bool { not @is_capitalized and not @is_capitals }
+
 pub fn Token.is_among(self, words: Str) -> Bool {
   for word in words.words() {
     if word == @text { return true }

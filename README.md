@@ -14,6 +14,17 @@ There's no server, and your sheets are saved only in your browser. The page is w
     stet prove
     stet release        # writes the site to site/dist
 
+## Open questions
+
+The spec doesn't settle these. The first four can fault a sound sheet, and the last two can pass a flawed one.
+
+- **Is ground level unless it's said to slope?** Pip takes it so, and faults "Start at 100 m. Follow the track to the summit. Descend to 300 m." It could forget the height after such a leg, and would then catch fewer real slips.
+- **Should "about" loosen a stated height?** It doesn't, so a climb from 305 m "to about 300 m" is faulted. The tenth that a rough distance gets would be 90 m on a 900 m hill.
+- **Which way do retraced steps end?** Pip turns around once, even if they go back round a corner. It could lose its bearings, at the cost of a doubt on each such walk.
+- **Is a thing that's said twice done twice?** "Turn left to take the track on your left" turns twice, and "Walk 2 km. After 2 km, turn left" is 4 km. But "Follow the lane. Follow the river for 1 km" is one measured leg. Each could be a doubt.
+- **Does "Head south after the zigzags" give Pip its bearings back?** It doesn't, though "After the zigzags, head south" does.
+- **May a leg that's still to come excuse a distance so far?** After 2 km, "You have now walked 3 km, so turn left and walk 1 km" passes.
+
 ## The rules that it keeps
 
 **What English means is only tested,** and so are the wording of the notes and everything that the page draws. The proofs cover where each fact was read, and then the way from those facts to the notes and highlights that the page is given. They say nothing about a call that panics, so it's tested that generated and damaged texts cause none.
@@ -30,7 +41,7 @@ There's no server, and your sheets are saved only in your browser. The page is w
 
 **Your text changes only when you change it.**
 - Proved, or checked by the compiler: just one function writes a sheet, only the editor calls it, and deleting one needs a yes. Writing to the shelf of sheets keeps the text exactly, and changes or adds no other sheet. The highlighted copy spells the text with no letter added, dropped or changed, wherever the caret is.
-- Tested: that what you type reaches the shelf untouched, and that notes, the walker and the phrasebook leave your text alone, as well as reloading, Undo, full storage, two tabs, and opening a sample. Writing in a sample makes a sheet of your own.
+- Tested: that what you type reaches the shelf untouched, and that notes, the walker and the phrasebook leave your text alone, as well as reloading, Undo, full storage, two tabs, and opening a sample. Undo starts afresh if another tab changes the open sheet. Writing in a sample makes a sheet of your own.
 
 ## How Pip judges
 
@@ -52,7 +63,9 @@ There's no server, and your sheets are saved only in your browser. The page is w
 
 **Landmarks.** When a measured leg is followed in the same sentence by "passing" or "crossing" something "after" a distance, that distance lies within the leg and adds nothing. If it's longer than the leg, Pip can't follow the sentence. Any other "after 500 m" adds on, even in "Walk 2 km and pass a farm after 500 m", or when a turn or another leg has begun in between.
 
-After a contradiction, Pip believes the newer words and walks on. Pip knows phrases and not the ground, so "follow the river" is taken to go straight. Unknown words beside a known phrase are passed over as scenery, unless they might steer: a stray "left", a compass point, a figure, an "if" or a "not".
+**Titles.** A first line with no full stop and no clear order is a title. It isn't walked, even if it mentions winding, and any miles or kilometres in it are the advertised length.
+
+After a contradiction, Pip believes the newer words and walks on. Pip knows phrases and not the ground, so "follow the river" is taken to go straight. Unknown words beside a known phrase are passed over as scenery, unless they might steer: a stray "left", a compass point, a figure, an "if" or a "not". Some idioms fool it: "go right through the wood" is a turn, and "walk down the lane" is a descent.
 
 ## The code
 

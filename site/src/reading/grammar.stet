@@ -30,8 +30,9 @@ pub fn make_sense(phrases: [Phrase], sentence: Span, has_turned_back: Bool) -> S
 
 // Each "then" promises something more to do, which the walker has to have understood.
 fn find_empty_clause(phrases: [Phrase], sentence: Span) -> Span? {
-  weighty =
-    phrases.filter(phrase => phrase.meaning is not (:at | :after | :from | :to | :to_place | :duration))
+  weighty = phrases.filter(
+    phrase => phrase.meaning is not (:at | :after | :from | :to | :to_place | :duration)
+  )
   if weighty.is_empty() { return sentence }
   for at, phrase in weighty {
     if phrase.meaning != :then { continue }
@@ -264,13 +265,15 @@ fn Draft.add_bare_length(edit self, length: Said<Length>) {
   @move.distance = length
 }
 
-// "Climb uphill, gaining 80 m" is one climb, though it's said three times.
+// "Climb uphill, gaining 80 m" is one climb, though it's said three times, but "walk uphill for
+// 1 km and climb to the top" is two.
 fn Draft.add_slope(edit self, slope: Slope, phrase: Phrase) {
   amount = phrase.slots.length
   is_late = phrase.is_command and @move.distance is not none
   if is_late { @aim = phrase.words }
-  is_next_order = phrase.meaning is :slope(_)
-    and (@move.height is not none or (is_late and (amount is none or @move.change?.amount is not none)))
+  gives_amount = amount is not none and @move.change?.amount is none
+  is_next_order =
+    phrase.meaning is :slope(_) and (@move.height is not none or (is_late and not gives_amount))
   if edit @move.change is some(change) and change.slope.value == slope and not is_next_order {
     if amount is none { return }
     if change.amount is none {

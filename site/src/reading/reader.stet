@@ -37,8 +37,9 @@ fn read_sentence(tokens: [Token], has_turned_back: Bool, may_be_title: Bool = fa
     and result.place.end == tokens[tokens.size - 1].place.end
   claim result.sense.lies_in(result.place)
 
-  // A semicolon that ends an item of a list promises nothing more.
   place = span_of(tokens)
+
+  // A semicolon that ends an item of a list promises nothing more.
   phrases =
     find_phrases(tokens).filter(phrase => not (tokens[phrase.at..] is [last] and last.text == ";"))
   prove every token in tokens { place.covers(token.place) }

@@ -193,6 +193,32 @@ test "a semicolon or a wrapped name doesn't hide a wrong turn" {
   expect titles(text) == ["That turn doesn’t lead east"]
 }
 
+// Each note's kind, its earlier words and its own.
+fn findings(text: Str) -> List<Text> {
+  check(text).notes
+    .map(note => "{note.kind.name}: {note.earlier?.quote(text) else ""} > {note.words.quote(text)}")
+}
+
+fn to_the_tarn(way: Str, height: Int = 300) -> Text {
+  "Start at 100 m. {way} Descend to the tarn at {height} m."
+}
+
+test "heights that disagree across ground with no slope are only a doubt" {
+  way = "Follow the track for 2 km to the summit."
+  expect findings(to_the_tarn(way)) == ["doubt: 100 m > 300 m"]
+  expect pointed_at(to_the_tarn(way)) == "100 m > 300 m"
+  expect wording(to_the_tarn(way)).contains("the ground between may rise or fall")
+  expect findings(to_the_tarn(way, height: 50)).is_empty()
+  expect findings(to_the_tarn("Follow the level track for 2 km.")) == ["height: 100 m > 300 m"]
+  expect findings(to_the_tarn("Follow the track for 2 km to the summit at 250 m. Cross the stile."))
+    == ["height: 250 m > 300 m"]
+}
+
+test "a doubt about a height costs no bearings" {
+  expect findings("{to_the_tarn("Head north for 2 km.")} Turn left and go east.")
+    == ["doubt: 100 m > 300 m", "turn: Head north > go east"]
+}
+
 test "a note can be selected though it begins where another ends" {
   report = check("Dawdle.Potter.")
   expect [0, 6, 7, 14].map(caret => report.note_at(caret) else -1) == [0, 0, 1, 1]

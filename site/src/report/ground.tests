@@ -1,0 +1,57 @@
+// Draws the ground between two heights, with and without a word on what each stretch of it does.
+import ./report { check }
+
+table Stretch    | is_told: Bool | words: Str {
+  measured       | false         | "Walk 1 km."
+  to_a_place     | false         | "Follow the track to the summit."
+  timed          | false         | "Walk for an hour."
+  followed       | false         | "Follow the track."
+  along          | false         | "Walk along the ridge."
+  headed_through | false         | "Head north through the wood."
+  turn_to_place  | false         | "Turn left to the church."
+  winding        | false         | "The path zigzags."
+  before_turn    | false         | "After a further 300 m turn right."
+  late_slope     | false         | "Walk 1 km and descend 5 m."
+  level_crossing | false         | "Walk 1 km over a level crossing."
+  flat_place     | false         | "Walk 1 km to the broad flat summit."
+  flat_sight     | false         | "Walk 1 km, passing a flat rock."
+  levels_at_end  | false         | "Walk 1 km until the path levels out."
+  levels_after   | false         | "The path levels out after a further 700 m."
+  level          | true          | "Follow the level track for 2 km."
+  flat           | true          | "Follow the flat towpath to the inn."
+  on_the_level   | true          | "Walk 1 km to the inn on level ground."
+  level_first    | true          | "The ground is flat. Walk 1 km."
+  level_followed | true          | "Follow the level lane. After 800 m turn left."
+  levels_out     | true          | "The path levels out for 1 km."
+  downhill       | true          | "Walk downhill for 1 km."
+  down_first     | true          | "Descend steeply. After 900 m reach the ford."
+  climb          | true          | "Climb 5 m to the barn."
+  stile          | true          | "Cross the stile."
+  view           | true          | "Enjoy the view."
+}
+
+type Stretches = List<Stretch> where it.size <= 6
+
+// Whether Pip takes the last height for a contradiction or a doubt, and the words that it cites.
+fn last_note(text: Str) -> Text? {
+  note = try check(text).notes.last()
+  "{note.kind.name}: {note.earlier?.quote(text) else ""} > {note.words.quote(text)}"
+}
+
+test "two heights contradict each other just when all the ground between them is told" (
+  earlier: Stretches,
+  between: Stretches,
+) {
+  ending = each("Descend to the tarn at 300 m.", "Climb 50 m to the cairn at 300 m.")
+  text = "{earlier.map(stretch => stretch.words).join(" ")} Reach the gate at 100 m. "
+    + "{between.map(stretch => stretch.words).join(" ")} {ending}"
+  kind = if between.all(stretch => stretch.is_told) { "height" } else { "doubt" }
+  expect last_note(text) == "{kind}: 100 m > 300 m"
+}
+
+test "each stretch tells the ground or doesn't, even alone" {
+  for stretch in Stretch.all {
+    expect last_note("Start at 100 m. {stretch.words} Descend to 300 m.")
+      == "{if stretch.is_told { "height" } else { "doubt" }}: 100 m > 300 m"
+  }
+}

@@ -19,7 +19,7 @@ const smugglers = """
   Smugglers’ Cove (3 miles)
 
   1. Start at the lifeboat station, at 20 ft.
-  2. Walk west along the sea wall for half a mile.
+  2. Walk west along the level sea wall for half a mile.
   3. Bear right and climb 200 ft for 600 yards to the lookout, at 320 ft.
   4. Cross the stile and continue south for 1¼ miles.
   5. Turn left and descend for ¾ mile to the cove, at 10 ft.
@@ -31,7 +31,7 @@ const smugglers = """
 const bluebell = """
   The Chairman’s Bluebell Ramble
 
-  This 5 km walk starts at the Fox and Hounds, at 85 m. Set off east across the green for 600 m. Turn right and climb for 700 m to the beech wood, at 40 m. You have now walked 2 km.
+  This 5 km walk starts at the Fox and Hounds, at 85 m. Set off east across the flat green for 600 m. Turn right and climb for 700 m to the beech wood, at 40 m. You have now walked 2 km.
 
   Potter about until you find Gerald’s favourite oak. Turn left and walk 400 m. Head west for 1.1 km, climbing to the folly at 110 m.
 

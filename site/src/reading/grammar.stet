@@ -93,7 +93,7 @@ fn Draft.add(edit self, phrase: Phrase) {
     :leg_before => @add_leg_before(length_in(phrase))
     :bare_length => @add_bare_length(length_in(phrase))
     :slope(slope) | :sloping(slope) => @add_slope(slope, phrase)
-    :level => @move.is_level = true
+    :level | :on_level | :levels_out => @add_level(phrase.meaning)
     :height if @previous == :from => @add_start_height(length_in(phrase))
     :from_height => @add_start_height(length_in(phrase))
     :height | :to_height => @add_height(length_in(phrase))
@@ -109,6 +109,7 @@ fn Draft.add(edit self, phrase: Phrase) {
     :puzzle(doubt) => fail doubt
   }
 
+  if phrase.names_way { @move.names_way = true }
   @previous = phrase.meaning
 }
 
@@ -169,6 +170,7 @@ fn Draft.add_retrace(edit self, words: Span) {
 
 fn Draft.add_crossing(edit self, phrase: Phrase) {
   @move.passes_landmark = true
+  if @previous == :level { @move.is_level = false }  // It's only a level crossing.
   if phrase.meaning == :cross or not @has_arrived() { @aim = phrase.words }
 }
 
@@ -252,6 +254,7 @@ fn Draft.add_leg(edit self, length: Said<Length>) {
 }
 
 fn Draft.add_leg_before(edit self, length: Said<Length>) {
+  if @previous == :levels_out { @move.is_level = false }
   if @move.is_steered() and not @has_left() {
     @moves.push(Move { distance: length })
   } else {
@@ -288,6 +291,19 @@ fn Draft.add_slope(edit self, slope: Slope, phrase: Phrase) {
 
   @move.change = Change { slope: Said { value: slope, words: phrase.words }, amount }
   @has_late_slope = is_order(phrase) and @move.distance is not none
+  @move.is_slope_late = is_late and @move.distance is not none
+}
+
+// Nothing is said of the way there in "to the flat summit" or "for 1 km, where it levels out".
+fn Draft.add_level(edit self, meaning: Meaning) {
+  @move.ends_slope = true
+  is_of_way = match meaning {
+    :level => @previous is not (:to_place | :at | :landmark | :scenery)
+    :levels_out => not @has_arrived()
+    else => true
+  }
+
+  if is_of_way { @move.is_level = true }
 }
 
 fn Draft.add_start_height(edit self, height: Said<Length>) {

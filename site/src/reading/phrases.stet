@@ -6,8 +6,16 @@ import ./tokens { Token, is_amid, span_of }
 import ./vocabulary { Meaning, commands, rules, telling_words }
 
 // A phrase takes up its sentence's tokens from `at` to `end()`. It `is_command` if it begins with
-// a plain verb, such as "climb", but not "climbs" or "a steep climb".
-pub data Phrase { meaning: Meaning, words: Span, slots: Match, at: Int, is_command: Bool }
+// a plain verb, such as "climb", but not "climbs" or "a steep climb". It `names_way` if the words
+// after it say what's to be walked along or through.
+pub data Phrase {
+  meaning: Meaning,
+  words: Span,
+  slots: Match,
+  at: Int,
+  is_command: Bool,
+  names_way: Bool,
+}
 
 pub fn Phrase.end(self) -> Int { @at + @slots.size }
 
@@ -42,6 +50,7 @@ fn longest_phrase(tokens: [Token], at: Int) -> Phrase? {
         slots,
         at,
         is_command: is_command(tokens, at),
+        names_way: names_way(rule.meaning, rest[0], rest[slots.size..]),
       }
     }
   }
@@ -67,6 +76,16 @@ fn is_command(tokens: [Token], at: Int) -> Bool {
   last.kind == :mark
     or last.is_among("and then to you now")
     or Unit.all.any(unit => last.is_among(unit.spellings))
+}
+
+fn names_way(meaning: Meaning, verb: Token, after: [Token]) -> Bool {
+  next = after.first_where(token => token.text != ",")
+  match meaning {
+    :travel if verb.text.starts_with("follow") => true
+    :travel | :head | :keep | :bare_point | :straight | :slope(_) | :sloping(_) =>
+      next?.is_among("along alongside beside through across over past") == true
+    else => false
+  }
 }
 
 pub fn is_name(tokens: [Token], at: Int) -> Bool {

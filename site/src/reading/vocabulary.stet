@@ -23,7 +23,9 @@ pub type Meaning =
   | bare_length     // "200 m", which is a leg only after a verb
   | slope(Slope)    // "climb"
   | sloping(Slope)  // "climbing", or "uphill"
-  | level
+  | level           // "level", which may be said of the way or of a place
+  | on_level        // "on level ground" is said of the way.
+  | levels_out      // "levels out" is said of what lies ahead.
   | height
   | from_height
   | to_height
@@ -189,7 +191,9 @@ const heights = [
   means(:sloping(:down), [descending, "climbing {downward}", "HEIGHT of descent"]),
   means(:sloping(:down), by_amount("descending|dropping|losing {downward}?")),
   means(:sloping(:down), by_amount("climbing {downward}")),
-  means(:level, ["levels|flattens out|off", "level|flat"]),
+  means(:level, ["level|flat"]),
+  means(:on_level, ["on|along|across|over a|the? level|flat !crossing"]),
+  means(:levels_out, ["levels|flattens out|off"]),
   means(:to_height, [
     "to|reaching|reach HEIGHT",
     "to a|an height|altitude|elevation of HEIGHT",

@@ -49,18 +49,23 @@ pub fn heading_note(clash: HeadingClash, text: Str) -> Note {
 }
 
 // The note is on the height that's faulted and its slope, and cites the height and the slopes
-// before.
+// before. Across ground that isn't told it's a doubt, which is on the height alone and cites that
+// stretch.
 pub spec fn points_at_height(note: Note, clash: HeightClash) -> Bool {
   opaque
 
-  note.kind == :height
-    and note.words == clash.stated.words
+  note.words == clash.stated.words
     and note.earlier == clash.before.base.words
-    and note.suspects.has(clash.change.slope.words)
-    and (every words in note.suspects { is_part_of(words, clash.change) })
-    and (every words in note.evidence {
-      any change in clash.before.changes { is_part_of(words, change) }
-    })
+    and if clash.before.untold is some(stretch) {
+      note.kind == :doubt and note.suspects.is_empty() and note.evidence.has(stretch)
+    } else {
+      note.kind == :height
+        and note.suspects.has(clash.change.slope.words)
+        and (every words in note.suspects { is_part_of(words, clash.change) })
+        and (every words in note.evidence {
+          any change in clash.before.changes { is_part_of(words, change) }
+        })
+    }
 }
 
 spec fn is_part_of(words: Span, change: Change) -> Bool {
@@ -71,6 +76,7 @@ pub fn height_note(clash: HeightClash, text: Str) -> Note {
   claim points_at_height(result, clash)
   claim every places: Places { not clash.lies_in(places) or result.lies_in(places) }
 
+  if clash.before.untold is some(stretch) { return untold_note(clash, stretch, text) }
   wording = match clash.fault {
     :wrong_way => wrong_way(clash, text)
     :miscounted => miscounted(clash, text)
@@ -79,6 +85,20 @@ pub fn height_note(clash: HeightClash, text: Str) -> Note {
   var note = Note.between(:height, wording, clash.before.base.words, clash.stated.words)
   note.suspects = clash.change.places()
   note.evidence = clash.before.changes.flat_map(change => change.places())
+  note
+}
+
+fn untold_note(clash: HeightClash, stretch: Span, text: Str) -> Note {
+  (base, stated, slope) = (clash.before.base.words, clash.stated.words, clash.change.slope)
+  wording = Wording {
+    title: "I can’t account for this height",
+    reason: "This {slope.value.noun} doesn’t take me from {quoted(base, text)} to {quoted(stated, text)}. "
+      + "But {quoted(stretch, text)} has no slope, so the ground between may rise or fall.",
+    advice: "Does that stretch climb, descend or stay level? If you say which, I can check.",
+  }
+
+  var note = Note.between(:doubt, wording, base, stated)
+  note.evidence = [stretch, slope.words]
   note
 }
 

@@ -271,10 +271,11 @@ fn sentence_for(step: Step) -> Text {
   }
 }
 
+// `height` is the last one given, until a stretch with no slope may have changed it.
 data Model { degrees: Int? = none, height: u8? = none }
 
 // Takes the step, and returns whether it's a contradiction.
-fn Model.objects_to(edit self, step: Step) -> Bool {
+fn Model.objects_to(edit self, step: Step, next: Step?) -> Bool {
   if step is :turn(side) | :turn_and_go(side, _) {
     @degrees = @degrees.map(degrees => (degrees + (if side == :left { 270 } else { 90 })) % 360)
   }
@@ -294,13 +295,19 @@ fn Model.objects_to(edit self, step: Step) -> Bool {
     :turn(_) => {}
   }
 
+  // "Turn left and go east" covers no ground of its own if a slope comes next.
+  is_sloped = next is some(:climb_to(_) | :descend_to(_))
+  if step is :head(_) | :turn(_) | :wind or (step is :turn_and_go(_, _) and not is_sloped) {
+    @height = none
+  }
+
   is_wrong
 }
 
 test "the same sentences are faulted as by a plain model" (steps: List<Step>) {
   var model = Model {}, expected = List<Int>()
   for at, step in steps {
-    if model.objects_to(step) { expected.push(at) }
+    if model.objects_to(step, steps.get(at + 1)) { expected.push(at) }
   }
 
   report = check(steps.map(sentence_for).join(" "))

@@ -150,6 +150,8 @@ data Route {
   last_heading: Text,
   last_height: Text,
   is_height_told: Bool = true,
+  // Whether every stretch since `last_height` has a slope, or is called level.
+  is_ground_told: Bool = true,
   climbed: Int = 0,
   stretches: List<Stretch> = [],
 }
@@ -173,10 +175,12 @@ fn Route.tell_height(edit self) {
   @text.add("Walk 100 m to the pond at {@height / metre} m. ")
   (@last_height, @is_height_told) = (@cite("{@height / metre} m"), true)
   @go(100 * metre)
+  @is_ground_told = true
 }
 
 // Takes the step, and returns the directions for it.
 fn Route.take_step(edit self, step: Step) -> Text {
+  if step is not (:hill(_) | :rest(_) | :stile) { @is_ground_told = false }
   match step {
     :walk(far) | :walk_past_two(_, _, far) | :keep_heading(far) => @go(far.length())
     :walk_past(_, before, beyond) => @go((before.count + beyond) * before.measure.length)
@@ -228,6 +232,7 @@ fn Route.take_hill(edit self, hill: Hill) -> Text {
   @height += way.sign * rise * unit.length
   if hill.told != :amount {
     (@height, @is_height_told) = (@height - @height % unit.length, true)
+    @is_ground_told = true
   }
 
   @climbed += max(0, @height - began)
@@ -244,7 +249,7 @@ fn Route.take_hill(edit self, hill: Hill) -> Text {
 
 fn Route.new(start: Sixteenths) -> Route {
   var route = Route {
-    text: "Start at 400 m. Head {compass[start]} for 1 km. ",
+    text: "Start at 400 m. Head {compass[start]} for 1 km on level ground. ",
     degrees: F64(start) * 22.5,
     height: 400 * metre,
     last_heading: "Head {compass[start]}@16",
@@ -402,7 +407,12 @@ test "a slope that ends on the wrong side gets one note, on its words and the la
   end = route.height / metre - way.sign * (error + 1)
   route.text.add("From the café, {way.verb} for 1 km to {end} m. ")
   route.height = end * metre
-  note = "height: {route.last_height}, {route.cite(way.verb)}, {route.cite("{end} m")}"
+  note = if route.is_ground_told {
+    "height: {route.last_height}, {route.cite(way.verb)}, {route.cite("{end} m")}"
+  } else {
+    "doubt: {route.last_height}, {route.cite("{end} m")}"
+  }
+
   route.add(after)
   expect citations(route.text) == [note]
 }
@@ -413,11 +423,16 @@ test "a climb in feet may miss a height in metres by 10 m, and no more" (
   var route = route_of(0, steps)
   route.tell_height()
   top = route.height + 500 * foot
+  title = if route.is_ground_told {
+    "This climb doesn’t add up"
+  } else {
+    "I can’t account for this height"
+  }
+
   for error in [-11, -10, -9, 10, 11] {
     end = top / metre + error
     titles = check("{route.text}Climb 500 ft to {end} m.").notes.map(note => note.wording.title)
-    expect titles.join("|")
-      == if (end * metre - top).abs() > 10 * metre { "This climb doesn’t add up" } else { "" }
+    expect titles.join("|") == if (end * metre - top).abs() > 10 * metre { title } else { "" }
   }
 }
 

@@ -27,11 +27,14 @@ pub spec fn Change.lies_in(self, places: Places) -> Bool {
   places.hold(@slope.words) and if @amount is some(amount) { places.hold(amount.words) }
 }
 
-// The last height that was given, and every climb and descent since.
-pub data Reckoning { base: Said<Length>, changes: List<Change> = [] }
+// The last height that was given, and every climb and descent since. `untold` is the first stretch
+// since then that had no slope and wasn't called level.
+pub data Reckoning { base: Said<Length>, changes: List<Change> = [], untold: Span? = none }
 
 spec fn Reckoning.lies_in(self, places: Places) -> Bool {
-  places.hold(@base.words) and every change in @changes { change.lies_in(places) }
+  places.hold(@base.words)
+    and (every change in @changes { change.lies_in(places) })
+    and (if @untold is some(words) { places.hold(words) })
 }
 
 // This leaves out the changes that had no amount.
@@ -64,12 +67,15 @@ pub type Fault = wrong_way | miscounted
 // `before` is how things stood when `change` began.
 pub data HeightClash { fault: Fault, before: Reckoning, change: Change, stated: Said<Length> }
 
+// Any other clash is only a doubt, since the ground that isn't told may make up the difference.
+pub fn HeightClash.is_certain(self) -> Bool { @before.untold is none }
+
 pub spec fn HeightClash.lies_in(self, places: Places) -> Bool {
   @before.lies_in(places) and @change.lies_in(places) and places.hold(@stated.words)
 }
 
 pub fn Reckoning.after(self, change: Change) -> Reckoning {
-  Reckoning { base: @base, changes: @changes + [change] }
+  Reckoning { ..self, changes: @changes + [change] }
 }
 
 fn find_fault(before: Reckoning, change: Change, stated: Length) -> Fault? {
@@ -131,6 +137,11 @@ pub spec fn Altimeter.rests_on(self, base: Said<Length>?, slopes: [Change]) -> B
     and (if @slope is some(change) { slopes.has(change) })
 }
 
+// The height that it reckons from, if all the ground since then was told.
+pub spec fn Altimeter.sure_base(self) -> Said<Length>? {
+  if @reckoning?.untold is none { @reckoning?.base } else { none }
+}
+
 pub spec fn Altimeter.lies_in(self, places: Places) -> Bool {
   (if @reckoning is some(known) { known.lies_in(places) })
     and (if @slope is some(change) { change.lies_in(places) })
@@ -151,6 +162,10 @@ pub fn Altimeter.begin_slope(edit self, change: Change) {
 pub fn Altimeter.end_slope(edit self) {
   change = @slope.take() else return
   if edit @reckoning is some(reckoning) { reckoning.changes.push(change) }
+}
+
+pub fn Altimeter.cross_untold(edit self, stretch: Span) {
+  if edit @reckoning is some(reckoning) { reckoning.untold = reckoning.untold else stretch }
 }
 
 // Takes a height. It's believed even if it clashes, so one slip doesn't spoil the rest.

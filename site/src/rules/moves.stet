@@ -14,9 +14,12 @@ pub data Move {
   winding: Span? = none,
   is_after_winding: Bool = false,  // As in "go east after the bend", the winding comes first.
   travel: Span? = none,
+  names_way: Bool = false,  // As "follow the lane" and "head north through the wood" do.
   distance: Said<Length>? = none,
   change: Change? = none,
-  is_level: Bool = false,
+  is_slope_late: Bool = false,  // As in "walk 1 km and descend", the distance comes first.
+  ends_slope: Bool = false,
+  is_level: Bool = false,  // The way itself is called level, and not just a place on it.
   is_retracing: Bool = false,
   has_destination: Bool = false,
   passes_landmark: Bool = false,
@@ -28,6 +31,13 @@ pub fn Move.goes_on(self) -> Bool {
 }
 
 pub fn Move.is_steered(self) -> Bool { @turn is not none or @heading is not none }
+
+// The words that cover ground, even if a later move measures it. "Head north" alone covers none.
+pub fn Move.going(self) -> Span? {
+  if @heading is none or @names_way { @travel else @winding } else { @winding }
+}
+
+pub fn Move.tells_ground(self) -> Bool { @is_level or (@change is not none and not @is_slope_late) }
 
 // Retraced steps go back over the slopes that were walked, but don't say over how many.
 pub fn Move.hides_slopes(self) -> Bool { @is_retracing and @change is none }

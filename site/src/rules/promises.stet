@@ -131,6 +131,44 @@ pub spec fn heights_in(cues: [Cue]) -> [Said<Length>?] {
   before + if_stated(move.start_height) + unknown + if_stated(move.height)
 }
 
+// The same heights, with a none also for each stretch of which the sheet doesn't say what the
+// ground does.
+pub spec fn sure_heights_in(cues: [Cue]) -> [Said<Length>?] {
+  last = cues.last() else return []
+  before = cues[..cues.size - 1]
+  :move(move) = last else return sure_heights_in(before) + [none]
+  is_untold =
+    (move.is_retracing and move.change is none) or (is_stretch(move) and not is_told(before, move))
+  unknown: [Said<Length>?] = if is_untold { [none] } else { [] }
+  sure_heights_in(before) + if_stated(move.start_height) + unknown + if_stated(move.height)
+}
+
+// A stretch with a distance or a destination can't be described by a later move.
+pub spec fn is_whole_leg(move: Move) -> Bool {
+  move.distance is not none or (move.travel is not none and move.has_destination)
+}
+
+spec fn is_stretch(move: Move) -> Bool {
+  is_whole_leg(move)
+    or move.winding is not none
+    or (move.travel is not none and (move.heading is none or move.names_way))
+}
+
+spec fn is_told(before: [Cue], move: Move) -> Bool {
+  move.is_level
+    or (move.change is not none and not move.is_slope_late)
+    or (move.start_height is none and is_told_ahead(before))
+}
+
+// Whether these cues may end with a slope or a "level" whose leg is still to come.
+pub spec fn is_told_ahead(cues: [Cue]) -> Bool {
+  some(:move(move)) = cues.last() else return false
+  if move.height is not none or is_whole_leg(move) { return false }
+  move.is_level
+    or (move.change is not none and not move.is_slope_late)
+    or (move.start_height is none and is_told_ahead(cues[..cues.size - 1]))
+}
+
 pub spec fn if_stated(height: Said<Length>?) -> [Said<Length>?] {
   if height is none { [] } else { [height] }
 }
@@ -139,11 +177,15 @@ pub spec fn slopes_in(cues: [Cue]) -> [Change] {
   cues.filter_map(cue => if cue is :move(move) { move.change } else { none })
 }
 
+pub spec fn joins_neighbours(clash: HeightClash, heights: [Said<Length>?]) -> Bool {
+  any at in 1..heights.size {
+    heights[at - 1] == clash.before.base and heights[at] == clash.stated
+  }
+}
+
 // A clash of heights is between two that are stated one after the other, by the sheet's own slopes.
 pub spec fn is_founded(clash: HeightClash, heights: [Said<Length>?], slopes: [Change]) -> Bool {
-  (any at in 1..heights.size {
-    heights[at - 1] == clash.before.base and heights[at] == clash.stated
-  })
+  joins_neighbours(clash, heights)
     and slopes.has(clash.change)
     and (every change in clash.before.changes { slopes.has(change) })
 }

@@ -167,7 +167,7 @@ fn check_length(total: Total, stops: [Stop], walked: [Leg]) -> LengthCheck {
 pub data AscentClash { advertised: Said<Length>, climbed: Int, figures: List<Said<Length>> }
 
 // Directions leave out small rises, so an advertised ascent can only be shown to be too small. It
-// isn't judged while the heights disagree among themselves.
+// isn't judged while the heights contradict each other.
 pub fn check_ascents(walk: Walk) -> List<AscentClash> {
   claim every clash in result {
     walk.totals().has(Total { sum: :ascent, figure: clash.advertised })
@@ -181,7 +181,7 @@ pub fn check_ascents(walk: Walk) -> List<AscentClash> {
     }
   }
 
-  if not walk.walker.height_clashes.is_empty() { return [] }
+  if walk.walker.height_clashes.any(clash => clash.is_certain()) { return [] }
   (climbed, figures) = least_ascent(walk)
   totals = walk.totals().filter(
     total => total.sum == :ascent and climbed > total.figure.value.ticks * 11 / 10 + 10 * metre

@@ -62,6 +62,10 @@ test "an ascent is faulted only for being less than the climbs" {
   expect understated("Ascent: 200 m. {climbs} Descend to 900 m.").is_empty()
 }
 
+test "a doubt about a height doesn't excuse the ascent" {
+  expect understated("Ascent: 50 m. Start at 100 m. Walk 1 km. Descend to 300 m.") == [200]
+}
+
 test "a summit counts toward the ascent, though another height comes before the next leg" {
   text = "Ascent: 100 m. Start at 100 m. Climb to the summit (500 m). Reach the inn at 120 m."
   expect understated(text) == [400]

@@ -3,8 +3,8 @@ import ./bearings { angle_after }
 import ./compass { Point, angle_of_point }
 import ./moves { Move, Sentence, Total }
 import ./promises {
-  Cue, Past, cues_in, cues_of, distances_in, heading_after, heights_in, is_founded, losses_in,
-  slopes_in, turns_after, wrong_turns,
+  Cue, Past, cues_in, cues_of, distances_in, heading_after, heights_in, is_founded,
+  joins_neighbours, losses_in, slopes_in, sure_heights_in, turns_after, wrong_turns,
 }
 import ./span { Places, Said, Span }
 import ./walker { Leg, Loss, Walker, as_wrong_turn, distances_along }
@@ -29,6 +29,11 @@ pub fn follow(sentences: [Sentence]) -> Walk {
 
   claim every clash in result.walker.height_clashes {
     is_founded(clash, heights_in(cues_of(sentences)), slopes_in(cues_of(sentences)))
+  }
+
+  // Two heights contradict each other only if the ground is told on every stretch between them.
+  claim every clash in result.walker.height_clashes {
+    not clash.is_certain() or joins_neighbours(clash, sure_heights_in(cues_of(sentences)))
   }
 
   // Each distance that was read is walked just once, on a leg that has its words.

@@ -3,12 +3,14 @@ import ./lengths { metre }
 
 fn walked(text: Str) -> Walker { follow(read_sheet(text)).walker }
 
-// The words that are blamed for each clash.
+// The words that are blamed for each clash, with a "?" if it's only a doubt.
 fn blamed(text: Str) -> Text {
   walker = walked(text)
-  places = walker.heading_clashes.map(clash => clash.stated.words)
-    + walker.height_clashes.map(clash => clash.stated.words)
-  places.map(place => "{place.quote(text)}").join("|")
+  places = walker.heading_clashes.map(clash => "{clash.stated.words.quote(text)}")
+    + walker.height_clashes.map(
+      clash => "{clash.stated.words.quote(text)}{if clash.is_certain() { "" } else { "?" }}"
+    )
+  places.join("|")
 }
 
 test "a heading is judged against the turn that it describes" {
@@ -109,9 +111,9 @@ test "to climb down is to descend" {
 
 test "a slope with a distance of its own isn't spent on the leg before it" {
   (rest, words) = each(
-    ("Walk for 500 m and descend for 300 m to the barn at 250 m.", "250 m"),
+    ("Walk for 500 m and descend for 300 m to the barn at 250 m.", "250 m?"),
     ("Walk downhill for 500 m and descend to the barn at 250 m.", "250 m"),
-    ("Walk for 500 m and climb 20 m for 300 m to the barn at 250 m.", "250 m"),
+    ("Walk for 500 m and climb 20 m for 300 m to the barn at 250 m.", "250 m?"),
     ("Walk for 500 m, descending, and after 300 m reach the barn at 250 m.", ""),
     ("Descend for 500 m and after 300 m reach the barn at 250 m.", ""),
   )

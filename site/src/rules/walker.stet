@@ -6,7 +6,8 @@ import ./lengths { Length }
 import ./moves { Doubt, Move }
 import ./promises {
   Cue, Past, WrongTurn, distances_in, heading_after, heights_in, if_stated, is_at_turn, is_founded,
-  losses_in, slopes_in, turns_after, wrong_turns,
+  is_told_ahead, is_whole_leg, joins_neighbours, losses_in, slopes_in, sure_heights_in, turns_after,
+  wrong_turns,
 }
 import ./span { Places, Said, Span }
 
@@ -35,6 +36,8 @@ pub type Walker {
   pub readonly height_clashes: List<HeightClash> = [],
   pub readonly losses: List<Said<Loss>> = [],
   has_walked_slope: Bool = false,
+  // Whether a slope or a "level" is waiting for the leg that it describes.
+  is_ground_told: Bool = false,
   swing: Int = 0,
 }
 
@@ -49,6 +52,7 @@ pub fn Walker.is_lost(self) -> Bool { @bearings.course is none }
 pub spec fn Walker.has_followed(self, past: Past) -> Bool {
   @has_steered_by(past.cues)
     and @has_climbed_by(hills_in(past.cues))
+    and @has_crossed(ground_in(past.cues))
     and distances_along(@legs) == distances_in(past.cues)
 }
 
@@ -72,6 +76,21 @@ spec fn hills_in(cues: [Cue]) -> Hills {
 spec fn Walker.has_climbed_by(self, hills: Hills) -> Bool {
   @altimeter.rests_on(hills.heights.last() else none, hills.slopes)
     and every clash in @height_clashes { is_founded(clash, hills.heights, hills.slopes) }
+}
+
+// What a sheet has said so far of the ground between its heights.
+spec data Ground { heights: [Said<Length>?], is_told_ahead: Bool }
+
+spec fn ground_in(cues: [Cue]) -> Ground {
+  Ground { heights: sure_heights_in(cues), is_told_ahead: is_told_ahead(cues) }
+}
+
+spec fn Walker.has_crossed(self, ground: Ground) -> Bool {
+  (@altimeter.sure_base() is none or @altimeter.sure_base() == (ground.heights.last() else none))
+    and (not @is_ground_told or ground.is_told_ahead)
+    and every clash in @height_clashes {
+      not clash.is_certain() or joins_neighbours(clash, ground.heights)
+    }
 }
 
 // Whether all the words that the walker has kept are in these places.
@@ -103,12 +122,20 @@ pub fn Walker.give_up(edit self, doubt: Said<Doubt>) {
     }
   }
 
-  @altimeter = Altimeter()
+  claim every past: Past {
+    if (old self).has_crossed(ground_in(past.cues)) {
+      @has_crossed(ground_in(past.cues + [Cue.muddle(doubt)]))
+    }
+  }
+
+  (@altimeter, @is_ground_told) = (Altimeter(), false)
   @lose_bearings(:unclear(doubt.value), doubt.words)
 }
 
 // `leg` has the words that make this move a stretch of walking, if it is one.
 pub fn Walker.make(edit self, move: Move, leg: Span?) {
+  proved require leg is not none or not is_whole_leg(move)
+
   // A lost walker judges no turns, and only a heading ends that.
   claim if old @is_lost() { @heading_clashes == old @heading_clashes }
   claim if old @is_lost() and move.heading is none { @is_lost() }
@@ -140,6 +167,12 @@ pub fn Walker.make(edit self, move: Move, leg: Span?) {
   claim every past: Past {
     if (old self).has_climbed_by(hills_in(past.cues)) {
       @has_climbed_by(hills_in(past.cues + [Cue.move(move)]))
+    }
+  }
+
+  claim every past: Past {
+    if (old self).has_crossed(ground_in(past.cues)) {
+      @has_crossed(ground_in(past.cues + [Cue.move(move)]))
     }
   }
 
@@ -193,14 +226,20 @@ fn Walker.steer(edit self, move: Move) {
 fn Walker.cover_ground(edit self, move: Move, leg: Span?) {
   if move.start_height is some(height) { @arrive(height) }
   if move.hides_slopes() { @altimeter = Altimeter() }
-  if move.is_level { @altimeter.end_slope() }
+  if move.ends_slope { @altimeter.end_slope() }
   if move.change is some(change) {
     @altimeter.begin_slope(change)
     @has_walked_slope = false
   }
 
+  if move.tells_ground() { @is_ground_told = true }
+  if (leg else move.going()) is some(words) and not @is_ground_told {
+    @altimeter.cross_untold(words)
+  }
+
   if leg is some(words) {
-    // A slope lasts for one leg.
+    // A slope lasts for one leg, and so does level ground.
+    @is_ground_told = false
     if @has_walked_slope { @altimeter.end_slope() }
     @has_walked_slope = true
     @legs.push(Leg {
@@ -224,7 +263,14 @@ fn Walker.arrive(edit self, height: Said<Length>) {
     }
   }
 
+  claim every ground: Ground {
+    if (old self).has_crossed(ground) {
+      @has_crossed(Ground { heights: ground.heights + if_stated(height), is_told_ahead: false })
+    }
+  }
+
   if @altimeter.arrive(height) is some(clash) { @height_clashes.push(clash) }
+  @is_ground_told = false
   @note_height(is_stated: true)
 }
 

@@ -219,6 +219,15 @@ test "a doubt about a height costs no bearings" {
     == ["doubt: 100 m > 300 m", "turn: Head north > go east"]
 }
 
+test "steps that are retraced round a corner lose Pip, but not those along a straight line" {
+  expect findings(
+    "Head north for 1 km. Turn right and walk 1 km. Retrace your steps for 2 km. Turn left and go east."
+  ) == ["doubt:  > Retrace your steps"]
+  expect findings(
+    "Head north for 1 km. Turn around. Retrace your steps for 1 km. Turn left and go west."
+  ) == ["turn: Head north > go west"]
+}
+
 test "a note can be selected though it begins where another ends" {
   report = check("Dawdle.Potter.")
   expect [0, 6, 7, 14].map(caret => report.note_at(caret) else -1) == [0, 0, 1, 1]

@@ -1,5 +1,5 @@
 // Draws a route, writes true directions for it, and compares Pip's walk with the route itself.
-import ./note { Kind }
+import ./note { Kind, Note }
 import ./report { check }
 
 table Swing   | degrees: F64 | words: Str         | longer: Str {
@@ -152,12 +152,17 @@ data Route {
   is_height_told: Bool = true,
   // Whether every stretch since `last_height` has a slope, or is called level.
   is_ground_told: Bool = true,
+  has_turned: Bool = false,
+  // Whether the last steps were retraced round a corner, and the doubts that such steps earn.
+  is_lost: Bool = false,
+  doubts: List<Text> = [],
   climbed: Int = 0,
   stretches: List<Stretch> = [],
 }
 
 fn Route.go(edit self, length: Int?, turn: F64 = 0.0) {
   @degrees = (@degrees + turn).floor_mod(360.0)
+  @has_turned = @has_turned or turn != 0.0
   height = if @is_height_told { some(@height) } else { none }
   @stretches.push(Stretch { degrees: @degrees, length, height })
 }
@@ -166,6 +171,7 @@ fn Route.go(edit self, length: Int?, turn: F64 = 0.0) {
 fn Route.go_back(edit self, length: Int?) {
   @climbed += max(0, 400 * metre - @height)
   (@height, @is_height_told) = (400 * metre, false)
+  @is_lost = @has_turned
   @go(length, turn: 180.0)
 }
 
@@ -272,6 +278,13 @@ fn Route.add(edit self, steps: [(Step, Link)]) {
       else => {}
     }
 
+    if replace(edit @is_lost, false) {
+      @doubts.push("doubt: {@cite("retrace your steps")}")
+      @text.add(". Now face {name_of(@degrees)}. ")
+      @last_heading = @cite("face {name_of(@degrees)}")
+      continue
+    }
+
     // In "retrace your steps and walk 1 km", the second half may describe the first.
     @text.add(if step is :retrace(none, none) and link == :also { "; " } else { link.words })
   }
@@ -304,7 +317,37 @@ test "Pip walks every stretch of a route, and no others" (
   })
 
   expect walked == route.stretches
-  expect report.notes.is_empty()
+  expect report.notes.map(note => citation(note, route.text)) == route.doubts
+}
+
+test "retracing winds just when the walk before it wasn't one straight line" {
+  (out, is_straight) = each(
+    ("Head north for 1 km. Go straight on to the inn. Continue north for 2 km.", true),
+    ("Face east. Turn left and walk 1 km. Cross the stile. Head north for 2 km.", true),
+    ("Face east. Turn left. Go north for 1 km.", true),
+    ("Walk 1 km. Continue north for 2 km.", true),
+    ("Walk 1 km. Head north for 2 km.", false),
+    ("Head north-east for 1 km. Continue north for 2 km.", false),
+    ("Head east. Turn left and walk 1 km.", false),
+    ("Face south. Turn left. Turn left and walk 1 km.", false),
+    ("Head north for 1 km. Turn left for 20 m. Turn right for 1 km.", false),
+    ("Head south for 1 km. Turn around and walk 500 m.", false),
+    ("Head south for 1 km. Retrace your steps for 500 m.", false),
+    ("Head north for 1 km. The path winds. Head north for 2 km.", false),
+    ("Head north for 1 km. Note: the path winds. Head north for 2 km.", false),
+    ("Head north for 1 km. Join the lane. Head north for 2 km.", false),
+    ("Dawdle a bit. Head north for 2 km.", false),
+  )
+  back = each("Retrace", "Turn around and retrace", "Turn around. Retrace")
+  text = "{out} {back} your steps for 1 km. Turn left and go west."
+  last = check(text).notes.last()?.words.quote(text).lower_ascii()
+  expect last == if is_straight { "go west" } else { "retrace your steps" }
+}
+
+// The first test above checks the doubts on retraced steps, and the rest are about other notes.
+fn notes_on(text: Str) -> List<Note> {
+  check(text).notes
+    .filter(note => note.kind != :doubt or note.words.quote(text) != "retrace your steps")
 }
 
 test "a long line may wrap before a name, whatever leads to it" {
@@ -335,7 +378,7 @@ test "a long line may wrap before a name, whatever leads to it" {
 fn Route.advertised_at(self, scale: F64, is_in_miles: Bool) -> List<Kind> {
   (unit, length) = if is_in_miles { ("miles", 5280 * foot) } else { ("km", 1000 * metre) }
   figure = scale * F64(@stretches.sum(stretch => stretch.length else 0)) / F64(length)
-  check("Distance: {figure.to_fixed(2)} {unit}. {@text}").notes.map(note => note.kind)
+  notes_on("Distance: {figure.to_fixed(2)} {unit}. {@text}").map(note => note.kind)
 }
 
 test "a shortfall is a contradiction just when every stretch has a distance" (
@@ -368,13 +411,13 @@ test "a landmark puzzles Pip just when it's beyond the end of its leg" (
     == if landmark.length() > leg.length() { "I couldn’t follow this sentence" } else { "" }
 }
 
-// Each note's kind, its earlier words and its highlighted ones, with the bytes at which they begin.
-fn citations(text: Str) -> List<Text> {
-  check(text).notes.map(note => {
-    places = [note.earlier].filter_map(words => words) + note.marks()
-    "{note.kind.name}: {places.map(words => "{words.quote(text)}@{words.start}").join(", ")}"
-  })
+// A note's kind, its earlier words and its highlighted ones, with the bytes at which they begin.
+fn citation(note: Note, text: Str) -> Text {
+  places = [note.earlier].filter_map(words => words) + note.marks()
+  "{note.kind.name}: {places.map(words => "{words.quote(text)}@{words.start}").join(", ")}"
 }
+
+fn citations(text: Str) -> List<Text> { notes_on(text).map(note => citation(note, text)) }
 
 test "a heading that's over 45° out gets one note, on its words and the last heading's" (
   before: List<(Step, Link)>,
@@ -431,7 +474,7 @@ test "a climb in feet may miss a height in metres by 10 m, and no more" (
 
   for error in [-11, -10, -9, 10, 11] {
     end = top / metre + error
-    titles = check("{route.text}Climb 500 ft to {end} m.").notes.map(note => note.wording.title)
+    titles = notes_on("{route.text}Climb 500 ft to {end} m.").map(note => note.wording.title)
     expect titles.join("|") == if (end * metre - top).abs() > 10 * metre { title } else { "" }
   }
 }
@@ -448,7 +491,7 @@ test "a route's true ascent is accepted, and half of what it tells isn't" (
 
   text = "{route.text}Climb 100 m."
   expect citations("Ascent: {climbed / foot} ft. {text}").is_empty()
-  expect check("Ascent: {told / foot / 2} ft. {text}").notes.map(note => note.wording.title)
+  expect notes_on("Ascent: {told / foot / 2} ft. {text}").map(note => note.wording.title)
     == ["There’s more climbing than advertised"]
 }
 

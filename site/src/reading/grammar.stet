@@ -7,13 +7,14 @@ import ../rules/moves { Doubt, Move, Sense, Total }
 import ../rules/span { Said, Span }
 import ./phrases { Phrase }
 import ./vocabulary { Meaning }
+import ./wake { Wake }
 
-// The walker `has_turned_back` if that's the last thing that the earlier sentences had it do.
-pub fn make_sense(phrases: [Phrase], sentence: Span, has_turned_back: Bool) -> Sense {
+// `wake` is what the earlier sentences left.
+pub fn make_sense(phrases: [Phrase], sentence: Span, wake: Wake) -> Sense {
   proved require every phrase in phrases { phrase.cites_only(words => sentence.covers(words)) }
   claim result.lies_in(sentence)
 
-  var draft = Draft { had_turned_back: has_turned_back }
+  var draft = Draft { wake }
   for phrase in phrases {
     invariant draft.lies_in(sentence)
 
@@ -43,9 +44,9 @@ fn find_empty_clause(phrases: [Phrase], sentence: Span) -> Span? {
   none
 }
 
-// `move` is the one that's still being filled in.
+// `move` is the one that's still being filled in, and `wake` is what all those before it left.
 data Draft {
-  had_turned_back: Bool,
+  wake: Wake,
   moves: List<Move> = [],
   totals: List<Total> = [],
   move: Move = Move {},
@@ -55,6 +56,8 @@ data Draft {
   aim: Span? = none,
   // The words that make `move` a stretch of walking, even if it has no verb of travel.
   stretch: Span? = none,
+  // The words by which `move` retraces its steps.
+  retracing: Span? = none,
   // Whether `move` leads to a place, and not just "to" another verb.
   has_place: Bool = false,
   // Whether `move` had its distance before it was told to climb or descend.
@@ -66,6 +69,7 @@ spec fn Draft.lies_in(self, place: Span) -> Bool {
     and @move.cites_only(words => place.covers(words))
     and (if @aim is some(words) { place.covers(words) })
     and (if @stretch is some(words) { place.covers(words) })
+    and (if @retracing is some(words) { place.covers(words) })
 }
 
 fn Draft.add(edit self, phrase: Phrase) {
@@ -135,8 +139,17 @@ fn Draft.close(edit self) {
     @move.has_destination = true
   }
 
+  if @retracing.take() is some(words) and @wake.winds_back(@move) {
+    @move.winding = @move.winding else words
+  }
+
   (@has_place, @has_late_slope) = (false, false)
-  if @move != (Move {}) { @moves.push(replace(edit @move, Move {})) }
+  if @move != (Move {}) { @push(replace(edit @move, Move {})) }
+}
+
+fn Draft.push(edit self, take move: Move) {
+  @wake.add(move)
+  @moves.push(move)
 }
 
 fn Draft.has_arrived(self) -> Bool {
@@ -161,9 +174,10 @@ fn Draft.add_turn(edit self, turn: Turn, words: Span) {
 
 // "Turn around and retrace your steps" is one turn, though it's said twice.
 fn Draft.add_retrace(edit self, words: Span) {
-  last = if @move == (Move {}) { @moves.last() } else { some(@move) }
-  if not (last?.only_turns_back() else @had_turned_back) { @add_turn(:around, words) }
+  has_turned_back = if @move == (Move {}) { @wake.has_turned_back } else { @move.only_turns_back() }
+  if not has_turned_back { @add_turn(:around, words) }
   @move.is_retracing = true
+  @retracing = words
   @aim = words
   @stretch = words
 }
@@ -191,7 +205,7 @@ fn Draft.add_duration(edit self, words: Span) {
   if @previous != :after {
     if @previous != :halt { @add_place() }
   } else if @move.is_steered() and not @has_left() and not @has_place {
-    @moves.push(Move { travel: words, has_destination: true })
+    @push(Move { travel: words, has_destination: true })
   } else {
     if @has_place { @close() }
     @add_travel(words)
@@ -256,7 +270,7 @@ fn Draft.add_leg(edit self, length: Said<Length>) {
 fn Draft.add_leg_before(edit self, length: Said<Length>) {
   if @previous == :levels_out { @move.is_level = false }
   if @move.is_steered() and not @has_left() {
-    @moves.push(Move { distance: length })
+    @push(Move { distance: length })
   } else {
     @add_leg(length)
   }

@@ -6,6 +6,7 @@ import ./measures { read_length }
 import ./phrases { Phrase, find_phrases, is_name }
 import ./sentences { split_sentences }
 import ./tokens { Token, are_in_order, span_of }
+import ./wake { Wake }
 
 // A sentence that begins with one of these and a colon isn't addressed to the walker.
 const remark_labels = "note notes nb tip map maps time grade terrain parking refreshments leader"
@@ -21,17 +22,17 @@ pub fn read_sheet(text: Str) -> List<Sentence> {
   }
 
   all = split_sentences(text)
-  var sentences = List<Sentence>(), has_turned_back = false
+  var sentences = List<Sentence>(), wake = Wake()
   for at, tokens in all {
-    sentence = read_sentence(tokens, has_turned_back, may_be_title: at == 0 and all.size > 1)
-    has_turned_back = sentence.moves().last()?.only_turns_back() else has_turned_back
+    sentence = read_sentence(tokens, wake, may_be_title: at == 0 and all.size > 1)
+    wake.follow(sentence.sense)
     sentences.push(sentence)
   }
 
   sentences
 }
 
-fn read_sentence(tokens: [Token], has_turned_back: Bool, may_be_title: Bool = false) -> Sentence {
+fn read_sentence(tokens: [Token], wake: Wake, may_be_title: Bool = false) -> Sentence {
   proved require not tokens.is_empty() and are_in_order(tokens)
   claim result.place.start == tokens[0].place.start
     and result.place.end == tokens[tokens.size - 1].place.end
@@ -51,10 +52,7 @@ fn read_sentence(tokens: [Token], has_turned_back: Bool, may_be_title: Bool = fa
     return Sentence { place, sense: :understood([], length_in_title(phrases)) }
   }
 
-  Sentence {
-    place,
-    sense: make_sense(without_landmark_distances(phrases, tokens), place, has_turned_back),
-  }
+  Sentence { place, sense: make_sense(without_landmark_distances(phrases, tokens), place, wake) }
 }
 
 // A path that's said to wind costs the walker its bearings, even in a remark.

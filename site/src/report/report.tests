@@ -102,8 +102,9 @@ test "a side after a path's destination may be the path's or the place's" {
 
 test "retraced steps are unmeasured until they're given a distance" {
   out = "Distance: 6 km. Head north for 1 km. Bear right and walk 2 km to the beacon."
-  expect titles("{out} Retrace your steps to the car park.") == ["I can’t account for 3 km"]
-  expect titles("{out} Retrace your steps for 3 km to the car park.").is_empty()
+  expect titles("{out} Retrace your steps to the car park.")
+    == ["I can’t account for 3 km", "I’ve lost my bearings"]
+  expect titles("{out} Retrace your steps for 3 km to the car park.") == ["I’ve lost my bearings"]
 }
 
 test "steps that are retraced from a summit don't stay at its height" {

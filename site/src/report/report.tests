@@ -1,4 +1,5 @@
 import ../reading/tokens { tokenize }
+import ../rules/lengths { metre }
 import ./highlights { highlight }
 
 fn only_note(text: Str) -> Note {
@@ -227,6 +228,14 @@ test "steps that are retraced round a corner lose Pip, but not those along a str
   expect findings(
     "Head north for 1 km. Turn around. Retrace your steps for 1 km. Turn left and go west."
   ) == ["turn: Head north > go west"]
+}
+
+fn metres_walked(text: Str) -> Int { measured(check(text).walk.walker.legs) / metre }
+
+test "a distance that's said again is walked once" {
+  text = "Distance: 3 km. Walk north for 2 km. After 2 km, turn left and walk 1 km."
+  expect titles(text).is_empty() and metres_walked(text) == 3000
+  expect titles(text.replace("After", "After another")) == ["The legs run 2 km over"]
 }
 
 test "a note can be selected though it begins where another ends" {

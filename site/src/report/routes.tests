@@ -399,6 +399,48 @@ test "legs in mixed units fit their true length, but not one that's a twentieth 
   expect route.advertised_at(0.95, is_in_miles) == [:length]
 }
 
+table Interlude | is_new_leg: Bool | words: Str {
+  stop          | false            | ". "
+  then          | false            | ", then "
+  place         | false            | " to the gate. "
+  sight         | false            | ". Enjoy the view. Note: there's a bench. "
+  stile         | false            | ". Cross the stile. "
+  turn          | true             | ". Turn right. "
+  heading       | true             | ". Head east. "
+  onward        | true             | ". Follow the river. "
+  slope         | true             | ". Climb steeply. "
+  unclear       | true             | ". Dawdle a bit. "
+}
+
+table Reminder | may_repeat: Bool | words: Str {
+  first        | true             | "after _, turn left"
+  last         | true             | "turn left after _"
+  within       | true             | "in _ turn left"
+  landmark     | true             | "reach the ford after _"
+  another      | false            | "after another _, turn left"
+  further      | false            | "after a further _, turn left"
+  further_on   | false            | "after _ further, turn left"
+  later        | false            | "_ later, turn left"
+  turned       | false            | "turn left and after _ turn right"
+  order        | false            | "walk for _"
+}
+
+test "a distance isn't walked again just when it only repeats the leg before it" (
+  leg: Far,
+  other: Far?,
+  interlude: Interlude,
+  reminder: Reminder,
+) {
+  again = other else leg
+  text = "Walk north{how_far(leg)}{interlude.words}"
+    + reminder.words.replace("_", again.measure.words(again.count))
+  is_repeat = again.length() == leg.length() and reminder.may_repeat and not interlude.is_new_leg
+  expect check("{text}.").walk.walker.legs
+      .filter_map(walked => walked.distance?.ticks)
+      .sum(ticks => Int(ticks))
+    == leg.length() + if is_repeat { 0 } else { again.length() }
+}
+
 test "a landmark puzzles Pip just when it's beyond the end of its leg" (
   sight: Sight,
   leg: Far,

@@ -93,6 +93,7 @@ fn Draft.add(edit self, phrase: Phrase) {
     :new_path => @add_new_path(phrase.words)
     :back => @move.new_path = phrase.words
     :travel => @add_travel(phrase.words)
+    :leg | :leg_before if @repeats_leg(phrase) => {}
     :leg => @add_leg(length_in(phrase))
     :leg_before => @add_leg_before(length_in(phrase))
     :bare_length => @add_bare_length(length_in(phrase))
@@ -161,6 +162,9 @@ fn Draft.has_left(self) -> Bool {
   @has_arrived() or @move.passes_landmark or @move.winding is not none
 }
 
+// In "turn left after 200 m", the stretch comes before the turn.
+fn Draft.waits_to_turn(self) -> Bool { @move.is_steered() and not @has_left() }
+
 // Whether the sentence has told the walker to go anywhere, and isn't just describing something.
 fn Draft.has_verb(self) -> Bool {
   @stretch is not none or (@moves + [@move]).any(move => move.goes_on() or move.is_steered())
@@ -204,7 +208,7 @@ fn Draft.add_place(edit self) {
 fn Draft.add_duration(edit self, words: Span) {
   if @previous != :after {
     if @previous != :halt { @add_place() }
-  } else if @move.is_steered() and not @has_left() and not @has_place {
+  } else if @waits_to_turn() and not @has_place {
     @push(Move { travel: words, has_destination: true })
   } else {
     if @has_place { @close() }
@@ -262,6 +266,14 @@ fn Draft.begin_leg(edit self) {
   @move.change = slope
 }
 
+// In "walk 2 km, and after 2 km turn left", the second distance is the first one said again.
+fn Draft.repeats_leg(self, phrase: Phrase) -> Bool {
+  is_earlier = phrase.meaning == :leg_before and @waits_to_turn()
+  has_begun = not is_earlier and (@move.goes_on() or @move.is_steered())
+  last = if has_begun { @move.distance?.value } else { @wake.last_leg }
+  phrase.may_repeat and last?.ticks == length_in(phrase).value.ticks
+}
+
 fn Draft.add_leg(edit self, length: Said<Length>) {
   if @move.distance is not none { @begin_leg() }
   @move.distance = length
@@ -269,7 +281,7 @@ fn Draft.add_leg(edit self, length: Said<Length>) {
 
 fn Draft.add_leg_before(edit self, length: Said<Length>) {
   if @previous == :levels_out { @move.is_level = false }
-  if @move.is_steered() and not @has_left() {
+  if @waits_to_turn() {
     @push(Move { distance: length })
   } else {
     @add_leg(length)

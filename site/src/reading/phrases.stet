@@ -7,7 +7,8 @@ import ./vocabulary { Meaning, commands, rules, telling_words }
 
 // A phrase takes up its sentence's tokens from `at` to `end()`. It `is_command` if it begins with
 // a plain verb, such as "climb", but not "climbs" or "a steep climb". It `names_way` if the words
-// after it say what's to be walked along or through.
+// after it say what's to be walked along or through. A distance `may_repeat` the last one if it's
+// "after 2 km", but not "after another 2 km".
 pub data Phrase {
   meaning: Meaning,
   words: Span,
@@ -15,6 +16,7 @@ pub data Phrase {
   at: Int,
   is_command: Bool,
   names_way: Bool,
+  may_repeat: Bool,
 }
 
 pub fn Phrase.end(self) -> Int { @at + @slots.size }
@@ -51,6 +53,7 @@ fn longest_phrase(tokens: [Token], at: Int) -> Phrase? {
         at,
         is_command: is_command(tokens, at),
         names_way: names_way(rule.meaning, rest[0], rest[slots.size..]),
+        may_repeat: may_repeat(rest.first_items(slots.size + 1)),
       }
     }
   }
@@ -86,6 +89,12 @@ fn names_way(meaning: Meaning, verb: Token, after: [Token]) -> Bool {
       next?.is_among("along alongside beside through across over past") == true
     else => false
   }
+}
+
+// The tokens run to the one after the phrase, as in "after 2 km more".
+fn may_repeat(tokens: [Token]) -> Bool {
+  tokens.first_items(2).any(token => token.is_among("after in"))
+    and not tokens.any(token => token.is_among("another further more"))
 }
 
 pub fn is_name(tokens: [Token], at: Int) -> Bool {

@@ -1,10 +1,13 @@
 // What the walk so far means for the words that come next.
 import ../rules/compass { Point }
+import ../rules/lengths { Length }
 import ../rules/moves { Move, Sense }
 
 pub type Wake {
   // Whether the last move was only an about-turn.
   pub readonly has_turned_back: Bool = false,
+  // The distance of the last leg, until the walker turns or sets off again.
+  pub readonly last_leg: Length? = none,
   // Whether the walk, up to any such about-turn, may be other than one straight line.
   is_bent: Bool = false,
   has_gone: Bool = false,
@@ -24,7 +27,7 @@ pub fn Wake.follow(edit self, sense: Sense) {
     :understood(moves, _) => {
       for move in moves { @add(move) }
     }
-    :unclear(_) => @is_bent = true
+    :unclear(_) => (@is_bent, @last_leg) = (true, none)
   }
 }
 
@@ -45,6 +48,7 @@ pub fn Wake.add(edit self, move: Move) {
   }
 
   @heading = move.heading?.value else @heading
+  if move.goes_on() or move.is_steered() { @last_leg = move.distance?.value }
   @has_gone = @has_gone or move.goes_on()
   @has_turned = @has_turned or points != 0
   @has_turned_back = move.only_turns_back()

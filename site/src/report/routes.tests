@@ -558,7 +558,7 @@ test "a true distance so far is accepted, though its last leg is written after i
   walked = route.stretches.sum(stretch => stretch.length else 0)
   figure = (F64(walked) / F64(1000 * metre)).to_fixed(2)
   route.text.add("Reach the gate, {figure} km from the start, ")
-  route.text.add("after {last.measure.words(last.count)}, then ")
+  route.text.add("after a further {last.measure.words(last.count)}, then ")
   route.add(after)
   expect citations(route.text).is_empty()
 }

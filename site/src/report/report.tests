@@ -238,6 +238,14 @@ test "a distance that's said again is walked once" {
   expect titles(text.replace("After", "After another")) == ["The legs run 2 km over"]
 }
 
+test "Pip can't follow a turn that may be said twice" {
+  text = "Head north. Turn left to take the track on your left. Continue west."
+  expect titles(text) == ["I couldn’t follow this sentence"]
+  expect pointed_at(text) == " > take the track on your left"
+  expect titles("Head north. Turn left, then take the track on your left. Continue south.")
+    .is_empty()
+}
+
 test "a note can be selected though it begins where another ends" {
   report = check("Dawdle.Potter.")
   expect [0, 6, 7, 14].map(caret => report.note_at(caret) else -1) == [0, 0, 1, 1]

@@ -1,5 +1,7 @@
 // Reads a whole route sheet.
-import ../rules/moves { Move, Sense, Sentence, Total }
+import ../rules/moves { Doubt, Move, Sense, Sentence, Total }
+import ../rules/span { Said }
+import ./echoes { find_echo }
 import ./grammar { make_sense }
 import ./landmarks { without_landmark_distances }
 import ./measures { read_length }
@@ -52,7 +54,12 @@ fn read_sentence(tokens: [Token], wake: Wake, may_be_title: Bool = false) -> Sen
     return Sentence { place, sense: :understood([], length_in_title(phrases)) }
   }
 
-  Sentence { place, sense: make_sense(without_landmark_distances(phrases, tokens), place, wake) }
+  sense = make_sense(without_landmark_distances(phrases, tokens), place, wake)
+  if sense is :understood(moves, _) and find_echo(moves, tokens) is some(words) {
+    return Sentence { place, sense: :unclear(Said { value: Doubt.echoed_turn, words }) }
+  }
+
+  Sentence { place, sense }
 }
 
 // A path that's said to wind costs the walker its bearings, even in a remark.

@@ -67,6 +67,8 @@ table Between | is_apart: Bool | words: Str {
   next_to     | false          | " next to the church and take the"
   stile       | false          | ", cross the stile and take the"
   set_off     | false          | " and set off west, taking the"
+  uphill      | false          | " uphill, taking the"
+  climbed     | true           | ", climb the hill and take the"
   then        | true           | ", then take the"
   second      | true           | " and take the second"
   fifth       | true           | " and take the fifth"

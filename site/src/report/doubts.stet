@@ -58,6 +58,10 @@ fn explain(loss: Loss, words: Str) -> (Text, Text) {
       "I can’t tell what {words} measures. I know “for 300 m” as a distance and “at 300 m” as a height.",
     )
     :unclear(:beyond_leg) => (puzzled, "{words} puts this landmark beyond the end of its leg.")
+    :unclear(:echoed_turn) => (
+      puzzled,
+      "I can’t tell whether {words} is the same turn again. If it’s a second one, put “then” before it.",
+    )
     :unclear(:choice) => (
       puzzled,
       "{words} leaves me unsure whether to do it. If it’s only a warning, begin it with “Note:”.",

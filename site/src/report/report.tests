@@ -246,6 +246,15 @@ test "Pip can't follow a turn that may be said twice" {
     .is_empty()
 }
 
+test "a height that's “about” so much may be 20 m further out" {
+  descent = "Start at 300 m. Descend to the tarn at about 320 m."
+  expect findings(descent).is_empty()
+  expect findings(descent.replace("320", "321")) == ["height: 300 m > about 321 m"]
+  climb = "Start at about 100 m. Climb 250 m to the summit at about 400 m."
+  expect findings(climb).is_empty()
+  expect findings(climb.replace("250", "249")) == ["height: about 100 m > about 400 m"]
+}
+
 test "a note can be selected though it begins where another ends" {
   report = check("Dawdle.Potter.")
   expect [0, 6, 7, 14].map(caret => report.note_at(caret) else -1) == [0, 0, 1, 1]

@@ -281,11 +281,7 @@ fn Draft.add_leg(edit self, length: Said<Length>) {
 
 fn Draft.add_leg_before(edit self, length: Said<Length>) {
   if @previous == :levels_out { @move.is_level = false }
-  if @waits_to_turn() {
-    @push(Move { distance: length })
-  } else {
-    @add_leg(length)
-  }
+  if @waits_to_turn() { @push(Move { distance: length }) } else { @add_leg(length) }
 }
 
 fn Draft.add_bare_length(edit self, length: Said<Length>) {

@@ -80,7 +80,15 @@ pub fn Reckoning.after(self, change: Change) -> Reckoning {
 
 fn find_fault(before: Reckoning, change: Change, stated: Length) -> Fault? {
   spec gain = stated.ticks - before.base.value.ticks
-  spec is_backwards = if change.slope.value == :down { gain > 5000 } else { gain < -5000 }
+
+  // Each of the two heights that's "about" so much adds 20 m to every allowance below.
+  spec slack = (if before.base.value.is_rough { 200_000 } else { 0 })
+    + (if stated.is_rough { 200_000 } else { 0 })
+  spec is_backwards = if change.slope.value == :down {
+    gain > 5000 + slack
+  } else {
+    gain < -5000 - slack
+  }
 
   // From a stated height, a slope goes the wrong way just when it's over half a metre backwards.
   claim if before.changes.is_empty() { (result == :wrong_way) == is_backwards }
@@ -91,11 +99,11 @@ fn find_fault(before: Reckoning, change: Change, stated: Length) -> Fault? {
   // Nor is a run of measured slopes that comes within 10 m, unless the last ends up going
   // backwards.
   spec last_gain = gain - before.changes.sum(other => stated_rise(other))
-  spec is_near = (last_gain - stated_rise(change)).abs() <= 100_000
+  spec is_near = (last_gain - stated_rise(change)).abs() <= 100_000 + slack
   spec ends_backwards = if change.slope.value == :down {
-    last_gain > 5000
+    last_gain > 5000 + slack
   } else {
-    last_gain < -5000
+    last_gain < -5000 - slack
   }
 
   claim if is_near and not ends_backwards { result is none }

@@ -50,7 +50,14 @@ pub type Sum = whole_walk | so_far | ascent
 pub data Total { sum: Sum, figure: Said<Length> }
 
 // Why a sentence couldn't be understood.
-pub type Doubt = nothing_known | loose_side | loose_point | loose_figure | beyond_leg | echoed_turn | choice
+pub type Doubt =
+  | nothing_known
+  | loose_side
+  | loose_point
+  | loose_figure
+  | beyond_leg
+  | echoed_turn
+  | choice
 
 // A sentence is followed whole or not at all.
 pub type Sense = understood(moves: List<Move>, totals: List<Total>) | unclear(Said<Doubt>)

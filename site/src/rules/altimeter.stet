@@ -8,6 +8,9 @@ const contour = 10 * metre
 // The same height may be rounded once in feet and once in metres.
 const rounding = metre / 2
 
+// A height that's "about" so much may be out by this as well.
+const rough_height = 20 * metre
+
 pub table Slope | sign: Int | noun: Str {
   up            | 1         | "climb"
   down          | -1        | "descent"
@@ -58,7 +61,8 @@ pub fn Reckoning.is_exact(self) -> Bool { @changes.all(change => change.amount i
 fn Reckoning.rules_out(self, stated: Length, way: Slope, allowance: Int) -> Bool {
   if @changes.any(change => change.slope.value == way and change.amount is none) { return false }
   roughness = @changes.sum(change => change.amount?.value.roughness() else 0)
-  way.sign * (stated.ticks - @height()) > allowance + roughness
+  looseness = rough_height * [@base.value, stated].count(height => height.is_rough)
+  way.sign * (stated.ticks - @height()) > allowance + roughness + looseness
 }
 
 // A slope that goes the `wrong_way` is a descent that ends higher, or a climb that ends lower.

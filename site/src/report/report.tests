@@ -255,6 +255,15 @@ test "a height that's “about” so much may be 20 m further out" {
   expect findings(climb.replace("250", "249")) == ["height: about 100 m > about 400 m"]
 }
 
+test "there's no slope in “down the lane”, “end up” or “climb two stiles”" {
+  sentence = each(
+    "Walk down the lane for 1 km to the church, at 130 m.",
+    "You end up at the church, at 70 m.",
+    "Climb two stiles and continue to the church, at 70 m.",
+  )
+  expect titles("Start at 100 m. {sentence}").is_empty()
+}
+
 test "a note can be selected though it begins where another ends" {
   report = check("Dawdle.Potter.")
   expect [0, 6, 7, 14].map(caret => report.note_at(caret) else -1) == [0, 0, 1, 1]

@@ -211,3 +211,62 @@ test "a barrier may have a height or no article, but a path that's named for one
   )
   expect notes_on("Start at 300 m. Climb {thing} to the farm at 250 m.").size == notes
 }
+
+test "climbing several barriers gains no height" (picks: Picks, barrier: Barrier) {
+  words = picks.first_items(2).map(pick => adjectives[Int(pick) % adjectives.size]).join(" ")
+  for count in ["two", "3", "several", "the", "a couple of", "over both"] {
+    text =
+      "Start at 300 m. Climb {count} {words} {barrier.name}s and continue to the farm at 250 m."
+    expect notes_on(text).is_empty()
+  }
+}
+
+fn slopes_in(text: Str) -> Text {
+  check(text).walk.moves().filter_map(move => move.change?.slope.value.name).join(" ")
+}
+
+test "“up” or “down” a road is a stretch like any other, with no slope" {
+  road = each(
+    "the lane",
+    "a quiet road",
+    "the High Street",
+    "Mill Lane",
+    "the old winding road",
+    "High St",
+  )
+  frame = each(
+    "Walk _ for 1 km.",
+    "Walk 1 km _ to the inn.",
+    "Turn left _ to the inn.",
+    "Go east _.",
+    "Cross the stile, then walk back _.",
+  )
+  plain = check("Face north. {frame.replace("_", "along {road}")}")
+  for way in ["up", "down", "up and down"] {
+    text = "Face north. {frame.replace("_", "{way} {road}")}"
+    expect slopes_in(text) == "" and check(text).verdict() == plain.verdict()
+    expect check(text).walk.walker.legs.map(leg => (leg.heading, leg.distance))
+      == plain.walk.walker.legs.map(leg => (leg.heading, leg.distance))
+  }
+}
+
+test "a road may still be said to slope, and so may the way to one" {
+  (sentence, slope) = each(
+    ("Climb up the lane.", "up"),
+    ("Climb down the lane.", "down"),
+    ("Descend the road.", "down"),
+    ("Walk downhill on the lane.", "down"),
+    ("Walk down the lane, climbing at the end.", "up"),
+    ("Walk down to the lane.", "down"),
+    ("Walk up the hill to the road.", "up"),
+    ("Walk up the 1st field and join road.", "up"),
+    ("Walk up St. Catherine's Hill.", "up"),
+  )
+  expect slopes_in(sentence) == slope
+}
+
+test "no form of “end up” is a slope" {
+  for verb in forms_of("end") {
+    expect notes_on("Start at 100 m. The path {verb} up at the ford, at 70 m.").is_empty()
+  }
+}

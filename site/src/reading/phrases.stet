@@ -1,9 +1,9 @@
 // Finds the vocabulary's phrases in a sentence. The words between them are passed over.
 import ../rules/lengths { Unit }
 import ../rules/span { Span }
-import ./patterns { Match, match_start }
+import ./patterns { Match, Piece, match_start }
 import ./tokens { Token, is_amid, span_of }
-import ./vocabulary { Meaning, commands, rules, telling_words }
+import ./vocabulary { Meaning, commands, roads, rules, telling_words }
 
 // A phrase takes up its sentence's tokens from `at` to `end()`. It `is_command` if it begins with
 // a plain verb, such as "climb", but not "climbs" or "a steep climb". It `names_way` if the words
@@ -47,7 +47,7 @@ fn longest_phrase(tokens: [Token], at: Int) -> Phrase? {
     slots = match_start(rule.pattern, rest, telling_words) else continue
     if slots.size > (longest?.slots.size else 0) {
       longest = Phrase {
-        meaning: allowing_for_names(rule.meaning, tokens, at),
+        meaning: in_context(rule.meaning, tokens, at),
         words: span_of(rest[..slots.size]),
         slots,
         at,
@@ -61,16 +61,22 @@ fn longest_phrase(tokens: [Token], at: Int) -> Phrase? {
   longest
 }
 
-// There's no verb in "to Cross Fell", and no slope in "Ditchling Down" or "the Rising Sun".
-fn allowing_for_names(meaning: Meaning, tokens: [Token], at: Int) -> Meaning {
+// There's no verb in "to Cross Fell", and no slope in "Ditchling Down", "the Rising Sun" or "down
+// the lane".
+fn in_context(meaning: Meaning, tokens: [Token], at: Int) -> Meaning {
   match meaning {
     :cross if is_name(tokens, at) => :landmark
     :slope(_) | :sloping(_)
       if is_name(tokens, at) and (is_name(tokens, at - 1) or tokens[at - 1].text == "the") =>
         :harmless
+    :sloping(_) if tokens[at].is_among("up down") and begins_with(roads, tokens[at + 1..]) => :along
     :to if tokens[at].text == "to" and is_name(tokens, at + 1) => :to_place
     else => meaning
   }
+}
+
+fn begins_with(patterns: [List<Piece>], tokens: [Token]) -> Bool {
+  patterns.any(pattern => match_start(pattern, tokens, telling_words) is not none)
 }
 
 fn is_command(tokens: [Token], at: Int) -> Bool {

@@ -18,6 +18,7 @@ pub type Meaning =
   | new_path  // "join the lane" may be a turn, but doesn't say which.
   | back
   | travel
+  | along  // "down the lane" goes along it, and has no slope.
   | leg
   | leg_before      // "after 200 m" is walked before the turn that it's attached to.
   | bare_length     // "200 m", which is a leg only after a verb
@@ -263,11 +264,17 @@ const named_loop = "~{linking}|{telling_words.join("|")}|sharp|tight|wide|broad|
 const ways = "through|past|back|behind|up|down|uphill|downhill|over|across|along|to|towards|the"
   + "|by|beside|between|into"
 
+const barriers = "stile|stiles|gate|gates|fence|fences|wall|walls"
+
 // To climb a wall is only to cross it, but "climb to the wall" and "climb the wall path" go uphill.
 fn over_a_barrier(verb: Str) -> List<Text> {
-  barrier = "~{linking}|{climb}|{steeply}|{choices}|uphill|around stile|gate|fence|wall"
+  barrier = "~{linking}|{climb}|{steeply}|{choices}|uphill|around {barriers}"
     + " !path|track|lane|road|line"
-  ["{verb} over? a|an|the|another? {barrier}", "{verb} over? a|an|the|another LENGTH {barrier}"]
+  [
+    "{verb} over? a|an|the|another? {barrier}",
+    "{verb} over? a|an|the|another LENGTH {barrier}",
+    "{verb} over? a couple|pair|series|number of {barrier}",
+  ]
 }
 
 const times = "minute|minutes|mins|hour|hours|hr|hrs"
@@ -282,6 +289,7 @@ const asides = [
     "start|starts|starting|begin|begins|finish|finishes|ends|meet|park",
     "the|a|stone|market|wayside|memorial cross !the|a|an|over",
     "go through|over|under|past",
+    "end|ends|ending|ended up",
   ]),
   means(:scenery, [
     "view|views|enjoy|admire|see|notice|beware|muddy|slippery",
@@ -371,6 +379,16 @@ const puzzles = [
 
 pub const rules =
   [turns, same_headings, headings, paths, totals, heights, asides, puzzles].flatten()
+
+const an_article = "a|an|the|this|that|another?"
+const any_adjectives = "~{linking}|{joins}|{travels}"
+
+// What may come after an "up" or a "down" that's no slope. Its words keep their own meanings, as in
+// "down the winding lane".
+pub const roads = [
+  "and? up|down? {an_article} {any_adjectives} lane|lanes|road|roads|street|streets",
+  "and? up|down? the? !NUMBER !st {any_adjectives} st|rd",
+].map(pattern => compile(pattern))
 
 pub const telling_words: List<Text> = [
   "and|then|with|keeping|past|passing|care|left|right|l|r|north|south|east|west",

@@ -264,6 +264,13 @@ test "there's no slope in “down the lane”, “end up” or “climb two stil
   expect titles("Start at 100 m. {sentence}").is_empty()
 }
 
+test "“go right through” may not be a turn" {
+  text = "Head north. Go right through the wood. Continue north."
+  expect titles(text) == ["I couldn’t follow this sentence"]
+  expect pointed_at(text) == " > Go right through"
+  expect findings(text.replace("Go right", "Turn right")) == ["turn: Head north > Continue north"]
+}
+
 test "a note can be selected though it begins where another ends" {
   report = check("Dawdle.Potter.")
   expect [0, 6, 7, 14].map(caret => report.note_at(caret) else -1) == [0, 0, 1, 1]

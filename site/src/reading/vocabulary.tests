@@ -91,6 +91,24 @@ test "a turn and a “take” puzzle Pip just when they may be the same turn" {
   }
 }
 
+test "a “right” that may mean “all the way” puzzles Pip, and any other is a turn" {
+  verb = each("Go", "Walk", "The path goes", "Turn", "Bear")
+  side = each("right", "left", "R")
+  for way in [
+    "through the wood", "up to the wall", "to the end", "to the very end", "to the inn",
+    "at the inn",
+  ] {
+    is_idiom = verb is not ("Turn" | "Bear") and side == "right" and not way.ends_with("inn")
+
+    // A first line with no full stop mustn't pass for a title.
+    for stop in [". ", "\n"] {
+      first = check("{verb} {side} {way}{stop}Rest.").walk.stops[0].sentence
+      expect (first.sense is :unclear(_)) == is_idiom
+      expect first.moves().any(move => move.turn is not none) == not is_idiom
+    }
+  }
+}
+
 test "a side's initial means what the side does" {
   frame = each(
     "Turn _.",

@@ -100,20 +100,22 @@ fn is_later_order(phrase: Phrase, tokens: [Token]) -> Bool {
     and (rest.first()?.kind == :word or read_length(rest) is not none)
 }
 
-// "Round the Winding Lake" has phrases in it, but is still only a name.
+// "Round the Winding Lake" has phrases in it, but is still only a name. So is "The Right Stuff",
+// whose side has no verb.
 fn is_instruction(phrase: Phrase) -> Bool {
   phrase.meaning is :turn(_, _)
-    | :retrace
-    | :straight
-    | :head
-    | :facing
-    | :keep
-    | :leg
-    | :leg_before
-    | :height
-    | :to_height
-    | :from_height
-    | :total(:ascent)
+      | :retrace
+      | :straight
+      | :head
+      | :facing
+      | :keep
+      | :leg
+      | :leg_before
+      | :height
+      | :to_height
+      | :from_height
+      | :total(:ascent)
+    or (phrase.meaning == :puzzle(:loose_side) and phrase.slots.size > 1)
 }
 
 // A title such as "Bluebell Wood (5 km)" advertises the walk's length.

@@ -60,9 +60,13 @@ const slight = "half|slight|slightly|diagonally"
 const nth = "first|second|third|next"
 
 const turns = [
-  // In "take the path to the inn on your left", it may be the inn that's on the left.
   means(:puzzle(:loose_side), [
+    // In "take the path to the inn on your left", it may be the inn that's on the left.
     "take|taking … path|footpath|bridleway|track|trail|lane|road to … on|to the|your SIDE",
+    // These may mean "all the way".
+    "go|goes|walk right through",
+    "go|goes|walk right up to",
+    "go|goes|walk right to the very? end",
   ]),
   means(:turn(:left, :right), [
     "{turn}|{go} immediately? SIDE",

@@ -271,6 +271,13 @@ test "“go right through” may not be a turn" {
   expect findings(text.replace("Go right", "Turn right")) == ["turn: Head north > Continue north"]
 }
 
+test "fields that are crossed, and a lane that's left for a river, are unmeasured stretches" {
+  expect titles("Distance: 3 km. Walk north for 2 km. Cross two fields.")
+    == ["I can’t account for 1 km"]
+  expect titles("Distance: 3 km. Head north. Follow the lane. Follow the river for 1 km.")
+    == ["I can’t account for 2 km"]
+}
+
 test "a note can be selected though it begins where another ends" {
   report = check("Dawdle.Potter.")
   expect [0, 6, 7, 14].map(caret => report.note_at(caret) else -1) == [0, 0, 1, 1]

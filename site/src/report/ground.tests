@@ -11,6 +11,9 @@ table Stretch    | is_told: Bool | words: Str {
   turn_to_place  | false         | "Turn left to the church."
   winding        | false         | "The path zigzags."
   before_turn    | false         | "After a further 300 m turn right."
+  field          | false         | "Cross the field."
+  down_the_lane  | false         | "Walk down the lane."
+  slope_then_way | false         | "Descend through the wood. Follow the track for 2 km."
   late_slope     | false         | "Walk 1 km and descend 5 m."
   level_crossing | false         | "Walk 1 km over a level crossing."
   flat_place     | false         | "Walk 1 km to the broad flat summit."

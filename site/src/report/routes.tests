@@ -101,6 +101,24 @@ table Sight   | words: Str {
   barn        | ", keeping the wall on your right and passing a barn"
 }
 
+table Land | words: Str {
+  field    | "the field"
+  two      | "two fields"
+  three    | "3 more fields"
+  couple   | "a couple of muddy fields"
+  moor     | "over the open moor"
+  name     | "Ilkley Moor"
+  corner   | "the corner of the next field"
+  beyond   | "the stile and the field"
+}
+
+table Guide | words: Str {
+  lane      | "follow the lane"
+  signs     | "follow signs"
+  ridge     | "walk along the ridge"
+  street    | "go down the High Street"
+}
+
 table AboutTurn | words: Str {
   around        | "turn around and"
   back          | "turn back to"
@@ -123,6 +141,8 @@ type Step =
   | follow(Aim, Far?)
   | turn(Swing, Aim, Far?)
   | cross(Aim, Far?)
+  | cross_land(Land, Far?)
+  | follow_two(Guide, Link, Guide, Far)
   | retrace(Aim?, Far?)
   | turn_back(AboutTurn, Aim, Far?)
   | hill(Hill)
@@ -192,7 +212,7 @@ fn Route.take_step(edit self, step: Step) -> Text {
     :walk_past(_, before, beyond) => @go((before.count + beyond) * before.measure.length)
     :turn_and_walk(swing, far) | :turn_to_follow(swing, far) | :turn_and_head(swing, far) =>
       @go(far.length(), turn: swing.degrees)
-    :follow(_, far) | :cross(_, far) => @go(far?.length())
+    :follow(_, far) | :cross(_, far) | :cross_land(_, far) => @go(far?.length())
     :turn(swing, _, far) => @go(far?.length(), turn: swing.degrees)
     :retrace(_, far) | :turn_back(_, _, far) => @go_back(far?.length())
     :straight_to(_) | :follow_for(_) | :cross_for(_) => @go(none)
@@ -200,6 +220,10 @@ fn Route.take_step(edit self, step: Step) -> Text {
     :turn_after(_, swing, far, _) => {
       @go(none)
       @go(far.length(), turn: swing.degrees)
+    }
+    :follow_two(_, _, _, far) => {
+      @go(none)
+      @go(far.length())
     }
     :hill(_) | :rest(_) | :stile => {}
   }
@@ -215,6 +239,8 @@ fn Route.take_step(edit self, step: Step) -> Text {
     :follow(aim, far) => "follow the lane{how_far(far)} {aim.words}"
     :turn(swing, aim, far) => "{swing.words}{how_far(far)} {aim.words}"
     :cross(aim, far) => "cross the muddy field{how_far(far)} {aim.words}"
+    :cross_land(land, far) => "cross {land.words}{how_far(far)}"
+    :follow_two(first, link, second, far) => "{first.words}{link.words}{second.words}{how_far(far)}"
     :retrace(aim, far) => "retrace your steps{how_far(far)} {aim?.words else ""}"
     :turn_back(how, aim, far) => "{how.words} retrace your steps{how_far(far)} {aim.words}"
     :hill(hill) => @take_hill(hill)

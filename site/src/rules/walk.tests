@@ -148,6 +148,9 @@ test "a stretch to a place isn't measured by the leg before it or after it" {
     ("Turn left at the gate to Park Farm and climb for 500 m.", "W ?, W 500 m"),
     ("Follow the lane to the inn and go straight on for 500 m.", "N ?, N 500 m"),
     ("Retrace your steps. After 500 m turn left.", "S ?, S 500 m"),
+    ("Crossing the moor, reach the inn. Walk 500 m.", "N ?, N 500 m"),
+    ("Follow the lane. Cross the field for 500 m.", "N ?, N 500 m"),
+    ("Climb through the wood. Follow the river for 500 m.", "N ?, N 500 m"),
   )
   expect legs_of("Face north. {text}") == legs
 }
@@ -170,6 +173,14 @@ test "no stretch is invented beside a measured one" {
     ("Walk 1 km (20 minutes), passing a farm after 5 minutes.", "N 1 km"),
     ("Cross the stile next to the gate and rest for 10 minutes. Walk 1 km.", "N 1 km"),
     ("Retrace your steps and walk 1 km to the inn.", "S 1 km"),
+    ("Walk 1 km, crossing two fields.", "N 1 km"),
+    ("Go north, crossing two fields. After 1 km turn left.", "N 1 km"),
+    ("Cross the field boundary. Cross Moor Lane. Cross the stile into the field. Walk 1 km.", "N 1 km"),
+    ("Follow the lane. Follow it for 1 km.", "N 1 km"),
+    ("Follow the lane. Continue along the lane for 1 km.", "N 1 km"),
+    ("Follow the lane, following the river for 1 km.", "N 1 km"),
+    ("Turn left down Mill Lane. Follow the lane for 1 km.", "W 1 km"),
+    ("Walk through the gate and follow the river for 1 km.", "N 1 km"),
   )
   expect legs_of("Face north. {text}") == legs
 }
@@ -186,6 +197,7 @@ test "turning around and retracing your steps is one turn, even with a stop betw
 
 test "a first line that crosses to a place is walked, unless it's a name" {
   expect legs_of("Cross the field to the inn\nGo east for 1 km") == "? ?, E 1 km"
+  expect legs_of("Cross two fields\nGo east for 1 km") == "? ?, E 1 km"
   expect legs_of("Cross Fell to Dufton\nGo east for 1 km") == "E 1 km"
 }
 

@@ -81,6 +81,7 @@ fn Draft.add(edit self, phrase: Phrase) {
 
   // In "to the gate and climb for 500 m", the distance doesn't measure the way to the gate.
   if is_order(phrase) and @has_place and @move.distance is none { @close() }
+  if phrase.begins_way and @move.begins_way and @move.distance is none { @close() }
   if is_order(phrase) or phrase.meaning is :leg | :bare_length | :then { @aim = none }
 
   match phrase.meaning {
@@ -116,6 +117,7 @@ fn Draft.add(edit self, phrase: Phrase) {
   }
 
   if phrase.names_way { @move.names_way = true }
+  if phrase.begins_way { @move.begins_way = true }
   @previous = phrase.meaning
 }
 
@@ -191,6 +193,9 @@ fn Draft.add_crossing(edit self, phrase: Phrase) {
   @move.passes_landmark = true
   if @previous == :level { @move.is_level = false }  // It's only a level crossing.
   if phrase.meaning == :cross or not @has_arrived() { @aim = phrase.words }
+
+  // Fields are a stretch even with no place beyond them, unless they only describe another.
+  if phrase.names_way and (phrase.meaning == :cross or not @move.goes_on()) { @add_place() }
 }
 
 // In "walk 2 km and cross the field to the inn", the crossing begins where the 2 km end.

@@ -3,19 +3,21 @@ import ../rules/lengths { Unit }
 import ../rules/span { Span }
 import ./patterns { Match, Piece, match_start }
 import ./tokens { Token, is_amid, span_of }
-import ./vocabulary { Meaning, commands, roads, rules, telling_words }
+import ./vocabulary { Meaning, commands, fields, roads, rules, telling_words }
 
-// A phrase takes up its sentence's tokens from `at` to `end()`. It `is_command` if it begins with
-// a plain verb, such as "climb", but not "climbs" or "a steep climb". It `names_way` if the words
-// after it say what's to be walked along or through. A distance `may_repeat` the last one if it's
-// "after 2 km", but not "after another 2 km".
+// A phrase takes up its sentence's tokens from `at` to `end()`.
 pub data Phrase {
   meaning: Meaning,
   words: Span,
   slots: Match,
   at: Int,
+  // It begins with a plain verb, such as "climb", but not "climbs" or "a steep climb".
   is_command: Bool,
+  // The words after it say what's to be walked along, through or across.
   names_way: Bool,
+  // It's an order to take that way, as "follow the river" is, but not "follow it".
+  begins_way: Bool,
+  // It's "after 2 km" and not "after another 2 km", so it may be the last leg said again.
   may_repeat: Bool,
 }
 
@@ -53,6 +55,8 @@ fn longest_phrase(tokens: [Token], at: Int) -> Phrase? {
         at,
         is_command: is_command(tokens, at),
         names_way: names_way(rule.meaning, rest[0], rest[slots.size..]),
+        begins_way: is_command(tokens, at)
+          and begins_way(rule.meaning, rest[0], rest[slots.size..]),
         may_repeat: may_repeat(rest.first_items(slots.size + 1)),
       }
     }
@@ -90,11 +94,22 @@ fn is_command(tokens: [Token], at: Int) -> Bool {
 fn names_way(meaning: Meaning, verb: Token, after: [Token]) -> Bool {
   next = after.first_where(token => token.text != ",")
   match meaning {
+    :cross | :crossing => begins_with(fields, after)
     :travel if verb.text.starts_with("follow") => true
     :travel | :head | :keep | :bare_point | :straight | :slope(_) | :sloping(_) =>
       next?.is_among("along alongside beside through across over past") == true
     else => false
   }
+}
+
+fn begins_way(meaning: Meaning, verb: Token, after: [Token]) -> Bool {
+  if meaning == :cross { return begins_with(fields, after) }
+  if meaning != :travel or verb.is_among("continue carry stay keep") { return false }
+  if after.first_items(2).any(token => token.text == "it") { return false }
+  next = after.first() else return false
+  verb.text == "follow"
+    or next.is_among("along alongside")
+    or (next.is_among("up down") and begins_with(roads, after[1..]))
 }
 
 // The tokens run to the one after the phrase, as in "after 2 km more".

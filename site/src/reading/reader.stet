@@ -74,7 +74,7 @@ fn reads_as_title(tokens: [Token], phrases: [Phrase]) -> Bool {
       and verb.meaning == :cross
       and not is_name(tokens, 1)
       and not tokens[0].is_capitals
-      and phrases.any(phrase => phrase.meaning == :to_place) {
+      and (verb.names_way or phrases.any(phrase => phrase.meaning == :to_place)) {
     return false
   }
 

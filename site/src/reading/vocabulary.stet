@@ -340,6 +340,7 @@ const asides = [
     "keep to? the? SIDE of",
     "LENGTH high|tall|wide|deep|away",
     "NUMBER st|nd|rd|th|am|pm|steps",
+    "NUMBER more? fields",
     "waypoint|route|number|built in? NUMBER",
     "grid ref|reference .|:? POINT NUMBER NUMBER",
     "grid ref|reference .|:? … NUMBER NUMBER",
@@ -392,6 +393,15 @@ const any_adjectives = "~{linking}|{joins}|{travels}"
 pub const roads = [
   "and? up|down? {an_article} {any_adjectives} lane|lanes|road|roads|street|streets",
   "and? up|down? the? !NUMBER !st {any_adjectives} st|rd",
+].map(pattern => compile(pattern))
+
+const open_land = "{an_article} {any_adjectives} field|fields|moor|moors|moorland"
+  + " !{barriers}|boundary|edge|hedge|path|track|lane|road"
+
+// What may come after a "cross" that covers ground.
+pub const fields = [
+  "over? {open_land}",
+  "over? {an_article} {any_adjectives} and|of {open_land}",
 ].map(pattern => compile(pattern))
 
 pub const telling_words: List<Text> = [

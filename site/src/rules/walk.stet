@@ -120,7 +120,8 @@ spec fn is_facing_after(facing: Point?, cues: [Cue]) -> Bool {
 }
 
 // The words that make a move a leg. "Head north" is an unmeasured leg if a turn comes next, but not
-// if "After 500 m" does, since that measures it. Nothing measures it from beyond a distance so far.
+// if "After 500 m" does, since that measures it. Nothing measures it from beyond a distance so far,
+// and "Follow the river for 1 km" doesn't measure "Follow the lane".
 fn leg_words(move: Move, later: [Move], sentence: Span, milestones: [Total]) -> Span? {
   if move.distance is some(distance) { return distance.words }
   going = move.travel else move.change?.slope.words else move.winding
@@ -134,6 +135,7 @@ fn leg_words(move: Move, later: [Move], sentence: Span, milestones: [Total]) -> 
     goes_over = move.change is some(this_way)
       and next.change is some(that_way)
       and this_way.slope.value != that_way.slope.value
+    changes_way = next.begins_way and (move.begins_way or (move.names_way and move.tells_ground()))
     onward = next.travel
       else next.distance?.words
       else next.change?.slope.words
@@ -141,7 +143,7 @@ fn leg_words(move: Move, later: [Move], sentence: Span, milestones: [Total]) -> 
       else next.heading?.words
       else words
     is_cut_off = milestones.any(total => words.start < total.figure.words.start < onward.start)
-    return if turns or heads_off or goes_over or is_cut_off { going } else { none }
+    return if turns or heads_off or goes_over or changes_way or is_cut_off { going } else { none }
   }
 
   // There's ground between two turns, unless they're made in one sentence.

@@ -175,7 +175,10 @@ test "no stretch is invented beside a measured one" {
     ("Retrace your steps and walk 1 km to the inn.", "S 1 km"),
     ("Walk 1 km, crossing two fields.", "N 1 km"),
     ("Go north, crossing two fields. After 1 km turn left.", "N 1 km"),
-    ("Cross the field boundary. Cross Moor Lane. Cross the stile into the field. Walk 1 km.", "N 1 km"),
+    (
+      "Cross the field boundary. Cross Moor Lane. Cross the stile into the field. Walk 1 km.",
+      "N 1 km",
+    ),
     ("Follow the lane. Follow it for 1 km.", "N 1 km"),
     ("Follow the lane. Continue along the lane for 1 km.", "N 1 km"),
     ("Follow the lane, following the river for 1 km.", "N 1 km"),

@@ -278,6 +278,12 @@ test "fields that are crossed, and a lane that's left for a river, are unmeasure
     == ["I can’t account for 2 km"]
 }
 
+test "a bench that faces south and a view for 20 miles are scenery" {
+  sight = each("There is a bench facing south.", "You can see for 20 miles.")
+  text = "Distance: 2 km. Head north for 1 km. {sight} Turn left and go west for 1 km."
+  expect titles(text).is_empty() and metres_walked(text) == 2000
+}
+
 test "a note can be selected though it begins where another ends" {
   report = check("Dawdle.Potter.")
   expect [0, 6, 7, 14].map(caret => report.note_at(caret) else -1) == [0, 0, 1, 1]

@@ -142,6 +142,41 @@ test "looking any way leaves Pip's heading and height as they were" {
   }
 }
 
+test "the way that a bench or a building faces is scenery" {
+  frame = each("_", "There is _", "There's _", "Pass _", "Rest at _", "You reach _")
+  thing = each("a bench", "the old stone seat", "two benches", "a white cottage", "an inn")
+  for point in Point.all {
+    report = check("Head north. {frame.replace("_", thing)} facing {point.label}.")
+    expect report.notes.is_empty() and report.walk.stops[1].facing == :north
+  }
+}
+
+test "the way that Pip faces is still a heading" {
+  sentence = each(
+    "Start at the church facing east.",
+    "Start at a church facing east.",
+    "Stand by the bench, facing east.",
+    "Cross the field facing east.",
+  )
+  expect check("Head north. {sentence}").walk.stops[1].facing == :east
+}
+
+expect check("Head north. There is a trough facing east.").walk.stops[1].facing == :north
+
+test "how far Pip can see isn't walked, but a leg with a view is" {
+  far = each("20 miles", "about 30 km", "over ten miles", "up to 20 miles", "miles")
+  for seeing in [
+    "you can see for",
+    "you can see",
+    "you see across the vale for",
+    "the view extends for",
+  ] {
+    report = check("Walk 1 km to the top, where {seeing} {far}. Enjoy the view for 2 km.")
+    expect report.notes.is_empty()
+    expect report.walk.walker.legs.map(leg => leg.distance?.label() else "?") == ["1 km", "2 km"]
+  }
+}
+
 test "a hill that's in view isn't stood on" {
   seeing = each("with views of", "with a view to", "with views towards", "to see")
   hill = each("the summit (900 m)", "Beacon Hill (900 m)", "the far peak at 900 m")

@@ -283,6 +283,25 @@ fn over_a_barrier(verb: Str) -> List<Text> {
 
 const times = "minute|minutes|mins|hour|hours|hr|hrs"
 
+const seats = "bench|benches|seat|seats|shelter|viewpoint|window|statue|memorial|monument|plaque"
+
+const buildings =
+  "cottage|house|farmhouse|barn|hut|hide|bothy|lodge|church|chapel|inn|pub|cafe|café"
+    + "|tower|folly|castle|ruin|building|cave"
+
+// It's the thing that faces that way. With "the church", it's as likely to be the walker.
+fn facing_things(lead: Str) -> List<Text> {
+  [
+    "{lead} {seats} facing due? POINT END",
+    "{lead} a|an ~{linking}|{telling_words.join("|")} {buildings} facing due? POINT END",
+  ]
+}
+
+// How far can be seen, after these words.
+fn sight_lines(lead: Str) -> List<Text> {
+  ["{lead} over? LENGTH", "{lead} up|more to|than LENGTH", "{lead} miles"]
+}
+
 const asides = [
   means(:cross, ["cross|crosses", "before crossing"]),
   means(:cross, over_a_barrier("climb|climbs")),
@@ -294,11 +313,20 @@ const asides = [
     "the|a|stone|market|wayside|memorial cross !the|a|an|over",
     "go through|over|under|past",
     "end|ends|ending|ended up",
+    // In "start at a church facing east", this keeps the "a" from making it scenery.
+    "start|begin|stand at|by|outside a|an",
   ]),
+  means(:landmark, facing_things("pass|passing|past …")),
+  means(:scenery, facing_things("")),
+  means(:scenery, sight_lines("see for?")),
+  means(:scenery, sight_lines("see across|over|out … for")),
+  means(:scenery, sight_lines("view|views extend|extends|stretch|stretches for?")),
   means(:scenery, [
     "view|views|enjoy|admire|see|notice|beware|muddy|slippery",
     "view|views to {a_place}",
     "there is|are",
+    "there is|are … facing due? POINT END",
+    "there's … facing due? POINT END",
     "look around|round?",
     "{looks} back? up|down|uphill|downhill",
     "{looks} back? POINT",

@@ -284,6 +284,12 @@ test "a bench that faces south and a view for 20 miles are scenery" {
   expect titles(text).is_empty() and metres_walked(text) == 2000
 }
 
+test "a walk that “has” so much ascent advertises it" {
+  text = "The walk has 100 m of ascent. Start at 100 m. Climb for 1 km to the top at 200 m."
+  expect titles(text).is_empty()
+  expect titles(text.replace("100 m of", "50 m of")) == ["There’s more climbing than advertised"]
+}
+
 test "a note can be selected though it begins where another ends" {
   report = check("Dawdle.Potter.")
   expect [0, 6, 7, 14].map(caret => report.note_at(caret) else -1) == [0, 0, 1, 1]

@@ -190,6 +190,34 @@ test "a label's figure is never walked, whatever comes between them" {
   expect reading("{label}{each("", ":", " -", " =")} 900 m") == moves
 }
 
+test "what the outing has is advertised, and never climbed" {
+  (subject, length) = each(
+    ("The walk", ""),
+    ("This route", ""),
+    ("The whole circuit", ""),
+    ("This easy circular walk", ""),
+    ("This 5 km walk", "whole_walk 5 km, "),
+    ("The walk is 5 km long and", "whole_walk 5 km, "),
+  )
+  verb = each("has", "involves", "includes")
+  amounts = [
+    "300 m of ascent",
+    "about 300 m of climbing",
+    "a total of 300 m of ascent",
+    "an ascent of 300 m",
+    "a total ascent of 300 m",
+    "300 m of ascent and descent",
+    "300 m of ascent and 200 m of descent",
+  ]
+  for amount in amounts {
+    expect reading("{subject} {verb} {amount}.") == "{length}ascent 300 m"
+  }
+
+  expect reading("{subject} {verb} 300 m of descent.") == length.trim_suffix(", ")
+}
+
+expect reading("The next section has 90 m of ascent.") == "up by 90 m"
+expect reading("Walk 2 km with 90 m of ascent.") == "2 km up by 90 m"
 expect reading("Walk 2 km (ascent 90 m).") == "2 km up by 90 m"
 
 test "titles and remarks aren't walked" {

@@ -99,7 +99,10 @@ fn Draft.add(edit self, phrase: Phrase) {
     :leg => @add_leg(length_in(phrase))
     :leg_before => @add_leg_before(length_in(phrase))
     :bare_length => @add_bare_length(length_in(phrase))
-    :slope(slope) | :sloping(slope) => @add_slope(slope, phrase)
+    :amount(:up) if @sums_up() => @totals.push(Total { sum: :ascent, figure: length_in(phrase) })
+    :amount(:down) if @sums_up() => {}
+    :slope(:down) if @sums_up() and @previous is :amount(_) | :total(:ascent) and not phrase.is_command => {}
+    :slope(slope) | :sloping(slope) | :amount(slope) => @add_slope(slope, phrase)
     :level | :on_level | :levels_out => @add_level(phrase.meaning)
     :height if @previous == :from => @add_start_height(length_in(phrase))
     :from_height => @add_start_height(length_in(phrase))
@@ -171,6 +174,12 @@ fn Draft.waits_to_turn(self) -> Bool { @move.is_steered() and not @has_left() }
 // Whether the sentence has told the walker to go anywhere, and isn't just describing something.
 fn Draft.has_verb(self) -> Bool {
   @stretch is not none or (@moves + [@move]).any(move => move.goes_on() or move.is_steered())
+}
+
+// Whether the sentence has only described the outing, as in "this 5 km walk has 300 m of ascent and
+// descent".
+fn Draft.sums_up(self) -> Bool {
+  @totals.any(total => total.sum != :so_far) and @moves.is_empty() and @move == (Move {})
 }
 
 fn Draft.add_turn(edit self, turn: Turn, words: Span) {

@@ -24,6 +24,7 @@ pub type Meaning =
   | bare_length     // "200 m", which is a leg only after a verb
   | slope(Slope)    // "climb"
   | sloping(Slope)  // "climbing", or "uphill"
+  | amount(Slope)   // "300 m of ascent", which is a climb unless it's said of the whole outing
   | level           // "level", which may be said of the way or of a place
   | on_level        // "on level ground" is said of the way.
   | levels_out      // "levels out" is said of what lies ahead.
@@ -185,17 +186,25 @@ fn by_amount(slope: Str) -> List<Text> {
   ["{slope} by|of|another? HEIGHT", "{slope} a further HEIGHT"]
 }
 
+const has = "has|involves|includes"
+
+fn amounts_of(slopes: Str) -> List<Text> {
+  ["HEIGHT of {slopes}", "a total of HEIGHT of {slopes}", "{has} a|an {slopes} of HEIGHT"]
+}
+
 const heights = [
   means(:slope(:up), [climb, "HEIGHT climb|ascent"]),
   means(:slope(:up), by_amount("{climb} {steeply}? up|uphill?")),
   means(:slope(:down), [descend, "climb|climbs {downward}", "HEIGHT descent"]),
   means(:slope(:down), by_amount("{descend}|lose {downward}?")),
   means(:slope(:down), by_amount("climb|climbs {downward}")),
-  means(:sloping(:up), [climbing, "HEIGHT of climbing|ascent"]),
+  means(:sloping(:up), [climbing]),
   means(:sloping(:up), by_amount("climbing|ascending|rising|gaining {steeply}? up|uphill?")),
-  means(:sloping(:down), [descending, "climbing {downward}", "HEIGHT of descent"]),
+  means(:sloping(:down), [descending, "climbing {downward}"]),
   means(:sloping(:down), by_amount("descending|dropping|losing {downward}?")),
   means(:sloping(:down), by_amount("climbing {downward}")),
+  means(:amount(:up), amounts_of("ascent|climbing")),
+  means(:amount(:down), amounts_of("descent")),
   means(:level, ["level|flat"]),
   means(:on_level, ["on|along|across|over a|the? level|flat !crossing"]),
   means(:levels_out, ["levels|flattens out|off"]),
@@ -216,6 +225,16 @@ const heights = [
 
 const signs = ":|-|–|="
 const equals = "{signs}|of|is"
+
+// The same amounts, said of the outing.
+fn outing_has(slopes: Str) -> List<Text> {
+  subject = "the|this|our ~{linking}|next {outing} {has}"
+  [
+    "{subject} HEIGHT of {slopes}",
+    "{subject} a total of HEIGHT of {slopes}",
+    "{subject} a|an total? {slopes} of HEIGHT",
+  ]
+}
 
 const totals = [
   means(:total(:whole_walk), [
@@ -241,6 +260,8 @@ const totals = [
     "^ total? height|elevation gain {signs}? HEIGHT",
     "^ ascent {signs}? HEIGHT",
   ]),
+  means(:total(:ascent), outing_has("ascent|climbing")),
+  means(:scenery, outing_has("descent")),
   means(:scenery, ["total descent {equals}? HEIGHT", "^ descent {signs}? HEIGHT"]),
 ].flatten()
 

@@ -290,6 +290,17 @@ test "a walk that “has” so much ascent advertises it" {
   expect titles(text.replace("100 m of", "50 m of")) == ["There’s more climbing than advertised"]
 }
 
+const otley = """
+  Otley Chevin, 4 miles from Leeds
+  Distance: 3 km
+  The walk has 100 m of ascent. Start at 100 m. Head north. Walk down the lane for 1 km to the church, at 130 m. Climb for 1 km to the top at 200 m. You can see for 20 miles. There is a bench facing south. Turn left and go west for 1 km.
+  """
+
+test "a sound sheet has no notes, though its title says how far it is from a town" {
+  expect titles(otley).is_empty() and metres_walked(otley) == 3000
+  expect titles(otley.replace("100 m of", "50 m of")) == ["There’s more climbing than advertised"]
+}
+
 test "a note can be selected though it begins where another ends" {
   report = check("Dawdle.Potter.")
   expect [0, 6, 7, 14].map(caret => report.note_at(caret) else -1) == [0, 0, 1, 1]

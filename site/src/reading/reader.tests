@@ -227,6 +227,18 @@ test "titles and remarks aren't walked" {
   expect reading("Note: do not turn left. Total ascent: 300 m.") == "ascent 300 m"
 }
 
+test "a title's distance from somewhere is never its length, and doesn't hide that" {
+  far = each("4 miles", "about 6 km", "half a mile", "4 miles (6.4 km)")
+  place =
+    each("from Leeds", "north-west of Leeds", "due south of Leeds", "outside Leeds", "out of town")
+  expect reading("Otley Chevin, {far} {place}\nGo east") == "E"
+  expect reading("Otley Chevin (5 km), {far} {place}\nGo east") == "whole_walk 5 km, E"
+  expect reading("{far} {place}: Otley Chevin, 5 km\nGo east") == "whole_walk 5 km, E"
+  expect reading("A 5 km walk {place}\nGo east") == "whole_walk 5 km, E"
+}
+
+expect reading("Otley Chevin: 5 km of moorland\nGo east") == "whole_walk 5 km, E"
+
 test "an order in the first line is read the same without its full stop" {
   opening = each("", "From the inn, ", "Park at the inn and ", "Meet at the inn, then ")
   order = each(

@@ -79,7 +79,7 @@ fn in_context(meaning: Meaning, tokens: [Token], at: Int) -> Meaning {
   }
 }
 
-fn begins_with(patterns: [List<Piece>], tokens: [Token]) -> Bool {
+pub fn begins_with(patterns: [List<Piece>], tokens: [Token]) -> Bool {
   patterns.any(pattern => match_start(pattern, tokens, telling_words) is not none)
 }
 

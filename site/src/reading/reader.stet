@@ -5,9 +5,10 @@ import ./echoes { find_echo }
 import ./grammar { make_sense }
 import ./landmarks { without_landmark_distances }
 import ./measures { read_length }
-import ./phrases { Phrase, find_phrases, is_name }
+import ./phrases { Phrase, begins_with, find_phrases, is_name }
 import ./sentences { split_sentences }
 import ./tokens { Token, are_in_order, span_of }
+import ./vocabulary { whereabouts }
 import ./wake { Wake }
 
 // A sentence that begins with one of these and a colon isn't addressed to the walker.
@@ -51,7 +52,7 @@ fn read_sentence(tokens: [Token], wake: Wake, may_be_title: Bool = false) -> Sen
   }
 
   if may_be_title and reads_as_title(tokens, phrases) {
-    return Sentence { place, sense: :understood([], length_in_title(phrases)) }
+    return Sentence { place, sense: :understood([], length_in_title(phrases, tokens)) }
   }
 
   sense = make_sense(without_landmark_distances(phrases, tokens), place, wake)
@@ -118,11 +119,14 @@ fn is_instruction(phrase: Phrase) -> Bool {
     or (phrase.meaning == :puzzle(:loose_side) and phrase.slots.size > 1)
 }
 
-// A title such as "Bluebell Wood (5 km)" advertises the walk's length.
-fn length_in_title(phrases: [Phrase]) -> List<Total> {
+// A title such as "Bluebell Wood (5 km)" advertises the walk's length, but "4 miles from Leeds"
+// doesn't.
+fn length_in_title(phrases: [Phrase], tokens: [Token]) -> List<Total> {
   phrases.filter_map(phrase => {
     figure = try phrase.slots.length
-    is_length = phrase.meaning is :total(_) or figure.value.unit is :kilometres | :miles
+    is_length = phrase.meaning is :total(_)
+      or (figure.value.unit is :kilometres | :miles
+        and not begins_with(whereabouts, tokens[phrase.end()..]))
     if is_length { some(Total { sum: :whole_walk, figure }) } else { none }
   })
 }

@@ -453,6 +453,9 @@ pub const fields = [
   "over? {an_article} {any_adjectives} and|of {open_land}",
 ].map(pattern => compile(pattern))
 
+// What may come after a distance that says where a place is.
+pub const whereabouts = ["from|outside", "out of", "due? POINT of"].map(pattern => compile(pattern))
+
 pub const telling_words: List<Text> = [
   "and|then|with|keeping|past|passing|care|left|right|l|r|north|south|east|west",
   winds,

@@ -301,6 +301,12 @@ test "a sound sheet has no notes, though its title says how far it is from a tow
   expect titles(otley.replace("100 m of", "50 m of")) == ["There’s more climbing than advertised"]
 }
 
+test "a path that spirals winds" {
+  expect findings(
+    "Head north. Follow the path as it spirals through the wood. Turn left and go south."
+  ) == ["doubt:  > spirals"]
+}
+
 test "a note can be selected though it begins where another ends" {
   report = check("Dawdle.Potter.")
   expect [0, 6, 7, 14].map(caret => report.note_at(caret) else -1) == [0, 0, 1, 1]

@@ -8,12 +8,17 @@ fn notes_on(text: Str) -> List<Text> {
 
 const ways_to_wind: List<Text> = [
   "wind", "zigzag", "zig", "meander", "twist", "snake", "weave", "wander", "switchback", "hairpin",
-  "bend", "curve", "swing", "loop", "round", "circle", "skirt", "wiggle",
+  "bend", "curve", "swing", "loop", "round", "circle", "skirt", "wiggle", "spiral", "dogleg",
 ]
 
 // These come from the rules of spelling, and not from the vocabulary.
 fn forms_of(verb: Str) -> List<Text> {
-  doubled = if verb is "zigzag" | "zig" | "hairpin" { verb[verb.size - 1..] } else { "" }
+  doubled = if verb is "zigzag" | "zig" | "hairpin" | "spiral" | "dogleg" {
+    verb[verb.size - 1..]
+  } else {
+    ""
+  }
+
   stem = "{verb.trim_suffix("e")}{doubled}"
   past: Text = match verb {
     "wind" => "wound"
@@ -22,14 +27,15 @@ fn forms_of(verb: Str) -> List<Text> {
     else => "{stem}ed"
   }
 
-  ["{verb}", "{verb}s", "{stem}ing", past]
+  american: List<Text> = if verb == "spiral" { ["spiraling", "spiraled"] } else { [] }
+  ["{verb}", "{verb}s", "{stem}ing", past] + american
 }
 
 test "no verb for winding is left out of these tests" {
   forms = ways_to_wind.flat_map(verb => forms_of(verb))
   others = winds.split('|').list().filter(word => not forms.has(word))
   expect others.sorted().join(" ")
-    == "anticlockwise around clockwise counterclockwise serpentine sinuous twisty wiggly windy"
+    == "anticlockwise around clockwise counterclockwise curvy serpentine sinuous tortuous twisty wiggly windy"
 }
 
 test "every form of every verb for winding loses Pip, who says so" {
@@ -48,6 +54,26 @@ test "every form of every verb for winding loses Pip, who says so" {
       == ["I’ve lost my bearings: {word}{side}"]
   }
 }
+
+test "a word for winding loses Pip in the middle of another phrase too, however it's spelled" {
+  frame = each(
+    "Follow the _ path.",
+    "Pass the _ track on your left.",
+    "Take the _ path on your left.",
+    "Walk down the _ lane.",
+    "This is a _ loop.",
+  )
+  dog_legs = forms_of("dogleg")
+    .flat_map(word => ["-", " ", "‑"].map(joint => word.replace("dog", "dog{joint}")))
+  for word in ways_to_wind.flat_map(verb => forms_of(verb)) + dog_legs + ["curvy", "tortuous"] {
+    report = check("Head north. {frame.replace("_", word)} Turn left and go south.")
+    expect report.walk.stops[1].facing is none
+      and report.verdict() == "No contradictions found, and 1 doubt."
+  }
+}
+
+expect notes_on("Head north. The path dog-legs left.") == ["I’ve lost my bearings: dog-legs left"]
+expect notes_on("Head north. Pass the Dog Inn on your left. Continue north.").is_empty()
 
 test "a turn that's denied is never taken, whatever the verb or the apostrophe" {
   apostrophe = each("'", "’", "‘", "")

@@ -37,7 +37,9 @@ pub fn tokenize(text: Str) -> List<Token> {
 
     (kind, end) = scan(text, start)
     written = text[start..end]
-    if kind is some(found) {
+    if edit tokens.last() is some(last) and is_dog_leg(last, written) {
+      (last.text, last.place) = (last.text + written.lower_ascii(), Span { ..last.place, end })
+    } else if kind is some(found) {
       tokens.push(Token {
         kind: found,
         text: written.lower_ascii().replace("’", "'").replace("‘", "'"),
@@ -55,6 +57,11 @@ pub fn tokenize(text: Str) -> List<Token> {
   }
 
   tokens
+}
+
+// "Dog-leg" is made one token, since neither half means anything alone.
+fn is_dog_leg(last: Token, next: Str) -> Bool {
+  last.text == "dog" and next.lower_ascii() is "leg" | "legs" | "legging" | "legged"
 }
 
 pub fn Token.is_lower_case(self) -> Bool { not @is_capitalized and not @is_capitals }

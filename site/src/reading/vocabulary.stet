@@ -124,6 +124,8 @@ const winds = "wind|winds|winding|zigzag|zigzags|zigzagging|zig|zigs|zigging"
   + "|wound|zigzagged|zigged|meandered|twisted|snaked|weaved|wandered|wiggled|switchbacked"
   + "|hairpinned|bent|curved|swung|looped|rounded|circled|skirted"
   + "|around|clockwise|anticlockwise|counterclockwise|sinuous|serpentine|twisty|wiggly|windy"
+  + "|curvy|tortuous|spiral|spirals|spiralling|spiraling|spiralled|spiraled"
+  + "|dogleg|doglegs|doglegging|doglegged"
 
 // None of these describes the noun after it, so "the path starts to loop" isn't the name of a loop.
 const linking = "to|toward|towards|until|till|at|by|beside|alongside|along|past|through|over|under"

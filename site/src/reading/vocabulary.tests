@@ -66,6 +66,7 @@ test "a word for winding loses Pip in the middle of another phrase too, however 
   dog_legs = forms_of("dogleg")
     .flat_map(word => ["-", " ", "‑"].map(joint => word.replace("dog", "dog{joint}")))
   for word in ways_to_wind.flat_map(verb => forms_of(verb)) + dog_legs + ["curvy", "tortuous"] {
+    if word == "loop" and frame.contains("the _") { continue }  // "The loop" names the outing.
     report = check("Head north. {frame.replace("_", word)} Turn left and go south.")
     expect report.walk.stops[1].facing is none
       and report.verdict() == "No contradictions found, and 1 doubt."

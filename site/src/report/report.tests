@@ -307,6 +307,13 @@ test "a path that spirals winds" {
   ) == ["doubt:  > spirals"]
 }
 
+test "a sentence may end in “High St.”, but not at “St. Mary's”" {
+  expect findings("Head north along High St. Potter about a bit. Turn left and go east.")
+    == ["doubt:  > Potter about a bit."]
+  expect findings("Head north for 1 km to St. Mary's church. Turn left and go east.")
+    == ["turn: Head north > go east"]
+}
+
 test "a note can be selected though it begins where another ends" {
   report = check("Dawdle.Potter.")
   expect [0, 6, 7, 14].map(caret => report.note_at(caret) else -1) == [0, 0, 1, 1]

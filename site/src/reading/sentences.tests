@@ -16,6 +16,24 @@ test "a line that was only wrapped goes on" {
   expect split(long) == long
 }
 
+test "a St. ends a sentence just between two capitalised words, the first not its opening" {
+  (start, is_name) = each(
+    ("Go along High", true),
+    ("Rest. Cross Mill", true),
+    ("Go along HIGH", true),
+    ("Go to", false),
+    ("Go to Otley,", false),
+    ("Pass", false),
+    ("Rest. (Pass", false),
+    ("1. Pass", false),
+  )
+  (next, is_capitalised) = each(("Do not cross.", true), ("Mary's.", true), ("for 1 km.", false))
+  expect split("{start} St. {next}").contains("St.|") == (is_name and is_capitalised)
+}
+
+expect split("Go along High St. A path leads on.") == "Go along High St.|A path leads on."
+expect split("GO TO ST. MARY'S.") == "GO TO ST. MARY'S."
+
 test "no word is lost between sentences" (text: Text) {
   kept = split_sentences(text).flatten().filter(token => token.kind == :word)
   expect kept == tokenize(text).filter(token => token.kind == :word)

@@ -86,13 +86,28 @@ fn is_finished(sentence: [Token], rest: [Token]) -> Bool {
   word_at = sentence.find_last_where(token => token.kind != :mark) else return false
   marks = sentence[word_at + 1..]
   if not marks.any(mark => mark.is_among(". ! ? …")) { return false }
-  if marks[0].text == "." and sentence[word_at].is_among(abbreviations) { return false }
 
   next = rest.first() else return true
+  if marks[0].text == "."
+      and sentence[word_at].is_among(abbreviations)
+      and not ends_with_street(sentence[..word_at + 1], next) {
+    return false
+  }
+
   if marks is [stop] and stop.text == "." and is_initial(sentence[word_at], next) { return false }
 
   // A closing bracket or quote stays with the full stop that it touches.
   next.kind != :mark or next.place.start > marks[marks.size - 1].place.end
+}
+
+// "St." is a street in "along High St. Do not", but a saint in "to St. Mary's" and "Pass St.
+// Mary's". Where it's all in capitals, there's no telling.
+fn ends_with_street(words: [Token], next: Token) -> Bool {
+  if words.size < 2 or words[words.size - 1].text != "st" { return false }
+  name = words[words.size - 2]
+  [name, next].all(token => token.kind == :word and not token.is_lower_case())
+    and (name.is_capitalized or next.is_capitalized)
+    and words[..words.size - 2].any(token => token.kind != :mark)
 }
 
 // Neither stop in "N.W. for 1 km" ends its sentence.

@@ -123,6 +123,18 @@ test "a turn to a place is sketched as a stretch of unknown length" {
   expect trail(tab, 3) == "172.0,52.0 172.0,180.0"
 }
 
+test "distance labels don't overlap where a route doubles back" {
+  tab = open_tab("/")
+  tab.type("Directions", "Head east for 1 km. Retrace your steps for 900 m.")
+  expect tab.texts(css("#sketch .distance")) == ["1 km", "900 m"]
+  out = tab.bounding_box(css("#sketch .distance", text: "1 km"))
+  back = tab.bounding_box(css("#sketch .distance", text: "900 m"))
+  expect out.y + out.height <= back.y
+    or back.y + back.height <= out.y
+    or out.x + out.width <= back.x
+    or back.x + back.width <= out.x
+}
+
 test "a pin on the sketch opens its note" {
   tab = open_tab("/")
   tab.click(css("#sketch .kind-height .pin"))

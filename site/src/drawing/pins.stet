@@ -1,5 +1,6 @@
 // Finds room on the sketch for the notes' pins.
 import ../rules/compass { Point }
+import ./labels { Patch }
 import ./sketch { Sketch, Spot }
 
 // A pin that's this far from everything else is clear of it.
@@ -10,8 +11,7 @@ pub data Pin { legs: Size, arrow: Point? = none }
 
 pub fn place_pins(route: Sketch, wanted: [Pin]) -> List<Spot> {
   var pins = List<Spot>()
-  drawn =
-    route.footprint() + route.strokes.map(stroke => stroke.along(0.5).toward(stroke.slant(), 15.0))
+  drawn = route.footprint() + route.strokes.map(stroke => stroke.beside(0.5, is_above: true))
   for pin in wanted {
     corner = route.spot_after(F64(pin.legs))
 
@@ -28,6 +28,20 @@ pub fn place_pins(route: Sketch, wanted: [Pin]) -> List<Spot> {
   }
 
   pins
+}
+
+// Where the name of an arrow's point is written.
+pub fn arrow_name_spot(from: Spot, point: Point) -> Spot {
+  from.toward(point.degrees() + 26.0, 44.0)
+}
+
+// The paper that's covered by pins at these spots, or that's kept for the names on their arrows.
+pub fn patches_of(route: Sketch, wanted: [Pin], spots: [Spot]) -> List<Patch> {
+  spots.map(middle => Patch { middle, width: 21.0, height: 21.0 }) + wanted.filter_map(pin => {
+    point = try pin.arrow
+    middle = arrow_name_spot(route.spot_after(F64(pin.legs)), point)
+    Patch { middle, width: 11.0 * F64(point.letters.size + 1), height: 16.0 }
+  })
 }
 
 fn within_reach(spots: [Spot], corner: Spot) -> List<Spot> {

@@ -27,6 +27,11 @@ pub fn Stroke.along(self, share: F64) -> Spot { @from.toward(@degrees, @length *
 // How far to turn writing so that it runs along the stroke, and is never upside down.
 pub fn Stroke.slant(self) -> F64 { @degrees.floor_mod(180.0) - 90.0 }
 
+// The middle of such writing, at this share of the way along.
+pub fn Stroke.beside(self, share: F64, is_above: Bool) -> Spot {
+  @along(share).toward(@slant(), if is_above { 15.0 } else { -15.0 })
+}
+
 pub fn Stroke.line(self) -> List<Spot> {
   if not @leg.is_winding { return [@from, @along(1.0)] }
   steps = 12 * (@length / 20.0).to_int_clamped(2, 40)

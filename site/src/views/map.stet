@@ -1,7 +1,8 @@
 // The rough sketch of the route. Clicking it is a shortcut for what the notes and the controls do.
 import extra/zoomable { Zoomable }
 import ../desk
-import ../drawing/pins { Pin, place_pins }
+import ../drawing/labels { place_labels }
+import ../drawing/pins { Pin, arrow_name_spot, patches_of, place_pins }
 import ../drawing/sketch { Spot, Stroke, points }
 import ../rules/compass { Point }
 import ../stride
@@ -25,9 +26,11 @@ pub view RouteMap() {
           />
         }
         for at, stroke in desk.route.strokes key at { <Trail stroke={stroke}/> }
-        for at, stroke in desk.route.strokes key at { <Waymark stroke={stroke}/> }
+        for at, stroke in desk.route.strokes key at {
+          <circle class="corner" transform="translate({stroke.along(1.0).pair()})" r="3"/>
+        }
         <circle class="start" transform="translate({desk.route.spot_after(0.0).pair()})" r="6"/>
-        <Pins/>
+        <Markings/>
         <g
           id="walker"
           transform="translate({desk.route.spot_after(stride.legs).pair()}) scale(0.85)"
@@ -67,25 +70,22 @@ view Trail(stroke: Stroke) {
   </g>
 }
 
-// The dot at a leg's end, and its distance if there's room to write that along it.
-view Waymark(stroke: Stroke) {
-  <circle class="corner" transform="translate({stroke.along(1.0).pair()})" r="3"/>
-  if stroke.leg.distance is some(distance) and stroke.length > 42.0 {
-    <text
-      class="distance"
-      transform="translate({stroke.along(0.5).pair()}) rotate({stroke.slant()})"
-      y="-11"
-    >
-      {distance.label()}
-    </text>
-  }
-}
-
-view Pins() {
+// The notes' pins, and the distances, which keep clear of them.
+view Markings() {
   live wanted =
     desk.report.notes.map(note => Pin { legs: desk.report.legs_before(note), arrow: note.expected })
   live spots = place_pins(desk.route, @wanted)
+  live distances = place_labels(desk.route, patches_of(desk.route, @wanted, @spots))
 
+  for at, label in @distances key at {
+    <text
+      class="distance"
+      transform="translate({label.patch.middle.pair()}) rotate({label.slant})"
+      y="4"
+    >
+      {label.text}
+    </text>
+  }
   for at, note in desk.report.notes key at {
     corner = desk.route.spot_after(F64(@wanted[at].legs))
     is_selected = desk.selected == at
@@ -114,7 +114,7 @@ view Expectation(from: Spot, point: Point) {
       transform="translate({from.pair()}) rotate({point.degrees()})"
       d="M0 -8V-48M-6 -40L0 -48L6 -40"
     />
-    <text transform="translate({from.toward(point.degrees() + 26.0, 44.0).pair()})" y="4">
+    <text transform="translate({arrow_name_spot(from, point).pair()})" y="4">
       "{point.letters}?"
     </text>
   </g>

@@ -24,6 +24,28 @@ test "a sheet is kept and copied to the letter" {
   expect tab.copied() == mine
 }
 
+fn expect_kept(pasted: Str) {
+  tab = open_tab("/")
+  tab.click("New walk")
+  tab.paste("Directions", pasted)
+  expect tab.value("Directions") == pasted
+  tab.reload()
+  expect tab.value("Directions") == pasted
+}
+
+test "a pasted no-break space and soft hyphen are kept" {
+  expect_kept("Walk 2\u{A0}km to the foot\u{AD}bridge.")
+}
+
+test "no letter is changed, of all those that might be tidied away" {
+  var letters = "  Go\t\tnorth.\n\n\ne\u{301} \u{FEFF}\u{FB01}\u{FF11}\u{FE0F} "
+  for (first, last) in [(0x20, 0x7E), (0xA0, 0x17F), (0x2000, 0x206F)] {
+    for code in first..=last { letters.push_char(Char.of(code) else panic("it's a letter")) }
+  }
+
+  expect_kept("{letters} \n")
+}
+
 test "writing over a sample loses neither the sample nor the writing" {
   tab = open_tab("/")
   tab.type("Directions", "Go west.")

@@ -52,6 +52,9 @@ view Words(run: Run, is_anchor: Bool) {
 }
 
 pub fn take_typing(typed: Str) {
+  // What she typed is written, to the letter.
+  claim sheets.write(typed) called
+
   sheets.write(typed)
   follow_caret()
 }

@@ -101,7 +101,8 @@ fn Draft.add(edit self, phrase: Phrase) {
     :bare_length => @add_bare_length(length_in(phrase))
     :amount(:up) if @sums_up() => @totals.push(Total { sum: :ascent, figure: length_in(phrase) })
     :amount(:down) if @sums_up() => {}
-    :slope(:down) if @sums_up() and @previous is :amount(_) | :total(:ascent) and not phrase.is_command => {}
+    :slope(:down)
+      if @sums_up() and @previous is :amount(_) | :total(:ascent) and not phrase.is_command => {}
     :slope(slope) | :sloping(slope) | :amount(slope) => @add_slope(slope, phrase)
     :level | :on_level | :levels_out => @add_level(phrase.meaning)
     :height if @previous == :from => @add_start_height(length_in(phrase))

@@ -314,6 +314,12 @@ test "a sentence may end in “High St.”, but not at “St. Mary's”" {
     == ["turn: Head north > go east"]
 }
 
+test "an ascent is faulted when the climbing is over 10% plus 10 m more" {
+  text = "Ascent: 300 m. Start at 100 m. Climb to the summit at 441 m."
+  expect titles(text) == ["There’s more climbing than advertised"]
+  expect titles(text.replace("441", "440")).is_empty()
+}
+
 test "a note can be selected though it begins where another ends" {
   report = check("Dawdle.Potter.")
   expect [0, 6, 7, 14].map(caret => report.note_at(caret) else -1) == [0, 0, 1, 1]

@@ -15,7 +15,8 @@ pub data Move {
   is_after_winding: Bool = false,  // As in "go east after the bend", the winding comes first.
   travel: Span? = none,
   names_way: Bool = false,  // As "follow the lane" and "head north through the wood" do.
-  begins_way: Bool = false,  // It's an order to follow that way, which isn't said to be the last one.
+  // It's an order to follow that way, which isn't said to be the last one.
+  begins_way: Bool = false,
   distance: Said<Length>? = none,
   change: Change? = none,
   is_slope_late: Bool = false,  // As in "walk 1 km and descend", the distance comes first.

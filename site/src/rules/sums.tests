@@ -62,6 +62,13 @@ test "an ascent is faulted only for being less than the climbs" {
   expect understated("Ascent: 200 m. {climbs} Descend to 900 m.").is_empty()
 }
 
+test "any ascent may be exceeded by 10% plus 10 m, and no more" (ascent: u16) {
+  most = Int(ascent) + ascent / 10 + 10
+  climb = each("Climb _ m.", "Start at 0 m. Climb to _ m.")
+  expect understated("Ascent: {ascent} m. {climb.replace("_", "{most}")}").is_empty()
+  expect understated("Ascent: {ascent} m. {climb.replace("_", "{most + 1}")}") == [most + 1]
+}
+
 test "a doubt about a height doesn't excuse the ascent" {
   expect understated("Ascent: 50 m. Start at 100 m. Walk 1 km. Descend to 300 m.") == [200]
 }

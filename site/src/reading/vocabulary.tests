@@ -171,7 +171,7 @@ test "looking any way leaves Pip's heading and height as they were" {
 
 test "the way that a bench or a building faces is scenery" {
   frame = each("_", "There is _", "There's _", "Pass _", "Rest at _", "You reach _")
-  thing = each("a bench", "the old stone seat", "two benches", "a white cottage", "an inn")
+  thing = each("a bench", "the old stone seat", "two benches", "a white cottage", "an old sign")
   for point in Point.all {
     report = check("Head north. {frame.replace("_", thing)} facing {point.label}.")
     expect report.notes.is_empty() and report.walk.stops[1].facing == :north
@@ -184,11 +184,14 @@ test "the way that Pip faces is still a heading" {
     "Start at a church facing east.",
     "Stand by the bench, facing east.",
     "Cross the field facing east.",
+    "Leave by a gate facing east.",
+    "Walk for an hour facing east.",
   )
   expect check("Head north. {sentence}").walk.stops[1].facing == :east
 }
 
-expect check("Head north. There is a trough facing east.").walk.stops[1].facing == :north
+expect check("Head north. There is the trough facing east.").walk.stops[1].facing == :north
+expect notes_on("Head north. A bench facing south stands here. Continue north.").is_empty()
 
 test "how far Pip can see isn't walked, but a leg with a view is" {
   far = each("20 miles", "about 30 km", "over ten miles", "up to 20 miles", "miles")
@@ -311,6 +314,7 @@ test "“up” or “down” a road is a stretch like any other, with no slope" 
     "a quiet road",
     "the High Street",
     "Mill Lane",
+    "Cross Street",
     "the old winding road",
     "High St",
   )

@@ -18,6 +18,10 @@ table Stretch    | is_told: Bool | words: Str {
   level_crossing | false         | "Walk 1 km over a level crossing."
   flat_place     | false         | "Walk 1 km to the broad flat summit."
   flat_sight     | false         | "Walk 1 km, passing a flat rock."
+  past_flat      | false         | "Walk 1 km past a big flat rock."
+  towards_flat   | false         | "Walk 1 km towards the flat summit."
+  from_flat      | false         | "From the flat summit walk 1 km."
+  level_twice    | true          | "Follow the level track for 1 km to the level crossing."
   levels_at_end  | false         | "Walk 1 km until the path levels out."
   levels_after   | false         | "The path levels out after a further 700 m."
   level          | true          | "Follow the level track for 2 km."

@@ -104,9 +104,9 @@ table Sight   | words: Str {
 table Land | words: Str {
   field    | "the field"
   two      | "two fields"
-  three    | "3 more fields"
+  three    | "3 small fields"
   couple   | "a couple of muddy fields"
-  moor     | "over the open moor"
+  moor     | "diagonally over the open moor"
   name     | "Ilkley Moor"
   corner   | "the corner of the next field"
   beyond   | "the stile and the field"

@@ -150,6 +150,7 @@ test "a stretch to a place isn't measured by the leg before it or after it" {
     ("Retrace your steps. After 500 m turn left.", "S ?, S 500 m"),
     ("Crossing the moor, reach the inn. Walk 500 m.", "N ?, N 500 m"),
     ("Follow the lane. Cross the field for 500 m.", "N ?, N 500 m"),
+    ("Follow the lane. At the bridge follow the river for 500 m.", "N ?, N 500 m"),
     ("Climb through the wood. Follow the river for 500 m.", "N ?, N 500 m"),
   )
   expect legs_of("Face north. {text}") == legs

@@ -104,7 +104,7 @@ fn Draft.add(edit self, phrase: Phrase) {
     :slope(:down)
       if @sums_up() and @previous is :amount(_) | :total(:ascent) and not phrase.is_command => {}
     :slope(slope) | :sloping(slope) | :amount(slope) => @add_slope(slope, phrase)
-    :level | :on_level | :levels_out => @add_level(phrase.meaning)
+    :level | :on_level | :flat_place | :levels_out => @add_level(phrase.meaning)
     :height if @previous == :from => @add_start_height(length_in(phrase))
     :from_height => @add_start_height(length_in(phrase))
     :height | :to_height => @add_height(length_in(phrase))
@@ -201,7 +201,6 @@ fn Draft.add_retrace(edit self, words: Span) {
 
 fn Draft.add_crossing(edit self, phrase: Phrase) {
   @move.passes_landmark = true
-  if @previous == :level { @move.is_level = false }  // It's only a level crossing.
   if phrase.meaning == :cross or not @has_arrived() { @aim = phrase.words }
 
   // Fields are a stretch even with no place beyond them, unless they only describe another.
@@ -336,9 +335,9 @@ fn Draft.add_slope(edit self, slope: Slope, phrase: Phrase) {
 fn Draft.add_level(edit self, meaning: Meaning) {
   @move.ends_slope = true
   is_of_way = match meaning {
-    :level => @previous is not (:to_place | :at | :landmark | :scenery)
+    :level => @previous is not (:to_place | :at | :from | :landmark | :scenery)
     :levels_out => not @has_arrived()
-    else => true
+    else => meaning == :on_level
   }
 
   if is_of_way { @move.is_level = true }

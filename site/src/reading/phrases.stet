@@ -55,7 +55,7 @@ fn longest_phrase(tokens: [Token], at: Int) -> Phrase? {
         at,
         is_command: is_command(tokens, at),
         names_way: names_way(rule.meaning, rest[0], rest[slots.size..]),
-        begins_way: is_command(tokens, at)
+        begins_way: (is_command(tokens, at) or rest[0].text == "follow")
           and begins_way(rule.meaning, rest[0], rest[slots.size..]),
         may_repeat: may_repeat(rest.first_items(slots.size + 1)),
       }

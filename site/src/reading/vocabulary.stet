@@ -27,6 +27,7 @@ pub type Meaning =
   | amount(Slope)   // "300 m of ascent", which is a climb unless it's said of the whole outing
   | level           // "level", which may be said of the way or of a place
   | on_level        // "on level ground" is said of the way.
+  | flat_place      // "past a flat rock" isn't.
   | levels_out      // "levels out" is said of what lies ahead.
   | height
   | from_height
@@ -207,7 +208,11 @@ const heights = [
   means(:sloping(:down), by_amount("climbing {downward}")),
   means(:amount(:up), amounts_of("ascent|climbing")),
   means(:amount(:down), amounts_of("descent")),
-  means(:level, ["level|flat"]),
+  means(:level, ["level|flat !crossing"]),
+  means(:flat_place, [
+    "level|flat",
+    "past|toward|towards|beside|near|with a|the? ~{linking}|{telling_words.join("|")} level|flat",
+  ]),
   means(:on_level, ["on|along|across|over a|the? level|flat !crossing"]),
   means(:levels_out, ["levels|flattens out|off"]),
   means(:to_height, [
@@ -306,18 +311,14 @@ fn over_a_barrier(verb: Str) -> List<Text> {
 
 const times = "minute|minutes|mins|hour|hours|hr|hrs"
 
-const seats = "bench|benches|seat|seats|shelter|viewpoint|window|statue|memorial|monument|plaque"
+const seats = "bench|benches|seat|seats"
 
-const buildings =
-  "cottage|house|farmhouse|barn|hut|hide|bothy|lodge|church|chapel|inn|pub|cafe|café"
-    + "|tower|folly|castle|ruin|building|cave"
-
-// It's the thing that faces that way. With "the church", it's as likely to be the walker.
+// It's the thing that faces that way. After "the church" or "a gate", it's as likely to be the
+// walker.
 fn facing_things(lead: Str) -> List<Text> {
-  [
-    "{lead} {seats} facing due? POINT END",
-    "{lead} a|an ~{linking}|{telling_words.join("|")} {buildings} facing due? POINT END",
-  ]
+  not_things = "{linking}|{telling_words.join("|")}|{times}|while|mile|kilometre|{barriers}"
+    + "|path|footpath|bridleway|track|trail|lane|road|drive|field|junction"
+  ["{lead} {seats} facing due? POINT", "{lead} a|an ~{not_things} facing due? POINT"]
 }
 
 // How far can be seen, after these words.
@@ -391,7 +392,7 @@ const asides = [
     "keep to? the? SIDE of",
     "LENGTH high|tall|wide|deep|away",
     "NUMBER st|nd|rd|th|am|pm|steps",
-    "NUMBER more? fields",
+    "NUMBER more|small|large|big|open? fields",
     "waypoint|route|number|built in? NUMBER",
     "grid ref|reference .|:? POINT NUMBER NUMBER",
     "grid ref|reference .|:? … NUMBER NUMBER",
@@ -442,7 +443,7 @@ const any_adjectives = "~{linking}|{joins}|{travels}"
 // What may come after an "up" or a "down" that's no slope. Its words keep their own meanings, as in
 // "down the winding lane".
 pub const roads = [
-  "and? up|down? {an_article} {any_adjectives} lane|lanes|road|roads|street|streets",
+  "and? up|down? {an_article} cross? {any_adjectives} lane|lanes|road|roads|street|streets",
   "and? up|down? the? !NUMBER !st {any_adjectives} st|rd",
 ].map(pattern => compile(pattern))
 
@@ -451,7 +452,7 @@ const open_land = "{an_article} {any_adjectives} field|fields|moor|moors|moorlan
 
 // What may come after a "cross" that covers ground.
 pub const fields = [
-  "over? {open_land}",
+  "diagonally? over? {open_land}",
   "over? {an_article} {any_adjectives} and|of {open_land}",
 ].map(pattern => compile(pattern))
 

@@ -338,7 +338,7 @@ const asides = [
     "go through|over|under|past",
     "end|ends|ending|ended up",
     // In "start at a church facing east", this keeps the "a" from making it scenery.
-    "start|begin|stand at|by|outside a|an",
+    "start|begin|stand at|by|in|from|outside !LENGTH a|an",
   ]),
   means(:landmark, facing_things("pass|passing|past …")),
   means(:scenery, facing_things("")),

@@ -182,6 +182,7 @@ test "the way that Pip faces is still a heading" {
   sentence = each(
     "Start at the church facing east.",
     "Start at a church facing east.",
+    "Start from a car park facing east.",
     "Stand by the bench, facing east.",
     "Cross the field facing east.",
     "Leave by a gate facing east.",

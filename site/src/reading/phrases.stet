@@ -46,6 +46,8 @@ fn longest_phrase(tokens: [Token], at: Int) -> Phrase? {
   rest = tokens[at..]
   var longest: Phrase? = none
   for rule in rules {
+    // Most rules begin with some other word, so it pays to turn them away at once.
+    if rule.pattern[0] is :word(choices, false) and not choices.has(rest[0].text) { continue }
     slots = match_start(rule.pattern, rest, telling_words) else continue
     if slots.size > (longest?.slots.size else 0) {
       longest = Phrase {

@@ -19,7 +19,7 @@ pub const topics: List<Topic> = [
   },
   Topic {
     title: "Turns",
-    summary: "To bear or fork is 45°, to turn is 90°, and a sharp turn is 135°. I allow 45° either way.",
+    summary: "To bear or fork is 45°, to turn is 90°, and a sharp turn is 135°. I allow 45° either way. Retracing turns me around, if I came in a straight line.",
     examples: [
       "Turn left and go west.",
       "Fork right.",
@@ -28,11 +28,13 @@ pub const topics: List<Topic> = [
       "Take the second path on your right.",
       "Go straight on.",
       "Retrace your steps.",
+      "Turn right through the gate.",
+      "Turn left, then take the track on your left.",
     ],
   },
   Topic {
     title: "Distances",
-    summary: "Metres, kilometres, feet, yards or miles, in figures or in words. A stretch with no distance is unmeasured, so I only doubt a shortfall.",
+    summary: "Metres, kilometres, feet, yards or miles, in figures or in words. A stretch with no distance is unmeasured, so I only doubt a shortfall. The lane is one in “Follow the lane. Follow the river for 1 km.” An “after” that repeats the last leg counts once, unless you say “another” or “further”.",
     examples: [
       "Walk for 800 m.",
       "After 1.2 km, turn right.",
@@ -43,11 +45,15 @@ pub const topics: List<Topic> = [
       "Turn left to the church.",
       "Cross the field to reach the inn.",
       "Cross the moor for an hour.",
+      "Cross two fields.",
+      "Walk down the lane for 1 km.",
+      "Walk 2 km. After 2 km, turn left.",
+      "Walk 2 km. After another 2 km, turn left.",
     ],
   },
   Topic {
     title: "Climbs and descents",
-    summary: "“At” and “to” give a height, and “for” gives a distance. I take the ground to be level unless I’m told otherwise.",
+    summary: "“At” and “to” give a height, and “for” gives a distance. A stretch with no slope may rise or fall, so I only doubt the heights across it, unless you call it level or flat. “About” allows a height 20 m more.",
     examples: [
       "Start at 120 m.",
       "Climb to 400 m.",
@@ -57,11 +63,13 @@ pub const topics: List<Topic> = [
       "Drop from 900 ft to 650 ft.",
       "Walk uphill for 1 km, gaining 80 m.",
       "Reach the summit (540 m).",
+      "Descend to about 300 m.",
+      "Follow the level track for 2 km.",
     ],
   },
   Topic {
     title: "Totals",
-    summary: "I check these against my own sums, and allow for rounding. A length in the title counts too.",
+    summary: "I check these against my own sums, and allow for rounding. A length in the title counts too, but “4 miles from Leeds” doesn’t.",
     examples: [
       "Distance: 8 km",
       "This is a 5-mile loop.",
@@ -69,6 +77,7 @@ pub const topics: List<Topic> = [
       "You have now walked 3 km.",
       "Running total: 4 km",
       "Total ascent: 350 m",
+      "The walk has 300 m of ascent.",
     ],
   },
   Topic {
@@ -78,9 +87,13 @@ pub const topics: List<Topic> = [
       "Cross the stile.",
       "Climb another ladder stile.",
       "Climb over a low stone wall.",
+      "Climb two stiles.",
+      "You end up at the inn.",
       "Pass the church on your left.",
       "Keep the hedge on your right.",
       "Enjoy the view.",
+      "There is a bench facing south.",
+      "You can see for 20 miles.",
       "Look east, with views of the summit (900 m).",
       "Note: do not turn left here.",
     ],
@@ -97,6 +110,11 @@ pub const topics: List<Topic> = [
       "Follow the road past a sharp bend.",
       "Continue, skirting the lake.",
       "Loop through the wood.",
+      "The path spirals and dog-legs.",
+      "Follow the curvy, tortuous lane.",
+      "Walk 1 km, turn right and walk 1 km. Retrace your steps.",
+      "Go right through the wood.",
+      "Turn left to take the track on your left.",
       "Join the lane.",
       "If it’s wet, turn left.",
       "Potter about a bit.",
@@ -137,6 +155,7 @@ fn facts_of(move: Move) -> List<Text> {
     move.change.map(
       change => "{change.slope.value.name} {change.amount?.value.label() else "some way"}"
     ),
+    if move.is_level { some("level") } else { none },
     move.height.map(height => "height {height.value.label()}"),
     if is_lost { some("lose bearings") } else { none },
   ].filter_map(fact => fact)

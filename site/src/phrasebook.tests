@@ -14,6 +14,8 @@ test "every example means what a reader would take it to" {
     "turn right",
     "go straight on",
     "turn around, walk some way",
+    "turn right",
+    "turn left, turn left",
   ]
   expect meanings("Distances") == [
     "walk 800 m",
@@ -25,6 +27,10 @@ test "every example means what a reader would take it to" {
     "turn left, walk some way",
     "walk some way",
     "walk some way",
+    "walk some way",
+    "walk 1 km",
+    "walk 2 km, turn left",
+    "walk 2 km, walk 2 km, turn left",
   ]
   expect meanings("Climbs and descents") == [
     "height 120 m",
@@ -35,10 +41,12 @@ test "every example means what a reader would take it to" {
     "height 900 ft, down some way, height 650 ft",
     "walk 1 km, up 80 m",
     "height 540 m",
+    "down some way, height 300 m",
+    "walk 2 km, level",
   ]
   expect meanings("Totals") == [
     "whole walk 8 km", "whole walk 5 mi", "whole walk 6 mi", "so far 3 km", "so far 4 km",
-    "all climbs 350 m",
+    "all climbs 350 m", "all climbs 300 m",
   ]
   expect meanings("Scenery and remarks").all(meaning => meaning == "no change of course")
   expect meanings("What gets me lost")

@@ -58,6 +58,18 @@ test "choosing a note quotes both sentences, and changes no text" {
   expect tab.value("Directions") == "{wrong_turn} The path winds."
 }
 
+test "a doubt about a height highlights it, and quotes the earlier one" {
+  tab = open_tab("/")
+  tab.type(
+    "Directions",
+    "Start at 100 m. Follow the track for 2 km to the summit. Descend to the tarn at 300 m.",
+  )
+  expect tab.texts(css(".verdict")) == ["No contradictions found, and 1 doubt."]
+  expect tab.texts(css(".backdrop mark.kind-doubt")) == ["300 m"]
+  expect tab.texts(css("#selected-note mark")) == ["100 m", "300 m"]
+  expect tab.has_text(css("#selected-note"), "the ground between may rise or fall")
+}
+
 test "Edit selects just the quoted words" {
   tab = open_tab("/")
   tab.type("Directions", wrong_turn)

@@ -76,6 +76,7 @@ fn in_context(meaning: Meaning, tokens: [Token], at: Int) -> Meaning {
       if is_name(tokens, at) and (is_name(tokens, at - 1) or tokens[at - 1].text == "the") =>
         :harmless
     :sloping(_) if tokens[at].is_among("up down") and begins_with(roads, tokens[at + 1..]) => :along
+    :sloping(slope) if is_next_slope(tokens, at) => :slope(slope)
     :to if tokens[at].text == "to" and is_name(tokens, at + 1) => :to_place
     else => meaning
   }
@@ -86,11 +87,17 @@ pub fn begins_with(patterns: [List<Piece>], tokens: [Token]) -> Bool {
 }
 
 fn is_command(tokens: [Token], at: Int) -> Bool {
-  if not tokens[at].is_among(commands) { return false }
+  if not tokens[at].is_among(commands) { return is_next_slope(tokens, at) }
   last = tokens.get(at - 1) else return true
   last.kind == :mark
     or last.is_among("and then to you now")
     or Unit.all.any(unit => last.is_among(unit.spellings))
+}
+
+// "Before descending" is as much an order as "and descend".
+fn is_next_slope(tokens: [Token], at: Int) -> Bool {
+  tokens.get(at - 1)?.text == "before"
+    and tokens[at].is_among("climbing ascending descending dropping")
 }
 
 fn names_way(meaning: Meaning, verb: Token, after: [Token]) -> Bool {

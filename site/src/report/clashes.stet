@@ -93,7 +93,7 @@ fn untold_note(clash: HeightClash, stretch: Span, text: Str) -> Note {
   wording = Wording {
     title: "I can’t account for this height",
     reason: "This {slope.value.noun} doesn’t take me from {quoted(base, text)} to {quoted(stated, text)}. "
-      + "But {quoted(stretch, text)} has no slope, so the ground between may rise or fall.",
+      + "But one stretch ({quoted(stretch, text)}) has no slope, so the ground between may rise or fall.",
     advice: "Does that stretch climb, descend or stay level? If you say which, I can check.",
   }
 

@@ -15,7 +15,7 @@ table Stretch    | is_told: Bool | words: Str {
   down_the_lane  | false         | "Walk down the lane."
   slope_then_way | false         | "Descend through the wood. Follow the track for 2 km."
   late_slope     | false         | "Walk 1 km and descend 5 m."
-  before_slope   | false         | "Walk 1 km before descending 5 m."
+  before_slope   | false         | "Walk for 1 km before descending 5 m."
   place_first    | false         | "Follow the track to the summit before dropping 5 m."
   level_crossing | false         | "Walk 1 km over a level crossing."
   flat_place     | false         | "Walk 1 km to the broad flat summit."

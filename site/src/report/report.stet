@@ -61,11 +61,17 @@ fn find_notes(walk: Walk, text: Str) -> List<Note> {
     }
   }
 
-  walk.walker.heading_clashes.map(clash => heading_note(clash, text))
+  notes = walk.walker.heading_clashes.map(clash => heading_note(clash, text))
     + walk.walker.height_clashes.map(clash => height_note(clash, text))
     + check_lengths(walk).filter_map(length => length_note(length, text))
     + check_ascents(walk).map(clash => ascent_note(clash, text))
     + doubt_notes(walk, text)
+  prove every clash in walk.walker.heading_clashes { notes.has(heading_note(clash, text)) }
+  prove every clash in walk.walker.height_clashes { notes.has(height_note(clash, text)) }
+  prove every clash in check_ascents(walk) { notes.has(ascent_note(clash, text)) }
+  prove every note in doubt_notes(walk, text) { notes.has(note) }
+  prove every note in notes { note.kind == :doubt or has_clash_behind(note, walk) }
+  notes
 }
 
 // Every clash and every loss of bearings has a note on its own words, and nothing else is called a

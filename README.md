@@ -25,7 +25,7 @@ There's no server, and your sheets are saved only in your browser. The page is w
 - Tested: that a fact's place holds the right words of its sentence, and whole ones, and that a note on a height has the right slopes. Mistakes are planted in generated routes, and a wrong heading or a backward slope has to get one note, at exactly its words.
 
 **Two heights contradict each other only if the sheet says what the ground does on every stretch between them.**
-- Proved, for a whole sheet: no stretch that has a distance, a destination, a verb of travel or a bend lies between the two, unless it has a slope, is called level, or measures a slope or a "level" that was written just before it. A bare heading such as "Head north" isn't counted. A clash that Pip finds across an untold stretch gets a doubt, which is on the later height and cites the earlier.
+- Proved, for a whole sheet: no stretch that has a distance, a destination, a verb of travel or a bend lies between the two, unless it has a slope, is called level, or measures a slope or a "level" that was written before it, with no distance or destination between. A bare heading such as "Head north" isn't counted. A clash that Pip finds across an untold stretch gets a doubt, which is on the later height and cites the earlier.
 - Tested: which words make a stretch or call it level, that the ground between two turns counts too, and that heights are still faulted when all the ground is told.
 
 **A lost walker says so, and judges no turns until it's given a heading.**

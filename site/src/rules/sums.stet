@@ -178,7 +178,7 @@ pub fn check_ascents(walk: Walk) -> List<AscentClash> {
   // Every ascent that the climbing exceeds by over 10% plus 10 m is faulted, unless two heights
   // contradict each other.
   spec least = least_ascent(walk).0
-  claim if every clash in walk.walker.height_clashes { not clash.is_certain() } {
+  claim if every clash in walk.walker.height_clashes { clash.before.untold is not none } {
     every total in walk.totals() {
       if total.sum == :ascent and 10 * (least - 100_000) > 11 * total.figure.value.ticks {
         any clash in result { clash.advertised == total.figure and clash.climbed == least }

@@ -33,7 +33,7 @@ pub fn follow(sentences: [Sentence]) -> Walk {
 
   // Two heights contradict each other only if the ground is told on every stretch between them.
   claim every clash in result.walker.height_clashes {
-    not clash.is_certain() or joins_neighbours(clash, sure_heights_in(cues_of(sentences)))
+    clash.before.untold is not none or joins_neighbours(clash, sure_heights_in(cues_of(sentences)))
   }
 
   // Each distance that was read is walked just once, on a leg that has its words.

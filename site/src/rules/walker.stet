@@ -89,7 +89,7 @@ spec fn Walker.has_crossed(self, ground: Ground) -> Bool {
   (@altimeter.sure_base() is none or @altimeter.sure_base() == (ground.heights.last() else none))
     and (not @is_ground_told or ground.is_told_ahead)
     and every clash in @height_clashes {
-      not clash.is_certain() or joins_neighbours(clash, ground.heights)
+      clash.before.untold is not none or joins_neighbours(clash, ground.heights)
     }
 }
 

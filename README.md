@@ -6,8 +6,9 @@ Paste in the directions for a hike. Pip, a small cheerful walker, follows them s
 - Click a highlight to see the earlier sentence that it disagrees with. The sketch and the profile redraw as you correct the words.
 - **Walk it** sends Pip along the route, with a heading, a distance and a height at each sentence.
 - **Phrases Pip knows** has examples, and a place to try a sentence. Pip reads only English.
+- **Club phrases** teaches Pip your club's house style, such as "TL" for "turn left". **Teach Pip** begins one from a sentence that Pip couldn't follow.
 
-There's no server, and your sheets are saved only in your browser. The page is written in Stet, whose pages are experimental, and it has been tried only in Chromium.
+There's no server, and your sheets and club phrases are saved only in your browser. The page is written in Stet, whose pages are experimental, and it has been tried only in Chromium.
 
     stet run --watch    # serves the page, and needs Node 22.15 or later
     stet test           # needs Chromium too
@@ -71,6 +72,23 @@ There's no server, and your sheets are saved only in your browser. The page is w
 **The sketch.** A distance goes above its leg, or else below it or toward one end, and is left out if there's no room. It's proved that the patches of paper that are kept for the distances don't overlap each other, or those for the pins. That the writing fits its patch is only tested.
 
 After a contradiction, Pip believes the newer words and walks on. Pip knows phrases and not the ground, so "follow the river" is taken to go straight. Unknown words beside a known phrase are passed over as scenery, unless they might steer: a stray "left", a compass point, a figure, an "if" or a "not". Some idioms fool it: "head right through the wood" is a turn, and "walk down the track" is a descent.
+
+## Club phrases
+
+**The list.** A club phrase has your words and their meaning, which is other words or nothing. One list of up to 200 serves every sheet, the samples and "Try a sentence", and your tabs share it. The phrasebook's own examples are read without it. It starts with TL, TR, BL, BR, SO and X, and one that you remove stays removed. A phrase that you change keeps its place in the order of teaching. If another tab has removed it meanwhile, it's taught afresh.
+
+**Matching.** Sentences end where your own words end them, and a phrase matches within one, with no letter or digit touching either end.
+- A space matches any spacing, or none beside a figure. Straight and curly apostrophes are alike.
+- A phrase with no small letters matches only capitals. Any other matches in either case.
+- "#" stands for one figure in digits, such as 3, 1.5, 5,200 or 1/2, and each "#" in the meaning takes the next of them. No match begins or ends inside a figure.
+- Of matches that overlap, the one that starts first wins, then the longest, then the one taught first. Club phrases come before Pip's own, and a meaning isn't searched again.
+- Two capitals before two figures, as in "TL 123 456", name a map square, and don't match by themselves. Only spacing may come between them, and "1 1/2" isn't two figures.
+
+**Reading.** Pip reads the meaning, as you spelled it, in place of your words and by all the rules above. Words that mean nothing are passed over. A sentence with nothing else in it is only a remark, which gets no doubt and costs no bearings or height. It doesn't count as the first line, so a title may follow it.
+
+**Showing.** A club phrase has a thin outline in the sheet, which is dashed if it was passed over. A note that rests on any part of a meaning highlights your whole phrase, quotes it with its reading, as in “TL” (turn left), and has an "Edit" that selects it. If two notes rest on one phrase, choose between them in the list or on the sketch. While you write a phrase, the count of its matches leaves out those that another phrase would win.
+
+**Refusals.** Spaces at either end of the words or the meaning are dropped, and so is a final full stop. A phrase is refused if its words have no letter, if its meaning has more "#" than its words, if either has over 200 characters or more than one sentence, or if the list is full. It's also refused if its words equal another's once all spacing is taken out. So "T L" is the same as "TL", but "tl" isn't.
 
 ## The code
 

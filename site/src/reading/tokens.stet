@@ -129,6 +129,6 @@ fn is_letter(c: Char) -> Bool {
 }
 
 // Word processors leave no-break and narrow spaces in what's pasted from them.
-fn is_space(c: Char) -> Bool {
+pub fn is_space(c: Char) -> Bool {
   c.is_space() or c is '\u{A0}' | '\u{2000}'..='\u{200B}' | '\u{202F}' | '\u{FEFF}'
 }

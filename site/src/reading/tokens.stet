@@ -82,7 +82,7 @@ pub fn span_of(tokens: [Token]) -> Span {
 
 // What begins at `start`, and where it ends. The kind is none for a separator. That includes the
 // hyphens in "north-east" and "5-mile", but not the ones in "2-3 km" and "-20 m".
-fn scan(text: Str, start: Size) -> (Kind?, Int) {
+pub fn scan(text: Str, start: Size) -> (Kind?, Int) {
   first = char_at(text, start)
   next = start + width(first)
   is_attached = start > 0 and not text[start - 1].is_space()
@@ -114,7 +114,7 @@ fn run_end(text: Str, from: Int, joiners: Str, belongs: fn(Char) -> Bool) -> Int
 }
 
 // Past the end of the text there's only space.
-fn char_at(text: Str, at: Int) -> Char {
+pub fn char_at(text: Str, at: Int) -> Char {
   if at >= text.size { return ' ' }
   var rest = text[at..]
   rest.next_char() else ' '

@@ -1,5 +1,6 @@
 // The guide to what the walker understands. Each example's meaning comes from the real reader, so
 // the guide can't promise more than that does.
+import ./club/list { ClubPhrase }
 import ./reading/reader { read_sheet }
 import ./rules/moves { Move, Sum }
 
@@ -125,8 +126,8 @@ pub const topics: List<Topic> = [
 pub const not_understood = "not understood"
 
 // What the walker takes from the text, as a few short facts.
-pub fn gist(text: Str) -> List<Text> {
-  facts = read_sheet(text).flat_map(sentence => match sentence.sense {
+pub fn gist(text: Str, club: [ClubPhrase] = []) -> List<Text> {
+  facts = read_sheet(text, club: club).flat_map(sentence => match sentence.sense {
     :unclear(_) => ["{not_understood}"]
     :understood(moves, totals) => moves.flat_map(facts_of)
       + totals.map(total => "{sum_label(total.sum)} {total.figure.value.label()}")

@@ -1,13 +1,8 @@
-import ./list { starting_phrases }
+import ./helpers { taught }
 
-// The sentence with each match in brackets beside its meaning. A lesson is "words=meaning".
+// The sentence with each match in brackets beside its meaning.
 fn marked(text: Str, lessons: [Str] = []) -> Text {
-  taught = lessons.map(lesson => {
-    (words, meaning) = lesson.cut('=')
-    ClubPhrase { words, meaning: meaning else "" }
-  })
-
-  patterns = (starting_phrases + taught).map(phrase => Pattern(phrase))
+  patterns = taught(lessons).map(phrase => Pattern(phrase))
   var shown = "", at = 0
   for usage in find_usages(text, Span { start: 0, end: text.size }, patterns) {
     shown.add("{text[at..usage.words.start]}[{usage.words.quote(text)}={usage.meaning}]")
@@ -79,9 +74,7 @@ test "two capitals before two figures are a map square" {
 
 test "a match stays within its sentence" {
   text = "Go north\nTL\n12 34"
-  patterns = (starting_phrases + [ClubPhrase { words: "north TL", meaning: "" }]).map(
-    phrase => Pattern(phrase)
-  )
+  patterns = taught(["north TL"]).map(phrase => Pattern(phrase))
   expect find_usages(text, Span { start: 0, end: 8 }, patterns).is_empty()
   expect find_usages(text, Span { start: 9, end: 11 }, patterns).map(usage => usage.phrase) == [0]
 }

@@ -1,4 +1,6 @@
 // Reads a whole route sheet.
+import ../club/list { ClubPhrase }
+import ../club/longhand { Longhand, write_out }
 import ../rules/moves { Doubt, Move, Sense, Sentence, Total }
 import ../rules/span { Said }
 import ./echoes { find_echo }
@@ -6,7 +8,6 @@ import ./grammar { make_sense }
 import ./landmarks { without_landmark_distances }
 import ./measures { read_length }
 import ./phrases { Phrase, begins_with, find_phrases, is_name }
-import ./sentences { split_sentences }
 import ./tokens { Token, are_in_order, span_of }
 import ./vocabulary { whereabouts }
 import ./wake { Wake }
@@ -14,33 +15,35 @@ import ./wake { Wake }
 // A sentence that begins with one of these and a colon isn't addressed to the walker.
 const remark_labels = "note notes nb tip map maps time grade terrain parking refreshments leader"
 
-pub fn read_sheet(text: Str) -> List<Sentence> {
-  // The sentences lie in the text, one after another, and each fact lies in its own sentence.
-  claim every sentence in result {
-    sentence.place.end <= text.size and sentence.sense.lies_in(sentence.place)
+pub fn read_sheet(text: Str, club: [ClubPhrase] = []) -> List<Sentence> {
+  read_longhand(write_out(text, club))
+}
+
+pub fn read_longhand(sheet: Longhand) -> List<Sentence> {
+  // There's a sentence for each of hers, and each fact lies in its own sentence.
+  claim result.size == sheet.passages.size
+  claim every at, sentence in result {
+    sentence.place == sheet.passages[at].place and sentence.sense.lies_in(sentence.place)
   }
 
-  claim every later in 0..result.size {
-    every at in 0..later { result[at].place.end <= result[later].place.start }
-  }
-
-  all = split_sentences(text)
+  first = sheet.passages.find_where(passage => not passage.tokens.is_empty())
+  last = sheet.passages.find_last_where(passage => not passage.tokens.is_empty())
   var sentences = List<Sentence>(), wake = Wake()
-  for at, tokens in all {
-    sentence = read_sentence(tokens, wake, may_be_title: at == 0 and all.size > 1)
-    wake.follow(sentence.sense)
-    sentences.push(sentence)
+  for at, passage in sheet.passages {
+    sense = read_sentence(passage.tokens, wake, may_be_title: at == first and at != last)
+    wake.follow(sense)
+    sentences.push(Sentence { place: passage.place, sense })
   }
 
   sentences
 }
 
-fn read_sentence(tokens: [Token], wake: Wake, may_be_title: Bool = false) -> Sentence {
-  proved require not tokens.is_empty() and are_in_order(tokens)
-  claim result.place.start == tokens[0].place.start
-    and result.place.end == tokens[tokens.size - 1].place.end
-  claim result.sense.lies_in(result.place)
+fn read_sentence(tokens: [Token], wake: Wake, may_be_title: Bool = false) -> Sense {
+  proved require are_in_order(tokens)
+  claim tokens.is_empty() or result.lies_in(span_of(tokens))
 
+  // A sentence whose words all mean nothing is only a remark.
+  if tokens.is_empty() { return :understood([], []) }
   place = span_of(tokens)
 
   // A semicolon that ends an item of a list promises nothing more.
@@ -48,19 +51,19 @@ fn read_sentence(tokens: [Token], wake: Wake, may_be_title: Bool = false) -> Sen
     find_phrases(tokens).filter(phrase => not (tokens[phrase.at..] is [last] and last.text == ";"))
   prove every token in tokens { place.covers(token.place) }
   if tokens is [label, colon, ..] and label.is_among(remark_labels) and colon.text == ":" {
-    return Sentence { place, sense: :understood(windings(phrases), []) }
+    return :understood(windings(phrases), [])
   }
 
   if may_be_title and reads_as_title(tokens, phrases) {
-    return Sentence { place, sense: :understood([], length_in_title(phrases, tokens)) }
+    return :understood([], length_in_title(phrases, tokens))
   }
 
   sense = make_sense(without_landmark_distances(phrases, tokens), place, wake)
   if sense is :understood(moves, _) and find_echo(moves, tokens) is some(words) {
-    return Sentence { place, sense: :unclear(Said { value: Doubt.echoed_turn, words }) }
+    return :unclear(Said { value: Doubt.echoed_turn, words })
   }
 
-  Sentence { place, sense }
+  sense
 }
 
 // A path that's said to wind costs the walker its bearings, even in a remark.

@@ -63,7 +63,7 @@ spec fn are_laid_out(sentences: [List<Token>], end: Int) -> Bool {
 }
 
 // How many tokens at the start of a line are a "3.", a "(3)" or a bullet.
-fn list_marker_size(line: [Token]) -> Int {
+pub fn list_marker_size(line: [Token]) -> Int {
   match line {
     [open, number, close, ..]
       if open.text == "(" and number.kind == :number and close.text == ")" => 3

@@ -2,7 +2,7 @@
 // place in a walk is a place in the longhand. `source_of` leads back to what she wrote.
 import ../reading/sentences { list_marker_size, split_sentences }
 import ../reading/tokens { Token, are_in_order, span_of, tokenize }
-import ../rules/span { Span }
+import ../rules/span { Places, Span }
 import ./list { ClubPhrase }
 import ./matching { Pattern, Usage, find_usages }
 
@@ -89,4 +89,16 @@ fn moved(tokens: [Token], by: Int) -> List<Token> {
 // The words that she wrote for these ones. Any part of a meaning leads back to its whole phrase.
 pub fn Longhand.source_of(self, words: Span) -> Span {
   @sources[words.start].through(@sources[words.end - 1])
+}
+
+// What Pip read in place of `source_of(words)`.
+pub fn Longhand.reading_of(self, words: Span) -> Str {
+  var start = words.start, end = words.end
+  while start > 0 and @sources[start - 1] == @sources[start] { start -= 1 }
+  while end < @sources.size and @sources[end] == @sources[end - 1] { end += 1 }
+  @text[start..end]
+}
+
+pub spec fn Longhand.her_sentences(self) -> Places {
+  Places { spans: @passages.map(passage => passage.source) }
 }

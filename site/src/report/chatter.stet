@@ -22,7 +22,7 @@ pub fn remark_at(report: Report, caret: Int) -> Remark {
     return Remark { mood: :lost, words: "Hmm. {note.wording.title}." }
   }
 
-  at = report.walk.stop_at(caret)
+  at = report.sentence_at(caret)
   legs =
     report.walk.walker.legs[(report.walk.stops.get(at - 1)?.legs_walked else 0)..stop.legs_walked]
   walked = if legs.is_empty() { "" } else { "I went {legs.map(describe).join(", then ")}. " }

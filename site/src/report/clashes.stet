@@ -1,11 +1,12 @@
 // Explains each contradiction, in the walker's voice and the author's words.
+import ../club/longhand { Longhand }
 import ../rules/altimeter { Change, HeightClash }
 import ../rules/bearings { HeadingClash }
 import ../rules/compass { turn_between }
 import ../rules/lengths { Length }
 import ../rules/span { Places, Said, Span }
 import ../rules/sums { AscentClash, LengthCheck, sum_lies_in }
-import ./note { Kind, Note, Wording, quoted }
+import ./note { Kind, Note, Wording, cited }
 
 // The note is on the heading that's faulted, and cites the heading and the turns before it.
 pub spec fn points_at_heading(note: Note, clash: HeadingClash) -> Bool {
@@ -18,14 +19,14 @@ pub spec fn points_at_heading(note: Note, clash: HeadingClash) -> Bool {
     and every words in note.suspects { words == clash.course.turns.last()?.words }
 }
 
-pub fn heading_note(clash: HeadingClash, text: Str) -> Note {
+pub fn heading_note(clash: HeadingClash, sheet: Longhand) -> Note {
   claim points_at_heading(result, clash)
   claim every places: Places { not clash.lies_in(places) or result.lies_in(places) }
 
   (course, stated) = (clash.course, clash.stated)
   facing = course.facing()
   turns = course.turns.map(turn => turn.words)
-  steps = ([course.heading.words] + turns).map(words => quoted(words, text)).join(", then ")
+  steps = ([course.heading.words] + turns).map(words => cited(words, sheet)).join(", then ")
   last_turn = if course.has_just_turned { course.turns.last() } else { none }
   wording = Wording {
     title: if last_turn is none {
@@ -33,7 +34,7 @@ pub fn heading_note(clash: HeadingClash, text: Str) -> Note {
     } else {
       "That turn doesn’t lead {stated.value.label}"
     },
-    reason: "After {steps}, I’m facing {facing.label}. But this says {quoted(stated.words, text)}.",
+    reason: "After {steps}, I’m facing {facing.label}. But this says {cited(stated.words, sheet)}.",
     advice: if last_turn is some(turn) {
       "Should it be “{turn_between(facing.turned(-turn.value.points), stated.value).label}”, or else “{facing.label}”?"
     } else {
@@ -72,14 +73,14 @@ spec fn is_part_of(words: Span, change: Change) -> Bool {
   words == change.slope.words or words == change.amount?.words
 }
 
-pub fn height_note(clash: HeightClash, text: Str) -> Note {
+pub fn height_note(clash: HeightClash, sheet: Longhand) -> Note {
   claim points_at_height(result, clash)
   claim every places: Places { not clash.lies_in(places) or result.lies_in(places) }
 
-  if clash.before.untold is some(stretch) { return untold_note(clash, stretch, text) }
+  if clash.before.untold is some(stretch) { return untold_note(clash, stretch, sheet) }
   wording = match clash.fault {
-    :wrong_way => wrong_way(clash, text)
-    :miscounted => miscounted(clash, text)
+    :wrong_way => wrong_way(clash, sheet)
+    :miscounted => miscounted(clash, sheet)
   }
 
   var note = Note.between(:height, wording, clash.before.base.words, clash.stated.words)
@@ -88,12 +89,12 @@ pub fn height_note(clash: HeightClash, text: Str) -> Note {
   note
 }
 
-fn untold_note(clash: HeightClash, stretch: Span, text: Str) -> Note {
+fn untold_note(clash: HeightClash, stretch: Span, sheet: Longhand) -> Note {
   (base, stated, slope) = (clash.before.base.words, clash.stated.words, clash.change.slope)
   wording = Wording {
     title: "I can’t account for this height",
-    reason: "This {slope.value.noun} doesn’t take me from {quoted(base, text)} to {quoted(stated, text)}. "
-      + "But one stretch ({quoted(stretch, text)}) has no slope, so the ground between may rise or fall.",
+    reason: "This {slope.value.noun} doesn’t take me from {cited(base, sheet)} to {cited(stated, sheet)}. "
+      + "But one stretch ({cited(stretch, sheet)}) has no slope, so the ground between may rise or fall.",
     advice: "Does that stretch climb, descend or stay level? If you say which, I can check.",
   }
 
@@ -102,19 +103,19 @@ fn untold_note(clash: HeightClash, stretch: Span, text: Str) -> Note {
   note
 }
 
-fn wrong_way(clash: HeightClash, text: Str) -> Wording {
+fn wrong_way(clash: HeightClash, sheet: Longhand) -> Wording {
   (slope, stated, began) = (clash.change.slope, clash.stated.value, clash.before.height())
   (way, other_noun) = if slope.value == :down { ("higher", "climb") } else { ("lower", "descent") }
   at = if clash.before.is_exact() { "at" } else { "no {way} than" }
   Wording {
     title: "This {slope.value.noun} ends {way} than it began",
-    reason: "I was {at} {stated.unit.write(began)} before {quoted(slope.words, text)}. "
-      + "But {quoted(clash.stated.words, text)} is {stated.unit.write((stated.ticks - began).abs())} {way}.",
+    reason: "I was {at} {stated.unit.write(began)} before {cited(slope.words, sheet)}. "
+      + "But {cited(clash.stated.words, sheet)} is {stated.unit.write((stated.ticks - began).abs())} {way}.",
     advice: "Is one of the heights wrong, or is this really a {other_noun}?",
   }
 }
 
-fn miscounted(clash: HeightClash, text: Str) -> Wording {
+fn miscounted(clash: HeightClash, sheet: Longhand) -> Wording {
   (after, stated) = (clash.before.after(clash.change), clash.stated.value)
   steps = after.changes.map(
     change => "{change.slope.value.name} {change.amount?.value.label() else "some way"}"
@@ -130,7 +131,7 @@ fn miscounted(clash: HeightClash, text: Str) -> Wording {
   Wording {
     title: "This {clash.change.slope.value.noun} doesn’t add up",
     reason: "From {after.base.value.label()} I went {steps.join(", then ")}, which makes "
-      + "{stated.unit.write(after.height())}{limit}. But this says {quoted(clash.stated.words, text)}.",
+      + "{stated.unit.write(after.height())}{limit}. But this says {cited(clash.stated.words, sheet)}.",
     advice: "One of those figures is out by {stated.unit.write((stated.ticks - after.height()).abs())}.",
   }
 }
@@ -144,7 +145,7 @@ pub spec fn points_at_length(note: Note, check: LengthCheck) -> Bool {
     and points_at_total(note, check.total.figure.words, check.legs)
 }
 
-pub fn length_note(check: LengthCheck, text: Str) -> Note? {
+pub fn length_note(check: LengthCheck, sheet: Longhand) -> Note? {
   claim if result is some(note) { points_at_length(note, check) } else { check.verdict == :adds_up }
 
   claim every places: Places {
@@ -157,7 +158,7 @@ pub fn length_note(check: LengthCheck, text: Str) -> Note? {
   (unit, walked) = (figure.value.unit, check.legs.sum(leg => Int(leg.value.ticks)))
   gap = unit.system.distance((walked - figure.value.ticks).abs())
   sum = check.legs.map(leg => leg.value.label()).join(" + ")
-  reason = "I walked {sum}, which makes {unit.write(walked)}. But the sheet says {quoted(figure.words, text)}."
+  reason = "I walked {sum}, which makes {unit.write(walked)}. But the sheet says {cited(figure.words, sheet)}."
   (kind, title, advice): (Kind, Text, Text) = match check.verdict {
     :adds_up => return none
     :too_long => (:length, "The legs run {gap} over", "Is a leg too long, or the total too small?")
@@ -179,7 +180,7 @@ pub spec fn points_at_ascent(note: Note, clash: AscentClash) -> Bool {
   note.kind == :height and points_at_total(note, clash.advertised.words, clash.figures)
 }
 
-pub fn ascent_note(clash: AscentClash, text: Str) -> Note {
+pub fn ascent_note(clash: AscentClash, sheet: Longhand) -> Note {
   claim points_at_ascent(result, clash)
   claim every places: Places {
     if sum_lies_in(clash.advertised, clash.figures, places) { result.lies_in(places) }
@@ -187,7 +188,7 @@ pub fn ascent_note(clash: AscentClash, text: Str) -> Note {
 
   wording = Wording {
     title: "There’s more climbing than advertised",
-    reason: "I climbed at least {clash.advertised.value.unit.write(clash.climbed)}. But the sheet says {quoted(clash.advertised.words, text)}.",
+    reason: "I climbed at least {clash.advertised.value.unit.write(clash.climbed)}. But the sheet says {cited(clash.advertised.words, sheet)}.",
     advice: "Does the total leave out one of the climbs?",
   }
 

@@ -1,14 +1,15 @@
 // The walker's admissions that it doesn't know which way it's facing.
+import ../club/longhand { Longhand }
 import ../rules/span { Places, Span }
 import ../rules/walk { Walk }
 import ../rules/walker { Loss }
-import ./note { Note, Wording, quoted }
+import ./note { Note, Wording, cited }
 
 pub spec fn is_admitted(words: Span, notes: [Note]) -> Bool {
   any note in notes { note.kind == :doubt and note.words == words }
 }
 
-pub fn doubt_notes(walk: Walk, text: Str) -> List<Note> {
+pub fn doubt_notes(walk: Walk, sheet: Longhand) -> List<Note> {
   claim every loss in walk.walker.losses { is_admitted(loss.words, result) }
   claim every note in result { note.kind == :doubt }
   claim every places: Places {
@@ -20,9 +21,9 @@ pub fn doubt_notes(walk: Walk, text: Str) -> List<Note> {
   moves = walk.moves()
   headings = moves.filter(move => move.winding is none).filter_map(move => move.heading?.words)
   var notes = walk.walker.losses.map(loss => {
-    (title, reason) = explain(loss.value, quoted(loss.words, text))
+    (title, reason) = explain(loss.value, cited(loss.words, sheet))
     Note.doubt(
-      Wording { title, reason, advice: until_found(loss.words, headings, text) },
+      Wording { title, reason, advice: until_found(loss.words, headings, sheet) },
       loss.words,
     )
   })
@@ -32,8 +33,8 @@ pub fn doubt_notes(walk: Walk, text: Str) -> List<Note> {
       and first.turn is some(turn) {
     wording = Wording {
       title: "I have no heading yet",
-      reason: "I’m told {quoted(turn.words, text)} before I know which way I’m facing.",
-      advice: until_found(turn.words, headings, text),
+      reason: "I’m told {cited(turn.words, sheet)} before I know which way I’m facing.",
+      advice: until_found(turn.words, headings, sheet),
     }
 
     notes.push(Note.doubt(wording, turn.words))
@@ -69,9 +70,9 @@ fn explain(loss: Loss, words: Str) -> (Text, Text) {
   }
 }
 
-fn until_found(lost_at: Span, headings: [Span], text: Str) -> Text {
+fn until_found(lost_at: Span, headings: [Span], sheet: Longhand) -> Text {
   if headings.first_where(heading => heading.start > lost_at.start) is some(heading) {
-    "With no bearings, I judge no turns until {quoted(heading, text)}."
+    "With no bearings, I judge no turns until {cited(heading, sheet)}."
   } else {
     "With no bearings, I judge no turns until you give me a heading, such as “head north”."
   }

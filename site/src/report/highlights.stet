@@ -31,7 +31,7 @@ pub fn highlight(text: Str, report: Report, caret: Int) -> List<Run> {
     for edit look in looks[words.start..words.end] { look.is_understood = true }
   }
 
-  if report.stop_at(caret)?.sentence.place is some(here) {
+  if report.place_at(caret) is some(here) {
     for edit look in looks[here.start..here.end] { look.is_underfoot = true }
   }
 
@@ -138,7 +138,8 @@ fn understood_words(report: Report) -> List<Span> {
       move.change?.slope.words, move.change?.amount?.words, move.height?.words,
     ].filter_map(words => words)
   )
-  facts + report.walk.totals().map(total => total.figure.words)
+  figures = report.walk.totals().map(total => total.figure.words)
+  (facts + figures).map(words => report.sheet.source_of(words))
 }
 
 fn into_runs(text: Str, looks: [Look]) -> List<Run> {

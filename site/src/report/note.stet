@@ -1,4 +1,5 @@
 // Something that the walker has to say about particular words.
+import ../club/longhand { Longhand }
 import ../rules/compass { Point }
 import ../rules/span { Places, Span }
 
@@ -16,6 +17,8 @@ pub type Note {
   pub readonly wording: Wording,
   pub readonly words: Span,
   pub readonly earlier: Span?,
+  // Where `words` are in the longhand that Pip read.
+  pub readonly as_read: Span,
   // Other words that may be the ones at fault, and are highlighted as brightly.
   pub suspects: List<Span> = [],
   // The words in between that the reasoning relies on.
@@ -28,11 +31,11 @@ pub type Note {
 pub data Wording { title: Text, reason: Text, advice: Text }
 
 pub fn Note.between(kind: Kind, take wording: Wording, earlier: Span, words: Span) -> Note {
-  Note { kind, wording, words, earlier }
+  Note { kind, wording, words, earlier, as_read: words }
 }
 
 pub fn Note.doubt(take wording: Wording, words: Span) -> Note {
-  Note { kind: :doubt, wording, words, earlier: none }
+  Note { kind: :doubt, wording, words, earlier: none, as_read: words }
 }
 
 pub spec fn Note.lies_in(self, places: Places) -> Bool {
@@ -48,5 +51,35 @@ pub fn Note.marks(self) -> List<Span> { @suspects + [@words] }
 // A place for the caret that selects this note.
 pub fn Note.start(self) -> Size { (@suspects.first() else @words).start }
 
+// Every run of words that the note rests on.
+pub fn Note.citations(self) -> List<Span> {
+  @marks() + @evidence + [@earlier].filter_map(words => words)
+}
+
+// The same note, moved from the longhand to the words that she wrote.
+pub fn Note.in_her_words(self, sheet: Longhand) -> Note {
+  claim result.kind == @kind and result.words == sheet.source_of(@words)
+  claim result.earlier == @earlier.map(words => sheet.source_of(words))
+  claim result.suspects == @suspects.map(words => sheet.source_of(words))
+  claim result.evidence == @evidence.map(words => sheet.source_of(words))
+
+  Note {
+    ..self,
+    words: sheet.source_of(@words),
+    earlier: @earlier.map(words => sheet.source_of(words)),
+    suspects: @suspects.map(words => sheet.source_of(words)),
+    evidence: @evidence.map(words => sheet.source_of(words)),
+  }
+}
+
 // The author's own words, on one line and in quotation marks.
-pub fn quoted(words: Span, text: Str) -> Text { "“{words.quote(text).words().list().join(" ")}”" }
+pub fn quoted(words: Span, text: Str) -> Text { "“{on_one_line(words.quote(text))}”" }
+
+// Her words for these ones in the longhand, and how they were read if that's different.
+pub fn cited(words: Span, sheet: Longhand) -> Text {
+  (source, reading) = (sheet.source_of(words), sheet.reading_of(words))
+  hers = quoted(source, sheet.original)
+  if reading == source.quote(sheet.original) { hers } else { "{hers} ({on_one_line(reading)})" }
+}
+
+pub fn on_one_line(words: Str) -> Text { words.words().list().join(" ") }

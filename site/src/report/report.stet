@@ -1,5 +1,8 @@
-// Everything that the page shows about a sheet comes from this one function of its text.
-import ../reading/reader { read_sheet }
+// Everything that the page shows about a sheet comes from this one function of its text and the
+// club's phrases.
+import ../club/list { ClubPhrase }
+import ../club/longhand { Longhand, write_out }
+import ../reading/reader { read_longhand }
 import ../rules/lengths { System }
 import ../rules/moves { Sentence }
 import ../rules/span { Places, Span }
@@ -12,16 +15,28 @@ import ./clashes {
 import ./doubts { doubt_notes, is_admitted }
 import ./note { Note }
 
-// The notes are in the order that the walker comes to them.
-pub data Report { walk: Walk, notes: List<Note>, distances_in: System, heights_in: System }
+// The notes are in the order that the walker comes to them. Their places are in her text, and so is
+// any caret, but the walk's places are in the sheet's longhand.
+pub data Report {
+  sheet: Longhand,
+  walk: Walk,
+  notes: List<Note>,
+  distances_in: System,
+  heights_in: System,
+}
 
-pub fn check(text: Str) -> Report {
-  claim identical(result.walk, follow(read_sheet(text)))
-  claim accounts_for(result.notes, result.walk)
+pub fn check(text: Str, club: [ClubPhrase] = []) -> Report {
+  claim identical(result.sheet, write_out(text, club))
+  claim identical(result.walk, follow(read_longhand(result.sheet)))
 
-  // Every run of words that a note points at lies within one sentence of the text, and that's the
+  // The notes are just those that the longhand earns, moved to her words.
+  spec earned = find_notes(result.walk, result.sheet)
+  claim accounts_for(earned, result.walk)
+  claim is_permutation(result.notes, earned.map(note => note.in_her_words(result.sheet)))
+
+  // Every run of words that a note points at lies within one sentence of her text, and that's the
   // sentence that is quoted with it.
-  spec places = places_of(read_sheet(text))
+  spec places = result.sheet.her_sentences()
   claim every note in result.notes { note.lies_in(places) }
   claim every words: Span {
     if places.hold(words) {
@@ -30,15 +45,16 @@ pub fn check(text: Str) -> Report {
   }
 
   // No unclear sentence or winding path goes by without a doubt on its words.
-  claim every sentence in read_sheet(text) { are_doubts_admitted(sentence, result.notes) }
+  claim every sentence in read_longhand(result.sheet) { are_doubts_admitted(sentence, earned) }
 
   claim every at in 1..result.notes.size {
     result.notes[at - 1].words.start <= result.notes[at].words.start
   }
 
-  walk = follow(read_sheet(text))
-  var notes = find_notes(walk, text)
-  notes.sort_by(note => note.words.start)
+  sheet = write_out(text, club)
+  walk = follow(read_longhand(sheet))
+  var notes = find_notes(walk, sheet).map(note => note.in_her_words(sheet))
+  notes.sort_by(note => (note.words.start, note.as_read.start))
 
   // Many sheets give distances in miles and heights in metres, so each follows its own first
   // figure.
@@ -46,6 +62,7 @@ pub fn check(text: Str) -> Report {
   distances = moves.filter_map(move => move.distance)
   heights = moves.filter_map(move => move.start_height else move.height)
   Report {
+    sheet,
     walk,
     notes,
     distances_in: distances.first()?.value.unit.system else :metric,
@@ -53,7 +70,7 @@ pub fn check(text: Str) -> Report {
   }
 }
 
-fn find_notes(walk: Walk, text: Str) -> List<Note> {
+fn find_notes(walk: Walk, sheet: Longhand) -> List<Note> {
   claim accounts_for(result, walk)
   claim every places: Places {
     if walk.lies_in(places) {
@@ -61,15 +78,15 @@ fn find_notes(walk: Walk, text: Str) -> List<Note> {
     }
   }
 
-  notes = walk.walker.heading_clashes.map(clash => heading_note(clash, text))
-    + walk.walker.height_clashes.map(clash => height_note(clash, text))
-    + check_lengths(walk).filter_map(length => length_note(length, text))
-    + check_ascents(walk).map(clash => ascent_note(clash, text))
-    + doubt_notes(walk, text)
-  prove every clash in walk.walker.heading_clashes { notes.has(heading_note(clash, text)) }
-  prove every clash in walk.walker.height_clashes { notes.has(height_note(clash, text)) }
-  prove every clash in check_ascents(walk) { notes.has(ascent_note(clash, text)) }
-  prove every note in doubt_notes(walk, text) { notes.has(note) }
+  notes = walk.walker.heading_clashes.map(clash => heading_note(clash, sheet))
+    + walk.walker.height_clashes.map(clash => height_note(clash, sheet))
+    + check_lengths(walk).filter_map(length => length_note(length, sheet))
+    + check_ascents(walk).map(clash => ascent_note(clash, sheet))
+    + doubt_notes(walk, sheet)
+  prove every clash in walk.walker.heading_clashes { notes.has(heading_note(clash, sheet)) }
+  prove every clash in walk.walker.height_clashes { notes.has(height_note(clash, sheet)) }
+  prove every clash in check_ascents(walk) { notes.has(ascent_note(clash, sheet)) }
+  prove every note in doubt_notes(walk, sheet) { notes.has(note) }
   prove every note in notes { note.kind == :doubt or has_clash_behind(note, walk) }
   notes
 }
@@ -109,20 +126,30 @@ spec fn are_doubts_admitted(sentence: Sentence, notes: [Note]) -> Bool {
   }
 }
 
-pub fn Report.stop_at(self, caret: Int) -> read Stop? { @walk.stops.get(@walk.stop_at(caret)) }
+// Which sentence a caret is in, or else the one before it.
+pub fn Report.sentence_at(self, caret: Int) -> Size {
+  @sheet.passages.find_last_where(passage => passage.source.start <= caret) else 0
+}
+
+pub fn Report.stop_at(self, caret: Int) -> read Stop? { @walk.stops.get(@sentence_at(caret)) }
+
+// Where that sentence is in her text.
+pub fn Report.place_at(self, caret: Int) -> Span? {
+  @sheet.passages.get(@sentence_at(caret))?.source
+}
 
 pub fn Report.sentence_around(self, words: Span) -> Span {
-  @walk.stops[@walk.stop_at(words.start)].sentence.place
+  @sheet.passages[@sentence_at(words.start)].source
 }
 
 // The note whose highlight the caret is in, or else the first one in the caret's sentence. Where
 // two highlights meet, it's the one that begins there.
 pub fn Report.note_at(self, caret: Int) -> Int? {
-  claim if not @walk.stops.is_empty() and (any note in @notes { is_under(caret, note) }) {
+  claim if not @sheet.passages.is_empty() and (any note in @notes { is_under(caret, note) }) {
     result is some(selected) and @notes.get(selected) is some(note) and is_under(caret, note)
   }
 
-  sentence = try @stop_at(caret)?.sentence.place
+  sentence = try @place_at(caret)
   @notes.find_where(note => note.marks().any(words => words.start <= caret < words.end))
     else @notes.find_where(note => note.marks().any(words => words.touches(caret)))
     else @notes.find_where(note => sentence.covers(note.words))
@@ -137,7 +164,7 @@ pub fn Report.first_note_start(self) -> Size { @notes.first()?.start() else 0 }
 
 // Where on the route a note belongs.
 pub fn Report.legs_before(self, note: Note) -> Size {
-  @walk.junctions.get(note.words) else @walk.stops[@walk.stop_at(note.words.start)].legs_walked
+  @walk.junctions.get(note.as_read) else @walk.stops[@walk.stop_at(note.as_read.start)].legs_walked
 }
 
 // Silence about the length could mean that it's right or that it wasn't found, so this says which.

@@ -54,10 +54,10 @@ pub view Gauges() {
 
 pub view Controls() {
   live count = desk.report.walk.stops.size
-  live current: Int = desk.report.walk.stop_at(desk.caret)
+  live current: Int = desk.report.sentence_at(desk.caret)
 
   fn step_to(index: Int) {
-    if desk.report.walk.stops.get(index) is some(stop) { editor.go_to(stop.sentence.place.start) }
+    if desk.report.sheet.passages.get(index) is some(passage) { editor.go_to(passage.source.start) }
   }
 
   fn play_from(index: Int) {

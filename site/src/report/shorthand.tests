@@ -1,0 +1,186 @@
+// Sheets that have club phrases in them.
+import ../club/helpers { taught }
+import ../rules/span { Span }
+import ../rules/walk { measured }
+import ../rules/lengths { metre }
+import ./report { check }
+
+// Each note's kind, its earlier words and its highlighted ones.
+fn findings(text: Str, lessons: [Str] = []) -> List<Text> {
+  check(text, club: taught(lessons)).notes.map(note => {
+    marks = note.marks().map(words => "{words.quote(text)}").join("|")
+    "{note.kind.name}: {note.earlier?.quote(text) else ""} > {marks}"
+  })
+}
+
+fn wording(text: Str, lessons: [Str] = []) -> Text {
+  [note] = check(text, club: taught(lessons)).notes else panic("there should be just one note")
+  "{note.wording.title}. {note.wording.reason}"
+}
+
+test "a turn in shorthand is judged, and its note says how it was read" {
+  expect findings("Head north. TL at the stile and walk 500 m. Turn left and go south.").is_empty()
+  expect findings("Head north. TL and go east.") == ["turn: Head north > TL|go east"]
+  expect wording("Head north. TL and go east.")
+    == "That turn doesn’t lead east. After “Head north”, then “TL” (turn left), I’m facing west. "
+      + "But this says “go east”."
+}
+
+test "“so”, “BRIDGE” and a map square aren't club phrases" {
+  text = "Head north. SO at the gate, so that BRIDGE FARM is behind you."
+  expect check(text, club: taught([])).sheet.usages.map(usage => usage.words)
+    == [Span { start: 12, end: 14 }]
+  report = check(
+    "Head north from the church, grid ref TR 123 456. Turn left and go west.",
+    club: taught([]),
+  )
+  expect report.sheet.usages.is_empty() and report.notes.is_empty()
+}
+
+test "a sentence that means nothing costs no bearings or height" {
+  lesson = ["Ignore all side turnings"]
+  ignore = each("Ignore all side turnings.", "IGNORE ALL  side turnings.")
+  text = "Head north. {ignore} Turn left and go east."
+  expect findings(text).map(note => note.lower_ascii()) == ["doubt:  > ignore"]
+  expect findings(text, lesson) == ["turn: Head north > Turn left|go east"]
+  expect findings("Start at 100 m. {ignore} Descend to 200 m.", lesson)
+    == ["height: 100 m > Descend|200 m"]
+}
+
+test "a note on a figure in a meaning is on the whole phrase" {
+  lesson = ["At # miles=# miles from the start"]
+  text = "Head north for 2 miles. At 3.5 miles, turn left."
+  expect findings(text, lesson) == ["length: 2 miles > At 3.5 miles"]
+  expect wording(text, lesson)
+    == "The legs fall 1.5 mi short. I walked 2 mi, which makes 2 mi. "
+      + "But the sheet says “At 3.5 miles” (3.5 miles from the start)."
+  expect findings(text.replace("3.5", "2"), lesson).is_empty()
+}
+
+test "a distance in shorthand is walked" {
+  lesson = ["(# m)=for # m"]
+  text = "Distance: 1 km. Head north. SO across 2 fields (600m). TL and walk 400 m."
+  report = check(text, club: taught(lesson))
+  expect report.notes.is_empty() and measured(report.walk.walker.legs) == 1000 * metre
+  expect wording(text.replace("1 km", "2 km"), lesson).starts_with("The legs fall 1 km short.")
+}
+
+test "a longer phrase takes the place of a shorter one" {
+  text = "Head north. Pass the BR station. Turn left and go south-west."
+  expect findings(text) == ["turn: Head north > Turn left|go south-west"]
+  expect findings(text, ["BR station=station"]).is_empty()
+}
+
+test "a meaning may wind" {
+  (text, lesson) = ("Head north. Follow the lane. Turn left and go east.", ["lane=winding lane"])
+  expect findings(text, lesson) == ["doubt:  > lane"]
+  expect wording(text, lesson)
+    == "I’ve lost my bearings. After “lane” (winding lane) I could be facing any way at all."
+}
+
+test "words that are only partly a club phrase are quoted whole" {
+  expect wording("Head north. Turn (with care) LT and GO east.", ["(with care)", "LT=left"])
+    .contains("then “Turn (with care) LT” (Turn left), I’m facing west")
+}
+
+test "a note's pin is where its words were walked" {
+  report = check("Start at 9 m. HN. TL, DE.", club: taught([
+    "HN=head north for 1 km",
+    "DE=descend east for 1 km to 90 m",
+  ]))
+  expect report.notes.map(note => (note.kind, Int(report.legs_before(note))))
+    == [(:turn, 1), (:doubt, 2)]
+}
+
+const house_style: List<Text> = [
+  "hn=head north",
+  "CW=continue west",
+  "GE=and go east",
+  "(# m)=for # m",
+  "mind the cows",
+  "At # km=# km from the start",
+  "DN #=descend to # m",
+  "UP # #=climb # m for # km",
+  "lane=winding lane",
+  "LEN=Distance:",
+  "ASC=Ascent:",
+  "LT=left",
+  "AT=at",
+  "NB=Note:",
+  "et=then",
+  "ZZ=turn left and go east, climbing to 5 m",
+]
+
+// What she may write, and what it comes to in that style.
+const scraps: List<(Text, Text)> = [
+  ("TL", "turn left"),
+  ("BR", "bear right"),
+  ("SO", "straight on"),
+  ("X", "cross"),
+  ("Hn", "head north"),
+  ("CW", "continue west"),
+  ("GE", "and go east"),
+  ("(50m)", "for 50 m"),
+  ("Mind  the cows", ""),
+  ("at 1.5 km", "1.5 km from the start"),
+  ("DN 300", "descend to 300 m"),
+  ("UP 40 2", "climb 40 m for 2 km"),
+  ("lane", "winding lane"),
+  ("LEN", "Distance:"),
+  ("ASC", "Ascent:"),
+  ("LT", "left"),
+  ("NB", "Note:"),
+  ("et", "then"),
+  ("ZZ", "turn left and go east, climbing to 5 m"),
+]
+  + [
+    "Head south", "turn", "so", "the field", "to the inn", "walk 2 km", "up to 90 m", "if",
+    "café 🥾",
+    "retrace your steps", "ref TL 123 456,", ",", "now.", "now.", "now.", "now!\n", "now.\n\n-",
+  ].map(words => ("{words}", "{words}"))
+
+// A scrap's bytes in her text, and in the sheet that's written out by hand.
+data Pair { hers: Span, meant: Span, is_phrase: Bool }
+
+fn carried_back(words: Span, pairs: [Pair]) -> Span {
+  first = pairs.first_where(pair => pair.meant.end > words.start) else panic("it's in a scrap")
+  last = pairs.last_where(pair => pair.meant.start < words.end) else panic("it's in a scrap")
+  Span {
+    start: first.hers.start + if first.is_phrase { 0 } else { words.start - first.meant.start },
+    end: last.hers.end - if last.is_phrase { 0 } else { last.meant.end - words.end },
+  }
+}
+
+test "a sheet gets the notes that it would if it were written out, on the words that she wrote" (
+  picks: List<u8>,
+  has_set_off: Bool,
+) {
+  var hers = "", meant = "", pairs = List<Pair>()
+  opening: List<(Text, Text)> = if has_set_off {
+    [("Face south at 99 m.", "Face south at 99 m.")]
+  } else {
+    []
+  }
+
+  for (short, long) in opening + picks.map(pick => scraps[Int(pick) % scraps.size]) {
+    if not long.is_empty() {
+      pairs.push(Pair {
+        hers: Span { start: hers.size, end: hers.size + short.size },
+        meant: Span { start: meant.size, end: meant.size + long.size },
+        is_phrase: short != long,
+      })
+    }
+
+    hers.add("{short} ")
+    meant.add("{long} ")
+  }
+
+  (report, plain) = (check(hers, club: taught(house_style)), check(meant))
+  expect report.notes.map(note => (note.kind, note.wording.title, note.citations()))
+    == plain.notes.map(
+      note => (note.kind, note.wording.title, note.citations().map(at => carried_back(at, pairs)))
+    )
+  expect report.notes.map(note => report.legs_before(note))
+    == plain.notes.map(note => plain.legs_before(note))
+  expect report.word_on_length() == plain.word_on_length()
+}

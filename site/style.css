@@ -21,6 +21,10 @@
 .kind-length { --pen: light-dark(#94dcff, #125a80); --ink: light-dark(#08689c, #8ed7ff) }
 .kind-doubt { --pen: light-dark(#e7defa, #453a63); --ink: light-dark(#6a4fb0, #c4b2f5) }
 
+/* An outline takes no room, and shows beside any highlight. */
+.club-phrase { border-radius: 4px; outline: 1px solid light-dark(#8c8468, #8b968c); outline-offset: 1px }
+.club-phrase.passed-over { outline-style: dashed }
+
 /* This keeps the caret from hiding under the note that peeps up on a narrow screen. */
 html { scroll-padding-bottom: 11rem }
 body { background: var(--desk) }

@@ -1,12 +1,13 @@
 // What the walker makes of the open sheet, and the author's place in it.
 import ./drawing/sketch { lay_out }
+import ./lessons
 import ./report/chatter { remark_at }
 import ./report/report { check }
 import ./rules/walk { Stop }
 import ./sheets
 
 pub live text = sheets.text
-pub live report = check(@text)
+pub live report = check(@text, club: lessons.phrases)
 pub live route = lay_out(@report.walk.walker.legs)
 
 // The caret is the page's only selection. The walker stands at its sentence, and the note that it's

@@ -6,9 +6,13 @@ import ./report { Report }
 // What a run is to the note that's selected.
 pub type Role = unrelated | accused | earlier | earlier_sentence | evidence
 
+// What became of words that are a club phrase.
+pub type Fate = replaced | passed_over
+
 pub data Look {
   mark: Kind? = none,
   role: Role = :unrelated,
+  fate: Fate? = none,
   is_understood: Bool = false,
   is_underfoot: Bool = false,
 }
@@ -29,6 +33,11 @@ pub fn highlight(text: Str, report: Report, caret: Int) -> List<Run> {
   var looks = List.filled(text.size, Look {})
   for words in understood_words(report) {
     for edit look in looks[words.start..words.end] { look.is_understood = true }
+  }
+
+  for usage in report.sheet.usages {
+    fate = if usage.meaning.is_empty() { Fate.passed_over } else { Fate.replaced }
+    for edit look in looks[usage.words.start..usage.words.end] { look.fate = fate }
   }
 
   if report.place_at(caret) is some(here) {

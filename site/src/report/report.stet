@@ -2,6 +2,7 @@
 // club's phrases.
 import ../club/list { ClubPhrase }
 import ../club/longhand { Longhand, write_out }
+import ../club/matching { Usage }
 import ../reading/reader { read_longhand }
 import ../rules/lengths { System }
 import ../rules/moves { Sentence }
@@ -161,6 +162,12 @@ spec fn is_under(caret: Int, note: Note) -> Bool {
 }
 
 pub fn Report.first_note_start(self) -> Size { @notes.first()?.start() else 0 }
+
+// The club phrases that a note rests on.
+pub fn Report.usages_behind(self, note: Note) -> List<Usage> {
+  citations = note.citations()
+  @sheet.usages.filter(usage => citations.any(words => words.covers(usage.words)))
+}
 
 // Where on the route a note belongs.
 pub fn Report.legs_before(self, note: Note) -> Size {

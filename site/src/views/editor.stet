@@ -41,6 +41,8 @@ view Words(run: Run, is_anchor: Bool) {
     id={if is_anchor { "underfoot" } else { none }}
     class="role-{look.role.name}"
     class.understood={look.is_understood and look.mark is none}
+    class.club-phrase={look.fate is not none}
+    class.passed-over={look.fate == :passed_over}
     class.underfoot={look.is_underfoot}
   >
     if look.mark is some(kind) {

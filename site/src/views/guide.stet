@@ -1,4 +1,5 @@
 // The phrasebook, with a place to try a sentence away from the sheet.
+import ../lessons
 import ../phrasebook { gist, not_understood, topics }
 
 pub view Guide() {
@@ -10,7 +11,7 @@ pub view Guide() {
       <input placeholder="Bear left and climb to 300 m" value={edit @trial}/>
     </label>
     <div role="status">
-      if not @trial.is_blank() { <Gist text={@trial}/> }
+      if not @trial.is_blank() { <Gist facts={gist(@trial, club: lessons.phrases)}/> }
     </div>
   </div>
   for topic in topics {
@@ -19,16 +20,16 @@ pub view Guide() {
       <p>{topic.summary}</p>
       <ul>
         for example in topic.examples {
-          <li><span class="example">{example}</span><Gist text={example}/></li>
+          <li><span class="example">{example}</span><Gist facts={gist(example)}/></li>
         }
       </ul>
     </section>
   }
 }
 
-view Gist(text: Str) {
+view Gist(facts: List<Text>) {
   <span class="gist">
-    for at, fact in gist(text) key at {
+    for at, fact in facts key at {
       <span class="fact" class.kind-doubt={fact == not_understood}>{fact}</span>
     }
   </span>

@@ -27,9 +27,12 @@ small { display: block; overflow: hidden; color: var(--muted-foreground); text-o
 figure { margin: 0; padding-inline-start: 0.65rem; border-inline-start: 3px solid var(--ink) }
 figure.earlier { --ink: var(--trail); --pen: var(--earlier-bright) }
 figcaption { display: flex; align-items: center; justify-content: space-between }
-figcaption button { display: inline-flex; align-items: center; gap: 0.25rem; font-size: 0.78rem }
+.edit { flex: none; display: inline-flex; align-items: center; gap: 0.25rem; font-size: 0.78rem }
 blockquote { margin: 0; padding: 0; border: 0; color: inherit; font: 0.98rem/1.4 var(--font-heading); overflow-wrap: anywhere }
 mark { padding: 0 0.1em; border-radius: 3px; background: var(--pen); color: inherit }
+
+.readings { margin: 0; padding: 0; list-style: none; font-size: 0.85rem }
+.readings li { display: flex; align-items: baseline; justify-content: space-between; gap: 0.5rem; margin: 0; overflow-wrap: anywhere }
 
 .peek {
   position: sticky;
@@ -47,4 +50,5 @@ mark { padding: 0 0.1em; border-radius: 3px; background: var(--pen); color: inhe
 
 footer { display: grid; gap: 0.4rem; margin: 1rem 0.2rem 0; font-size: 0.8rem; color: var(--muted-foreground) }
 footer p { margin: 0 }
+.legend span { margin-inline: 0.15em }
 footer mark { margin-inline-end: 0.3rem; padding: 0.1rem 0.45rem; color: var(--foreground) }

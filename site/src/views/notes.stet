@@ -23,6 +23,12 @@ pub view Notes(on.look_up) {
     <p>
       for kind in Kind.all { <mark class="kind-{kind.name}">{kind.name}</mark> }
     </p>
+    <p class="legend">
+      <span class="club-phrase">"Outlined"</span>
+      " words are club phrases, which I read by their meanings. I pass over the "
+      <span class="club-phrase passed-over">"dashed"</span>
+      " ones."
+    </p>
     <p>
       "Click a highlight to see what it disagrees with. Dotted words are the ones I understood. "
       <button class="link" on.click={on.look_up()}>"See the phrases I know"</button>
@@ -46,6 +52,7 @@ view Card(note: Note, number: Int, is_selected: Bool) {
         <p>{note.wording.reason}</p>
         if note.earlier is some(earlier) { <Quote words={earlier} is_earlier={true}/> }
         <Quote words={note.words} is_earlier={false}/>
+        <Readings note={note}/>
         <p class="advice">{note.wording.advice}</p>
       </div>
     }
@@ -60,7 +67,36 @@ pub view Peek() {
     <strong>{note.wording.title}</strong>
     <p>{note.wording.reason}</p>
     if note.earlier is some(earlier) { <Quote words={earlier} is_earlier={true}/> }
+    <Readings note={note}/>
   </aside>
+}
+
+// How the club phrases behind a note were read. Those that a `Quote` shows have their Edit there.
+view Readings(note: Note) {
+  usages = desk.report.usages_behind(note)
+
+  if not usages.is_empty() {
+    <div>
+      <span class="caption">"Club phrases"</span>
+      <ul class="readings">
+        for usage in usages key usage.words.start {
+          meaning = if usage.meaning.is_empty() { "passed over" } else { usage.meaning }
+          <li>
+            <span>"{quoted(usage.words, desk.text)} ({meaning})"</span>
+            if usage.words != note.words and usage.words != note.earlier {
+              <EditButton words={usage.words}/>
+            }
+          </li>
+        }
+      </ul>
+    </div>
+  }
+}
+
+view EditButton(words: Span) {
+  <button class="link edit" aria-label="Edit {quoted(words, desk.text)}" on.click={editor.select(words)}>
+    <Icon name={icons.pencil}/>"Edit"
+  </button>
 }
 
 view Quote(words: Span, is_earlier: Bool) {
@@ -71,13 +107,7 @@ view Quote(words: Span, is_earlier: Bool) {
       <span class="caption">
         if is_earlier { "Earlier" } else { "Here" }
       </span>
-      <button
-        class="link"
-        aria-label="Edit {quoted(words, desk.text)}"
-        on.click={editor.select(words)}
-      >
-        <Icon name={icons.pencil}/>"Edit"
-      </button>
+      <EditButton words={words}/>
     </figcaption>
     <blockquote>
       {desk.text[sentence.start..words.start]}

@@ -22,7 +22,7 @@
 .kind-doubt { --pen: light-dark(#e7defa, #453a63); --ink: light-dark(#6a4fb0, #c4b2f5) }
 
 /* An outline takes no room, and shows beside any highlight. */
-.club-phrase { border-radius: 4px; outline: 1px solid light-dark(#8c8468, #8b968c); outline-offset: 1px }
+.club-phrase { border-radius: 4px; outline: 1px solid light-dark(#a9a184, #747f75); outline-offset: 0 }
 .club-phrase.passed-over { outline-style: dashed }
 
 /* This keeps the caret from hiding under the note that peeps up on a narrow screen. */

@@ -2,8 +2,10 @@ import icons { Icon }
 import widgets/dialog
 import widgets/toasts
 import ./desk
+import ./lessons
 import ./rules/shelf
 import ./sheets
+import ./views/club { PhraseDialog }
 import ./views/dashboard { Controls, Gauges, Speech }
 import ./views/editor { Editor }
 import ./views/heights { Heights }
@@ -16,7 +18,15 @@ import ./views/toolbar { SheetPicker, SheetTools }
 claim never uses sheets.write except [editor.take_typing]
 claim never uses editor.take_typing except [editor.Editor]
 claim before sheets.delete(_) { dialog.confirm returned true }
-claim never uses Storage.set except [sheets.write, sheets.delete, sheets.remember_opened]
+
+claim never uses Storage.set except [
+  sheets.write,
+  sheets.delete,
+  sheets.remember_opened,
+  lessons.teach,
+  lessons.remove,
+]
+
 claim never uses shelf.Shelf.write except [sheets.write, sheets.delete]
 
 view Page() {
@@ -48,6 +58,7 @@ view Page() {
         <Controls/>
       </section>
     </main>
+    <PhraseDialog/>
     <dialog.ConfirmDialog/>
     <toasts.ToastList/>
   </div>

@@ -1,4 +1,5 @@
 // The phrases that the editor has taught Pip, in the order that she taught them.
+import fields { Fields }
 import json { Json }
 import unicode
 import ../reading/sentences { split_sentences }
@@ -10,6 +11,7 @@ pub const most_characters = 200
 // An empty meaning is nothing. Each "#" in a meaning has a figure in the words to take.
 pub data ClubPhrase { key words: Text, meaning: Text } where meaning.count("#") <= words.count("#")
 pub ClubPhrase is Json
+pub ClubPhrase is Fields
 
 pub type Club { pub readonly phrases: List<ClubPhrase> }
   claim @phrases.size <= 200

@@ -3,7 +3,7 @@
 import ../reading/sentences { list_marker_size, split_sentences }
 import ../reading/tokens { Token, are_in_order, span_of, tokenize }
 import ../rules/span { Places, Span }
-import ./list { ClubPhrase }
+import ./list { ClubPhrase, tidied }
 import ./matching { Pattern, Usage, find_usages }
 
 // One of her sentences, which is at `source` in her text and at `place` in the longhand. It has no
@@ -101,4 +101,15 @@ pub fn Longhand.reading_of(self, words: Span) -> Str {
 
 pub spec fn Longhand.her_sentences(self) -> Places {
   Places { spans: @passages.map(passage => passage.source) }
+}
+
+// How often these words would win a match in the text, if they were taught as `Club.teach` does.
+pub fn count_matches(text: Str, club: [ClubPhrase], typed: Str, replacing: Str?) -> Int {
+  phrase = ClubPhrase { words: tidied(typed), meaning: "" }
+
+  // Words that are taught already would otherwise lose every match to themselves.
+  var trial = club.filter(other => other.words == replacing or other.words != phrase.words)
+  slot = trial.find_where(other => other.words == replacing) else trial.size
+  if slot < trial.size { trial[slot] = phrase } else { trial.push(phrase) }
+  write_out(text, trial).usages.count(usage => usage.phrase == slot)
 }

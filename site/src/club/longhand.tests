@@ -48,3 +48,13 @@ test "a title may follow a line that's passed over" {
   expect facts("Otley Ramblers\nHeron Crag (5 km)\nHead north.", ["Otley Ramblers"])
     == "whole walk 5 km, face north"
 }
+
+test "a phrase's count is of the matches that it would win" {
+  (text, club) = ("TL at the BR station. TL to the station, tl", taught(["BR station=station"]))
+  expect count_matches(text, club, " station. ", none) == 1
+  expect count_matches(text, club, "station", "BR station") == 2
+  expect count_matches(text, club, "tl", none) == 1
+  expect count_matches(text, club, "tl", "TL") == 3
+  expect count_matches(text, club, "TL", none) == 2
+  expect count_matches(text, club, "", none) == 0
+}

@@ -4,6 +4,7 @@
 section { margin: 1.1rem 0.2rem 0 }
 h3 { margin: 0; font: 700 1.15rem var(--font-heading) }
 p { margin: 0.15rem 0 0.4rem; font-size: 0.82rem; line-height: 1.4; color: var(--muted-foreground) }
+.house-style { margin: 0.7rem 0.2rem 0 }
 ul { margin: 0; padding: 0; list-style: none }
 
 li {

@@ -2,7 +2,7 @@
 import ../lessons
 import ../phrasebook { gist, not_understood, topics }
 
-pub view Guide() {
+pub view Guide(on.teach) {
   var trial = ""
 
   <div class="trial">
@@ -14,6 +14,10 @@ pub view Guide() {
       if not @trial.is_blank() { <Gist facts={gist(@trial, club: lessons.phrases)}/> }
     </div>
   </div>
+  <p class="house-style">
+    "Does your club write “TL” for “turn left”? "
+    <button class="link" on.click={on.teach()}>"Teach me your club phrases"</button>
+  </p>
   for topic in topics {
     <section>
       <h3>{topic.title}</h3>

@@ -59,7 +59,11 @@ view Trail(stroke: Stroke) {
   (leg, line) = (stroke.leg, points(stroke.line()))
   is_current = desk.stop?.sentence.place.covers(leg.words) else false
 
-  <g class="leg" role="presentation" on.click={editor.go_to(desk.report.sheet.source_of(leg.words).start)}>
+  <g
+    class="leg"
+    role="presentation"
+    on.click={editor.go_to(desk.report.sheet.source_of(leg.words).start)}
+  >
     <polyline class="verge" class.current={is_current} points={line}/>
     <polyline
       class="trail"

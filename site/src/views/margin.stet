@@ -1,12 +1,14 @@
-// The panel beside the sheet, which has the notes or the phrasebook.
+// The panel beside the sheet, which has the notes, the phrasebook or the club's phrases.
 import widgets/tabs
 import ../desk
+import ./club { ClubPhrases }
 import ./guide { Guide }
 import ./notes { Notes }
 
 table Leaf   | title: Str {
   notes      | "Pip’s notes"
   phrasebook | "Phrases Pip knows"
+  club       | "Club phrases"
 }
 
 pub view Margin() {
@@ -31,7 +33,8 @@ pub view Margin() {
   <tabs.Panel id="margin" class="leaf" key={@leaf}>
     match @leaf {
       :notes => <Notes on.look_up={@leaf = :phrasebook}/>
-      :phrasebook => <Guide/>
+      :phrasebook => <Guide on.teach={@leaf = :club}/>
+      :club => <ClubPhrases/>
     }
   </tabs.Panel>
 }

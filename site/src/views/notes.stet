@@ -94,7 +94,11 @@ view Readings(note: Note) {
 }
 
 view EditButton(words: Span) {
-  <button class="link edit" aria-label="Edit {quoted(words, desk.text)}" on.click={editor.select(words)}>
+  <button
+    class="link edit"
+    aria-label="Edit {quoted(words, desk.text)}"
+    on.click={editor.select(words)}
+  >
     <Icon name={icons.pencil}/>"Edit"
   </button>
 }

@@ -203,3 +203,55 @@ test "the list and its form fit a phone" {
 
   expect not tab.overflows_horizontally(css("html"))
 }
+
+const teach_pip = ".note .teach button"
+
+test "Teach Pip begins a phrase from a sentence, which every tab then passes over" {
+  set_time_limit(120s)
+  (text, shouted) = (
+    "Head north. Ignore all side turnings. Turn left and go east.",
+    "Head north. IGNORE ALL  side turnings. Turn left and go east.",
+  )
+  tab = with_sheet(text)
+  other = open_tab("/")
+  other.click("New walk")
+  other.type("Directions", shouted)
+  tab.click(css(teach_pip))
+  expect tab.value("Your words") == "Ignore all side turnings" and tab.value("What they mean") == ""
+  expect tab.texts(css(".matches")) == ["1 match in the open sheet"]
+  expect [tab, other].all(either => verdict(either) == "No contradictions found, and 1 doubt.")
+
+  tab.click("Save")
+  for either in [tab, other] {
+    expect verdict(either) == "1 contradiction found."
+    expect either.texts(css(".backdrop mark")) == ["Turn left", "go east"]
+  }
+
+  expect tab.texts(css(".backdrop .passed-over")) == ["Ignore all side turnings"]
+  expect tab.value("Directions") == text and other.value("Directions") == shouted
+}
+
+test "just the sentences that Pip can't follow offer it, and nothing is taught until she saves" {
+  set_time_limit(120s)
+  tab = with_sheet("TL. The lane winds. Head north. Join the road. X at the\ninn if wet. Dawdle!")
+  expect verdict(tab) == "No contradictions found, and 5 doubts."
+  expect tab.count(css(teach_pip)) == 2
+  tab.click(css(".note:nth-child(4) .teach button"))
+  expect tab.value("Your words") == "X at the inn if wet"
+  expect tab.texts(css(".matches")) == ["1 match in the open sheet"]
+  tab.click("Cancel")
+  tab.click("Club phrases")
+  expect listed(tab) == six
+}
+
+test "on a phone, Teach Pip is offered under the text, and a failure to save is told" {
+  set_time_limit(120s)
+  tab = open_tab("/")
+  tab.resize(360, 700)
+  tab.type("Directions", "Head north. Mind the cows.")
+  tab.set_storage_full(true)
+  tab.click(css(".peek .teach button"))
+  expect not tab.has_text(css("body"), "couldn't be saved")
+  tab.click("Save")
+  expect club_marks(tab) == ["Mind the cows"] and tab.has_text(css("body"), "couldn't be saved")
+}

@@ -22,10 +22,12 @@ pub fn doubt_notes(walk: Walk, sheet: Longhand) -> List<Note> {
   headings = moves.filter(move => move.winding is none).filter_map(move => move.heading?.words)
   var notes = walk.walker.losses.map(loss => {
     (title, reason) = explain(loss.value, cited(loss.words, sheet))
-    Note.doubt(
+    var note = Note.doubt(
       Wording { title, reason, advice: until_found(loss.words, headings, sheet) },
       loss.words,
     )
+    note.is_puzzle = loss.value is :unclear(_)
+    note
   })
 
   if moves.first_where(move => move.is_steered()) is some(first)

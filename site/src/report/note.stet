@@ -25,6 +25,8 @@ pub type Note {
   pub evidence: List<Span> = [],
   // The way that the walker expected to be going.
   pub expected: Point? = none,
+  // Whether it's about a sentence that the walker couldn't follow.
+  pub is_puzzle: Bool = false,
 }
   claim if @kind.is_contradiction { @earlier is not none }
 

@@ -2,15 +2,19 @@
 import icons { Icon }
 import extra/data_table
 import widgets/dialog
-import ../club/list { ClubPhrase, Refusal, most_phrases }
+import ../club/list { ClubPhrase, Refusal, most_phrases, tidied }
 import ../club/longhand { count_matches }
 import ../desk
 import ../lessons
+import ../report/note { on_one_line }
 
 // What the form opens with. `replacing` has the words of the phrase that's being changed.
 data Draft { words: Text = "", meaning: Text = "", replacing: Text? = none }
 
 var draft: Draft? = none
+
+// Opens a new phrase with the sentence filled in, for her to trim.
+pub fn begin_from(sentence: Str) { @draft = Draft { words: on_one_line(tidied(sentence)) } }
 
 fn begin_change(phrase: ClubPhrase) {
   @draft = Draft { words: phrase.words, meaning: phrase.meaning, replacing: phrase.words }

@@ -22,6 +22,7 @@ small { display: block; overflow: hidden; color: var(--muted-foreground); text-o
 
 .detail { display: grid; gap: 0.65rem; padding: 0 0.8rem 0.8rem }
 .detail p, .peek p { margin: 0; font-size: 0.88rem; line-height: 1.45 }
+.note > .teach { margin: 0; padding: 0 0.8rem 0.7rem; text-align: end }
 .advice { color: var(--ink); font-weight: 600 }
 
 figure { margin: 0; padding-inline-start: 0.65rem; border-inline-start: 3px solid var(--ink) }

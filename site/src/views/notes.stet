@@ -3,6 +3,7 @@ import icons { Icon }
 import ../desk
 import ../report/note { Kind, Note, quoted }
 import ../rules/span { Span }
+import ./club
 import ./editor
 
 pub view Notes(on.look_up) {
@@ -56,6 +57,7 @@ view Card(note: Note, number: Int, is_selected: Bool) {
         <p class="advice">{note.wording.advice}</p>
       </div>
     }
+    if note.is_puzzle { <TeachButton words={note.words}/> }
   </li>
 }
 
@@ -68,7 +70,16 @@ pub view Peek() {
     <p>{note.wording.reason}</p>
     if note.earlier is some(earlier) { <Quote words={earlier} is_earlier={true}/> }
     <Readings note={note}/>
+    if note.is_puzzle { <TeachButton words={note.words}/> }
   </aside>
+}
+
+view TeachButton(words: Span) {
+  <p class="teach">
+    <button class="small" on.click={club.begin_from(desk.report.sentence_around(words).quote(desk.text))}>
+      <Icon name={icons.graduation_cap}/>"Teach Pip"
+    </button>
+  </p>
 }
 
 // How the club phrases behind a note were read. Those that a `Quote` shows have their Edit there.

@@ -14,8 +14,11 @@ pub live route = lay_out(@report.walk.walker.legs)
 // in is the selected one, so neither can be left behind when the text changes.
 pub var caret: Int = @report.first_note_start()
 pub live stop: Stop? = @report.stop_at(@caret)
-pub live selected = @report.note_at(@caret)
-pub live remark = remark_at(@report, @caret)
+pub live selected = @report.note_at(@caret, chosen: @chosen)
+pub live remark = remark_at(@report, @caret, chosen: @chosen)
+
+// The note that she last clicked, which only decides between several that the caret is in.
+pub var chosen: Int? = none
 
 pub var is_playing = false
 
@@ -26,6 +29,7 @@ pub var notes_picked = 0
 pub fn open(id: Str) {
   sheets.open(id)
   @times_opened += 1
+  @chosen = none
   point_at(@report.first_note_start())
 }
 
@@ -40,6 +44,8 @@ pub fn pick(place: Int) {
   point_at(place)
   if @selected is not none { @notes_picked += 1 }
 }
+
+pub fn choose(note: Int) { @chosen = note }
 
 pub fn play() { @is_playing = true }
 

@@ -255,3 +255,16 @@ test "on a phone, Teach Pip is offered under the text, and a failure to save is 
   tab.click("Save")
   expect club_marks(tab) == ["Mind the cows"] and tab.has_text(css("body"), "couldn't be saved")
 }
+
+test "each of two notes on one phrase can be opened, from the list or the sketch" {
+  set_time_limit(120s)
+  tab = with_sheet("Face north at 50 m. DE.")
+  teach_in(tab, "DE", "turn left and descend east for 1 km to 90 m")
+  tab.click("Pip’s notes")
+  tab.click(css(".note.kind-height > button"))
+  expect tab.texts(css("#selected-note mark")) == ["50 m", "DE"]
+  expect tab.texts(css(".role-earlier")) == ["50 m"]
+  expect tab.texts(css(".speech p")) == ["Hang on! This descent ends higher than it began."]
+  tab.click(css("#sketch .kind-turn .pin"))
+  expect tab.texts(css("#selected-note mark")) == ["Face north", "DE"]
+}

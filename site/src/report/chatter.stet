@@ -10,10 +10,10 @@ const cheers: List<Text> = [
   "Onward!", "Lovely.", "Best foot forward!", "What a day for it.", "Easy going.",
 ]
 
-pub fn remark_at(report: Report, caret: Int) -> Remark {
+pub fn remark_at(report: Report, caret: Int, chosen: Int? = none) -> Remark {
   stop = report.stop_at(caret)
     else return cheerful("Boots on! Give me some directions, and I’ll walk them.")
-  if report.note_at(caret) is some(selected) {
+  if report.note_at(caret, chosen: chosen) is some(selected) {
     note = report.notes[selected]
     if note.kind.is_contradiction {
       return Remark { mood: :startled, words: "Hang on! {note.wording.title}." }

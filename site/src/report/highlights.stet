@@ -19,15 +19,16 @@ pub data Look {
 
 pub data Run { text: Text, look: Look }
 
-pub fn highlight(text: Str, report: Report, caret: Int) -> List<Run> {
+pub fn highlight(text: Str, report: Report, caret: Int, chosen: Int? = none) -> List<Run> {
   // Whatever the report and the caret, the runs spell the author's text.
   claim result.flat_map(run => run.text.bytes.list()) == text.bytes
 
   claim every at, look in looks_of(result) { is_marked_for(report.notes, at, look.mark) }
 
   // The earlier words of the selected note are picked out, and no others are.
+  spec selected = report.note_at(caret, chosen: chosen)
   claim every at, look in looks_of(result) {
-    (look.role == :earlier) == is_earlier(report, caret, at)
+    (look.role == :earlier) == is_earlier(report, selected, at)
   }
 
   var looks = List.filled(text.size, Look {})
@@ -45,7 +46,7 @@ pub fn highlight(text: Str, report: Report, caret: Int) -> List<Run> {
   }
 
   paint_marks(edit looks, report.notes)
-  paint_roles(edit looks, report, caret)
+  paint_roles(edit looks, report, report.note_at(caret, chosen: chosen))
   into_runs(text, looks)
 }
 
@@ -66,9 +67,9 @@ spec fn is_marked_for(notes: [Note], at: Int, mark: Kind?) -> Bool {
     and (kind != :doubt or every note in notes { note.kind == :doubt or not is_about(note, at) })
 }
 
-spec fn is_earlier(report: Report, caret: Int, at: Int) -> Bool {
-  report.note_at(caret) is some(selected)
-    and report.notes.get(selected)?.earlier is some(words)
+spec fn is_earlier(report: Report, selected: Int?, at: Int) -> Bool {
+  selected is some(index)
+    and report.notes.get(index)?.earlier is some(words)
     and is_in(words, at)
 }
 
@@ -109,17 +110,17 @@ fn paint_note(edit looks: List<Look>, note: Note) {
   }
 }
 
-fn paint_roles(edit looks: List<Look>, report: Report, caret: Int) {
+fn paint_roles(edit looks: List<Look>, report: Report, selected: Int?) {
   proved require every look in looks { look.role == :unrelated }
   claim looks.size == old looks.size
   claim every at, look in looks {
-    (look.role == :earlier) == is_earlier(report, caret, at) and look.mark == (old looks)[at].mark
+    (look.role == :earlier) == is_earlier(report, selected, at) and look.mark == (old looks)[at].mark
   }
 
-  layers = roles(report, caret)
+  layers = roles(report, selected)
   for done, (words, role) in layers {
     invariant every at, look in looks {
-      (look.role == :earlier) == (done == layers.size and is_earlier(report, caret, at))
+      (look.role == :earlier) == (done == layers.size and is_earlier(report, selected, at))
         and look.mark == (old looks)[at].mark
     }
 
@@ -128,8 +129,8 @@ fn paint_roles(edit looks: List<Look>, report: Report, caret: Int) {
 }
 
 // Where these overlap, the later one wins.
-fn roles(report: Report, caret: Int) -> List<(Span, Role)> {
-  note = report.notes[report.note_at(caret) else return []]
+fn roles(report: Report, selected: Int?) -> List<(Span, Role)> {
+  note = report.notes[selected else return []]
   var found = note.evidence.map(words => (words, Role.evidence))
     + note.marks().map(words => (words, Role.accused))
   if note.earlier is some(earlier) {

@@ -50,6 +50,10 @@ pub spec fn Note.lies_in(self, places: Places) -> Bool {
 // The words that are highlighted whether or not the note is selected.
 pub fn Note.marks(self) -> List<Span> { @suspects + [@words] }
 
+pub fn Note.is_marked_at(self, caret: Int) -> Bool {
+  @marks().any(words => words.start <= caret < words.end)
+}
+
 // A place for the caret that selects this note.
 pub fn Note.start(self) -> Size { (@suspects.first() else @words).start }
 

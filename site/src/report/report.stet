@@ -144,14 +144,16 @@ pub fn Report.sentence_around(self, words: Span) -> Span {
 }
 
 // The note whose highlight the caret is in, or else the first one in the caret's sentence. Where
-// two highlights meet, it's the one that begins there.
-pub fn Report.note_at(self, caret: Int) -> Int? {
+// two highlights meet, it's the one that begins there. Several notes may rest on one club phrase,
+// so the one that she has `chosen` is kept while the caret is in it.
+pub fn Report.note_at(self, caret: Int, chosen: Int? = none) -> Int? {
   claim if not @sheet.passages.is_empty() and (any note in @notes { is_under(caret, note) }) {
     result is some(selected) and @notes.get(selected) is some(note) and is_under(caret, note)
   }
 
   sentence = try @place_at(caret)
-  @notes.find_where(note => note.marks().any(words => words.start <= caret < words.end))
+  if chosen is some(at) and @notes.get(at)?.is_marked_at(caret) == true { return at }
+  @notes.find_where(note => note.is_marked_at(caret))
     else @notes.find_where(note => note.marks().any(words => words.touches(caret)))
     else @notes.find_where(note => sentence.covers(note.words))
 }

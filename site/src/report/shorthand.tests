@@ -3,6 +3,7 @@ import ../club/helpers { taught }
 import ../rules/span { Span }
 import ../rules/walk { measured }
 import ../rules/lengths { metre }
+import ./highlights { highlight }
 import ./report { check }
 
 // Each note's kind, its earlier words and its highlighted ones.
@@ -183,4 +184,9 @@ test "a sheet gets the notes that it would if it were written out, on the words 
   expect report.notes.map(note => report.legs_before(note))
     == plain.notes.map(note => plain.legs_before(note))
   expect report.word_on_length() == plain.word_on_length()
+  for at, note in report.notes {
+    expect report.note_at(note.start(), chosen: at) == at
+    runs = highlight(hers, report, note.start(), chosen: at)
+    expect runs.map(run => run.text).join("") == hers
+  }
 }

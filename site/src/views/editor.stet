@@ -7,7 +7,7 @@ import ../rules/span { Span }
 import ../sheets
 
 pub view Editor() {
-  live runs = highlight(desk.text, desk.report, desk.caret)
+  live runs = highlight(desk.text, desk.report, desk.caret, chosen: desk.chosen)
 
   live first_underfoot = @runs.find_where(run => run.look.is_underfoot)
 
@@ -87,6 +87,12 @@ pub fn select(words: Span) {
 pub fn go_to(place: Int) {
   desk.pick(place)
   if is_beside_notes() { Window.scroll_into_view("underfoot") }
+}
+
+pub fn go_to_note(at: Int) {
+  note = desk.report.notes.get(at) else return
+  desk.choose(at)
+  go_to(note.start())
 }
 
 // Where the panels are stacked, scrolling to one would pull away the one that's in use.

@@ -102,7 +102,7 @@ view Markings() {
         role="presentation"
         class.selected={is_selected}
         transform="translate({@spots[at].pair()})"
-        on.click={editor.go_to(note.start())}
+        on.click={editor.go_to_note(at)}
       >
         <circle r="9.5"/>
         <text y="4">"{at + 1}"</text>

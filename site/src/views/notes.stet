@@ -17,7 +17,7 @@ pub view Notes(on.look_up) {
   if desk.report.word_on_length() is some(word) { <p class="on-length">{word}</p> }
   <ol class="notes">
     for at, note in desk.report.notes key at {
-      <Card note={note} number={at + 1} is_selected={desk.selected == at}/>
+      <Card note={note} at={at} is_selected={desk.selected == at}/>
     }
   </ol>
   <footer>
@@ -37,10 +37,10 @@ pub view Notes(on.look_up) {
   </footer>
 }
 
-view Card(note: Note, number: Int, is_selected: Bool) {
+view Card(note: Note, at: Int, is_selected: Bool) {
   <li class="note kind-{note.kind.name}" id={if is_selected { "selected-note" } else { none }}>
-    <button class="plain" aria-expanded={is_selected} on.click={editor.go_to(note.start())}>
-      <span class="pin">"{number}"</span>
+    <button class="plain" aria-expanded={is_selected} on.click={editor.go_to_note(at)}>
+      <span class="pin">"{at + 1}"</span>
       <span>
         <strong>{note.wording.title}</strong>
         if not is_selected {

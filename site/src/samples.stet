@@ -38,6 +38,17 @@ const bluebell = """
   Turn right and follow the winding brook for 900 m. Head north-east for 500 m, down to the footbridge at 85 m. Turn right and go north-west for 800 m to the pub.
   """
 
+const drovers = """
+  Drovers’ Way, in club shorthand
+  Distance: 5 km
+
+  Start at the market cross, grid ref SO 512 746. Head north for 800 m. TL at the stile and go east for 600 m.
+
+  X the footbridge and SO for 400 m. Ignore all side turnings. Head south for 900 m.
+
+  TR at the barn and walk 700 m. BL and head north-west for 500 m. TR and follow the lane for 300 m to the inn.
+  """
+
 const three_tarns = """
   Three Tarns Horseshoe
   Distance: 9 km
@@ -54,5 +65,6 @@ pub const samples: List<Sample> = [
   Sample { id: "heron-crag", text: heron_crag },
   Sample { id: "smugglers", text: smugglers },
   Sample { id: "bluebell", text: bluebell },
+  Sample { id: "drovers", text: drovers },
   Sample { id: "three-tarns", text: three_tarns },
 ]

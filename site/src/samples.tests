@@ -1,7 +1,9 @@
+import ./club/list { starting_phrases }
 import ./report/report { check }
 
 fn notes_on(text: Str) -> List<Text> {
-  check(text).notes.map(note => "{note.kind.name}: {note.words.quote(text)}")
+  check(text, club: starting_phrases).notes
+    .map(note => "{note.kind.name}: {note.words.quote(text)}")
 }
 
 test "each sample has just the flaws that were planted in it" {
@@ -16,5 +18,7 @@ test "each sample has just the flaws that were planted in it" {
     "doubt: winding",
     "turn: go north-west",
   ]
+  expect notes_on(drovers)
+    == ["turn: go east", "doubt: Ignore", "turn: head north-west", "doubt: 300 m"]
   expect notes_on(three_tarns).is_empty()
 }

@@ -1,5 +1,6 @@
 // Sheets that have club phrases in them.
 import ../club/helpers { taught }
+import ../club/list { Club }
 import ../rules/span { Span }
 import ../rules/walk { measured }
 import ../rules/lengths { metre }
@@ -188,5 +189,33 @@ test "a sheet gets the notes that it would if it were written out, on the words 
     expect report.note_at(note.start(), chosen: at) == at
     runs = highlight(hers, report, note.start(), chosen: at)
     expect runs.map(run => run.text).join("") == hers
+  }
+}
+
+// The phrases are cut from the text, so that they match, wherever that leaves their ends.
+test "any phrases can be taught and any text checked, and no note cuts a phrase" (
+  pieces: List<(u8, Text)>,
+  cuts: List<(u8, u8, u8, Text)>,
+) {
+  text = pieces.map(((pick, noise)) => "{scraps[Int(pick) % scraps.size].0} {noise}").join("")
+  letters = "{text} ".char_list().map(letter => "{letter}")
+  var club = Club()
+  for (from, size, pick, noise) in cuts {
+    words = letters[Int(from) % letters.size..].first_items(Int(size) % 12).join("")
+    meaning = if pick % 4 == 0 { noise } else { scraps[Int(pick) % scraps.size].1 }
+    club.teach(words.replace("2", "#"), meaning.replace("2", "#")) catch _ { continue }
+  }
+
+  report = check(text, club: club.phrases)
+  for at, note in report.notes {
+    expect highlight(text, report, note.start(), chosen: at).map(run => run.text).join("") == text
+    for words in note.citations() {
+      expect not words.quote(text).is_blank() and report.sentence_around(words).covers(words)
+      expect report.sheet.usages.all(
+        usage => words.covers(usage.words)
+          or usage.words.end <= words.start
+          or words.end <= usage.words.start
+      )
+    }
   }
 }

@@ -4,11 +4,16 @@ import ../reading/sentences { list_marker_size, split_sentences }
 import ../reading/tokens { Token, are_in_order, span_of, tokenize }
 import ../rules/span { Places, Span }
 import ./list { ClubPhrase, tidied }
-import ./matching { Pattern, Usage, find_usages }
+import ./matching { Pattern, Usage, are_apart, find_usages }
 
 // One of her sentences, which is at `source` in her text and at `place` in the longhand. It has no
 // tokens if all its words were passed over.
-pub data Passage { source: Span, place: Span, tokens: List<Token> }
+pub type Passage {
+  pub readonly source: Span,
+  pub readonly place: Span,
+  pub readonly tokens: List<Token>,
+}
+  claim are_in_order(@tokens) and every token in @tokens { @place.covers(token.place) }
 
 pub type Longhand {
   pub readonly original: Text,
@@ -18,11 +23,63 @@ pub type Longhand {
   // For each byte of `text`, the byte of the original that it copies or the phrase that it's from.
   sources: List<Span> = [],
 }
+  claim @sources.size == @text.size and never_go_back(@sources)
+  claim end_of(@sources) <= @original.size
+
+  // Every byte is her own, or else stands for a club phrase, and then for all of it.
+  claim every at, source in @sources {
+    (source.end == source.start + 1 and @text.get(at) == @original.get(source.start))
+      or any usage in @usages { usage.words == source }
+  }
+
+  claim every usage in @usages {
+    usage.words.end <= end_of(@sources)
+      and every source in @sources { is_whole_in(source, usage.words) }
+  }
+
+  // The sentences come one after another, and each is written out from its own words.
+  claim every later in 0..@passages.size {
+    every at in 0..later {
+      @passages[at].source.end <= @passages[later].source.start
+        and @passages[at].place.end <= @passages[later].place.start
+    }
+  }
+
+  claim every passage in @passages {
+    passage.place.end <= @sources.size
+      and passage.source.end <= end_of(@sources)
+      and every at in passage.place.start..passage.place.end { passage.source.covers(@sources[at]) }
+  }
+
+spec fn never_go_back(sources: [Span]) -> Bool {
+  every later in 0..sources.size {
+    every at in 0..later {
+      sources[at].start <= sources[later].start and sources[at].end <= sources[later].end
+    }
+  }
+}
+
+// The words have all of the phrase or none of it.
+spec fn is_whole_in(words: Span, phrase: Span) -> Bool {
+  words.covers(phrase) or words.end <= phrase.start or phrase.end <= words.start
+}
 
 pub fn write_out(text: Str, club: [ClubPhrase]) -> Longhand {
+  claim result.original == text
+
+  // Her sentences end where they would with no club phrases.
+  claim result.passages.map(passage => passage.source)
+    == split_sentences(text).map(tokens => span_of(tokens))
+
   patterns = club.map(phrase => Pattern(phrase))
   var sheet = Longhand { original: text }
-  for tokens in split_sentences(text) {
+  sentences = split_sentences(text)
+  for at, tokens in sentences {
+    invariant sheet.original == text
+    invariant sheet.passages.map(passage => passage.source)
+      == sentences[..at].map(done => span_of(done))
+    invariant at == sentences.size or end_of(sheet.sources) <= sentences[at][0].place.start
+
     sheet.add_sentence(tokens, find_usages(text, span_of(tokens), patterns))
   }
 
@@ -31,10 +88,23 @@ pub fn write_out(text: Str, club: [ClubPhrase]) -> Longhand {
 }
 
 fn Longhand.add_sentence(edit self, tokens: [Token], usages: [Usage]) {
+  proved require not tokens.is_empty() and are_in_order(tokens)
+  proved require end_of(@sources) <= tokens[0].place.start
+  proved require are_apart(usages) and every usage in usages { span_of(tokens).covers(usage.words) }
+  claim @original == old @original and end_of(@sources) == span_of(tokens).end
+  claim @passages.map(passage => passage.source)
+    == (old @passages).map(passage => passage.source) + [span_of(tokens)]
+
   source = span_of(tokens)
   @copy_up_to(source.start)
   start = @text.size
-  for usage in usages {
+  for done, usage in usages {
+    invariant @original == old @original and @passages == old @passages
+    invariant start <= @sources.size
+      and every at in start..@sources.size { source.covers(@sources[at]) }
+    invariant end_of(@sources) == if done == 0 { source.start } else { usages[done - 1].words.end }
+    invariant done > 0 or @sources.size == start
+
     @copy_up_to(usage.words.start)
     @add_meaning(usage)
   }
@@ -53,16 +123,19 @@ fn Longhand.add_sentence(edit self, tokens: [Token], usages: [Usage]) {
 }
 
 // How much of the original has been written out.
-fn Longhand.reached(self) -> Size { @sources.last()?.end else 0 }
+fn end_of(sources: [Span]) -> Size { sources.last()?.end else 0 }
 
 fn Longhand.copy_up_to(edit self, end: Size) {
-  start = @reached()
+  start = end_of(@sources)
   @text.add(@original[start..end])
-  for at in start..end { @sources.push(Span { start: at, end: at + 1 }) }
+  @sources.append(List.filled_by(end - start, n => Span { start: start + n, end: start + n + 1 }))
 }
 
 // A space stands for words that mean nothing, and parts two meanings that would run together.
 fn Longhand.add_meaning(edit self, usage: Usage) {
+  proved require usage.words.start == end_of(@sources)
+  require usage.words.end <= @original.size
+
   needs_space = usage.meaning.is_empty() or @usages.last()?.words.end == usage.words.start
   written = if needs_space { " {usage.meaning}" } else { usage.meaning }
   @text.add(written)
@@ -73,6 +146,8 @@ fn Longhand.add_meaning(edit self, usage: Usage) {
 // A sentence's tokens once it's written out. As in any sheet, a list's marker isn't read, and nor
 // are marks with no words.
 fn cut_afresh(sentence: Str, starts_line: Bool) -> List<Token> {
+  claim are_in_order(result) and every token in result { token.place.end <= sentence.size }
+
   var tokens = tokenize(sentence)
   if edit tokens.first() is some(first) { first.starts_line = starts_line }
   if starts_line { tokens.remove_range(0, list_marker_size(tokens)) }
@@ -88,6 +163,13 @@ fn moved(tokens: [Token], by: Int) -> List<Token> {
 
 // The words that she wrote for these ones. Any part of a meaning leads back to its whole phrase.
 pub fn Longhand.source_of(self, words: Span) -> Span {
+  claim every at in words.start..words.end { result.covers(@sources[at]) }
+  claim @cuts_no_phrase(result)
+  claim if @written_sentences().hold(words) { @her_sentences().hold(result) }
+  claim every passage in @passages {
+    if passage.place.covers(words) { passage.source.covers(result) }
+  }
+
   @sources[words.start].through(@sources[words.end - 1])
 }
 
@@ -97,6 +179,16 @@ pub fn Longhand.reading_of(self, words: Span) -> Str {
   while start > 0 and @sources[start - 1] == @sources[start] { start -= 1 }
   while end < @sources.size and @sources[end] == @sources[end - 1] { end += 1 }
   @text[start..end]
+}
+
+pub spec fn Longhand.cuts_no_phrase(self, words: Span) -> Bool {
+  opaque
+
+  every usage in @usages { is_whole_in(words, usage.words) }
+}
+
+pub spec fn Longhand.written_sentences(self) -> Places {
+  Places { spans: @passages.map(passage => passage.place) }
 }
 
 pub spec fn Longhand.her_sentences(self) -> Places {

@@ -45,6 +45,9 @@ pub fn find_usages(text: Str, sentence: Span, patterns: [Pattern]) -> List<Usage
 
   var usages = List<Usage>(), at = sentence.start
   while at < sentence.end {
+    invariant sentence.start <= at and are_apart(usages)
+    invariant every usage in usages { sentence.covers(usage.words) and usage.words.end <= at }
+
     is_free = not is_word_letter(char_before(text, at))
     if is_free and best_usage(text, at, sentence.end, patterns) is some(usage) {
       at = usage.words.end
@@ -64,6 +67,8 @@ fn best_usage(text: Str, start: Size, limit: Size, patterns: [Pattern]) -> Usage
   opening = Piece.letter(plain(char_at(text, start), false))
   var best: Usage? = none
   for phrase, pattern in patterns {
+    invariant if best is some(usage) { usage.words.start == start and usage.words.end <= limit }
+
     if pattern.opening != opening and pattern.opening != Piece.figure { continue }
     (end, figures) = pattern.match_at(text[..limit], start) else continue
     if end > (best?.words.end else start)
@@ -79,6 +84,8 @@ fn best_usage(text: Str, start: Size, limit: Size, patterns: [Pattern]) -> Usage
 
 // Where the match ends, and the figures in it.
 fn Pattern.match_at(self, text: Str, start: Size) -> (Size, List<Text>)? {
+  claim if result is some((end, _)) { end == start or end <= text.size }
+
   var at = start, figures = List<Text>()
   for piece in @pieces {
     if at >= text.size { return none }
@@ -121,6 +128,8 @@ fn is_map_square(text: Str, start: Size, end: Size) -> Bool {
 
 // A figure in digits is whatever Pip would read as one number, so "1.5" is never a 1 and a 5.
 fn figure_end(text: Str, start: Size) -> Size? {
+  claim if result is some(end) { start < end }
+
   if text.get(start) is not some('0'..='9' | '.') { return none }
   (kind, end) = scan(text, start)
   if kind == :number { end } else { none }

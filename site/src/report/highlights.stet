@@ -68,9 +68,7 @@ spec fn is_marked_for(notes: [Note], at: Int, mark: Kind?) -> Bool {
 }
 
 spec fn is_earlier(report: Report, selected: Int?, at: Int) -> Bool {
-  selected is some(index)
-    and report.notes.get(index)?.earlier is some(words)
-    and is_in(words, at)
+  selected is some(index) and report.notes.get(index)?.earlier is some(words) and is_in(words, at)
 }
 
 fn paint_marks(edit looks: List<Look>, notes: [Note]) {
@@ -114,7 +112,8 @@ fn paint_roles(edit looks: List<Look>, report: Report, selected: Int?) {
   proved require every look in looks { look.role == :unrelated }
   claim looks.size == old looks.size
   claim every at, look in looks {
-    (look.role == :earlier) == is_earlier(report, selected, at) and look.mark == (old looks)[at].mark
+    (look.role == :earlier) == is_earlier(report, selected, at)
+      and look.mark == (old looks)[at].mark
   }
 
   layers = roles(report, selected)

@@ -47,6 +47,13 @@ pub spec fn Note.lies_in(self, places: Places) -> Bool {
     and (every words in @evidence { places.hold(words) })
 }
 
+pub spec fn Note.cuts_no_phrase(self, sheet: Longhand) -> Bool {
+  sheet.cuts_no_phrase(@words)
+    and (if @earlier is some(words) { sheet.cuts_no_phrase(words) })
+    and (every words in @suspects { sheet.cuts_no_phrase(words) })
+    and (every words in @evidence { sheet.cuts_no_phrase(words) })
+}
+
 // The words that are highlighted whether or not the note is selected.
 pub fn Note.marks(self) -> List<Span> { @suspects + [@words] }
 
@@ -68,6 +75,8 @@ pub fn Note.in_her_words(self, sheet: Longhand) -> Note {
   claim result.earlier == @earlier.map(words => sheet.source_of(words))
   claim result.suspects == @suspects.map(words => sheet.source_of(words))
   claim result.evidence == @evidence.map(words => sheet.source_of(words))
+  claim if @lies_in(sheet.written_sentences()) { result.lies_in(sheet.her_sentences()) }
+  claim result.cuts_no_phrase(sheet)
 
   Note {
     ..self,

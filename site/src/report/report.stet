@@ -45,6 +45,9 @@ pub fn check(text: Str, club: [ClubPhrase] = []) -> Report {
     }
   }
 
+  // No note points at only a part of a club phrase.
+  claim every note in result.notes { note.cuts_no_phrase(result.sheet) }
+
   // No unclear sentence or winding path goes by without a doubt on its words.
   claim every sentence in read_longhand(result.sheet) { are_doubts_admitted(sentence, earned) }
 
@@ -54,6 +57,8 @@ pub fn check(text: Str, club: [ClubPhrase] = []) -> Report {
 
   sheet = write_out(text, club)
   walk = follow(read_longhand(sheet))
+  prove places_of(read_longhand(sheet)).spans == sheet.written_sentences().spans
+  prove walk.lies_in(sheet.written_sentences())
   var notes = find_notes(walk, sheet).map(note => note.in_her_words(sheet))
   notes.sort_by(note => (note.words.start, note.as_read.start))
 

@@ -76,7 +76,10 @@ pub view Peek() {
 
 view TeachButton(words: Span) {
   <p class="teach">
-    <button class="small" on.click={club.begin_from(desk.report.sentence_around(words).quote(desk.text))}>
+    <button
+      class="small"
+      on.click={club.begin_from(desk.report.sentence_around(words).quote(desk.text))}
+    >
       <Icon name={icons.graduation_cap}/>"Teach Pip"
     </button>
   </p>

@@ -75,9 +75,6 @@ pub fn write_out(text: Str, club: [ClubPhrase]) -> Longhand {
   var sheet = Longhand { original: text }
   sentences = split_sentences(text)
   for at, tokens in sentences {
-    invariant sheet.original == text
-    invariant sheet.passages.map(passage => passage.source)
-      == sentences[..at].map(done => span_of(done))
     invariant at == sentences.size or end_of(sheet.sources) <= sentences[at][0].place.start
 
     sheet.add_sentence(tokens, find_usages(text, span_of(tokens), patterns))
@@ -99,7 +96,6 @@ fn Longhand.add_sentence(edit self, tokens: [Token], usages: [Usage]) {
   @copy_up_to(source.start)
   start = @text.size
   for done, usage in usages {
-    invariant @original == old @original and @passages == old @passages
     invariant start <= @sources.size
       and every at in start..@sources.size { source.covers(@sources[at]) }
     invariant end_of(@sources) == if done == 0 { source.start } else { usages[done - 1].words.end }

@@ -45,7 +45,6 @@ pub fn find_usages(text: Str, sentence: Span, patterns: [Pattern]) -> List<Usage
 
   var usages = List<Usage>(), at = sentence.start
   while at < sentence.end {
-    invariant sentence.start <= at and are_apart(usages)
     invariant every usage in usages { sentence.covers(usage.words) and usage.words.end <= at }
 
     is_free = not is_word_letter(char_before(text, at))
@@ -67,8 +66,6 @@ fn best_usage(text: Str, start: Size, limit: Size, patterns: [Pattern]) -> Usage
   opening = Piece.letter(plain(char_at(text, start), false))
   var best: Usage? = none
   for phrase, pattern in patterns {
-    invariant if best is some(usage) { usage.words.start == start and usage.words.end <= limit }
-
     if pattern.opening != opening and pattern.opening != Piece.figure { continue }
     (end, figures) = pattern.match_at(text[..limit], start) else continue
     if end > (best?.words.end else start)

@@ -21,9 +21,14 @@ There's no server, and your sheets and club phrases are saved only in your brows
 
 **Every contradiction points to the words behind it.**
 - Proved: every clash that Pip finds gets a note, and nothing else is called a contradiction. A note on a heading is on that heading's words, and cites the last heading and the turns since. A note on a height is on that height's words, and cites the one stated just before it, with no unclear sentence between them. A note on a total joins the total to the last of its parts.
-- Proved: each run of words that a note points at lies in the text, within the sentence that's looked up to quote it.
+- Proved: each run of words that a note points at lies in the text that you wrote, within the sentence that's looked up to quote it. It has all of a club phrase that Pip found, or none of it.
 - Proved: a letter is highlighted just when a note marks it, and no doubt hides a contradiction. A caret in a highlight selects a note that's highlighted there, and just that note's earlier words are picked out as earlier.
 - Tested: that a fact's place holds the right words of its sentence, and whole ones, and that a note on a height has the right slopes. Mistakes are planted in generated routes, and a wrong heading or a backward slope has to get one note, at exactly its words.
+
+**A sheet gets the same notes as if each of its sentences had its club phrases written out.**
+- Proved: Pip walks a written-out copy of the sheet, which has just the sentences that the sheet has with no club phrases. Each letter of the copy is one of yours, or stands for a whole club phrase. The notes are just those that the copy earns, with each run of words moved back to what it was written out from.
+- Proved: the list never has over 200 phrases, or two with the very same words. A refusal leaves it as it was, and teaching, changing or removing one phrase leaves the others alone.
+- Tested: where a phrase matches, that the copy has its meaning there and leaves out nothing of yours, and which phrases are refused. Generated sheets in shorthand are compared with the same sheets written out by hand, note for note and place for place.
 
 **Two heights contradict each other only if the sheet says what the ground does on every stretch between them.**
 - Proved, for a whole sheet: no stretch that has a distance, a destination, a verb of travel or a bend lies between the two, unless it has a slope, is called level, or measures a slope or a "level" that was written before it, with no distance or destination between. A bare heading such as "Head north" isn't counted. A clash that Pip finds across an untold stretch gets a doubt, which is on the later height and cites the earlier.
@@ -35,7 +40,7 @@ There's no server, and your sheets and club phrases are saved only in your brows
 
 **Your text changes only when you change it.**
 - Proved, or checked by the compiler: just one function writes a sheet, only the editor calls it, and deleting one needs a yes. The editor passes that function the text that it was given, to the letter. Writing to the shelf of sheets keeps the text exactly, and changes or adds no other sheet. The highlighted copy spells the text with no letter added, dropped or changed, wherever the caret is.
-- Tested: that what you type or paste gets from the field to the shelf untouched, even no-break spaces and soft hyphens, and that notes, the walker and the phrasebook leave your text alone, as well as reloading, Undo, full storage, two tabs, and opening a sample. Undo starts afresh if another tab changes the open sheet. Writing in a sample makes a sheet of your own.
+- Tested: that what you type or paste gets from the field to the shelf untouched, even no-break spaces and soft hyphens, and that notes, the walker, the phrasebook and club phrases leave your text alone, as well as reloading, Undo, full storage, two tabs, and opening a sample. Undo starts afresh if another tab changes the open sheet. Writing in a sample makes a sheet of your own.
 
 ## How Pip judges
 
@@ -92,6 +97,6 @@ After a contradiction, Pip believes the newer words and walks on. Pip knows phra
 
 ## The code
 
-In site/src, reading/ turns text into moves, and its vocabulary.stet has every phrase. rules/ walks the moves, and its promises.stet says what the proofs expect a walk to find. report/ words the notes, drawing/ lays out the pictures, and views/ shows them. The state is in sheets.stet, desk.stet and stride.stet. `stet prove` keeps its slower proofs in proofs/found, which is committed.
+In site/src, club/ keeps the club phrases and writes a sheet out in longhand. reading/ turns that into moves, and its vocabulary.stet has every phrase. rules/ walks the moves, and its promises.stet says what the proofs expect a walk to find. report/ words the notes and moves them back to the author's text, drawing/ lays out the pictures, and views/ shows them. The state is in sheets.stet, lessons.stet, desk.stet and stride.stet. `stet prove` keeps its slower proofs in proofs/found, which is committed.
 
-The page uses Stet's look, icons, menus, tabs, dialog, toasts and zoomable. It leaves out code_view's `CodeField`, whose lines don't wrap and whose marks are all of one kind, and extra/panes, since the three panels have to rearrange themselves on a tablet or a phone.
+The page uses Stet's look, icons, menus, tabs, dialog, toasts, data table and zoomable. It leaves out code_view's `CodeField`, whose lines don't wrap and whose marks are all of one kind, and extra/panes, since the three panels have to rearrange themselves on a tablet or a phone.

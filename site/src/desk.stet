@@ -10,8 +10,8 @@ pub live text = sheets.text
 pub live report = check(@text, club: lessons.phrases)
 pub live route = lay_out(@report.walk.walker.legs)
 
-// The caret is the page's only selection. The walker stands at its sentence, and the note that it's
-// in is the selected one, so neither can be left behind when the text changes.
+// The caret is the page's selection. The walker stands at its sentence, and the note that it's in
+// is the selected one, so neither can be left behind when the text changes.
 pub var caret: Int = @report.first_note_start()
 pub live stop: Stop? = @report.stop_at(@caret)
 pub live selected = @report.note_at(@caret, chosen: @chosen)

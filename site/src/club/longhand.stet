@@ -160,6 +160,7 @@ fn moved(tokens: [Token], by: Int) -> List<Token> {
 // The words that she wrote for these ones. Any part of a meaning leads back to its whole phrase.
 pub fn Longhand.source_of(self, words: Span) -> Span {
   claim every at in words.start..words.end { result.covers(@sources[at]) }
+  claim result.start == @sources[words.start].start and result.end == @sources[words.end - 1].end
   claim @cuts_no_phrase(result)
   claim if @written_sentences().hold(words) { @her_sentences().hold(result) }
   claim every passage in @passages {

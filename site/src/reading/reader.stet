@@ -16,6 +16,15 @@ import ./wake { Wake }
 const remark_labels = "note notes nb tip map maps time grade terrain parking refreshments leader"
 
 pub fn read_sheet(text: Str, club: [ClubPhrase] = []) -> List<Sentence> {
+  // The sentences lie in the longhand, one after another, and each fact lies in its own sentence.
+  claim every sentence in result {
+    sentence.place.end <= write_out(text, club).text.size and sentence.sense.lies_in(sentence.place)
+  }
+
+  claim every later in 0..result.size {
+    every at in 0..later { result[at].place.end <= result[later].place.start }
+  }
+
   read_longhand(write_out(text, club))
 }
 

@@ -5,6 +5,7 @@ Paste in the directions for a hike. Pip, a small cheerful walker, follows them s
 - Choose **New walk** and paste your route sheet, or try fixing one of the **Samples**.
 - Click a highlight to see the earlier sentence that it disagrees with. The sketch and the profile redraw as you correct the words.
 - **Walk it** sends Pip along the route, with a heading, a distance and a height at each sentence.
+- **Start facing**, above the sketch, says which way Pip sets off when the sheet doesn't.
 - **Phrases Pip knows** has examples, and a place to try a sentence. Pip reads only English.
 - **Club phrases** teaches Pip your club's house style, such as "TL" for "turn left". **Teach Pip** begins one from a sentence that Pip couldn't follow.
 
@@ -78,6 +79,18 @@ There's no server, and your sheets and club phrases are saved only in your brows
 
 After a contradiction, Pip believes the newer words and walks on. Pip knows phrases and not the ground, so "follow the river" is taken to go straight. Unknown words beside a known phrase are passed over as scenery, unless they might steer: a stray "left", a compass point, a figure, an "if" or a "not". Some idioms fool it: "head right through the wood" is a turn, and "walk down the track" is a descent.
 
+## Start facing
+
+**The choice** is one of the eight compass points, or "not set", which is how every sheet begins. Pip faces that way before the first sentence, and turns from there, so there's no "I have no heading yet" doubt. "Try a sentence" and the phrasebook don't use it.
+
+**The sheet's own headings** steer Pip as they always do. The choice has no words for a note to point at, so no heading is faulted against it. Facing north, "Turn left and go east" simply goes east.
+
+**Losing it.** A winding path, an unclear sentence or a new path with no turn costs Pip the chosen way, as it would any heading, and gets its doubt. So "Join the lane" gets a doubt that it doesn't get while Pip has no heading to lose. Only a heading in the sheet brings Pip's bearings back, and until then the sketch guesses onward from the way that Pip last faced.
+
+**Retracing** goes by the chosen way too. "Walk 1 km. Head north for 2 km" is one straight line if Pip starts facing north, and "Walk 1 km. Continue north" isn't if Pip starts facing east.
+
+**It belongs to one sheet.** It's saved with that sheet, shared by your tabs, and deleted with it. On a sample or an empty sheet it lasts while that's open in that tab, and is kept once you write there. So it outlasts clearing a sheet to paste it afresh. Choosing never changes your text or another sheet's choice, and doesn't make a sample your own.
+
 ## Club phrases
 
 **The list.** A club phrase has your words and their meaning, which is other words or nothing. One list of up to 200 serves every sheet, the samples and "Try a sentence", and your tabs share it. The phrasebook's own examples are read without it. It starts with TL, TR, BL, BR, SO and X, and one that you remove stays removed. A phrase that you change keeps its place in the order of teaching. If another tab has removed it meanwhile, it's taught afresh.
@@ -87,7 +100,7 @@ After a contradiction, Pip believes the newer words and walks on. Pip knows phra
 - A phrase with no small letters matches only capitals. Any other matches in either case.
 - "#" stands for one figure in digits, such as 3, 1.5, 5,200 or 1/2, and each "#" in the meaning takes the next of them. No match begins or ends inside a figure.
 - Of matches that overlap, the one that starts first wins, then the longest, then the one taught first. Club phrases come before Pip's own, and a meaning isn't searched again.
-- Two capitals before two figures, as in "TL 123 456", name a map square, and don't match by themselves. Only spacing may come between them, and "1 1/2" isn't two figures.
+- Two capitals name a map square, and don't match by themselves, before two figures, as in "TL 123 456", or before one of six, eight or ten digits, as in "SO 123456". Only spacing may come between them. "1 1/2" isn't two figures, and the one figure has no comma, point or slash. Outside a title or a remark, that one figure still gets a doubt, since Pip can't tell what it measures.
 
 **Reading.** Pip reads the meaning, as you spelled it, in place of your words and by all the rules above. Words that mean nothing are passed over. A sentence with nothing else in it is only a remark, which gets no doubt and costs no bearings or height. It doesn't count as the first line, so a title may follow it.
 

@@ -114,10 +114,13 @@ fn fill(meaning: Str, figures: [Text]) -> Text {
   filled
 }
 
-// "TL 123 456" is a grid reference, but "SO 1 1/2 miles" has only one figure.
+// "TL 123 456" and "SO 123456" are grid references, but "SO 1 1/2 miles" has only one short figure.
 fn is_map_square(text: Str, start: Size, end: Size) -> Bool {
   if end - start != 2 or not text.bytes[start..end].all(c => c is 'A'..='Z') { return false }
-  first_end = figure_end(text, past_spacing(text, end)) else return false
+  first = past_spacing(text, end)
+  first_end = figure_end(text, first) else return false
+  figure = text.bytes[first..first_end]
+  if figure.size is 6 | 8 | 10 and figure.all(c => c.is_digit()) { return true }
   second = past_spacing(text, first_end)
   second_end = figure_end(text, second) else return false
   not text[second..second_end].has('/')

@@ -72,6 +72,23 @@ test "two capitals before two figures are a map square" {
   expect marked("tl 123 456", ["tl"]) == "[tl=] 123 456"
 }
 
+test "two capitals before one figure are a map square just if it has six, eight or ten digits" {
+  digits = each(1..=12)
+  expect is_unmatched("ref SO {"012345678901"[..digits]}.") == [6, 8, 10].has(digits)
+}
+
+test "a long figure makes a map square only of two capitals, and only if it's all digits" {
+  expect is_unmatched("(SO\u{A0}123456), TL 12345678, by the inn")
+  for figure in ["12,000", "123,456", "1609.5", "1609.34", "123/45"] {
+    expect marked("SO {figure} m") == "[SO=straight on] {figure} m"
+  }
+
+  expect marked("SO, 123456") == "[SO=straight on], 123456"
+  expect marked("X 123456") == "[X=cross] 123456"
+  expect marked("so 123456", ["so"]) == "[so=] 123456"
+  expect marked("ref SO 123456", ["SO #"]) == "ref [SO 123456=]"
+}
+
 test "a match stays within its sentence" {
   text = "Go north\nTL\n12 34"
   patterns = taught(["north TL"]).map(phrase => Pattern(phrase))

@@ -39,6 +39,15 @@ test "“so”, “BRIDGE” and a map square aren't club phrases" {
   expect report.sheet.usages.is_empty() and report.notes.is_empty()
 }
 
+test "a map square with one figure leaves a title a title, but “SO 1200 m” is a leg" {
+  text = "Start: Village hall, grid ref SO 123456\nDistance: 2 km\nHead north for 1 km."
+  expect check(text, club: taught([])).sheet.usages.is_empty()
+  expect findings(text) == ["length: 2 km > 2 km|1 km"]
+  expect wording(text).starts_with("The legs fall 1 km short.")
+  expect check("Head north. SO 1200 m.", club: taught([])).sheet.usages.map(usage => usage.words)
+    == [Span { start: 12, end: 14 }]
+}
+
 test "a sentence that means nothing costs no bearings or height" {
   lesson = ["Ignore all side turnings"]
   ignore = each("Ignore all side turnings.", "IGNORE ALL  side turnings.")

@@ -53,5 +53,5 @@ main {
 /* editor.stet and notes.css go by this width too. */
 @media (min-width: 64rem) {
   .app { height: 100dvh; min-height: 38rem }
-  main { min-height: 0; grid-template: minmax(0, 1fr) / minmax(0, 10fr) minmax(0, 7fr) minmax(0, 10fr) }
+  main { min-height: 0; grid-template: minmax(0, 1fr) / minmax(0, 10fr) minmax(18rem, 7fr) minmax(0, 10fr) }
 }

@@ -1,6 +1,5 @@
-.leaves { flex: none; min-height: 2.7rem; padding-inline: 0.8rem; gap: 0.9rem }
-
-/* Three titles don't fit on one line of a narrow panel. */
-.leaves :global([role=tab]) { flex: 0 1 auto; height: auto; min-width: 0; padding-block: 0.2rem; line-height: 1.15; white-space: normal }
+/* The titles shrink to fit a narrow panel. If they still don't, a whole tab moves down a row. */
+.leaves { container-type: inline-size; flex: none; flex-wrap: wrap; padding-inline: 0.4rem; gap: 0 0.3rem }
+.leaves :global([role=tab]) { flex: auto; justify-content: center; height: 2.7rem; font-size: clamp(0.75rem, 4.2cqi, 0.93rem); white-space: nowrap }
 
 .leaf { flex: 1; min-height: 0; margin: 0; padding: 0.8rem; overflow-y: auto }

@@ -28,7 +28,7 @@ pub view Margin() {
     selected={@leaf}
     on.select={@leaf = value}
   >
-    view label(item) { {item.title} }
+    view label(item) { <span>{item.title}</span> }
   </tabs.Tabs>
   <tabs.Panel id="margin" class="leaf" key={@leaf}>
     match @leaf {

@@ -113,3 +113,5 @@ After a contradiction, Pip believes the newer words and walks on. Pip knows phra
 In site/src, club/ keeps the club phrases and writes a sheet out in longhand. reading/ turns that into moves, and its vocabulary.stet has every phrase. rules/ walks the moves, and its promises.stet says what the proofs expect a walk to find. report/ words the notes and moves them back to the author's text, drawing/ lays out the pictures, and views/ shows them. The state is in sheets.stet, lessons.stet, desk.stet and stride.stet. `stet prove` keeps its slower proofs in proofs/found, which is committed.
 
 The page uses Stet's look, icons, menus, tabs, dialog, toasts, data table and zoomable. It leaves out code_view's `CodeField`, whose lines don't wrap and whose marks are all of one kind, and extra/panes, since the three panels have to rearrange themselves on a tablet or a phone.
+
+The data table brings one exemption from Stet's checks on what goes into the page's markup. It's `markup.attribute_text`, which lets any text into an attribute that HTML doesn't define, such as the `data-label` that holds a cell's column heading. That would be unsafe if a script ran such an attribute, or showed it as markup. This project's own code never calls it, and it's tested that markup in a phrase's words or meaning stays plain text in the table, its search, the form, the sheet and the notes.

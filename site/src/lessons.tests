@@ -268,3 +268,29 @@ test "each of two notes on one phrase can be opened, from the list or the sketch
   tab.click(css("#sketch .kind-turn .pin"))
   expect tab.texts(css("#selected-note mark")) == ["Face north", "DE"]
 }
+
+// extra/data_table opts out of the check on what goes into attributes, so this is left to a test.
+test "markup in a phrase stays plain text, wherever the phrase is shown" {
+  set_time_limit(120s)
+  (words, meaning) = (`"'><img src=x data-planted>&amp;`, `turn left <b data-planted="">&lt;</b>`)
+  planted = css("[data-planted]")
+  tab = with_sheet("Head north. {words} and go east.")
+  teach_in(tab, words, meaning)
+  tab.reload()
+  expect tab.texts(css("#selected-note .readings span")) == ["“{words}” ({meaning})"]
+  expect club_marks(tab).join("") == words and tab.count(planted) == 0
+
+  tab.click("Club phrases")
+  expect listed(tab).last() == words and tab.texts(css(".club .meaning")).last() == meaning
+  expect tab.attribute(css(".club tbody tr:last-child > :first-child"), "data-label") == "Words"
+  expect tab.count(planted) == 0
+  tab.type("Find a phrase", "<img")
+  expect becomes_true(2s, () => listed(tab) == [words]) and tab.count(planted) == 0
+
+  tab.click("Change “{words}”")
+  expect tab.value("Your words") == words and tab.value("What they mean") == meaning
+  tab.click("Cancel")
+  teach_in(tab, words, "")
+  expect tab.texts(css("dialog .alert")) == ["“{words}” is already a club phrase."]
+  expect tab.count(planted) == 0
+}

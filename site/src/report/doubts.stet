@@ -12,6 +12,9 @@ pub spec fn is_admitted(words: Span, notes: [Note]) -> Bool {
 pub fn doubt_notes(walk: Walk, sheet: Longhand) -> List<Note> {
   claim every loss in walk.walker.losses { is_admitted(loss.words, result) }
   claim every note in result { note.kind == :doubt }
+
+  // While a way is chosen, there's no doubt about having no heading yet.
+  claim if walk.start is not none { result.size == walk.walker.losses.size }
   claim every places: Places {
     if walk.lies_in(places) {
       every note in result { note.lies_in(places) }
@@ -30,7 +33,8 @@ pub fn doubt_notes(walk: Walk, sheet: Longhand) -> List<Note> {
     note
   })
 
-  if moves.first_where(move => move.is_steered()) is some(first)
+  if walk.start is none
+      and moves.first_where(move => move.is_steered()) is some(first)
       and first.heading is none
       and first.turn is some(turn) {
     wording = Wording {

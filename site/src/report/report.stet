@@ -1,9 +1,10 @@
-// Everything that the page shows about a sheet comes from this one function of its text and the
-// club's phrases.
+// Everything that the page shows about a sheet comes from this one function of its text, the
+// club's phrases and the way that Pip starts facing.
 import ../club/list { ClubPhrase }
 import ../club/longhand { Longhand, write_out }
 import ../club/matching { Usage }
 import ../reading/reader { read_longhand }
+import ../rules/compass { Point }
 import ../rules/lengths { System }
 import ../rules/moves { Sentence }
 import ../rules/span { Places, Span }
@@ -26,9 +27,9 @@ pub data Report {
   heights_in: System,
 }
 
-pub fn check(text: Str, club: [ClubPhrase] = []) -> Report {
+pub fn check(text: Str, club: [ClubPhrase] = [], start: Point? = none) -> Report {
   claim identical(result.sheet, write_out(text, club))
-  claim identical(result.walk, follow(read_longhand(result.sheet)))
+  claim identical(result.walk, follow(read_longhand(result.sheet), start: start))
 
   // The notes are just those that the longhand earns, moved to her words.
   spec earned = find_notes(result.walk, result.sheet)
@@ -56,7 +57,7 @@ pub fn check(text: Str, club: [ClubPhrase] = []) -> Report {
   }
 
   sheet = write_out(text, club)
-  walk = follow(read_longhand(sheet))
+  walk = follow(read_longhand(sheet), start: start)
   prove places_of(read_longhand(sheet)).spans == sheet.written_sentences().spans
   prove walk.lies_in(sheet.written_sentences())
   var notes = find_notes(walk, sheet).map(note => note.in_her_words(sheet))

@@ -1,4 +1,5 @@
 import ../reading/tokens { tokenize }
+import ../rules/compass { Point }
 import ../rules/lengths { metre }
 import ./highlights { highlight }
 
@@ -372,8 +373,9 @@ fn sentence_for(step: Step) -> Text {
   }
 }
 
-// `height` is the last one given, until a stretch with no slope may have changed it.
-data Model { degrees: Int? = none, height: u8? = none }
+// `height` is the last one given, until a stretch with no slope may have changed it. Until the
+// sheet has given a heading, `degrees` can only come from the way that was chosen.
+data Model { degrees: Int?, has_had_heading: Bool = false, height: u8? = none }
 
 // Takes the step, and returns whether it's a contradiction.
 fn Model.objects_to(edit self, step: Step, next: Step?) -> Bool {
@@ -382,14 +384,15 @@ fn Model.objects_to(edit self, step: Step, next: Step?) -> Bool {
   }
 
   is_wrong = match step {
-    :turn_and_go(_, way) => @degrees is some(degrees) and degrees != Int(way) * 90
+    :turn_and_go(_, way) =>
+      @has_had_heading and @degrees is some(degrees) and degrees != Int(way) * 90
     :climb_to(end) => @height is some(start) and end < start
     :descend_to(end) => @height is some(start) and end > start
     else => false
   }
 
   match step {
-    :head(way) | :turn_and_go(_, way) => @degrees = Int(way) * 90
+    :head(way) | :turn_and_go(_, way) => (@degrees, @has_had_heading) = (Int(way) * 90, true)
     :climb_to(end) | :descend_to(end) => @height = end
     :wind => @degrees = none
     :mumble => (@degrees, @height) = (none, none)
@@ -405,13 +408,19 @@ fn Model.objects_to(edit self, step: Step, next: Step?) -> Bool {
   is_wrong
 }
 
-test "the same sentences are faulted as by a plain model" (steps: List<Step>) {
-  var model = Model {}, expected = List<Int>()
+test "the same sentences are faulted as by a plain model, which faces the same ways" (
+  start: Way?,
+  steps: List<Step>,
+) {
+  var model = Model { degrees: start.map(way => Int(way) * 90) }
+  var expected = List<Int>(), facings = List<F64?>()
   for at, step in steps {
     if model.objects_to(step, steps.get(at + 1)) { expected.push(at) }
+    facings.push(model.degrees.map(degrees => F64(degrees)))
   }
 
-  report = check(steps.map(sentence_for).join(" "))
+  report = check(steps.map(sentence_for).join(" "), start: Point.from_name(start?.name else ""))
+  expect report.walk.stops.map(stop => stop.facing?.degrees()) == facings
   faults = report.notes.filter(note => note.kind.is_contradiction)
   expect faults.map(note => Int(report.walk.stop_at(note.words.start))) == expected
 }

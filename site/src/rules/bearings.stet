@@ -38,26 +38,30 @@ pub spec fn HeadingClash.lies_in(self, places: Places) -> Bool {
   @course.lies_in(places) and places.hold(@stated.words)
 }
 
-// The walker is lost while there's no course.
-pub type Bearings { pub readonly course: Course? }
+// Until the sheet gives a heading, `chosen` is where its turns lead from the way that the editor
+// chose. That has no words to cite, so nothing is judged against it. With neither, the walker is
+// lost.
+pub type Bearings { pub readonly course: Course?, pub readonly chosen: Point? }
+  claim @course is none or @chosen is none
 
-pub fn Bearings.new() -> Bearings {
-  claim result.course is none
+pub fn Bearings.new(start: Point? = none) -> Bearings {
+  claim result.course is none and result.chosen == start
 
-  Bearings { course: none }
+  Bearings { course: none, chosen: start }
 }
 
-pub fn Bearings.facing(self) -> Point? { @course?.facing() }
+pub fn Bearings.facing(self) -> Point? { @course?.facing() else @chosen }
 
 pub fn Bearings.lose(edit self) {
-  claim @course is none
+  claim @course is none and @chosen is none
 
-  @course = none
+  (@course, @chosen) = (none, none)
 }
 
 pub fn Bearings.turn(edit self, turn: Said<Turn>) {
   // No number of turns gives a lost walker its bearings back.
   claim (@course is none) == (old @course is none)
+  claim @chosen == (old @chosen).map(point => point.turned(turn.value.points))
   claim if old @course is some(before) {
     @course is some(after)
       and after.heading == before.heading
@@ -65,6 +69,7 @@ pub fn Bearings.turn(edit self, turn: Said<Turn>) {
       and after.turns == before.turns + [turn]
   }
 
+  @chosen = @chosen?.turned(turn.value.points)
   if edit @course is some(course) {
     course.turns.push(turn)
     course.has_just_turned = true
@@ -92,6 +97,7 @@ pub fn Bearings.head(edit self, stated: Said<Point>, is_continuing: Bool) -> Hea
   claim if result is some(clash) { clash.stated == stated and old @course == clash.course }
   claim @facing() == stated.value and @course == Course { heading: stated }
 
+  @chosen = none
   course = try replace(edit @course, Course { heading: stated })
   if not course.has_just_turned and not is_continuing { return none }
   if course.facing().agrees_with(stated.value) { return none }

@@ -11,8 +11,10 @@ import ./walker { Loss }
 // A sheet is a row of cues: each move that was understood, and each sentence that wasn't.
 pub type Cue = move(Move) | muddle(Said<Doubt>)
 
-// Unlike a List, this may be of any length.
-pub spec data Past { cues: [Cue] }
+// `start` is the way that the editor chose. Unlike a List, the cues may be of any length.
+pub spec data Past { start: Point?, cues: [Cue] }
+
+pub spec fn Past.then(self, cue: Cue) -> Past { Past { start: @start, cues: @cues + [cue] } }
 
 pub spec fn cues_in(sentence: Sentence) -> [Cue] {
   match sentence.sense {
@@ -25,13 +27,27 @@ pub spec fn cues_of(sentences: [Sentence]) -> [Cue] {
   sentences.flat_map(sentence => cues_in(sentence))
 }
 
-// The heading that's in force after these cues, which is none while the walker is lost.
+// The sheet's own heading that's in force after these cues, if there is one.
 pub spec fn heading_after(cues: [Cue]) -> Said<Point>? {
   some(:move(move)) = cues.last() else return none
   if move.winding is not none { return none }
   if move.heading is not none { return move.heading }
   if move.new_path is not none and move.turn is none { return none }
   heading_after(cues[..cues.size - 1])
+}
+
+// The chosen way is in force until a heading replaces it, or the walker is lost.
+pub spec fn keeps_chosen_way(cues: [Cue]) -> Bool {
+  last = cues.last() else return true
+  :move(move) = last else return false
+  if move.winding is not none or move.heading is not none { return false }
+  if move.new_path is not none and move.turn is none { return false }
+  keeps_chosen_way(cues[..cues.size - 1])
+}
+
+// The way that the turns are counted from, which is none while the walker is lost.
+pub spec fn way_after(start: Point?, cues: [Cue]) -> Point? {
+  if keeps_chosen_way(cues) { start } else { heading_after(cues)?.value }
 }
 
 spec fn turns_in(move: Move) -> [Said<Turn>] {
@@ -86,7 +102,7 @@ pub spec fn wrong_turns(cues: [Cue]) -> [WrongTurn] {
 }
 
 // Each muddle and each winding path is admitted to, and so is a new path that costs a heading.
-pub spec fn losses_in(cues: [Cue]) -> [Said<Loss>] {
+pub spec fn losses_in(start: Point?, cues: [Cue]) -> [Said<Loss>] {
   claim every cue in cues {
     match cue {
       :muddle(doubt) => result.has(Said { value: Loss.unclear(doubt.value), words: doubt.words })
@@ -100,15 +116,15 @@ pub spec fn losses_in(cues: [Cue]) -> [Said<Loss>] {
 
   last = cues.last() else return []
   before = cues[..cues.size - 1]
-  losses_in(before) + loss_at(before, last)
+  losses_in(start, before) + loss_at(start, before, last)
 }
 
-spec fn loss_at(before: [Cue], cue: Cue) -> [Said<Loss>] {
+spec fn loss_at(start: Point?, before: [Cue], cue: Cue) -> [Said<Loss>] {
   match cue {
     :muddle(doubt) => [Said { value: Loss.unclear(doubt.value), words: doubt.words }]
     :move(move) => {
       if move.winding is some(words) { return [Said { value: Loss.winding, words }] }
-      if move.turn is not none or move.heading is not none or heading_after(before) is none {
+      if move.turn is not none or move.heading is not none or way_after(start, before) is none {
         return []
       }
 
@@ -197,11 +213,12 @@ spec fn is_unclear_or_winds(cue: Cue) -> Bool {
 spec fn gives_heading(cue: Cue) -> Bool { cue is :move(move) and move.heading is not none }
 
 // However many cues follow a muddle or a winding path, the walker is lost until one gives a
-// heading. No turn is faulted in all that way, and nor is the heading that ends it.
+// heading, whichever way was chosen. No turn is faulted in all that way, and nor is the heading
+// that ends it.
 pub proof fn lost_walker_judges_nothing(cues: [Cue], lost_at: Int, next: Int) {
   require 0 <= lost_at < next <= cues.size and is_unclear_or_winds(cues[lost_at])
   require every at in lost_at + 1..next { not gives_heading(cues[at]) }
-  claim heading_after(cues[..next]) is none
+  claim heading_after(cues[..next]) is none and not keeps_chosen_way(cues[..next])
   claim wrong_turns(cues[..min(next + 1, cues.size)]) == wrong_turns(cues[..lost_at + 1])
 
   if next > lost_at + 1 { lost_walker_judges_nothing(cues, lost_at, next - 1) }

@@ -3,28 +3,30 @@ import ./bearings { angle_after }
 import ./compass { Point, angle_of_point }
 import ./moves { Move, Sentence, Total }
 import ./promises {
-  Cue, Past, cues_in, cues_of, distances_in, heading_after, heights_in, is_founded,
-  joins_neighbours, losses_in, slopes_in, sure_heights_in, turns_after, wrong_turns,
+  Cue, Past, cues_in, cues_of, distances_in, heights_in, is_founded, joins_neighbours, losses_in,
+  slopes_in, sure_heights_in, turns_after, way_after, wrong_turns,
 }
 import ./span { Places, Said, Span }
 import ./walker { Leg, Loss, Walker, as_wrong_turn, distances_along }
 
 pub data Stop { sentence: Sentence, facing: Point?, height: Int?, legs_walked: Size }
 
-// `junctions` has how many legs had been walked when each heading was given.
-pub data Walk { stops: List<Stop>, walker: Walker, junctions: Map<Span, Size> }
+// `start` is the way that the editor chose to set off, if she did. `junctions` has how many legs
+// had been walked when each heading was given.
+pub data Walk { start: Point?, stops: List<Stop>, walker: Walker, junctions: Map<Span, Size> }
 
-pub fn follow(sentences: [Sentence]) -> Walk {
-  claim result.stops.map(stop => stop.sentence) == sentences
+pub fn follow(sentences: [Sentence], start: Point? = none) -> Walk {
+  claim result.start == start and result.stops.map(stop => stop.sentence) == sentences
   claim every stop in result.stops { is_honest(stop) }
   claim every sentence in sentences { are_losses_kept(sentence, result.walker.losses) }
 
   // Every wrong turn and every loss of bearings is found, with its own words, and no others are.
+  // The wrong turns are the same whichever way was chosen.
   claim result.walker.heading_clashes.map(clash => as_wrong_turn(clash))
     == wrong_turns(cues_of(sentences))
-  claim result.walker.losses == losses_in(cues_of(sentences))
+  claim result.walker.losses == losses_in(start, cues_of(sentences))
   claim every at, stop in result.stops {
-    is_facing_after(stop.facing, cues_of(sentences[..at + 1]))
+    is_facing_after(stop.facing, start, cues_of(sentences[..at + 1]))
   }
 
   claim every clash in result.walker.height_clashes {
@@ -47,21 +49,25 @@ pub fn follow(sentences: [Sentence]) -> Walk {
   moves = sentences.flat_map(sentence => sentence.moves().list())
   milestones =
     sentences.flat_map(sentence => sentence.totals().filter(total => total.sum == :so_far))
-  var walker = Walker(), stops = List<Stop>(), junctions = Map<Span, Size>(), made = 0
+  var walker = Walker(start), stops = List<Stop>(), junctions = Map<Span, Size>(), made = 0
   for at, sentence in sentences {
     invariant stops.map(stop => stop.sentence) == sentences[..at]
     invariant every stop in stops { is_honest(stop) }
-    invariant walker.has_followed(Past { cues: cues_of(sentences[..at]) })
+    invariant walker.has_followed(Past { start, cues: cues_of(sentences[..at]) })
     invariant if is_read_well { walker.lies_in(places) }
     invariant every done, stop in stops {
-      is_facing_after(stop.facing, cues_of(sentences[..done + 1]))
+      is_facing_after(stop.facing, start, cues_of(sentences[..done + 1]))
     }
 
     if sentence.sense is :unclear(doubt) { walker.give_up(doubt) }
     spec before = cues_of(sentences[..at])
     spec muddles = if sentence.sense is :unclear(_) { 1 } else { 0 }
     for count, move in sentence.moves() {
-      invariant walker.has_followed(Past { cues: before + cues_in(sentence)[..muddles + count] })
+      invariant walker.has_followed(Past {
+        start,
+        cues: before + cues_in(sentence)[..muddles + count],
+      })
+
       invariant if is_read_well { walker.lies_in(places) }
 
       prove before + cues_in(sentence)[..count + 1]
@@ -72,7 +78,7 @@ pub fn follow(sentences: [Sentence]) -> Walk {
     }
 
     prove cues_of(sentences[..at + 1]) == before + cues_in(sentence)
-    prove walker.has_followed(Past { cues: cues_of(sentences[..at + 1]) })
+    prove walker.has_followed(Past { start, cues: cues_of(sentences[..at + 1]) })
     stops.push(Stop {
       sentence,
       facing: walker.bearings.facing(),
@@ -85,7 +91,7 @@ pub fn follow(sentences: [Sentence]) -> Walk {
     every cue in cues_in(sentence) { cues_of(sentences).has(cue) }
   }
 
-  Walk { stops, walker, junctions }
+  Walk { start, stops, walker, junctions }
 }
 
 pub spec fn places_of(sentences: [Sentence]) -> Places {
@@ -113,10 +119,10 @@ spec fn are_losses_kept(sentence: Sentence, losses: [Said<Loss>]) -> Bool {
 }
 
 // The walker shows no heading while it's lost, and otherwise shows where its turns have led.
-spec fn is_facing_after(facing: Point?, cues: [Cue]) -> Bool {
-  heading = heading_after(cues) else return facing is none
+spec fn is_facing_after(facing: Point?, start: Point?, cues: [Cue]) -> Bool {
+  way = way_after(start, cues) else return facing is none
   facing is some(point)
-    and angle_of_point(point) == angle_after(heading.value, turns_after(cues)).floor_mod(3600)
+    and angle_of_point(point) == angle_after(way, turns_after(cues)).floor_mod(3600)
 }
 
 // The words that make a move a leg. "Head north" is an unmeasured leg if a turn comes next, but not

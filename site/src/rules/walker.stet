@@ -1,12 +1,12 @@
 // The walker, who follows one move at a time with a compass and an altimeter.
 import ./altimeter { Altimeter, Change, HeightClash }
-import ./bearings { Bearings, HeadingClash }
-import ./compass { Point }
+import ./bearings { Bearings, HeadingClash, angle_after }
+import ./compass { Point, angle_of_point }
 import ./lengths { Length }
 import ./moves { Doubt, Move }
 import ./promises {
   Cue, Past, WrongTurn, distances_in, heading_after, heights_in, if_stated, is_at_turn, is_founded,
-  is_told_ahead, is_whole_leg, joins_neighbours, losses_in, slopes_in, sure_heights_in, turns_after,
+  is_told_ahead, is_whole_leg, joins_neighbours, keeps_chosen_way, losses_in, slopes_in, sure_heights_in, turns_after,
   wrong_turns,
 }
 import ./span { Places, Said, Span }
@@ -28,7 +28,7 @@ pub spec fn distances_along(legs: [Leg]) -> [Said<Length>] {
 pub data SpotHeight { legs: Size, ticks: Int, is_stated: Bool }
 
 pub type Walker {
-  pub readonly bearings: Bearings = Bearings(),
+  pub readonly bearings: Bearings,
   pub readonly altimeter: Altimeter = Altimeter(),
   pub readonly legs: List<Leg> = [],
   pub readonly heights: List<SpotHeight> = [],
@@ -41,29 +41,36 @@ pub type Walker {
   swing: Int = 0,
 }
 
-pub fn Walker.new() -> Walker {
-  claim result.is_lost()
+pub fn Walker.new(start: Point?) -> Walker {
+  claim result.is_lost() == (start is none)
 
-  Walker {}
+  Walker { bearings: Bearings(start: start) }
 }
 
-pub fn Walker.is_lost(self) -> Bool { @bearings.course is none }
+pub fn Walker.is_lost(self) -> Bool { @bearings.course is none and @bearings.chosen is none }
 
 pub spec fn Walker.has_followed(self, past: Past) -> Bool {
-  @has_steered_by(past.cues)
+  @has_steered_by(past)
     and @has_climbed_by(hills_in(past.cues))
     and @has_crossed(ground_in(past.cues))
     and distances_along(@legs) == distances_in(past.cues)
 }
 
 // Whether the walker's course, clashes of headings and losses are just what these cues call for.
-spec fn Walker.has_steered_by(self, cues: [Cue]) -> Bool {
+spec fn Walker.has_steered_by(self, past: Past) -> Bool {
+  (start, cues) = (past.start, past.cues)
   @bearings.course?.heading == heading_after(cues)
     and (if @bearings.course is some(course) {
       course.turns == turns_after(cues) and course.has_just_turned == is_at_turn(cues)
     })
+    and (if start is some(way) and keeps_chosen_way(cues) {
+      @bearings.chosen is some(point)
+        and angle_of_point(point) == angle_after(way, turns_after(cues)).floor_mod(3600)
+    } else {
+      @bearings.chosen is none
+    })
     and @heading_clashes.map(clash => as_wrong_turn(clash)) == wrong_turns(cues)
-    and @losses == losses_in(cues)
+    and @losses == losses_in(start, cues)
 }
 
 // The heights and the slopes that a sheet has stated so far.
@@ -113,7 +120,7 @@ pub fn Walker.give_up(edit self, doubt: Said<Doubt>) {
   claim @losses == old @losses + [Said { value: Loss.unclear(doubt.value), words: doubt.words }]
   claim @heading_clashes == old @heading_clashes and @height_clashes == old @height_clashes
   claim every past: Past {
-    if (old self).has_steered_by(past.cues) { @has_steered_by(past.cues + [Cue.muddle(doubt)]) }
+    if (old self).has_steered_by(past) { @has_steered_by(past.then(Cue.muddle(doubt))) }
   }
 
   claim every past: Past {
@@ -161,7 +168,7 @@ pub fn Walker.make(edit self, move: Move, leg: Span?) {
 
   // These carry `follow`'s claims from one move to the next.
   claim every past: Past {
-    if (old self).has_steered_by(past.cues) { @has_steered_by(past.cues + [Cue.move(move)]) }
+    if (old self).has_steered_by(past) { @has_steered_by(past.then(Cue.move(move))) }
   }
 
   claim every past: Past {

@@ -43,12 +43,13 @@ pub fn Stroke.line(self) -> List<Spot> {
 
 pub data Sketch { strokes: List<Stroke> }
 
-// A leg with no heading turns off from the one before, and a leg with no distance is drawn half as
-// long as the average. The view shows that both are guesses.
-pub fn lay_out(legs: [Leg]) -> Sketch {
+// A leg with no heading turns off from the one before, or from `start`, and a leg with no distance
+// is drawn half as long as the average. The view shows that both are guesses.
+pub fn lay_out(legs: [Leg], start: Point? = none) -> Sketch {
   guess =
     max(1.0, F64(measured(legs)) / F64(2 * max(1, legs.count(leg => leg.distance is not none))))
-  var strokes = List<Stroke>(), from = Spot { x: 0.0, y: 0.0 }, degrees = 90.0
+  var strokes = List<Stroke>(), from = Spot { x: 0.0, y: 0.0 }
+  var degrees = (start else Point.east).degrees()
   for leg in legs {
     degrees = leg.heading?.degrees() else (degrees + Point.north.turned(leg.swing).degrees())
     length = leg.distance.map(distance => F64(distance.ticks)) else guess

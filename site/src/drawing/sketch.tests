@@ -16,6 +16,13 @@ test "a sheet with no headings still gets the shape of its turns" {
   expect sketch.strokes.all(stroke => stroke.leg.is_adrift())
 }
 
+test "a walker who's lost from the start is guessed to turn from the chosen way" {
+  walk = check("Dawdle. Turn left and walk 1 km. Turn right for 1 km.", start: :south).walk
+  sketch = lay_out(walk.walker.legs, start: walk.start)
+  expect sketch.strokes.map(stroke => stroke.degrees.floor_mod(360.0)) == [90.0, 180.0]
+  expect sketch.strokes.all(stroke => stroke.leg.is_adrift())
+}
+
 test "every route stays on the paper" (legs: List<(Point, u16, Bool)>) {
   sentences = legs.map(
     ((

@@ -1,6 +1,7 @@
 // Reads a whole route sheet.
 import ../club/list { ClubPhrase }
 import ../club/longhand { Longhand, write_out }
+import ../rules/compass { Point }
 import ../rules/moves { Doubt, Move, Sense, Sentence, Total }
 import ../rules/span { Said }
 import ./echoes { find_echo }
@@ -28,7 +29,8 @@ pub fn read_sheet(text: Str, club: [ClubPhrase] = []) -> List<Sentence> {
   read_longhand(write_out(text, club))
 }
 
-pub fn read_longhand(sheet: Longhand) -> List<Sentence> {
+// The way that Pip starts facing may decide whether retraced steps go back along one straight line.
+pub fn read_longhand(sheet: Longhand, start: Point? = none) -> List<Sentence> {
   // There's a sentence for each of hers, and each fact lies in its own sentence.
   claim result.size == sheet.passages.size
   claim every at, sentence in result {
@@ -37,7 +39,7 @@ pub fn read_longhand(sheet: Longhand) -> List<Sentence> {
 
   first = sheet.passages.find_where(passage => not passage.tokens.is_empty())
   last = sheet.passages.find_last_where(passage => not passage.tokens.is_empty())
-  var sentences = List<Sentence>(), wake = Wake()
+  var sentences = List<Sentence>(), wake = Wake(start: start)
   for at, passage in sheet.passages {
     sense = read_sentence(passage.tokens, wake, may_be_title: at == first and at != last)
     wake.follow(sense)

@@ -12,10 +12,12 @@ pub type Wake {
   is_bent: Bool = false,
   has_gone: Bool = false,
   has_turned: Bool = false,
-  heading: Point? = none,
+  heading: Point?,
+  // Whether `heading` comes from the way that the editor chose, and not from the sheet.
+  is_heading_chosen: Bool = true,
 }
 
-pub fn Wake.new() -> Wake { Wake {} }
+pub fn Wake.new(start: Point? = none) -> Wake { Wake { heading: start } }
 
 // Whether this move would retrace more than one straight line.
 pub fn Wake.winds_back(self, move: Move) -> Bool {
@@ -47,7 +49,10 @@ pub fn Wake.add(edit self, move: Move) {
     @is_bent = true
   }
 
-  @heading = move.heading?.value else @heading
+  if move.heading is some(stated) { (@heading, @is_heading_chosen) = (stated.value, false) }
+
+  // A new path may hide a turn, so it needn't go the chosen way.
+  if @is_heading_chosen and move.new_path is not none and move.turn is none { @heading = none }
   if move.goes_on() or move.is_steered() { @last_leg = move.distance?.value }
   @has_gone = @has_gone or move.goes_on()
   @has_turned = @has_turned or points != 0

@@ -29,7 +29,7 @@ pub data Report {
 
 pub fn check(text: Str, club: [ClubPhrase] = [], start: Point? = none) -> Report {
   claim identical(result.sheet, write_out(text, club))
-  claim identical(result.walk, follow(read_longhand(result.sheet), start: start))
+  claim identical(result.walk, follow(read_longhand(result.sheet, start: start), start: start))
 
   // The notes are just those that the longhand earns, moved to her words.
   spec earned = find_notes(result.walk, result.sheet)
@@ -50,15 +50,15 @@ pub fn check(text: Str, club: [ClubPhrase] = [], start: Point? = none) -> Report
   claim every note in result.notes { note.cuts_no_phrase(result.sheet) }
 
   // No unclear sentence or winding path goes by without a doubt on its words.
-  claim every sentence in read_longhand(result.sheet) { are_doubts_admitted(sentence, earned) }
+  claim every sentence in read_longhand(result.sheet, start: start) { are_doubts_admitted(sentence, earned) }
 
   claim every at in 1..result.notes.size {
     result.notes[at - 1].words.start <= result.notes[at].words.start
   }
 
   sheet = write_out(text, club)
-  walk = follow(read_longhand(sheet), start: start)
-  prove places_of(read_longhand(sheet)).spans == sheet.written_sentences().spans
+  walk = follow(read_longhand(sheet, start: start), start: start)
+  prove places_of(read_longhand(sheet, start: start)).spans == sheet.written_sentences().spans
   prove walk.lies_in(sheet.written_sentences())
   var notes = find_notes(walk, sheet).map(note => note.in_her_words(sheet))
   notes.sort_by(note => (note.words.start, note.as_read.start))

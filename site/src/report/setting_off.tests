@@ -60,3 +60,36 @@ test "so do an unclear sentence and a new path, and only a heading makes up for 
 }
 
 expect facings(:north, "Mill Walk\nNote: no dogs.\nTurn left and join the lane.") == "N N W"
+
+test "whether retraced steps follow one straight line goes by the chosen way" {
+  (start, out, is_straight) = each(
+    (Point.north, "Walk 1 km. Head north for 2 km.", true),
+    (Point.east, "Walk 1 km. Head north for 2 km.", false),
+    (Point.north, "Walk 1 km. Continue north for 2 km.", true),
+    (Point.east, "Walk 1 km. Continue north for 2 km.", false),
+    (Point.east, "Turn left and walk 1 km. Head north for 2 km.", true),
+    (Point.east, "Head north for 2 km.", true),
+    (Point.north, "Join the lane for 1 km. Head north for 2 km.", false),
+  )
+  text = "{out} Retrace your steps for 1 km. Turn left and go west."
+  last = set_off(start, text).notes.last()?.words.quote(text)
+  expect last == if is_straight { "go west" } else { "Retrace your steps" }
+}
+
+const sentences: List<Text> = [
+  "Walk 1 km.", "TL for 200 m.", "Turn right.", "Bear left to the inn.", "SO for 1 km.",
+  "Turn sharp right and walk 300 m.", "Turn around.", "Retrace your steps for 100 m.",
+  "The path winds.", "Join the lane.", "Turn left and join the road.", "Dawdle.", "X the stile.",
+  "Climb to 300 m.", "Descend to 400 m.", "Distance: 3 km.",
+]
+
+test "on a sheet with no headings, choosing a way is like writing “Face” it first" (
+  start: Point,
+  picks: List<u8>,
+) {
+  text = picks.map(pick => sentences[Int(pick) % sentences.size]).join(" ")
+  written = "Face {start.label}. {text}"
+  expect findings(start, text) == findings(none, written)
+  expect legs(start, text) == legs(none, written)
+  expect "{start.letters} {facings(start, text)}".trim() == facings(none, written)
+}

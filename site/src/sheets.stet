@@ -6,7 +6,7 @@ import ./samples { samples }
 
 const last_opened = "last-opened"
 
-live saved = storage.slot("sheets", Shelf {}, area: :unsent, on.outside_change: notice_rewrite())
+live saved = storage.slot("sheets", Shelf(), area: :unsent, on.outside_change: notice_rewrite())
 
 // Each tab has its own, so that opening a sheet in one doesn't swap the text in another.
 pub var open_id: Text = Storage.get(:local, last_opened) else samples[0].id

@@ -1,4 +1,5 @@
 // The points of the compass, and what a turn does to them.
+import json { Json }
 
 pub table Point    | label: Str         | letters: Str {
   north            | "north"            | "N"
@@ -18,6 +19,8 @@ pub table Point    | label: Str         | letters: Str {
   north_west       | "north-west"       | "NW"
   north_north_west | "north-north-west" | "NNW"
 }
+
+pub Point is Json
 
 // A turn is counted in points, clockwise, so a right angle is four.
 pub table Turn | points: Int | label: Str         | doing: Str {

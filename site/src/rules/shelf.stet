@@ -1,19 +1,58 @@
-// The author's own sheets, each under an id.
+// The author's own sheets, each under an id, and the ways that she has chosen for Pip to start
+// facing.
 import json { Json }
+import ./compass { Point }
 
-pub data Shelf { sheets: Map<Text, Text> = Map() }
+pub type Shelf { pub readonly sheets: Map<Text, Text> = Map(), starts: Map<Text, Point> = Map() }
 pub Shelf is Json
+
+pub fn Shelf.new() -> Shelf { Shelf {} }
 
 pub fn Shelf.text_of(self, id: Str) -> Text { @sheets.get(id) else "" }
 
-// An empty sheet isn't kept.
-pub fn Shelf.write(edit self, id: Str, text: Str) {
+pub fn Shelf.start_of(self, id: Str) -> Point? { @starts.get(id) }
+
+// An empty sheet isn't kept. A sheet that's new to the shelf brings its `first_start` with it.
+pub fn Shelf.write(edit self, id: Str, text: Str, first_start: Point? = none) {
   // A sheet is kept exactly as it was written, and no other is touched.
   claim @text_of(id) == text
   claim every other, kept in old @sheets { other == id or @sheets.get(other) == kept }
   claim every other, _ in @sheets { other == id or (old @sheets).has(other) }
 
+  // Its choice comes and goes with it, and writing changes no choice otherwise.
+  claim @start_of(id)
+    == if text.is_empty() {
+      none
+    } else if (old @sheets).has(id) {
+      old @start_of(id)
+    } else {
+      first_start
+    }
+
+  claim every other: Text {
+    other == id or @start_of(other) == (old self).start_of(other)
+  }
+
+  is_new = not @sheets.has(id)
   if text.is_empty() { _ = @sheets.swap_remove(id) } else { @sheets[id] = text }
+  if is_new or text.is_empty() { @choose_start(id, first_start) }
+}
+
+// Only a sheet that's on the shelf has a choice there.
+pub fn Shelf.choose_start(edit self, id: Str, start: Point?) {
+  claim @start_of(id) == if @sheets.has(id) { start } else { none }
+
+  // Choosing a way never changes any text, or another sheet's choice.
+  claim identical(@sheets, old @sheets)
+  claim every other: Text {
+    other == id or @start_of(other) == (old self).start_of(other)
+  }
+
+  if start is some(point) and @sheets.has(id) {
+    @starts[id] = point
+  } else {
+    _ = @starts.swap_remove(id)
+  }
 }
 
 pub fn title_of(text: Str) -> Text {

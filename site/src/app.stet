@@ -9,7 +9,7 @@ import ./views/club { PhraseDialog }
 import ./views/dashboard { Controls, Gauges, Speech }
 import ./views/editor { Editor }
 import ./views/heights { Heights }
-import ./views/map { RouteMap }
+import ./views/map { RouteMap, StartChooser }
 import ./views/margin { Margin }
 import ./views/notes { Peek }
 import ./views/toolbar { SheetPicker, SheetTools }
@@ -22,6 +22,7 @@ claim before sheets.delete(_) { dialog.confirm returned true }
 claim never uses Storage.set except [
   sheets.write,
   sheets.delete,
+  sheets.choose_start,
   sheets.remember_opened,
   lessons.teach,
   lessons.remove,
@@ -52,6 +53,7 @@ view Page() {
       </section>
       <section class="panel" aria-label="The walk">
         <Speech/>
+        <StartChooser/>
         <RouteMap/>
         <Heights/>
         <Gauges/>

@@ -7,13 +7,14 @@ import ./rules/walk { Stop }
 import ./sheets
 
 pub live text = sheets.text
-pub live report = check(@text, club: lessons.phrases)
-pub live route = lay_out(@report.walk.walker.legs)
+pub live report = check(@text, club: lessons.phrases, start: sheets.start)
+pub live route = lay_out(@report.walk.walker.legs, start: @report.walk.start)
 
 // The caret is the page's selection. The walker stands at its sentence, and the note that it's in
 // is the selected one, so neither can be left behind when the text changes.
 pub var caret: Int = @report.first_note_start()
 pub live stop: Stop? = @report.stop_at(@caret)
+pub live facing = if @stop is some(stop) { stop.facing } else { @report.walk.start }
 pub live selected = @report.note_at(@caret, chosen: @chosen)
 pub live remark = remark_at(@report, @caret, chosen: @chosen)
 

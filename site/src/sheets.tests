@@ -143,3 +143,49 @@ test "the highlighted copy behind the field has every letter of the sheet" {
   // `texts` runs white space together.
   expect tab.texts(css(".backdrop")) == ["My walk 🥾 Head north. Turn left and go east."]
 }
+
+// The chosen point's name, which is empty if it's not set.
+fn start_in(tab: BrowserTab) -> Text { tab.value("Start facing") }
+
+fn begin_facing(tab: BrowserTab, text: Str, way: Str) {
+  tab.click("New walk")
+  tab.type("Directions", text)
+  tab.type("Start facing", way)
+}
+
+test "each sheet keeps its own start, which her tabs share" {
+  set_time_limit(120s)
+  tab = open_tab("/")
+  begin_facing(tab, "Turn left.", "south")
+  begin_facing(tab, "Turn right.", "north-east")
+  tab.reload()
+  expect start_in(tab) == "north_east"
+  tab.click("New walk")
+  expect start_in(tab) == ""
+  pick(tab, "My walks", "Turn left.")
+  expect start_in(tab) == "south"
+
+  other = open_tab("/")
+  tab.type("Start facing", "west")
+  expect start_in(other) == "west" and other.value("Directions") == "Turn left."
+  pick(other, "My walks", "Turn right.")
+  expect start_in(other) == "north_east" and start_in(tab) == "west"
+}
+
+test "a sample's start lasts while it's open, and goes to the sheet that she makes of it" {
+  set_time_limit(120s)
+  tab = open_tab("/")
+  tab.type("Start facing", "south")
+  expect start_in(tab) == "south" and not tab.is_visible("My walks")
+  tab.click("New walk")
+  expect start_in(tab) == ""
+
+  pick(tab, "Samples", "Heron Crag and the Old Mill")
+  expect start_in(tab) == ""
+  tab.type("Start facing", "east")
+  tab.press_in("Directions", "x")
+  tab.reload()
+  expect start_in(tab) == "east" and tab.is_visible("Saved in this browser")
+  pick(tab, "Samples", "Heron Crag and the Old Mill")
+  expect start_in(tab) == ""
+}

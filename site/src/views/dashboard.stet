@@ -22,7 +22,7 @@ pub view Gauges() {
     <div>
       <dt class="caption">"Heading"</dt>
       <dd>
-        if desk.stop?.facing is some(point) {
+        if desk.facing is some(point) {
           <svg class="needle" viewBox="-10 -10 20 20" aria-hidden="true">
             <path transform="rotate({point.degrees()})" d="M0 -9L6 7L0 4L-6 7Z"/>
           </svg>

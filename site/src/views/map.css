@@ -1,3 +1,6 @@
+.start-chooser { flex: none; display: flex; align-items: center; gap: 0.6rem; padding: 0.3rem 1rem; border-bottom: 1px solid var(--rule) }
+.start-chooser select { width: auto }
+
 .map {
   --grid: light-dark(#8fb5c933, #8fb5c914);
   --adrift: light-dark(#6a4fb0, #c4b2f5);

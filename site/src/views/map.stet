@@ -5,9 +5,22 @@ import ../drawing/labels { place_labels }
 import ../drawing/pins { Pin, arrow_name_spot, patches_of, place_pins }
 import ../drawing/sketch { Spot, Stroke, points }
 import ../rules/compass { Point }
+import ../sheets
 import ../stride
 import ./editor
 import ./pip { Pip }
+
+const eight_points = Point.all.filter(point => Int(point) % 2 == 0)
+
+pub view StartChooser() {
+  <label class="start-chooser">
+    <span class="caption">"Start facing"</span>
+    <select value={sheets.start} on.change={sheets.choose_start(value)}>
+      <option value="">"not set"</option>
+      for point in eight_points { <option value={point.name}>{point.label}</option> }
+    </select>
+  </label>
+}
 
 pub view RouteMap() {
   <div class="map">
@@ -38,7 +51,7 @@ pub view RouteMap() {
           <Pip
             mood={desk.remark.mood}
             is_walking={stride.is_walking}
-            faces_left={(desk.stop?.facing?.degrees() else 0.0) > 180.0}
+            faces_left={(desk.facing?.degrees() else 0.0) > 180.0}
           />
         </g>
       </svg>

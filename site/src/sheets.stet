@@ -51,9 +51,11 @@ pub fn write(typed: Str) {
   first_start = @start
   if @is_sample { open(page.uuid()) }
   id = @open_id
+  @saved.change(it => it.write(id, typed, first_start: first_start))
+
+  // These come last, since saving may first take in another tab's change and call `notice_rewrite`.
   @last_typed = typed
   @unsaved_start = if typed.is_empty() { first_start } else { none }
-  @saved.change(it => it.write(id, typed, first_start: first_start))
 }
 
 pub fn choose_start(way: Point?) {

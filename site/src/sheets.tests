@@ -189,3 +189,82 @@ test "a sample's start lasts while it's open, and goes to the sheet that she mak
   pick(tab, "Samples", "Heron Crag and the Old Mill")
   expect start_in(tab) == ""
 }
+
+test "an empty sheet's start is kept once she writes there, even if she has just cleared it" {
+  set_time_limit(120s)
+  tab = open_tab("/")
+  tab.click("New walk")
+  tab.type("Start facing", "west")
+  expect not tab.is_visible("My walks")
+  tab.type("Directions", "Turn left.")
+  tab.reload()
+  expect start_in(tab) == "west"
+  tab.type("Directions", "")
+  expect start_in(tab) == "west" and not tab.is_visible("My walks")
+  tab.type("Directions", "Turn right.")
+  tab.reload()
+  expect start_in(tab) == "west"
+}
+
+test "a sheet's start is deleted with it, in every tab" {
+  set_time_limit(120s)
+  first = open_tab("/")
+  first.click("New walk")
+  first.type("Start facing", "south")
+  second = open_tab("/")
+  second.type("Start facing", "east")
+  first.type("Directions", "Turn left.")
+  expect start_in(second) == "south"
+
+  first.click("Delete this walk")
+  first.click("Delete")
+  expect start_in(first) == "" and start_in(second) == ""
+  first.type("Directions", "Turn right.")
+  expect start_in(first) == "" and start_in(second) == ""
+}
+
+// A tab with the sheet "a" open, on a shelf that was saved before there were choices.
+fn with_old_shelf() -> BrowserTab {
+  tab = open_tab("/")
+  tab.store(:unsent, "sheets", `{"sheets":{"a":"Turn left."}}`)
+  tab.reload()
+  pick(tab, "My walks", "Turn left.")
+  tab
+}
+
+test "a sheet that was saved before there were choices opens with none set" {
+  set_time_limit(120s)
+  tab = with_old_shelf()
+  expect tab.value("Directions") == "Turn left." and start_in(tab) == ""
+}
+
+test "choosing and typing in two tabs at once lose neither the choice nor the text" {
+  set_time_limit(120s)
+  tab = with_old_shelf()
+  tab.store(:unsent, "sheets", `{"sheets":{"a":"Go on."}}`, is_heard: false)
+  tab.type("Start facing", "south")
+  expect tab.value("Directions") == "Go on." and start_in(tab) == "south"
+  tab.store(:unsent, "sheets", `{"sheets":{"a":"Go on."},"starts":{"a":"west"}}`, is_heard: false)
+  tab.type("Directions", "Go back.")
+  expect tab.value("Directions") == "Go back." and start_in(tab) == "west"
+}
+
+test "choosing a start leaves Undo alone, in this tab or another" {
+  set_time_limit(120s)
+  first = with_my_walk()
+  first.press("backspace")
+  first.type("Start facing", "south")
+  open_tab("/").type("Start facing", "west")
+  first.press_in("Directions", "ctrl+z")
+  expect first.value("Directions") == mine and start_in(first) == "west"
+}
+
+test "when storage is full, a start is still used, and costs none of her unsaved text" {
+  set_time_limit(120s)
+  tab = with_my_walk()
+  tab.set_storage_full(true)
+  tab.type("Directions", "{mine}Go west.")
+  tab.type("Start facing", "south")
+  expect tab.value("Directions") == "{mine}Go west." and start_in(tab) == "south"
+  expect tab.is_visible("Not saved")
+}

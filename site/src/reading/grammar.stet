@@ -142,6 +142,10 @@ fn length_in(phrase: Phrase) -> Said<Length> {
 }
 
 fn Draft.close(edit self) {
+  claim every place: Span {
+    if (old self).lies_in(place) { @lies_in(place) }
+  }
+
   if @stretch.take() is some(words) {
     @move.travel = @move.travel else words
     @move.has_destination = true
@@ -240,6 +244,12 @@ fn Draft.add_straight(edit self, phrase: Phrase) {
 }
 
 fn Draft.add_heading(edit self, phrase: Phrase) {
+  claim every place: Span {
+    if (old self).lies_in(place) and phrase.cites_only(words => place.covers(words)) {
+      @lies_in(place)
+    }
+  }
+
   // There's no telling which way "north by west" or "north to north-east" is meant to be.
   is_second_way = @previous is :head | :keep | :facing | :bare_point
     and @move.heading?.value != phrase.slots.point
@@ -308,6 +318,12 @@ fn Draft.add_bare_length(edit self, length: Said<Length>) {
 // "Climb uphill, gaining 80 m" is one climb, though it's said three times, but "walk uphill for
 // 1 km and climb to the top" is two.
 fn Draft.add_slope(edit self, slope: Slope, phrase: Phrase) {
+  claim every place: Span {
+    if (old self).lies_in(place) and phrase.cites_only(words => place.covers(words)) {
+      @lies_in(place)
+    }
+  }
+
   amount = phrase.slots.length
   is_late = phrase.is_command and @move.distance is not none
   if is_late { @aim = phrase.words }

@@ -50,7 +50,9 @@ pub fn check(text: Str, club: [ClubPhrase] = [], start: Point? = none) -> Report
   claim every note in result.notes { note.cuts_no_phrase(result.sheet) }
 
   // No unclear sentence or winding path goes by without a doubt on its words.
-  claim every sentence in read_longhand(result.sheet, start: start) { are_doubts_admitted(sentence, earned) }
+  claim every sentence in read_longhand(result.sheet, start: start) {
+    are_doubts_admitted(sentence, earned)
+  }
 
   claim every at in 1..result.notes.size {
     result.notes[at - 1].words.start <= result.notes[at].words.start

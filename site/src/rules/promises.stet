@@ -38,6 +38,8 @@ pub spec fn heading_after(cues: [Cue]) -> Said<Point>? {
 
 // The chosen way is in force until a heading replaces it, or the walker is lost.
 pub spec fn keeps_chosen_way(cues: [Cue]) -> Bool {
+  claim if result { heading_after(cues) is none }
+
   last = cues.last() else return true
   :move(move) = last else return false
   if move.winding is not none or move.heading is not none { return false }

@@ -6,8 +6,8 @@ import ./lengths { Length }
 import ./moves { Doubt, Move }
 import ./promises {
   Cue, Past, WrongTurn, distances_in, heading_after, heights_in, if_stated, is_at_turn, is_founded,
-  is_told_ahead, is_whole_leg, joins_neighbours, keeps_chosen_way, losses_in, slopes_in, sure_heights_in, turns_after,
-  wrong_turns,
+  is_told_ahead, is_whole_leg, joins_neighbours, keeps_chosen_way, losses_in, slopes_in,
+  sure_heights_in, turns_after, wrong_turns,
 }
 import ./span { Places, Said, Span }
 

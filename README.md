@@ -39,6 +39,11 @@ There's no server, and your sheets and club phrases are saved only in your brows
 - Proved, for a whole sheet: after a sentence that wasn't understood, Pip has no heading and no height. After a winding path Pip has no heading, even if it "winds north". Each of those gets a doubt on its words. No turn is faulted from there to the next heading, nor is that heading, and turns are judged again after it.
 - Tested: which sentences count as unclear or winding, including every form of each verb for winding and which retraced steps wind, and where in its sentence a path winds. So is the doubt about a turn that comes before the first heading. Generated sheets are also compared with a second, plain walker.
 
+**A chosen start steers Pip, but no heading is faulted against it.**
+- Proved, for a whole sheet: after each sentence Pip faces where the turns lead from the chosen way, until a heading replaces it or Pip is lost, which gets its doubt. A heading is faulted only against an earlier one in the sheet. While a way is chosen, the only doubts about bearings are for losing them.
+- Proved, or checked by the compiler: choosing a way on the shelf of sheets changes no text and no other sheet's choice, and the chooser can't call the code that writes a sheet. Writing a sheet keeps its choice and every other, and deleting it takes its choice off the shelf.
+- Tested: that with no way chosen the notes are as they were, which retraced steps wind, and what the sketch, the gauge and Pip's words show. So is which sheet a choice goes to, with samples, empty sheets, reloading, two tabs, full storage and sheets that were saved before there was a choice. Generated sheets with no headings are compared with the same sheets begun by "Face north" or the like.
+
 **Your text changes only when you change it.**
 - Proved, or checked by the compiler: just one function writes a sheet, only the editor calls it, and deleting one needs a yes. The editor passes that function the text that it was given, to the letter. Writing to the shelf of sheets keeps the text exactly, and changes or adds no other sheet. The highlighted copy spells the text with no letter added, dropped or changed, wherever the caret is.
 - Tested: that what you type or paste gets from the field to the shelf untouched, even no-break spaces and soft hyphens, and that notes, the walker, the phrasebook and club phrases leave your text alone, as well as reloading, Undo, full storage, two tabs, and opening a sample. Undo starts afresh if another tab changes the open sheet. Writing in a sample makes a sheet of your own.
@@ -112,6 +117,6 @@ After a contradiction, Pip believes the newer words and walks on. Pip knows phra
 
 In site/src, club/ keeps the club phrases and writes a sheet out in longhand. reading/ turns that into moves, and its vocabulary.stet has every phrase. rules/ walks the moves, and its promises.stet says what the proofs expect a walk to find. report/ words the notes and moves them back to the author's text, drawing/ lays out the pictures, and views/ shows them. The state is in sheets.stet, lessons.stet, desk.stet and stride.stet. `stet prove` keeps its slower proofs in proofs/found, which is committed.
 
-The page uses Stet's look, icons, menus, tabs, dialog, toasts, data table and zoomable. It leaves out code_view's `CodeField`, whose lines don't wrap and whose marks are all of one kind, and extra/panes, since the three panels have to rearrange themselves on a tablet or a phone.
+The page uses Stet's look, icons, menus, tabs, dialog, toasts, data table and zoomable. It leaves out code_view's `CodeField`, whose lines don't wrap and whose marks are all of one kind, and extra/panes, since the three panels have to rearrange themselves on a tablet or a phone. Start facing is a plain select and not a combobox, since nine choices need no typing and a phone has its own picker.
 
 The data table brings one exemption from Stet's checks on what goes into the page's markup. It's `markup.attribute_text`, which lets any text into an attribute that HTML doesn't define, such as the `data-label` that holds a cell's column heading. That would be unsafe if a script ran such an attribute, or showed it as markup. This project's own code never calls it, and it's tested that markup in a phrase's words or meaning stays plain text in the table, its search, the form, the sheet and the notes.

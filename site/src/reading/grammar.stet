@@ -244,12 +244,6 @@ fn Draft.add_straight(edit self, phrase: Phrase) {
 }
 
 fn Draft.add_heading(edit self, phrase: Phrase) {
-  claim every place: Span {
-    if (old self).lies_in(place) and phrase.cites_only(words => place.covers(words)) {
-      @lies_in(place)
-    }
-  }
-
   // There's no telling which way "north by west" or "north to north-east" is meant to be.
   is_second_way = @previous is :head | :keep | :facing | :bare_point
     and @move.heading?.value != phrase.slots.point
@@ -318,12 +312,6 @@ fn Draft.add_bare_length(edit self, length: Said<Length>) {
 // "Climb uphill, gaining 80 m" is one climb, though it's said three times, but "walk uphill for
 // 1 km and climb to the top" is two.
 fn Draft.add_slope(edit self, slope: Slope, phrase: Phrase) {
-  claim every place: Span {
-    if (old self).lies_in(place) and phrase.cites_only(words => place.covers(words)) {
-      @lies_in(place)
-    }
-  }
-
   amount = phrase.slots.length
   is_late = phrase.is_command and @move.distance is not none
   if is_late { @aim = phrase.words }

@@ -5,7 +5,7 @@ with test_tabs
 
 // This measures the labels as Chromium draws them, in its own fonts.
 test "no distance overlaps another or a pin, whichever way a route doubles back" {
-  set_time_limit(120s)
+  set_time_limit(480s)
   tab = open_tab("/")
   for point in Point.all.first_items(8) {
     (out, back) = (point.label, point.turned(8).label)

@@ -41,7 +41,7 @@ There's no server, and your sheets and club phrases are saved only in your brows
 
 **A chosen start steers Pip, but no heading is faulted against it.**
 - Proved, for a whole sheet: after each sentence Pip faces where the turns lead from the chosen way, until a heading replaces it or Pip is lost, which gets its doubt. A heading is faulted only against an earlier one in the sheet. While a way is chosen, the only doubts about bearings are for losing them.
-- Proved, or checked by the compiler: choosing a way on the shelf of sheets changes no text and no other sheet's choice, and the chooser can't call the code that writes a sheet. Writing a sheet keeps its choice and every other, and deleting it takes its choice off the shelf.
+- Proved, or checked by the compiler: choosing a way on the shelf of sheets changes no text and no other sheet's choice, and the chooser can't call the code that writes a sheet. Writing to the shelf changes no choice, except that a new sheet brings its own, and one that's emptied or deleted takes its own away.
 - Tested: that with no way chosen the notes are as they were, which retraced steps wind, and what the sketch, the gauge and Pip's words show. So is which sheet a choice goes to, with samples, empty sheets, reloading, two tabs, full storage and sheets that were saved before there was a choice. Generated sheets with no headings are compared with the same sheets begun by "Face north" or the like.
 
 **Your text changes only when you change it.**

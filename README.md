@@ -18,21 +18,23 @@ There's no server, and your sheets and club phrases are saved only in your brows
 
 ## The rules that it keeps
 
-**What English means is only tested,** and so are the wording of the notes and what the page draws. The proofs cover where each fact was read, and then the way from those facts to the notes and highlights that the page is given. They say nothing about a call that panics, so it's tested that generated and damaged texts cause none.
+**The proofs start from what Pip read, and the reading is only tested.** That includes what the words mean, where a sentence ends, and which lines are skipped as titles or remarks. If Pip misreads or skips a direction, it can miss a mistake or fault a sound sheet, and show no doubt. REVIEWS.md has examples.
+
+The wording of the notes and what the page draws are only tested too. Nor does any proof rule out a needless doubt or a crash, so the tests try generated and damaged texts.
 
 **Every contradiction points to the words behind it.**
 - Proved: every clash that Pip finds gets a note, and nothing else is called a contradiction. A note on a heading is on that heading's words, and cites the last heading and the turns since. A note on a height is on that height's words, and cites the one stated just before it, with no unclear sentence between them. A note on a total joins the total to the last of its parts.
-- Proved: each run of words that a note points at lies in the text that you wrote, within the sentence that's looked up to quote it. It has all of a club phrase that Pip found, or none of it.
+- Proved: the words that a note points at are in your own text, inside the sentence that's quoted with them. A note never points at only part of a club phrase.
 - Proved: a letter is highlighted just when a note marks it, and no doubt hides a contradiction. A caret in a highlight selects a note that's highlighted there, and just that note's earlier words are picked out as earlier.
-- Tested: that a fact's place holds the right words of its sentence, and whole ones, and that a note on a height has the right slopes. Mistakes are planted in generated routes, and a wrong heading or a backward slope has to get one note, at exactly its words.
+- Tested: that Pip picks the right words within a sentence, and whole ones, and that a note on a height has the right slopes. Mistakes are planted in generated routes, and a wrong heading or a backward slope has to get one note, at exactly its words.
 
 **A sheet gets the same notes as if each of its sentences had its club phrases written out.**
-- Proved: Pip walks a written-out copy of the sheet, which has just the sentences that the sheet has with no club phrases. Each letter of the copy is one of yours, or stands for a whole club phrase. The notes are just those that the copy earns, with each run of words moved back to what it was written out from.
+- Proved: Pip walks a written-out copy of the sheet, which has just the sentences that the sheet has with no club phrases. Each letter of the copy is one of yours, or stands for a whole club phrase. You get just the notes that the copy gets, each moved back to your own words.
 - Proved: the list never has over 200 phrases, or two with the very same words. A refusal leaves it as it was, and teaching, changing or removing one phrase leaves the others alone.
 - Tested: where a phrase matches, that the copy has its meaning there and leaves out nothing of yours, and which phrases are refused. Generated sheets in shorthand are compared with the same sheets written out by hand, note for note and place for place.
 
 **Two heights contradict each other only if the sheet says what the ground does on every stretch between them.**
-- Proved, for a whole sheet: no stretch that has a distance, a destination, a verb of travel or a bend lies between the two, unless it has a slope, is called level, or measures a slope or a "level" that was written before it, with no distance or destination between. A bare heading such as "Head north" isn't counted. A clash that Pip finds across an untold stretch gets a doubt, which is on the later height and cites the earlier.
+- Proved, for a whole sheet: every stretch between the two has a slope or is called level. That may be said just before the stretch, as in "Climb. Walk 1 km". A stretch is anything with a distance, a destination, a verb of travel or a bend, but a bare "Head north" isn't one. If the sheet doesn't say what a stretch does, a clash across it gets only a doubt, which is on the later height and cites the earlier.
 - Tested: which words make a stretch or call it level, that the ground between two turns counts too, and that heights are still faulted when all the ground is told.
 
 **A lost walker says so, and judges no turns until it's given a heading.**
@@ -40,17 +42,19 @@ There's no server, and your sheets and club phrases are saved only in your brows
 - Tested: which sentences count as unclear or winding, including every form of each verb for winding and which retraced steps wind, and where in its sentence a path winds. So is the doubt about a turn that comes before the first heading. Generated sheets are also compared with a second, plain walker.
 
 **A chosen start steers Pip, but no heading is faulted against it.**
-- Proved, for a whole sheet: after each sentence Pip faces where the turns lead from the chosen way, until a heading replaces it or Pip is lost, which gets its doubt. A heading is faulted only against an earlier one in the sheet. While a way is chosen, the only doubts about bearings are for losing them.
-- Proved, or checked by the compiler: choosing a way on the shelf of sheets changes no text and no other sheet's choice, and the chooser can't call the code that writes a sheet. Writing to the shelf changes no choice, except that a new sheet brings its own, and one that's emptied or deleted takes its own away.
-- Tested: that with no way chosen the notes are as they were, which retraced steps wind, and what the sketch, the gauge and Pip's words show. So is which sheet a choice goes to, with samples, empty sheets, reloading, two tabs, full storage and sheets that were saved before there was a choice. Generated sheets with no headings are compared with the same sheets begun by "Face north" or the like.
+- Proved, for a whole sheet: after each sentence Pip faces where the turns lead from the chosen way, until a heading replaces it or Pip is lost, which gets its doubt. A heading is faulted only against an earlier one in the sheet.
+- Tested: that with no way chosen the notes are as they were, which retraced steps wind, and what the sketch, the gauge and Pip's words show. Generated sheets with no headings are compared with the same sheets begun by "Face north" or the like.
 
-**Your text changes only when you change it.**
-- Proved, or checked by the compiler: just one function writes a sheet, only the editor calls it, and deleting one needs a yes. The editor passes that function the text that it was given, to the letter. Writing to the shelf of sheets keeps the text exactly, and changes or adds no other sheet. The highlighted copy spells the text with no letter added, dropped or changed, wherever the caret is.
-- Tested: that what you type or paste gets from the field to the shelf untouched, even no-break spaces and soft hyphens, and that notes, the walker, the phrasebook and club phrases leave your text alone, as well as reloading, Undo, full storage, two tabs, and opening a sample. Undo starts afresh if another tab changes the open sheet. Writing in a sample makes a sheet of your own.
+**Your text changes only when you change it, and choosing a start changes no other sheet's choice.**
+- Proved, of the list of your sheets: writing a sheet keeps its text exactly, and touches no other sheet. Choosing a start changes no text and no other sheet's choice. Writing changes no choice, except that a new sheet brings its own, and an emptied or deleted one takes its own away.
+- Proved, or checked by the compiler: only the editor can ask for a sheet to be written, and it passes on what you typed to the letter. The Delete button needs a yes, though emptying a sheet removes it without asking. The highlighted copy spells your text with no letter added, dropped or changed.
+- Tested: saving itself, which joins the page to that list and the list to your browser's storage. So it's only tested that your text arrives untouched, that a text, a choice or a deletion goes to the right sheet, and that nothing else overwrites your sheets. The tests cover no-break spaces and soft hyphens, reloading, Undo, full storage, two tabs, samples, empty sheets, and sheets saved before there was a choice. They also check that notes, the walker, the phrasebook and club phrases leave your text alone.
+
+Undo starts afresh if another tab changes the open sheet. Writing in a sample makes a sheet of your own.
 
 ## How Pip judges
 
-**Turns.** To bear or fork is 45°, to turn is 90°, and a sharp turn is 135°. A heading is checked if it comes straight after a turn, or is said to continue on the same path, as it isn't in "Join the lane and continue east". It's proved that such a heading is faulted just when it's over 45° from where the last heading and all the turns since would lead, so a left never passes for a right. The claims add up the turns for themselves, from their own table of angles. Pip can't follow "go right" or "walk right" before "through", "up to" or "to the end", but "Turn right through the gate" turns.
+**Turns.** To bear or fork is 45°, to turn is 90°, and a sharp turn is 135°. A heading is checked if it comes straight after a turn, or is said to continue on the same path, as it isn't in "Join the lane and continue east". It's proved that such a heading is faulted just when it's over 45° from where the last heading and all the turns since would lead. A wrong turn is caught only by such a heading, so after "Head north", "Turn left for 500 m. Head east" passes. Pip can't follow "go right" or "walk right" before "through", "up to" or "to the end", but "Turn right through the gate" turns.
 
 **Winding.** Each verb for winding counts in its plain, -s, -ing and -ed forms, even as a noun, as in "a sharp bend". They include "spiral" and "dog-leg", and "curvy" and "tortuous" wind too. A "loop" that names the outing doesn't wind, and nor does a "round trip". A heading that's taken at or after a bend isn't judged, even if it's written first, as in "Continue east after the bend". "After the zigzags, head south" gives Pip its bearings back, but "Head south after the zigzags" doesn't.
 
@@ -64,11 +68,11 @@ There's no server, and your sheets and club phrases are saved only in your brows
 
 **Stiles.** Climbing a stile, gate, fence or wall, or climbing over one or several, counts as crossing it and gains no height. Up to three words may describe it. Climbing to one is still a climb.
 
-**Length.** The advertised figure may have been rounded, by between 2% and 10%, and a leg that's "about" so long may be 10% out. It's proved that a sum within 2% is accepted, and that one beyond the widest allowance isn't. It's also proved that the legs aren't found to fall short while one of them is unmeasured or a sentence is unclear. Such a shortfall is highlighted as a doubt. It's proved too that if any distance was read, every advertised length is judged against all of them, each counted once. Finding the distances and the unmeasured legs is only tested, partly on directions written for generated routes, which have every angle of turn, every unit, and climbs and descents.
+**Length.** The advertised figure may have been rounded, by between 2% and 10%, and a leg that's "about" so long may be 10% out. It's proved that a sum within 2% is accepted, and that one beyond the widest allowance isn't. It's also proved that the legs aren't found to fall short while one of them is unmeasured or a sentence is unclear. Such a shortfall is highlighted as a doubt. It's proved too that if any distance was read, every advertised length is judged against all of them, each counted once. Finding the advertised length, the distances and the unmeasured legs is only tested, partly on directions written for generated routes, which have every angle of turn, every unit, and climbs and descents.
 
 **Ascent.** "The walk has 300 m of ascent" advertises it, as "Ascent: 300 m" does. It's proved that an advertised ascent is faulted just when Pip's count of the climbing exceeds it by over 10% plus 10 m, provided that no two heights contradict each other. While they do, it isn't judged. The count is only tested, and makes no allowance for "about".
 
-**Distance so far.** "You have now walked 3 km" is checked against the legs that are written before it. Those later in its sentence count only if that avoids a contradiction, as in "Reach the gate, 3 km from the start, after 1 km". So after 2 km, "You have now walked 3 km, so turn left and walk 1 km" passes. It's proved that the legs don't fall short of it while one before it is unmeasured, or an earlier sentence is unclear, and that it's only ever faulted on the legs that are written before it. How many legs have been walked by each sentence is only tested.
+**Distance so far.** "You have now walked 3 km" is checked against the legs that are written before it. Those later in its sentence count only if that avoids a contradiction, as in "Reach the gate, 3 km from the start, after 1 km". So after 2 km, "You have now walked 3 km, so turn left and walk 1 km" passes. It's proved that the legs don't fall short of it while one before it is unmeasured, or an earlier sentence is unclear, and that it's only ever faulted on the legs that are written before it. That a wrong one is caught at all is only tested, and so is how many legs have been walked by each sentence.
 
 **Stretches.** Turning or crossing to a place, "to reach" it or for a time is a stretch of walking. So are "after 20 minutes", retracing your steps, and crossing a field or a moor. With no distance it's unmeasured, as "Follow the lane to the inn" is, and a heading in the next sentence doesn't describe its turn. "Turn to the left", "Turn left on to the lane" and "Cross the stile" cover no ground. In "Walk 2 km, crossing the field to the inn", the crossing is part of the 2 km, but "Walk 2 km and descend to the inn" is two stretches. So is "Follow the lane. Follow the river for 1 km", even if both name the same path, but "Follow it", "Continue" and "Walk 1 km" measure the lane.
 

@@ -66,3 +66,78 @@ README.md names or allows each of these, but each could mislead the editor.
   - "Highest point at 200 m", at the foot of a sheet, adds to the climbing.
 - **Should "to the King's Head" be a stretch of its own?** After "Head north for 3 km" it adds an unmeasured leg, so a real shortfall is only a doubt.
 - **Should emptying a sheet ask first?** It leaves My walks at once, and Undo can't bring it back once another sheet is opened.
+
+## 2027-01-08, a second look
+
+**Tried,** all in the built page in Chromium: about 400 short sheets, on figures that aren't legs, side paths, word order, heights on the way, units, lists and wrapped lines. Also two tabs at once, a busy, frozen or closed tab, the Back button, an input method, odd characters, Edit, Walk it, widths from 320 to 1,280 pixels, and sheets of up to 48 KB. I saw no panic.
+
+The bugs above are still open, and aren't repeated. These were seen with the six starting phrases and no start chosen. Bugs 2 to 10 get no doubt.
+
+### Bugs, worst first
+
+**1. A busy tab wipes out what's written in another sheet in another tab.**
+- Input: open a different saved sheet in each of two tabs. The first has `Head north for 500 m. Turn left and follow the lane for 300 m past the church. Climb to 300 m. ` 500 times, which is 48 KB. Type 38 letters in it, one every 150 ms. A second after the last, paste or type a line in the second tab. I sent the keys to two windows by Chromium's debugging protocol.
+- Right: both sheets keep their words. SPEC.md says that her text changes only when she changes it.
+- Got: the second sheet goes back to its old text, loses the focus, and says "Saved in this browser". The line isn't in storage, and Undo doesn't bring it back.
+- It needs the first tab to be still catching up with her keys. It happened in 5 tries of 5 at 48 KB, in 2 of 7 at about 30 KB, and in none of 4 at 19 KB or less. With that tab slowed four times, it happened in 3 of 3 at 10 KB, and slowed six times, in 2 of 2 at 5 KB.
+
+**2. A distance to some other place is walked as a leg.**
+- Input: `Distance: 7 km⏎Head north for 3 km. Turn left, signed "Otley 2 km", and walk 2 km.`
+- Right: the legs fall 2 km short, as they do with `signed "Otley"`, or else a doubt on the sign's figure.
+- Got: no notes, and the legs "fit" the advertised 7 km. With the true "Distance: 5 km", it's "The legs run 2 km over".
+- "Turn left and walk to the inn, 4 miles from Leeds" walks 4 miles too.
+
+**3. "Length of walk" is walked, and not checked.**
+- Input: `Mill Walk⏎Length of walk: 8 km⏎Head north for 5 km.`
+- Right: the legs fall 3 km short, as they do under "Length: 8 km". "Length of route: 8 km" at least gets a doubt.
+- Got: no notes, with 13 km walked and no advertised length.
+- The sound sheet `Mill Walk⏎Distance: 5 km⏎An easy walk of 5 km through woods.⏎Head north for 5 km.` gets "The legs run 5 km over".
+
+**4. A leg, or another path's length, is taken for the advertised length.**
+- Input: `Distance: 5 km⏎Head north for 4 km. Turn left for a 1 km walk beside the river.`
+- Right: no notes, as with "Turn left for 1 km beside the river", since 4 and 1 make 5.
+- Got: both "The legs fall 1 km short" and "The legs run 3 km over", and the last leg isn't drawn.
+- In another sound 5 km sheet, "follow the 80 mile route of the Dales Way for 2 km" gets "The legs fall 76.89 mi short".
+
+**5. Pip turns down a side track that's only passed.**
+- Input: `Head north for 1 km. Pass a track turning left. Continue north.`
+- Right: no contradiction, since the walker never turns. "Pass a track that goes left" gets a doubt, which would do.
+- Got: "That turn doesn't lead north". So do "A farm track goes left here" and "The church is immediately left of the path".
+- It also hides a mistake. `Head north for 1 km. Pass a track turning left. Turn left and go south.` has no notes.
+
+**6. "Retrace your route for 1 km" goes straight on.**
+- Input: `Head north for 1 km. Retrace your route for 1 km. Turn left and go east.`
+- Right: no contradiction, as with "Retrace your steps", since left of south is east. If Pip doesn't know the words, SPEC.md has it admit that it's lost.
+- Got: "That turn doesn't lead east", while the wrong "go west" passes. "Retrace steps", "Retrace our steps" and "Backtrack" fail too.
+
+**7. A height on the way up is taken for the top of the climb.**
+- Input: `Start at 100 m. Climb 200 m, passing a farm at 150 m, to the summit at 300 m.`
+- Right: no notes. The figures agree, and README.md judges a height only at the end of a slope.
+- Got: "This climb doesn't add up", on the farm's 150 m.
+- A figure that's measured from something else is taken for Pip's height too. After "Start at 300 m", both "Climb to 50 m below the summit" and "Climb past a waterfall with a height of 20 m to the tarn at 400 m" get "This climb ends lower than it began".
+
+**8. A heading that's written before its turn is turned again.**
+- Input: `Head north for 1 km. Head west, turning left at the church. Turn right and go north.`
+- Right: no notes, as with "Turn left at the church, heading west".
+- Got: "That turn doesn't lead north", since Pip went west and then turned south. "Go west (turn left) at the church" does the same.
+- The wrong `Head north for 1 km. Head east, turning left at the church.` has no notes.
+
+**9. "Sharply" and "slightly" are passed over after the side.**
+- Input: `Head north for 1 km. Turn left sharply and head south.`
+- Right: no notes, as with "Turn sharply left". README.md makes a sharp turn 135°, and allows 45°.
+- Got: "That turn doesn't lead south". "Turn right slightly and head NNE" is faulted too, though "Turn slightly right" passes.
+
+**10. A lettered waypoint is a heading.**
+- Input: `Head north for 1 km. Turn left at point E and walk 1 km.`
+- Right: the leg runs west, as it does from "point D". A doubt would do.
+- Got: "That turn doesn't lead east", and Pip walks east.
+
+### For the owner to decide
+
+- **Should unknown words beside a distance get a doubt?** README.md passes them over as scenery. So "Head ne for 1 km", "Head eastbound for 1 km" and "Go leftwards for 1 km" all go straight on, and a sound heading after them is faulted. "Switch-backs" doesn't wind, though "switchbacks" does, and "Don´t turn left", with an accent for its apostrophe, turns left.
+- **Should a figure for one stage be the whole walk's?** "(total 3 km)" after the first of two legs gets "The legs run 2 km over", though "(running total 3 km)" passes. A "Distance:" after each numbered step is faulted too.
+- **Should a length in two units be checked against itself?** "Distance: 10 km (5 miles)" passes over 10 km of legs, though 5 miles is 8 km.
+- **Should a slope go on past its first height?** "Start at 500 m. Descend past the farm at 200 m to the ford at 300 m" has no notes.
+- **Should a side trip get a doubt?** "For a shortcut, turn left here" and "You could turn left here for the pub" are both taken, so "Continue north" after them is faulted.
+- **Should a direction inside a remark get a doubt?** "Note: muddy, so turn left here" is skipped, and the sound "Continue west" after it is faulted.
+- **Should a bare step number be a list's marker?** With "1 Head north" or "Step 1: Head north", every step gets a doubt and nothing is checked.

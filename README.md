@@ -12,7 +12,7 @@ Paste in the directions for a hike. Pip, a small cheerful walker, follows them s
 There's no server, and your sheets and club phrases are saved only in your browser. The page is written in Stet, whose pages are experimental, and it has been tried only in Chromium.
 
     stet run --watch    # serves the page, and needs Node 22.15 or later
-    stet test           # needs Chromium too
+    stet test           # needs Chromium too, and --scripts adds those in test/
     stet prove
     stet release        # writes the site to site/dist
 
@@ -45,12 +45,23 @@ The wording of the notes and what the page draws are only tested too. Nor does a
 - Proved, for a whole sheet: after each sentence Pip faces where the turns lead from the chosen way, until a heading replaces it or Pip is lost, which gets its doubt. A heading is faulted only against an earlier one in the sheet.
 - Tested: that with no way chosen the notes are as they were, which retraced steps wind, and what the sketch, the gauge and Pip's words show. Generated sheets with no headings are compared with the same sheets begun by "Face north" or the like.
 
-**Your text changes only when you change it, and choosing a start changes no other sheet's choice.**
+**Your text changes only when you change it. Writing in one sheet never changes, removes or brings back another, in any tab, however slow.**
 - Proved, of the list of your sheets: writing a sheet keeps its text exactly, and touches no other sheet. Choosing a start changes no text and no other sheet's choice. Writing changes no choice, except that a new sheet brings its own, and an emptied or deleted one takes its own away.
+- Proved, of the list that's read back: each sheet's text and choice are its own saved ones, or else those that it had before sheets were saved apart. Nothing that's saved of another sheet can change them.
 - Proved, or checked by the compiler: only the editor can ask for a sheet to be written, and it passes on what you typed to the letter. The Delete button needs a yes, though emptying a sheet removes it without asking. The highlighted copy spells your text with no letter added, dropped or changed.
-- Tested: saving itself, which joins the page to that list and the list to your browser's storage. So it's only tested that your text arrives untouched, that a text, a choice or a deletion goes to the right sheet, and that nothing else overwrites your sheets. The tests cover no-break spaces and soft hyphens, reloading, Undo, full storage, two tabs, samples, empty sheets, and sheets saved before there was a choice. They also check that notes, the walker, the phrasebook and club phrases leave your text alone.
+- Tested: saving itself, which joins the page to that list and the list to your browser's storage. So it's only tested that your text arrives untouched, that a text, a choice or a deletion goes to the right sheet, and that nothing else overwrites your sheets. The tests cover no-break spaces and soft hyphens, reloading, Undo, full storage, two tabs, samples, empty sheets, and sheets saved by earlier versions of the page. Two scripts in test/ drive a busy tab beside another in Chromium, through each pair of writing, choosing, emptying, deleting and beginning a sheet, and with a sheet of 48 KB. The tests also check that notes, the walker, the phrasebook and club phrases leave your text alone.
 
 Undo starts afresh if another tab changes the open sheet. Writing in a sample makes a sheet of your own.
+
+## Saving
+
+**Each sheet is saved by itself,** in the browser's IndexedDB, and its Start facing apart from its text. A tab saves only what you changed in it. If two tabs write in the same sheet at once, the later save wins. A save takes a moment, during which the browser asks before closing the tab, and a slow one shows "Saving…". My walks keeps the order in which the sheets were begun.
+
+**Sheets that were saved all together,** by earlier versions of the page, open as they were. Deleting one erases it there too. Reload any tab that still has an earlier version open, since it doesn't see what this one saves.
+
+**When storage is full,** the tab keeps your words and says "Not saved". It stays so until there's room and you next change a sheet in that tab. Then it saves all that was waiting, even over what another tab has since done to those same sheets. If the browser won't let the page read your sheets, it says "Not saved" too, and writing makes a new sheet.
+
+**Club phrases are still saved as one list.** So a phrase can be lost if another is taught in a tab that hasn't yet heard of it. And once storage has been full, a tab may stay unable to save phrases until it's reloaded.
 
 ## How Pip judges
 

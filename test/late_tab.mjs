@@ -81,3 +81,20 @@ await withChromium(async openTab => {
   await slow.load();
   await tryEveryPair(slow, await openTab(), pick);
 });
+
+// In one sheet, a late choice costs no words, and late words cost no choice.
+await withChromium(async openTab => {
+  const slow = await openTab();
+  await slow.run(`enter(field(), "Go.")`);
+  await slow.settle();
+  const quick = await openTab();
+  for (const [late, early, expected] of [
+    [`enter(chooser(), "south")`, `enter(field(), "Go on.")`, ["Go on.", "south"]],
+    [`enter(field(), "Go back.")`, `enter(chooser(), "west")`, ["Go back.", "west"]],
+  ]) {
+    await slow.runLate(late, () => quick.run(early).then(quick.settle));
+    await slow.settle();
+    await slow.load();
+    assert.deepEqual(await slow.run("[field().value, chooser().value]"), expected);
+  }
+});

@@ -19,18 +19,25 @@ claim never uses sheets.write except [editor.take_typing]
 claim never uses editor.take_typing except [editor.Editor]
 claim before sheets.delete(_) { dialog.confirm returned true }
 
+// The records in sheets.stet write their files by themselves, by a route that no claim can name.
 claim never uses Storage.set except [
-  sheets.write,
-  sheets.delete,
-  sheets.choose_start,
+  sheets.save,
   sheets.remember_opened,
   lessons.teach,
   lessons.remove,
+  Storage.set_file,
 ]
 
+claim never uses sheets.save except [sheets.write, sheets.delete]
+claim never uses sheets.save_start except [sheets.save, sheets.choose_start]
 claim never uses shelf.Shelf.write except [sheets.write, sheets.delete]
 
+// Until her sheets have been read, there's no field in which to write over one.
 view Page() {
+  if not sheets.is_loading { <Checker/> }
+}
+
+view Checker() {
   <div class="app">
     <header class="masthead">
       <Icon name={icons.signpost}/>

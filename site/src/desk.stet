@@ -12,7 +12,7 @@ pub live route = lay_out(@report.walk.walker.legs, start: @report.walk.start)
 
 // The caret is the page's selection. The walker stands at its sentence, and the note that it's in
 // is the selected one, so neither can be left behind when the text changes.
-pub var caret: Int = @report.first_note_start()
+pub var caret = 0
 pub live stop: Stop? = @report.stop_at(@caret)
 pub live facing = if @stop is some(stop) { stop.facing } else { @report.walk.start }
 pub live selected = @report.note_at(@caret, chosen: @chosen)
@@ -26,6 +26,12 @@ pub var is_playing = false
 // Views restart their tasks on these counts.
 pub var times_opened = 0
 pub var notes_picked = 0
+
+task point_at_first_note {
+  run while not sheets.is_loading
+
+  @caret = @report.first_note_start()
+}
 
 pub fn open(id: Str) {
   sheets.open(id)

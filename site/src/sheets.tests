@@ -243,10 +243,85 @@ test "choosing and typing in two tabs at once lose neither the choice nor the te
   tab = with_old_shelf()
   tab.store(:unsent, "sheets", `{"sheets":{"a":"Go on."}}`, is_heard: false)
   tab.type("Start facing", "south")
+  tab.reload()
   expect tab.value("Directions") == "Go on." and start_in(tab) == "south"
-  tab.store(:unsent, "sheets", `{"sheets":{"a":"Go on."},"starts":{"a":"west"}}`, is_heard: false)
+  open_tab("/").type("Start facing", "west")
   tab.type("Directions", "Go back.")
   expect tab.value("Directions") == "Go back." and start_in(tab) == "west"
+}
+
+fn my_walks(tab: BrowserTab) -> List<Text> {
+  tab.click("My walks")
+  titles = tab.texts(role(:menuitemradio))
+  tab.press("escape")
+  titles
+}
+
+// Neither the ids nor the titles are in order.
+const three_sheets =
+  `{"sheets":{"m":"Walk on. ","z":"Bear left.\n","a":" Turn left."},"starts":{"z":"south"}}`
+
+fn with_three_sheets() -> BrowserTab {
+  tab = open_tab("/")
+  tab.store(:unsent, "sheets", three_sheets)
+  tab.reload()
+  tab
+}
+
+test "sheets that were saved all together open as they were, and stay deleted" {
+  set_time_limit(120s)
+  tab = with_three_sheets()
+  expect my_walks(tab) == ["Walk on.", "Bear left.", "Turn left."]
+  for (text, way) in [("Bear left.\n", "south"), (" Turn left.", ""), ("Walk on. ", "")] {
+    pick(tab, "My walks", text.trim())
+    expect tab.value("Directions") == text and start_in(tab) == way
+  }
+
+  tab.click("Delete this walk")
+  tab.click("Delete")
+  tab.reload()
+  expect my_walks(tab) == ["Bear left.", "Turn left."]
+  expect tab.stored(:unsent, "sheets")?.contains("Walk on") == false
+}
+
+test "writing in a sheet keeps its choice and its place, and new sheets come last" {
+  set_time_limit(120s)
+  tab = with_three_sheets()
+  for text in ["Rest.", "Climb.", "Stop."] { begin_facing(tab, text, "west") }
+  for title in ["Climb.", "Bear left."] {
+    pick(tab, "My walks", title)
+    tab.type("Directions", "{title}!")
+  }
+
+  tab.reload()
+  expect start_in(tab) == "south"
+  expect my_walks(tab) == ["Walk on.", "Bear left.!", "Turn left.", "Rest.", "Climb.!", "Stop."]
+}
+
+test "a tab saves again once there's room, though another has saved meanwhile" {
+  set_time_limit(120s)
+  first = with_my_walk()
+  second = open_tab("/")
+  second.click("New walk")
+  first.set_storage_full(true)
+  first.type("Directions", "Go west.")
+  first.type("Start facing", "east")
+  expect first.is_visible("Not saved")
+  first.set_storage_full(false)
+  second.type("Directions", "Go south.")
+  first.type("Directions", "Go west!")
+  expect first.is_visible("Saved in this browser")
+  first.reload()
+  expect my_walks(first) == ["Go west!", "Go south."]
+  pick(first, "My walks", "Go west!")
+  expect start_in(first) == "east"
+}
+
+test "her own sheet opens at its first note" {
+  set_time_limit(120s)
+  tab = with_my_walk()
+  tab.reload()
+  expect tab.texts(css(".underfoot")).join(" ").contains("go east")
 }
 
 test "choosing a start leaves Undo alone, in this tab or another" {

@@ -77,7 +77,7 @@ export async function withChromium(steps) {
       },
       async settle() {
         await sleep(100);
-        await tab.waitFor(`!document.querySelector(".tools").textContent.includes("Saving")`);
+        await tab.waitFor(`!document.querySelector(".tools [aria-busy=true]")`);
       },
       // The tab hears nothing while `meanwhile` runs, and then runs `code` before it can catch up.
       async runLate(code, meanwhile) {

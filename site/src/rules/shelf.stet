@@ -34,7 +34,7 @@ pub fn Shelf.write(edit self, id: Str, text: Str, first_start: Point? = none) {
   }
 
   is_new = not @sheets.has(id)
-  if text.is_empty() { _ = @sheets.swap_remove(id) } else { @sheets[id] = text }
+  if text.is_empty() { @sheets.retain((other, _) => other != id) } else { @sheets[id] = text }
   if is_new or text.is_empty() { @choose_start(id, first_start) }
 }
 
@@ -53,6 +53,55 @@ pub fn Shelf.choose_start(edit self, id: Str, start: Point?) {
   } else {
     _ = @starts.swap_remove(id)
   }
+}
+
+// Each sheet's text is saved by itself, and is empty once the sheet has gone. `place` puts the
+// sheets in the order that they were begun.
+pub data SavedText { text: Text, place: Int }
+pub SavedText is Json
+
+// Its choice is saved apart from that, so that choosing never writes any text.
+pub data SavedStart { way: Point? }
+pub SavedStart is Json
+
+pub type Saved = text(SavedText) | start(SavedStart)
+pub Saved is Json
+
+// This shelf, with what has been saved since of each sheet.
+pub fn Shelf.updated(self, texts: Map<Text, SavedText>, starts: Map<Text, SavedStart>) -> Shelf {
+  // Nothing that's saved of one sheet changes, removes or brings back another.
+  claim every id: Text {
+    result.text_of(id) == (texts.get(id)?.text else @text_of(id))
+  }
+
+  // Nor does it change another's choice.
+  claim every id: Text {
+    result.start_of(id) == if starts.get(id) is some(start) { start.way } else { @start_of(id) }
+  }
+
+  var sheets = copy @sheets
+  ids = texts.keys().sorted_by(id => (texts[id].place, id))
+  for at, id in ids {
+    invariant every other: Text {
+      sheets.get(other)
+        == if ids[..at].has(other) { texts.get(other)?.text } else { @sheets.get(other) }
+    }
+
+    sheets[id] = texts[id].text
+  }
+
+  var ways = copy @starts
+  chosen = starts.keys()
+  for at, id in chosen {
+    invariant every other: Text {
+      ways.get(other)
+        == if chosen[..at].has(other) { starts.get(other)?.way } else { @start_of(other) }
+    }
+
+    if starts[id].way is some(way) { ways[id] = way } else { _ = ways.swap_remove(id) }
+  }
+
+  Shelf { sheets: sheets.filter((_, text) => not text.is_empty()), starts: ways }
 }
 
 pub fn title_of(text: Str) -> Text {

@@ -17,3 +17,16 @@ test "a choice comes with a new sheet, outlasts its edits and goes with it" {
   shelf.choose_start("b", none)
   expect json.encode(shelf) == `{"sheets":{"b":"Turn right!"},"starts":{}}`
 }
+
+test "what's saved of a sheet takes the place of what the shelf had" {
+  old_shelf = json.decode<Shelf>(
+    `{"sheets": {"c": "C", "a": "A", "b": "B"}, "starts": {"a": "east", "b": "west"}}`
+  )
+  texts = json.decode<Map<Text, SavedText>>(`
+    {"d": {"text": "D", "place": 2}, "e": {"text": "E", "place": 1},
+    "c": {"text": "", "place": 0}, "a": {"text": "A!", "place": 0}}
+    `)
+  starts = json.decode<Map<Text, SavedStart>>(`{"b": {"way": null}, "d": {"way": "south"}}`)
+  expect json.encode(old_shelf.updated(texts, starts))
+    == `{"sheets":{"a":"A!","b":"B","e":"E","d":"D"},"starts":{"a":"east","d":"south"}}`
+}

@@ -37,12 +37,27 @@ view Choice(id: Str, text: Str) {
 }
 
 pub view SheetTools() {
+  // Most saves take a frame, and would only make the words flicker.
+  var is_save_slow = false
+
+  task watch_saving {
+    restart on sheets.is_saved
+
+    @is_save_slow = false
+    if not sheets.is_saved {
+      await sleep(300ms)
+      @is_save_slow = true
+    }
+  }
+
   <div class="row tools">
-    <small class="muted">
+    <small class="muted" aria-busy={not sheets.is_saved}>
       if sheets.is_sample {
         "Sample. Try fixing it!"
       } else if sheets.has_failed {
         "Not saved"
+      } else if @is_save_slow {
+        "Saving…"
       } else if not desk.text.is_empty() {
         "Saved in this browser"
       }

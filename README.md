@@ -95,6 +95,8 @@ Undo starts afresh if another tab changes the open sheet. Writing in a sample ma
 
 **Sentences.** "St." between two capitalised words ends a sentence, unless the first of them opens it or both are all in capitals. So it does in "along High St. Do not cross", and wrongly in "to Bury St. Edmunds".
 
+**Labelled lines.** A label is up to four words and a colon at the start of a line, such as "Grade:" or "How to get there:". Its line ends at a blank line, and at its line break if its last word and the next line both begin with a capital. So "Grade: A" and "Refreshments: The King's Head" don't swallow the direction below, but a name that's wrapped after "The" is cut in two. A short line that ends in such a word also ends before an order in small letters, such as "head north". Otherwise it joins the next as any line does: after a comma or a word such as "the", or if it's long and the next begins with a small letter or a figure. So "Parking: beside the" goes on to "Mill Inn", and a direction that begins "500 m on" needs a blank line below "Grade: A".
+
 **The sketch.** A distance goes above its leg, or else below it or toward one end, and is left out if there's no room. It's proved that the patches of paper that are kept for the distances don't overlap each other, or those for the pins. That the writing fits its patch is only tested.
 
 After a contradiction, Pip believes the newer words and walks on. Pip knows phrases and not the ground, so "follow the river" is taken to go straight. Unknown words beside a known phrase are passed over as scenery, unless they might steer: a stray "left", a compass point, a figure, an "if" or a "not". Some idioms fool it: "head right through the wood" is a turn, and "walk down the track" is a descent.

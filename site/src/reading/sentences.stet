@@ -1,6 +1,7 @@
 // Groups tokens into sentences. Route sheets come as paragraphs, as numbered lists, and as lines
 // that a PDF has wrapped.
 import ./tokens { Token, are_in_order, tokenize }
+import ./vocabulary { commands }
 
 const abbreviations = "approx c ca st mt ref ht alt"
 const joining_words = ", a an the and then for to at of on after about turn bear head go"
@@ -14,12 +15,16 @@ const before_names = """
 // A line of fewer tokens than this was probably ended on purpose.
 const full_line = 9
 
+// In words, as in "How to get there:".
+const longest_label = 4
+
 pub fn split_sentences(text: Str) -> List<List<Token>> {
   claim every sentence in result { not sentence.is_empty() }
   claim are_laid_out(result, text.size)
 
   tokens = tokenize(text)
   var sentences = List<List<Token>>(), current = List<Token>(), line_start = 0, marker_end = 0
+  var is_labelled = false
   for at, token in tokens {
     invariant are_laid_out(
       sentences,
@@ -30,10 +35,14 @@ pub fn split_sentences(text: Str) -> List<List<Token>> {
     if token.starts_line {
       marker_end = at + list_marker_size(tokens[at..])
       is_lower_case = text[token.place.start] is 'a'..='z' | '0'..='9'
-      if marker_end > at or not is_wrapped(tokens[line_start..at], is_lower_case) {
+      if marker_end > at
+          or not is_wrapped(tokens[line_start..at], is_lower_case)
+          or (is_labelled and ends_labelled_line(tokens[line_start..at], tokens[at..], text)) {
         sentences.push(replace(edit current, []))
       }
 
+      // A labelled line may itself have been wrapped.
+      is_labelled = has_label(tokens[marker_end..]) or (is_labelled and has_label(current))
       line_start = at
     }
 
@@ -82,6 +91,34 @@ fn is_wrapped(line: [Token], is_next_lower_case: Bool) -> Bool {
     or (line.size >= full_line and (is_next_lower_case or last.is_among(before_names)))
 }
 
+// Whether the line begins with a few words and a colon, which isn't the one in "10:30".
+fn has_label(line: [Token]) -> Bool {
+  var words = 0
+  for at, token in line {
+    if words > longest_label or (at > 0 and token.starts_line) { return false }
+    if token.text == ":" {
+      next = line.get(at + 1)
+      is_time = next?.kind == :number and next?.is_attached == true
+      return words > 0 and not (is_time and line[at - 1].kind == :number)
+    }
+
+    if token.kind != :mark { words += 1 }
+  }
+
+  false
+}
+
+// In "Grade: A" and "Refreshments: The King's Head", the last word only looks as if more must come.
+fn ends_labelled_line(line: [Token], rest: [Token], text: Str) -> Bool {
+  gap = text[line[line.size - 1].place.end..rest[0].place.start]
+  if gap.count("\n") > 1 { return true }
+  last = line.last_where(token => token.kind != :mark) else return false
+  next = rest.first_where(token => token.kind != :mark) else return false
+  has_capital(last) and (has_capital(next) or (line.size < full_line and next.is_among(commands)))
+}
+
+fn has_capital(token: Token) -> Bool { token.kind == :word and not token.is_lower_case() }
+
 fn is_finished(sentence: [Token], rest: [Token]) -> Bool {
   word_at = sentence.find_last_where(token => token.kind != :mark) else return false
   marks = sentence[word_at + 1..]
@@ -105,7 +142,7 @@ fn is_finished(sentence: [Token], rest: [Token]) -> Bool {
 fn ends_with_street(words: [Token], next: Token) -> Bool {
   if words.size < 2 or words[words.size - 1].text != "st" { return false }
   name = words[words.size - 2]
-  [name, next].all(token => token.kind == :word and not token.is_lower_case())
+  [name, next].all(has_capital)
     and (name.is_capitalized or next.is_capitalized)
     and words[..words.size - 2].any(token => token.kind != :mark)
 }

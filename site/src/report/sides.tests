@@ -1,4 +1,5 @@
 // A left or a right that isn't an order to turn.
+import ../rules/compass { Point }
 import ./helpers { found_in, route_in }
 
 const north = "Head north for 1 km."
@@ -33,4 +34,180 @@ test "a track that's only passed gets a doubt, and isn't taken" {
   expect found_in("{north} The church is immediately left of the path. Continue north.")
     == ["doubt:  > immediately left"]
   expect found_in("{north} Pass the church, turning left. Continue west.").is_empty()
+}
+
+// The rest put such words together, and know the right answer from what each part means.
+
+type Side = left | right
+
+// `points` is how far Pip turns if its side is the right, in sixteenths of a circle.
+table Order | points: Int | words: Str {
+  straight  | 0           | "go straight on"
+  ahead     | 0           | "keep ahead"
+  over      | 0           | "leave it and continue straight on through the gate"
+  turn      | 4           | "turn _"
+  stile     | 4           | "cross the stile and turn _"
+  bear      | 2           | "bear _"
+  sharp     | 6           | "turn sharp _"
+  track     | 4           | "take the track on your _"
+  around    | 8           | "turn around"
+}
+
+table Swerve | points: Int | words: Str {
+  turns      | 4           | "turns _"
+  goes       | 4           | "goes _"
+  longer     | 4           | "turns to the _"
+  sharp      | 6           | "turns sharply _"
+  bears      | 2           | "bears _"
+  forks      | 2           | "forks off to the _"
+}
+
+table Subject | words: Str {
+  lane        | "the lane"
+  pronoun     | "it"
+  name        | "Mill Lane"
+  described   | "the wide, stony track"
+  signed      | "the main road from Otley"
+}
+
+// In each, # is the path's turn and @ is the order.
+table Frame  | is_apart: Bool | words: Str {
+  first      | false          | "Where #, @."
+  when       | false          | "When # @ for 500 m."
+  last       | false          | "@ where #."
+  comma      | false          | "At the barn @, when #."
+  to_a_place | false          | "Where # to the farm, @."
+  later      | false          | "Where # after 500 m, @."
+  then       | false          | "Walk 200 m, and where #, then @."
+  twice      | false          | "Where # and the wall turns left, @."
+  measured   | true           | "Where #, follow it for 500 m and @."
+  followed   | true           | "Where #, follow it and then @."
+  after      | true           | "Where #, after 500 m @."
+  walked     | true           | "@ for 500 m, where #."
+  reached    | true           | "@ and walk to where #."
+  timed      | true           | "@ for ten minutes, when #."
+  stop       | true           | "Rest where #. @."
+}
+
+fn turned(points: Int, side: Side) -> Int {
+  if side == :left { -points } else { points }
+}
+
+fn facing_after(sentence: Str) -> Text { route_in("{north} {sentence}").cut(';').1?.trim() else "" }
+
+test "Pip turns with a path just when a stretch parts that from the order" (
+  subject: Subject,
+  swerve: Swerve,
+  its_side: Side,
+  order: Order,
+  side: Side,
+) {
+  for frame in Frame.all {
+    sentence = frame.words
+      .replace("#", "{subject.words} {swerve.words.replace("_", its_side.name)}")
+      .replace("@", order.words.replace("_", side.name))
+    points = turned(order.points, side)
+      + if frame.is_apart { turned(swerve.points, its_side) } else { 0 }
+    expect (sentence, facing_after(sentence)) == (sentence, Point.north.turned(points).letters)
+  }
+}
+
+test "whose turn it is goes by the words around it" {
+  (sentence, facing) = each(
+    ("Where the lane turns east, go straight on.", "N"),
+    ("Where the lane turns right, turn west. Continue west.", "W"),
+    ("Where the two paths turn right, go straight on.", "N"),
+    ("Where a track turns right, go straight on.", "N"),
+    ("Go straight on through the wood, and when the lane turns right follow it.", "E"),
+    ("Where the wood ends, the lane turns right and you go straight on.", "E"),
+    ("When you reach the farm the lane turns right, so keep ahead.", "E"),
+    ("Where there are two tracks turn right and go straight on.", "E"),
+    ("The lane turns right, so go straight on.", "E"),
+  )
+  expect found_in("{north} {sentence}").is_empty() and facing_after(sentence) == facing
+}
+
+test "keeping to a side is walked just as following it is" (side: Side, has_hand: Bool) {
+  way = "{side.name}{if has_hand { "-hand" } else { "" }}"
+  for thing in ["edge", "side of the road", "bank", "verge", "field edge", "along the wall"] {
+    for frame in [
+      "_.", "_ for 500 m.", "At the bridge _ to the inn.", "Follow the lane. _ for 1 km.",
+      "_. Follow the river for 1 km.", "Turn left and _. Head north.", "Walk 1 km and _.",
+    ] {
+      text = "Distance: 9 km. Start at 100 m. {north} {frame} Descend to 200 m."
+      (kept, followed) =
+        (text.replace("_", "keep to the {way} {thing}"), text.replace("_", "follow the bank"))
+      expect (kept, route_in(kept), found_in(kept))
+        == (kept, route_in(followed), found_in(followed))
+    }
+  }
+}
+
+test "keeping to a side bears only if no edge comes next" {
+  (sentence, facing) = each(
+    ("Keep left along the hedge.", "N"),
+    ("Keep left.", "NW"),
+    ("Keep to the left at the edge of the wood.", "NW"),
+    ("Keep to the left-hand path.", "NW"),
+    ("Bear left along the hedge.", "NW"),
+    ("Keep to the left winding edge.", "lost"),
+  )
+  expect facing_after(sentence) == facing
+}
+
+table SidePath | words: Str {
+  track        | "a track"
+  farm         | "a farm track"
+  old          | "an old, stony bridleway"
+  uphill       | "an uphill path"
+  lane         | "a one-way street"
+}
+
+test "any path with “a” that goes to one side gets a doubt, and turns Pip no way" (
+  path: SidePath,
+  swerve: Swerve,
+  side: Side,
+) {
+  goes = swerve.words.replace("_", side.name)
+  going = "{["turning", "bearing", "forking", "veering"][Int(swerve) % 4]} {side.name}"
+  for sentence in [
+    "{path.words} {goes} here.",
+    "Walk 500 m, where {path.words} also {goes}.",
+    "There is {path.words} that {goes}.",
+    "Reach {path.words}, which {goes}.",
+    "At the gate {path.words} from the old farm {goes}.",
+    "Pass {path.words} {going}.",
+    "Cross {path.words} {going} to the farm.",
+  ] {
+    notes = found_in("{north} {sentence} Continue north.")
+    expect (sentence, notes.size, notes.all(note => note.starts_with("doubt")))
+      == (sentence, 1, true)
+    expect facing_after(sentence) == "lost"
+  }
+}
+
+test "a turn is still Pip's own, though a path with “a” comes before it" (path: SidePath) {
+  for frame in [
+    "At _ turn left.",
+    "Reach _, turning left.",
+    "At _ the lane turns left.",
+    "Follow _ until it turns left.",
+    "Follow _ to the gate turning left.",
+    "Cross _ and immediately left of the barn go on.",
+    "At _ turn immediately left of the barn.",
+  ] {
+    sentence = frame.replace("_", path.words)
+    expect (sentence, facing_after(sentence)) == (sentence, "W")
+  }
+}
+
+test "what's immediately to one side doesn't turn Pip" (side: Side) {
+  for frame in [
+    "The church is _ of the path.",
+    "The inn stands _.",
+    "Pass the barn _ of the gate.",
+  ] {
+    words = "immediately {side.name}"
+    expect found_in("{north} {frame.replace("_", words)} Continue north.") == ["doubt:  > {words}"]
+  }
 }

@@ -48,6 +48,7 @@ pub const topics: List<Topic> = [
       "Cross the moor for an hour.",
       "Cross two fields.",
       "Walk down the lane for 1 km.",
+      "Keep to the right bank for 500 m.",
       "Walk 2 km. After 2 km, turn left.",
       "Walk 2 km. After another 2 km, turn left.",
     ],

@@ -29,6 +29,7 @@ test "every example means what a reader would take it to" {
     "walk some way",
     "walk some way",
     "walk 1 km",
+    "walk 500 m",
     "walk 2 km, turn left",
     "walk 2 km, walk 2 km, turn left",
   ]

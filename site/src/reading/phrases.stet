@@ -57,7 +57,7 @@ fn longest_phrase(tokens: [Token], at: Int) -> Phrase? {
         at,
         is_command: is_command(tokens, at),
         names_way: names_way(rule.meaning, rest[0], rest[slots.size..]),
-        begins_way: (is_command(tokens, at) or rest[0].text == "follow")
+        begins_way: (is_command(tokens, at) or rest[0].text == "follow" or rule.meaning == :keep_side)
           and begins_way(rule.meaning, rest[0], rest[slots.size..]),
         may_repeat: may_repeat(rest.first_items(slots.size + 1)),
       }
@@ -71,6 +71,7 @@ fn longest_phrase(tokens: [Token], at: Int) -> Phrase? {
 // the lane".
 fn in_context(meaning: Meaning, tokens: [Token], at: Int) -> Meaning {
   match meaning {
+    :keep_side => :travel
     :cross if is_name(tokens, at) => :landmark
     :slope(_) | :sloping(_)
       if is_name(tokens, at) and (is_name(tokens, at - 1) or tokens[at - 1].text == "the") =>
@@ -104,6 +105,7 @@ fn names_way(meaning: Meaning, verb: Token, after: [Token]) -> Bool {
   next = after.first_where(token => token.text != ",")
   match meaning {
     :cross | :crossing => begins_with(fields, after)
+    :keep_side => true
     :travel if verb.text.starts_with("follow") => true
     :travel | :head | :keep | :bare_point | :straight | :slope(_) | :sloping(_) =>
       next?.is_among("along alongside beside through across over past") == true
@@ -112,6 +114,7 @@ fn names_way(meaning: Meaning, verb: Token, after: [Token]) -> Bool {
 }
 
 fn begins_way(meaning: Meaning, verb: Token, after: [Token]) -> Bool {
+  if meaning == :keep_side { return true }
   if meaning == :cross { return begins_with(fields, after) }
   if meaning != :travel or verb.is_among("continue carry stay keep") { return false }
   if after.first_items(2).any(token => token.text == "it") { return false }

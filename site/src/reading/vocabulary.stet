@@ -18,7 +18,8 @@ pub type Meaning =
   | new_path  // "join the lane" may be a turn, but doesn't say which.
   | back
   | travel
-  | along  // "down the lane" goes along it, and has no slope.
+  | keep_side  // "keep to the left bank" is travel, as "follow the left bank" is.
+  | along      // "down the lane" goes along it, and has no slope.
   | leg
   | leg_before      // "after 200 m" is walked before the turn that it's attached to.
   | bare_length     // "200 m", which is a leg only after a verb
@@ -159,6 +160,10 @@ const paths = [
   ]),
   means(:back, ["back"]),
   means(:travel, [travels, "carry|stay|keep on|going|along", "set|sets off|out"]),
+  means(:keep_side, [
+    "keep to? the|your? SIDE hand? field|wood|river|road|grass? edge|side|bank|verge",
+    "keep to? the|your? SIDE hand? along",
+  ]),
   means(:leg, [
     "for|and a? further|another? LENGTH END",
     "for|further|another LENGTH",

@@ -149,6 +149,7 @@ test "keeping to a side bears only if no edge comes next" {
     ("Keep left.", "NW"),
     ("Keep to the left at the edge of the wood.", "NW"),
     ("Keep to the left-hand path.", "NW"),
+    ("Keep to the left fork, river bank ahead.", "NW"),
     ("Bear left along the hedge.", "NW"),
     ("Keep to the left winding edge.", "lost"),
   )

@@ -67,6 +67,8 @@ Undo starts afresh if another tab changes the open sheet. Writing in a sample ma
 
 **Turns.** To bear or fork is 45°, to turn is 90°, and a sharp turn is 135°. A heading is checked if it comes straight after a turn, or is said to continue on the same path, as it isn't in "Join the lane and continue east". It's proved that such a heading is faulted just when it's over 45° from where the last heading and all the turns since would lead. A wrong turn is caught only by such a heading, so after "Head north", "Turn left for 500 m. Head east" passes. Pip can't follow "go right" or "walk right" before "through", "up to" or "to the end", but "Turn right through the gate" turns.
 
+**Where a path turns.** "The lane turns right" turns Pip. But if a sentence says "where" or "when" it does, and also says to turn or go straight on, with no stretch between the two, Pip obeys only the order. Either may come first. In "Where the lane turns right to the farm" or "after 500 m", no stretch comes between. A heading isn't such an order, so "Where the lane turns right, continue north" still turns. A lane that "bends" still winds, and "Turn left, and where the lane turns right follow it" is only one turn.
+
 **Keeping to a side.** Before "edge", "side", "bank", "verge" or "along", with or without "-hand", keeping left or right is a stretch with no turn, as "Follow the right bank" is. So is "Keep to the left-hand field edge". "Keep left" and "Keep to the left at the fork" bear, but "At the fork keep left along the wall" doesn't, so write "bear left" there.
 
 **Winding.** Each verb for winding counts in its plain, -s, -ing and -ed forms, even as a noun, as in "a sharp bend". They include "spiral" and "dog-leg", and "curvy" and "tortuous" wind too. A "loop" that names the outing doesn't wind, and nor does a "round trip". A heading that's taken at or after a bend isn't judged, even if it's written first, as in "Continue east after the bend". "After the zigzags, head south" gives Pip its bearings back, but "Head south after the zigzags" doesn't.

@@ -31,6 +31,7 @@ pub const topics: List<Topic> = [
       "Retrace your steps.",
       "Turn right through the gate.",
       "Turn left, then take the track on your left.",
+      "Where the lane turns right, go straight on.",
     ],
   },
   Topic {

@@ -16,6 +16,7 @@ test "every example means what a reader would take it to" {
     "turn around, walk some way",
     "turn right",
     "turn left, turn left",
+    "go straight on",
   ]
   expect meanings("Distances") == [
     "walk 800 m",

@@ -461,6 +461,9 @@ pub const fields = [
   "over? {an_article} {any_adjectives} and|of {open_land}",
 ].map(pattern => compile(pattern))
 
+// What may come before a plain "turn" that isn't an order.
+pub const where_paths = compile("where|when the|both ~{linking} paths|tracks|trails|lanes|roads")
+
 // What may come after a distance that says where a place is.
 pub const whereabouts = ["from|outside", "out of", "due? POINT of"].map(pattern => compile(pattern))
 

@@ -122,6 +122,9 @@ test "whose turn it is goes by the words around it" {
     ("Where the wood ends, the lane turns right and you go straight on.", "E"),
     ("When you reach the farm the lane turns right, so keep ahead.", "E"),
     ("Where there are two tracks turn right and go straight on.", "E"),
+    ("Where the lane turns right, with a gate straight ahead, follow it.", "E"),
+    ("Where the lane turns right after ten minutes, SO.", "N"),
+    ("Go straight on through the gate where the lane turns right.", "N"),
     ("The lane turns right, so go straight on.", "E"),
   )
   expect found_in("{north} {sentence}").is_empty() and facing_after(sentence) == facing

@@ -1,0 +1,100 @@
+// Not every turn in a sentence is one that the walker is told to take.
+import ./patterns { match_start }
+import ./phrases { Phrase }
+import ./tokens { Token }
+import ./vocabulary { telling_words, where_paths }
+
+// With one of these, it's something else that turns or goes.
+const swerves = "turns bears veers forks goes heads"
+
+// In "Where the lane turns right, go straight on", the lane's turn is only scenery.
+pub fn without_overruled_turns(phrases: [Phrase], tokens: [Token]) -> List<Phrase> {
+  claim every phrase in result {
+    any other in phrases { phrase.words == other.words and phrase.slots == other.slots }
+  }
+
+  var kept = List<Phrase>(), scenery_end = 0
+  for at, phrase in phrases {
+    if find_where(phrases, at, tokens) is some(opening) {
+      end = end_of_swerve(phrases, at, tokens)
+      if has_order_next(phrases[end..], tokens) {
+        scenery_end = end
+      } else if has_order_last(phrases[..opening], tokens, phrases[opening]) {
+        scenery_end = at + 1
+      }
+    }
+
+    kept.push(if at < scenery_end { Phrase { ..phrase, meaning: :scenery } } else { phrase })
+  }
+
+  kept
+}
+
+// If this phrase is the turn in "where the lane turns right", which one is the "where" or "when".
+fn find_where(phrases: [Phrase], at: Int, tokens: [Token]) -> Int? {
+  turn = phrases[at]
+  if not is_turn(turn, tokens) { return none }
+  opening = try phrases[..at].find_last_where(phrase => tokens[phrase.at].is_among("where when"))
+  clause = tokens[phrases[opening].at..turn.at]
+  is_plural = match_start(where_paths, clause, telling_words)?.size == clause.size
+  if not is_plural and not tokens[turn.at].is_among(swerves) { return none }
+  for place, token in clause {
+    // The comma in "where the wide, stony track" ends no clause.
+    is_end = token.text == "," and clause.get(place + 1)?.is_among("the a an it our") == true
+    if is_end or token.is_among("you we ;") { return none }
+  }
+
+  if phrases[opening..at].any(phrase => is_order(phrase, tokens)) { none } else { opening }
+}
+
+fn is_turn(phrase: Phrase, tokens: [Token]) -> Bool {
+  phrase.meaning is :turn(_, _)
+    or (phrase.meaning == :head and tokens[phrase.at].is_among("turn turns bear bears veers forks"))
+}
+
+// Nobody is told to go straight on in "with the church straight ahead".
+fn is_order(phrase: Phrase, tokens: [Token]) -> Bool {
+  if tokens[phrase.at].is_among(swerves) { return false }
+  if phrase.meaning != :straight { return phrase.meaning == :retrace or is_turn(phrase, tokens) }
+  start = tokens[..phrase.at].find_last_where(token => token.is_among(", ; and then")) else 0
+  tokens[phrase.at].text != "straight"
+    or not tokens[start..phrase.at].any(token => token.is_among("with is are there's see"))
+}
+
+// The phrase after "turns right down to the farm", all of which is said of the path.
+fn end_of_swerve(phrases: [Phrase], at: Int, tokens: [Token]) -> Int {
+  var end = at + 1
+  while phrases.get(end) is some(next)
+      and next.meaning is :to_place | :to | :sloping(_) | :along
+      and not tokens[phrases[at].end()..next.end()].any(token => token.is_among(", and until till")) {
+    end += 1
+  }
+
+  end
+}
+
+fn has_order_next(later: [Phrase], tokens: [Token]) -> Bool {
+  order = later.find_where(phrase => is_order(phrase, tokens)) else return false
+  not has_stretch(later[..order])
+}
+
+// "Go straight on through the wood, and when" has a stretch, but "through the gate where" doesn't.
+fn has_order_last(earlier: [Phrase], tokens: [Token], opening: Phrase) -> Bool {
+  order = earlier.find_last_where(phrase => is_order(phrase, tokens)) else return false
+  goes_on = earlier[order].meaning == :retrace
+    or (earlier[order].names_way and tokens[opening.at - 1].is_among("and then"))
+  not goes_on and not has_stretch(earlier[order + 1..])
+}
+
+// These phrases follow a turn. In "turns right after 500 m", the stretch comes before it.
+fn has_stretch(phrases: [Phrase]) -> Bool {
+  before_turn = match phrases.first_items(2).map(phrase => phrase.meaning) {
+    [:leg_before, ..] => 1
+    [:after, :duration] => 2
+    else => 0
+  }
+
+  phrases[before_turn..].any(phrase => phrase.names_way
+    or phrase.meaning is :leg | :leg_before | :bare_length | :duration | :travel | :along | :to_place
+      | :to_height | :slope(_) | :winding)
+}

@@ -69,6 +69,8 @@ Undo starts afresh if another tab changes the open sheet. Writing in a sample ma
 
 **Where a path turns.** "The lane turns right" turns Pip. But if a sentence says "where" or "when" it does, and also says to turn or go straight on, with no stretch between the two, Pip obeys only the order. Either may come first. In "Where the lane turns right to the farm" or "after 500 m", no stretch comes between. A heading isn't such an order, so "Where the lane turns right, continue north" still turns. A lane that "bends" still winds, and "Turn left, and where the lane turns right follow it" is only one turn.
 
+**Side paths.** A path, track, lane or the like that has "a" or "an", and turns or goes to one side, gets a doubt, as in "Pass a track turning left" and "A farm track goes left here". Up to three words may describe it. So does "The church is immediately left of the path". But "Where a track turns left, go straight on" only goes straight on, and "Pass a track going to the left" is scenery. Pip still turns after a comma, as in "Pass a track, turning left", and with "the track", "another track" or "a wall".
+
 **Keeping to a side.** Before "edge", "side", "bank", "verge" or "along", with or without "-hand", keeping left or right is a stretch with no turn, as "Follow the right bank" is. So is "Keep to the left-hand field edge". "Keep left" and "Keep to the left at the fork" bear, but "At the fork keep left along the wall" doesn't, so write "bear left" there.
 
 **Winding.** Each verb for winding counts in its plain, -s, -ing and -ed forms, even as a noun, as in "a sharp bend". They include "spiral" and "dog-leg", and "curvy" and "tortuous" wind too. A "loop" that names the outing doesn't wind, and nor does a "round trip". A heading that's taken at or after a bend isn't judged, even if it's written first, as in "Continue east after the bend". "After the zigzags, head south" gives Pip its bearings back, but "Head south after the zigzags" doesn't.

@@ -118,6 +118,7 @@ pub const topics: List<Topic> = [
       "Walk 1 km, turn right and walk 1 km. Retrace your steps.",
       "Go right through the wood.",
       "Turn left to take the track on your left.",
+      "Pass a track turning left.",
       "Join the lane.",
       "If it’s wet, turn left.",
       "Potter about a bit.",

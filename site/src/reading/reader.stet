@@ -9,7 +9,7 @@ import ./grammar { make_sense }
 import ./landmarks { without_landmark_distances }
 import ./measures { read_length }
 import ./phrases { Phrase, begins_with, find_phrases, is_name }
-import ./sides { without_overruled_turns }
+import ./sides { without_stray_turns }
 import ./tokens { Token, are_in_order, span_of }
 import ./vocabulary { whereabouts }
 import ./wake { Wake }
@@ -70,7 +70,7 @@ fn read_sentence(tokens: [Token], wake: Wake, may_be_title: Bool = false) -> Sen
     return :understood([], length_in_title(phrases, tokens))
   }
 
-  orders = without_overruled_turns(phrases, tokens)
+  orders = without_stray_turns(phrases, tokens)
   sense = make_sense(without_landmark_distances(orders, tokens), place, wake)
   if sense is :understood(moves, _) and find_echo(moves, tokens) is some(words) {
     return :unclear(Said { value: Doubt.echoed_turn, words })

@@ -2,13 +2,19 @@
 import ./patterns { match_start }
 import ./phrases { Phrase }
 import ./tokens { Token }
-import ./vocabulary { telling_words, where_paths }
+import ./vocabulary { Meaning, a_path, path_names, telling_words, where_paths }
 
 // With one of these, it's something else that turns or goes.
 const swerves = "turns bears veers forks goes heads"
 
-// In "Where the lane turns right, go straight on", the lane's turn is only scenery.
-pub fn without_overruled_turns(phrases: [Phrase], tokens: [Token]) -> List<Phrase> {
+const before_objects = """
+  to towards from by beside near behind beyond through across over past along into on off at of in
+  leaves joins crosses
+  """
+
+// In "Where the lane turns right, go straight on", the lane's turn is only scenery. There's no
+// telling whether to take the one in "A track goes left", so that's a puzzle.
+pub fn without_stray_turns(phrases: [Phrase], tokens: [Token]) -> List<Phrase> {
   claim every phrase in result {
     any other in phrases { phrase.words == other.words and phrase.slots == other.slots }
   }
@@ -24,7 +30,15 @@ pub fn without_overruled_turns(phrases: [Phrase], tokens: [Token]) -> List<Phras
       }
     }
 
-    kept.push(if at < scenery_end { Phrase { ..phrase, meaning: :scenery } } else { phrase })
+    meaning: Meaning = if at < scenery_end {
+      :scenery
+    } else if is_stray(phrase, tokens) {
+      :puzzle(:loose_side)
+    } else {
+      phrase.meaning
+    }
+
+    kept.push(Phrase { ..phrase, meaning })
   }
 
   kept
@@ -97,4 +111,45 @@ fn has_stretch(phrases: [Phrase]) -> Bool {
   phrases[before_turn..].any(phrase => phrase.names_way
     or phrase.meaning is :leg | :leg_before | :bare_length | :duration | :travel | :along | :to_place
       | :to_height | :slope(_) | :winding)
+}
+
+// Whether this left or right is said of a side path, or of where something stands.
+fn is_stray(phrase: Phrase, tokens: [Token]) -> Bool {
+  if phrase.meaning is not (:turn(:left | :half_left | :sharp_left, _)) { return false }
+  (verb, before) = (tokens[phrase.at], tokens[..phrase.at])
+  if verb.text == "immediately" {
+    last = before.last() else return false
+    return last.is_among("is are lies stands")
+      or (tokens.get(phrase.end())?.text == "of" and not last.is_among("then and"))
+  }
+
+  if not verb.is_among("{swerves} turning bearing veering forking") { return false }
+  between = after_a_path(before) else return false
+  between.is_empty() or (verb.is_among(swerves) and keeps_subject(between))
+}
+
+// The words since the last path that has "a" or "an".
+fn after_a_path(tokens: [Token]) -> [Token]? {
+  for start in reverse 0..tokens.size {
+    if match_start(a_path, tokens[start..], telling_words) is some(path) {
+      return tokens[start + path.size..]
+    }
+  }
+
+  none
+}
+
+// The track is still what turns after "a track from the farm", but not after "a track until it" or
+// "at a track the lane".
+fn keeps_subject(words: [Token]) -> Bool {
+  for at, word in words {
+    is_object = words.get(at - 1)?.is_among(before_objects) == true
+    if word.is_among("it you we where when until till ;")
+        or (word.is_among("the this our") and not is_object) {
+      return false
+    }
+  }
+
+  // In "a lane to the track that", it's the second path.
+  words.last()?.is_among("that which") != true or not words.any(word => word.is_among(path_names))
 }

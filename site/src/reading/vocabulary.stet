@@ -461,6 +461,11 @@ pub const fields = [
   "over? {an_article} {any_adjectives} and|of {open_land}",
 ].map(pattern => compile(pattern))
 
+pub const path_names = "path footpath pathway towpath bridleway bridlepath byway track trail route"
+  + " lane road street drive driveway avenue alley ride"
+
+pub const a_path = compile("a|an ~{linking} {path_names.replace(" ", "|")}")
+
 // What may come before a plain "turn" that isn't an order.
 pub const where_paths = compile("where|when the|both ~{linking} paths|tracks|trails|lanes|roads")
 

@@ -180,6 +180,7 @@ test "any path with “a” that goes to one side gets a doubt, and turns Pip no
     "There is {path.words} that {goes}.",
     "Reach {path.words}, which {goes}.",
     "At the gate {path.words} from the old farm {goes}.",
+    "Here {path.words} leaves the lane and {goes}.",
     "Pass {path.words} {going}.",
     "Cross {path.words} {going} to the farm.",
   ] {
@@ -196,6 +197,7 @@ test "a turn is still Pip's own, though a path with “a” comes before it" (pa
     "Reach _, turning left.",
     "At _ the lane turns left.",
     "Follow _ until it turns left.",
+    "Follow _ to the lane that turns left.",
     "Follow _ to the gate turning left.",
     "Cross _ and immediately left of the barn go on.",
     "At _ turn immediately left of the barn.",

@@ -15,3 +15,95 @@ test "a sign's distance isn't walked" {
 test "with no quotation marks it gets a doubt, and nothing is faulted" {
   expect found_in(signed.replace("\"", "")) == ["doubt: 5 km > 3 km", "doubt:  > 2 km"]
 }
+
+table Sign   | words: Str {
+  signed     | "signed"
+  signposted | "signposted"
+  marked     | "marked"
+  sign       | "at the sign"
+  signpost   | "by a Signpost:"
+}
+
+table Quotes | open: Str | close: Str {
+  straight   | "\""      | "\""
+  curly      | "“"       | "”"
+  single     | "'"       | "'"
+  curled     | "‘"       | "’"
+}
+
+// Outside a sign, each of these moves, steers or puzzles Pip, or ends a sentence.
+const scraps: List<Text> = [
+  "Otley 2 km", "for 500 m", "turn right", "Keep Left", "North", "head south", "Winding Lane",
+  "summit (900 m)", "climb 50 m", "5 km circular walk", "do not", "then", "TR", "St James' Well",
+  "King's Head", "Private.", "Danger!", "Ilkley,", "retrace your steps",
+]
+
+type Picks = List<u8> where 1 <= it.size <= 4
+
+// Everything that's read from the sheet, apart from where its words are.
+fn outcome(text: Str) -> (Text, List<Text>, Int?) {
+  (route_in(text), found_in(text), check(text).walk.stops.last()?.height)
+}
+
+test "whatever a sign says, Pip walks as if it only named a town" (
+  sign: Sign,
+  quotes: Quotes,
+  picks: Picks,
+  is_wrapped: Bool,
+) {
+  wording = picks.map(pick => scraps[Int(pick) % scraps.size]).join(" ")
+  written = if is_wrapped { "To\n{wording}" } else { wording }
+  for frame in [
+    "Turn left, _, and walk 2 km.",
+    "Turn left _ and go east for 1 km.",
+    "Walk 1 km to the stile _. Turn left.",
+    "Follow the path _ for 2 km.",
+    "Note: there's a path _.",
+  ] {
+    sheet = "Distance: 5 km\nStart at 90 m. Head north for 3 km. {frame} Descend to 95 m."
+    text = sheet.replace("_", "{sign.words} {quotes.open}{written}{quotes.close}")
+    expect (text, outcome(text)) == (text, outcome(sheet.replace("_", "{sign.words} \"Otley\"")))
+  }
+}
+
+test "other quotation marks hide nothing, and nor does one that's never closed" {
+  (sentences, route) = each(
+    (`The sign is gone, so "turn left for 1 km".`, "W 1 km; W"),
+    (`Go on, signed "Otley". Turn left for 1 km to "The Bull".`, "W 1 km; W"),
+    (`Go on, signed "Otley. Turn left for 1 km to "The Bull".`, "W 1 km; W"),
+    (`Go on, signed 'Otley', and turn left for 1 km to St James' Well.`, "W 1 km; W"),
+    ("Go on, signed \"Otley.\nTurn left.\nWalk 1 km to the 6\" post.", "W 1 km; W"),
+    (`Turn left, signed "Otley 2 km." Walk 1 km.`, "W 1 km; W"),
+  )
+  expect route_in("Face north. {sentences}").ends_with(route)
+}
+
+test "a distance straight after a sign's wording always gets a doubt" (sign: Sign) {
+  for wording in [
+    "Otley", "OTLEY", "to Otley", "for the waterfall", "Burley in Wharfedale", "Riverside Walk",
+    "St. Mary's", "Otley -", "saying \"Otley",
+  ] {
+    for far in ["2 km", "1½ miles", "half a mile", "500 m"] {
+      text = "Head north. Turn left, {sign.words} {wording} {far}, and walk 2 km."
+      expect (text, found_in(text)) == (text, ["doubt:  > {far}"])
+    }
+  }
+}
+
+test "any other distance near a sign is still a leg" {
+  sentence = each(
+    "Turn left, signed Otley, for 2 km.",
+    "Turn left, signed Otley for 2 km.",
+    "Turn left and walk to the inn, 2 km from the church.",
+    "Turn left, signed Otley, 2 km.",
+    "Turn left signed Otley and walk 2 km.",
+    "Turn left on the path signed \"Otley\" 2 km.",
+    "At the signpost turn left 2 km.",
+    "AT THE SIGNPOST TURN LEFT 2 KM.",
+    "Turn left and follow the well-marked path 2 km to the inn.",
+    "Turn left and follow the signed Dales Way 2 km.",
+    "Turn left on a path marked with yellow arrows 2 km.",
+    "Turn left at the sign 2 km.",
+  )
+  expect route_in("Face north. {sentence}") == "W 2 km; W"
+}

@@ -95,11 +95,13 @@ Undo starts afresh if another tab changes the open sheet. Writing in a sample ma
 
 **Landmarks.** When a measured leg is followed in the same sentence by "passing" or "crossing" something "after" a distance, that distance lies within the leg and adds nothing. If it's longer than the leg, Pip can't follow the sentence. Any other "after 500 m" adds on, even in "Walk 2 km and pass a farm after 500 m", or when a turn or another leg has begun in between.
 
+**Signs.** Words in quotation marks, single or double, straight or curly, neither move nor steer Pip if they come directly after "sign", "signpost", "signed", "signposted" or "marked". A colon, comma or bracket may come between, and the marks have to close on the same line or the next. With no marks, a distance directly after the wording gets a doubt, as in "signed Otley 2 km", but a "left" or a "north" there is read as it is anywhere. "Signed Otley, for 2 km" and "follow the marked path 2 km" are legs. So are "signed Otley, 2 km" and "to the inn, 2 km from the church", since the words can't settle it.
+
 **Titles.** A first line with no full stop and no clear order is a title. It isn't walked, even if it mentions winding, and any miles or kilometres in it are the advertised length. "4 miles from Leeds" and "4 miles north of Leeds" aren't, even in "4 miles from Leeds to Otley".
 
 **Scenery.** "A bench facing south" gives no heading, and "see for 20 miles" is no leg. Any thing with "a" or "there is" may face that way, but "the church facing south", "a gate facing south" and "Start at a pub facing south" are Pip's own heading.
 
-**Sentences.** "St." between two capitalised words ends a sentence, unless the first of them opens it or both are all in capitals. So it does in "along High St. Do not cross", and wrongly in "to Bury St. Edmunds".
+**Sentences.** None ends inside a sign's quotation marks. "St." between two capitalised words ends a sentence, unless the first of them opens it or both are all in capitals. So it does in "along High St. Do not cross", and wrongly in "to Bury St. Edmunds".
 
 **Labelled lines.** A label is up to four words and a colon at the start of a line, such as "Grade:" or "How to get there:". Its line ends at a blank line, and at its line break if its last word and the next line both begin with a capital. So "Grade: A" and "Refreshments: The King's Head" don't swallow the direction below, but a name that's wrapped after "The" is cut in two. A short line that ends in such a word also ends before an order in small letters, such as "head north". Otherwise it joins the next as any line does: after a comma or a word such as "the", or if it's long and the next begins with a small letter or a figure. So "Parking: beside the" goes on to "Mill Inn", and a direction that begins "500 m on" needs a blank line below "Grade: A".
 

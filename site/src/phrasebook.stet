@@ -94,6 +94,7 @@ pub const topics: List<Topic> = [
       "You end up at the inn.",
       "Pass the church on your left.",
       "Keep the hedge on your right.",
+      "Pass a path signed “Otley 2 km”.",
       "Enjoy the view.",
       "There is a bench facing south.",
       "You can see for 20 miles.",
@@ -119,6 +120,7 @@ pub const topics: List<Topic> = [
       "Go right through the wood.",
       "Turn left to take the track on your left.",
       "Pass a track turning left.",
+      "Turn left, signed Otley 2 km.",
       "Join the lane.",
       "If it’s wet, turn left.",
       "Potter about a bit.",

@@ -10,6 +10,7 @@ import ./landmarks { without_landmark_distances }
 import ./measures { read_length }
 import ./phrases { Phrase, begins_with, find_phrases, is_name }
 import ./sides { without_stray_turns }
+import ./signs { without_quoted_signs, without_sign_distances }
 import ./tokens { Token, are_in_order, span_of }
 import ./vocabulary { whereabouts }
 import ./wake { Wake }
@@ -50,13 +51,14 @@ pub fn read_longhand(sheet: Longhand, start: Point? = none) -> List<Sentence> {
   sentences
 }
 
-fn read_sentence(tokens: [Token], wake: Wake, may_be_title: Bool = false) -> Sense {
-  proved require are_in_order(tokens)
-  claim tokens.is_empty() or result.lies_in(span_of(tokens))
+fn read_sentence(written: [Token], wake: Wake, may_be_title: Bool = false) -> Sense {
+  proved require are_in_order(written)
+  claim written.is_empty() or result.lies_in(span_of(written))
 
   // A sentence whose words all mean nothing is only a remark.
-  if tokens.is_empty() { return :understood([], []) }
-  place = span_of(tokens)
+  if written.is_empty() { return :understood([], []) }
+  place = span_of(written)
+  tokens = without_quoted_signs(written)
 
   // A semicolon that ends an item of a list promises nothing more.
   phrases =
@@ -70,7 +72,7 @@ fn read_sentence(tokens: [Token], wake: Wake, may_be_title: Bool = false) -> Sen
     return :understood([], length_in_title(phrases, tokens))
   }
 
-  orders = without_stray_turns(phrases, tokens)
+  orders = without_sign_distances(without_stray_turns(phrases, tokens), tokens)
   sense = make_sense(without_landmark_distances(orders, tokens), place, wake)
   if sense is :understood(moves, _) and find_echo(moves, tokens) is some(words) {
     return :unclear(Said { value: Doubt.echoed_turn, words })

@@ -1,9 +1,11 @@
 // Groups tokens into sentences. Route sheets come as paragraphs, as numbered lists, and as lines
 // that a PDF has wrapped.
+import ./signs { find_quote_end }
 import ./tokens { Token, are_in_order, tokenize }
 import ./vocabulary { commands }
 
 const abbreviations = "approx c ca st mt ref ht alt"
+const stops = ". ! ? …"
 const joining_words = ", a an the and then for to at of on after about turn bear head go"
 
 // A full line that ends in one of these goes on, even if the next begins with a capital.
@@ -24,7 +26,7 @@ pub fn split_sentences(text: Str) -> List<List<Token>> {
 
   tokens = tokenize(text)
   var sentences = List<List<Token>>(), current = List<Token>(), line_start = 0, marker_end = 0
-  var is_labelled = false
+  var is_labelled = false, quote_end = -1, last_stop = -1
   for at, token in tokens {
     invariant are_laid_out(
       sentences,
@@ -32,7 +34,8 @@ pub fn split_sentences(text: Str) -> List<List<Token>> {
     )
     invariant are_in_order(current) and ends_by(current, tokens.get(at)?.place.start else text.size)
 
-    if token.starts_line {
+    // No sentence ends inside a sign's quotation marks.
+    if token.starts_line and at > quote_end {
       marker_end = at + list_marker_size(tokens[at..])
       is_lower_case = text[token.place.start] is 'a'..='z' | '0'..='9'
       if marker_end > at
@@ -48,7 +51,15 @@ pub fn split_sentences(text: Str) -> List<List<Token>> {
 
     if at < marker_end { continue }
     current.push(token)
-    if is_finished(current, tokens[at + 1..]) { sentences.push(replace(edit current, [])) }
+    if at > quote_end { quote_end = find_quote_end(tokens, at) else quote_end }
+    if token.is_among(stops) { last_stop = at }
+
+    // A sign's own stop ends the sentence in `signed "Otley." Walk`, but not in `"Danger!" and`.
+    may_end =
+      last_stop > quote_end or (at >= quote_end and (tokens.get(at + 1).map(has_capital) else true))
+    if may_end and is_finished(current, tokens[at + 1..]) {
+      sentences.push(replace(edit current, []))
+    }
   }
 
   sentences.push(current)
@@ -122,7 +133,7 @@ fn has_capital(token: Token) -> Bool { token.kind == :word and not token.is_lowe
 fn is_finished(sentence: [Token], rest: [Token]) -> Bool {
   word_at = sentence.find_last_where(token => token.kind != :mark) else return false
   marks = sentence[word_at + 1..]
-  if not marks.any(mark => mark.is_among(". ! ? …")) { return false }
+  if not marks.any(mark => mark.is_among(stops)) { return false }
 
   next = rest.first() else return true
   if marks[0].text == "."

@@ -135,6 +135,8 @@ const linking = "to|toward|towards|until|till|at|by|beside|alongside|along|past|
   + "|after|before|via|as|a|an|the|another|that|which|where|when|then|is|are|will|may|can|you|we"
   + "|cross|crossing|reach|reaching|pass|passing|follow|following|keep|keeping|turn|and"
 
+pub const linking_words = linking.replace("|", " ")
+
 const outing = "walk|hike|route|loop|circuit|circular|ramble|trail|horseshoe"
 
 const joins =

@@ -72,7 +72,7 @@ test "other quotation marks hide nothing, and nor does one that's never closed" 
     (`Go on, signed "Otley". Turn left for 1 km to "The Bull".`, "W 1 km; W"),
     (`Go on, signed "Otley. Turn left for 1 km to "The Bull".`, "W 1 km; W"),
     (`Go on, signed 'Otley', and turn left for 1 km to St James' Well.`, "W 1 km; W"),
-    ("Go on, signed \"Otley.\nTurn left.\nWalk 1 km to the 6\" post.", "W 1 km; W"),
+    ("Go on, signed \"Otley.\nTurn left.\nWalk 1 km to the inn\".", "W 1 km; W"),
     (`Turn left, signed "Otley 2 km." Walk 1 km.`, "W 1 km; W"),
   )
   expect route_in("Face north. {sentences}").ends_with(route)
@@ -104,6 +104,7 @@ test "any other distance near a sign is still a leg" {
     "Turn left and follow the signed Dales Way 2 km.",
     "Turn left on a path marked with yellow arrows 2 km.",
     "Turn left at the sign 2 km.",
+    "Turn left and walk to the signpost (2 km).",
   )
   expect route_in("Face north. {sentence}") == "W 2 km; W"
 }

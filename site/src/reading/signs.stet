@@ -1,0 +1,94 @@
+// What a sign says is told of other places, and isn't a direction.
+import ./phrases { Phrase }
+import ./sentences { list_marker_size }
+import ./tokens { Token }
+import ./vocabulary { commands, linking_words, path_names, telling_words }
+
+const sign_verbs = "signed signposted marked"
+const sign_words = "sign signpost {sign_verbs}"
+
+// The tokenizer has already made curly single quotes straight.
+const double_quotes = "\" “ ”"
+
+// If a sign's quotation opens at this token, where it closes. That's on the same line or the next,
+// so that a mark that's never closed can't hide the rest of the sheet.
+pub fn find_quote_end(tokens: [Token], at: Int) -> Int? {
+  is_single = tokens[at].text == "'"
+  if not is_single and not tokens[at].is_among(double_quotes) { return none }
+  sign = if tokens.get(at - 1)?.is_among(": , (") == true { at - 2 } else { at - 1 }
+  if tokens.get(sign)?.is_among(sign_words) != true { return none }
+
+  var apostrophe: Int? = none, has_wrapped = false
+  for end in at + 1..tokens.size {
+    (token, next) = (tokens[end], tokens.get(end + 1))
+    if token.starts_line {
+      if has_wrapped or list_marker_size(tokens[end..]) > 0 { break }
+      has_wrapped = true
+    }
+
+    if not token.is_among(if is_single { "'" } else { double_quotes }) { continue }
+    is_before_word = next is some(word) and word.kind != :mark
+    if not token.is_attached and is_before_word and next?.is_attached == true { break }
+
+    // The mark in "St James' Well" closes the quotation only if no other does.
+    may_be_apostrophe = is_single
+      and tokens[end - 1].text.ends_with("s")
+      and is_before_word
+      and next?.is_among(linking_words) == false
+    if not may_be_apostrophe { return end }
+    apostrophe = apostrophe else end
+  }
+
+  apostrophe
+}
+
+// The quotation marks themselves stay, so that the words on either side don't run together.
+pub fn without_quoted_signs(tokens: [Token]) -> List<Token> {
+  claim every token in result { tokens.has(token) }
+
+  var kept = List<Token>(), quote_end = 0
+  for at, token in tokens {
+    if at < quote_end { continue }
+    kept.push(token)
+    if at > quote_end { quote_end = find_quote_end(tokens, at) else quote_end }
+  }
+
+  kept
+}
+
+// In "signed Otley 2 km", the distance may be the sign's or the walker's, so it becomes a puzzle.
+pub fn without_sign_distances(phrases: [Phrase], tokens: [Token]) -> List<Phrase> {
+  claim every phrase in result {
+    any other in phrases { phrase.words == other.words and phrase.slots == other.slots }
+  }
+
+  phrases.map(phrase => if phrase.meaning == :bare_length and ends_in_wording(tokens[..phrase.at]) {
+    Phrase { ..phrase, meaning: :puzzle(:loose_figure) }
+  } else {
+    phrase
+  })
+}
+
+// Whether these tokens end in a sign's wording, with no quotation marks to show where that stops.
+fn ends_in_wording(tokens: [Token]) -> Bool {
+  sign = tokens.find_last_where(token => token.is_among(sign_words)) else return false
+  after = tokens[sign + 1..]
+  if after.count(token => token.is_among("' {double_quotes}")) > 1 { return false }
+  wording = after.filter(token => token.kind != :mark or token.is_among(", ; )"))
+  is_verb = tokens[sign].is_among(sign_verbs)
+  first = wording.first() else return is_verb
+
+  // "The signed Dales Way" and "a well-marked path" are only described.
+  is_adjective = tokens.get(sign - 1)?.is_among("a an the") == true
+    or (first.is_among(path_names) and not first.is_capitalized)
+  if is_verb and is_adjective { return false }
+  for at, token in wording {
+    is_in_name = token.is_capitalized
+      or token.is_among(if at == 0 { "to toward towards for the" } else { "the" })
+      or (at > 0 and token.is_among("and in on of") and wording.get(at + 1)?.is_capitalized == true)
+    ends_name = token.kind == :mark or token.is_among("{linking_words} {commands}") or telling_words.has(token.text)
+    if ends_name and not is_in_name { return false }
+  }
+
+  true
+}

@@ -239,6 +239,16 @@ test "a distance that's said again is walked once" {
   expect titles(text.replace("After", "After another")) == ["The legs run 2 km over"]
 }
 
+test "a second “after 500 m” is a leg of its own" {
+  text =
+    "Distance: 2 km. Head north. After 500 m cross a stile. After 500 m turn left and walk 1 km."
+  expect titles(text).is_empty()
+  expect titles(text.replace(": 2 km", ": 1.5 km")) == ["The legs run 500 m over"]
+  expect titles(
+    "Distance: 1 km. Head north for 500 m. After 500 m cross a stile. After 500 m turn left."
+  ).is_empty()
+}
+
 test "Pip can't follow a turn that may be said twice" {
   text = "Head north. Turn left to take the track on your left. Continue west."
   expect titles(text) == ["I couldn’t follow this sentence"]

@@ -467,6 +467,34 @@ test "a distance isn't walked again just when it only repeats the leg before it"
     == leg.length() + if is_repeat { 0 } else { again.length() }
 }
 
+// None of these turns, so only the way that each tells its distance decides whether it's walked.
+table Telling | is_after: Bool | may_repeat: Bool | words: Str {
+  order       | false          | false            | "walk for _"
+  bare        | false          | false            | "go _"
+  stile       | true           | true             | "after _ cross a stile"
+  ford        | true           | true             | "reach a ford after _"
+  within      | true           | true             | "in _ pass a barn"
+  another     | true           | false            | "after another _ pass a barn"
+}
+
+test "an “after” distance repeats only a leg that wasn't itself told with one" (
+  tellings: List<(Telling, Bool, Link)>,
+  ending: Bool,
+) {
+  var text = "Head north. ", metres = 0, repeatable: Int? = none
+  for (telling, is_long, link) in tellings {
+    length = if is_long { 800 } else { 500 }
+    text.add("{telling.words.replace("_", "{length} m")}{link.words}")
+    if not (telling.may_repeat and repeatable == length) { metres += length }
+    repeatable = if telling.is_after { none } else { length }
+  }
+
+  text.add(if ending { "after 500 m turn left." } else { "rest. Turn left after 500 m." })
+  if repeatable != 500 { metres += 500 }
+  walked = check(text).walk.walker.legs.sum(leg => Int(leg.distance?.ticks else 0))
+  expect (text, walked / metre) == (text, metres)
+}
+
 test "a landmark puzzles Pip just when it's beyond the end of its leg" (
   sight: Sight,
   leg: Far,

@@ -77,7 +77,7 @@ Undo starts afresh if another tab changes the open sheet. Writing in a sample ma
 
 **Retracing.** Retraced steps turn Pip around if the whole walk before the about-turn was one straight line, and otherwise count as a winding path. Any turn or change of heading on the way spoils the line, and so does a winding or a new path, an unclear sentence or an earlier about-turn. That's so even if the steps go back over only the last leg. "Turn around and retrace your steps" turns once, even as two sentences.
 
-**Things said twice.** "After 2 km" adds nothing if it equals the leg just before it, with no turn, heading or other stretch between, and no "another" or "further". So a second leg of the same length needs one of those words, even in "After 500 m cross a stile. After 500 m turn left". Pip can't follow a sentence with a turn and then "take" or "taking" on the same side, as in "Turn left to take the track on your left". It's two turns if "then", an ordinal, "next" or a stretch comes between, or if they're in two sentences.
+**Things said twice.** "After 2 km" adds nothing if it equals the leg just before it, with no turn, heading or other stretch between, and no "another" or "further". So "Head north for 500 m. After 500 m turn left" walks 500 m. But of two "after" distances in a row the second always counts, even if the first added nothing, so "After 500 m cross a stile. After 500 m turn left" walks 1 km. "In 500 m" is read in the same way, and a landmark's distance within a leg isn't one of the two. Pip can't follow a sentence with a turn and then "take" or "taking" on the same side, as in "Turn left to take the track on your left". It's two turns if "then", an ordinal, "next" or a stretch comes between, or if they're in two sentences.
 
 **Ground.** A stretch with no slope may rise or fall, unless it's called level or flat. Heights that disagree across one are only a doubt, which costs no bearings. A slope or a "level" lasts for one leg, and never describes an earlier sentence's. "To the flat summit" and "a level crossing" say nothing of the way, and in "Walk 1 km and descend", the 1 km has no slope. A place that's only reached or passed, as in "At the summit, descend", isn't a stretch. The gauge and the profile still carry the last height across untold ground. "Up" or "down" a lane, road or street is no slope, though it is of a track or a path. Nor is "end up" one.
 

@@ -36,7 +36,7 @@ pub const topics: List<Topic> = [
   },
   Topic {
     title: "Distances",
-    summary: "Metres, kilometres, feet, yards or miles, in figures or in words. A stretch with no distance is unmeasured, so I only doubt a shortfall. The lane is one in “Follow the lane. Follow the river for 1 km.” An “after” that repeats the last leg counts once, unless you say “another” or “further”.",
+    summary: "Metres, kilometres, feet, yards or miles, in figures or in words. A stretch with no distance is unmeasured, so I only doubt a shortfall. The lane is one in “Follow the lane. Follow the river for 1 km.” An “after” that repeats the last leg counts once, unless you say “another” or “further”. A second “after” in a row always counts.",
     examples: [
       "Walk for 800 m.",
       "After 1.2 km, turn right.",
@@ -52,6 +52,7 @@ pub const topics: List<Topic> = [
       "Keep to the right bank for 500 m.",
       "Walk 2 km. After 2 km, turn left.",
       "Walk 2 km. After another 2 km, turn left.",
+      "After 500 m cross a stile. After 500 m turn left.",
     ],
   },
   Topic {

@@ -33,6 +33,7 @@ test "every example means what a reader would take it to" {
     "walk 500 m",
     "walk 2 km, turn left",
     "walk 2 km, walk 2 km, turn left",
+    "walk 500 m, walk 500 m, turn left",
   ]
   expect meanings("Climbs and descents") == [
     "height 120 m",

@@ -120,6 +120,7 @@ fn Draft.add(edit self, phrase: Phrase) {
     :puzzle(doubt) => fail doubt
   }
 
+  if phrase.meaning is :leg | :leg_before | :bare_length { @move.is_told_after = phrase.is_after }
   if phrase.names_way { @move.names_way = true }
   if phrase.begins_way { @move.begins_way = true }
   @previous = phrase.meaning
@@ -285,12 +286,13 @@ fn Draft.begin_leg(edit self) {
   @move.change = slope
 }
 
-// In "walk 2 km, and after 2 km turn left", the second distance is the first one said again.
+// In "walk 2 km, and after 2 km turn left", the second distance is the first one said again. But
+// of two "after" distances in a row, the second always counts.
 fn Draft.repeats_leg(self, phrase: Phrase) -> Bool {
   is_earlier = phrase.meaning == :leg_before and @waits_to_turn()
   has_begun = not is_earlier and (@move.goes_on() or @move.is_steered())
   last = if has_begun { @move.distance?.value } else { @wake.last_leg }
-  phrase.may_repeat and last?.ticks == length_in(phrase).value.ticks
+  phrase.may_repeat and not @move.is_told_after and last?.ticks == length_in(phrase).value.ticks
 }
 
 fn Draft.add_leg(edit self, length: Said<Length>) {

@@ -17,6 +17,8 @@ pub data Phrase {
   names_way: Bool,
   // It's an order to take that way, as "follow the river" is, but not "follow it".
   begins_way: Bool,
+  // It begins with "after" or "in".
+  is_after: Bool,
   // It's "after 2 km" and not "after another 2 km", so it may be the last leg said again.
   may_repeat: Bool,
 }
@@ -59,6 +61,7 @@ fn longest_phrase(tokens: [Token], at: Int) -> Phrase? {
         names_way: names_way(rule.meaning, rest[0], rest[slots.size..]),
         begins_way: (is_command(tokens, at) or rest[0].text == "follow" or rule.meaning == :keep_side)
           and begins_way(rule.meaning, rest[0], rest[slots.size..]),
+        is_after: is_after(rest),
         may_repeat: may_repeat(rest.first_items(slots.size + 1)),
       }
     }
@@ -126,9 +129,11 @@ fn begins_way(meaning: Meaning, verb: Token, after: [Token]) -> Bool {
 
 // The tokens run to the one after the phrase, as in "after 2 km more".
 fn may_repeat(tokens: [Token]) -> Bool {
-  tokens.first_items(2).any(token => token.is_among("after in"))
-    and not tokens.any(token => token.is_among("another further more"))
+  is_after(tokens) and not tokens.any(token => token.is_among("another further more"))
 }
+
+// A comma or an "and" may come first.
+fn is_after(tokens: [Token]) -> Bool { tokens.first_items(2).any(token => token.is_among("after in")) }
 
 pub fn is_name(tokens: [Token], at: Int) -> Bool {
   tokens.get(at)?.is_capitalized == true and tokens.get(at - 1)?.kind == :word

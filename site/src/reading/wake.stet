@@ -6,7 +6,7 @@ import ../rules/moves { Move, Sense }
 pub type Wake {
   // Whether the last move was only an about-turn.
   pub readonly has_turned_back: Bool = false,
-  // The distance of the last leg, until the walker turns or sets off again.
+  // The distance of the last leg, until the walker turns or sets off again, or an "after" tells one.
   pub readonly last_leg: Length? = none,
   // Whether the walk, up to any such about-turn, may be other than one straight line.
   is_bent: Bool = false,
@@ -54,6 +54,7 @@ pub fn Wake.add(edit self, move: Move) {
   // A new path may hide a turn, so it needn't go the chosen way.
   if @is_heading_chosen and move.new_path is not none and move.turn is none { @heading = none }
   if move.goes_on() or move.is_steered() { @last_leg = move.distance?.value }
+  if move.is_told_after { @last_leg = none }
   @has_gone = @has_gone or move.goes_on()
   @has_turned = @has_turned or points != 0
   @has_turned_back = move.only_turns_back()

@@ -75,16 +75,17 @@ fn is_order(phrase: Phrase, tokens: [Token]) -> Bool {
     or not tokens[start..phrase.at].any(token => token.is_among("with is are there's see"))
 }
 
-// The phrase after "turns right down to the farm", all of which is said of the path.
+// The phrase after "turns right and drops to the farm", all of which is said of the path.
 fn end_of_swerve(phrases: [Phrase], at: Int, tokens: [Token]) -> Int {
-  var end = at + 1
-  while phrases.get(end) is some(next)
-      and next.meaning is :to_place | :to | :sloping(_) | :along
-      and not tokens[phrases[at].end()..next.end()].any(token => token.is_among(", and until till")) {
-    end += 1
+  for end in at + 1..phrases.size {
+    next = phrases[end]
+    is_of_path = next.meaning is :to_place | :to | :sloping(_) | :along
+      or (next.meaning is :slope(_) and tokens[next.at].text.ends_with("s"))
+    is_apart = tokens[phrases[at].end()..next.end()].any(token => token.is_among(", until till"))
+    if is_apart or not is_of_path { return end }
   }
 
-  end
+  phrases.size
 }
 
 fn has_order_next(later: [Phrase], tokens: [Token]) -> Bool {

@@ -77,6 +77,7 @@ table Frame  | is_apart: Bool | words: Str {
   last       | false          | "@ where #."
   comma      | false          | "At the barn @, when #."
   to_a_place | false          | "Where # to the farm, @."
+  climbing   | false          | "Where # and climbs to the farm, @."
   later      | false          | "Where # after 500 m, @."
   then       | false          | "Walk 200 m, and where #, then @."
   twice      | false          | "Where # and the wall turns left, @."

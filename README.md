@@ -69,7 +69,7 @@ Undo starts afresh if another tab changes the open sheet. Writing in a sample ma
 
 **Where a path turns.** "The lane turns right" turns Pip. But if a sentence says "where" or "when" it does, and also says to turn or go straight on, with no stretch between the two, Pip obeys only the order. Either may come first. In "Where the lane turns right to the farm" or "after 500 m", no stretch comes between. A heading isn't such an order, so "Where the lane turns right, continue north" still turns. A lane that "bends" still winds, and "Turn left, and where the lane turns right follow it" is only one turn.
 
-**Side paths.** A path, track, lane or the like that has "a" or "an", and turns or goes to one side, gets a doubt, as in "Pass a track turning left" and "A farm track goes left here". Up to three words may describe it. So does "The church is immediately left of the path". But "Where a track turns left, go straight on" only goes straight on, and "Pass a track going to the left" is scenery. Pip still turns after a comma, as in "Pass a track, turning left", and with "the track", "another track" or "a wall".
+**Side paths.** A path, track, lane or the like that has "a" or "an", and turns or goes to one side, gets a doubt, as in "Pass a track turning left" and "A farm track goes left here". Up to three words may describe it. "The church is immediately left of the path" gets a doubt too. But "Where a track turns left, go straight on" only goes straight on, and "Pass a track going to the left" is scenery. Pip still turns after a comma, as in "Pass a track, turning left", and with "the track", "another track" or "a wall".
 
 **Keeping to a side.** Before "edge", "side", "bank", "verge" or "along", with or without "-hand", keeping left or right is a stretch with no turn, as "Follow the right bank" is. So is "Keep to the left-hand field edge". "Keep left" and "Keep to the left at the fork" bear, but "At the fork keep left along the wall" doesn't, so write "bear left" there.
 
@@ -106,6 +106,8 @@ Undo starts afresh if another tab changes the open sheet. Writing in a sample ma
 **Labelled lines.** A label is up to four words and a colon at the start of a line, such as "Grade:" or "How to get there:". Its line ends at a blank line, and at its line break if its last word and the next line both begin with a capital. So "Grade: A" and "Refreshments: The King's Head" don't swallow the direction below, but a name that's wrapped after "The" is cut in two. A short line that ends in such a word also ends before an order in small letters, such as "head north". Otherwise it joins the next as any line does: after a comma or a word such as "the", or if it's long and the next begins with a small letter or a figure. So "Parking: beside the" goes on to "Mill Inn", and a direction that begins "500 m on" needs a blank line below "Grade: A".
 
 **The sketch.** A distance goes above its leg, or else below it or toward one end, and is left out if there's no room. It's proved that the patches of paper that are kept for the distances don't overlap each other, or those for the pins. That the writing fits its patch is only tested.
+
+The rules for labelled lines, signs, side paths, keeping to a side and things said twice are all part of the reading, so they're only tested, on wordings that are put together at random.
 
 After a contradiction, Pip believes the newer words and walks on. Pip knows phrases and not the ground, so "follow the river" is taken to go straight. Unknown words beside a known phrase are passed over as scenery, unless they might steer: a stray "left", a compass point, a figure, an "if" or a "not". Some idioms fool it: "head right through the wood" is a turn, and "walk down the track" is a descent.
 

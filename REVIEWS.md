@@ -1,5 +1,7 @@
 # Reviews
 
+Since these were written, the first review's bugs 1, 3, 4 and 6 have been mended, and the second's 1, 2 and 5. Of the second's bug 2, "to the inn, 4 miles from Leeds" is still a leg, by the owner's choice. A second "After 500 m" now counts. The rest stands.
+
 ## 2027-01-08, after Start facing
 
 **Tried:** about 250 short sheets, at the edges of README.md's rules and in a club's ordinary wording, with and without a chosen start. 19,900 random sheets with random club phrases caused no panic. In Chromium I tried two tabs, full storage, deleting, Undo, samples, reloading and a phone's width. A 50 KB sheet takes about 0.6 s a keystroke. I found no bug in Start facing or in club phrases.

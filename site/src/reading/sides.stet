@@ -55,10 +55,11 @@ fn find_where(phrases: [Phrase], at: Int, tokens: [Token]) -> Int? {
   for place, token in clause {
     // The comma in "where the wide, stony track" ends no clause.
     is_end = token.text == "," and clause.get(place + 1)?.is_among("the a an it our") == true
-    if is_end or token.is_among("you we ;") { return none }
+    if is_end or token.is_among("you we until till ;") { return none }
   }
 
-  if phrases[opening..at].any(phrase => is_order(phrase, tokens)) { none } else { opening }
+  has_ended = phrases[opening..at].any(phrase => phrase.is_command or is_order(phrase, tokens))
+  if has_ended { none } else { opening }
 }
 
 fn is_turn(phrase: Phrase, tokens: [Token]) -> Bool {

@@ -126,6 +126,8 @@ test "whose turn it is goes by the words around it" {
     ("Where the lane turns right, with a gate straight ahead, follow it.", "E"),
     ("Where the lane turns right after ten minutes, SO.", "N"),
     ("Go straight on through the gate where the lane turns right.", "N"),
+    ("Where the wood ends, follow the lane, which turns right, and go straight on.", "E"),
+    ("Where the wood ends follow the lane until it turns right and go straight on.", "E"),
     ("The lane turns right, so go straight on.", "E"),
   )
   expect found_in("{north} {sentence}").is_empty() and facing_after(sentence) == facing

@@ -18,28 +18,35 @@ pub fn find_quote_end(tokens: [Token], at: Int) -> Int? {
   sign = if tokens.get(at - 1)?.is_among(": , (") == true { at - 2 } else { at - 1 }
   if tokens.get(sign)?.is_among(sign_words) != true { return none }
 
+  // The mark after "sign" may close some other quotation.
+  if tokens[at].is_attached and not touches_next_word(tokens, at) { return none }
+
   var apostrophe: Int? = none, has_wrapped = false
   for end in at + 1..tokens.size {
-    (token, next) = (tokens[end], tokens.get(end + 1))
+    token = tokens[end]
     if token.starts_line {
       if has_wrapped or list_marker_size(tokens[end..]) > 0 { break }
       has_wrapped = true
     }
 
     if not token.is_among(if is_single { "'" } else { double_quotes }) { continue }
-    is_before_word = next is some(word) and word.kind != :mark
-    if not token.is_attached and is_before_word and next?.is_attached == true { break }
+    if not token.is_attached and touches_next_word(tokens, end) { break }
 
     // The mark in "St James' Well" closes the quotation only if no other does.
     may_be_apostrophe = is_single
       and tokens[end - 1].text.ends_with("s")
-      and is_before_word
-      and next?.is_among(linking_words) == false
+      and tokens.get(end + 1) is some(next)
+      and next.kind != :mark
+      and not next.is_among(linking_words)
     if not may_be_apostrophe { return end }
     apostrophe = apostrophe else end
   }
 
   apostrophe
+}
+
+fn touches_next_word(tokens: [Token], at: Int) -> Bool {
+  tokens.get(at + 1) is some(next) and next.kind != :mark and next.is_attached
 }
 
 // The quotation marks themselves stay, so that the words on either side don't run together.

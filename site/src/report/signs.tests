@@ -73,6 +73,7 @@ test "other quotation marks hide nothing, and nor does one that's never closed" 
     (`Go on, signed "Otley. Turn left for 1 km to "The Bull".`, "W 1 km; W"),
     (`Go on, signed 'Otley', and turn left for 1 km to St James' Well.`, "W 1 km; W"),
     ("Go on, signed \"Otley.\nTurn left.\nWalk 1 km to the inn\".", "W 1 km; W"),
+    (`Pass the 'old sign', and turn left for 1 km to St James' Well.`, "W 1 km; W"),
     (`Turn left, signed "Otley 2 km." Walk 1 km.`, "W 1 km; W"),
   )
   expect route_in("Face north. {sentences}").ends_with(route)

@@ -59,7 +59,9 @@ fn longest_phrase(tokens: [Token], at: Int) -> Phrase? {
         at,
         is_command: is_command(tokens, at),
         names_way: names_way(rule.meaning, rest[0], rest[slots.size..]),
-        begins_way: (is_command(tokens, at) or rest[0].text == "follow" or rule.meaning == :keep_side)
+        begins_way: (is_command(tokens, at)
+            or rest[0].text == "follow"
+            or rule.meaning == :keep_side)
           and begins_way(rule.meaning, rest[0], rest[slots.size..]),
         is_after: is_after(rest),
         may_repeat: may_repeat(rest.first_items(slots.size + 1)),
@@ -133,7 +135,9 @@ fn may_repeat(tokens: [Token]) -> Bool {
 }
 
 // A comma or an "and" may come first.
-fn is_after(tokens: [Token]) -> Bool { tokens.first_items(2).any(token => token.is_among("after in")) }
+fn is_after(tokens: [Token]) -> Bool {
+  tokens.first_items(2).any(token => token.is_among("after in"))
+}
 
 pub fn is_name(tokens: [Token], at: Int) -> Bool {
   tokens.get(at)?.is_capitalized == true and tokens.get(at - 1)?.kind == :word

@@ -110,9 +110,19 @@ fn has_stretch(phrases: [Phrase]) -> Bool {
     else => 0
   }
 
-  phrases[before_turn..].any(phrase => phrase.names_way
-    or phrase.meaning is :leg | :leg_before | :bare_length | :duration | :travel | :along | :to_place
-      | :to_height | :slope(_) | :winding)
+  phrases[before_turn..].any(
+    phrase => phrase.names_way
+      or phrase.meaning is :leg
+        | :leg_before
+        | :bare_length
+        | :duration
+        | :travel
+        | :along
+        | :to_place
+        | :to_height
+        | :slope(_)
+        | :winding
+  )
 }
 
 // Whether this left or right is said of a side path, or of where something stands.

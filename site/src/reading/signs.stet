@@ -93,7 +93,9 @@ fn ends_in_wording(tokens: [Token]) -> Bool {
     is_in_name = token.is_capitalized
       or token.is_among(if at == 0 { "to toward towards for the" } else { "the" })
       or (at > 0 and token.is_among("and in on of") and wording.get(at + 1)?.is_capitalized == true)
-    ends_name = token.kind == :mark or token.is_among("{linking_words} {commands}") or telling_words.has(token.text)
+    ends_name = token.kind == :mark
+      or token.is_among("{linking_words} {commands}")
+      or telling_words.has(token.text)
     if ends_name and not is_in_name { return false }
   }
 

@@ -6,7 +6,8 @@ import ../rules/moves { Move, Sense }
 pub type Wake {
   // Whether the last move was only an about-turn.
   pub readonly has_turned_back: Bool = false,
-  // The distance of the last leg, until the walker turns or sets off again, or an "after" tells one.
+  // The distance of the last leg, until the walker turns or sets off again, or an "after" tells
+  // one.
   pub readonly last_leg: Length? = none,
   // Whether the walk, up to any such about-turn, may be other than one straight line.
   is_bent: Bool = false,

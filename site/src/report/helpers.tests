@@ -10,7 +10,8 @@ pub fn found_in(text: Str) -> List<Text> {
 // Each leg's heading and distance, and then the way that Pip ends up facing.
 pub fn route_in(text: Str) -> Text {
   walk = check(text, club: starting_phrases).walk
-  legs = walk.walker.legs
-    .map(leg => "{leg.heading?.letters else "lost"} {leg.distance?.label() else "some way"}")
+  legs = walk.walker.legs.map(
+    leg => "{leg.heading?.letters else "lost"} {leg.distance?.label() else "some way"}"
+  )
   "{legs.join(", ")}; {walk.walker.bearings.facing()?.letters else "lost"}"
 }

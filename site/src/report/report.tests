@@ -340,6 +340,7 @@ const scraps: List<Text> = [
   "Head north", "continue west", "turn left", "bear right", "and go east", "south", "for 500 m",
   "after 1 km", "Distance: 5 km", "Ascent: 10 m", "you have walked 9 km", "climb", "descend 40 m",
   "to 300 m", "from 100 m", "at 200 m", "winds", "then", "join", "café 🥾", ".", ".", ".\n", ",",
+  "signed \"", "marked '", "\"", "'", "\nGrade: A\n", "where the lane", "a track", "turns left",
 ]
 
 test "whatever the jumble, each contradiction points at two separate runs of real words" (

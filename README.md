@@ -47,7 +47,7 @@ The wording of the notes and what the page draws are only tested too. Nor does a
 
 **Your text changes only when you change it. Writing in one sheet never changes, removes or brings back another, in any tab, however slow.**
 - Proved, of the list of your sheets: writing a sheet keeps its text exactly, and touches no other sheet. Choosing a start changes no text and no other sheet's choice. Writing changes no choice, except that a new sheet brings its own, and an emptied or deleted one takes its own away.
-- Proved, of the list that's read back: each sheet's text and choice are its own saved ones, or else those that it had before sheets were saved apart. Nothing that's saved of another sheet can change them.
+- Proved, of the list that's read back: each sheet's text and choice are its own saved ones, or else those that it had before sheets were saved apart. Nothing that's saved of another sheet can change them. Telling which sheet a saved record belongs to is only tested.
 - Proved, or checked by the compiler: only the editor can ask for a sheet to be written, and it passes on what you typed to the letter. The Delete button needs a yes, though emptying a sheet removes it without asking. The highlighted copy spells your text with no letter added, dropped or changed.
 - Tested: saving itself, which joins the page to that list and the list to your browser's storage. So it's only tested that your text arrives untouched, that a text, a choice or a deletion goes to the right sheet, and that nothing else overwrites your sheets. The tests cover no-break spaces and soft hyphens, reloading, Undo, full storage, two tabs, samples, empty sheets, and sheets saved by earlier versions of the page. Two scripts in test/ drive a busy tab beside another in Chromium, through each pair of writing, choosing, emptying, deleting and beginning a sheet, and with a sheet of 48 KB. The tests also check that notes, the walker, the phrasebook and club phrases leave your text alone.
 

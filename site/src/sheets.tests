@@ -1,4 +1,4 @@
-import test_tabs { BrowserTab, css, open_tab, role }
+import test_tabs { BrowserTab, css, open_tab, role, wait }
 
 with test_tabs
 
@@ -296,6 +296,66 @@ test "writing in a sheet keeps its choice and its place, and new sheets come las
   tab.reload()
   expect start_in(tab) == "south"
   expect my_walks(tab) == ["Walk on.", "Bear left.!", "Turn left.", "Rest.", "Climb.!", "Stop."]
+}
+
+test "an old sheet's start may be unset or chosen, and another emptied, beside a new one" {
+  set_time_limit(120s)
+  tab = with_three_sheets()
+  pick(tab, "My walks", "Bear left.")
+  tab.type("Start facing", "not set")
+  pick(tab, "My walks", "Turn left.")
+  tab.type("Start facing", "west")
+  tab.click("New walk")
+  tab.type("Directions", "Rest.")
+  pick(tab, "My walks", "Walk on.")
+  tab.type("Directions", "")
+  tab.reload()
+  expect my_walks(tab) == ["Bear left.", "Turn left.", "Rest."]
+  for (title, way) in [("Bear left.", ""), ("Turn left.", "west")] {
+    pick(tab, "My walks", title)
+    expect start_in(tab) == way
+  }
+}
+
+fn text_record(text: Str, place: Int) -> Text {
+  `{"text":{"text":"` + text + `","place":` + "{place}}}"
+}
+
+const facing_south = `{"start":{"way":"south"}}`
+
+test "sheets that were saved apart open as they were" {
+  set_time_limit(120s)
+  tab = open_tab("/")
+  for (id, text, place) in [("a", "Rest.", 3), ("b", "", 2), ("c", "Climb.", 1)] {
+    tab.store_file("sheets/text-{id}", text_record(text, place).bytes)
+  }
+
+  tab.store_file("sheets/start-a", facing_south.bytes)
+  tab.reload()
+  expect my_walks(tab) == ["Climb.", "Rest."]
+  pick(tab, "My walks", "Rest.")
+  expect tab.value("Directions") == "Rest." and start_in(tab) == "south"
+}
+
+test "looking through a great many sheets saves nothing over any of them" {
+  set_time_limit(120s)
+  ids = List.filled_by(120, at => "{at}")
+  entries = ids.map(id => `"#":"Go east # km. Turn left. Rest."`.replace("#", id))
+  many_sheets = `{"sheets":{#}}`.replace("#", entries.join(","))
+  tab = open_tab("/")
+  tab.store(:unsent, "sheets", many_sheets)
+  tab.reload()
+  pick(tab, "My walks", "Go east 7 km. Turn left. Rest.")
+  for button in ["Walk it", "Pause", "Next sentence", "Copy", "Club phrases", "New walk"] {
+    tab.click(button)
+  }
+
+  pick(tab, "Samples", "Heron Crag and the Old Mill")
+  expect tab.stored(:unsent, "sheets") == many_sheets
+  for id in ids {
+    expect (tab.stored_file("sheets/text-{id}"), tab.stored_file("sheets/start-{id}"))
+      == (none, none)
+  }
 }
 
 test "a tab saves again once there's room, though another has saved meanwhile" {

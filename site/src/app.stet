@@ -4,6 +4,7 @@ import widgets/toasts
 import ./desk
 import ./lessons
 import ./rules/shelf
+import ./saving
 import ./sheets
 import ./views/club { PhraseDialog }
 import ./views/dashboard { Controls, Gauges, Speech }
@@ -19,18 +20,19 @@ claim never uses sheets.write except [editor.take_typing]
 claim never uses editor.take_typing except [editor.Editor]
 claim before sheets.delete(_) { dialog.confirm returned true }
 
-// The records in sheets.stet write their files by themselves, by a route that no claim can name.
+claim never uses shelf.Shelf.records_to_write except [sheets.write, sheets.delete]
+claim never uses shelf.OldShelf.erase except [sheets.write, sheets.delete]
+claim never uses shelf.records_to_choose except [sheets.choose_start]
+
+// The records in saving.stet write their files by themselves, by a route that no claim can name.
 claim never uses Storage.set except [
-  sheets.save,
-  sheets.remember_opened,
+  sheets.write,
+  sheets.delete,
+  saving.remember_opened,
   lessons.teach,
   lessons.remove,
   Storage.set_file,
 ]
-
-claim never uses sheets.save except [sheets.write, sheets.delete]
-claim never uses sheets.save_start except [sheets.save, sheets.choose_start]
-claim never uses shelf.Shelf.write except [sheets.write, sheets.delete]
 
 // Until her sheets have been read, there's no field in which to write over one.
 view Page() {

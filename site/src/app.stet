@@ -24,7 +24,8 @@ claim never uses shelf.Shelf.records_to_write except [sheets.write, sheets.delet
 claim never uses shelf.OldShelf.erase except [sheets.write, sheets.delete]
 claim never uses shelf.records_to_choose except [sheets.choose_start]
 
-// The records in saving.stet write their files by themselves, by a route that no claim can name.
+// The records in saving.stet write their files by themselves, by a route that no claim can name. So
+// package.stet lets only that module use Storage.set_file.
 claim never uses Storage.set except [
   sheets.write,
   sheets.delete,

@@ -38,6 +38,9 @@ fn notice_rewrite() {
 }
 
 pub fn open(id: Str) {
+  // Opening a sheet saves no record.
+  claim never uses Storage.set_file
+
   @open_id = id
   @unsaved_start = none
   @last_typed = none

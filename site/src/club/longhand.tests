@@ -2,7 +2,7 @@ import ../phrasebook { gist }
 import ../reading/reader { read_sheet }
 import ./helpers { taught }
 
-fn facts(text: Str, lessons: [Str] = []) -> Text { gist(text, club: taught(lessons)).join(", ") }
+fn facts(text: Str, teaching: [Str] = []) -> Text { gist(text, club: taught(teaching)).join(", ") }
 
 test "a sheet with no club phrases is left as it is" (text: Text) {
   sheet = write_out(text, [])

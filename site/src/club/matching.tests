@@ -1,8 +1,8 @@
 import ./helpers { taught }
 
 // The sentence with each match in brackets beside its meaning.
-fn marked(text: Str, lessons: [Str] = []) -> Text {
-  patterns = taught(lessons).map(phrase => Pattern(phrase))
+fn marked(text: Str, teaching: [Str] = []) -> Text {
+  patterns = taught(teaching).map(phrase => Pattern(phrase))
   var shown = "", at = 0
   for usage in find_usages(text, Span { start: 0, end: text.size }, patterns) {
     shown.add("{text[at..usage.words.start]}[{usage.words.quote(text)}={usage.meaning}]")
@@ -12,7 +12,7 @@ fn marked(text: Str, lessons: [Str] = []) -> Text {
   shown + text[at..]
 }
 
-fn is_unmatched(text: Str, lessons: [Str] = []) -> Bool { marked(text, lessons) == text }
+fn is_unmatched(text: Str, teaching: [Str] = []) -> Bool { marked(text, teaching) == text }
 
 test "no letter or digit may touch either end" {
   expect marked("(TL), X-ing 🥾TR") == "([TL=turn left]), [X=cross]-ing 🥾[TR=turn right]"

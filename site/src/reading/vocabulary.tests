@@ -1,10 +1,7 @@
+import ../cases/helpers { notes_in, titles_in }
 import ../report/report { check }
 import ../rules/compass { Point }
 import ../rules/lengths { metre }
-
-fn notes_on(text: Str) -> List<Text> {
-  check(text).notes.map(note => "{note.wording.title}: {note.words.quote(text)}")
-}
 
 const ways_to_wind: List<Text> = [
   "wind", "zigzag", "zig", "meander", "twist", "snake", "weave", "wander", "switchback", "hairpin",
@@ -50,8 +47,9 @@ test "every form of every verb for winding loses Pip, who says so" {
   )
   side = if frame.contains("left") { " to the left" } else { "" }
   for word in ways_to_wind.flat_map(verb => forms_of(verb)) {
-    expect notes_on("Head north. {frame.replace("_", word)} Turn left and go south.")
-      == ["I’ve lost my bearings: {word}{side}"]
+    text = "Head north. {frame.replace("_", word)} Turn left and go south."
+    expect titles_in(text) == ["I’ve lost my bearings"]
+    expect notes_in(text) == ["doubt:  > {word}{side}"]
   }
 }
 
@@ -73,15 +71,17 @@ test "a word for winding loses Pip in the middle of another phrase too, however 
   }
 }
 
-expect notes_on("Head north. The path dog-legs left.") == ["I’ve lost my bearings: dog-legs left"]
-expect notes_on("Head north. Pass the Dog Inn on your left. Continue north.").is_empty()
+expect titles_in("Head north. The path dog-legs left.") == ["I’ve lost my bearings"]
+expect notes_in("Head north. The path dog-legs left.") == ["doubt:  > dog-legs left"]
+expect notes_in("Head north. Pass the Dog Inn on your left. Continue north.").is_empty()
 
 test "a turn that's denied is never taken, whatever the verb or the apostrophe" {
   apostrophe = each("'", "’", "‘", "")
   for stem in "do does did wo would ca could must should need sha is are has have".split(' ') {
     word = "{stem}n{apostrophe}t"
-    expect notes_on("Head north. You {word} turn left. Continue north.")
-      == ["I couldn’t follow this sentence: {word}"]
+    text = "Head north. You {word} turn left. Continue north."
+    expect titles_in(text) == ["I couldn’t follow this sentence"]
+    expect notes_in(text) == ["doubt:  > {word}"]
   }
 }
 
@@ -192,7 +192,7 @@ test "the way that Pip faces is still a heading" {
 }
 
 expect check("Head north. There is the trough facing east.").walk.stops[1].facing == :north
-expect notes_on("Head north. A bench facing south stands here. Continue north.").is_empty()
+expect notes_in("Head north. A bench facing south stands here. Continue north.").is_empty()
 
 test "how far Pip can see isn't walked, but a leg with a view is" {
   far = each("20 miles", "about 30 km", "over ten miles", "up to 20 miles", "miles")
@@ -249,8 +249,9 @@ test "a name for the outing doesn't wind" {
     "Note: a fine _ for children.",
   )
   name = each("loop", "round trip", "round-trip")
-  expect notes_on("Head north for 6 miles. {frame.replace("_", name)} Turn left, facing south.")
-    == ["That turn doesn’t lead south: facing south"]
+  text = "Head north for 6 miles. {frame.replace("_", name)} Turn left, facing south."
+  expect titles_in(text) == ["That turn doesn’t lead south"]
+  expect notes_in(text) == ["turn: Head north > Turn left|facing south"]
 }
 
 type Barrier = stile | gate | fence | wall
@@ -276,14 +277,15 @@ test "climbing a barrier gains no height, however it's described" (
 ) {
   thing = described(article, picks, barrier, has_commas)
   for verb in ["Climb", "Climb over", "The path climbs", "Walk on, climbing over"] {
-    expect notes_on("Start at 300 m. {verb} {thing} and continue to the farm at 250 m.").is_empty()
+    expect notes_in("Start at 300 m. {verb} {thing} and continue to the farm at 250 m.").is_empty()
   }
 }
 
 test "climbing to a barrier, or beside one, is a climb" (barrier: Barrier) {
   way = each("to", "up to", "the hill to", "over the hill to", "the bank beside", "the field past")
   text = "Start at 300 m. Climb {way} {each("", "the", "a low")} {barrier.name} at 250 m."
-  expect notes_on(text) == ["This climb ends lower than it began: 250 m"]
+  expect titles_in(text) == ["This climb ends lower than it began"]
+  expect notes_in(text) == ["height: 300 m > Climb|250 m"]
 }
 
 test "a barrier may have a height or no article, but a path that's named for one is a climb" {
@@ -293,7 +295,7 @@ test "a barrier may have a height or no article, but a path that's named for one
     ("the Moor Gate road", 1),
     ("the bank and cross stile", 1),
   )
-  expect notes_on("Start at 300 m. Climb {thing} to the farm at 250 m.").size == notes
+  expect notes_in("Start at 300 m. Climb {thing} to the farm at 250 m.").size == notes
 }
 
 test "climbing several barriers gains no height" (picks: Picks, barrier: Barrier) {
@@ -301,7 +303,7 @@ test "climbing several barriers gains no height" (picks: Picks, barrier: Barrier
   for count in ["two", "3", "several", "the", "a couple of", "over both"] {
     text =
       "Start at 300 m. Climb {count} {words} {barrier.name}s and continue to the farm at 250 m."
-    expect notes_on(text).is_empty()
+    expect notes_in(text).is_empty()
   }
 }
 
@@ -352,6 +354,6 @@ test "a road may still be said to slope, and so may the way to one" {
 
 test "no form of “end up” is a slope" {
   for verb in forms_of("end") {
-    expect notes_on("Start at 100 m. The path {verb} up at the ford, at 70 m.").is_empty()
+    expect notes_in("Start at 100 m. The path {verb} up at the ford, at 70 m.").is_empty()
   }
 }

@@ -1,5 +1,5 @@
 // Draws the ground between two heights, with and without a word on what each stretch of it does.
-import ./report { check }
+import ../cases/helpers { notes_in }
 
 table Stretch    | is_told: Bool | words: Str {
   measured       | false         | "Walk 1 km."
@@ -41,26 +41,24 @@ table Stretch    | is_told: Bool | words: Str {
 
 type Stretches = List<Stretch> where it.size <= 6
 
-// Whether Pip takes the last height for a contradiction or a doubt, and the words that it cites.
-fn last_note(text: Str) -> Text? {
-  note = try check(text).notes.last()
-  "{note.kind.name}: {note.earlier?.quote(text) else ""} > {note.words.quote(text)}"
-}
-
 test "two heights contradict each other just when all the ground between them is told" (
   earlier: Stretches,
   between: Stretches,
 ) {
-  ending = each("Descend to the tarn at 300 m.", "Climb 50 m to the cairn at 300 m.")
+  (ending, marks) = each(
+    ("Descend to the tarn at 300 m.", "Descend"),
+    ("Climb 50 m to the cairn at 300 m.", "Climb 50 m|50 m"),
+  )
   text = "{earlier.map(stretch => stretch.words).join(" ")} Reach the gate at 100 m. "
     + "{between.map(stretch => stretch.words).join(" ")} {ending}"
-  kind = if between.all(stretch => stretch.is_told) { "height" } else { "doubt" }
-  expect last_note(text) == "{kind}: 100 m > 300 m"
+  is_told = between.all(stretch => stretch.is_told)
+  expect notes_in(text).last()
+    == if is_told { "height: 100 m > {marks}|300 m" } else { "doubt: 100 m > 300 m" }
 }
 
 test "each stretch tells the ground or doesn't, even alone" {
   for stretch in Stretch.all {
-    expect last_note("Start at 100 m. {stretch.words} Descend to 300 m.")
-      == "{if stretch.is_told { "height" } else { "doubt" }}: 100 m > 300 m"
+    expect notes_in("Start at 100 m. {stretch.words} Descend to 300 m.").last()
+      == if stretch.is_told { "height: 100 m > Descend|300 m" } else { "doubt: 100 m > 300 m" }
   }
 }

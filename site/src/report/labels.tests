@@ -1,18 +1,18 @@
 // Lines such as "Grade: A", which stand above the directions.
 import ../reading/sentences { split_sentences }
 import ../reading/tokens { span_of }
-import ./helpers { found_in }
+import ../cases/helpers { notes_in }
 
 test "a grade or an inn's name doesn't swallow the first direction" {
-  expect found_in("Mill Walk\nGrade: A\n\nHead north for 3 km. Turn left and go east.")
-    == ["turn: Head north > go east"]
-  expect found_in(
+  expect notes_in("Mill Walk\nGrade: A\n\nHead north for 3 km. Turn left and go east.")
+    == ["turn: Head north > Turn left|go east"]
+  expect notes_in(
     "Mill Walk\nDistance: 5 km\nRefreshments: The King's Head\n"
       + "Head north for 3 km. Turn left and go west for 2 km."
   ).is_empty()
 }
 
-expect found_in("Mill Walk\nParking: beside the\nMill Inn\nHead north for 3 km.").is_empty()
+expect notes_in("Mill Walk\nParking: beside the\nMill Inn\nHead north for 3 km.").is_empty()
 
 const labels: List<Text> = [
   "Grade", "Refreshments", "PARKING", "Start", "Nearest pub", "Start/finish", "Grid ref.",

@@ -1,28 +1,13 @@
+import ../cases/helpers { notes_in, titles_in, wording_of }
 import ../reading/tokens { tokenize }
 import ../rules/compass { Point }
 import ../rules/lengths { metre }
 import ./highlights { highlight }
 
-fn only_note(text: Str) -> Note {
-  [note] = check(text).notes else panic("there should be just one note")
-  note
-}
-
-fn wording(text: Str) -> Text {
-  said = only_note(text).wording
-  "{said.title}. {said.reason} {said.advice}"
-}
-
-// The earlier words, and then the highlighted ones.
-fn pointed_at(text: Str) -> Text {
-  note = only_note(text)
-  "{note.earlier?.quote(text) else ""} > {note.marks().map(mark => "{mark.quote(text)}").join("|")}"
-}
-
 test "a wrong turn is explained with the words that led to it" {
   text = "Head north. Turn right for 1 km. Turn left and go south."
-  expect pointed_at(text) == "Head north > Turn left|go south"
-  expect wording(text)
+  expect notes_in(text) == ["turn: Head north > Turn left|go south"]
+  expect wording_of(text)
     == "That turn doesn’t lead south. After “Head north”, then “Turn right”, then "
       + "“Turn left”, I’m facing north. But this says “go south”. "
       + "Should it be “turn right”, or else “north”?"
@@ -30,20 +15,20 @@ test "a wrong turn is explained with the words that led to it" {
 
 test "a heading that can't be continued suggests the missing turn" {
   text = "Head north. Continue west."
-  expect pointed_at(text) == "Head north > Continue west"
-  expect only_note(text).wording.advice == "Is “turn left” missing, or should it be “north”?"
+  expect notes_in(text) == ["turn: Head north > Continue west"]
+  expect check(text).notes[0].wording.advice == "Is “turn left” missing, or should it be “north”?"
 }
 
 test "a descent that ends higher gives both heights" {
   text = "Start at 200 m. Climb 20 m. Descend to 300 m."
-  expect pointed_at(text) == "200 m > Descend|300 m"
-  expect wording(text)
+  expect notes_in(text) == ["height: 200 m > Descend|300 m"]
+  expect wording_of(text)
     == "This descent ends higher than it began. I was at 220 m before “Descend”. "
       + "But “300 m” is 80 m higher. Is one of the heights wrong, or is this really a climb?"
 }
 
 test "a miscounted climb shows its working" {
-  expect wording("Start at 200 ft. Climb 100 ft to 450 ft.")
+  expect wording_of("Start at 200 ft. Climb 100 ft to 450 ft.")
     == "This climb doesn’t add up. "
       + "From 200 ft I went up 100 ft, which makes 300 ft. But this says “450 ft”. "
       + "One of those figures is out by 150 ft."
@@ -51,35 +36,33 @@ test "a miscounted climb shows its working" {
 
 test "a wrong total shows its sum, and cites whichever came first" {
   text = "Distance: 5 km. Walk 2 km. Walk 800 m."
-  expect pointed_at(text) == "5 km > 5 km|800 m"
-  expect wording(text)
+  expect notes_in(text) == ["length: 5 km > 5 km|800 m"]
+  expect wording_of(text)
     == "The legs fall 2.2 km short. I walked 2 km + 800 m, which makes 2.8 km. "
       + "But the sheet says “5 km”. Is a leg missing, or the total too large?"
-  expect pointed_at("Walk 2 km. Walk 800 m. Total: 2 km.") == "800 m > 2 km"
-  expect pointed_at("Ascent: 50 m. Climb 90 m.") == "50 m > 50 m|90 m"
+  expect notes_in("Walk 2 km. Walk 800 m. Total: 2 km.") == ["length: 800 m > 2 km"]
+  expect notes_in("Ascent: 50 m. Climb 90 m.") == ["height: 50 m > 50 m|90 m"]
 }
 
 test "a shortfall that unmeasured legs might make up is only a doubt" {
   text = "Distance: 5 km. Walk 2 km. Follow the lane to the inn."
   expect check(text).verdict() == "No contradictions found, and 1 doubt."
-  expect only_note(text).wording.title == "I can’t account for 3 km"
+  expect titles_in(text) == ["I can’t account for 3 km"]
 }
 
 test "the walker says where it lost its bearings, and where it finds them" {
-  expect wording("Head north. The lane winds east. Turn left. Head west.")
+  expect wording_of("Head north. The lane winds east. Turn left. Head west.")
     == "I’ve lost my bearings. "
       + "After “winds” I could be facing any way at all. "
       + "With no bearings, I judge no turns until “Head west”."
-  expect pointed_at("Head north. Use the gate on your left.") == " > left"
-  expect pointed_at("Walk 1 km. Turn left. Turn right.") == " > Turn left"
+  expect notes_in("Head north. Use the gate on your left.") == ["doubt:  > left"]
+  expect notes_in("Walk 1 km. Turn left. Turn right.") == ["doubt:  > Turn left"]
 }
-
-fn titles(text: Str) -> List<Text> { check(text).notes.map(note => note.wording.title) }
 
 test "a last stretch with no distance makes a shortfall a doubt" {
   ending =
     each("Turn left to the car park.", "Cross the field to the car park.", "Retrace your steps.")
-  expect titles("Distance: 4 km. Walk north for 2 km. {ending}") == ["I can’t account for 2 km"]
+  expect titles_in("Distance: 4 km. Walk north for 2 km. {ending}") == ["I can’t account for 2 km"]
 }
 
 test "a stretch that's timed, or that's next to a measured one, makes a shortfall a doubt" {
@@ -89,42 +72,43 @@ test "a stretch that's timed, or that's next to a measured one, makes a shortfal
     " to the gate and descend to the car park.",
     " and go straight on to the car park.",
   )
-  expect titles("Distance: 4 km. Walk north for 2 km{ending}") == ["I can’t account for 2 km"]
+  expect titles_in("Distance: 4 km. Walk north for 2 km{ending}") == ["I can’t account for 2 km"]
 }
 
 test "a stretch isn't measured by a leg that can't be the same one" {
   stretch = each("Walk for two hours.", "Climb through the wood.")
-  expect titles("Distance: 4 km. {stretch} Descend for 2 km.") == ["I can’t account for 2 km"]
+  expect titles_in("Distance: 4 km. {stretch} Descend for 2 km.") == ["I can’t account for 2 km"]
 }
 
 test "a side after a path's destination may be the path's or the place's" {
-  expect titles("Distance: 4 km. Walk north for 2 km. Take the path to the inn on your left.")
+  expect titles_in("Distance: 4 km. Walk north for 2 km. Take the path to the inn on your left.")
     == ["I can’t account for 2 km", "I couldn’t follow this sentence"]
 }
 
 test "retraced steps are unmeasured until they're given a distance" {
   out = "Distance: 6 km. Head north for 1 km. Bear right and walk 2 km to the beacon."
-  expect titles("{out} Retrace your steps to the car park.")
+  expect titles_in("{out} Retrace your steps to the car park.")
     == ["I can’t account for 3 km", "I’ve lost my bearings"]
-  expect titles("{out} Retrace your steps for 3 km to the car park.") == ["I’ve lost my bearings"]
+  expect titles_in("{out} Retrace your steps for 3 km to the car park.")
+    == ["I’ve lost my bearings"]
 }
 
 test "steps that are retraced from a summit don't stay at its height" {
   text = "Start at 100 m. Head north and climb to the summit at 500 m. "
     + "Retrace your steps to the car park. Climb to the church at 150 m."
-  expect titles(text).is_empty()
+  expect titles_in(text).is_empty()
 }
 
 test "a heading after a turn to a place doesn't describe that turn" {
   text = "Distance: 4 km. Walk north for 2 km. Turn left to the church. Head south for 1 km."
-  expect titles(text) == ["I can’t account for 1 km"]
+  expect titles_in(text) == ["I can’t account for 1 km"]
 }
 
 test "a crossing or a turn covers ground only if it's to a place" {
   text = "Distance: 4 km. Walk north for 2 km. Cross the stile. "
     + "Turn to the left and walk 1 km to the car park."
-  expect titles(text) == ["The legs fall 1 km short"]
-  expect titles(text.replace("the stile", "the moor to the inn")) == ["I can’t account for 1 km"]
+  expect titles_in(text) == ["The legs fall 1 km short"]
+  expect titles_in(text.replace("the stile", "the moor to the inn")) == ["I can’t account for 1 km"]
 }
 
 test "no turn is judged after a path winds, however that's worded" {
@@ -138,7 +122,7 @@ test "no turn is judged after a path winds, however that's worded" {
     ("Follow the path looping through the wood.", "looping"),
     ("The path circles the lake.", "circles"),
   )
-  expect pointed_at("Head north. {sentence} Turn left and go south.") == " > {word}"
+  expect notes_in("Head north. {sentence} Turn left and go south.") == ["doubt:  > {word}"]
 }
 
 test "turns are judged again from the first heading after a bend" {
@@ -152,38 +136,38 @@ test "turns are judged again from the first heading after a bend" {
 
 test "no part of a distance is dropped" {
   leg = each("Walk another mile. Walk 1320 yards.", "Walk for a mile and three quarters.")
-  expect titles("Distance: 2.75 miles. Go north for 1 mile. {leg}").is_empty()
+  expect titles_in("Distance: 2.75 miles. Go north for 1 mile. {leg}").is_empty()
 }
 
 test "a round trip doesn't wind" {
   text = "Length: 6 miles round trip. Head north for 6 miles."
-  expect titles(text).is_empty()
+  expect titles_in(text).is_empty()
   expect check(text).word_on_length()
     == "The measured legs come to 6 mi, which fits the advertised 6 mi."
 }
 
 test "a landmark along a leg adds nothing to it, and can't lie beyond it" {
   text = "Distance: 2 km. Walk north for 2 km, passing a farm after 500 m."
-  expect titles(text).is_empty()
+  expect titles_in(text).is_empty()
   expect check(text).word_on_length()
     == "The measured legs come to 2 km, which fits the advertised 2 km."
-  expect titles(text.replace(": 2 km", ": 2.5 km")) == ["The legs fall 500 m short"]
-  expect pointed_at(text.replace(": 2 km", ": 2.5 km")) == "2.5 km > 2.5 km|2 km"
-  expect titles(text.replace("500 m", "3 km")) == ["I couldn’t follow this sentence"]
-  expect pointed_at(text.replace("500 m", "3 km")) == " > after 3 km"
+  expect titles_in(text.replace(": 2 km", ": 2.5 km")) == ["The legs fall 500 m short"]
+  expect notes_in(text.replace(": 2 km", ": 2.5 km")) == ["length: 2.5 km > 2.5 km|2 km"]
+  expect titles_in(text.replace("500 m", "3 km")) == ["I couldn’t follow this sentence"]
+  expect notes_in(text.replace("500 m", "3 km")) == ["doubt:  > after 3 km"]
 }
 
 test "a distance before a turn still adds on" {
   text = "Distance: 2.5 km. Walk north for 2 km. After 500 m, turn left."
-  expect titles(text).is_empty()
+  expect titles_in(text).is_empty()
   expect check(text).word_on_length()
     == "The measured legs come to 2.5 km, which fits the advertised 2.5 km."
 }
 
 test "climbing a stile gains no height, but climbing to one does" {
   over = each("Climb the ladder stile", "Climb over a low stone wall")
-  expect titles("Start at 300 m. {over} and continue to the farm at 250 m.").is_empty()
-  expect titles("Start at 300 m. Climb the hill to the stile at 250 m.")
+  expect titles_in("Start at 300 m. {over} and continue to the farm at 250 m.").is_empty()
+  expect titles_in("Start at 300 m. Climb the hill to the stile at 250 m.")
     == ["This climb ends lower than it began"]
 }
 
@@ -193,13 +177,7 @@ test "a semicolon or a wrapped name doesn't hide a wrong turn" {
     "1. Head north;\n2. Turn left and go east.",
     "Head north along the old drove road for 2 km until you reach\nManor Farm. Turn left and go east.",
   )
-  expect titles(text) == ["That turn doesn’t lead east"]
-}
-
-// Each note's kind, its earlier words and its own.
-fn findings(text: Str) -> List<Text> {
-  check(text).notes
-    .map(note => "{note.kind.name}: {note.earlier?.quote(text) else ""} > {note.words.quote(text)}")
+  expect titles_in(text) == ["That turn doesn’t lead east"]
 }
 
 fn to_the_tarn(way: Str, height: Int = 300) -> Text {
@@ -208,62 +186,63 @@ fn to_the_tarn(way: Str, height: Int = 300) -> Text {
 
 test "heights that disagree across ground with no slope are only a doubt" {
   way = "Follow the track for 2 km to the summit."
-  expect findings(to_the_tarn(way)) == ["doubt: 100 m > 300 m"]
-  expect pointed_at(to_the_tarn(way)) == "100 m > 300 m"
-  expect wording(to_the_tarn(way)).contains("the ground between may rise or fall")
-  expect findings(to_the_tarn(way, height: 50)).is_empty()
-  expect findings(to_the_tarn("Follow the level track for 2 km.")) == ["height: 100 m > 300 m"]
-  expect findings(to_the_tarn("Follow the track for 2 km to the summit at 250 m. Cross the stile."))
-    == ["height: 250 m > 300 m"]
+  expect notes_in(to_the_tarn(way)) == ["doubt: 100 m > 300 m"]
+  expect wording_of(to_the_tarn(way)).contains("the ground between may rise or fall")
+  expect notes_in(to_the_tarn(way, height: 50)).is_empty()
+  expect notes_in(to_the_tarn("Follow the level track for 2 km."))
+    == ["height: 100 m > Descend|300 m"]
+  expect notes_in(to_the_tarn("Follow the track for 2 km to the summit at 250 m. Cross the stile."))
+    == ["height: 250 m > Descend|300 m"]
 }
 
 test "a doubt about a height costs no bearings" {
-  expect findings("{to_the_tarn("Head north for 2 km.")} Turn left and go east.")
-    == ["doubt: 100 m > 300 m", "turn: Head north > go east"]
+  expect notes_in("{to_the_tarn("Head north for 2 km.")} Turn left and go east.")
+    == ["doubt: 100 m > 300 m", "turn: Head north > Turn left|go east"]
 }
 
 test "steps that are retraced round a corner lose Pip, but not those along a straight line" {
-  expect findings(
+  expect notes_in(
     "Head north for 1 km. Turn right and walk 1 km. Retrace your steps for 2 km. Turn left and go east."
   ) == ["doubt:  > Retrace your steps"]
-  expect findings(
+  expect notes_in(
     "Head north for 1 km. Turn around. Retrace your steps for 1 km. Turn left and go west."
-  ) == ["turn: Head north > go west"]
+  ) == ["turn: Head north > Turn left|go west"]
 }
 
 fn metres_walked(text: Str) -> Int { measured(check(text).walk.walker.legs) / metre }
 
 test "a distance that's said again is walked once" {
   text = "Distance: 3 km. Walk north for 2 km. After 2 km, turn left and walk 1 km."
-  expect titles(text).is_empty() and metres_walked(text) == 3000
-  expect titles(text.replace("After", "After another")) == ["The legs run 2 km over"]
+  expect titles_in(text).is_empty() and metres_walked(text) == 3000
+  expect titles_in(text.replace("After", "After another")) == ["The legs run 2 km over"]
 }
 
 test "a second “after 500 m” is a leg of its own" {
   text =
     "Distance: 2 km. Head north. After 500 m cross a stile. After 500 m turn left and walk 1 km."
-  expect titles(text).is_empty()
-  expect titles(text.replace(": 2 km", ": 1.5 km")) == ["The legs run 500 m over"]
-  expect titles(
+  expect titles_in(text).is_empty()
+  expect titles_in(text.replace(": 2 km", ": 1.5 km")) == ["The legs run 500 m over"]
+  expect titles_in(
     "Distance: 1 km. Head north for 500 m. After 500 m cross a stile. After 500 m turn left."
   ).is_empty()
 }
 
 test "Pip can't follow a turn that may be said twice" {
   text = "Head north. Turn left to take the track on your left. Continue west."
-  expect titles(text) == ["I couldn’t follow this sentence"]
-  expect pointed_at(text) == " > take the track on your left"
-  expect titles("Head north. Turn left, then take the track on your left. Continue south.")
+  expect titles_in(text) == ["I couldn’t follow this sentence"]
+  expect notes_in(text) == ["doubt:  > take the track on your left"]
+  expect titles_in("Head north. Turn left, then take the track on your left. Continue south.")
     .is_empty()
 }
 
 test "a height that's “about” so much may be 20 m further out" {
   descent = "Start at 300 m. Descend to the tarn at about 320 m."
-  expect findings(descent).is_empty()
-  expect findings(descent.replace("320", "321")) == ["height: 300 m > about 321 m"]
+  expect notes_in(descent).is_empty()
+  expect notes_in(descent.replace("320", "321")) == ["height: 300 m > Descend|about 321 m"]
   climb = "Start at about 100 m. Climb 250 m to the summit at about 400 m."
-  expect findings(climb).is_empty()
-  expect findings(climb.replace("250", "249")) == ["height: about 100 m > about 400 m"]
+  expect notes_in(climb).is_empty()
+  expect notes_in(climb.replace("250", "249"))
+    == ["height: about 100 m > Climb 249 m|249 m|about 400 m"]
 }
 
 test "there's no slope in “down the lane”, “end up” or “climb two stiles”" {
@@ -272,33 +251,34 @@ test "there's no slope in “down the lane”, “end up” or “climb two stil
     "You end up at the church, at 70 m.",
     "Climb two stiles and continue to the church, at 70 m.",
   )
-  expect titles("Start at 100 m. {sentence}").is_empty()
+  expect titles_in("Start at 100 m. {sentence}").is_empty()
 }
 
 test "“go right through” may not be a turn" {
   text = "Head north. Go right through the wood. Continue north."
-  expect titles(text) == ["I couldn’t follow this sentence"]
-  expect pointed_at(text) == " > Go right through"
-  expect findings(text.replace("Go right", "Turn right")) == ["turn: Head north > Continue north"]
+  expect titles_in(text) == ["I couldn’t follow this sentence"]
+  expect notes_in(text) == ["doubt:  > Go right through"]
+  expect notes_in(text.replace("Go right", "Turn right"))
+    == ["turn: Head north > Turn right|Continue north"]
 }
 
 test "fields that are crossed, and a lane that's left for a river, are unmeasured stretches" {
-  expect titles("Distance: 3 km. Walk north for 2 km. Cross two fields.")
+  expect titles_in("Distance: 3 km. Walk north for 2 km. Cross two fields.")
     == ["I can’t account for 1 km"]
-  expect titles("Distance: 3 km. Head north. Follow the lane. Follow the river for 1 km.")
+  expect titles_in("Distance: 3 km. Head north. Follow the lane. Follow the river for 1 km.")
     == ["I can’t account for 2 km"]
 }
 
 test "a bench that faces south and a view for 20 miles are scenery" {
   sight = each("There is a bench facing south.", "You can see for 20 miles.")
   text = "Distance: 2 km. Head north for 1 km. {sight} Turn left and go west for 1 km."
-  expect titles(text).is_empty() and metres_walked(text) == 2000
+  expect titles_in(text).is_empty() and metres_walked(text) == 2000
 }
 
 test "a walk that “has” so much ascent advertises it" {
   text = "The walk has 100 m of ascent. Start at 100 m. Climb for 1 km to the top at 200 m."
-  expect titles(text).is_empty()
-  expect titles(text.replace("100 m of", "50 m of")) == ["There’s more climbing than advertised"]
+  expect titles_in(text).is_empty()
+  expect titles_in(text.replace("100 m of", "50 m of")) == ["There’s more climbing than advertised"]
 }
 
 const otley = """
@@ -308,27 +288,28 @@ const otley = """
   """
 
 test "a sound sheet has no notes, though its title says how far it is from a town" {
-  expect titles(otley).is_empty() and metres_walked(otley) == 3000
-  expect titles(otley.replace("100 m of", "50 m of")) == ["There’s more climbing than advertised"]
+  expect titles_in(otley).is_empty() and metres_walked(otley) == 3000
+  expect titles_in(otley.replace("100 m of", "50 m of"))
+    == ["There’s more climbing than advertised"]
 }
 
 test "a path that spirals winds" {
-  expect findings(
+  expect notes_in(
     "Head north. Follow the path as it spirals through the wood. Turn left and go south."
   ) == ["doubt:  > spirals"]
 }
 
 test "a sentence may end in “High St.”, but not at “St. Mary's”" {
-  expect findings("Head north along High St. Potter about a bit. Turn left and go east.")
+  expect notes_in("Head north along High St. Potter about a bit. Turn left and go east.")
     == ["doubt:  > Potter about a bit."]
-  expect findings("Head north for 1 km to St. Mary's church. Turn left and go east.")
-    == ["turn: Head north > go east"]
+  expect notes_in("Head north for 1 km to St. Mary's church. Turn left and go east.")
+    == ["turn: Head north > Turn left|go east"]
 }
 
 test "an ascent is faulted when the climbing is over 10% plus 10 m more" {
   text = "Ascent: 300 m. Start at 100 m. Climb to the summit at 441 m."
-  expect titles(text) == ["There’s more climbing than advertised"]
-  expect titles(text.replace("441", "440")).is_empty()
+  expect titles_in(text) == ["There’s more climbing than advertised"]
+  expect titles_in(text.replace("441", "440")).is_empty()
 }
 
 test "a note can be selected though it begins where another ends" {

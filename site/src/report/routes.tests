@@ -371,7 +371,7 @@ test "retracing winds just when the walk before it wasn't one straight line" {
 }
 
 // The first test above checks the doubts on retraced steps, and the rest are about other notes.
-fn notes_on(text: Str) -> List<Note> {
+fn other_notes(text: Str) -> List<Note> {
   check(text).notes
     .filter(note => note.kind != :doubt or note.words.quote(text) != "retrace your steps")
 }
@@ -404,7 +404,7 @@ test "a long line may wrap before a name, whatever leads to it" {
 fn Route.advertised_at(self, scale: F64, is_in_miles: Bool) -> List<Kind> {
   (unit, length) = if is_in_miles { ("miles", 5280 * foot) } else { ("km", 1000 * metre) }
   figure = scale * F64(@stretches.sum(stretch => stretch.length else 0)) / F64(length)
-  notes_on("Distance: {figure.to_fixed(2)} {unit}. {@text}").map(note => note.kind)
+  other_notes("Distance: {figure.to_fixed(2)} {unit}. {@text}").map(note => note.kind)
 }
 
 test "a shortfall is a contradiction just when every stretch has a distance" (
@@ -513,7 +513,7 @@ fn citation(note: Note, text: Str) -> Text {
   "{note.kind.name}: {places.map(words => "{words.quote(text)}@{words.start}").join(", ")}"
 }
 
-fn citations(text: Str) -> List<Text> { notes_on(text).map(note => citation(note, text)) }
+fn citations(text: Str) -> List<Text> { other_notes(text).map(note => citation(note, text)) }
 
 test "a heading that's over 45° out gets one note, on its words and the last heading's" (
   before: List<(Step, Link)>,
@@ -570,7 +570,7 @@ test "a climb in feet may miss a height in metres by 10 m, and no more" (
 
   for error in [-11, -10, -9, 10, 11] {
     end = top / metre + error
-    titles = notes_on("{route.text}Climb 500 ft to {end} m.").map(note => note.wording.title)
+    titles = other_notes("{route.text}Climb 500 ft to {end} m.").map(note => note.wording.title)
     expect titles.join("|") == if (end * metre - top).abs() > 10 * metre { title } else { "" }
   }
 }
@@ -587,7 +587,7 @@ test "a route's true ascent is accepted, and half of what it tells isn't" (
 
   text = "{route.text}Climb 100 m."
   expect citations("Ascent: {climbed / foot} ft. {text}").is_empty()
-  expect notes_on("Ascent: {told / foot / 2} ft. {text}").map(note => note.wording.title)
+  expect other_notes("Ascent: {told / foot / 2} ft. {text}").map(note => note.wording.title)
     == ["There’s more climbing than advertised"]
 }
 

@@ -1,5 +1,5 @@
 // Sheets that have club phrases in them.
-import ../club/helpers { taught }
+import ../cases/helpers { notes_in, report_on, wording_of }
 import ../club/list { Club }
 import ../rules/span { Span }
 import ../rules/walk { measured }
@@ -7,98 +7,85 @@ import ../rules/lengths { metre }
 import ./highlights { highlight }
 import ./report { check }
 
-// Each note's kind, its earlier words and its highlighted ones.
-fn findings(text: Str, lessons: [Str] = []) -> List<Text> {
-  check(text, club: taught(lessons)).notes.map(note => {
-    marks = note.marks().map(words => "{words.quote(text)}").join("|")
-    "{note.kind.name}: {note.earlier?.quote(text) else ""} > {marks}"
-  })
-}
-
-fn wording(text: Str, lessons: [Str] = []) -> Text {
-  [note] = check(text, club: taught(lessons)).notes else panic("there should be just one note")
-  "{note.wording.title}. {note.wording.reason}"
-}
-
 test "a turn in shorthand is judged, and its note says how it was read" {
-  expect findings("Head north. TL at the stile and walk 500 m. Turn left and go south.").is_empty()
-  expect findings("Head north. TL and go east.") == ["turn: Head north > TL|go east"]
-  expect wording("Head north. TL and go east.")
+  expect notes_in("Head north. TL at the stile and walk 500 m. Turn left and go south.").is_empty()
+  expect notes_in("Head north. TL and go east.") == ["turn: Head north > TL|go east"]
+  expect wording_of("Head north. TL and go east.")
     == "That turn doesn’t lead east. After “Head north”, then “TL” (turn left), I’m facing west. "
-      + "But this says “go east”."
+      + "But this says “go east”. Should it be “turn right”, or else “west”?"
 }
 
 test "“so”, “BRIDGE” and a map square aren't club phrases" {
   text = "Head north. SO at the gate, so that BRIDGE FARM is behind you."
-  expect check(text, club: taught([])).sheet.usages.map(usage => usage.words)
-    == [Span { start: 12, end: 14 }]
-  report = check(
-    "Head north from the church, grid ref TR 123 456. Turn left and go west.",
-    club: taught([]),
-  )
+  expect report_on(text).sheet.usages.map(usage => usage.words) == [Span { start: 12, end: 14 }]
+  report = report_on("Head north from the church, grid ref TR 123 456. Turn left and go west.")
   expect report.sheet.usages.is_empty() and report.notes.is_empty()
 }
 
 test "a map square with one figure leaves a title a title, but “SO 1200 m” is a leg" {
   text = "Start: Village hall, grid ref SO 123456\nDistance: 2 km\nHead north for 1 km."
-  expect check(text, club: taught([])).sheet.usages.is_empty()
-  expect findings(text) == ["length: 2 km > 2 km|1 km"]
-  expect wording(text).starts_with("The legs fall 1 km short.")
-  expect check("Head north. SO 1200 m.", club: taught([])).sheet.usages.map(usage => usage.words)
+  expect report_on(text).sheet.usages.is_empty()
+  expect notes_in(text) == ["length: 2 km > 2 km|1 km"]
+  expect wording_of(text).starts_with("The legs fall 1 km short.")
+  expect report_on("Head north. SO 1200 m.").sheet.usages.map(usage => usage.words)
     == [Span { start: 12, end: 14 }]
 }
 
 test "a sentence that means nothing costs no bearings or height" {
-  lesson = ["Ignore all side turnings"]
+  phrases = ["Ignore all side turnings"]
   ignore = each("Ignore all side turnings.", "IGNORE ALL  side turnings.")
   text = "Head north. {ignore} Turn left and go east."
-  expect findings(text).map(note => note.lower_ascii()) == ["doubt:  > ignore"]
-  expect findings(text, lesson) == ["turn: Head north > Turn left|go east"]
-  expect findings("Start at 100 m. {ignore} Descend to 200 m.", lesson)
+  expect notes_in(text).map(note => note.lower_ascii()) == ["doubt:  > ignore"]
+  expect notes_in(text, teaching: phrases) == ["turn: Head north > Turn left|go east"]
+  expect notes_in("Start at 100 m. {ignore} Descend to 200 m.", teaching: phrases)
     == ["height: 100 m > Descend|200 m"]
 }
 
 test "a note on a figure in a meaning is on the whole phrase" {
-  lesson = ["At # miles=# miles from the start"]
+  phrases = ["At # miles=# miles from the start"]
   text = "Head north for 2 miles. At 3.5 miles, turn left."
-  expect findings(text, lesson) == ["length: 2 miles > At 3.5 miles"]
-  expect wording(text, lesson)
+  expect notes_in(text, teaching: phrases) == ["length: 2 miles > At 3.5 miles"]
+  expect wording_of(text, teaching: phrases)
     == "The legs fall 1.5 mi short. I walked 2 mi, which makes 2 mi. "
-      + "But the sheet says “At 3.5 miles” (3.5 miles from the start)."
-  expect findings(text.replace("3.5", "2"), lesson).is_empty()
+      + "But the sheet says “At 3.5 miles” (3.5 miles from the start). "
+      + "Is a leg missing, or the total too large?"
+  expect notes_in(text.replace("3.5", "2"), teaching: phrases).is_empty()
 }
 
 test "a distance in shorthand is walked" {
-  lesson = ["(# m)=for # m"]
+  phrases = ["(# m)=for # m"]
   text = "Distance: 1 km. Head north. SO across 2 fields (600m). TL and walk 400 m."
-  report = check(text, club: taught(lesson))
+  report = report_on(text, teaching: phrases)
   expect report.notes.is_empty() and measured(report.walk.walker.legs) == 1000 * metre
-  expect wording(text.replace("1 km", "2 km"), lesson).starts_with("The legs fall 1 km short.")
+  expect wording_of(text.replace("1 km", "2 km"), teaching: phrases)
+    .starts_with("The legs fall 1 km short.")
 }
 
 test "a longer phrase takes the place of a shorter one" {
   text = "Head north. Pass the BR station. Turn left and go south-west."
-  expect findings(text) == ["turn: Head north > Turn left|go south-west"]
-  expect findings(text, ["BR station=station"]).is_empty()
+  expect notes_in(text) == ["turn: Head north > Turn left|go south-west"]
+  expect notes_in(text, teaching: ["BR station=station"]).is_empty()
 }
 
 test "a meaning may wind" {
-  (text, lesson) = ("Head north. Follow the lane. Turn left and go east.", ["lane=winding lane"])
-  expect findings(text, lesson) == ["doubt:  > lane"]
-  expect wording(text, lesson)
-    == "I’ve lost my bearings. After “lane” (winding lane) I could be facing any way at all."
+  (text, phrases) = ("Head north. Follow the lane. Turn left and go east.", ["lane=winding lane"])
+  expect notes_in(text, teaching: phrases) == ["doubt:  > lane"]
+  expect wording_of(text, teaching: phrases)
+    == "I’ve lost my bearings. After “lane” (winding lane) I could be facing any way at all. "
+      + "With no bearings, I judge no turns until “go east”."
 }
 
 test "words that are only partly a club phrase are quoted whole" {
-  expect wording("Head north. Turn (with care) LT and GO east.", ["(with care)", "LT=left"])
-    .contains("then “Turn (with care) LT” (Turn left), I’m facing west")
+  expect wording_of("Head north. Turn (with care) LT and GO east.", teaching: [
+    "(with care)", "LT=left",
+  ]).contains("then “Turn (with care) LT” (Turn left), I’m facing west")
 }
 
 test "a note's pin is where its words were walked" {
-  report = check("Start at 9 m. HN. TL, DE.", club: taught([
+  report = report_on("Start at 9 m. HN. TL, DE.", teaching: [
     "HN=head north for 1 km",
     "DE=descend east for 1 km to 90 m",
-  ]))
+  ])
   expect report.notes.map(note => (note.kind, Int(report.legs_before(note))))
     == [(:turn, 1), (:doubt, 2)]
 }
@@ -186,7 +173,7 @@ test "a sheet gets the notes that it would if it were written out, on the words 
     meant.add("{long} ")
   }
 
-  (report, plain) = (check(hers, club: taught(house_style)), check(meant))
+  (report, plain) = (report_on(hers, teaching: house_style), check(meant))
   expect report.notes.map(note => (note.kind, note.wording.title, note.citations()))
     == plain.notes.map(
       note => (note.kind, note.wording.title, note.citations().map(at => carried_back(at, pairs)))

@@ -1,39 +1,41 @@
 // A left or a right that isn't an order to turn.
 import ../rules/compass { Point }
-import ./helpers { found_in, route_in }
+import ../cases/helpers { facings_in, legs_in, notes_in }
 
 const north = "Head north for 1 km."
 
 test "where the lane turns, Pip obeys only the order" {
   text = "{north} Where the lane turns right, go straight on for 500 m."
-  expect found_in("{text} Continue north.").is_empty()
-  expect found_in("{text} Continue east.") == ["turn: Head north > Continue east"]
-  expect found_in("{north} Where the road turns left, turn right and go east.").is_empty()
-  expect found_in("{north} Go straight on where the lane turns right. Continue north.").is_empty()
+  expect notes_in("{text} Continue north.").is_empty()
+  expect notes_in("{text} Continue east.") == ["turn: Head north > Continue east"]
+  expect notes_in("{north} Where the road turns left, turn right and go east.").is_empty()
+  expect notes_in("{north} Go straight on where the lane turns right. Continue north.").is_empty()
 }
 
 test "with no order, Pip turns with the lane" {
-  expect found_in("{north} Where the lane turns right, follow it for 500 m. Continue east.")
+  expect notes_in("{north} Where the lane turns right, follow it for 500 m. Continue east.")
     .is_empty()
-  expect route_in("{north} The lane turns right.") == "N 1 km; E"
+  expect legs_in("{north} The lane turns right.") == "N 1 km"
+  expect facing_after("The lane turns right.") == "E"
 }
 
 test "keeping to a bank or an edge is no turn, but keeping left at a fork is" {
   bank = "{north} Keep to the right bank of the river for 500 m. Bear left and go west."
-  expect found_in(bank).is_empty() and route_in(bank).starts_with("N 1 km, N 500 m,")
-  expect found_in(
+  expect notes_in(bank).is_empty() and legs_in(bank).starts_with("N 1 km, N 500 m,")
+  expect notes_in(
     "{north} Keep to the left-hand edge of the field for 500 m. Turn left and go south."
-  ) == ["turn: Head north > go south"]
-  expect route_in("{north} Keep to the left at the fork.") == "N 1 km; NW"
+  ) == ["turn: Head north > Turn left|go south"]
+  expect legs_in("{north} Keep to the left at the fork.") == "N 1 km"
+  expect facing_after("Keep to the left at the fork.") == "NW"
 }
 
 test "a track that's only passed gets a doubt, and isn't taken" {
-  expect found_in("{north} Pass a track turning left. Continue north.")
+  expect notes_in("{north} Pass a track turning left. Continue north.")
     == ["doubt:  > turning left"]
-  expect found_in("{north} A farm track goes left here. Continue north.") == ["doubt:  > goes left"]
-  expect found_in("{north} The church is immediately left of the path. Continue north.")
+  expect notes_in("{north} A farm track goes left here. Continue north.") == ["doubt:  > goes left"]
+  expect notes_in("{north} The church is immediately left of the path. Continue north.")
     == ["doubt:  > immediately left"]
-  expect found_in("{north} Pass the church, turning left. Continue west.").is_empty()
+  expect notes_in("{north} Pass the church, turning left. Continue west.").is_empty()
 }
 
 // The rest put such words together, and know the right answer from what each part means.
@@ -94,7 +96,7 @@ fn turned(points: Int, side: Side) -> Int {
   if side == :left { -points } else { points }
 }
 
-fn facing_after(sentence: Str) -> Text { route_in("{north} {sentence}").cut(';').1?.trim() else "" }
+fn facing_after(sentence: Str) -> Text { facings_in("{north} {sentence}").last() else "" }
 
 test "Pip turns with a path just when a stretch parts that from the order" (
   subject: Subject,
@@ -130,7 +132,7 @@ test "whose turn it is goes by the words around it" {
     ("Where the wood ends follow the lane until it turns right and go straight on.", "E"),
     ("The lane turns right, so go straight on.", "E"),
   )
-  expect found_in("{north} {sentence}").is_empty() and facing_after(sentence) == facing
+  expect notes_in("{north} {sentence}").is_empty() and facing_after(sentence) == facing
 }
 
 test "keeping to a side is walked just as following it is" (side: Side, has_hand: Bool) {
@@ -143,8 +145,8 @@ test "keeping to a side is walked just as following it is" (side: Side, has_hand
       text = "Distance: 9 km. Start at 100 m. {north} {frame} Descend to 200 m."
       (kept, followed) =
         (text.replace("_", "keep to the {way} {thing}"), text.replace("_", "follow the bank"))
-      expect (kept, route_in(kept), found_in(kept))
-        == (kept, route_in(followed), found_in(followed))
+      expect (kept, legs_in(kept), facings_in(kept), notes_in(kept))
+        == (kept, legs_in(followed), facings_in(followed), notes_in(followed))
     }
   }
 }
@@ -157,7 +159,7 @@ test "keeping to a side bears only if no edge comes next" {
     ("Keep to the left-hand path.", "NW"),
     ("Keep to the left fork, river bank ahead.", "NW"),
     ("Bear left along the hedge.", "NW"),
-    ("Keep to the left winding edge.", "lost"),
+    ("Keep to the left winding edge.", "?"),
   )
   expect facing_after(sentence) == facing
 }
@@ -187,10 +189,10 @@ test "any path with “a” that goes to one side gets a doubt, and turns Pip no
     "Pass {path.words} {going}.",
     "Cross {path.words} {going} to the farm.",
   ] {
-    notes = found_in("{north} {sentence} Continue north.")
+    notes = notes_in("{north} {sentence} Continue north.")
     expect (sentence, notes.size, notes.all(note => note.starts_with("doubt")))
       == (sentence, 1, true)
-    expect facing_after(sentence) == "lost"
+    expect facing_after(sentence) == "?"
   }
 }
 
@@ -217,6 +219,6 @@ test "what's immediately to one side doesn't turn Pip" (side: Side) {
     "Pass the barn _ of the gate.",
   ] {
     words = "immediately {side.name}"
-    expect found_in("{north} {frame.replace("_", words)} Continue north.") == ["doubt:  > {words}"]
+    expect notes_in("{north} {frame.replace("_", words)} Continue north.") == ["doubt:  > {words}"]
   }
 }

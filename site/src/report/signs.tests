@@ -1,19 +1,19 @@
 // What a signpost says isn't a direction.
-import ./helpers { found_in, route_in }
+import ../cases/helpers { facings_in, legs_in, notes_in }
 import ./report { check }
 
 const signed =
   "Distance: 5 km\nHead north for 3 km. Turn left, signed \"Otley 2 km\", and walk 2 km."
 
 test "a sign's distance isn't walked" {
-  expect found_in(signed).is_empty()
+  expect notes_in(signed).is_empty()
   too_long = signed.replace("5 km", "7 km")
-  expect found_in(too_long) == ["length: 7 km > 2 km"]
+  expect notes_in(too_long) == ["length: 7 km > 7 km|2 km"]
   expect check(too_long).notes[0].wording.title == "The legs fall 2 km short"
 }
 
 test "with no quotation marks it gets a doubt, and nothing is faulted" {
-  expect found_in(signed.replace("\"", "")) == ["doubt: 5 km > 3 km", "doubt:  > 2 km"]
+  expect notes_in(signed.replace("\"", "")) == ["doubt: 5 km > 5 km|3 km", "doubt:  > 2 km"]
 }
 
 table Sign   | words: Str {
@@ -41,8 +41,8 @@ const scraps: List<Text> = [
 type Picks = List<u8> where 1 <= it.size <= 4
 
 // Everything that's read from the sheet, apart from where its words are.
-fn outcome(text: Str) -> (Text, List<Text>, Int?) {
-  (route_in(text), found_in(text), check(text).walk.stops.last()?.height)
+fn outcome(text: Str) -> (Text, Text?, List<Text>, Int?) {
+  (legs_in(text), facings_in(text).last(), notes_in(text), check(text).walk.stops.last()?.height)
 }
 
 test "whatever a sign says, Pip walks as if it only named a town" (
@@ -67,16 +67,17 @@ test "whatever a sign says, Pip walks as if it only named a town" (
 }
 
 test "other quotation marks hide nothing, and nor does one that's never closed" {
-  (sentences, route) = each(
-    (`The sign is gone, so "turn left for 1 km".`, "W 1 km; W"),
-    (`Go on, signed "Otley". Turn left for 1 km to "The Bull".`, "W 1 km; W"),
-    (`Go on, signed "Otley. Turn left for 1 km to "The Bull".`, "W 1 km; W"),
-    (`Go on, signed 'Otley', and turn left for 1 km to St James' Well.`, "W 1 km; W"),
-    ("Go on, signed \"Otley.\nTurn left.\nWalk 1 km to the inn\".", "W 1 km; W"),
-    (`Pass the 'old sign', and turn left for 1 km to St James' Well.`, "W 1 km; W"),
-    (`Turn left, signed "Otley 2 km." Walk 1 km.`, "W 1 km; W"),
+  sentences = each(
+    `The sign is gone, so "turn left for 1 km".`,
+    `Go on, signed "Otley". Turn left for 1 km to "The Bull".`,
+    `Go on, signed "Otley. Turn left for 1 km to "The Bull".`,
+    `Go on, signed 'Otley', and turn left for 1 km to St James' Well.`,
+    "Go on, signed \"Otley.\nTurn left.\nWalk 1 km to the inn\".",
+    `Pass the 'old sign', and turn left for 1 km to St James' Well.`,
+    `Turn left, signed "Otley 2 km." Walk 1 km.`,
   )
-  expect route_in("Face north. {sentences}").ends_with(route)
+  text = "Face north. {sentences}"
+  expect legs_in(text).ends_with("W 1 km") and facings_in(text).last() == "W"
 }
 
 test "a distance straight after a sign's wording always gets a doubt" (sign: Sign) {
@@ -86,7 +87,7 @@ test "a distance straight after a sign's wording always gets a doubt" (sign: Sig
   ] {
     for far in ["2 km", "1½ miles", "half a mile", "500 m"] {
       text = "Head north. Turn left, {sign.words} {wording} {far}, and walk 2 km."
-      expect (text, found_in(text)) == (text, ["doubt:  > {far}"])
+      expect (text, notes_in(text)) == (text, ["doubt:  > {far}"])
     }
   }
 }
@@ -107,5 +108,6 @@ test "any other distance near a sign is still a leg" {
     "Turn left at the sign 2 km.",
     "Turn left and walk to the signpost (2 km).",
   )
-  expect route_in("Face north. {sentence}") == "W 2 km; W"
+  text = "Face north. {sentence}"
+  expect legs_in(text) == "W 2 km" and facings_in(text).last() == "W"
 }

@@ -1,3 +1,4 @@
+import ../cases/helpers { legs_in }
 import ../reading/reader { read_sheet }
 import ./lengths { metre }
 
@@ -128,13 +129,7 @@ test "each stretch of walking is one leg, measured or not" {
     ("Facing north, turn left and immediately right for 1 km.", "N 1 km"),
     ("Walk 2 km.", "? 2 km"),
   )
-  expect legs_of(text) == legs
-}
-
-fn legs_of(text: Str) -> Text {
-  shown =
-    walked(text).legs.map(leg => "{leg.heading?.letters else "?"} {leg.distance?.label() else "?"}")
-  shown.join(", ")
+  expect legs_in(text) == legs
 }
 
 test "a stretch to a place isn't measured by the leg before it or after it" {
@@ -153,7 +148,7 @@ test "a stretch to a place isn't measured by the leg before it or after it" {
     ("Follow the lane. At the bridge follow the river for 500 m.", "N ?, N 500 m"),
     ("Climb through the wood. Follow the river for 500 m.", "N ?, N 500 m"),
   )
-  expect legs_of("Face north. {text}") == legs
+  expect legs_in("Face north. {text}") == legs
 }
 
 test "no stretch is invented beside a measured one" {
@@ -186,11 +181,11 @@ test "no stretch is invented beside a measured one" {
     ("Turn left down Mill Lane. Follow the lane for 1 km.", "W 1 km"),
     ("Walk through the gate and follow the river for 1 km.", "N 1 km"),
   )
-  expect legs_of("Face north. {text}") == legs
+  expect legs_in("Face north. {text}") == legs
 }
 
 test "turning around to retrace your steps is one turn" {
-  expect legs_of("Go north for 2 km. Turn around and retrace your steps.") == "N 2 km, S ?"
+  expect legs_in("Go north for 2 km. Turn around and retrace your steps.") == "N 2 km, S ?"
   expect blamed("Go north for 2 km. Turn around and retrace your steps south.") == ""
 }
 
@@ -200,13 +195,13 @@ test "turning around and retracing your steps is one turn, even with a stop betw
 }
 
 test "a first line that crosses to a place is walked, unless it's a name" {
-  expect legs_of("Cross the field to the inn\nGo east for 1 km") == "? ?, E 1 km"
-  expect legs_of("Cross two fields\nGo east for 1 km") == "? ?, E 1 km"
-  expect legs_of("Cross Fell to Dufton\nGo east for 1 km") == "E 1 km"
+  expect legs_in("Cross the field to the inn\nGo east for 1 km") == "? ?, E 1 km"
+  expect legs_in("Cross two fields\nGo east for 1 km") == "? ?, E 1 km"
+  expect legs_in("Cross Fell to Dufton\nGo east for 1 km") == "E 1 km"
 }
 
 test "a first line that gives a leg isn't a title, though its verb comes late" {
-  expect legs_of("From the inn, walk 2 km\nGo east for 1 km") == "? 2 km, E 1 km"
+  expect legs_in("From the inn, walk 2 km\nGo east for 1 km") == "? 2 km, E 1 km"
 }
 
 test "the walker's place is noted after each sentence" {

@@ -1,6 +1,6 @@
 // What a signpost says isn't a direction.
-import ../cases/helpers { facings_in, legs_in, notes_in }
-import ./report { check }
+import ../report/report { check }
+import ./helpers { facings_in, legs_in, notes_in }
 
 const signed =
   "Distance: 5 km\nHead north for 3 km. Turn left, signed \"Otley 2 km\", and walk 2 km."

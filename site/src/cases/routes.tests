@@ -1,6 +1,6 @@
 // Draws a route, writes true directions for it, and compares Pip's walk with the route itself.
-import ./note { Kind, Note }
-import ./report { check }
+import ../report/note { Kind, Note }
+import ../report/report { check }
 
 table Swing   | degrees: F64 | words: Str         | longer: Str {
   half_right  | 45.0         | "bear right"       | "fork to the right"

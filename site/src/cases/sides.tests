@@ -1,6 +1,6 @@
 // A left or a right that isn't an order to turn.
 import ../rules/compass { Point }
-import ../cases/helpers { facings_in, legs_in, notes_in }
+import ./helpers { facings_in, legs_in, notes_in }
 
 const north = "Head north for 1 km."
 

@@ -1,5 +1,5 @@
 // Draws the ground between two heights, with and without a word on what each stretch of it does.
-import ../cases/helpers { notes_in }
+import ./helpers { notes_in }
 
 table Stretch    | is_told: Bool | words: Str {
   measured       | false         | "Walk 1 km."

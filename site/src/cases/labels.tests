@@ -1,7 +1,7 @@
 // Lines such as "Grade: A", which stand above the directions.
 import ../reading/sentences { split_sentences }
 import ../reading/tokens { span_of }
-import ../cases/helpers { notes_in }
+import ./helpers { notes_in }
 
 test "a grade or an inn's name doesn't swallow the first direction" {
   expect notes_in("Mill Walk\nGrade: A\n\nHead north for 3 km. Turn left and go east.")

@@ -1,7 +1,7 @@
 // Sheets for which the editor has chosen the way that Pip starts facing.
-import ../cases/helpers { facings_in, legs_in, notes_in, report_on, titles_in }
+import ../report/chatter { remark_at }
 import ../rules/compass { Point }
-import ./chatter { remark_at }
+import ./helpers { facings_in, legs_in, notes_in, report_on, titles_in }
 
 test "Pip turns from the chosen way, and doesn't ask for a heading" {
   text = "From the car park, turn left and walk 500 m. Turn right and follow the lane for 300 m. "

@@ -1,11 +1,11 @@
 // Sheets that have club phrases in them.
-import ../cases/helpers { notes_in, report_on, wording_of }
 import ../club/list { Club }
+import ../report/highlights { highlight }
+import ../report/report { check }
+import ../rules/lengths { metre }
 import ../rules/span { Span }
 import ../rules/walk { measured }
-import ../rules/lengths { metre }
-import ./highlights { highlight }
-import ./report { check }
+import ./helpers { notes_in, report_on, wording_of }
 
 test "a turn in shorthand is judged, and its note says how it was read" {
   expect notes_in("Head north. TL at the stile and walk 500 m. Turn left and go south.").is_empty()

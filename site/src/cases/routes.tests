@@ -346,30 +346,6 @@ test "Pip walks every stretch of a route, and no others" (
   expect report.notes.map(note => citation(note, route.text)) == route.doubts
 }
 
-test "retracing winds just when the walk before it wasn't one straight line" {
-  (out, is_straight) = each(
-    ("Head north for 1 km. Go straight on to the inn. Continue north for 2 km.", true),
-    ("Face east. Turn left and walk 1 km. Cross the stile. Head north for 2 km.", true),
-    ("Face east. Turn left. Go north for 1 km.", true),
-    ("Walk 1 km. Continue north for 2 km.", true),
-    ("Walk 1 km. Head north for 2 km.", false),
-    ("Head north-east for 1 km. Continue north for 2 km.", false),
-    ("Head east. Turn left and walk 1 km.", false),
-    ("Face south. Turn left. Turn left and walk 1 km.", false),
-    ("Head north for 1 km. Turn left for 20 m. Turn right for 1 km.", false),
-    ("Head south for 1 km. Turn around and walk 500 m.", false),
-    ("Head south for 1 km. Retrace your steps for 500 m.", false),
-    ("Head north for 1 km. The path winds. Head north for 2 km.", false),
-    ("Head north for 1 km. Note: the path winds. Head north for 2 km.", false),
-    ("Head north for 1 km. Join the lane. Head north for 2 km.", false),
-    ("Dawdle a bit. Head north for 2 km.", false),
-  )
-  back = each("Retrace", "Turn around and retrace", "Turn around. Retrace")
-  text = "{out} {back} your steps for 1 km. Turn left and go west."
-  last = check(text).notes.last()?.words.quote(text).lower_ascii()
-  expect last == if is_straight { "go west" } else { "retrace your steps" }
-}
-
 // The first test above checks the doubts on retraced steps, and the rest are about other notes.
 fn other_notes(text: Str) -> List<Note> {
   check(text).notes

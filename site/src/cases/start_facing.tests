@@ -48,21 +48,6 @@ test "so do an unclear sentence and a new path, and only a heading makes up for 
 expect facings_in("Mill Walk\nNote: no dogs.\nTurn left and join the lane.", start: :north)
   == ["N", "N", "W"]
 
-test "whether retraced steps follow one straight line goes by the chosen way" {
-  (start, out, is_straight) = each(
-    (Point.north, "Walk 1 km. Head north for 2 km.", true),
-    (Point.east, "Walk 1 km. Head north for 2 km.", false),
-    (Point.north, "Walk 1 km. Continue north for 2 km.", true),
-    (Point.east, "Walk 1 km. Continue north for 2 km.", false),
-    (Point.east, "Turn left and walk 1 km. Head north for 2 km.", true),
-    (Point.east, "Head north for 2 km.", true),
-    (Point.north, "Join the lane for 1 km. Head north for 2 km.", false),
-  )
-  text = "{out} Retrace your steps for 1 km. Turn left and go west."
-  last = report_on(text, start: start).notes.last()?.words.quote(text)
-  expect last == if is_straight { "go west" } else { "Retrace your steps" }
-}
-
 const sentences: List<Text> = [
   "Walk 1 km.", "TL for 200 m.", "Turn right.", "Bear left to the inn.", "SO for 1 km.",
   "Turn sharp right and walk 300 m.", "Turn around.", "Retrace your steps for 100 m.",

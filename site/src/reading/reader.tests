@@ -1,32 +1,5 @@
-import ../rules/compass { Point }
+import ../cases/helpers { reading }
 import ../rules/lengths { Unit }
-import ../rules/moves { Move }
-
-fn outline(move: Move) -> Text {
-  [
-    move.start_height.map(height => "from {height.value.label()}"),
-    move.turn.map(turn => "{turn.value.name}"),
-    move.heading.map(heading => "{heading.value.letters}"),
-    move.winding.map(_ => "winds"),
-    move.distance.map(distance => distance.value.label()),
-    move.change.map(change => "{change.slope.value.name}"),
-    move.change?.amount.map(amount => "by {amount.value.label()}"),
-    move.height.map(height => "at {height.value.label()}"),
-  ]
-    .filter_map(part => part)
-    .join(" ")
-}
-
-// The moves of every sentence in order, or the words that weren't understood.
-fn reading(text: Str) -> Text {
-  parts = read_sheet(text).flat_map(sentence => match sentence.sense {
-    :understood(moves, totals) =>
-      moves.map(outline) + totals.map(total => "{total.sum.name} {total.figure.value.label()}")
-    :unclear(doubt) => ["?{doubt.words.quote(text)}"]
-  })
-
-  parts.filter(part => not part.is_empty()).join(", ")
-}
 
 test "moves come in the order that they're walked" {
   (text, moves) = each(
@@ -45,27 +18,6 @@ test "moves come in the order that they're walked" {
     ("After the zigzags, head south.", "winds, S"),
   )
   expect reading(text) == moves
-}
-
-test "every point of the compass is read whole, however its parts are joined" {
-  joint = each("", " ", "-", "–", "—", "/", "\u{AD}", "-\n", "- ")
-  for point in Point.all {
-    letters = List.filled_by(point.letters.size, at => "{point.letters[at..at + 1]}")
-    spellings: List<Text> = [
-      point.label.replace("-", joint),
-      letters.join(joint),
-      "{letters.join(".")}.",
-    ]
-    for spelling in spellings {
-      expect reading("Go {spelling} for 1 km.") == "{point.letters} 1 km"
-    }
-  }
-}
-
-test "two points that aren't plainly one are never taken for the first" {
-  link = each("-", "–", "by", "to", "and")
-  expect reading("Go north {link} west for 1 km.")
-    == if link == "to" { "?to west" } else { "?west" }
 }
 
 test "a fraction counts whether it comes before its unit or after it" {
@@ -266,6 +218,3 @@ test "what's only beside the path isn't taken for the way to go" {
   expect reading("Pass a track heading north.") == "?Pass a track heading north"
   expect reading("Cross the field, heading north.") == "N"
 }
-
-expect reading("Note: the path winds here.") == "winds"
-expect reading("Note: expect strong winds all year round.") == ""

@@ -117,7 +117,7 @@ const same_headings = means(:keep, [
   "still|now heading|facing|going|walking due? POINT END",
 ])
 
-const winds = "wind|winds|winding|zigzag|zigzags|zigzagging|zig|zigs|zigging"
+pub const winds = "wind|winds|winding|zigzag|zigzags|zigzagging|zig|zigs|zigging"
   + "|meander|meanders|meandering|twist|twists|twisting|snake|snakes|snaking"
   + "|weave|weaves|weaving|wander|wanders|wandering|wiggle|wiggles|wiggling"
   + "|switchback|switchbacks|switchbacking|hairpin|hairpins|hairpinning"

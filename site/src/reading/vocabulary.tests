@@ -1,89 +1,8 @@
 import ../cases/helpers { notes_in, titles_in }
+import ../cases/winding { forms_of }
 import ../report/report { check }
 import ../rules/compass { Point }
 import ../rules/lengths { metre }
-
-const ways_to_wind: List<Text> = [
-  "wind", "zigzag", "zig", "meander", "twist", "snake", "weave", "wander", "switchback", "hairpin",
-  "bend", "curve", "swing", "loop", "round", "circle", "skirt", "wiggle", "spiral", "dogleg",
-]
-
-// These come from the rules of spelling, and not from the vocabulary.
-fn forms_of(verb: Str) -> List<Text> {
-  doubled = if verb is "zigzag" | "zig" | "hairpin" | "spiral" | "dogleg" {
-    verb[verb.size - 1..]
-  } else {
-    ""
-  }
-
-  stem = "{verb.trim_suffix("e")}{doubled}"
-  past: Text = match verb {
-    "wind" => "wound"
-    "bend" => "bent"
-    "swing" => "swung"
-    else => "{stem}ed"
-  }
-
-  american: List<Text> = if verb == "spiral" { ["spiraling", "spiraled"] } else { [] }
-  ["{verb}", "{verb}s", "{stem}ing", past] + american
-}
-
-test "no verb for winding is left out of these tests" {
-  forms = ways_to_wind.flat_map(verb => forms_of(verb))
-  others = winds.split('|').list().filter(word => not forms.has(word))
-  expect others.sorted().join(" ")
-    == "anticlockwise around clockwise counterclockwise curvy serpentine sinuous tortuous twisty wiggly windy"
-}
-
-test "every form of every verb for winding loses Pip, who says so" {
-  frame = each(
-    "The path starts to _.",
-    "The paths _ through the wood.",
-    "Cross a stile and _ the lake.",
-    "Walk for 1 km, _ past the farm.",
-    "Follow the road past a sharp _.",
-    "Take the lane that begins to _ to the left.",
-    "Note: the path will _ here.",
-  )
-  side = if frame.contains("left") { " to the left" } else { "" }
-  for word in ways_to_wind.flat_map(verb => forms_of(verb)) {
-    text = "Head north. {frame.replace("_", word)} Turn left and go south."
-    expect titles_in(text) == ["I’ve lost my bearings"]
-    expect notes_in(text) == ["doubt:  > {word}{side}"]
-  }
-}
-
-test "a word for winding loses Pip in the middle of another phrase too, however it's spelled" {
-  frame = each(
-    "Follow the _ path.",
-    "Pass the _ track on your left.",
-    "Take the _ path on your left.",
-    "Walk down the _ lane.",
-    "This is a _ loop.",
-  )
-  dog_legs = forms_of("dogleg")
-    .flat_map(word => ["-", " ", "‑"].map(joint => word.replace("dog", "dog{joint}")))
-  for word in ways_to_wind.flat_map(verb => forms_of(verb)) + dog_legs + ["curvy", "tortuous"] {
-    if word == "loop" and frame.contains("the _") { continue }  // "The loop" names the outing.
-    report = check("Head north. {frame.replace("_", word)} Turn left and go south.")
-    expect report.walk.stops[1].facing is none
-      and report.verdict() == "No contradictions found, and 1 doubt."
-  }
-}
-
-expect titles_in("Head north. The path dog-legs left.") == ["I’ve lost my bearings"]
-expect notes_in("Head north. The path dog-legs left.") == ["doubt:  > dog-legs left"]
-expect notes_in("Head north. Pass the Dog Inn on your left. Continue north.").is_empty()
-
-test "a turn that's denied is never taken, whatever the verb or the apostrophe" {
-  apostrophe = each("'", "’", "‘", "")
-  for stem in "do does did wo would ca could must should need sha is are has have".split(' ') {
-    word = "{stem}n{apostrophe}t"
-    text = "Head north. You {word} turn left. Continue north."
-    expect titles_in(text) == ["I couldn’t follow this sentence"]
-    expect notes_in(text) == ["doubt:  > {word}"]
-  }
-}
 
 table Between | is_apart: Bool | words: Str {
   to          | false          | " to take the"
@@ -116,44 +35,6 @@ test "a turn and a “take” puzzle Pip just when they may be the same turn" {
     turns = check(text).walk.moves().count(move => move.turn is not none)
     expect (text, turns) == (text, if first == second and not between.is_apart { 0 } else { 2 })
   }
-}
-
-test "a “right” that may mean “all the way” puzzles Pip, and any other is a turn" {
-  verb = each("Go", "Walk", "The path goes", "Turn", "Bear")
-  side = each("right", "left", "R")
-  for way in [
-    "through the wood", "up to the wall", "to the end", "to the very end", "to the inn",
-    "at the inn",
-  ] {
-    is_idiom = verb is not ("Turn" | "Bear") and side == "right" and not way.ends_with("inn")
-
-    // A first line with no full stop mustn't pass for a title.
-    for stop in [". ", "\n"] {
-      first = check("{verb} {side} {way}{stop}Rest.").walk.stops[0].sentence
-      expect (first.sense is :unclear(_)) == is_idiom
-      expect first.moves().any(move => move.turn is not none) == not is_idiom
-    }
-  }
-}
-
-test "a side's initial means what the side does" {
-  frame = each(
-    "Turn _.",
-    "Go _ at the gate.",
-    "Fork _.",
-    "Bear half-_.",
-    "Turn sharp _.",
-    "Take the path on your _.",
-    "Keep the wall on your _.",
-    "Follow the _-hand edge.",
-    "Follow the lane as it bends _.",
-    "Follow the lane _.",
-  )
-  (side, initial) = each(("left", "L"), ("right", "R"))
-  text = "Face north. {frame}"
-  (long, short) = (check(text.replace("_", side)), check(text.replace("_", initial)))
-  expect short.walk.stops[1].facing == long.walk.stops[1].facing
-  expect short.verdict() == long.verdict()
 }
 
 // The heading and height after a level leg northward, with these words added to it.
@@ -232,26 +113,6 @@ test "Pip doubts the way of something that it passes, and doesn't take it" {
     "which forks right",
   )
   expect after_seeing("{passing} a drive {way}").0 is none
-}
-
-test "a name for the outing doesn't wind" {
-  frame = each(
-    "This is a 6-mile _.",
-    "Enjoy a pleasant six mile _.",
-    "Length: 6 miles _.",
-    "Length: 6 miles (_).",
-    "Total: 6 mile _.",
-    "_ distance: 6 miles.",
-    "The _ starts at the inn.",
-    "The whole woodland _ is muddy.",
-    "Our _ through the woods starts here.",
-    "This is an easy, pleasant _ through the woods, starting at the inn.",
-    "Note: a fine _ for children.",
-  )
-  name = each("loop", "round trip", "round-trip")
-  text = "Head north for 6 miles. {frame.replace("_", name)} Turn left, facing south."
-  expect titles_in(text) == ["That turn doesn’t lead south"]
-  expect notes_in(text) == ["turn: Head north > Turn left|facing south"]
 }
 
 type Barrier = stile | gate | fence | wall

@@ -4,21 +4,6 @@ import ../rules/compass { Point }
 import ../rules/lengths { metre }
 import ./highlights { highlight }
 
-test "a wrong turn is explained with the words that led to it" {
-  text = "Head north. Turn right for 1 km. Turn left and go south."
-  expect notes_in(text) == ["turn: Head north > Turn left|go south"]
-  expect wording_of(text)
-    == "That turn doesn’t lead south. After “Head north”, then “Turn right”, then "
-      + "“Turn left”, I’m facing north. But this says “go south”. "
-      + "Should it be “turn right”, or else “north”?"
-}
-
-test "a heading that can't be continued suggests the missing turn" {
-  text = "Head north. Continue west."
-  expect notes_in(text) == ["turn: Head north > Continue west"]
-  expect check(text).notes[0].wording.advice == "Is “turn left” missing, or should it be “north”?"
-}
-
 test "a descent that ends higher gives both heights" {
   text = "Start at 200 m. Climb 20 m. Descend to 300 m."
   expect notes_in(text) == ["height: 200 m > Descend|300 m"]
@@ -50,15 +35,6 @@ test "a shortfall that unmeasured legs might make up is only a doubt" {
   expect titles_in(text) == ["I can’t account for 3 km"]
 }
 
-test "the walker says where it lost its bearings, and where it finds them" {
-  expect wording_of("Head north. The lane winds east. Turn left. Head west.")
-    == "I’ve lost my bearings. "
-      + "After “winds” I could be facing any way at all. "
-      + "With no bearings, I judge no turns until “Head west”."
-  expect notes_in("Head north. Use the gate on your left.") == ["doubt:  > left"]
-  expect notes_in("Walk 1 km. Turn left. Turn right.") == ["doubt:  > Turn left"]
-}
-
 test "a last stretch with no distance makes a shortfall a doubt" {
   ending =
     each("Turn left to the car park.", "Cross the field to the car park.", "Retrace your steps.")
@@ -85,20 +61,6 @@ test "a side after a path's destination may be the path's or the place's" {
     == ["I can’t account for 2 km", "I couldn’t follow this sentence"]
 }
 
-test "retraced steps are unmeasured until they're given a distance" {
-  out = "Distance: 6 km. Head north for 1 km. Bear right and walk 2 km to the beacon."
-  expect titles_in("{out} Retrace your steps to the car park.")
-    == ["I can’t account for 3 km", "I’ve lost my bearings"]
-  expect titles_in("{out} Retrace your steps for 3 km to the car park.")
-    == ["I’ve lost my bearings"]
-}
-
-test "steps that are retraced from a summit don't stay at its height" {
-  text = "Start at 100 m. Head north and climb to the summit at 500 m. "
-    + "Retrace your steps to the car park. Climb to the church at 150 m."
-  expect titles_in(text).is_empty()
-}
-
 test "a heading after a turn to a place doesn't describe that turn" {
   text = "Distance: 4 km. Walk north for 2 km. Turn left to the church. Head south for 1 km."
   expect titles_in(text) == ["I can’t account for 1 km"]
@@ -111,39 +73,9 @@ test "a crossing or a turn covers ground only if it's to a place" {
   expect titles_in(text.replace("the stile", "the moor to the inn")) == ["I can’t account for 1 km"]
 }
 
-test "no turn is judged after a path winds, however that's worded" {
-  (sentence, word) = each(
-    ("Follow the wandering path.", "wandering"),
-    ("The path starts to snake.", "snake"),
-    ("The path begins to bend.", "bend"),
-    ("Follow the road past a sharp bend.", "bend"),
-    ("Follow the track, swinging past the farm.", "swinging"),
-    ("Continue, skirting the lake.", "skirting"),
-    ("Follow the path looping through the wood.", "looping"),
-    ("The path circles the lake.", "circles"),
-  )
-  expect notes_in("Head north. {sentence} Turn left and go south.") == ["doubt:  > {word}"]
-}
-
-test "turns are judged again from the first heading after a bend" {
-  text =
-    "Head north. Follow the road past a sharp bend. Turn left and go south. Turn left and go west."
-  [doubt, clash] = check(text).notes else panic("there should be two notes")
-  expect doubt.kind == :doubt and doubt.words.quote(text) == "bend"
-  expect clash.kind == :turn and clash.words.quote(text) == "go west"
-  expect clash.earlier?.quote(text) == "go south"
-}
-
 test "no part of a distance is dropped" {
   leg = each("Walk another mile. Walk 1320 yards.", "Walk for a mile and three quarters.")
   expect titles_in("Distance: 2.75 miles. Go north for 1 mile. {leg}").is_empty()
-}
-
-test "a round trip doesn't wind" {
-  text = "Length: 6 miles round trip. Head north for 6 miles."
-  expect titles_in(text).is_empty()
-  expect check(text).word_on_length()
-    == "The measured legs come to 6 mi, which fits the advertised 6 mi."
 }
 
 test "a landmark along a leg adds nothing to it, and can't lie beyond it" {
@@ -200,15 +132,6 @@ test "a doubt about a height costs no bearings" {
     == ["doubt: 100 m > 300 m", "turn: Head north > Turn left|go east"]
 }
 
-test "steps that are retraced round a corner lose Pip, but not those along a straight line" {
-  expect notes_in(
-    "Head north for 1 km. Turn right and walk 1 km. Retrace your steps for 2 km. Turn left and go east."
-  ) == ["doubt:  > Retrace your steps"]
-  expect notes_in(
-    "Head north for 1 km. Turn around. Retrace your steps for 1 km. Turn left and go west."
-  ) == ["turn: Head north > Turn left|go west"]
-}
-
 fn metres_walked(text: Str) -> Int { measured(check(text).walk.walker.legs) / metre }
 
 test "a distance that's said again is walked once" {
@@ -254,14 +177,6 @@ test "there's no slope in “down the lane”, “end up” or “climb two stil
   expect titles_in("Start at 100 m. {sentence}").is_empty()
 }
 
-test "“go right through” may not be a turn" {
-  text = "Head north. Go right through the wood. Continue north."
-  expect titles_in(text) == ["I couldn’t follow this sentence"]
-  expect notes_in(text) == ["doubt:  > Go right through"]
-  expect notes_in(text.replace("Go right", "Turn right"))
-    == ["turn: Head north > Turn right|Continue north"]
-}
-
 test "fields that are crossed, and a lane that's left for a river, are unmeasured stretches" {
   expect titles_in("Distance: 3 km. Walk north for 2 km. Cross two fields.")
     == ["I can’t account for 1 km"]
@@ -291,12 +206,6 @@ test "a sound sheet has no notes, though its title says how far it is from a tow
   expect titles_in(otley).is_empty() and metres_walked(otley) == 3000
   expect titles_in(otley.replace("100 m of", "50 m of"))
     == ["There’s more climbing than advertised"]
-}
-
-test "a path that spirals winds" {
-  expect notes_in(
-    "Head north. Follow the path as it spirals through the wood. Turn left and go south."
-  ) == ["doubt:  > spirals"]
 }
 
 test "a sentence may end in “High St.”, but not at “St. Mary's”" {

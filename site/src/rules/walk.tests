@@ -1,79 +1,6 @@
-import ../cases/helpers { legs_in }
+import ../cases/helpers { blamed, legs_in }
 import ../reading/reader { read_sheet }
 import ./lengths { metre }
-
-fn walked(text: Str) -> Walker { follow(read_sheet(text)).walker }
-
-// The words that are blamed for each clash, with a "?" if it's only a doubt.
-fn blamed(text: Str) -> Text {
-  walker = walked(text)
-  places = walker.heading_clashes.map(clash => "{clash.stated.words.quote(text)}")
-    + walker.height_clashes.map(
-      clash => "{clash.stated.words.quote(text)}{if clash.is_certain() { "" } else { "?" }}"
-    )
-  places.join("|")
-}
-
-test "a heading is judged against the turn that it describes" {
-  (rest, words) = each(
-    ("Turn left and go east.", "go east"),
-    ("Turn left and go west.", ""),
-    ("Turn left. Go east.", "Go east"),
-    ("Turn left and cross the field facing east.", "facing east"),
-    ("Turn left at the gate and walk 1 km east.", "east"),
-    ("Turn left. At the church, go east.", ""),
-    ("Turn left and walk 1 km. Go east.", ""),
-    ("Turn left. Walk 1 km. Turn left and go east.", "go east"),
-    ("Cross the stile. Continue south.", "Continue south"),
-  )
-  expect blamed("Head north. {rest}") == words
-}
-
-test "a point of the compass that's written in parts isn't taken for its first" {
-  point = each("north–west", "N-W", "N.W.", "north-\nwest")
-  expect blamed("Head north. Turn left and go {point} for 1 km.") == ""
-}
-
-test "no word that takes, forbids or hides a turn is passed over as scenery" {
-  rest = each(
-    "At the gate go R for 200 m. Continue east.",
-    "The path doesn't turn left here. Continue north.",
-    "There is no need to turn left. Continue north.",
-    "Follow the curved path. Continue east.",
-    "Follow the river, which changes direction. Continue east.",
-  )
-  expect blamed("Head north. {rest}") == ""
-}
-
-test "after losing its bearings, the walker judges no turn until it has a heading" {
-  muddle =
-    each("The path winds uphill.", "The lane winds north.", "Dawdle a bit.", "Join the lane.")
-  turns = "Turn right. Turn left and go east. Turn left and go south."
-  expect blamed("Head north. {muddle} {turns}") == "go south"
-  expect walked("Head north. {muddle} Turn right.").is_lost()
-}
-
-test "a heading that's continued along a new path isn't judged against the old one" {
-  rest = each("Join the lane and continue east.", "Go back and continue south.")
-  expect blamed("Head north. {rest}") == ""
-  expect blamed("Head north. {rest} Continue west.") == "Continue west"
-}
-
-expect blamed("Head north. Turn left after the zigzags, heading east.") == ""
-
-test "a heading that's taken at or after a bend isn't judged, though it's written first" {
-  (rest, words) = each(
-    ("Turn left and go east after the zigzags.", ""),
-    ("Turn left and go east for 1 km beyond the hairpin.", ""),
-    ("Continue east after the bend.", ""),
-    ("Continue east where the lane bends right.", ""),
-    ("Turn left and go east along the winding lane.", "go east"),
-    ("Turn left at the gate and go east, winding through the wood.", "go east"),
-    ("Turn left and go east to the gate, where the path winds.", "go east"),
-  )
-  expect blamed("Head north. {rest}") == words
-  expect walked("Head north. {rest}").is_lost()
-}
 
 test "a height is judged against the slope that leads to it" {
   (rest, words) = each(
@@ -182,16 +109,6 @@ test "no stretch is invented beside a measured one" {
     ("Walk through the gate and follow the river for 1 km.", "N 1 km"),
   )
   expect legs_in("Face north. {text}") == legs
-}
-
-test "turning around to retrace your steps is one turn" {
-  expect legs_in("Go north for 2 km. Turn around and retrace your steps.") == "N 2 km, S ?"
-  expect blamed("Go north for 2 km. Turn around and retrace your steps south.") == ""
-}
-
-test "turning around and retracing your steps is one turn, even with a stop between them" {
-  link = each(". ", ", then ")
-  expect blamed("Go north for 2 km. Turn around{link}retrace your steps south.") == ""
 }
 
 test "a first line that crosses to a place is walked, unless it's a name" {

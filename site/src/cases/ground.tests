@@ -1,5 +1,8 @@
-// Draws the ground between two heights, with and without a word on what each stretch of it does.
-import ./helpers { notes_in }
+// What the ground does between two heights, with and without a word on each stretch of it.
+import ../report/report { check }
+import ../rules/walk { measured }
+import ./helpers { notes_in, titles_in, wording_of }
+import ./winding { forms_of }
 
 table Stretch    | is_told: Bool | words: Str {
   measured       | false         | "Walk 1 km."
@@ -60,5 +63,85 @@ test "each stretch tells the ground or doesn't, even alone" {
   for stretch in Stretch.all {
     expect notes_in("Start at 100 m. {stretch.words} Descend to 300 m.").last()
       == if stretch.is_told { "height: 100 m > Descend|300 m" } else { "doubt: 100 m > 300 m" }
+  }
+}
+
+fn to_the_tarn(way: Str, height: Int = 300) -> Text {
+  "Start at 100 m. {way} Descend to the tarn at {height} m."
+}
+
+test "heights that disagree across ground with no slope are only a doubt" {
+  way = "Follow the track for 2 km to the summit."
+  expect notes_in(to_the_tarn(way)) == ["doubt: 100 m > 300 m"]
+  expect wording_of(to_the_tarn(way)).contains("the ground between may rise or fall")
+  expect notes_in(to_the_tarn(way, height: 50)).is_empty()
+  expect notes_in(to_the_tarn("Follow the level track for 2 km."))
+    == ["height: 100 m > Descend|300 m"]
+  expect notes_in(to_the_tarn("Follow the track for 2 km to the summit at 250 m. Cross the stile."))
+    == ["height: 250 m > Descend|300 m"]
+}
+
+test "a doubt about a height costs no bearings" {
+  expect notes_in("{to_the_tarn("Head north for 2 km.")} Turn left and go east.")
+    == ["doubt: 100 m > 300 m", "turn: Head north > Turn left|go east"]
+}
+
+test "there's no slope in “down the lane”, “end up” or “climb two stiles”" {
+  sentence = each(
+    "Walk down the lane for 1 km to the church, at 130 m.",
+    "You end up at the church, at 70 m.",
+    "Climb two stiles and continue to the church, at 70 m.",
+  )
+  expect titles_in("Start at 100 m. {sentence}").is_empty()
+}
+
+fn slopes_in(text: Str) -> Text {
+  check(text).walk.moves().filter_map(move => move.change?.slope.value.name).join(" ")
+}
+
+test "“up” or “down” a road is a stretch like any other, with no slope" {
+  road = each(
+    "the lane",
+    "a quiet road",
+    "the High Street",
+    "Mill Lane",
+    "Cross Street",
+    "the old winding road",
+    "High St",
+  )
+  frame = each(
+    "Walk _ for 1 km.",
+    "Walk 1 km _ to the inn.",
+    "Turn left _ to the inn.",
+    "Go east _.",
+    "Cross the stile, then walk back _.",
+  )
+  plain = check("Face north. {frame.replace("_", "along {road}")}")
+  for way in ["up", "down", "up and down"] {
+    text = "Face north. {frame.replace("_", "{way} {road}")}"
+    expect slopes_in(text) == "" and check(text).verdict() == plain.verdict()
+    expect check(text).walk.walker.legs.map(leg => (leg.heading, leg.distance))
+      == plain.walk.walker.legs.map(leg => (leg.heading, leg.distance))
+  }
+}
+
+test "a road may still be said to slope, and so may the way to one" {
+  (sentence, slope) = each(
+    ("Climb up the lane.", "up"),
+    ("Climb down the lane.", "down"),
+    ("Descend the road.", "down"),
+    ("Walk downhill on the lane.", "down"),
+    ("Walk down the lane, climbing at the end.", "up"),
+    ("Walk down to the lane.", "down"),
+    ("Walk up the hill to the road.", "up"),
+    ("Walk up the 1st field and join road.", "up"),
+    ("Walk up St. Catherine's Hill.", "up"),
+  )
+  expect slopes_in(sentence) == slope
+}
+
+test "no form of “end up” is a slope" {
+  for verb in forms_of("end") {
+    expect notes_in("Start at 100 m. The path {verb} up at the ford, at 70 m.").is_empty()
   }
 }

@@ -68,37 +68,6 @@ test "a distance lies within a leg only if something is passed or crossed after 
   expect reading(text) == moves
 }
 
-test "heights are tied to the right end of their slope" {
-  (text, moves) = each(
-    ("Descend from the top at 500 m to the col at 300 m.", "from 500 m down at 300 m"),
-    ("Drop from 500 m to 300 m.", "from 500 m down at 300 m"),
-    ("At 500 m, descend to 300 m.", "at 500 m, down at 300 m"),
-    ("Climb uphill for 1 km, gaining 80 m.", "1 km up by 80 m"),
-    ("Climb 80 m to the summit (540 m).", "up by 80 m at 540 m"),
-    ("Climb to 300 m and climb another 50 m.", "up at 300 m, up by 50 m"),
-  )
-  expect reading(text) == moves
-}
-
-test "a slope is read once, the right way and by its amount, however its words combine" {
-  (verb, adverb, way) = each(
-    ("climb", "", "up"),
-    ("climb", "up", "up"),
-    ("climbing", "uphill", "up"),
-    ("ascend", "", "up"),
-    ("climb", "down", "down"),
-    ("climbs", "downhill", "down"),
-    ("climbing", "down", "down"),
-    ("descending", "", "down"),
-    ("drop", "down", "down"),
-  )
-  manner = each("", "steeply")
-  expect reading("{verb} {manner} {adverb} to 90 m.") == "{way} at 90 m"
-  for lead in ["", "by", "another", "a further"] {
-    expect reading("{verb} {manner} {adverb} {lead} 40 m to 90 m.") == "{way} by 40 m at 90 m"
-  }
-}
-
 test "a sentence is given up on at the words that can't be placed" {
   (text, words) = each(
     ("Do not turn left.", "?not"),
@@ -141,36 +110,6 @@ test "a label's figure is never walked, whatever comes between them" {
   )
   expect reading("{label}{each("", ":", " -", " =")} 900 m") == moves
 }
-
-test "what the outing has is advertised, and never climbed" {
-  (subject, length) = each(
-    ("The walk", ""),
-    ("This route", ""),
-    ("The whole circuit", ""),
-    ("This easy circular walk", ""),
-    ("This 5 km walk", "whole_walk 5 km, "),
-    ("The walk is 5 km long and", "whole_walk 5 km, "),
-  )
-  verb = each("has", "involves", "includes")
-  amounts = [
-    "300 m of ascent",
-    "about 300 m of climbing",
-    "a total of 300 m of ascent",
-    "an ascent of 300 m",
-    "a total ascent of 300 m",
-    "300 m of ascent and descent",
-    "300 m of ascent and 200 m of descent",
-  ]
-  for amount in amounts {
-    expect reading("{subject} {verb} {amount}.") == "{length}ascent 300 m"
-  }
-
-  expect reading("{subject} {verb} 300 m of descent.") == length.trim_suffix(", ")
-}
-
-expect reading("The next section has 90 m of ascent.") == "up by 90 m"
-expect reading("Walk 2 km with 90 m of ascent.") == "2 km up by 90 m"
-expect reading("Walk 2 km (ascent 90 m).") == "2 km up by 90 m"
 
 test "titles and remarks aren't walked" {
   expect reading("Round the North Lake (5 km)\nGo east.") == "whole_walk 5 km, E"

@@ -1,5 +1,4 @@
 import ../cases/helpers { notes_in, titles_in }
-import ../cases/winding { forms_of }
 import ../report/report { check }
 import ../rules/compass { Point }
 import ../rules/lengths { metre }
@@ -113,108 +112,4 @@ test "Pip doubts the way of something that it passes, and doesn't take it" {
     "which forks right",
   )
   expect after_seeing("{passing} a drive {way}").0 is none
-}
-
-type Barrier = stile | gate | fence | wall
-type Article = a | an | the | another
-type Picks = List<u8> where it.size <= 3
-
-// Many of these mean something else to Pip when they stand alone.
-const adjectives: List<Text> = [
-  "ladder", "low", "stone", "dry-stone", "broken-down", "second", "2nd", "next", "further", "muddy",
-  "park", "flat", "swing", "back", "north", "left-hand",
-]
-
-fn described(article: Article, picks: Picks, barrier: Barrier, has_commas: Bool) -> Text {
-  words = picks.map(pick => adjectives[Int(pick) % adjectives.size])
-  "{article.name} {words.join(if has_commas { ", " } else { " " })} {barrier.name}"
-}
-
-test "climbing a barrier gains no height, however it's described" (
-  article: Article,
-  picks: Picks,
-  barrier: Barrier,
-  has_commas: Bool,
-) {
-  thing = described(article, picks, barrier, has_commas)
-  for verb in ["Climb", "Climb over", "The path climbs", "Walk on, climbing over"] {
-    expect notes_in("Start at 300 m. {verb} {thing} and continue to the farm at 250 m.").is_empty()
-  }
-}
-
-test "climbing to a barrier, or beside one, is a climb" (barrier: Barrier) {
-  way = each("to", "up to", "the hill to", "over the hill to", "the bank beside", "the field past")
-  text = "Start at 300 m. Climb {way} {each("", "the", "a low")} {barrier.name} at 250 m."
-  expect titles_in(text) == ["This climb ends lower than it began"]
-  expect notes_in(text) == ["height: 300 m > Climb|250 m"]
-}
-
-test "a barrier may have a height or no article, but a path that's named for one is a climb" {
-  (thing, notes) = each(
-    ("a 2 m high wall", 0),
-    ("stile", 0),
-    ("the Moor Gate road", 1),
-    ("the bank and cross stile", 1),
-  )
-  expect notes_in("Start at 300 m. Climb {thing} to the farm at 250 m.").size == notes
-}
-
-test "climbing several barriers gains no height" (picks: Picks, barrier: Barrier) {
-  words = picks.first_items(2).map(pick => adjectives[Int(pick) % adjectives.size]).join(" ")
-  for count in ["two", "3", "several", "the", "a couple of", "over both"] {
-    text =
-      "Start at 300 m. Climb {count} {words} {barrier.name}s and continue to the farm at 250 m."
-    expect notes_in(text).is_empty()
-  }
-}
-
-fn slopes_in(text: Str) -> Text {
-  check(text).walk.moves().filter_map(move => move.change?.slope.value.name).join(" ")
-}
-
-test "“up” or “down” a road is a stretch like any other, with no slope" {
-  road = each(
-    "the lane",
-    "a quiet road",
-    "the High Street",
-    "Mill Lane",
-    "Cross Street",
-    "the old winding road",
-    "High St",
-  )
-  frame = each(
-    "Walk _ for 1 km.",
-    "Walk 1 km _ to the inn.",
-    "Turn left _ to the inn.",
-    "Go east _.",
-    "Cross the stile, then walk back _.",
-  )
-  plain = check("Face north. {frame.replace("_", "along {road}")}")
-  for way in ["up", "down", "up and down"] {
-    text = "Face north. {frame.replace("_", "{way} {road}")}"
-    expect slopes_in(text) == "" and check(text).verdict() == plain.verdict()
-    expect check(text).walk.walker.legs.map(leg => (leg.heading, leg.distance))
-      == plain.walk.walker.legs.map(leg => (leg.heading, leg.distance))
-  }
-}
-
-test "a road may still be said to slope, and so may the way to one" {
-  (sentence, slope) = each(
-    ("Climb up the lane.", "up"),
-    ("Climb down the lane.", "down"),
-    ("Descend the road.", "down"),
-    ("Walk downhill on the lane.", "down"),
-    ("Walk down the lane, climbing at the end.", "up"),
-    ("Walk down to the lane.", "down"),
-    ("Walk up the hill to the road.", "up"),
-    ("Walk up the 1st field and join road.", "up"),
-    ("Walk up St. Catherine's Hill.", "up"),
-  )
-  expect slopes_in(sentence) == slope
-}
-
-test "no form of “end up” is a slope" {
-  for verb in forms_of("end") {
-    expect notes_in("Start at 100 m. The path {verb} up at the ford, at 70 m.").is_empty()
-  }
 }

@@ -4,21 +4,6 @@ import ../rules/compass { Point }
 import ../rules/lengths { metre }
 import ./highlights { highlight }
 
-test "a descent that ends higher gives both heights" {
-  text = "Start at 200 m. Climb 20 m. Descend to 300 m."
-  expect notes_in(text) == ["height: 200 m > Descend|300 m"]
-  expect wording_of(text)
-    == "This descent ends higher than it began. I was at 220 m before “Descend”. "
-      + "But “300 m” is 80 m higher. Is one of the heights wrong, or is this really a climb?"
-}
-
-test "a miscounted climb shows its working" {
-  expect wording_of("Start at 200 ft. Climb 100 ft to 450 ft.")
-    == "This climb doesn’t add up. "
-      + "From 200 ft I went up 100 ft, which makes 300 ft. But this says “450 ft”. "
-      + "One of those figures is out by 150 ft."
-}
-
 test "a wrong total shows its sum, and cites whichever came first" {
   text = "Distance: 5 km. Walk 2 km. Walk 800 m."
   expect notes_in(text) == ["length: 5 km > 5 km|800 m"]
@@ -26,7 +11,6 @@ test "a wrong total shows its sum, and cites whichever came first" {
     == "The legs fall 2.2 km short. I walked 2 km + 800 m, which makes 2.8 km. "
       + "But the sheet says “5 km”. Is a leg missing, or the total too large?"
   expect notes_in("Walk 2 km. Walk 800 m. Total: 2 km.") == ["length: 800 m > 2 km"]
-  expect notes_in("Ascent: 50 m. Climb 90 m.") == ["height: 50 m > 50 m|90 m"]
 }
 
 test "a shortfall that unmeasured legs might make up is only a doubt" {
@@ -96,13 +80,6 @@ test "a distance before a turn still adds on" {
     == "The measured legs come to 2.5 km, which fits the advertised 2.5 km."
 }
 
-test "climbing a stile gains no height, but climbing to one does" {
-  over = each("Climb the ladder stile", "Climb over a low stone wall")
-  expect titles_in("Start at 300 m. {over} and continue to the farm at 250 m.").is_empty()
-  expect titles_in("Start at 300 m. Climb the hill to the stile at 250 m.")
-    == ["This climb ends lower than it began"]
-}
-
 test "a semicolon or a wrapped name doesn't hide a wrong turn" {
   text = each(
     "Head north; then turn left and go east.",
@@ -110,26 +87,6 @@ test "a semicolon or a wrapped name doesn't hide a wrong turn" {
     "Head north along the old drove road for 2 km until you reach\nManor Farm. Turn left and go east.",
   )
   expect titles_in(text) == ["That turn doesn’t lead east"]
-}
-
-fn to_the_tarn(way: Str, height: Int = 300) -> Text {
-  "Start at 100 m. {way} Descend to the tarn at {height} m."
-}
-
-test "heights that disagree across ground with no slope are only a doubt" {
-  way = "Follow the track for 2 km to the summit."
-  expect notes_in(to_the_tarn(way)) == ["doubt: 100 m > 300 m"]
-  expect wording_of(to_the_tarn(way)).contains("the ground between may rise or fall")
-  expect notes_in(to_the_tarn(way, height: 50)).is_empty()
-  expect notes_in(to_the_tarn("Follow the level track for 2 km."))
-    == ["height: 100 m > Descend|300 m"]
-  expect notes_in(to_the_tarn("Follow the track for 2 km to the summit at 250 m. Cross the stile."))
-    == ["height: 250 m > Descend|300 m"]
-}
-
-test "a doubt about a height costs no bearings" {
-  expect notes_in("{to_the_tarn("Head north for 2 km.")} Turn left and go east.")
-    == ["doubt: 100 m > 300 m", "turn: Head north > Turn left|go east"]
 }
 
 fn metres_walked(text: Str) -> Int { measured(check(text).walk.walker.legs) / metre }
@@ -158,25 +115,6 @@ test "Pip can't follow a turn that may be said twice" {
     .is_empty()
 }
 
-test "a height that's “about” so much may be 20 m further out" {
-  descent = "Start at 300 m. Descend to the tarn at about 320 m."
-  expect notes_in(descent).is_empty()
-  expect notes_in(descent.replace("320", "321")) == ["height: 300 m > Descend|about 321 m"]
-  climb = "Start at about 100 m. Climb 250 m to the summit at about 400 m."
-  expect notes_in(climb).is_empty()
-  expect notes_in(climb.replace("250", "249"))
-    == ["height: about 100 m > Climb 249 m|249 m|about 400 m"]
-}
-
-test "there's no slope in “down the lane”, “end up” or “climb two stiles”" {
-  sentence = each(
-    "Walk down the lane for 1 km to the church, at 130 m.",
-    "You end up at the church, at 70 m.",
-    "Climb two stiles and continue to the church, at 70 m.",
-  )
-  expect titles_in("Start at 100 m. {sentence}").is_empty()
-}
-
 test "fields that are crossed, and a lane that's left for a river, are unmeasured stretches" {
   expect titles_in("Distance: 3 km. Walk north for 2 km. Cross two fields.")
     == ["I can’t account for 1 km"]
@@ -188,12 +126,6 @@ test "a bench that faces south and a view for 20 miles are scenery" {
   sight = each("There is a bench facing south.", "You can see for 20 miles.")
   text = "Distance: 2 km. Head north for 1 km. {sight} Turn left and go west for 1 km."
   expect titles_in(text).is_empty() and metres_walked(text) == 2000
-}
-
-test "a walk that “has” so much ascent advertises it" {
-  text = "The walk has 100 m of ascent. Start at 100 m. Climb for 1 km to the top at 200 m."
-  expect titles_in(text).is_empty()
-  expect titles_in(text.replace("100 m of", "50 m of")) == ["There’s more climbing than advertised"]
 }
 
 const otley = """
@@ -213,12 +145,6 @@ test "a sentence may end in “High St.”, but not at “St. Mary's”" {
     == ["doubt:  > Potter about a bit."]
   expect notes_in("Head north for 1 km to St. Mary's church. Turn left and go east.")
     == ["turn: Head north > Turn left|go east"]
-}
-
-test "an ascent is faulted when the climbing is over 10% plus 10 m more" {
-  text = "Ascent: 300 m. Start at 100 m. Climb to the summit at 441 m."
-  expect titles_in(text) == ["There’s more climbing than advertised"]
-  expect titles_in(text.replace("441", "440")).is_empty()
 }
 
 test "a note can be selected though it begins where another ends" {

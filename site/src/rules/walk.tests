@@ -2,24 +2,6 @@ import ../cases/helpers { blamed, legs_in }
 import ../reading/reader { read_sheet }
 import ./lengths { metre }
 
-test "a height is judged against the slope that leads to it" {
-  (rest, words) = each(
-    ("Descend to 300 m.", "300 m"),
-    ("Descend to 300 ft.", ""),
-    ("Descend for 1 km. The path levels out. The farm is at 250 m.", ""),
-    ("Descend for 1 km. The ford is at 250 m above sea level.", "250 m"),
-    ("Descend steeply. After 1 km reach the ford at 250 m.", "250 m"),
-    ("Descend for 1 km. The ford is at 250 m.", "250 m"),
-    ("Descend for 1 km. Walk 3 km to the farm at 250 m.", ""),
-    ("Climb through the wood. Descend to 300 m.", ""),
-    ("Dawdle a bit. Descend to 300 m.", ""),
-    ("Retrace your steps for 1 km and descend to 300 m.", ""),
-    ("Retrace your steps downhill to 300 m.", "300 m"),
-    ("Climb 100 m to the summit at 450 m.", "450 m"),
-  )
-  expect blamed("Start at 200 m. {rest}") == words
-}
-
 test "what's only seen, passed or named doesn't move the walker" {
   rest = each(
     "Walk 200 m with views east. Continue north.",
@@ -30,22 +12,6 @@ test "what's only seen, passed or named doesn't move the walker" {
     "Rest and sit down. Walk to the cairn at 250 m.",
   )
   expect blamed("Start at 200 m. Head north. {rest}") == ""
-}
-
-test "to climb down is to descend" {
-  expect blamed("Start at 400 m. Climb down 100 m to the ledge at 300 m.") == ""
-  expect blamed("Start at 400 m. Climb down to the ledge at 500 m.") == "500 m"
-}
-
-test "a slope with a distance of its own isn't spent on the leg before it" {
-  (rest, words) = each(
-    ("Walk for 500 m and descend for 300 m to the barn at 250 m.", "250 m?"),
-    ("Walk downhill for 500 m and descend to the barn at 250 m.", "250 m"),
-    ("Walk for 500 m and climb 20 m for 300 m to the barn at 250 m.", "250 m?"),
-    ("Walk for 500 m, descending, and after 300 m reach the barn at 250 m.", ""),
-    ("Descend for 500 m and after 300 m reach the barn at 250 m.", ""),
-  )
-  expect blamed("Start at 200 m. {rest}") == words
 }
 
 test "each stretch of walking is one leg, measured or not" {

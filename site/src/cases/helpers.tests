@@ -4,7 +4,9 @@ import ../club/helpers { taught }
 import ../reading/reader { read_sheet }
 import ../report/report { Report, check }
 import ../rules/compass { Point }
+import ../rules/lengths { metre }
 import ../rules/moves { Move }
+import ../rules/walk { measured }
 
 // `teaching` has more club phrases, each of which is "words=meaning" or just "words".
 pub fn report_on(text: Str, teaching: [Str] = [], start: Point? = none) -> Report {
@@ -73,3 +75,5 @@ fn outline(move: Move) -> Text {
     .filter_map(part => part)
     .join(" ")
 }
+
+pub fn metres_walked(text: Str) -> Int { measured(report_on(text).walk.walker.legs) / metre }

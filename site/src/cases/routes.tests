@@ -21,23 +21,23 @@ fn name_of(degrees: F64) -> Text {
 }
 
 type Sixteenths = Int where 0 <= it < 16
-type Count = Int where 1 <= it <= 30
+pub type Count = Int where 1 <= it <= 30
 
 // Lengths are in tenths of a millimetre. These come from the inch, and not from Pip's own table.
-const metre = 10_000
+pub const metre = 10_000
 const foot = 12 * 254
 
-table Measure    | length: Int {
-  hundred_metres | 100 * metre
-  tenth_km       | 100 * metre
-  hundred_feet   | 100 * foot
-  hundred_yards  | 300 * foot
-  quarter_mile   | 1320 * foot
+pub table Measure | length: Int {
+  hundred_metres  | 100 * metre
+  tenth_km        | 100 * metre
+  hundred_feet    | 100 * foot
+  hundred_yards   | 300 * foot
+  quarter_mile    | 1320 * foot
 }
 
-data Far { count: Count, measure: Measure }
+pub data Far { count: Count, measure: Measure }
 
-fn Measure.words(self, count: Int) -> Text {
+pub fn Measure.words(self, count: Int) -> Text {
   match self {
     :hundred_metres => "{count}00 m"
     :tenth_km => "{count / 10}.{count % 10} km"
@@ -48,7 +48,7 @@ fn Measure.words(self, count: Int) -> Text {
   }
 }
 
-fn Far.length(self) -> Int { @count * @measure.length }
+pub fn Far.length(self) -> Int { @count * @measure.length }
 
 table Upright | length: Int | unit: Str {
   metres      | metre       | "m"
@@ -81,24 +81,24 @@ table Spell | words: Str {
   a_while   | "a short while"
 }
 
-table Link | words: Str {
-  stop     | ". "
-  line     | "\n- "
-  then     | ", then "
-  also     | " and "
-  clause   | "; "
-  and_then | "; and then "
-  item     | ";\n- "
+pub table Link | words: Str {
+  stop         | ". "
+  line         | "\n- "
+  then         | ", then "
+  also         | " and "
+  clause       | "; "
+  and_then     | "; and then "
+  item         | ";\n- "
 }
 
-table Sight   | words: Str {
-  farm        | ", passing a farm"
-  stream      | " crossing a stream"
-  car_park    | ", passing the car park"
-  stone_cross | ", passing an old stone cross by the track to the big white house"
-  church      | ", passing a church on your left"
-  railway     | ", passing a level crossing"
-  barn        | ", keeping the wall on your right and passing a barn"
+pub table Sight | words: Str {
+  farm          | ", passing a farm"
+  stream        | " crossing a stream"
+  car_park      | ", passing the car park"
+  stone_cross   | ", passing an old stone cross by the track to the big white house"
+  church        | ", passing a church on your left"
+  railway       | ", passing a level crossing"
+  barn          | ", keeping the wall on your right and passing a barn"
 }
 
 table Land | words: Str {
@@ -154,7 +154,7 @@ type Step =
   | rest(Spell)
   | stile
 
-fn how_far(far: Far?) -> Text {
+pub fn how_far(far: Far?) -> Text {
   if far is some(known) { " for {known.measure.words(known.count)}" } else { "" }
 }
 
@@ -399,88 +399,6 @@ test "legs in mixed units fit their true length, but not one that's a twentieth 
   route = route_of(0, steps)
   expect route.advertised_at(1.0, is_in_miles).is_empty()
   expect route.advertised_at(0.95, is_in_miles) == [:length]
-}
-
-table Interlude | is_new_leg: Bool | words: Str {
-  stop          | false            | ". "
-  then          | false            | ", then "
-  place         | false            | " to the gate. "
-  sight         | false            | ". Enjoy the view. Note: there's a bench. "
-  stile         | false            | ". Cross the stile. "
-  turn          | true             | ". Turn right. "
-  heading       | true             | ". Head east. "
-  onward        | true             | ". Follow the river. "
-  slope         | true             | ". Climb steeply. "
-  unclear       | true             | ". Dawdle a bit. "
-}
-
-table Reminder | may_repeat: Bool | words: Str {
-  first        | true             | "after _, turn left"
-  last         | true             | "turn left after _"
-  within       | true             | "in _ turn left"
-  landmark     | true             | "reach the ford after _"
-  another      | false            | "after another _, turn left"
-  further      | false            | "after a further _, turn left"
-  further_on   | false            | "after _ further, turn left"
-  later        | false            | "_ later, turn left"
-  turned       | false            | "turn left and after _ turn right"
-  order        | false            | "walk for _"
-}
-
-test "a distance isn't walked again just when it only repeats the leg before it" (
-  leg: Far,
-  other: Far?,
-  interlude: Interlude,
-  reminder: Reminder,
-) {
-  again = other else leg
-  text = "Walk north{how_far(leg)}{interlude.words}"
-    + reminder.words.replace("_", again.measure.words(again.count))
-  is_repeat = again.length() == leg.length() and reminder.may_repeat and not interlude.is_new_leg
-  expect check("{text}.").walk.walker.legs
-      .filter_map(walked => walked.distance?.ticks)
-      .sum(ticks => Int(ticks))
-    == leg.length() + if is_repeat { 0 } else { again.length() }
-}
-
-// None of these turns, so only the way that each tells its distance decides whether it's walked.
-table Telling | is_after: Bool | may_repeat: Bool | words: Str {
-  order       | false          | false            | "walk for _"
-  bare        | false          | false            | "go _"
-  stile       | true           | true             | "after _ cross a stile"
-  ford        | true           | true             | "reach a ford after _"
-  within      | true           | true             | "in _ pass a barn"
-  another     | true           | false            | "after another _ pass a barn"
-}
-
-test "an “after” distance repeats only a leg that wasn't itself told with one" (
-  tellings: List<(Telling, Bool, Link)>,
-  ending: Bool,
-) {
-  var text = "Head north. ", metres = 0, repeatable: Int? = none
-  for (telling, is_long, link) in tellings {
-    length = if is_long { 800 } else { 500 }
-    text.add("{telling.words.replace("_", "{length} m")}{link.words}")
-    if not (telling.may_repeat and repeatable == length) { metres += length }
-    repeatable = if telling.is_after { none } else { length }
-  }
-
-  text.add(if ending { "after 500 m turn left." } else { "rest. Turn left after 500 m." })
-  if repeatable != 500 { metres += 500 }
-  walked = check(text).walk.walker.legs.sum(leg => Int(leg.distance?.ticks else 0))
-  expect (text, walked / metre) == (text, metres)
-}
-
-test "a landmark puzzles Pip just when it's beyond the end of its leg" (
-  sight: Sight,
-  leg: Far,
-  landmark: Far,
-) {
-  (whole, part) = (leg.measure.words(leg.count), landmark.measure.words(landmark.count))
-  titles = check("Distance: {whole}. Walk for {whole}{sight.words} after {part}.").notes
-    .map(note => note.wording.title)
-  expect titles.join("|")
-    == if landmark.length() > leg.length() { "I couldn’t follow this sentence" } else { "" }
 }
 
 // A note's kind, its earlier words and its highlighted ones, with the bytes at which they begin.

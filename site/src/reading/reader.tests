@@ -1,5 +1,4 @@
 import ../cases/helpers { reading }
-import ../rules/lengths { Unit }
 
 test "moves come in the order that they're walked" {
   (text, moves) = each(
@@ -20,54 +19,6 @@ test "moves come in the order that they're walked" {
   expect reading(text) == moves
 }
 
-test "a fraction counts whether it comes before its unit or after it" {
-  (words, figure) = each(("a quarter", "25"), ("a half", "5"), ("three quarters", "75"))
-  for unit in ["mi", "km"] {
-    expect reading("Walk two and {words} {unit}.") == "2.{figure} {unit}"
-    expect reading("Walk two {unit} and {words}.") == "2.{figure} {unit}"
-    expect reading("Walk two {unit} and {words} of a {unit} later turn left.")
-      == "2 {unit}, 0.{figure} {unit}, left"
-  }
-}
-
-test "a word for a mile or a kilometre is either walked or puzzled over" {
-  unit = each(Unit.miles, Unit.kilometres)
-  for spelling in unit.spellings.words() {
-    for lead in ["a", "another", "a further"] {
-      expect reading("After {lead} {spelling} turn left.") == "{unit.write(unit.ticks)}, left"
-    }
-
-    for lead in ["the next", "a good", "a couple of"] {
-      expect reading("After {lead} {spelling} turn left.") == "?{spelling}"
-    }
-  }
-}
-
-test "a distance lies within a leg only if something is passed or crossed after it" {
-  (text, moves) = each(
-    ("Walk 2 km, passing a farm after 500 m and a barn after 1 mile.", "2 km"),
-    ("Walk 2 km, following the river, passing a farm after 500 m.", "2 km"),
-    ("Walk 2 km, passing a farm, after 500 m.", "2 km"),
-    ("Walk 2 km, passing a church on your left after 500 m.", "2 km"),
-    ("Walk 2 km, crossing a wet, muddy field after 500 m.", "2 km"),
-    ("Walk 2 km, passing Beachy Head after 500 m.", "2 km"),
-    ("After 2 km, passing a farm after 500 m, turn left.", "2 km, left"),
-    ("Walk 1 km, passing a farm after 1 mile.", "?after 1 mile"),
-    ("Walk 2 km, passing a farm after 500 m, and after 300 m turn left.", "2 km, 300 m, left"),
-    ("Walk 2 km, passing a farm, after 500 m turn left.", "2 km, 500 m, left"),
-    ("Walk 2 km, passing a farm, and turn left after 500 m.", "2 km, 500 m, left"),
-    ("Walk 2 km, passing a farm to reach the inn after 500 m.", "2 km, 500 m"),
-    ("Walk 2 km and pass a farm after 500 m.", "2 km, 500 m"),
-    ("Walk 2 km, passing a farm in 500 m.", "2 km, 500 m"),
-    ("Walk 2 km and reach a level crossing after 500 m.", "2 km, 500 m"),
-    ("Walk 2 km and turn left, passing a farm after 500 m.", "2 km, left 500 m"),
-    ("Walk 2 km and follow the lane, passing a farm after 500 m.", "2 km, 500 m"),
-    ("Walk 2 km. Continue, passing a farm after 500 m.", "2 km, 500 m"),
-    ("Go north, passing a farm after 500 m and crossing a ford after 1 km.", "N 500 m, 1 km"),
-  )
-  expect reading(text) == moves
-}
-
 test "a sentence is given up on at the words that can't be placed" {
   (text, words) = each(
     ("Do not turn left.", "?not"),
@@ -80,35 +31,6 @@ test "a sentence is given up on at the words that can't be placed" {
     ("Dawdle to the pond.", "?Dawdle to the pond."),
   )
   expect reading(text) == words
-}
-
-test "what a figure sums up depends on its verb, and not on the words that lead to it" {
-  lead = each("", "a total of", "a distance of", "a total distance of", "a length of")
-  (start, role) = each(
-    ("Follow the lane for", ""),
-    ("Walk", ""),
-    ("After", ""),
-    ("You have now walked", "so_far "),
-    ("You've walked for", "so_far "),
-    ("The walk covers", "whole_walk "),
-    ("This route is", "whole_walk "),
-  )
-  expect reading("{start} {lead} 2 km.") == "{role}2 km"
-}
-
-test "a label's figure is never walked, whatever comes between them" {
-  (label, moves) = each(
-    ("Distance", "whole_walk 900 m"),
-    ("Running total", "so_far 900 m"),
-    ("Distance so far", "so_far 900 m"),
-    ("Ascent", "ascent 900 m"),
-    ("Total ascent", "ascent 900 m"),
-    ("Height gain", "ascent 900 m"),
-    ("Total elevation gain", "ascent 900 m"),
-    ("Descent", ""),
-    ("Total descent", ""),
-  )
-  expect reading("{label}{each("", ":", " -", " =")} 900 m") == moves
 }
 
 test "titles and remarks aren't walked" {

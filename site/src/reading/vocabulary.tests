@@ -3,39 +3,6 @@ import ../report/report { check }
 import ../rules/compass { Point }
 import ../rules/lengths { metre }
 
-table Between | is_apart: Bool | words: Str {
-  to          | false          | " to take the"
-  also        | false          | " and take the"
-  taking      | false          | ", taking the"
-  clause      | false          | "; take the"
-  at_gate     | false          | " at the gate and take the"
-  next_to     | false          | " next to the church and take the"
-  stile       | false          | ", cross the stile and take the"
-  set_off     | false          | " and set off west, taking the"
-  uphill      | false          | " uphill, taking the"
-  climbed     | true           | ", climb the hill and take the"
-  then        | true           | ", then take the"
-  second      | true           | " and take the second"
-  fifth       | true           | " and take the fifth"
-  next        | true           | " and take the next"
-  third_gate  | true           | " and at the 3rd gate take the"
-  measured    | true           | " and after 200 m take the"
-  timed       | true           | " for ten minutes and take the"
-  to_a_place  | true           | " to the church and take the"
-  followed    | true           | " and follow the lane, taking the"
-  stop        | true           | ". Take the"
-}
-
-test "a turn and a “take” puzzle Pip just when they may be the same turn" {
-  (first, second) = (each("left", "right"), each("left", "right"))
-  order = each("Turn _", "Bear _", "Turn sharp _", "Take the first _")
-  for between in Between.all {
-    text = "{order.replace("_", first)}{between.words} track on your {second}."
-    turns = check(text).walk.moves().count(move => move.turn is not none)
-    expect (text, turns) == (text, if first == second and not between.is_apart { 0 } else { 2 })
-  }
-}
-
 // The heading and height after a level leg northward, with these words added to it.
 fn after_seeing(sight: Str) -> (Point?, Int?) {
   stop = check("Start at 200 m. Head north. Walk 1 km, {sight}.").walk.stops[2]

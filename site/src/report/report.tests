@@ -1,84 +1,7 @@
-import ../cases/helpers { notes_in, titles_in, wording_of }
+import ../cases/helpers { metres_walked, notes_in, titles_in, wording_of }
 import ../reading/tokens { tokenize }
 import ../rules/compass { Point }
-import ../rules/lengths { metre }
 import ./highlights { highlight }
-
-test "a wrong total shows its sum, and cites whichever came first" {
-  text = "Distance: 5 km. Walk 2 km. Walk 800 m."
-  expect notes_in(text) == ["length: 5 km > 5 km|800 m"]
-  expect wording_of(text)
-    == "The legs fall 2.2 km short. I walked 2 km + 800 m, which makes 2.8 km. "
-      + "But the sheet says “5 km”. Is a leg missing, or the total too large?"
-  expect notes_in("Walk 2 km. Walk 800 m. Total: 2 km.") == ["length: 800 m > 2 km"]
-}
-
-test "a shortfall that unmeasured legs might make up is only a doubt" {
-  text = "Distance: 5 km. Walk 2 km. Follow the lane to the inn."
-  expect check(text).verdict() == "No contradictions found, and 1 doubt."
-  expect titles_in(text) == ["I can’t account for 3 km"]
-}
-
-test "a last stretch with no distance makes a shortfall a doubt" {
-  ending =
-    each("Turn left to the car park.", "Cross the field to the car park.", "Retrace your steps.")
-  expect titles_in("Distance: 4 km. Walk north for 2 km. {ending}") == ["I can’t account for 2 km"]
-}
-
-test "a stretch that's timed, or that's next to a measured one, makes a shortfall a doubt" {
-  ending = each(
-    ". Cross the moor for an hour.",
-    ". After 20 minutes turn left.",
-    " to the gate and descend to the car park.",
-    " and go straight on to the car park.",
-  )
-  expect titles_in("Distance: 4 km. Walk north for 2 km{ending}") == ["I can’t account for 2 km"]
-}
-
-test "a stretch isn't measured by a leg that can't be the same one" {
-  stretch = each("Walk for two hours.", "Climb through the wood.")
-  expect titles_in("Distance: 4 km. {stretch} Descend for 2 km.") == ["I can’t account for 2 km"]
-}
-
-test "a side after a path's destination may be the path's or the place's" {
-  expect titles_in("Distance: 4 km. Walk north for 2 km. Take the path to the inn on your left.")
-    == ["I can’t account for 2 km", "I couldn’t follow this sentence"]
-}
-
-test "a heading after a turn to a place doesn't describe that turn" {
-  text = "Distance: 4 km. Walk north for 2 km. Turn left to the church. Head south for 1 km."
-  expect titles_in(text) == ["I can’t account for 1 km"]
-}
-
-test "a crossing or a turn covers ground only if it's to a place" {
-  text = "Distance: 4 km. Walk north for 2 km. Cross the stile. "
-    + "Turn to the left and walk 1 km to the car park."
-  expect titles_in(text) == ["The legs fall 1 km short"]
-  expect titles_in(text.replace("the stile", "the moor to the inn")) == ["I can’t account for 1 km"]
-}
-
-test "no part of a distance is dropped" {
-  leg = each("Walk another mile. Walk 1320 yards.", "Walk for a mile and three quarters.")
-  expect titles_in("Distance: 2.75 miles. Go north for 1 mile. {leg}").is_empty()
-}
-
-test "a landmark along a leg adds nothing to it, and can't lie beyond it" {
-  text = "Distance: 2 km. Walk north for 2 km, passing a farm after 500 m."
-  expect titles_in(text).is_empty()
-  expect check(text).word_on_length()
-    == "The measured legs come to 2 km, which fits the advertised 2 km."
-  expect titles_in(text.replace(": 2 km", ": 2.5 km")) == ["The legs fall 500 m short"]
-  expect notes_in(text.replace(": 2 km", ": 2.5 km")) == ["length: 2.5 km > 2.5 km|2 km"]
-  expect titles_in(text.replace("500 m", "3 km")) == ["I couldn’t follow this sentence"]
-  expect notes_in(text.replace("500 m", "3 km")) == ["doubt:  > after 3 km"]
-}
-
-test "a distance before a turn still adds on" {
-  text = "Distance: 2.5 km. Walk north for 2 km. After 500 m, turn left."
-  expect titles_in(text).is_empty()
-  expect check(text).word_on_length()
-    == "The measured legs come to 2.5 km, which fits the advertised 2.5 km."
-}
 
 test "a semicolon or a wrapped name doesn't hide a wrong turn" {
   text = each(
@@ -87,39 +10,6 @@ test "a semicolon or a wrapped name doesn't hide a wrong turn" {
     "Head north along the old drove road for 2 km until you reach\nManor Farm. Turn left and go east.",
   )
   expect titles_in(text) == ["That turn doesn’t lead east"]
-}
-
-fn metres_walked(text: Str) -> Int { measured(check(text).walk.walker.legs) / metre }
-
-test "a distance that's said again is walked once" {
-  text = "Distance: 3 km. Walk north for 2 km. After 2 km, turn left and walk 1 km."
-  expect titles_in(text).is_empty() and metres_walked(text) == 3000
-  expect titles_in(text.replace("After", "After another")) == ["The legs run 2 km over"]
-}
-
-test "a second “after 500 m” is a leg of its own" {
-  text =
-    "Distance: 2 km. Head north. After 500 m cross a stile. After 500 m turn left and walk 1 km."
-  expect titles_in(text).is_empty()
-  expect titles_in(text.replace(": 2 km", ": 1.5 km")) == ["The legs run 500 m over"]
-  expect titles_in(
-    "Distance: 1 km. Head north for 500 m. After 500 m cross a stile. After 500 m turn left."
-  ).is_empty()
-}
-
-test "Pip can't follow a turn that may be said twice" {
-  text = "Head north. Turn left to take the track on your left. Continue west."
-  expect titles_in(text) == ["I couldn’t follow this sentence"]
-  expect notes_in(text) == ["doubt:  > take the track on your left"]
-  expect titles_in("Head north. Turn left, then take the track on your left. Continue south.")
-    .is_empty()
-}
-
-test "fields that are crossed, and a lane that's left for a river, are unmeasured stretches" {
-  expect titles_in("Distance: 3 km. Walk north for 2 km. Cross two fields.")
-    == ["I can’t account for 1 km"]
-  expect titles_in("Distance: 3 km. Head north. Follow the lane. Follow the river for 1 km.")
-    == ["I can’t account for 2 km"]
 }
 
 test "a bench that faces south and a view for 20 miles are scenery" {

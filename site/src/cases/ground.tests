@@ -1,6 +1,5 @@
 // What the ground does between two heights, with and without a word on each stretch of it.
 import ../report/report { check }
-import ../rules/walk { measured }
 import ./helpers { notes_in, titles_in, wording_of }
 import ./winding { forms_of }
 

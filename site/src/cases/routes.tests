@@ -352,30 +352,6 @@ fn other_notes(text: Str) -> List<Note> {
     .filter(note => note.kind != :doubt or note.words.quote(text) != "retrace your steps")
 }
 
-test "a long line may wrap before a name, whatever leads to it" {
-  lead = each(
-    "to",
-    "towards",
-    "past",
-    "through",
-    "beyond",
-    "by",
-    "via",
-    "into",
-    "along",
-    "beside",
-    "near",
-    "from",
-    "to reach",
-    "passing",
-    "crossing",
-    "and pass",
-    "following",
-  )
-  text = "Distance: 2 km. Walk north along the old drove road for 2 km, {lead} Manor Moss."
-  expect citations(text.replace(" Manor", "\nManor")) == citations(text)
-}
-
 // The kinds of note that a route gets when it's advertised as `scale` times its measured length.
 fn Route.advertised_at(self, scale: F64, is_in_miles: Bool) -> List<Kind> {
   (unit, length) = if is_in_miles { ("miles", 5280 * foot) } else { ("km", 1000 * metre) }
@@ -407,7 +383,7 @@ fn citation(note: Note, text: Str) -> Text {
   "{note.kind.name}: {places.map(words => "{words.quote(text)}@{words.start}").join(", ")}"
 }
 
-fn citations(text: Str) -> List<Text> { other_notes(text).map(note => citation(note, text)) }
+pub fn citations(text: Str) -> List<Text> { other_notes(text).map(note => citation(note, text)) }
 
 test "a heading that's over 45° out gets one note, on its words and the last heading's" (
   before: List<(Step, Link)>,

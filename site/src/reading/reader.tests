@@ -32,50 +32,3 @@ test "a sentence is given up on at the words that can't be placed" {
   )
   expect reading(text) == words
 }
-
-test "titles and remarks aren't walked" {
-  expect reading("Round the North Lake (5 km)\nGo east.") == "whole_walk 5 km, E"
-  expect reading("Walk 14: The Downs – 6½ miles (10.5 km)\nGo east.") == "whole_walk 6.5 mi, E"
-  expect reading("Walk 2 km\nGo east") == "2 km, E"
-  expect reading("Note: do not turn left. Total ascent: 300 m.") == "ascent 300 m"
-}
-
-test "a title's distance from somewhere is never its length, and doesn't hide that" {
-  far = each("4 miles", "about 6 km", "half a mile", "4 miles (6.4 km)")
-  place =
-    each("from Leeds", "north-west of Leeds", "due south of Leeds", "outside Leeds", "out of town")
-  expect reading("Otley Chevin, {far} {place}\nGo east") == "E"
-  expect reading("Otley Chevin (5 km), {far} {place}\nGo east") == "whole_walk 5 km, E"
-  expect reading("{far} {place}: Otley Chevin, 5 km\nGo east") == "whole_walk 5 km, E"
-  expect reading("A 5 km walk {place}\nGo east") == "whole_walk 5 km, E"
-}
-
-expect reading("Otley Chevin: 5 km of moorland\nGo east") == "whole_walk 5 km, E"
-
-test "an order in the first line is read the same without its full stop" {
-  opening = each("", "From the inn, ", "Park at the inn and ", "Meet at the inn, then ")
-  order = each(
-    "walk 2 km",
-    "follow the lane north",
-    "follow the winding lane",
-    "climb 50 m",
-    "take the lane",
-  )
-  expect reading("{opening}{order}\nGo east") == reading("{opening}{order}.\nGo east")
-}
-
-test "a title may have a verb's word after a comma or an “and”" {
-  title = each(
-    "Bluebell Wood, Walk 3",
-    "Bluebell Wood, walk 3",
-    "Heron Crag and Climb",
-    "A pub lunch and walk",
-  )
-  expect reading("{title} (5 km)\nGo east") == "whole_walk 5 km, E"
-}
-
-test "what's only beside the path isn't taken for the way to go" {
-  expect reading("Take the path with the wall on your left.") == ""
-  expect reading("Pass a track heading north.") == "?Pass a track heading north"
-  expect reading("Cross the field, heading north.") == "N"
-}

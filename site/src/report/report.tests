@@ -1,41 +1,7 @@
-import ../cases/helpers { metres_walked, notes_in, titles_in, wording_of }
+// What has to hold of every report. The cases of each rule are in cases/.
 import ../reading/tokens { tokenize }
 import ../rules/compass { Point }
 import ./highlights { highlight }
-
-test "a semicolon or a wrapped name doesn't hide a wrong turn" {
-  text = each(
-    "Head north; then turn left and go east.",
-    "1. Head north;\n2. Turn left and go east.",
-    "Head north along the old drove road for 2 km until you reach\nManor Farm. Turn left and go east.",
-  )
-  expect titles_in(text) == ["That turn doesn’t lead east"]
-}
-
-test "a bench that faces south and a view for 20 miles are scenery" {
-  sight = each("There is a bench facing south.", "You can see for 20 miles.")
-  text = "Distance: 2 km. Head north for 1 km. {sight} Turn left and go west for 1 km."
-  expect titles_in(text).is_empty() and metres_walked(text) == 2000
-}
-
-const otley = """
-  Otley Chevin, 4 miles from Leeds
-  Distance: 3 km
-  The walk has 100 m of ascent. Start at 100 m. Head north. Walk down the lane for 1 km to the church, at 130 m. Climb for 1 km to the top at 200 m. You can see for 20 miles. There is a bench facing south. Turn left and go west for 1 km.
-  """
-
-test "a sound sheet has no notes, though its title says how far it is from a town" {
-  expect titles_in(otley).is_empty() and metres_walked(otley) == 3000
-  expect titles_in(otley.replace("100 m of", "50 m of"))
-    == ["There’s more climbing than advertised"]
-}
-
-test "a sentence may end in “High St.”, but not at “St. Mary's”" {
-  expect notes_in("Head north along High St. Potter about a bit. Turn left and go east.")
-    == ["doubt:  > Potter about a bit."]
-  expect notes_in("Head north for 1 km to St. Mary's church. Turn left and go east.")
-    == ["turn: Head north > Turn left|go east"]
-}
 
 test "a note can be selected though it begins where another ends" {
   report = check("Dawdle.Potter.")

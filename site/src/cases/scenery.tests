@@ -1,7 +1,32 @@
-import ../cases/helpers { notes_in, titles_in }
+// What's only seen, passed or named, and neither moves nor steers Pip.
 import ../report/report { check }
 import ../rules/compass { Point }
 import ../rules/lengths { metre }
+import ./helpers { blamed, metres_walked, notes_in, reading, titles_in }
+
+test "what's only seen, passed or named doesn't move the walker" {
+  rest = each(
+    "Walk 200 m with views east. Continue north.",
+    "Pass a cottage facing south. Continue north.",
+    "Pass a track that turns left. Continue north.",
+    "Descend for 1 km, with views of the summit (900 m).",
+    "Walk to Ditchling Down at 250 m.",
+    "Rest and sit down. Walk to the cairn at 250 m.",
+  )
+  expect blamed("Start at 200 m. Head north. {rest}") == ""
+}
+
+test "what's only beside the path isn't taken for the way to go" {
+  expect reading("Take the path with the wall on your left.") == ""
+  expect reading("Pass a track heading north.") == "?Pass a track heading north"
+  expect reading("Cross the field, heading north.") == "N"
+}
+
+test "a bench that faces south and a view for 20 miles are scenery" {
+  sight = each("There is a bench facing south.", "You can see for 20 miles.")
+  text = "Distance: 2 km. Head north for 1 km. {sight} Turn left and go west for 1 km."
+  expect titles_in(text).is_empty() and metres_walked(text) == 2000
+}
 
 // The heading and height after a level leg northward, with these words added to it.
 fn after_seeing(sight: Str) -> (Point?, Int?) {

@@ -1,4 +1,8 @@
-import ./tokens { span_of }
+// Where a sentence ends, in paragraphs, in lists and in lines that have been wrapped.
+import ../reading/sentences { split_sentences }
+import ../reading/tokens { span_of, tokenize }
+import ./helpers { notes_in, titles_in }
+import ./routes { citations }
 
 fn split(text: Str) -> Text {
   split_sentences(text).map(sentence => "{span_of(sentence).quote(text)}").join("|")
@@ -37,4 +41,44 @@ expect split("GO TO ST. MARY'S.") == "GO TO ST. MARY'S."
 test "no word is lost between sentences" (text: Text) {
   kept = split_sentences(text).flatten().filter(token => token.kind == :word)
   expect kept == tokenize(text).filter(token => token.kind == :word)
+}
+
+test "a sentence may end in “High St.”, but not at “St. Mary's”" {
+  expect notes_in("Head north along High St. Potter about a bit. Turn left and go east.")
+    == ["doubt:  > Potter about a bit."]
+  expect notes_in("Head north for 1 km to St. Mary's church. Turn left and go east.")
+    == ["turn: Head north > Turn left|go east"]
+}
+
+test "a semicolon or a wrapped name doesn't hide a wrong turn" {
+  text = each(
+    "Head north; then turn left and go east.",
+    "1. Head north;\n2. Turn left and go east.",
+    "Head north along the old drove road for 2 km until you reach\nManor Farm. Turn left and go east.",
+  )
+  expect titles_in(text) == ["That turn doesn’t lead east"]
+}
+
+test "a long line may wrap before a name, whatever leads to it" {
+  lead = each(
+    "to",
+    "towards",
+    "past",
+    "through",
+    "beyond",
+    "by",
+    "via",
+    "into",
+    "along",
+    "beside",
+    "near",
+    "from",
+    "to reach",
+    "passing",
+    "crossing",
+    "and pass",
+    "following",
+  )
+  text = "Distance: 2 km. Walk north along the old drove road for 2 km, {lead} Manor Moss."
+  expect citations(text.replace(" Manor", "\nManor")) == citations(text)
 }

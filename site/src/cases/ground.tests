@@ -94,6 +94,12 @@ test "there's no slope in “down the lane”, “end up” or “climb two stil
   expect titles_in("Start at 100 m. {sentence}").is_empty()
 }
 
+test "“down” a bridleway is a descent, though “down” a street isn't" {
+  text = "Start at 100 m. Walk down the bridleway for 1 km to the church, at 130 m."
+  expect notes_in(text) == ["height: 100 m > down|130 m"]
+  expect notes_in(text.replace("bridleway", "street")).is_empty()
+}
+
 fn slopes_in(text: Str) -> Text {
   check(text).walk.moves().filter_map(move => move.change?.slope.value.name).join(" ")
 }

@@ -12,6 +12,11 @@ test "a grade or an inn's name doesn't swallow the first direction" {
   ).is_empty()
 }
 
+test "nor does a name swallow the first item of a list" {
+  expect notes_in("Mill Walk\nParking: Beachy Head\n(1) Head north for 1 km.\n(2) TL and go east.")
+    == ["turn: Head north > TL|go east"]
+}
+
 expect notes_in("Mill Walk\nParking: beside the\nMill Inn\nHead north for 3 km.").is_empty()
 
 const labels: List<Text> = [

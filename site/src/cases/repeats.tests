@@ -19,6 +19,13 @@ test "a second “after 500 m” is a leg of its own" {
   ).is_empty()
 }
 
+test "of three “after” distances, only the first may repeat the leg before them" {
+  legs = "Head north for 500 m. After 500 m X a stile. In 500 m X a gate. After 500 m TL."
+  expect titles_in("Distance: 1.5 km. {legs}").is_empty()
+  expect titles_in("Distance: 2 km. {legs}") == ["The legs fall 500 m short"]
+  expect titles_in("Distance: 1 km. {legs}") == ["The legs run 500 m over"]
+}
+
 table Interlude | is_new_leg: Bool | words: Str {
   stop          | false            | ". "
   then          | false            | ", then "

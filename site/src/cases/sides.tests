@@ -1,6 +1,6 @@
 // A left or a right that isn't an order to turn.
 import ../rules/compass { Point }
-import ./helpers { facings_in, legs_in, notes_in }
+import ./helpers { facings_in, legs_in, notes_in, titles_in }
 
 const north = "Head north for 1 km."
 
@@ -29,8 +29,16 @@ test "keeping to a bank or an edge is no turn, but keeping left at a fork is" {
   expect facing_after("Keep to the left at the fork.") == "NW"
 }
 
+test "keeping to a bank doesn't measure the lane before it, as “Continue” does" {
+  lane = "Distance: 3 km. Head north. Follow the lane."
+  expect titles_in("{lane} Keep to the left bank for 1 km.") == ["I can’t account for 2 km"]
+  expect titles_in("{lane} Continue for 1 km.") == ["The legs fall 2 km short"]
+}
+
 test "a track that's only passed gets a doubt, and isn't taken" {
   expect notes_in("{north} Pass a track turning left. Continue north.")
+    == ["doubt:  > turning left"]
+  expect notes_in("{north} Pass a towpath turning left. Continue north.")
     == ["doubt:  > turning left"]
   expect notes_in("{north} A farm track goes left here. Continue north.") == ["doubt:  > goes left"]
   expect notes_in("{north} The church is immediately left of the path. Continue north.")

@@ -16,6 +16,12 @@ test "with no quotation marks it gets a doubt, and nothing is faulted" {
   expect notes_in(signed.replace("\"", "")) == ["doubt: 5 km > 5 km|3 km", "doubt:  > 2 km"]
 }
 
+test "a sign's words may have a full stop and a line break in them" {
+  text = "Distance: 5 km\nHead north for 3 km. "
+    + "Turn left, signed \"Otley.\nIlkley 6 km\", and go east for 2 km."
+  expect notes_in(text) == ["turn: Head north > Turn left|go east"]
+}
+
 table Sign   | words: Str {
   signed     | "signed"
   signposted | "signposted"

@@ -18,6 +18,14 @@ test "Pip walks the chosen way until the first turn, and says so" {
   expect remark_at(report_on(text, start: :west), 0).words == "I went 1 km west. Onward!"
 }
 
+test "a lane's turn and a bank's side don't steer Pip from the chosen way" {
+  text = "Where the lane turns right, BL and walk 1 km. Keep to the right bank for 500 m. "
+    + "TR and walk 200 m."
+  expect notes_in(text, start: :east).is_empty()
+  expect legs_in(text, start: :east) == "NE 1 km, NE 500 m, SE 200 m"
+  expect titles_in(text) == ["I have no heading yet"] and notes_in(text) == ["doubt:  > BL"]
+}
+
 test "the sheet's own headings are judged against each other, whichever way is chosen" {
   start = each(none, some(Point.north), some(Point.south_west))
   text = "Head north for 500 m. Turn left and go east."

@@ -1,6 +1,7 @@
 // A sheet with its club phrases written out. Pip reads this, and never her shorthand, so every
 // place in a walk is a place in the longhand. `source_of` leads back to what she wrote.
-import ../reading/sentences { list_marker_size, split_sentences }
+import ../reading/lines { list_marker_size }
+import ../reading/sentences { split_sentences }
 import ../reading/tokens { Token, are_in_order, span_of, tokenize }
 import ../rules/span { Places, Span }
 import ./list { ClubPhrase, tidied }

@@ -1,24 +1,10 @@
-// Groups tokens into sentences. Route sheets come as paragraphs, as numbered lists, and as lines
-// that a PDF has wrapped.
+// Groups tokens into sentences, which end at a stop or at a line break.
+import ./lines { ends_at_break, has_label, list_marker_size }
 import ./signs { find_quote_end }
 import ./tokens { Token, are_in_order, tokenize }
-import ./vocabulary { commands }
 
 const abbreviations = "approx c ca st mt ref ht alt"
 const stops = ". ! ? …"
-const joining_words = ", a an the and then for to at of on after about turn bear head go"
-
-// A full line that ends in one of these goes on, even if the next begins with a capital.
-const before_names = """
-  toward towards past through beyond by via into onto along alongside across beside near from with
-  in until reach reaching pass passing cross crossing follow following enter join
-  """
-
-// A line of fewer tokens than this was probably ended on purpose.
-const full_line = 9
-
-// In words, as in "How to get there:".
-const longest_label = 4
 
 pub fn split_sentences(text: Str) -> List<List<Token>> {
   claim every sentence in result { not sentence.is_empty() }
@@ -37,10 +23,7 @@ pub fn split_sentences(text: Str) -> List<List<Token>> {
     // No sentence ends inside a sign's quotation marks.
     if token.starts_line and at > quote_end {
       marker_end = at + list_marker_size(tokens[at..])
-      is_lower_case = text[token.place.start] is 'a'..='z' | '0'..='9'
-      if marker_end > at
-          or not is_wrapped(tokens[line_start..at], is_lower_case)
-          or (is_labelled and ends_labelled_line(tokens[line_start..at], tokens[at..], text)) {
+      if ends_at_break(tokens[line_start..at], tokens[at..], text, is_labelled) {
         sentences.push(replace(edit current, []))
       }
 
@@ -56,7 +39,7 @@ pub fn split_sentences(text: Str) -> List<List<Token>> {
 
     // A sign's own stop ends the sentence in `signed "Otley." Walk`, but not in `"Danger!" and`.
     may_end =
-      last_stop > quote_end or (at >= quote_end and (tokens.get(at + 1).map(has_capital) else true))
+      last_stop > quote_end or (at >= quote_end and (tokens.get(at + 1)?.has_capital() else true))
     if may_end and is_finished(current, tokens[at + 1..]) {
       sentences.push(replace(edit current, []))
     }
@@ -82,54 +65,6 @@ spec fn are_laid_out(sentences: [List<Token>], end: Int) -> Bool {
   }
 }
 
-// How many tokens at the start of a line are a "3.", a "(3)" or a bullet.
-pub fn list_marker_size(line: [Token]) -> Int {
-  match line {
-    [open, number, close, ..]
-      if open.text == "(" and number.kind == :number and close.text == ")" => 3
-    [number, stop, ..] if number.kind == :number and stop.is_among(". ) :") => 2
-    [bullet, ..] if bullet.is_among("- * • – #") => 1
-    else => 0
-  }
-}
-
-fn is_wrapped(line: [Token], is_next_lower_case: Bool) -> Bool {
-  last = line.last() else return false
-  is_mid_word =
-    last.is_attached and last.is_among("- ‐ \u{AD}") and line.get(line.size - 2)?.kind == :word
-  is_mid_word
-    or last.is_among(joining_words)
-    or (line.size >= full_line and (is_next_lower_case or last.is_among(before_names)))
-}
-
-// Whether the line begins with a few words and a colon, which isn't the one in "10:30".
-fn has_label(line: [Token]) -> Bool {
-  var words = 0
-  for at, token in line {
-    if words > longest_label or (at > 0 and token.starts_line) { return false }
-    if token.text == ":" {
-      next = line.get(at + 1)
-      is_time = next?.kind == :number and next?.is_attached == true
-      return words > 0 and not (is_time and line[at - 1].kind == :number)
-    }
-
-    if token.kind != :mark { words += 1 }
-  }
-
-  false
-}
-
-// In "Grade: A" and "Refreshments: The King's Head", the last word only looks as if more must come.
-fn ends_labelled_line(line: [Token], rest: [Token], text: Str) -> Bool {
-  gap = text[line[line.size - 1].place.end..rest[0].place.start]
-  if gap.count("\n") > 1 { return true }
-  last = line.last_where(token => token.kind != :mark) else return false
-  next = rest.first_where(token => token.kind != :mark) else return false
-  has_capital(last) and (has_capital(next) or (line.size < full_line and next.is_among(commands)))
-}
-
-fn has_capital(token: Token) -> Bool { token.kind == :word and not token.is_lower_case() }
-
 fn is_finished(sentence: [Token], rest: [Token]) -> Bool {
   word_at = sentence.find_last_where(token => token.kind != :mark) else return false
   marks = sentence[word_at + 1..]
@@ -153,7 +88,7 @@ fn is_finished(sentence: [Token], rest: [Token]) -> Bool {
 fn ends_with_street(words: [Token], next: Token) -> Bool {
   if words.size < 2 or words[words.size - 1].text != "st" { return false }
   name = words[words.size - 2]
-  [name, next].all(has_capital)
+  [name, next].all(token => token.has_capital())
     and (name.is_capitalized or next.is_capitalized)
     and words[..words.size - 2].any(token => token.kind != :mark)
 }

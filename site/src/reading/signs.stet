@@ -1,6 +1,6 @@
 // What a sign says is told of other places, and isn't a direction.
+import ./lines { list_marker_size }
 import ./phrases { Phrase }
-import ./sentences { list_marker_size }
 import ./tokens { Token }
 import ./vocabulary { commands, linking_words, path_names, telling_words }
 

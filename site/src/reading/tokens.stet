@@ -66,6 +66,8 @@ fn is_dog_leg(last: Token, next: Str) -> Bool {
 
 pub fn Token.is_lower_case(self) -> Bool { not @is_capitalized and not @is_capitals }
 
+pub fn Token.has_capital(self) -> Bool { @kind == :word and not @is_lower_case() }
+
 pub fn Token.is_among(self, words: Str) -> Bool {
   for word in words.words() {
     if word == @text { return true }

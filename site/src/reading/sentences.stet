@@ -1,53 +1,89 @@
 // Groups tokens into sentences, which end at a stop or at a line break.
 import ./lines { ends_at_break, has_label, list_marker_size }
-import ./signs { find_quote_end }
+import ./signs { Quoting, find_quoting }
 import ./tokens { Token, are_in_order, tokenize }
 
 const abbreviations = "approx c ca st mt ref ht alt"
 const stops = ". ! ? …"
+
+// The tokens from `start` up to `end`.
+data Run { start: Size, end: Size } where start <= end
 
 pub fn split_sentences(text: Str) -> List<List<Token>> {
   claim every sentence in result { not sentence.is_empty() }
   claim are_laid_out(result, text.size)
 
   tokens = tokenize(text)
-  var sentences = List<List<Token>>(), current = List<Token>(), line_start = 0, marker_end = 0
-  var is_labelled = false, quote_end = -1, last_stop = -1
-  for at, token in tokens {
-    invariant are_laid_out(
-      sentences,
-      current.first()?.place.start else tokens.get(at)?.place.start else text.size,
-    )
-    invariant are_in_order(current) and ends_by(current, tokens.get(at)?.place.start else text.size)
+  find_sentences(tokens, text)
+    .map(run => tokens[run.start..run.end].list())
+    .filter(sentence => sentence.any(token => token.kind != :mark))
+}
 
-    // No sentence ends inside a sign's quotation marks.
-    if token.starts_line and at > quote_end {
-      marker_end = at + list_marker_size(tokens[at..])
-      if ends_at_break(tokens[line_start..at], tokens[at..], text, is_labelled) {
-        sentences.push(replace(edit current, []))
+// A list's markers are left out.
+fn find_sentences(tokens: [Token], text: Str) -> List<Run> {
+  claim follow_on(result, tokens.size)
+
+  quoting = find_quoting(tokens)
+  var sentences = List<Run>(), start = 0, is_labelled = false
+  lines = find_lines(tokens, quoting)
+  for at, line in lines {
+    invariant follow_on(sentences, start) and start <= (lines.get(at)?.start else tokens.size)
+
+    first_word = min(line.start + list_marker_size(tokens[line.start..]), line.end)
+    if first_word > line.start { start = first_word }
+
+    // A labelled line may itself have been wrapped.
+    is_labelled =
+      has_label(tokens[first_word..]) or (is_labelled and has_label(tokens[start..first_word]))
+    is_broken = ends_at_break(tokens[line.start..line.end], tokens[line.end..], text, is_labelled)
+    for last in first_word..line.end {
+      invariant follow_on(sentences, start) and start <= last
+
+      sentence = Run { start, end: last + 1 }
+      if (is_broken and sentence.end == line.end) or ends_at_stop(sentence, tokens, quoting) {
+        sentences.push(sentence)
+        start = sentence.end
       }
-
-      // A labelled line may itself have been wrapped.
-      is_labelled = has_label(tokens[marker_end..]) or (is_labelled and has_label(current))
-      line_start = at
-    }
-
-    if at < marker_end { continue }
-    current.push(token)
-    if at > quote_end { quote_end = find_quote_end(tokens, at) else quote_end }
-    if token.is_among(stops) { last_stop = at }
-
-    // A sign's own stop ends the sentence in `signed "Otley." Walk`, but not in `"Danger!" and`.
-    may_end =
-      last_stop > quote_end or (at >= quote_end and (tokens.get(at + 1)?.has_capital() else true))
-    if may_end and is_finished(current, tokens[at + 1..]) {
-      sentences.push(replace(edit current, []))
     }
   }
 
-  sentences.push(current)
-  sentences.retain(sentence => sentence.any(token => token.kind != :mark))
   sentences
+}
+
+// A line break inside a sign's quotation marks doesn't count.
+fn find_lines(tokens: [Token], quoting: [Quoting]) -> List<Run> {
+  claim follow_on(result, tokens.size)
+
+  var lines = List<Run>(), start = 0
+  for end in 1..=tokens.size {
+    invariant follow_on(lines, start) and start < end
+
+    if end == tokens.size or (tokens[end].starts_line and quoting[end] == :outside) {
+      lines.push(Run { start, end })
+      start = end
+    }
+  }
+
+  lines
+}
+
+// No sentence ends inside a sign's quotation marks. The sign's own stop ends one only before a
+// capital, so it does in `signed "Otley." Walk`, but not in `signed "Danger!" and`.
+fn ends_at_stop(run: Run, tokens: [Token], quoting: [Quoting]) -> Bool {
+  (sentence, rest) = (tokens[run.start..run.end], tokens[run.end..])
+  if quoting.get(run.end) is some(:inside | :closing) or not is_finished(sentence, rest) {
+    return false
+  }
+
+  stop = sentence.find_last_where(token => token.is_among(stops)) else panic("it's finished")
+  quoting[run.start + stop] == :outside or (rest.first()?.has_capital() else true)
+}
+
+// The runs come one after another, and are over by `end`.
+spec fn follow_on(runs: [Run], end: Int) -> Bool {
+  every later, run in runs {
+    run.end <= end and every at in 0..later { runs[at].end <= run.start }
+  }
 }
 
 spec fn ends_by(tokens: [Token], end: Int) -> Bool {

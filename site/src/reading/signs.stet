@@ -10,9 +10,28 @@ const sign_words = "sign signpost {sign_verbs}"
 // The tokenizer has already made curly single quotes straight.
 const double_quotes = "\" “ ”"
 
+// Where a token stands to a sign's quotation. The mark that opens one is outside it.
+pub type Quoting = outside | inside | closing
+
+pub fn find_quoting(tokens: [Token]) -> List<Quoting> {
+  claim result.size == tokens.size
+
+  var quoting = List<Quoting>(), quote_end = -1
+  for at in 0..tokens.size {
+    if at > quote_end {
+      quoting.push(:outside)
+      quote_end = find_quote_end(tokens, at) else quote_end
+    } else {
+      quoting.push(if at < quote_end { :inside } else { :closing })
+    }
+  }
+
+  quoting
+}
+
 // If a sign's quotation opens at this token, where it closes. That's on the same line or the next,
 // so that a mark that's never closed can't hide the rest of the sheet.
-pub fn find_quote_end(tokens: [Token], at: Int) -> Int? {
+fn find_quote_end(tokens: [Token], at: Int) -> Int? {
   is_single = tokens[at].text == "'"
   if not is_single and not tokens[at].is_among(double_quotes) { return none }
   sign = if tokens.get(at - 1)?.is_among(": , (") == true { at - 2 } else { at - 1 }
@@ -53,11 +72,9 @@ fn touches_next_word(tokens: [Token], at: Int) -> Bool {
 pub fn without_quoted_signs(tokens: [Token]) -> List<Token> {
   claim every token in result { tokens.has(token) }
 
-  var kept = List<Token>(), quote_end = 0
-  for at, token in tokens {
-    if at < quote_end { continue }
-    kept.push(token)
-    if at > quote_end { quote_end = find_quote_end(tokens, at) else quote_end }
+  var kept = List<Token>()
+  for at, quoting in find_quoting(tokens) {
+    if quoting != :inside { kept.push(tokens[at]) }
   }
 
   kept

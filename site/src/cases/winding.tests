@@ -92,7 +92,7 @@ pub fn forms_of(verb: Str) -> List<Text> {
 
 test "no verb for winding is left out of these tests" {
   forms = ways_to_wind.flat_map(verb => forms_of(verb))
-  others = winds.split('|').list().filter(word => not forms.has(word))
+  others = winds.words().list().filter(word => not forms.has(word))
   expect others.sorted().join(" ")
     == "anticlockwise around clockwise counterclockwise curvy serpentine sinuous tortuous twisty wiggly windy"
 }

@@ -1,7 +1,7 @@
 // What a line break means. Route sheets come as paragraphs, as numbered lists, and as lines that a
 // PDF has wrapped.
 import ./tokens { Token }
-import ./vocabulary { commands }
+import ./vocabulary { plain_verbs }
 
 // A line that ends in one of these goes on, however short it is.
 const joining_words = ", a an the and then for to at of on after about turn bear head go"
@@ -69,5 +69,6 @@ fn ends_labelled_line(line: [Token], rest: [Token], text: Str) -> Bool {
   if gap.count("\n") > 1 { return true }
   last = line.last_where(token => token.kind != :mark) else return false
   next = rest.first_where(token => token.kind != :mark) else return false
-  last.has_capital() and (next.has_capital() or (line.size < full_line and next.is_among(commands)))
+  last.has_capital()
+    and (next.has_capital() or (line.size < full_line and next.is_among(plain_verbs)))
 }

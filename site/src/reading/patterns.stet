@@ -1,13 +1,13 @@
 // A small pattern language, in which the walker's vocabulary is written.
 //
-//     turn|go   any one of these words        sharp?    a word that may be left out
-//     SIDE      left, right, L or R           POINT     a point of the compass
-//     LENGTH    a figure and its unit         HEIGHT    the same, in metres or feet
-//     NUMBER    any figure                    DEGREES   a bearing from 0 to 360
-//     …         a few harmless words          END       no noun follows, as one does in "West Lane"
-//     ^         the start of a line
-//     !up|down  what comes next doesn't match this piece
-//     ~to|by    up to three words that describe a noun, none of which is one of these
+//     [turn go]   any one of these words      sharp?    a word that may be left out
+//     SIDE        left, right, L or R         POINT     a point of the compass
+//     LENGTH      a figure and its unit       HEIGHT    the same, in metres or feet
+//     NUMBER      any figure                  DEGREES   a bearing from 0 to 360
+//     …           a few harmless words        END       no noun follows, as one does in "West Lane"
+//     ^           the start of a line
+//     ![up down]  what comes next doesn't match this piece
+//     ~[to by]    up to three words that describe a noun, none of which is one of these
 import ../rules/compass { Point }
 import ../rules/lengths { Length }
 import ../rules/span { Said, Span }
@@ -39,7 +39,15 @@ pub type Piece =
   | unless(Piece)
 
 pub fn compile(pattern: Str) -> List<Piece> {
-  pattern.words().list().map(piece => compile_piece(piece))
+  var pieces = List<Piece>(), piece = ""
+  for word in pattern.words() {
+    piece.add("{word} ")
+    is_open = piece.contains("[") and not piece.contains("]")
+    if not is_open { pieces.push(compile_piece(replace(edit piece, "").trim())) }
+  }
+
+  if not piece.is_empty() { panic("a pattern's bracket isn't closed") }
+  pieces
 }
 
 fn compile_piece(piece: Str) -> Piece {
@@ -59,7 +67,9 @@ fn compile_piece(piece: Str) -> Piece {
   }
 }
 
-fn split_choices(words: Str) -> List<Text> { words.split('|').list().map(word => "{word}") }
+fn split_choices(piece: Str) -> List<Text> { split_words(piece.trim_prefix("[").trim_suffix("]")) }
+
+pub fn split_words(words: Str) -> List<Text> { words.words().list().map(word => "{word}") }
 
 // How many tokens a pattern took, and what was in its slots.
 pub data Match {

@@ -4,9 +4,9 @@ fn found(pattern: Str, text: Str) -> Match? {
   match_start(compile(pattern), tokenize(text), ["turn"])
 }
 
-expect found("turn|go sharp? SIDE", "Go left now")?.size == 2
-expect found("turn|go sharp? SIDE", "Turn sharp right")?.is_left == false
-expect found("turn|go sharp? SIDE", "Turn sharp") is none
+expect found("[turn go] sharp? SIDE", "Go left now")?.size == 2
+expect found("[turn go] sharp? SIDE", "Turn sharp right")?.is_left == false
+expect found("[turn go] sharp? SIDE", "Turn sharp") is none
 expect found("to HEIGHT", "to 300 m")?.length?.words.start == 3
 expect found("to HEIGHT", "to 3 km") is none
 expect found("DEGREES", "350")?.point == :north
@@ -32,8 +32,8 @@ test "a gap passes over scenery, but not over an instruction or a figure" {
 }
 
 test "a piece can say what mustn't come next, and takes no words" {
-  expect found("to !go|see !HEIGHT", each("to the inn", "to"))?.size == 1
-  expect found("to !go|see !HEIGHT", each("to see the inn", "to 300 m")) is none
+  expect found("to ![go see] !HEIGHT", each("to the inn", "to"))?.size == 1
+  expect found("to ![go see] !HEIGHT", each("to see the inn", "to 300 m")) is none
 }
 
 test "up to three words may describe a noun" {

@@ -3,7 +3,7 @@ import ../rules/lengths { Unit }
 import ../rules/span { Span }
 import ./patterns { Match, Piece, match_start }
 import ./tokens { Token, is_amid, span_of }
-import ./vocabulary { Meaning, commands, fields, roads, rules, telling_words }
+import ./vocabulary { Meaning, fields, plain_verbs, roads, rules, telling_words }
 
 // A phrase takes up its sentence's tokens from `at` to `end()`.
 pub data Phrase {
@@ -93,7 +93,7 @@ pub fn begins_with(patterns: [List<Piece>], tokens: [Token]) -> Bool {
 }
 
 fn is_command(tokens: [Token], at: Int) -> Bool {
-  if not tokens[at].is_among(commands) { return is_next_slope(tokens, at) }
+  if not tokens[at].is_among(plain_verbs) { return is_next_slope(tokens, at) }
   last = tokens.get(at - 1) else return true
   last.kind == :mark
     or last.is_among("and then to you now")

@@ -2,7 +2,7 @@
 import ./lines { list_marker_size }
 import ./phrases { Phrase }
 import ./tokens { Token }
-import ./vocabulary { commands, linking_words, path_names, telling_words }
+import ./vocabulary { linking, path_names, plain_verbs, telling_words }
 
 const sign_verbs = "signed signposted marked"
 const sign_words = "sign signpost {sign_verbs}"
@@ -56,7 +56,7 @@ fn find_quote_end(tokens: [Token], at: Int) -> Int? {
       and tokens[end - 1].text.ends_with("s")
       and tokens.get(end + 1) is some(next)
       and next.kind != :mark
-      and not next.is_among(linking_words)
+      and not next.is_among(linking)
     if not may_be_apostrophe { return end }
     apostrophe = apostrophe else end
   }
@@ -111,7 +111,7 @@ fn ends_in_wording(tokens: [Token]) -> Bool {
       or token.is_among(if at == 0 { "to toward towards for the" } else { "the" })
       or (at > 0 and token.is_among("and in on of") and wording.get(at + 1)?.is_capitalized == true)
     ends_name = token.kind == :mark
-      or token.is_among("{linking_words} {commands}")
+      or token.is_among("{linking} {plain_verbs}")
       or telling_words.has(token.text)
     if ends_name and not is_in_name { return false }
   }

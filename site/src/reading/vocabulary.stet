@@ -56,6 +56,30 @@ fn means(meaning: Meaning, patterns: List<Text>) -> List<Rule> {
   patterns.map(pattern => Rule { meaning, pattern: compile(pattern) })
 }
 
+// Nouns for a path. The rules don't all take the same ones, and each of the first three lists has
+// all of the one before it.
+
+// Only these make a path's name of the barrier or the land before them, as in "the wall path" and
+// "the moor road".
+const basic_paths = "path track lane road"
+
+// With these, "take the trail to the inn on your left" is a puzzle, and "a trail facing south" is
+// Pip's own heading.
+const common_paths = "{basic_paths} footpath bridleway trail"
+
+// Any of these may be a side path, as in "a towpath turning left", or be called signed or marked.
+pub const path_names =
+  "{common_paths} pathway towpath bridlepath byway route street drive driveway avenue alley ride"
+
+// After these, a plain "turn" is said of the paths, as in "where the two paths turn right".
+const plural_paths = "paths tracks trails lanes roads"
+
+// "Up" or "down" one of these is no slope, though it is of any other path.
+const road_names = "lane lanes road roads street streets"
+
+// To take the left-hand one of these is to bear left, and not to turn.
+const branches = "fork branch path track"
+
 const turn = "turn turns turning"
 const bear = "bear bears bearing veer veers veering fork forks forking branch keep"
 const go = "go goes head heads walk proceed hike"
@@ -66,7 +90,7 @@ const nth = "first second third next"
 const turns = [
   means(:puzzle(:loose_side), [
     // In "take the path to the inn on your left", it may be the inn that's on the left.
-    "[take taking] … [path footpath bridleway track trail lane road] to … [on to] [the your] SIDE",
+    "[take taking] … [{common_paths}] to … [on to] [the your] SIDE",
     // These may mean "all the way".
     "[go goes walk] right through",
     "[go goes walk] right up to",
@@ -84,7 +108,7 @@ const turns = [
     "[{bear}] [{slight} off]? to? the? SIDE",
     "[{turn} {go}] [{slight}] SIDE",
     "[take taking make] a [{slight}] SIDE turn?",
-    "[take taking] the SIDE hand? [fork branch path track]",
+    "[take taking] the SIDE hand? [{branches}]",
   ]),
   means(:turn(:sharp_left, :sharp_right), [
     "[{turn} {bear} {go}] [{sharp}] SIDE",
@@ -288,6 +312,7 @@ const sights =
 
 const looks = "look looks looking view views"
 
+// A point of the compass before one of these only names it, as in "the north bank" or "West Lane".
 const named =
   "bank side shore end face edge corner slope slopes ridge lane street road farm gate downs"
 
@@ -313,8 +338,8 @@ const barriers = "stile stiles gate gates fence fences wall walls"
 
 // To climb a wall is only to cross it, but "climb to the wall" and "climb the wall path" go uphill.
 fn over_a_barrier(verb: Str) -> List<Text> {
-  barrier = "~[{linking} {climb} {steeply} {choices} uphill around] [{barriers}]"
-    + " ![path track lane road line]"
+  barrier =
+    "~[{linking} {climb} {steeply} {choices} uphill around] [{barriers}]" + " ![{basic_paths} line]"
   [
     "{verb} over? [a an the another]? {barrier}",
     "{verb} over? [a an the another] LENGTH {barrier}",
@@ -330,7 +355,7 @@ const seats = "bench benches seat seats"
 // walker.
 fn facing_things(lead: Str) -> List<Text> {
   not_things = "{linking} {telling} {times} while mile kilometre {barriers}"
-    + " path footpath bridleway track trail lane road drive field junction"
+    + " {common_paths} drive field junction"
   ["{lead} [{seats}] facing due? POINT", "{lead} [a an] ~[{not_things}] facing due? POINT"]
 }
 
@@ -463,12 +488,12 @@ const any_adjectives = "~[{linking} {joins} {travels}]"
 // What may come after an "up" or a "down" that's no slope. Its words keep their own meanings, as in
 // "down the winding lane".
 pub const roads = [
-  "and? [up down]? {an_article} cross? {any_adjectives} [lane lanes road roads street streets]",
+  "and? [up down]? {an_article} cross? {any_adjectives} [{road_names}]",
   "and? [up down]? the? !NUMBER !st {any_adjectives} [st rd]",
 ].map(pattern => compile(pattern))
 
 const open_land = "{an_article} {any_adjectives} [field fields moor moors moorland]"
-  + " ![{barriers} boundary edge hedge path track lane road]"
+  + " ![{barriers} boundary edge hedge {basic_paths}]"
 
 // What may come after a "cross" that covers ground.
 pub const fields = [
@@ -476,14 +501,10 @@ pub const fields = [
   "over? {an_article} {any_adjectives} [and of] {open_land}",
 ].map(pattern => compile(pattern))
 
-pub const path_names = "path footpath pathway towpath bridleway bridlepath byway track trail route"
-  + " lane road street drive driveway avenue alley ride"
-
 pub const a_path = compile("[a an] ~[{linking}] [{path_names}]")
 
 // What may come before a plain "turn" that isn't an order.
-pub const where_paths =
-  compile("[where when] [the both] ~[{linking}] [paths tracks trails lanes roads]")
+pub const where_paths = compile("[where when] [the both] ~[{linking}] [{plural_paths}]")
 
 // What may come after a distance that says where a place is.
 pub const whereabouts =

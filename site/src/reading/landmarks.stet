@@ -2,6 +2,7 @@
 import ../rules/lengths { Length }
 import ./phrases { Phrase }
 import ./tokens { Token }
+import ./vocabulary { clause_openers, halting_verbs, leg_continuers, passing_words }
 
 // Leaves out each such distance or time. A distance that's longer than its leg becomes a puzzle.
 pub fn without_landmark_distances(phrases: [Phrase], tokens: [Token]) -> List<Phrase> {
@@ -41,13 +42,13 @@ pub fn without_landmark_distances(phrases: [Phrase], tokens: [Token]) -> List<Ph
 fn says_after(phrase: Phrase, tokens: [Token]) -> Bool {
   if tokens[phrase.at].text != "," { return tokens[phrase.at].text == "after" }
   next = tokens[phrase.end()..].first_where(token => token.kind != :mark)
-  tokens[phrase.at + 1].text == "after" and (next?.is_among("to and then") else true)
+  tokens[phrase.at + 1].text == "after" and (next?.is_among(leg_continuers) else true)
 }
 
 // Nothing is being crossed in "reach a level crossing after 500 m".
 fn starts_passing(phrase: Phrase, tokens: [Token]) -> Bool {
   for at in phrase.at..phrase.end() {
-    if tokens[at].is_among("passing crossing") { return tokens.get(at + 1)?.text != "after" }
+    if tokens[at].is_among(passing_words) { return tokens.get(at + 1)?.text != "after" }
   }
 
   false
@@ -68,10 +69,10 @@ fn starts_leg(phrase: Phrase, tokens: [Token], is_passing: Bool) -> Bool {
 // "Park" is a verb in "passing a farm, and park after 500 m", but not in "passing the car park".
 fn ends_passing(phrase: Phrase, tokens: [Token]) -> Bool {
   may_be_verb = phrase.meaning is :landmark | :cross | :straight | :slope(_)
-    or tokens[phrase.at].is_among("stop rest pause")
+    or tokens[phrase.at].is_among(halting_verbs)
   (may_be_verb or phrase.meaning == :after) and opens_clause(phrase, tokens)
 }
 
 fn opens_clause(phrase: Phrase, tokens: [Token]) -> Bool {
-  tokens.get(phrase.at - 1)?.is_among(", and to you before") else false
+  tokens.get(phrase.at - 1)?.is_among(clause_openers) else false
 }

@@ -2,15 +2,11 @@
 import ./patterns { match_start }
 import ./phrases { Phrase }
 import ./tokens { Token }
-import ./vocabulary { Meaning, a_path, path_names, telling_words, where_paths }
-
-// With one of these, it's something else that turns or goes.
-const swerves = "turns bears veers forks goes heads"
-
-const before_objects = """
-  to towards from by beside near behind beyond through across over past along into on off at of in
-  leaves joins crosses
-  """
+import ./vocabulary {
+  Meaning, a_path, before_objects, clause_ends, clause_links, definite_words, describing_words,
+  new_subjects, onward_links, path_names, placing_verbs, relatives, subject_openers, swerve_ends,
+  swerves, swerving, telling_words, turns_to_point, where_paths, where_words,
+}
 
 // In "Where the lane turns right, go straight on", the lane's turn is only scenery. There's no
 // telling whether to take the one in "A track goes left", so that's a puzzle.
@@ -48,14 +44,14 @@ pub fn without_stray_turns(phrases: [Phrase], tokens: [Token]) -> List<Phrase> {
 fn find_where(phrases: [Phrase], at: Int, tokens: [Token]) -> Int? {
   turn = phrases[at]
   if not is_turn(turn, tokens) { return none }
-  opening = try phrases[..at].find_last_where(phrase => tokens[phrase.at].is_among("where when"))
+  opening = try phrases[..at].find_last_where(phrase => tokens[phrase.at].is_among(where_words))
   clause = tokens[phrases[opening].at..turn.at]
   is_plural = match_start(where_paths, clause, telling_words)?.size == clause.size
   if not is_plural and not tokens[turn.at].is_among(swerves) { return none }
   for place, token in clause {
     // The comma in "where the wide, stony track" ends no clause.
-    is_end = token.text == "," and clause.get(place + 1)?.is_among("the a an it our") == true
-    if is_end or token.is_among("you we until till ;") { return none }
+    is_end = token.text == "," and clause.get(place + 1)?.is_among(subject_openers) == true
+    if is_end or token.is_among(clause_ends) { return none }
   }
 
   has_ended = phrases[opening..at].any(phrase => phrase.is_command or is_order(phrase, tokens))
@@ -64,16 +60,16 @@ fn find_where(phrases: [Phrase], at: Int, tokens: [Token]) -> Int? {
 
 fn is_turn(phrase: Phrase, tokens: [Token]) -> Bool {
   phrase.meaning is :turn(_, _)
-    or (phrase.meaning == :head and tokens[phrase.at].is_among("turn turns bear bears veers forks"))
+    or (phrase.meaning == :head and tokens[phrase.at].is_among(turns_to_point))
 }
 
 // Nobody is told to go straight on in "with the church straight ahead".
 fn is_order(phrase: Phrase, tokens: [Token]) -> Bool {
   if tokens[phrase.at].is_among(swerves) { return false }
   if phrase.meaning != :straight { return phrase.meaning == :retrace or is_turn(phrase, tokens) }
-  start = tokens[..phrase.at].find_last_where(token => token.is_among(", ; and then")) else 0
+  start = tokens[..phrase.at].find_last_where(token => token.is_among(clause_links)) else 0
   tokens[phrase.at].text != "straight"
-    or not tokens[start..phrase.at].any(token => token.is_among("with is are there's see"))
+    or not tokens[start..phrase.at].any(token => token.is_among(describing_words))
 }
 
 // The phrase after "turns right and drops to the farm", all of which is said of the path.
@@ -82,7 +78,7 @@ fn end_of_swerve(phrases: [Phrase], at: Int, tokens: [Token]) -> Int {
     next = phrases[end]
     is_of_path = next.meaning is :to_place | :to | :sloping(_) | :along
       or (next.meaning is :slope(_) and tokens[next.at].text.ends_with("s"))
-    is_apart = tokens[phrases[at].end()..next.end()].any(token => token.is_among(", until till"))
+    is_apart = tokens[phrases[at].end()..next.end()].any(token => token.is_among(swerve_ends))
     if is_apart or not is_of_path { return end }
   }
 
@@ -98,7 +94,7 @@ fn has_order_next(later: [Phrase], tokens: [Token]) -> Bool {
 fn has_order_last(earlier: [Phrase], tokens: [Token], opening: Phrase) -> Bool {
   order = earlier.find_last_where(phrase => is_order(phrase, tokens)) else return false
   goes_on = earlier[order].meaning == :retrace
-    or (earlier[order].names_way and tokens[opening.at - 1].is_among("and then"))
+    or (earlier[order].names_way and tokens[opening.at - 1].is_among(onward_links))
   not goes_on and not has_stretch(earlier[order + 1..])
 }
 
@@ -131,11 +127,11 @@ fn is_stray(phrase: Phrase, tokens: [Token]) -> Bool {
   (verb, before) = (tokens[phrase.at], tokens[..phrase.at])
   if verb.text == "immediately" {
     last = before.last() else return false
-    return last.is_among("is are lies stands")
-      or (tokens.get(phrase.end())?.text == "of" and not last.is_among("then and"))
+    return last.is_among(placing_verbs)
+      or (tokens.get(phrase.end())?.text == "of" and not last.is_among(onward_links))
   }
 
-  if not verb.is_among("{swerves} turning bearing veering forking") { return false }
+  if not verb.is_among("{swerves} {swerving}") { return false }
   between = after_a_path(before) else return false
   between.is_empty() or (verb.is_among(swerves) and keeps_subject(between))
 }
@@ -156,12 +152,11 @@ fn after_a_path(tokens: [Token]) -> [Token]? {
 fn keeps_subject(words: [Token]) -> Bool {
   for at, word in words {
     is_object = words.get(at - 1)?.is_among(before_objects) == true
-    if word.is_among("it you we where when until till ;")
-        or (word.is_among("the this our") and not is_object) {
+    if word.is_among(new_subjects) or (word.is_among(definite_words) and not is_object) {
       return false
     }
   }
 
   // In "a lane to the track that", it's the second path.
-  words.last()?.is_among("that which") != true or not words.any(word => word.is_among(path_names))
+  words.last()?.is_among(relatives) != true or not words.any(word => word.is_among(path_names))
 }

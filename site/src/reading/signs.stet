@@ -2,13 +2,10 @@
 import ./lines { list_marker_size }
 import ./phrases { Phrase }
 import ./tokens { Token }
-import ./vocabulary { linking, path_names, plain_verbs, telling_words }
-
-const sign_verbs = "signed signposted marked"
-const sign_words = "sign signpost {sign_verbs}"
-
-// The tokenizer has already made curly single quotes straight.
-const double_quotes = "\" “ ”"
+import ./vocabulary {
+  articles, double_quotes, linking, marks_after_wording, marks_before_wording, name_joiners,
+  name_openers, path_names, plain_verbs, sign_verbs, sign_words, telling_words,
+}
 
 // Where a token stands to a sign's quotation. The mark that opens one is outside it.
 pub type Quoting = outside | inside | closing
@@ -34,7 +31,7 @@ pub fn find_quoting(tokens: [Token]) -> List<Quoting> {
 fn find_quote_end(tokens: [Token], at: Int) -> Int? {
   is_single = tokens[at].text == "'"
   if not is_single and not tokens[at].is_among(double_quotes) { return none }
-  sign = if tokens.get(at - 1)?.is_among(": , (") == true { at - 2 } else { at - 1 }
+  sign = if tokens.get(at - 1)?.is_among(marks_before_wording) == true { at - 2 } else { at - 1 }
   if tokens.get(sign)?.is_among(sign_words) != true { return none }
 
   // The mark after "sign" may close some other quotation.
@@ -98,18 +95,18 @@ fn ends_in_wording(tokens: [Token]) -> Bool {
   sign = tokens.find_last_where(token => token.is_among(sign_words)) else return false
   after = tokens[sign + 1..]
   if after.count(token => token.is_among("' {double_quotes}")) > 1 { return false }
-  wording = after.filter(token => token.kind != :mark or token.is_among(", ; )"))
+  wording = after.filter(token => token.kind != :mark or token.is_among(marks_after_wording))
   is_verb = tokens[sign].is_among(sign_verbs)
   first = wording.first() else return is_verb
 
   // "The signed Dales Way" and "a well-marked path" are only described.
-  is_adjective = tokens.get(sign - 1)?.is_among("a an the") == true
+  is_adjective = tokens.get(sign - 1)?.is_among(articles) == true
     or (first.is_among(path_names) and not first.is_capitalized)
   if is_verb and is_adjective { return false }
   for at, token in wording {
     is_in_name = token.is_capitalized
-      or token.is_among(if at == 0 { "to toward towards for the" } else { "the" })
-      or (at > 0 and token.is_among("and in on of") and wording.get(at + 1)?.is_capitalized == true)
+      or token.is_among(if at == 0 { name_openers } else { "the" })
+      or (at > 0 and token.is_among(name_joiners) and wording.get(at + 1)?.is_capitalized == true)
     ends_name = token.kind == :mark
       or token.is_among("{linking} {plain_verbs}")
       or telling_words.has(token.text)

@@ -518,3 +518,66 @@ const telling = """
 
 // They're looked up at every gap, so they're split just once.
 pub const telling_words = split_words(telling)
+
+// The rest of this file has the words around a phrase that decide how it's taken.
+
+// These tell sides.stet whose turn a left or a right is.
+
+// With one of these, it's something else that turns or goes.
+pub const swerves = "turns bears veers forks goes heads"
+pub const swerving = "turning bearing veering forking"
+
+// Before a point of the compass, these make a heading a turn, as in "turns east".
+pub const turns_to_point = "turn turns bear bears veers forks"
+
+pub const where_words = "where when"
+pub const relatives = "that which"
+pub const onward_links = "and then"
+pub const clause_links = ", ; {onward_links}"
+
+// What's said of a path is over at any of these.
+pub const clause_ends = "you we until till ;"
+pub const new_subjects = "it {where_words} {clause_ends}"
+
+// So it is at a comma before one of these.
+pub const subject_openers = "the a an it our"
+
+// And so it is at "the lane" or "this lane", unless that's an object, as in "from the lane".
+pub const definite_words = "the this our"
+pub const before_objects = """
+  to towards from by beside near behind beyond through across over past along into on off at of in
+  leaves joins crosses
+  """
+
+// What follows one of these isn't part of a path's own turn.
+pub const swerve_ends = ", until till"
+
+// These describe what's "straight ahead", and say what lies "immediately left".
+pub const describing_words = "with is are there's see"
+pub const placing_verbs = "is are lies stands"
+
+// These tell signs.stet where a sign's wording begins and ends.
+
+pub const sign_verbs = "signed signposted marked"
+pub const sign_words = "sign signpost {sign_verbs}"
+pub const articles = "a an the"
+
+// The tokenizer has already made curly single quotes straight.
+pub const double_quotes = "\" “ ”"
+pub const marks_before_wording = ": , ("
+pub const marks_after_wording = ", ; )"
+
+// The small words of a place's name, as in "signed to Burley in Wharfedale".
+pub const name_openers = "to toward towards for the"
+pub const name_joiners = "and in on of"
+
+// These tell landmarks.stet whether a distance lies within a leg.
+
+pub const passing_words = "passing crossing"
+pub const halting_verbs = "stop rest pause"
+
+// A word that follows one of these may be a verb.
+pub const clause_openers = ", and to you before"
+
+// In ", after 500 m, to the inn", the distance belongs to what came before it.
+pub const leg_continuers = "to and then"

@@ -93,7 +93,7 @@ fn Draft.add(edit self, phrase: Phrase) {
     :winding => @add_winding(phrase.words)
     :new_path => @add_new_path(phrase.words)
     :back => @move.new_path = phrase.words
-    :travel | :keep_side => @add_travel(phrase.words)
+    :travel => @add_travel(phrase.words)
     :along => (@move.travel, @move.names_way) = (@move.travel else phrase.words, true)
     :leg | :leg_before if @repeats_leg(phrase) => {}
     :leg => @add_leg(length_in(phrase))

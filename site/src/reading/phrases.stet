@@ -3,7 +3,10 @@ import ../rules/lengths { Unit }
 import ../rules/span { Span }
 import ./patterns { Match, Piece, match_start }
 import ./tokens { Token, is_amid, span_of }
-import ./vocabulary { Meaning, fields, plain_verbs, roads, rules, telling_words }
+import ./vocabulary {
+  Meaning, along_words, before_orders, fields, plain_verbs, roads, rules, slope_gerunds,
+  staying_verbs, telling_words, up_or_down, way_words,
+}
 
 // A phrase takes up its sentence's tokens from `at` to `end()`.
 pub data Phrase {
@@ -58,11 +61,8 @@ fn longest_phrase(tokens: [Token], at: Int) -> Phrase? {
         slots,
         at,
         is_command: is_command(tokens, at),
-        names_way: names_way(rule.meaning, rest[0], rest[slots.size..]),
-        begins_way: (is_command(tokens, at)
-            or rest[0].text == "follow"
-            or rule.meaning == :keep_side)
-          and begins_way(rule.meaning, rest[0], rest[slots.size..]),
+        names_way: rule.has_way or names_way(rule.meaning, rest[0], rest[slots.size..]),
+        begins_way: rule.has_way or begins_way(rule.meaning, tokens, at, rest[slots.size..]),
         is_after: is_after(rest),
         may_repeat: may_repeat(rest.first_items(slots.size + 1)),
       }
@@ -76,12 +76,12 @@ fn longest_phrase(tokens: [Token], at: Int) -> Phrase? {
 // the lane".
 fn in_context(meaning: Meaning, tokens: [Token], at: Int) -> Meaning {
   match meaning {
-    :keep_side => :travel
     :cross if is_name(tokens, at) => :landmark
     :slope(_) | :sloping(_)
       if is_name(tokens, at) and (is_name(tokens, at - 1) or tokens[at - 1].text == "the") =>
         :harmless
-    :sloping(_) if tokens[at].is_among("up down") and begins_with(roads, tokens[at + 1..]) => :along
+    :sloping(_) if tokens[at].is_among(up_or_down) and begins_with(roads, tokens[at + 1..]) =>
+      :along
     :sloping(slope) if is_next_slope(tokens, at) => :slope(slope)
     :to if tokens[at].text == "to" and is_name(tokens, at + 1) => :to_place
     else => meaning
@@ -96,37 +96,36 @@ fn is_command(tokens: [Token], at: Int) -> Bool {
   if not tokens[at].is_among(plain_verbs) { return is_next_slope(tokens, at) }
   last = tokens.get(at - 1) else return true
   last.kind == :mark
-    or last.is_among("and then to you now")
+    or last.is_among(before_orders)
     or Unit.all.any(unit => last.is_among(unit.spellings))
 }
 
 // "Before descending" is as much an order as "and descend".
 fn is_next_slope(tokens: [Token], at: Int) -> Bool {
-  tokens.get(at - 1)?.text == "before"
-    and tokens[at].is_among("climbing ascending descending dropping")
+  tokens.get(at - 1)?.text == "before" and tokens[at].is_among(slope_gerunds)
 }
 
 fn names_way(meaning: Meaning, verb: Token, after: [Token]) -> Bool {
   next = after.first_where(token => token.text != ",")
   match meaning {
     :cross | :crossing => begins_with(fields, after)
-    :keep_side => true
     :travel if verb.text.starts_with("follow") => true
     :travel | :head | :keep | :bare_point | :straight | :slope(_) | :sloping(_) =>
-      next?.is_among("along alongside beside through across over past") == true
+      next?.is_among(way_words) == true
     else => false
   }
 }
 
-fn begins_way(meaning: Meaning, verb: Token, after: [Token]) -> Bool {
-  if meaning == :keep_side { return true }
+fn begins_way(meaning: Meaning, tokens: [Token], at: Int, after: [Token]) -> Bool {
+  verb = tokens[at]
+  if verb.text != "follow" and not is_command(tokens, at) { return false }
   if meaning == :cross { return begins_with(fields, after) }
-  if meaning != :travel or verb.is_among("continue carry stay keep") { return false }
+  if meaning != :travel or verb.is_among(staying_verbs) { return false }
   if after.first_items(2).any(token => token.text == "it") { return false }
   next = after.first() else return false
   verb.text == "follow"
-    or next.is_among("along alongside")
-    or (next.is_among("up down") and begins_with(roads, after[1..]))
+    or next.is_among(along_words)
+    or (next.is_among(up_or_down) and begins_with(roads, after[1..]))
 }
 
 // The tokens run to the one after the phrase, as in "after 2 km more".

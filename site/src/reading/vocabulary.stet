@@ -19,8 +19,7 @@ pub type Meaning =
   | new_path  // "join the lane" may be a turn, but doesn't say which.
   | back
   | travel
-  | keep_side  // "keep to the left bank" is travel, as "follow the left bank" is.
-  | along      // "down the lane" goes along it, and has no slope.
+  | along  // "down the lane" goes along it, and has no slope.
   | leg
   | leg_before      // "after 200 m" is walked before the turn that it's attached to.
   | bare_length     // "200 m", which is a leg only after a verb
@@ -50,10 +49,11 @@ pub type Meaning =
   | harmless  // "right of way" only looks like an instruction.
   | puzzle(Doubt)
 
-pub data Rule { meaning: Meaning, pattern: List<Piece> }
+// A pattern `has_way` if it says what's to be followed, so that the words after it needn't.
+pub data Rule { meaning: Meaning, pattern: List<Piece>, has_way: Bool }
 
-fn means(meaning: Meaning, patterns: List<Text>) -> List<Rule> {
-  patterns.map(pattern => Rule { meaning, pattern: compile(pattern) })
+fn means(meaning: Meaning, patterns: List<Text>, has_way: Bool = false) -> List<Rule> {
+  patterns.map(pattern => Rule { meaning, pattern: compile(pattern), has_way })
 }
 
 // Nouns for a path. The rules don't all take the same ones, and each of the first three lists has
@@ -190,10 +190,15 @@ const paths = [
   ]),
   means(:back, ["back"]),
   means(:travel, ["[{travels}]", "[carry stay keep] [on going along]", "[set sets] [off out]"]),
-  means(:keep_side, [
-    "keep to? [the your]? SIDE hand? [field wood river road grass]? [edge side bank verge]",
-    "keep to? [the your]? SIDE hand? along",
-  ]),
+  // "Keep to the left bank" is read as "follow the left bank" is.
+  means(
+    :travel,
+    [
+      "keep to? [the your]? SIDE hand? [field wood river road grass]? [edge side bank verge]",
+      "keep to? [the your]? SIDE hand? along",
+    ],
+    has_way: true,
+  ),
   means(:leg, [
     "[for and] a? [further another]? LENGTH END",
     "[for further another] LENGTH",
@@ -520,6 +525,21 @@ const telling = """
 pub const telling_words = split_words(telling)
 
 // The rest of this file has the words around a phrase that decide how it's taken.
+
+// These tell phrases.stet whether a phrase is an order, and whether it names a way.
+
+// A plain verb is an order after one of these.
+pub const before_orders = "and then to you now"
+
+// So is one of these after "before".
+pub const slope_gerunds = "climbing ascending descending dropping"
+
+pub const up_or_down = "up down"
+pub const along_words = "along alongside"
+pub const way_words = "{along_words} beside through across over past"
+
+// These go on along the last way, and begin no other.
+pub const staying_verbs = "continue carry stay keep"
 
 // These tell sides.stet whose turn a left or a right is.
 

@@ -6,11 +6,13 @@ import ../rules/lengths { Length }
 import ../rules/moves { Doubt, Move, Sense, Total }
 import ../rules/span { Said, Span }
 import ./phrases { Phrase }
+import ./repeats { note_telling }
+import ./tokens { Token }
 import ./vocabulary { Meaning }
 import ./wake { Wake }
 
 // `wake` is what the earlier sentences left.
-pub fn make_sense(phrases: [Phrase], sentence: Span, wake: Wake) -> Sense {
+pub fn make_sense(phrases: [Phrase], tokens: [Token], sentence: Span, wake: Wake) -> Sense {
   proved require every phrase in phrases { phrase.cites_only(words => sentence.covers(words)) }
   claim result.lies_in(sentence)
 
@@ -18,7 +20,9 @@ pub fn make_sense(phrases: [Phrase], sentence: Span, wake: Wake) -> Sense {
   for phrase in phrases {
     invariant draft.lies_in(sentence)
 
-    draft.add(phrase) catch doubt { return :unclear(Said { value: doubt, words: phrase.words }) }
+    draft.add(phrase, tokens) catch doubt {
+      return :unclear(Said { value: doubt, words: phrase.words })
+    }
   }
 
   if find_empty_clause(phrases, sentence) is some(words) {
@@ -72,7 +76,7 @@ spec fn Draft.lies_in(self, place: Span) -> Bool {
     and (if @retracing is some(words) { place.covers(words) })
 }
 
-fn Draft.add(edit self, phrase: Phrase) {
+fn Draft.add(edit self, phrase: Phrase, tokens: [Token]) {
   claim every place: Span {
     if (old self).lies_in(place) and phrase.cites_only(words => place.covers(words)) {
       @lies_in(place)
@@ -95,7 +99,8 @@ fn Draft.add(edit self, phrase: Phrase) {
     :back => @move.new_path = phrase.words
     :travel => @add_travel(phrase.words)
     :along => (@move.travel, @move.names_way) = (@move.travel else phrase.words, true)
-    :leg | :leg_before if @repeats_leg(phrase) => {}
+    :leg | :leg_before
+      if @wake.last_leg.is_repeated_by(phrase, tokens, @move, @waits_to_turn()) => {}
     :leg => @add_leg(length_in(phrase))
     :leg_before => @add_leg_before(length_in(phrase))
     :bare_length => @add_bare_length(length_in(phrase))
@@ -120,7 +125,7 @@ fn Draft.add(edit self, phrase: Phrase) {
     :puzzle(doubt) => fail doubt
   }
 
-  if phrase.meaning is :leg | :leg_before | :bare_length { @move.is_told_after = phrase.is_after }
+  note_telling(edit @move, phrase, tokens)
   if phrase.names_way { @move.names_way = true }
   if phrase.begins_way { @move.begins_way = true }
   @previous = phrase.meaning
@@ -284,15 +289,6 @@ fn Draft.begin_leg(edit self) {
   slope = if @has_late_slope and @move.height is none { @move.change.take() } else { none }
   @close()
   @move.change = slope
-}
-
-// In "walk 2 km, and after 2 km turn left", the second distance is the first one said again. But
-// of two "after" distances in a row, the second always counts.
-fn Draft.repeats_leg(self, phrase: Phrase) -> Bool {
-  is_earlier = phrase.meaning == :leg_before and @waits_to_turn()
-  has_begun = not is_earlier and (@move.goes_on() or @move.is_steered())
-  last = if has_begun { @move.distance?.value } else { @wake.last_leg }
-  phrase.may_repeat and not @move.is_told_after and last?.ticks == length_in(phrase).value.ticks
 }
 
 fn Draft.add_leg(edit self, length: Said<Length>) {

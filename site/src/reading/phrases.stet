@@ -20,10 +20,6 @@ pub data Phrase {
   names_way: Bool,
   // It's an order to take that way, as "follow the river" is, but not "follow it".
   begins_way: Bool,
-  // It begins with "after" or "in".
-  is_after: Bool,
-  // It's "after 2 km" and not "after another 2 km", so it may be the last leg said again.
-  may_repeat: Bool,
 }
 
 pub fn Phrase.end(self) -> Int { @at + @slots.size }
@@ -63,8 +59,6 @@ fn longest_phrase(tokens: [Token], at: Int) -> Phrase? {
         is_command: is_command(tokens, at),
         names_way: rule.has_way or names_way(rule.meaning, rest[0], rest[slots.size..]),
         begins_way: rule.has_way or begins_way(rule.meaning, tokens, at, rest[slots.size..]),
-        is_after: is_after(rest),
-        may_repeat: may_repeat(rest.first_items(slots.size + 1)),
       }
     }
   }
@@ -126,16 +120,6 @@ fn begins_way(meaning: Meaning, tokens: [Token], at: Int, after: [Token]) -> Boo
   verb.text == "follow"
     or next.is_among(along_words)
     or (next.is_among(up_or_down) and begins_with(roads, after[1..]))
-}
-
-// The tokens run to the one after the phrase, as in "after 2 km more".
-fn may_repeat(tokens: [Token]) -> Bool {
-  is_after(tokens) and not tokens.any(token => token.is_among("another further more"))
-}
-
-// A comma or an "and" may come first.
-fn is_after(tokens: [Token]) -> Bool {
-  tokens.first_items(2).any(token => token.is_among("after in"))
 }
 
 pub fn is_name(tokens: [Token], at: Int) -> Bool {

@@ -73,7 +73,7 @@ fn read_sentence(written: [Token], wake: Wake, may_be_title: Bool = false) -> Se
   }
 
   orders = without_sign_distances(without_stray_turns(phrases, tokens), tokens)
-  sense = make_sense(without_landmark_distances(orders, tokens), place, wake)
+  sense = make_sense(without_landmark_distances(orders, tokens), tokens, place, wake)
   if sense is :understood(moves, _) and find_echo(moves, tokens) is some(words) {
     return :unclear(Said { value: Doubt.echoed_turn, words })
   }

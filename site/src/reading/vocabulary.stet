@@ -601,3 +601,8 @@ pub const clause_openers = ", and to you before"
 
 // In ", after 500 m, to the inn", the distance belongs to what came before it.
 pub const leg_continuers = "to and then"
+
+// These tell repeats.stet whether a distance may be the last one said again.
+
+pub const after_words = "after in"
+pub const further_words = "another further more"

@@ -1,14 +1,12 @@
 // What the walk so far means for the words that come next.
 import ../rules/compass { Point }
-import ../rules/lengths { Length }
 import ../rules/moves { Move, Sense }
+import ./repeats { LastLeg }
 
 pub type Wake {
   // Whether the last move was only an about-turn.
   pub readonly has_turned_back: Bool = false,
-  // The distance of the last leg, until the walker turns or sets off again, or an "after" tells
-  // one.
-  pub readonly last_leg: Length? = none,
+  pub readonly last_leg: LastLeg = LastLeg(),
   // Whether the walk, up to any such about-turn, may be other than one straight line.
   is_bent: Bool = false,
   has_gone: Bool = false,
@@ -30,7 +28,7 @@ pub fn Wake.follow(edit self, sense: Sense) {
     :understood(moves, _) => {
       for move in moves { @add(move) }
     }
-    :unclear(_) => (@is_bent, @last_leg) = (true, none)
+    :unclear(_) => (@is_bent, @last_leg) = (true, LastLeg())
   }
 }
 
@@ -54,8 +52,7 @@ pub fn Wake.add(edit self, move: Move) {
 
   // A new path may hide a turn, so it needn't go the chosen way.
   if @is_heading_chosen and move.new_path is not none and move.turn is none { @heading = none }
-  if move.goes_on() or move.is_steered() { @last_leg = move.distance?.value }
-  if move.is_told_after { @last_leg = none }
+  @last_leg.follow(move)
   @has_gone = @has_gone or move.goes_on()
   @has_turned = @has_turned or points != 0
   @has_turned_back = move.only_turns_back()

@@ -18,8 +18,7 @@ pub data Move {
   // It's an order to follow that way, which isn't said to be the last one.
   begins_way: Bool = false,
   distance: Said<Length>? = none,
-  // The last distance was told with "after", whether that was walked or only said again.
-  is_told_after: Bool = false,
+  is_told_after: Bool = false,  // Only reading/repeats.stet uses this.
   change: Change? = none,
   is_slope_late: Bool = false,  // As in "walk 1 km and descend", the distance comes first.
   ends_slope: Bool = false,

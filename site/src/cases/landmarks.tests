@@ -1,6 +1,6 @@
 // Landmarks that are passed partway along a leg.
 import ../report/report { check }
-import ./helpers { notes_in, reading, titles_in }
+import ./helpers { metres_walked, notes_in, reading, titles_in }
 import ./routes { Far, Sight }
 
 test "a landmark along a leg adds nothing to it, and can't lie beyond it" {
@@ -56,4 +56,9 @@ test "a landmark puzzles Pip just when it's beyond the end of its leg" (
     .map(note => note.wording.title)
   expect titles.join("|")
     == if landmark.length() > leg.length() { "I couldn’t follow this sentence" } else { "" }
+}
+
+test "a lane's own turn doesn't end the leg that a landmark lies within" {
+  text = "Walk 2 km, passing a farm where the lane turns right after 500 m, and go straight on."
+  expect metres_walked(text) == 2000
 }

@@ -9,8 +9,8 @@ import ./grammar { make_sense }
 import ./landmarks { without_landmark_distances }
 import ./measures { read_length }
 import ./phrases { Phrase, begins_with, find_phrases, is_name }
-import ./sides { without_stray_turns }
-import ./signs { without_quoted_signs, without_sign_distances }
+import ./sides { recast_stray_turns }
+import ./signs { doubt_sign_distances, without_quoted_signs }
 import ./tokens { Token, are_in_order, span_of }
 import ./vocabulary { whereabouts }
 import ./wake { Wake }
@@ -72,13 +72,25 @@ fn read_sentence(written: [Token], wake: Wake, may_be_title: Bool = false) -> Se
     return :understood([], length_in_title(phrases, tokens))
   }
 
-  orders = without_sign_distances(without_stray_turns(phrases, tokens), tokens)
-  sense = make_sense(without_landmark_distances(orders, tokens), tokens, place, wake)
+  sense = make_sense(sift(phrases, tokens), tokens, place, wake)
   if sense is :understood(moves, _) and find_echo(moves, tokens) is some(words) {
     return :unclear(Said { value: Doubt.echoed_turn, words })
   }
 
   sense
+}
+
+// Not every turn or distance in a sentence is the walker's. Landmarks come last, since a turn ends
+// the leg that one lies within, and a lane's own turn mustn't. That pass is also the only one that
+// leaves phrases out, and the first needs to see every distance.
+fn sift(phrases: [Phrase], tokens: [Token]) -> List<Phrase> {
+  claim every phrase in result {
+    any other in phrases { phrase.words == other.words and phrase.slots == other.slots }
+  }
+
+  after_turns = recast_stray_turns(phrases, tokens)
+  after_signs = doubt_sign_distances(after_turns, tokens)
+  without_landmark_distances(after_signs, tokens)
 }
 
 // A path that's said to wind costs the walker its bearings, even in a remark.

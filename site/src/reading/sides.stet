@@ -10,12 +10,12 @@ import ./vocabulary {
 
 // In "Where the lane turns right, go straight on", the lane's turn is only scenery. There's no
 // telling whether to take the one in "A track goes left", so that's a puzzle.
-pub fn without_stray_turns(phrases: [Phrase], tokens: [Token]) -> List<Phrase> {
+pub fn recast_stray_turns(phrases: [Phrase], tokens: [Token]) -> List<Phrase> {
   claim every phrase in result {
     any other in phrases { phrase.words == other.words and phrase.slots == other.slots }
   }
 
-  var kept = List<Phrase>(), scenery_end = 0
+  var recast = List<Phrase>(), scenery_end = 0
   for at, phrase in phrases {
     if find_where(phrases, at, tokens) is some(opening) {
       end = end_of_swerve(phrases, at, tokens)
@@ -34,10 +34,10 @@ pub fn without_stray_turns(phrases: [Phrase], tokens: [Token]) -> List<Phrase> {
       phrase.meaning
     }
 
-    kept.push(Phrase { ..phrase, meaning })
+    recast.push(Phrase { ..phrase, meaning })
   }
 
-  kept
+  recast
 }
 
 // If this phrase is the turn in "where the lane turns right", which one is the "where" or "when".

@@ -78,7 +78,7 @@ pub fn without_quoted_signs(tokens: [Token]) -> List<Token> {
 }
 
 // In "signed Otley 2 km", the distance may be the sign's or the walker's, so it becomes a puzzle.
-pub fn without_sign_distances(phrases: [Phrase], tokens: [Token]) -> List<Phrase> {
+pub fn doubt_sign_distances(phrases: [Phrase], tokens: [Token]) -> List<Phrase> {
   claim every phrase in result {
     any other in phrases { phrase.words == other.words and phrase.slots == other.slots }
   }

@@ -4,7 +4,7 @@ stet 56 sha384:658c0ceddce032c2ec93ad0d6c2df790ca35b82e3f3ce2910de0543e517042ed5
 limits site
   may connect to self
   // No module can go round the claims in app.stet by keeping records of its own.
-  only site/src/saving, site/src/lessons may use Storage
+  only site/src/saving, site/src/club_phrases may use Storage
   only site/src/saving may use Storage.set_file
   only site/src/sheets may use site/src/saving.stet
 

@@ -1,8 +1,8 @@
 import icons { Icon }
 import widgets/dialog
 import widgets/toasts
+import ./club_phrases
 import ./desk
-import ./lessons
 import ./rules/shelf
 import ./saving
 import ./sheets
@@ -30,8 +30,8 @@ claim never uses Storage.set except [
   sheets.write,
   sheets.delete,
   saving.remember_opened,
-  lessons.teach,
-  lessons.remove,
+  club_phrases.teach,
+  club_phrases.remove,
   Storage.set_file,
 ]
 

@@ -1,13 +1,13 @@
 // What the walker makes of the open sheet, and the author's place in it.
+import ./club_phrases
 import ./drawing/sketch { lay_out }
-import ./lessons
 import ./report/chatter { remark_at }
 import ./report/report { check }
 import ./rules/walk { Stop }
 import ./sheets
 
 pub live text = sheets.text
-pub live report = check(@text, club: lessons.phrases, start: sheets.start)
+pub live report = check(@text, club: club_phrases.all, start: sheets.start)
 pub live route = lay_out(@report.walk.walker.legs, start: @report.walk.start)
 
 // The caret is the page's selection. The walker stands at its sentence, and the note that it's in

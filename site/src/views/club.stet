@@ -4,8 +4,8 @@ import extra/data_table
 import widgets/dialog
 import ../club/list { ClubPhrase, Refusal, most_phrases, tidied }
 import ../club/longhand { count_matches }
+import ../club_phrases
 import ../desk
-import ../lessons
 import ../report/note { on_one_line }
 
 // What the form opens with. `replacing` has the words of the phrase that's being changed.
@@ -28,7 +28,7 @@ pub view ClubPhrases() {
     data_table.actions_column("Change or remove", width: 64),
   ]
   live table = data_table.table(
-    lessons.phrases,
+    club_phrases.all,
     phrase => phrase.words,
     @columns,
     query: @query,
@@ -45,9 +45,9 @@ pub view ClubPhrases() {
         <Icon name={icons.plus}/>"Add a phrase"
       </button>
     </div>
-    <p role="status" class.danger={lessons.has_failed}>
-      "{lessons.phrases.size} of {most_phrases} phrases. "
-      if lessons.has_failed {
+    <p role="status" class.danger={club_phrases.has_failed}>
+      "{club_phrases.all.size} of {most_phrases} phrases. "
+      if club_phrases.has_failed {
         "Not saved, so your changes may be lost when this tab closes."
       }
     </p>
@@ -82,7 +82,7 @@ view Buttons(phrase: ClubPhrase) {
     <button
       class="ghost small icon"
       aria-label="Remove “{phrase.words}”"
-      on.click={lessons.remove(phrase.words)}
+      on.click={club_phrases.remove(phrase.words)}
     >
       <Icon name={icons.trash}/>
     </button>
@@ -101,10 +101,10 @@ view PhraseForm(opened: Draft) {
   var words = opened.words
   var meaning = opened.meaning
   var refusal: Refusal? = none
-  live matches = count_matches(desk.text, lessons.phrases, @words, opened.replacing)
+  live matches = count_matches(desk.text, club_phrases.all, @words, opened.replacing)
 
   fn save() {
-    @refusal = lessons.teach(@words, @meaning, opened.replacing)
+    @refusal = club_phrases.teach(@words, @meaning, opened.replacing)
     if @refusal is none { @draft = none }
   }
 

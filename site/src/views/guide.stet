@@ -1,5 +1,5 @@
 // The phrasebook, with a place to try a sentence away from the sheet.
-import ../lessons
+import ../club_phrases
 import ../phrasebook { gist, not_understood, topics }
 
 pub view Guide(on.teach) {
@@ -11,7 +11,7 @@ pub view Guide(on.teach) {
       <input placeholder="Bear left and climb to 300 m" value={edit @trial}/>
     </label>
     <div role="status">
-      if not @trial.is_blank() { <Gist facts={gist(@trial, club: lessons.phrases)}/> }
+      if not @trial.is_blank() { <Gist facts={gist(@trial, club: club_phrases.all)}/> }
     </div>
   </div>
   <p class="house-style">

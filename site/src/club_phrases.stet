@@ -4,7 +4,7 @@ import ./club/list { Club, Refusal }
 
 live saved = storage.slot("club-phrases", Club(), area: :unsent)
 
-pub live phrases = @saved.value.phrases
+pub live all = @saved.value.phrases
 pub live has_failed = @saved.has_failed
 
 // Returns why the phrase was refused, if it was.

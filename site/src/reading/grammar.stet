@@ -84,9 +84,9 @@ fn Draft.add(edit self, phrase: Phrase, tokens: [Token]) {
   }
 
   // In "to the gate and climb for 500 m", the distance doesn't measure the way to the gate.
-  if is_order(phrase) and @has_place and @move.distance is none { @close() }
+  if is_move_verb(phrase) and @has_place and @move.distance is none { @close() }
   if phrase.begins_way and @move.begins_way and @move.distance is none { @close() }
-  if is_order(phrase) or phrase.meaning is :leg | :bare_length | :then { @aim = none }
+  if is_move_verb(phrase) or phrase.meaning is :leg | :bare_length | :then { @aim = none }
 
   match phrase.meaning {
     :turn(if_left, if_right) =>
@@ -107,7 +107,9 @@ fn Draft.add(edit self, phrase: Phrase, tokens: [Token]) {
     :amount(:up) if @sums_up() => @totals.push(Total { sum: :ascent, figure: length_in(phrase) })
     :amount(:down) if @sums_up() => {}
     :slope(:down)
-      if @sums_up() and @previous is :amount(_) | :total(:ascent) and not phrase.is_command => {}
+      if @sums_up()
+        and @previous is :amount(_) | :total(:ascent)
+        and not phrase.has_plain_verb => {}
     :slope(slope) | :sloping(slope) | :amount(slope) => @add_slope(slope, phrase)
     :level | :on_level | :flat_place | :levels_out => @add_level(phrase.meaning)
     :height if @previous == :from => @add_start_height(length_in(phrase))
@@ -131,7 +133,8 @@ fn Draft.add(edit self, phrase: Phrase, tokens: [Token]) {
   @previous = phrase.meaning
 }
 
-fn is_order(phrase: Phrase) -> Bool {
+// Whether it's a verb of going or turning, and doesn't only describe, as "facing" and "uphill" do.
+fn is_move_verb(phrase: Phrase) -> Bool {
   phrase.meaning is :turn(_, _)
     | :retrace
     | :straight
@@ -246,7 +249,7 @@ fn Draft.add_straight(edit self, phrase: Phrase) {
   words = phrase.words
   if not @move.is_steered() { @move.turn = Said { value: Turn.straight, words } }
   @move.travel = @move.travel else words
-  if phrase.is_command and @has_arrived() { @aim = words }
+  if phrase.has_plain_verb and @has_arrived() { @aim = words }
 }
 
 fn Draft.add_heading(edit self, phrase: Phrase) {
@@ -257,14 +260,14 @@ fn Draft.add_heading(edit self, phrase: Phrase) {
     fail Doubt.loose_point
   }
 
-  if @move.heading is not none or (is_order(phrase) and @has_left()) { @close() }
+  if @move.heading is not none or (is_move_verb(phrase) and @has_left()) { @close() }
   @move.heading = Said {
     value: phrase.slots.point else panic("its pattern has a point"),
     words: phrase.words,
   }
 
   @move.is_continuing = phrase.meaning == :keep
-  if is_order(phrase) { @add_travel(phrase.words) }
+  if is_move_verb(phrase) { @add_travel(phrase.words) }
 }
 
 // In "go east to the gate, where the path winds", the winding is at the far end of the move.
@@ -311,7 +314,7 @@ fn Draft.add_bare_length(edit self, length: Said<Length>) {
 // 1 km and climb to the top" is two.
 fn Draft.add_slope(edit self, slope: Slope, phrase: Phrase) {
   amount = phrase.slots.length
-  is_late = phrase.is_command and @move.distance is not none
+  is_late = phrase.has_plain_verb and @move.distance is not none
   if is_late { @aim = phrase.words }
   gives_amount = amount is not none and @move.change?.amount is none
   is_next_order =
@@ -329,7 +332,7 @@ fn Draft.add_slope(edit self, slope: Slope, phrase: Phrase) {
   }
 
   @move.change = Change { slope: Said { value: slope, words: phrase.words }, amount }
-  @has_late_slope = is_order(phrase) and @move.distance is not none
+  @has_late_slope = is_move_verb(phrase) and @move.distance is not none
   @move.is_slope_late = is_late and @move.distance is not none
 }
 

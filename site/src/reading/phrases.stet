@@ -15,7 +15,7 @@ pub data Phrase {
   slots: Match,
   at: Int,
   // It begins with a plain verb, such as "climb", but not "climbs" or "a steep climb".
-  is_command: Bool,
+  has_plain_verb: Bool,
   // The words after it say what's to be walked along, through or across.
   names_way: Bool,
   // It's an order to take that way, as "follow the river" is, but not "follow it".
@@ -56,7 +56,7 @@ fn longest_phrase(tokens: [Token], at: Int) -> Phrase? {
         words: span_of(rest[..slots.size]),
         slots,
         at,
-        is_command: is_command(tokens, at),
+        has_plain_verb: has_plain_verb(tokens, at),
         names_way: rule.has_way or names_way(rule.meaning, rest[0], rest[slots.size..]),
         begins_way: rule.has_way or begins_way(rule.meaning, tokens, at, rest[slots.size..]),
       }
@@ -86,7 +86,7 @@ pub fn begins_with(patterns: [List<Piece>], tokens: [Token]) -> Bool {
   patterns.any(pattern => match_start(pattern, tokens, telling_words) is not none)
 }
 
-fn is_command(tokens: [Token], at: Int) -> Bool {
+fn has_plain_verb(tokens: [Token], at: Int) -> Bool {
   if not tokens[at].is_among(plain_verbs) { return is_next_slope(tokens, at) }
   last = tokens.get(at - 1) else return true
   last.kind == :mark
@@ -112,7 +112,7 @@ fn names_way(meaning: Meaning, verb: Token, after: [Token]) -> Bool {
 
 fn begins_way(meaning: Meaning, tokens: [Token], at: Int, after: [Token]) -> Bool {
   verb = tokens[at]
-  if verb.text != "follow" and not is_command(tokens, at) { return false }
+  if verb.text != "follow" and not has_plain_verb(tokens, at) { return false }
   if meaning == :cross { return begins_with(fields, after) }
   if meaning != :travel or verb.is_among(staying_verbs) { return false }
   if after.first_items(2).any(token => token.text == "it") { return false }

@@ -118,14 +118,14 @@ fn reads_as_title(tokens: [Token], phrases: [Phrase]) -> Bool {
   is_numbered = tokens.first_items(4).map(token => token.kind) == [:word, :number, :mark, :word]
   not has_stop
     and (is_numbered or not opens_with_verb)
-    and not phrases.any(phrase => is_instruction(phrase) or is_later_order(phrase, tokens))
+    and not phrases.any(phrase => rules_out_title(phrase) or is_later_order(phrase, tokens))
 }
 
 // "From the inn, walk 2 km" has one, but "Bluebell Wood, walk 3" doesn't.
 fn is_later_order(phrase: Phrase, tokens: [Token]) -> Bool {
   rest = tokens[phrase.at + 1..]
   phrase.at > 0
-    and phrase.is_command
+    and phrase.has_plain_verb
     and phrase.meaning is :travel | :new_path | :slope(_)
     and tokens[phrase.at].is_lower_case()
     and (rest.first()?.kind == :word or read_length(rest) is not none)
@@ -133,7 +133,7 @@ fn is_later_order(phrase: Phrase, tokens: [Token]) -> Bool {
 
 // "Round the Winding Lake" has phrases in it, but is still only a name. So is "The Right Stuff",
 // whose side has no verb.
-fn is_instruction(phrase: Phrase) -> Bool {
+fn rules_out_title(phrase: Phrase) -> Bool {
   phrase.meaning is :turn(_, _)
       | :retrace
       | :straight

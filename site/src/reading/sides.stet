@@ -54,7 +54,8 @@ fn find_where(phrases: [Phrase], at: Int, tokens: [Token]) -> Int? {
     if is_end or token.is_among(clause_ends) { return none }
   }
 
-  has_ended = phrases[opening..at].any(phrase => phrase.is_command or is_order(phrase, tokens))
+  has_ended =
+    phrases[opening..at].any(phrase => phrase.has_plain_verb or says_which_way(phrase, tokens))
   if has_ended { none } else { opening }
 }
 
@@ -63,8 +64,9 @@ fn is_turn(phrase: Phrase, tokens: [Token]) -> Bool {
     or (phrase.meaning == :head and tokens[phrase.at].is_among(turns_to_point))
 }
 
-// Nobody is told to go straight on in "with the church straight ahead".
-fn is_order(phrase: Phrase, tokens: [Token]) -> Bool {
+// Whether the walker is told to turn, go back or go straight on. Nobody is in "with the church
+// straight ahead".
+fn says_which_way(phrase: Phrase, tokens: [Token]) -> Bool {
   if tokens[phrase.at].is_among(swerves) { return false }
   if phrase.meaning != :straight { return phrase.meaning == :retrace or is_turn(phrase, tokens) }
   start = tokens[..phrase.at].find_last_where(token => token.is_among(clause_links)) else 0
@@ -86,13 +88,13 @@ fn end_of_swerve(phrases: [Phrase], at: Int, tokens: [Token]) -> Int {
 }
 
 fn has_order_next(later: [Phrase], tokens: [Token]) -> Bool {
-  order = later.find_where(phrase => is_order(phrase, tokens)) else return false
+  order = later.find_where(phrase => says_which_way(phrase, tokens)) else return false
   not has_stretch(later[..order])
 }
 
 // "Go straight on through the wood, and when" has a stretch, but "through the gate where" doesn't.
 fn has_order_last(earlier: [Phrase], tokens: [Token], opening: Phrase) -> Bool {
-  order = earlier.find_last_where(phrase => is_order(phrase, tokens)) else return false
+  order = earlier.find_last_where(phrase => says_which_way(phrase, tokens)) else return false
   goes_on = earlier[order].meaning == :retrace
     or (earlier[order].names_way and tokens[opening.at - 1].is_among(onward_links))
   not goes_on and not has_stretch(earlier[order + 1..])

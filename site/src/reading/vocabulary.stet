@@ -270,8 +270,9 @@ const heights = [
   ]),
 ].flatten()
 
-const signs = ": - – ="
-const equals = "{signs} of is"
+// What may come between a label and its figure.
+const label_marks = ": - – ="
+const equals = "{label_marks} of is"
 
 // The same amounts, said of the outing.
 fn outing_has(slopes: Str) -> List<Text> {
@@ -304,12 +305,12 @@ const totals = [
   means(:total(:ascent), [
     "total [ascent climb climbing] [{equals}]? HEIGHT",
     "[height elevation]? [ascent gain] : HEIGHT",
-    "^ total? [height elevation] gain [{signs}]? HEIGHT",
-    "^ ascent [{signs}]? HEIGHT",
+    "^ total? [height elevation] gain [{label_marks}]? HEIGHT",
+    "^ ascent [{label_marks}]? HEIGHT",
   ]),
   means(:total(:ascent), outing_has("[ascent climbing]")),
   means(:scenery, outing_has("descent")),
-  means(:scenery, ["total descent [{equals}]? HEIGHT", "^ descent [{signs}]? HEIGHT"]),
+  means(:scenery, ["total descent [{equals}]? HEIGHT", "^ descent [{label_marks}]? HEIGHT"]),
 ].flatten()
 
 const sights =

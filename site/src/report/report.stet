@@ -181,7 +181,8 @@ pub fn Report.usages_behind(self, note: Note) -> List<Usage> {
 
 // Where on the route a note belongs.
 pub fn Report.legs_before(self, note: Note) -> Size {
-  @walk.junctions.get(note.as_read) else @walk.stops[@walk.stop_at(note.as_read.start)].legs_walked
+  @walk.junctions.get(note.as_read)
+    else @walk.stops[@walk.stop_index(note.as_read.start)].legs_walked
 }
 
 // Silence about the length could mean that it's right or that it wasn't found, so this says which.

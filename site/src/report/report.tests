@@ -105,7 +105,7 @@ test "the same sentences are faulted as by a plain model, which faces the same w
   report = check(steps.map(sentence_for).join(" "), start: Point.from_name(start?.name else ""))
   expect report.walk.stops.map(stop => stop.facing?.degrees()) == facings
   faults = report.notes.filter(note => note.kind.is_contradiction)
-  expect faults.map(note => Int(report.walk.stop_at(note.words.start))) == expected
+  expect faults.map(note => Int(report.walk.stop_index(note.words.start))) == expected
 }
 
 // The proofs are about calls that return, and don't say that a place falls between two letters.

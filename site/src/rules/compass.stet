@@ -23,15 +23,15 @@ pub table Point    | label: Str         | letters: Str {
 pub Point is Json
 
 // A turn is counted in points, clockwise, so a right angle is four.
-pub table Turn | points: Int | label: Str         | doing: Str {
-  straight     | 0           | "go straight on"   | "going straight on"
-  left         | -4          | "turn left"        | "turning left"
-  right        | 4           | "turn right"       | "turning right"
-  around       | 8           | "turn around"      | "turning around"
-  half_left    | -2          | "bear left"        | "bearing left"
-  half_right   | 2           | "bear right"       | "bearing right"
-  sharp_left   | -6          | "turn sharp left"  | "turning sharp left"
-  sharp_right  | 6           | "turn sharp right" | "turning sharp right"
+pub table Turn | points: Int | label: Str {
+  straight     | 0           | "go straight on"
+  left         | -4          | "turn left"
+  right        | 4           | "turn right"
+  around       | 8           | "turn around"
+  half_left    | -2          | "bear left"
+  half_right   | 2           | "bear right"
+  sharp_left   | -6          | "turn sharp left"
+  sharp_right  | 6           | "turn sharp right"
 }
 
 // The claims measure angles as a protractor would, in tenths of a degree clockwise. These two are

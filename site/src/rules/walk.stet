@@ -170,9 +170,9 @@ pub spec fn Walk.lies_in(self, places: Places) -> Bool {
 
 pub fn measured(legs: [Leg]) -> Int { legs.sum(leg => Int(leg.distance?.ticks else 0)) }
 
-// The sentence that a caret is in, or else the one before it.
-pub fn Walk.stop_at(self, caret: Int) -> Size {
-  @stops.find_last_where(stop => stop.sentence.place.start <= caret) else 0
+// Which stop's sentence has this place in the longhand, or else comes before it.
+pub fn Walk.stop_index(self, place: Int) -> Size {
+  @stops.find_last_where(stop => stop.sentence.place.start <= place) else 0
 }
 
 pub fn Walk.moves(self) -> List<Move> { @stops.flat_map(stop => stop.sentence.moves().list()) }

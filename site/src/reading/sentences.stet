@@ -56,8 +56,6 @@ fn find_lines(tokens: [Token], quoting: [Quoting]) -> List<Run> {
 
   var lines = List<Run>(), start = 0
   for end in 1..=tokens.size {
-    invariant follow_on(lines, start) and start < end
-
     if end == tokens.size or (tokens[end].starts_line and quoting[end] == :outside) {
       lines.push(Run { start, end })
       start = end

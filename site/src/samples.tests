@@ -1,4 +1,4 @@
-import ./cases/helpers { notes_in }
+import ./cases/helpers { notes_in, titles_in }
 
 test "each sample has just the flaws that were planted in it" {
   expect notes_in(heron_crag) == [
@@ -27,4 +27,23 @@ test "each sample has just the flaws that were planted in it" {
     "doubt: 5 km > 5 km|300 m",
   ]
   expect notes_in(three_tarns).is_empty()
+}
+
+const mill_walk = """
+  Mill Walk
+  Distance: 4 km
+  Head north for 1 km to the cairn at 300 m.
+  Turn left and go east, descending for 1 km to the mill at 350 m.
+  The lane winds for 1 km to the inn.
+  """
+
+test "the sheet in README.md gets the notes that are shown there, and can be mended" {
+  expect titles_in(mill_walk) == [
+    "That turn doesn’t lead east",
+    "This descent ends higher than it began",
+    "I’ve lost my bearings",
+    "The legs fall 1 km short",
+  ]
+  mended = mill_walk.replace("left", "right").replace("350 m", "250 m").replace("4 km", "3 km")
+  expect notes_in(mended) == ["doubt:  > winds"]
 }
